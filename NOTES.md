@@ -1,0 +1,42 @@
+# Notes
+
+## Open questions
+
+The brief doesn't answer these. Each says what the app does meanwhile.
+
+- **Is there a record of ticket sales to check a claim against?** The app has none. A passenger's
+  word for their ticket, stop and fare is taken as given, and the clerk is asked to check it before
+  settling. A settlement can't be undone, even if it went to the wrong person.
+- **How does the money reach the passenger?** The app grants amounts and lists each day's payments.
+  It doesn't move money.
+- **What is owed if a train is cancelled, or never reaches a stop?** There's no arrival to log, so
+  the claim waits until a clerk rejects it with a reason.
+- **Is there a deadline for claiming?** There is none.
+- **Do new refund rates apply to earlier journeys?** Only if the controller dates them back. A
+  journey gets the rates in force on the day that its train left.
+
+## Rules that always hold
+
+Money
+1. A ticket is settled only once, even if two people claim it. Top-ups go to that same claim.
+2. An amount that has been granted is never reduced, and a payment is never changed or removed.
+3. A passenger is granted what the log and the rates give for their own stop. Nobody types an amount.
+4. A ticket's payments add up to what it was granted, and never to more than its fare.
+5. A claim waits until the time at its own stop is logged.
+6. Every settled claim that is now owed more is listed, until it's topped up.
+
+Time
+
+7. A delay is the time from the scheduled arrival to the actual one, whichever days they fall on.
+8. A corrected time stays in the log, with who corrected it and why.
+
+People
+
+9. A **passenger** makes and withdraws their own claims, and sees nobody else's. They can read the
+   timetables, the log and the rates. Anyone can join as one.
+10. A **clerk** sees every claim, and settles, rejects and tops up any but their own.
+11. A **controller** keeps the timetables, the log and the rates. They see claims, but decide none.
+12. An **admin** gives out roles, and can do a clerk's work and a controller's.
+13. What a claim says never changes, and a claim that has been closed stays closed.
+
+## Other rules
