@@ -40,3 +40,6 @@ People
 13. What a claim says never changes, and a claim that has been closed stays closed.
 
 ## Other rules
+
+- Amounts are whole shillings, and a part of one is rounded up. A fare is at most KSh 100,000.
+- A band starts on its own minute: with "30 min or more", 29 minutes earn nothing.
