@@ -1,4 +1,11 @@
 // What the screens share.
+import avatar { Avatar }
+import icons { Icon }
+import router
+import widgets/dialog
+import widgets/menus
+import widgets/toasts
+import ../../src/account { Profile }
 import ./sign_in { SignInAgain }
 
 // Goes around every screen.
@@ -6,13 +13,60 @@ pub view Layout(children: view()) {
   <title>"Late at My Station"</title>
   if Server.session_ended { <SignInAgain/> }
 
-  // Put any header in here too. An invisible screen keeps its typing and its scroll position.
-  <div class.signed-out={Server.session_ended}>
-    <main class="flow narrow">children()</main>
-  </div>
+  // An invisible screen keeps its typing and its scroll position.
+  <div class.signed-out={Server.session_ended}>children()</div>
+  <dialog.ConfirmDialog/>
+  <toasts.ToastList/>
 
   // The last title wins, and the screen's may be private.
   if Server.session_ended { <title>"Sign in again"</title> }
+}
+
+// Goes around the screens that need no account.
+pub view Outside(children: view()) in Layout {
+  <main class="flow narrow"><Brand/>children()</main>
+}
+
+// Goes around the screens that need an account.
+pub view Shell(children: view()) in Layout {
+  live me = await Server.account.me()
+
+  task live { await Server.follow_changes() }
+
+  <div class="shell">
+    <header>
+      <Brand/>
+      <nav aria-label="Main">
+        <NavLink to="rates" label="Rates"><Icon name={icons.percent}/></NavLink>
+      </nav>
+      <AccountMenu me={@me}/>
+    </header>
+    <main class="flow">children()</main>
+  </div>
+}
+
+pub view Brand() {
+  <a class="brand" href="/"><Icon name={icons.train_front}/>"Late at My Station"</a>
+}
+
+view NavLink(to: Str, label: Str, children: view()) {
+  <a href="/{to}" aria-current={if router.segments().first() == to { "page" }}>
+    children(){label}
+  </a>
+}
+
+view AccountMenu(me: Profile) {
+  <div class="row">
+    <menus.Menu class="ghost" aria-label="Account menu">
+      view label() {
+        <Avatar name={me.name}/>
+        <span class="who wide-only">{me.name}<small>{me.role.name}</small></span>
+      }
+      if me.duties.has(:manage_people) { <menus.MenuLink href="/people">"People"</menus.MenuLink> }
+      <menus.MenuLink href="/account">"Your account"</menus.MenuLink>
+      <menus.MenuItem on.click={Server.sign_out("/")}>"Sign out"</menus.MenuItem>
+    </menus.Menu>
+  </div>
 }
 
 // An input and its label. If what's typed is refused, Stet puts the reason after the label, inside

@@ -2,9 +2,9 @@
 import ../../share/refunds { Scale }
 import ../../share/wording
 import ../../src/rates
-import ./layout { Layout }
+import ./layout { Shell }
 
-view RatesScreen() at "/" in Layout {
+view RatesScreen() at "/" in Shell {
   live listed = await Server.rates.list()
 
   <title>"Refund rates"</title>
@@ -13,7 +13,6 @@ view RatesScreen() at "/" in Layout {
       <h1>"Refund rates"</h1>
       <p>"A journey gets the rates in force on the day that its train left."</p>
     </hgroup>
-    <button on.click={Server.sign_out("/")}>"Sign out"</button>
   </header>
   if @listed.is_empty() {
     <p class="empty">"No refund rates have been set. Claims wait until they are."</p>
