@@ -44,3 +44,4 @@ People
 - Amounts are whole shillings, and a part of one is rounded up. A fare is at most KSh 100,000.
 - A band starts on its own minute: with "30 min or more", 29 minutes earn nothing.
 - Every time is Kenya's, whatever the reader's device is set to.
+- Rates have up to 12 bands, and a longer delay has to earn more than a shorter one.

@@ -17,3 +17,9 @@
 .sign-in-again::backdrop { background: var(--background) }
 fieldset[name=code] { display: contents }
 .short-form { max-width: 28rem }
+
+/* A form's list of rows, each with two fields and a button that removes it. */
+.field-rows { display: grid; gap: .5rem }
+.field-rows > div { display: grid; grid-template-columns: minmax(0, 1fr) minmax(0, 1fr) 2.25rem; gap: .5rem; align-items: start }
+.field-rows input { width: 100% }
+.field-rows .captions { font-weight: 500 }

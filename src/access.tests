@@ -1,9 +1,13 @@
+import calls { Edit }
 import server/access_test { Customer }
-import server/scenarios { anonymous }
+import server/scenarios { TestClient, anonymous }
 import server/two_worlds
+import ../share/rail_time { date }
+import ../share/refunds { scale_of, usual_scale }
 import ./account { joined, signed_in }
 import ./main { play }
 import ./people { invited }
+import ./rates
 
 // This fails if a user can see or change what's another's, or use what's only for staff. It finds
 // each export by itself. What the app is meant to share is listed here.
@@ -45,11 +49,21 @@ fn set_up_users(name: Str) -> Customer {
   expect signed_out.post("/_calls/sign_out", "").status() == 204
   ((clerk, _), (leaver, leaver_id)) =
     (invited("clerk-{name}", :clerk), invited("left-{name}", :clerk))
+  set_up_railway(admin, name)
   Customer {
     people: [user],
     staff: [copy admin, copy clerk],  // They may see every user's data.
-    staff_only: ["/_calls/people/*"],
+    staff_only: ["/_calls/people/*", "/_calls/rates/* except /_calls/rates/list"],
     refused: [(signed_out, "/_calls/account/me"), (clerk, not_for_clerks)],
     leavers: [(leaver, admin.new_call(Server.people.set_disabled(leaver_id, true)))],
   }
+}
+
+// The test copies these requests, which it couldn't make up by itself.
+fn set_up_railway(admin: TestClient, name: Str) {
+  first_day = date(if name == access_test.names[0] { "2027-01-01" } else { "2027-01-02" })
+  admin.send(Server.rates.add(scale_of([(10, 10), (20, 20)]), first_day))
+  _ = admin.send(
+    Server.rates.update(first_day, Edit.of(scale_of([(10, 10), (20, 20)]), usual_scale()))
+  )
 }

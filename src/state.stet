@@ -14,6 +14,8 @@ pub type UserName = Text
 // Who did something, and when.
 pub data Stamp { user_id: Text, at: Moment }
 
+pub fn Stamp.new(tx: saved_state.Tx) -> Stamp { Stamp { user_id: tx.user_id, at: tx.now } }
+
 pub data SavedRates { scale: Scale, set: Stamp }
 
 pub type State {
@@ -43,15 +45,19 @@ pub State is saved_state.Stored {
   staff_role = Role.clerk.rank()  // The lowest rank for an export that takes `Staff`.
 
   // This runs after every change, whichever mutation, job or sign-up made it. If a rule is broken,
-  // nothing is saved. To add a rule, copy one of these, and test it in state.tests.
+  // nothing is saved. Each `proved require` shows that no mutation can break its rule.
   fn rules(before: State, after: State, edit tx: saved_state.Tx) {
-    // A new table won't compile until it's listed here. Give it a rule, or write `name: _`.
-    State { names, rates: _ } = after
+    State { names, rates } = after
+    role = roles.with_rank(tx.role)
 
     only_own_name = names.all_changes(before.names, (member_id, _, _) => member_id == tx.user_id)
-    tx.guard_rule(
-      "only an admin can set someone else's name",
-      only_own_name or tx.role == Role.admin.rank(),
+    tx.guard_rule("only an admin can set someone else's name", only_own_name or role is :admin)
+
+    log_is_untouched = rates.all_changes(before.rates, (_, _, _) => false)
+    kept_log_keepers = tx.keeps_rule(
+      "only a controller changes timetables, times and rates",
+      log_is_untouched or role is :controller | :admin,
     )
+    proved require kept_log_keepers
   }
 }

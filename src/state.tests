@@ -1,6 +1,11 @@
 // These tests break each rule in `State.rules` on purpose. The mutations never do, so nothing else
 // would notice if a rule were weakened or removed. The same works for a rule that you add.
 
+import ../share/rail_time { date }
+import ../share/refunds { usual_scale }
+
+const stamp = Stamp { user_id: "someone", at: Moment.epoch() }
+
 // Returns whether the rules let `user_id` make this edit.
 fn is_allowed(user_id: Str, role: Int = 0, make_edit: fn(edit State)) -> Bool {
   before = State {}
@@ -14,4 +19,10 @@ test "only an admin can set someone else's name" {
   expect is_allowed("ann", current => current.names.put("ann", "Ann"))
   expect not is_allowed("bo", current => current.names.put("ann", "Ann"))
   expect is_allowed("bo", Role.admin.rank(), current => current.names.put("ann", "Ann"))
+}
+
+test "only a controller changes rates" (role: Role) {
+  saved = SavedRates { scale: usual_scale(), set: stamp }
+  expect is_allowed("bo", role.rank(), db => db.rates.put(date("2027-02-01"), saved))
+    == (role is :controller | :admin)
 }
