@@ -45,3 +45,6 @@ People
 - A band starts on its own minute: with "30 min or more", 29 minutes earn nothing.
 - Every time is Kenya's, whatever the reader's device is set to.
 - Rates have up to 12 bands, and a longer delay has to earn more than a shorter one.
+- A train runs every day from its first day to its last, and a journey takes under 24 hours. So a
+  stop whose time is earlier than the departure's is on the next day.
+- Two timetables can share a train number only if they share no day.

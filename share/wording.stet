@@ -11,6 +11,10 @@ pub fn short_day(day: Date) -> Text {
 
 pub fn full_day(day: Date) -> Text { "{short_day(day)} {day.year}" }
 
+pub fn clock(shown: time.TimeOfDay) -> Text {
+  "{shown.hour.zero_pad(2)}:{shown.minute.zero_pad(2)}"
+}
+
 pub fn duration(minutes: Int) -> Text {
   if minutes < 60 { return "{minutes} min" }
   if minutes % 60 == 0 { "{minutes / 60} h" } else { "{minutes / 60} h {minutes % 60} min" }

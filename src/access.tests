@@ -4,10 +4,12 @@ import server/scenarios { TestClient, anonymous }
 import server/two_worlds
 import ../share/rail_time { date }
 import ../share/refunds { scale_of, usual_scale }
+import ../share/timetable { Timetable, night_train }
 import ./account { joined, signed_in }
 import ./main { play }
 import ./people { invited }
 import ./rates
+import ./trains
 
 // This fails if a user can see or change what's another's, or use what's only for staff. It finds
 // each export by itself. What the app is meant to share is listed here.
@@ -17,6 +19,7 @@ test "each route keeps users apart" with scenarios {
     :shared("/_calls/account/join"),
     :shared("/_calls/reset/*"),
     :shared("/_calls/rates/list"),
+    :shared("/_calls/trains/list /_calls/trains/one"),
   ])
 }
 
@@ -39,7 +42,7 @@ test "only an admin can tell what a member's email address is" with scenarios {
 // List what a lower role may use after `except`, so that a route that's added later is refused too.
 const not_for_clerks = """
   /_calls/* except /_calls/account/* /_calls/reset/* /_calls/session /_calls/sign_out
-  /_calls/rates/list
+  /_calls/rates/list /_calls/trains/list /_calls/trains/one
   """
 
 // This is called for each of two users, on one server. If the test can't make an export work, it
@@ -53,7 +56,11 @@ fn set_up_users(name: Str) -> Customer {
   Customer {
     people: [user],
     staff: [copy admin, copy clerk],  // They may see every user's data.
-    staff_only: ["/_calls/people/*", "/_calls/rates/* except /_calls/rates/list"],
+    staff_only: [
+      "/_calls/people/*",
+      "/_calls/rates/* except /_calls/rates/list",
+      "/_calls/trains/* except /_calls/trains/list /_calls/trains/one",
+    ],
     refused: [(signed_out, "/_calls/account/me"), (clerk, not_for_clerks)],
     leavers: [(leaver, admin.new_call(Server.people.set_disabled(leaver_id, true)))],
   }
@@ -66,4 +73,10 @@ fn set_up_railway(admin: TestClient, name: Str) {
   _ = admin.send(
     Server.rates.update(first_day, Edit.of(scale_of([(10, 10), (20, 20)]), usual_scale()))
   )
+  train = Timetable { ..night_train(), number: name }
+  train_id = admin.send(Server.trains.add(train))
+  _ = admin.send(Server.trains.update(train_id, Edit.of(train, Timetable {
+    ..train,
+    name: "Mail",
+  })))
 }

@@ -5,6 +5,7 @@ import server/members
 import server/saved_state
 import server/store
 import ../share/refunds { Scale }
+import ../share/timetable { Timetable }
 import ./roles { Role }
 
 // A form shows the message that follows each `where`.
@@ -17,11 +18,13 @@ pub data Stamp { user_id: Text, at: Moment }
 pub fn Stamp.new(tx: saved_state.Tx) -> Stamp { Stamp { user_id: tx.user_id, at: tx.now } }
 
 pub data SavedRates { scale: Scale, set: Stamp }
+pub data SavedTrain { timetable: Timetable, set: Stamp }
 
 pub type State {
   // By user id. Show these to others, and not email addresses.
   pub names: store.Table<Text, UserName> = store.Table(),
-  pub rates: store.Table<Date, SavedRates> = store.Table(),  // by the first day that they apply
+  pub rates: store.Table<Date, SavedRates> = store.Table(),   // by the first day that they apply
+  pub trains: store.Table<Text, SavedTrain> = store.Table(),  // by id
 }
 
 pub State is store.Tables
@@ -47,13 +50,14 @@ pub State is saved_state.Stored {
   // This runs after every change, whichever mutation, job or sign-up made it. If a rule is broken,
   // nothing is saved. Each `proved require` shows that no mutation can break its rule.
   fn rules(before: State, after: State, edit tx: saved_state.Tx) {
-    State { names, rates } = after
+    State { names, rates, trains } = after
     role = roles.with_rank(tx.role)
 
     only_own_name = names.all_changes(before.names, (member_id, _, _) => member_id == tx.user_id)
     tx.guard_rule("only an admin can set someone else's name", only_own_name or role is :admin)
 
     log_is_untouched = rates.all_changes(before.rates, (_, _, _) => false)
+      and trains.all_changes(before.trains, (_, _, _) => false)
     kept_log_keepers = tx.keeps_rule(
       "only a controller changes timetables, times and rates",
       log_is_untouched or role is :controller | :admin,

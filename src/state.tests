@@ -3,6 +3,7 @@
 
 import ../share/rail_time { date }
 import ../share/refunds { usual_scale }
+import ../share/timetable { night_train }
 
 const stamp = Stamp { user_id: "someone", at: Moment.epoch() }
 
@@ -21,8 +22,10 @@ test "only an admin can set someone else's name" {
   expect is_allowed("bo", Role.admin.rank(), current => current.names.put("ann", "Ann"))
 }
 
-test "only a controller changes rates" (role: Role) {
-  saved = SavedRates { scale: usual_scale(), set: stamp }
-  expect is_allowed("bo", role.rank(), db => db.rates.put(date("2027-02-01"), saved))
-    == (role is :controller | :admin)
+test "only a controller changes timetables, times and rates" (role: Role) {
+  may = role is :controller | :admin
+  rates = SavedRates { scale: usual_scale(), set: stamp }
+  expect is_allowed("bo", role.rank(), db => db.rates.put(date("2027-02-01"), rates)) == may
+  train = SavedTrain { timetable: night_train(), set: stamp }
+  expect is_allowed("bo", role.rank(), db => db.trains.put("new", train)) == may
 }

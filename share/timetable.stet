@@ -1,0 +1,50 @@
+// A train's daily timetable.
+import time { Date }
+import ./rail_time { ClockTime, Day, RailTime }
+import ./wording
+
+pub type TrainNumber = Text
+  where not it.is_blank() and it.char_count() <= 8, "Enter a number of up to 8 characters."
+
+pub type TrainName = Text
+  where not it.is_blank() and it.char_count() <= 40, "Enter a name of up to 40 characters."
+
+pub type Station = Text
+  where not it.is_blank() and it.char_count() <= 40, "Enter a station of up to 40 characters."
+
+// A stop is known by its station. `row` only tells a form's rows apart.
+pub data Stop { key row: Int, station: Station, due: ClockTime }
+
+pub data Timetable {
+  number: TrainNumber,
+  name: TrainName,
+  origin: Station,
+  departs: ClockTime,
+  stops: List<Stop>,
+  first_day: Day,
+  last_day: Day? = none,
+} where 1 <= stops.size <= 50, "Give the train from 1 to 50 stops."
+
+pub fn Timetable.runs_on(self, day: Date) -> Bool {
+  @first_day <= day and day <= (@last_day else day)
+}
+
+pub fn Timetable.departure(self, day: Date) -> RailTime { RailTime { day, clock: @departs } }
+
+// A journey takes under a day, so a stop whose clock is before the departure's is on the next day.
+pub fn Timetable.due_at(self, stop: Stop, day: Date) -> RailTime { @departure(day).next(stop.due) }
+
+pub fn Timetable.stops_in_order(self) -> List<Stop> {
+  @stops.sorted_by(stop => rail_time.minutes_until(@departs, stop.due))
+}
+
+pub fn Timetable.calls_at(self, station: Str) -> Bool {
+  @stops.any(stop => stop.station == station)
+}
+
+pub fn Timetable.title(self) -> Text { "{@number} {@name}" }
+
+pub fn Timetable.route(self) -> Text {
+  stops = @stops_in_order()
+  "{wording.clock(@departs)} {@origin} to {stops[stops.size - 1].station}"
+}

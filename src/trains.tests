@@ -1,0 +1,53 @@
+import server/scenarios
+import ../share/rail_time { date }
+import ../share/timetable { night_train, stops_of }
+import ./main { play }
+import ./people { invited }
+import ./railway { controller }
+
+test "a timetable that makes no sense is refused, with the reason" with scenarios {
+  play(() => {
+    otieno = controller()
+    mistakes = [
+      (stops_of([("Voi", "23:40"), ("voi ", "23:50")]), "listed twice"),
+      (stops_of([("Mombasa", "23:40")]), "listed twice"),
+      (stops_of([("Voi", "22:00")]), "in the minute that it leaves"),
+    ]
+    for (stops, reason) in mistakes {
+      expect otieno.send(Server.trains.add(Timetable { ..night_train(), stops })) fails e
+        and e.message.contains(reason)
+    }
+
+    backwards = Timetable { ..night_train(), last_day: date("2026-12-31") }
+    expect otieno.send(Server.trains.add(backwards)) fails e
+      and e.message == "The last day can't be before the first."
+  })
+}
+
+test "a number is only used again once its old timetable has ended" with scenarios {
+  play(() => {
+    otieno = controller()
+    _ = otieno.send(Server.trains.add(Timetable { ..night_train(), last_day: date("2027-03-31") }))
+    too_soon = Timetable {
+      ..night_train(),
+      number: "n2",
+      first_day: date(each("2027-03-31", "2026-06-01")),
+    }
+
+    expect otieno.send(Server.trains.add(too_soon)) fails e and e.message.contains("Another train")
+    _ = otieno.send(Server.trains.add(Timetable { ..night_train(), first_day: date("2027-04-01") }))
+  })
+}
+
+test "a clerk or a passenger can read a timetable, but not change one" with scenarios {
+  play(() => {
+    id = controller().send(Server.trains.add(night_train()))
+    (other, _) = invited("other", each(:passenger, :clerk))
+    train = other.send(Server.trains.one(id))
+    renumbered = Timetable { ..night_train(), number: "X9" }
+    expect other.send(Server.trains.add(renumbered)) fails e and e.kind is :forbidden
+    expect other.send(Server.trains.update(id, Edit.of(train.timetable, renumbered))) fails e
+      and e.kind is :forbidden
+    expect other.send(Server.trains.remove(Seen.of(train))) fails e and e.kind is :forbidden
+  })
+}
