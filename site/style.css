@@ -23,3 +23,22 @@ fieldset[name=code] { display: contents }
 .field-rows > div { display: grid; grid-template-columns: minmax(0, 1fr) minmax(0, 1fr) 2.25rem; gap: .5rem; align-items: start }
 .field-rows input { width: 100% }
 .field-rows .captions { font-weight: 500 }
+
+.train-number { padding: .1em .45em; margin-inline-end: .15em; border-radius: .25em; background: var(--livery); color: var(--stripe); font-size: .9em }
+
+/* A train's stops along a line. A stop's --tone fills its dot and colors its words. */
+.route { display: flex; margin: 0; padding: .25rem; overflow-x: auto; list-style: none }
+.route li { position: relative; flex: 1 0 6.5rem; margin: 0; padding: 1.5rem .5rem 0 0 }
+.route li:last-child { flex-grow: 0 }
+.route li::before, .route li:not(:last-child)::after { content: ""; position: absolute }
+.route li::before { z-index: 1; top: 0; left: 0; width: 16px; height: 16px; border: 3px solid var(--tone, var(--input)); border-radius: 50%; background: var(--tone, var(--card)) }
+.route li::after { inset: 6px 0 auto 8px; width: 100%; height: 4px; background: var(--border) }
+.route .origin { --tone: var(--muted-foreground) }
+.route b { display: block; font-weight: 600 }
+.route span { font-size: .87rem; color: var(--tone, var(--muted-foreground)) }
+
+@media (max-width: 40rem) {
+  .route { display: block }
+  .route li { display: flex; justify-content: space-between; gap: 1rem; padding: 0 0 .7rem 1.75rem; line-height: 1.15 }
+  .route li::after { inset: 8px auto 0 6px; width: 4px; height: 100% }
+}

@@ -1,3 +1,4 @@
+import test_tabs { css }
 import server/scenarios
 import ../share/rail_time { date }
 import ../share/timetable { night_train, stops_of }
@@ -49,5 +50,44 @@ test "a clerk or a passenger can read a timetable, but not change one" with scen
     expect other.send(Server.trains.update(id, Edit.of(train.timetable, renumbered))) fails e
       and e.kind is :forbidden
     expect other.send(Server.trains.remove(Seen.of(train))) fails e and e.kind is :forbidden
+  })
+}
+
+test "a controller adds a train, edits it, copies it and removes the copy"
+    with scenarios, test_tabs {
+  play(() => {
+    tab = controller().open_tab("/timetables")
+    expect tab.is_visible("There are no trains yet. A controller adds them.")
+    tab.click("Add a train")
+    tab.type("Train number", "N2")
+    tab.type("Name", "Night Express")
+    tab.type("Starts from", "Mombasa")
+    tab.type("Leaves at", "22:00")
+    tab.type("Station 1", "Nairobi")
+    tab.type("Scheduled arrival 1", "03:55")
+    tab.click("Add a stop")
+    tab.type("Station 2", "Voi")
+    tab.type("Scheduled arrival 2", "23:40")
+    tab.click("Save timetable")
+    expect tab.is_visible("Daily from Mon 1 Mar 2027")
+
+    tab.click("Edit N2")
+    tab.type("Scheduled arrival 2", "23:45")
+    tab.click("Save timetable")
+    expect tab.texts(css(".route li"))
+      == ["Mombasa Leaves 22:00", "Voi 23:45", "Nairobi 03:55 next day"]
+
+    tab.click("Copy N2")
+    tab.click("Save timetable")
+    expect tab.screen().contains("Another train N2 runs on some of those days.")
+    tab.type("Train number", "N4")
+    tab.type("Leaves at", "21:00")
+    tab.click("Save timetable")
+    expect tab.texts(css("article h2")) == ["N4 Night Express", "N2 Night Express"]
+
+    tab.click("Edit N4")
+    tab.click("Remove this train")
+    tab.click("Remove")
+    expect tab.texts(css("article h2")) == ["N2 Night Express"]
   })
 }

@@ -7,6 +7,8 @@ import ./account_screen
 import ./people_screen
 import ./rates_screen
 import ./reset_screens
+import ./timetable_forms
+import ./timetables_screen
 import ./welcome { Welcome }
 
 // The page's settings, which an ordinary app leaves as they are.

@@ -1,0 +1,141 @@
+// The screens on which a controller adds a train and edits one.
+import calls
+import editing { Draft }
+import icons { Icon }
+import router
+import widgets/dialog
+import ../../share/timetable { Timetable }
+import ../../src/trains
+import ./layout { Field, Shell }
+import ./today
+
+// `like` is the id of a train to start from.
+view NewTrain(like: Text = "") at "/timetables/new" in Shell {
+  live listed = await Server.trains.list()
+
+  <title>"Add a train"</title>
+  <h1>"Add a train"</h1>
+  <NewTrainForm key={like} model={@listed.first_where(train => train.id == like)?.timetable}/>
+}
+
+view NewTrainForm(model: Timetable?) {
+  var draft = Draft<Timetable>.blank().preset((edit new) => {
+    if model is some(copied) {
+      new.set(Timetable { ..copied, last_day: none })
+    } else {
+      new.stops.add().row.set(0)
+    }
+
+    new.first_day.set(today.day)
+  })
+
+  <form
+    class="card"
+    edits={edit @draft}
+    key={1}
+    on.submit={
+      _ = await Server.trains.add(form)
+      router.push("/timetables")
+    }
+  >
+    <TimetableFields plan={edit @draft}/>
+    <footer>
+      <button type="button" on.click={router.push("/timetables")}>"Cancel"</button>
+      <button class="primary">"Save timetable"</button>
+    </footer>
+  </form>
+}
+
+view TrainEditor(id: Text) at "/timetables/{id}/edit" in Shell {
+  live train = await Server.trains.one(id)
+  live decision = calls.deciding_on(@train)
+  var draft = Draft.of(@train.timetable)
+
+  action remove() {
+    skip if running
+
+    if await dialog.confirm(
+      "Remove {@train.timetable.title()}?",
+      accept: "Remove",
+      is_destructive: true,
+    ) {
+      await Server.trains.remove(@decision.seen)
+      router.push("/timetables")
+    }
+  }
+
+  <title>"Edit {@train.timetable.title()}"</title>
+  <header>
+    <hgroup>
+      <h1>"Edit {@train.timetable.title()}"</h1>
+      <p>"Arrivals that are already logged keep the scheduled time that they were logged with."</p>
+    </hgroup>
+    <button class="ghost" on.click={remove()}>"Remove this train"</button>
+  </header>
+  <form
+    class="card"
+    edits={edit @draft}
+    key={id}
+    on.submit={
+      await Server.trains.update(id, form)
+      router.push("/timetables")
+    }
+  >
+    <TimetableFields plan={edit @draft}/>
+    <footer>
+      <button type="button" on.click={router.push("/timetables")}>"Cancel"</button>
+      <button class="primary">"Save timetable"</button>
+    </footer>
+  </form>
+}
+
+view TimetableFields(edit plan: Draft<Timetable>) {
+  <div class="columns">
+    <div class="field-pairs">
+      <Field label="Train number" placeholder="E2" value={edit @plan.number} required/>
+      <Field label="Name" placeholder="Afternoon Express" value={edit @plan.name} required/>
+      <Field label="Starts from" placeholder="Mombasa" value={edit @plan.origin} required/>
+      <Field label="Leaves at" type="time" value={edit @plan.departs} required/>
+      <Field label="First day" type="date" value={edit @plan.first_day} required/>
+      <Field label="Last day, if any" type="date" value={edit @plan.last_day}/>
+    </div>
+    <div class="stack"><StopFields plan={edit @plan}/></div>
+  </div>
+}
+
+view StopFields(edit plan: Draft<Timetable>) {
+  <div class="field-rows">
+    <div class="captions"><span>"Stops at"</span><span>"Scheduled arrival"</span></div>
+    for i, stop in @plan.stops {
+      <div>
+        <div>
+          <input aria-label="Station {i + 1}" value={edit @plan.stops[i].station} required/>
+        </div>
+        <div>
+          <input
+            aria-label="Scheduled arrival {i + 1}"
+            type="time"
+            value={edit @plan.stops[i].due}
+            required
+          />
+        </div>
+        <button
+          type="button"
+          class="ghost icon"
+          aria-label="Remove stop {i + 1}"
+          on.click={_ = @plan.stops.remove(i)}
+        >
+          <Icon name={icons.x}/>
+        </button>
+      </div>
+    }
+  </div>
+  <div class="row">
+    <button type="button" on.click={@plan.stops.add().row.set(Random.below(1 << 50))}>
+      <Icon name={icons.plus}/>"Add a stop"
+    </button>
+  </div>
+  <p class="muted">
+    "Stops are put in order of time. One that's earlier than the departure is on the next day."
+  </p>
+}
