@@ -48,3 +48,7 @@ People
 - A train runs every day from its first day to its last, and a journey takes under 24 hours. So a
   stop whose time is earlier than the departure's is on the next day.
 - Two timetables can share a train number only if they share no day.
+- A logged arrival keeps its own scheduled time, so editing a timetable changes no delay. A timetable
+  can't lose a stop or a day that has a logged time or a claim.
+- An arrival can't be in the future, or more than two hours early. It can be corrected, with a
+  reason, but not removed. Only staff see the earlier times and the reasons.

@@ -4,6 +4,7 @@ import time { Date }
 
 const ahead_of_utc = 3h
 const minutes_per_day = 1_440
+pub const most_minutes_early = 120
 
 pub type ClockTime = time.TimeOfDay where it.second == 0 and it.ms == 0, "Enter hours and minutes."
 
@@ -60,7 +61,7 @@ pub fn RailTime.next(self, clock: ClockTime) -> RailTime {
 // A controller reads an arrival off a clock, and this finds its day. Trains run very late far more
 // often than very early, so it's taken to be from 2 hours early to 22 hours late.
 pub fn likely_arrival(scheduled: RailTime, clock: ClockTime) -> RailTime {
-  scheduled.plus(-2h).next(clock)
+  scheduled.plus(-1m * most_minutes_early).next(clock)
 }
 
 pub fn RailTime.plus(self, length: Duration) -> RailTime {

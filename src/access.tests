@@ -2,14 +2,17 @@ import calls { Edit }
 import server/access_test { Customer }
 import server/scenarios { TestClient, anonymous }
 import server/two_worlds
+import ../share/arrival { TrainStop }
 import ../share/rail_time { date }
 import ../share/refunds { scale_of, usual_scale }
 import ../share/timetable { Timetable, night_train }
 import ./account { joined, signed_in }
 import ./main { play }
 import ./people { invited }
+import ./railway { saturday, voi_times }
 import ./rates
 import ./trains
+import ./log
 
 // This fails if a user can see or change what's another's, or use what's only for staff. It finds
 // each export by itself. What the app is meant to share is listed here.
@@ -18,8 +21,7 @@ test "each route keeps users apart" with scenarios {
   access_test.run(play, set_up_users, [
     :shared("/_calls/account/join"),
     :shared("/_calls/reset/*"),
-    :shared("/_calls/rates/list"),
-    :shared("/_calls/trains/list /_calls/trains/one"),
+    :shared(railway_reads),
   ])
 }
 
@@ -39,11 +41,20 @@ test "only an admin can tell what a member's email address is" with scenarios {
   })
 }
 
-// List what a lower role may use after `except`, so that a route that's added later is refused too.
-const not_for_clerks = """
-  /_calls/* except /_calls/account/* /_calls/reset/* /_calls/session /_calls/sign_out
-  /_calls/rates/list /_calls/trains/list /_calls/trains/one
+// Everyone who is signed in may read the timetables, the log and the rates.
+const railway_reads = """
+  /_calls/rates/list /_calls/trains/list /_calls/trains/one /_calls/log/runs_on /_calls/log/run
   """
+
+// Each role is refused every route but its own, so one that's added later is refused too.
+const for_passengers: Text =
+  "{railway_reads} /_calls/account/* /_calls/reset/* /_calls/session /_calls/sign_out"
+
+const for_staff: Text = "{for_passengers} /_calls/log/corrections"
+const for_clerks: Text = "{for_staff}"
+const for_controllers: Text = "{for_staff} /_calls/log/* /_calls/rates/* /_calls/trains/*"
+
+fn all_but(routes: Str) -> Text { "/_calls/* except {routes}" }
 
 // This is called for each of two users, on one server. If the test can't make an export work, it
 // prints a line to add here, and a release waits for that.
@@ -52,16 +63,17 @@ fn set_up_users(name: Str) -> Customer {
   expect signed_out.post("/_calls/sign_out", "").status() == 204
   ((clerk, _), (leaver, leaver_id)) =
     (invited("clerk-{name}", :clerk), invited("left-{name}", :clerk))
+  (controller, _) = invited("controller-{name}", :controller)
   set_up_railway(admin, name)
   Customer {
     people: [user],
-    staff: [copy admin, copy clerk],  // They may see every user's data.
-    staff_only: [
-      "/_calls/people/*",
-      "/_calls/rates/* except /_calls/rates/list",
-      "/_calls/trains/* except /_calls/trains/list /_calls/trains/one",
+    staff: [copy admin, copy clerk, copy controller],  // They may see every user's data.
+    staff_only: [all_but(for_passengers)],
+    refused: [
+      (signed_out, "/_calls/account/me"),
+      (clerk, all_but(for_clerks)),
+      (controller, all_but(for_controllers)),
     ],
-    refused: [(signed_out, "/_calls/account/me"), (clerk, not_for_clerks)],
     leavers: [(leaver, admin.new_call(Server.people.set_disabled(leaver_id, true)))],
   }
 }
@@ -79,4 +91,9 @@ fn set_up_railway(admin: TestClient, name: Str) {
     ..train,
     name: "Mail",
   })))
+
+  stop = TrainStop { train_id, day: saturday, station: "Voi" }
+  (logged, corrected) = (voi_times("2027-02-28 00:15"), voi_times("2027-02-28 01:05"))
+  admin.send(Server.log.record(stop, logged))
+  _ = admin.send(Server.log.correct(stop, Edit.of(logged, corrected), "Misheard"))
 }

@@ -1,9 +1,18 @@
 // The railway that the scenes share. A scene starts at noon in Kenya, on Monday 1 March 2027.
+import calls { Edit }
+import time { Date }
 import server/scenarios { TestClient }
-import ../share/rail_time { date }
+import ../share/arrival { Times, TrainStop }
+import ../share/rail_time { date, when }
 import ../share/refunds { usual_scale }
+import ../share/timetable { Timetable, night_train }
+import ./log { Run, RunStop }
 import ./people { invited }
 import ./rates
+import ./trains
+
+// The day on which most scenes' journeys began.
+pub const saturday = Date { year: 2027, month: 2, day: 27 }
 
 pub fn controller(name: Str = "otieno") -> TestClient { invited(name, :controller).0 }
 pub fn clerk(name: Str = "wanjiru") -> TestClient { invited(name, :clerk).0 }
@@ -11,4 +20,43 @@ pub fn clerk(name: Str = "wanjiru") -> TestClient { invited(name, :clerk).0 }
 // From the start of 2027, 30 minutes earn 25%, an hour 50% and two hours 100%.
 pub fn set_usual_rates(staff: TestClient) {
   staff.send(Server.rates.add(usual_scale(), date("2027-01-01")))
+}
+
+// Its methods are about Saturday's night train, and act as the controller.
+pub data Railway { controller: TestClient, train_id: Text }
+
+pub fn open_railway() -> Railway {
+  otieno = controller()
+  set_usual_rates(otieno)
+  train_id = otieno.send(Server.trains.add(night_train()))
+  Railway { controller: otieno, train_id }
+}
+
+pub fn Railway.stop(self, station: Str) -> TrainStop {
+  TrainStop { train_id: @train_id, day: saturday, station }
+}
+
+pub fn Railway.run(self) -> Run { @controller.send(Server.log.run(@train_id, saturday)) }
+
+fn Railway.shown(self, station: Str) -> RunStop {
+  @run().stops.first_where(stop => stop.station == station) else panic("no such stop")
+}
+
+pub fn Railway.arrive(self, station: Str, actual: Str) {
+  times = Times { scheduled: @shown(station).scheduled, actual: when(actual) }
+  @controller.send(Server.log.record(@stop(station), times))
+}
+
+pub fn Railway.correct(self, station: Str, actual: Str) {
+  logged = @shown(station).times else panic("it isn't logged")
+  change = Edit.of(logged, Times { ..logged, actual: when(actual) })
+  _ = @controller.send(Server.log.correct(@stop(station), change, "The station's book says so"))
+}
+
+pub fn Railway.retime(self, edited: Timetable) {
+  _ = @controller.send(Server.trains.update(@train_id, Edit.of(night_train(), edited)))
+}
+
+pub fn voi_times(actual: Str) -> Times {
+  Times { scheduled: when("2027-02-27 23:40"), actual: when(actual) }
 }

@@ -4,6 +4,7 @@ import time { Date }
 import server/members
 import server/saved_state
 import server/store
+import ../share/arrival { StopKey, Times }
 import ../share/refunds { Scale }
 import ../share/timetable { Timetable }
 import ./roles { Role }
@@ -11,6 +12,9 @@ import ./roles { Role }
 // A form shows the message that follows each `where`.
 pub type UserName = Text
   where not it.is_blank() and it.char_count() <= 100, "Enter a name of up to 100 characters."
+
+pub type Reason = Text
+  where not it.is_blank() and it.char_count() <= 300, "Give a reason, in up to 300 characters."
 
 // Who did something, and when.
 pub data Stamp { user_id: Text, at: Moment }
@@ -20,14 +24,28 @@ pub fn Stamp.new(tx: saved_state.Tx) -> Stamp { Stamp { user_id: tx.user_id, at:
 pub data SavedRates { scale: Scale, set: Stamp }
 pub data SavedTrain { timetable: Timetable, set: Stamp }
 
+// A correction has a `reason`, and a stop's first entry doesn't.
+pub data LogEntry { times: Times, reason: Reason? = none, logged: Stamp }
+
+pub data Arrival { latest: LogEntry, earlier: List<LogEntry> = [] }
+
+// The oldest comes first.
+pub fn Arrival.entries(self) -> List<LogEntry> { @earlier + [@latest] }
+
 pub type State {
   // By user id. Show these to others, and not email addresses.
   pub names: store.Table<Text, UserName> = store.Table(),
   pub rates: store.Table<Date, SavedRates> = store.Table(),   // by the first day that they apply
   pub trains: store.Table<Text, SavedTrain> = store.Table(),  // by id
+  pub arrivals: store.Table<StopKey, Arrival> = store.Table(),
 }
 
 pub State is store.Tables
+
+// The rates for a train that left on `day`.
+pub fn State.scale_on(self, day: Date) -> Scale? {
+  @rates.all().through(day).values().last()?.scale
+}
 
 pub const database = saved_state.Database<State>.new()
 
@@ -50,7 +68,7 @@ pub State is saved_state.Stored {
   // This runs after every change, whichever mutation, job or sign-up made it. If a rule is broken,
   // nothing is saved. Each `proved require` shows that no mutation can break its rule.
   fn rules(before: State, after: State, edit tx: saved_state.Tx) {
-    State { names, rates, trains } = after
+    State { names, rates, trains, arrivals } = after
     role = roles.with_rank(tx.role)
 
     only_own_name = names.all_changes(before.names, (member_id, _, _) => member_id == tx.user_id)
@@ -58,10 +76,22 @@ pub State is saved_state.Stored {
 
     log_is_untouched = rates.all_changes(before.rates, (_, _, _) => false)
       and trains.all_changes(before.trains, (_, _, _) => false)
+      and arrivals.all_changes(before.arrivals, (_, _, _) => false)
     kept_log_keepers = tx.keeps_rule(
       "only a controller changes timetables, times and rates",
       log_is_untouched or role is :controller | :admin,
     )
     proved require kept_log_keepers
+
+    keeps_history = arrivals.all_changes(before.arrivals, (_, old_row, new_row) => {
+      previous = old_row else return true
+      new_row is some(next)
+        and next.earlier == previous.entries()
+        and next.latest.reason is not none
+        and next.latest.logged.user_id == tx.user_id
+    })
+
+    kept_history = tx.keeps_rule("a corrected time stays in the log", keeps_history)
+    proved require kept_history
   }
 }

@@ -2,7 +2,9 @@
 import calls { Edit, Seen }
 import unicode
 import server/backend { Staff, Tx, User }
+import ../share/arrival { StopKey }
 import ../share/timetable { Timetable }
+import ../share/wording
 import ./access
 import ./state { SavedTrain, Stamp, State }
 
@@ -41,6 +43,13 @@ export mutation update(
   access.permit(staff.role, :keep_log)
   edited = change.over(timetable_of(db, id))
   check_timetable(db, id, edited)
+  for (_, day, station) in stops_in_use(db, id) {
+    if edited.runs_on(day) and edited.calls_at(station) { continue }
+    fail calls.invalid(
+      "The timetable has to keep {station} on {wording.full_day(day)}, which has a logged time or a claim."
+    )
+  }
+
   db.trains.put(id, SavedTrain { timetable: edited, set: Stamp(tx) })
   edited
 }
@@ -50,8 +59,14 @@ export mutation remove(staff: Staff, edit db: State, seen: Seen<Train>) {
   id = seen.value.id
   saved = db.trains.get(id) else return
   seen.check_unchanged(Train { id, timetable: saved.timetable })
+  if not stops_in_use(db, id).is_empty() {
+    fail calls.invalid("This train has logged times or claims. Give it a last day instead.")
+  }
+
   db.trains.remove(id)
 }
+
+fn stops_in_use(db: State, id: Str) -> List<StopKey> { db.arrivals.all().under(id).keys() }
 
 fn check_timetable(db: State, id: Str, wanted: Timetable) {
   if not wanted.runs_on(wanted.first_day) {

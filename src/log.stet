@@ -1,0 +1,159 @@
+// The one log of train times, from which every claim is answered.
+import calls { Edit }
+import fields
+import time { Date }
+import server/backend { Staff, Tx, User }
+import ../share/arrival { Times, TrainStop }
+import ../share/rail_time { Day, RailTime }
+import ../share/timetable { Timetable }
+import ../share/wording
+import ./access
+import ./account
+import ./state { Arrival, LogEntry, Stamp, State }
+import ./trains { Train }
+
+pub type Reason = state.Reason
+
+// `times` is none until the arrival is logged, and `percent` also until the day has rates.
+pub data RunStop {
+  key station: Text,
+  scheduled: RailTime,
+  times: Times?,
+  percent: Int?,
+  is_corrected: Bool,
+}
+
+pub RunStop is fields.Fields
+
+// One train on one day.
+pub data Run { train: Train, day: Date, stops: List<RunStop> }
+
+pub fn run_of(db: State, train: Train, day: Date) -> Run {
+  scale = db.scale_on(day)
+  stops = train.timetable.stops_in_order().map(stop => {
+    logged = db.arrivals.get((train.id, day, stop.station))
+    times = logged?.latest.times
+    RunStop {
+      station: stop.station,
+      scheduled: times?.scheduled else train.timetable.due_at(stop, day),
+      times,
+      percent: if times is some(known) { scale?.percent_for(known.delay()) } else { none },
+      is_corrected: logged is some(arrival) and not arrival.earlier.is_empty(),
+    }
+  })
+
+  Run { train, day, stops }
+}
+
+export query runs_on(_user: User, db: State, day: Day) -> List<Run> {
+  running = trains.in_departure_order(db).filter(train => train.timetable.runs_on(day))
+  running.map(train => run_of(db, train, day))
+}
+
+export query run(_user: User, db: State, train_id: Text, day: Day) -> Run {
+  run_of(db, Train { id: train_id, timetable: running_train(db, train_id, day) }, day)
+}
+
+pub data Correction {
+  station: Text,
+  before: Times,
+  after: Times,
+  reason: Text,
+  by: Text,
+  at: Moment,
+}
+
+// The latest comes first. A reason may name a passenger, so these are only for staff.
+export query corrections(_staff: Staff, db: State, train_id: Text, day: Day) -> List<Correction> {
+  var found = List<Correction>()
+  for row in db.arrivals.all().under((train_id, day)) {
+    entries = row.value().entries()
+    for i in 1..entries.size {
+      LogEntry { times, reason, logged } = entries[i]
+      found.push(Correction {
+        station: row.key().2,
+        before: entries[i - 1].times,
+        after: times,
+        reason: reason else "",
+        by: account.name_of(db, logged.user_id),
+        at: logged.at,
+      })
+    }
+  }
+
+  found.sorted_by(correction => correction.at).reversed()
+}
+
+export mutation record(staff: Staff, edit db: State, edit tx: Tx, stop: TrainStop, times: Times) {
+  access.permit(staff.role, :keep_log)
+  _ = train_calling_at(db, stop)
+  if db.arrivals.has(stop.key()) {
+    fail calls.invalid(
+      "Someone has already logged {stop.station}. Correct their time if it's wrong."
+    )
+  }
+
+  check_times(stop, times, tx.now)
+  db.arrivals.insert(stop.key(), Arrival { latest: LogEntry { times, logged: Stamp(tx) } })
+}
+
+export mutation correct(
+  staff: Staff,
+  edit db: State,
+  edit tx: Tx,
+  stop: TrainStop,
+  change: Edit<Times>,
+  reason: Reason,
+) -> Times {
+  access.permit(staff.role, :keep_log)
+  saved = db.arrivals.get(stop.key()) else fail calls.not_found("That arrival hasn't been logged.")
+  times = change.over(saved.latest.times)
+  if times == saved.latest.times {
+    fail calls.invalid("Those are the times that the log already has.")
+  }
+
+  check_times(stop, times, tx.now)
+  latest = LogEntry { times, reason, logged: Stamp(tx) }
+  db.arrivals.put(stop.key(), Arrival { latest, earlier: saved.entries() })
+  times
+}
+
+fn running_train(db: State, train_id: Str, day: Date) -> Timetable {
+  train = trains.timetable_of(db, train_id)
+  if not train.runs_on(day) {
+    fail calls.invalid("{train.title()} doesn't run on {wording.full_day(day)}.")
+  }
+
+  train
+}
+
+// Fails unless the train runs on that day, and stops at that station.
+pub fn train_calling_at(db: State, stop: TrainStop) -> Timetable {
+  train = running_train(db, stop.train_id, stop.day)
+  if not train.calls_at(stop.station) {
+    fail calls.invalid("{train.title()} doesn't stop at that station.")
+  }
+
+  train
+}
+
+fn check_times(stop: TrainStop, times: Times, now: Moment) {
+  if time.days_between(stop.day, times.scheduled.day) is not 0..=1 {
+    fail calls.invalid(
+      "The scheduled arrival has to be on the day that the train left, or the next."
+    )
+  }
+
+  if times.actual.is_after(rail_time.at(now)) {
+    fail calls.invalid(
+      "{wording.day_and_clock(times.actual)} hasn't come yet. Log an arrival once it has happened."
+    )
+  }
+
+  // This is what a train that's late past midnight looks like, if it's given the day before's date.
+  if times.delay() < -rail_time.most_minutes_early {
+    fail calls.invalid(
+      "That would be {wording.lateness(times.delay())}. If it arrived after midnight, use the next day's date."
+    )
+  }
+}
