@@ -26,6 +26,11 @@ fieldset[name=code] { display: contents }
 
 .train-number { padding: .1em .45em; margin-inline-end: .15em; border-radius: .25em; background: var(--livery); color: var(--stripe); font-size: .9em }
 
+.punctual { --tone: var(--success) }
+.late { --tone: var(--warning) }
+.refundable { --tone: var(--destructive) }
+.toned { font-weight: 500; color: var(--tone) }
+
 /* A train's stops along a line. A stop's --tone fills its dot and colors its words. */
 .route { display: flex; margin: 0; padding: .25rem; overflow-x: auto; list-style: none }
 .route li { position: relative; flex: 1 0 6.5rem; margin: 0; padding: 1.5rem .5rem 0 0 }
@@ -34,6 +39,8 @@ fieldset[name=code] { display: contents }
 .route li::before { z-index: 1; top: 0; left: 0; width: 16px; height: 16px; border: 3px solid var(--tone, var(--input)); border-radius: 50%; background: var(--tone, var(--card)) }
 .route li::after { inset: 6px 0 auto 8px; width: 100%; height: 4px; background: var(--border) }
 .route .origin { --tone: var(--muted-foreground) }
+.route [aria-current]::before { outline: 2px solid var(--foreground); outline-offset: 2px }
+.route [aria-current] span { font-weight: 700 }
 .route b { display: block; font-weight: 600 }
 .route span { font-size: .87rem; color: var(--tone, var(--muted-foreground)) }
 

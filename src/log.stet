@@ -2,7 +2,7 @@
 import calls { Edit }
 import fields
 import time { Date }
-import server/backend { Staff, Tx, User }
+import server/backend { Now, Staff, Tx, User }
 import ../share/arrival { Times, TrainStop }
 import ../share/rail_time { Day, RailTime }
 import ../share/timetable { Timetable }
@@ -45,9 +45,13 @@ pub fn run_of(db: State, train: Train, day: Date) -> Run {
   Run { train, day, stops }
 }
 
-export query runs_on(_user: User, db: State, day: Day) -> List<Run> {
+pub data DayOfRuns { day: Date, runs: List<Run> }
+
+// The day is today, unless another is chosen.
+export query runs_on(_user: User, db: State, now: Now, chosen: Day?) -> DayOfRuns {
+  day: Date = chosen else rail_time.today(now)
   running = trains.in_departure_order(db).filter(train => train.timetable.runs_on(day))
-  running.map(train => run_of(db, train, day))
+  DayOfRuns { day, runs: running.map(train => run_of(db, train, day)) }
 }
 
 export query run(_user: User, db: State, train_id: Text, day: Day) -> Run {

@@ -1,9 +1,11 @@
-import server/scenarios { TestClient }
+import test_tabs { BrowserTab, css }
+import server/scenarios
 import ../share/rail_time { date, when }
 import ../share/timetable { night_train, stops_of }
+import ./account { joined }
 import ./main { play }
 import ./people { invited }
-import ./railway { controller, open_railway, saturday, voi_times }
+import ./railway { column, controller, open_railway, saturday, voi_times }
 
 test "each stop has its own delay and refund, and another day has none" with scenarios {
   play(() => {
@@ -82,5 +84,35 @@ test "a new timetable doesn't move a logged time, or strand one" with scenarios 
 
     line.retime(Timetable { ..night_train(), stops: stops_of([("Voi", "00:50")]) })
     expect line.run().stops[0].times?.delay() == 85
+  })
+}
+
+// ## Through the page
+
+test "a passenger reads a day's delays, and then one train's times" with scenarios, test_tabs {
+  play(() => {
+    line = open_railway()
+    line.arrive("Mariakani", "2027-02-27 22:23")
+    line.arrive("Voi", "2027-02-28 01:05")
+    line.arrive("Nairobi", "2027-02-28 04:24")
+    tab = joined("amina").open_tab("/log")
+    expect tab.is_visible("Trains leaving on Mon 1 Mar 2027") and tab.is_visible("0 of 4 logged")
+    tab.click("Day before")
+    tab.click("Day before")
+    expect tab.is_visible("3 of 4 logged")
+    expect tab.texts(css(".route .punctual")) == ["Mariakani 2 min early"]
+    expect tab.texts(css(".route .refundable")) == ["Voi 1 h 25 min late"]
+    expect tab.texts(css(".route .unlogged")) == ["Emali Due 02:05"]
+    expect tab.texts(css(".route .late")) == ["Nairobi 29 min late"]
+
+    tab.click("Times of N2")
+    expect column(tab, 2) == ["22:25", "23:40", "02:05 next day", "03:55 next day"]
+    expect column(tab, 3) == ["22:23", "01:05 next day", "Not logged yet", "04:24 next day"]
+    expect column(tab, 4) == ["2 min early", "1 h 25 min late", "–", "29 min late"]
+    expect column(tab, 5) == ["0%", "50%", "–", "0%"]
+
+    tab.click("All trains that day")
+    tab.type("Day", "2026-12-31")
+    expect tab.is_visible("No train runs on this day.")
   })
 }

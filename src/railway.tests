@@ -1,5 +1,6 @@
 // The railway that the scenes share. A scene starts at noon in Kenya, on Monday 1 March 2027.
 import calls { Edit }
+import test_tabs { BrowserTab, css }
 import time { Date }
 import server/scenarios { TestClient }
 import ../share/arrival { Times, TrainStop }
@@ -59,4 +60,9 @@ pub fn Railway.retime(self, edited: Timetable) {
 
 pub fn voi_times(actual: Str) -> Times {
   Times { scheduled: when("2027-02-27 23:40"), actual: when(actual) }
+}
+
+// The texts in one column of a screen's table. The first is number 1.
+pub fn column(tab: BrowserTab, number: Int) -> List<Text> {
+  tab.texts(css("tbody tr > :nth-child({number})")).filter(text => text != "")
 }

@@ -4,9 +4,11 @@ import calls { CallError }
 import site
 import ./layout { Brand, Layout }
 import ./account_screen
+import ./log_screen
 import ./people_screen
 import ./rates_screen
 import ./reset_screens
+import ./run_screen
 import ./timetable_forms
 import ./timetables_screen
 import ./welcome { Welcome }

@@ -37,6 +37,7 @@ pub view Shell(children: view()) in Layout {
     <header>
       <Brand/>
       <nav aria-label="Main">
+        <NavLink to="log" label="Train log"><Icon name={icons.clock}/></NavLink>
         <NavLink to="timetables" label="Timetables"><Icon name={icons.route}/></NavLink>
         <NavLink to="rates" label="Rates"><Icon name={icons.percent}/></NavLink>
       </nav>
