@@ -3,6 +3,8 @@ import time { Date }
 import ./rail_time { ClockTime, Day, RailTime }
 import ./wording
 
+pub const max_stops = 50
+
 pub type TrainNumber = Text
   where not it.is_blank() and it.char_count() <= 8, "Enter a number of up to 8 characters."
 
@@ -23,7 +25,7 @@ pub data Timetable {
   stops: List<Stop>,
   first_day: Day,
   last_day: Day? = none,
-} where 1 <= stops.size <= 50, "Give the train from 1 to 50 stops."
+} where 1 <= stops.size <= max_stops, "Give the train from 1 to 50 stops."
 
 pub fn Timetable.runs_on(self, day: Date) -> Bool {
   @first_day <= day and day <= (@last_day else day)

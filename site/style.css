@@ -49,3 +49,8 @@ fieldset[name=code] { display: contents }
   .route li { display: flex; justify-content: space-between; gap: 1rem; padding: 0 0 .7rem 1.75rem; line-height: 1.15 }
   .route li::after { inset: 8px auto 0 6px; width: 4px; height: 100% }
 }
+.field-pairs { display: grid; grid-template-columns: repeat(2, minmax(0, 1fr)); gap: 1rem; align-content: start }
+.field-pairs input { width: 100% }
+.quick-arrival input { flex: none; width: auto }
+.quick-arrival .form-error { flex-basis: 100%; white-space: normal }
+output { align-self: center; font-weight: 600 }

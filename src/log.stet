@@ -68,7 +68,8 @@ pub data Correction {
 }
 
 // The latest comes first. A reason may name a passenger, so these are only for staff.
-export query corrections(_staff: Staff, db: State, train_id: Text, day: Day) -> List<Correction> {
+export query corrections(staff: Staff, db: State, train_id: Text, day: Day) -> List<Correction> {
+  access.permit(staff.role, :see_claims)
   var found = List<Correction>()
   for row in db.arrivals.all().under((train_id, day)) {
     entries = row.value().entries()

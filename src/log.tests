@@ -116,3 +116,60 @@ test "a passenger reads a day's delays, and then one train's times" with scenari
     expect tab.is_visible("No train runs on this day.")
   })
 }
+
+test "a controller types only the clock, and it lands on the right side of midnight"
+    with scenarios, test_tabs {
+  play(() => {
+    line = open_railway()
+    tab = line.controller.open_tab("/log/{line.train_id}/{saturday}")
+    tab.type("Arrival at Voi", "01:05")
+    expect tab.is_visible("01:05 next day · 1 h 25 min late")
+    tab.click("Log Voi")
+    expect line.run().stops[1].times == voi_times("2027-02-28 01:05")
+
+    tab.click("Enter dates and times for Emali")
+    tab.type("Scheduled time", "02:30")
+    tab.type("Actual time", "03:10")
+    tab.click("Log arrival")
+    expect tab.count(css("dialog")) == 0
+    expect column(tab, 4) == ["–", "1 h 25 min late", "40 min late", "–"]
+  })
+}
+
+test "a controller is asked about a delay that may be a slip" with scenarios, test_tabs {
+  play(() => {
+    line = open_railway()
+    tab = line.controller.open_tab("/log/{line.train_id}/{saturday}")
+    tab.type("Arrival at Voi", "11:45")
+    tab.click("Log Voi")
+    expect tab.is_visible("Was it really 12 h 5 min late?")
+    tab.click("Cancel")
+    expect line.run().stops[1].times is none
+    tab.click("Log Voi")
+    tab.click("Yes, log it")
+    expect line.run().stops[1].times?.delay() == 725
+  })
+}
+
+test "a correction past midnight needs the next day, and is listed for staff"
+    with scenarios, test_tabs {
+  play(() => {
+    line = open_railway()
+    line.arrive("Voi", "2027-02-27 23:55")
+    tab = line.controller.open_tab("/log/{line.train_id}/{saturday}")
+    tab.click("Correct Voi")
+    tab.type("Actual time", "00:55")
+    tab.type("Reason", "Misheard")
+    tab.click("Save correction")
+    expect tab.screen().contains("If it arrived after midnight, use the next day's date.")
+    tab.type("Actual day", "2027-02-28")
+    tab.click("Save correction")
+    expect column(tab, 4)[1] == "1 h 15 min late" and tab.is_visible("Voi: Misheard")
+    expect tab.is_visible("Was due 23:40, arrived 23:55. Now due 23:40, arrived 00:55 next day.")
+    expect tab.is_visible("otieno, Mon 1 Mar, 12:00")
+
+    passenger = joined("amina").open_tab("/log/{line.train_id}/{saturday}")
+    expect passenger.is_visible("Corrected") and not passenger.screen().contains("Misheard")
+    expect passenger.count(css("tbody button")) == 0
+  })
+}

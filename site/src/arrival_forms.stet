@@ -1,0 +1,111 @@
+// The forms in which a controller logs an arrival and corrects one.
+import calls { Edit }
+import editing { Draft }
+import form_state
+import time { Date }
+import widgets/dialog
+import ../../share/arrival { Times, TrainStop }
+import ../../share/rail_time { ClockTime, RailTime }
+import ../../share/wording
+import ../../src/log { Reason }
+import ./layout { Field }
+
+const surprising_delay = 6 * 60
+
+// A refund can't be taken back, so a very long delay is queried in case it's a slip.
+fn is_meant(times: Times) -> Bool {
+  if times.delay() < surprising_delay { return true }
+  await dialog.confirm(
+    "Was it really {wording.lateness(times.delay())}?",
+    detail: "It was due on {wording.day_and_clock(times.scheduled)}, and you entered {wording.day_and_clock(times.actual)}.",
+    accept: "Yes, log it",
+  )
+}
+
+// This takes just the time on the clock, and shows which day that is before it's saved.
+pub view QuickArrival(stop: TrainStop, scheduled: RailTime) {
+  var clock: ClockTime? = none
+  live times =
+    @clock.map(shown => Times { scheduled, actual: rail_time.likely_arrival(scheduled, shown) })
+
+  <form
+    class="row quick-arrival"
+    on.submit={
+      if @times is some(times) {
+        if await is_meant(times) { await Server.log.record(stop, times) }
+      }
+    }
+  >
+    <input type="time" aria-label="Arrival at {stop.station}" value={edit @clock} required/>
+    <button aria-label="Log {stop.station}">"Log"</button>
+    if @times is some(times) { <Preview day={stop.day} times={times}/> }
+  </form>
+}
+
+view Preview(day: Date, times: Times) {
+  <output>"{wording.clock_from(day, times.actual)} · {wording.lateness(times.delay())}"</output>
+}
+
+// For an arrival whose scheduled time wasn't the timetable's, or that was about a day late.
+pub view ArrivalDialog(stop: TrainStop, scheduled: RailTime, on.close) {
+  var draft = Draft<Times>.blank().preset((edit new) => {
+    new.scheduled.set(scheduled)
+    new.actual.day.set(scheduled.day)
+  })
+
+  action record(times: Times) {
+    skip if running
+
+    if not await is_meant(times) { return }
+    await Server.log.record(stop, times)
+    await on.close()
+  }
+
+  <dialog.Dialog aria-label="Log an arrival" on.close={on.close()}>
+    <form edits={edit @draft} key={stop.station} on.submit={record(form)}>
+      <h2>"Log the arrival at {stop.station}"</h2>
+      <TimesFields day={stop.day} times={edit @draft}/>
+      <footer>
+        <button type="button" on.click={on.close()}>"Cancel"</button>
+        <button class="primary">"Log arrival"</button>
+      </footer>
+    </form>
+  </dialog.Dialog>
+}
+
+pub view CorrectionDialog(stop: TrainStop, logged: Times, on.close) {
+  var draft = Draft.of(logged)
+
+  action correct(change: Edit<Times>, reason: Reason) {
+    skip if running
+
+    if not await is_meant(form_state.typed(change)) { return }
+    await Server.log.correct(stop, change, reason)
+    await on.close()
+  }
+
+  <dialog.Dialog aria-label="Correct a time" on.close={on.close()}>
+    <form edits={edit @draft} key={stop.station} on.submit={correct(form)}>
+      <h2>"Correct the time at {stop.station}"</h2>
+      <TimesFields day={stop.day} times={edit @draft}/>
+      <Field label="Reason" name="reason" required autocomplete="off"/>
+      <p class="muted">
+        "Settled claims that this leaves short are listed for a top-up. No amount goes down."
+      </p>
+      <footer>
+        <button type="button" on.click={on.close()}>"Cancel"</button>
+        <button class="primary">"Save correction"</button>
+      </footer>
+    </form>
+  </dialog.Dialog>
+}
+
+view TimesFields(day: Date, edit times: Draft<Times>) {
+  <div class="field-pairs">
+    <Field label="Scheduled day" type="date" value={edit @times.scheduled.day} required/>
+    <Field label="Scheduled time" type="time" value={edit @times.scheduled.clock} required/>
+    <Field label="Actual day" type="date" value={edit @times.actual.day} required/>
+    <Field label="Actual time" type="time" value={edit @times.actual.clock} required autofocus/>
+  </div>
+  if @times.value() is some(entered) { <Preview day={day} times={entered}/> }
+}
