@@ -52,3 +52,7 @@ People
   can't lose a stop or a day that has a logged time or a claim.
 - An arrival can't be in the future, or more than two hours early. It can be corrected, with a
   reason, but not removed. Only staff see the earlier times and the reasons.
+- A claim names the day on which its train left, and can be made once that train is due to have left.
+  It also waits if that day has no rates. To change a claim, withdraw it and make another.
+- A ticket number is 4 to 20 letters and digits. Case, spaces, hyphens and slashes don't count.
+- Two people can each have an open claim for one ticket, and neither is told of the other's.

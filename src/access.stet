@@ -1,6 +1,9 @@
 // Who may see and do what. Queries and mutations ask here, and don't test the user themselves.
 import calls
+import server/backend { User }
+import server/private_rows
 import ./roles { Role }
+import ./state { Claim, State }
 
 pub type Duty = see_claims | decide_claims | keep_log | manage_people
 
@@ -29,4 +32,27 @@ pub fn may(rank: Int, duty: Duty) -> Bool { has_duty(roles.with_rank(rank), duty
 
 pub fn permit(rank: Int, duty: Duty) {
   if not may(rank, duty) { fail calls.forbidden(refusal(duty)) }
+}
+
+// A claim that the user has been allowed to look inside.
+pub data Opened { id: Text, passenger_id: Text, saved: Claim }
+
+const no_such_claim = "There's no such claim."
+
+// A stranger gets the same answer as for a claim that doesn't exist.
+pub fn find_claim(db: State, user: User, id: Str) -> Opened {
+  claim succeeds
+    == (db.claims.row(id) is some(stored)
+      and (stored.owner == user.id or roles.with_rank(user.role) is not :passenger))
+
+  row = db.claims.get(id) else fail calls.not_found(no_such_claim)
+  reader = private_rows.read_as(if may(user.role, :see_claims) { row.owner } else { user.id })
+  saved = row.read(reader) else fail calls.not_found(no_such_claim)
+  Opened { id, passenger_id: row.owner, saved }
+}
+
+pub fn own_claim(db: State, user: User, id: Str) -> Opened {
+  found = find_claim(db, user, id)
+  if found.passenger_id != user.id { fail calls.forbidden("That isn't your claim.") }
+  found
 }

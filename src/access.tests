@@ -9,7 +9,7 @@ import ../share/timetable { Timetable, night_train }
 import ./account { joined, signed_in }
 import ./main { play }
 import ./people { invited }
-import ./railway { saturday, voi_times }
+import ./railway { Railway, open_railway, saturday, voi_times }
 import ./rates
 import ./trains
 import ./log
@@ -22,6 +22,7 @@ test "each route keeps users apart" with scenarios {
     :shared("/_calls/account/join"),
     :shared("/_calls/reset/*"),
     :shared(railway_reads),
+    :shared_input("POST /_calls/claims/make", "train_id"),  // Anyone can have been on any train.
   ])
 }
 
@@ -41,14 +42,26 @@ test "only an admin can tell what a member's email address is" with scenarios {
   })
 }
 
+test "a passenger can't tell that another has made a claim, even for their ticket" with scenarios {
+  set_time_limit(5m)
+  two_worlds.run(play, worlds => {
+    (line, amina, baraka) = (open_railway(), joined("amina"), joined("baraka"))
+    _ = worlds.secretly(
+      owner: amina,
+      outsiders: [baraka, anonymous()],
+      () => amina.post_call(line.claim_for("KR1001", "Voi", 700)),
+    )
+    _ = baraka.send(line.claim_for("KR1001", "Voi", 700))
+  })
+}
+
 // Everyone who is signed in may read the timetables, the log and the rates.
 const railway_reads = """
   /_calls/rates/list /_calls/trains/list /_calls/trains/one /_calls/log/runs_on /_calls/log/run
   """
 
 // Each role is refused every route but its own, so one that's added later is refused too.
-const for_passengers: Text =
-  "{railway_reads} /_calls/account/* /_calls/reset/* /_calls/session /_calls/sign_out"
+const for_passengers: Text = "{railway_reads} /_calls/claims/* /_calls/account/* /_calls/reset/* /_calls/session /_calls/sign_out"
 
 const for_staff: Text = "{for_passengers} /_calls/log/corrections"
 const for_clerks: Text = "{for_staff}"
@@ -64,7 +77,8 @@ fn set_up_users(name: Str) -> Customer {
   ((clerk, _), (leaver, leaver_id)) =
     (invited("clerk-{name}", :clerk), invited("left-{name}", :clerk))
   (controller, _) = invited("controller-{name}", :controller)
-  set_up_railway(admin, name)
+  line = set_up_railway(admin, name)
+  _ = user.send(line.claim_for("{name}1", "Voi", 700))
   Customer {
     people: [user],
     staff: [copy admin, copy clerk, copy controller],  // They may see every user's data.
@@ -79,13 +93,18 @@ fn set_up_users(name: Str) -> Customer {
 }
 
 // The test copies these requests, which it couldn't make up by itself.
-fn set_up_railway(admin: TestClient, name: Str) {
-  first_day = date(if name == access_test.names[0] { "2027-01-01" } else { "2027-01-02" })
+fn set_up_railway(admin: TestClient, name: Str) -> Railway {
+  (first_day, number) = if name == access_test.names[0] {
+    (date("2027-01-01"), "N2")
+  } else {
+    (date("2027-01-02"), "N4")
+  }
+
   admin.send(Server.rates.add(scale_of([(10, 10), (20, 20)]), first_day))
   _ = admin.send(
     Server.rates.update(first_day, Edit.of(scale_of([(10, 10), (20, 20)]), usual_scale()))
   )
-  train = Timetable { ..night_train(), number: name }
+  train = Timetable { ..night_train(), number }
   train_id = admin.send(Server.trains.add(train))
   _ = admin.send(Server.trains.update(train_id, Edit.of(train, Timetable {
     ..train,
@@ -96,4 +115,5 @@ fn set_up_railway(admin: TestClient, name: Str) {
   (logged, corrected) = (voi_times("2027-02-28 00:15"), voi_times("2027-02-28 01:05"))
   admin.send(Server.log.record(stop, logged))
   _ = admin.send(Server.log.correct(stop, Edit.of(logged, corrected), "Misheard"))
+  Railway { controller: admin, train_id }
 }

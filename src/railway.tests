@@ -1,5 +1,5 @@
 // The railway that the scenes share. A scene starts at noon in Kenya, on Monday 1 March 2027.
-import calls { Edit }
+import calls { Edit, ExportCall }
 import test_tabs { BrowserTab, css }
 import time { Date }
 import server/scenarios { TestClient }
@@ -7,9 +7,11 @@ import ../share/arrival { Times, TrainStop }
 import ../share/rail_time { date, when }
 import ../share/refunds { usual_scale }
 import ../share/timetable { Timetable, night_train }
+import ./claims { NewClaim }
 import ./log { Run, RunStop }
 import ./people { invited }
 import ./rates
+import ./summaries { Summary }
 import ./trains
 
 // The day on which most scenes' journeys began.
@@ -56,6 +58,14 @@ pub fn Railway.correct(self, station: Str, actual: Str) {
 
 pub fn Railway.retime(self, edited: Timetable) {
   _ = @controller.send(Server.trains.update(@train_id, Edit.of(night_train(), edited)))
+}
+
+pub fn Railway.claim_for(self, ticket: Str, station: Str, fare: Int) -> ExportCall<Text> {
+  Server.claims.make(NewClaim { ticket, day: saturday, train_id: @train_id, station, fare })
+}
+
+pub fn latest_claim(passenger: TestClient) -> Summary {
+  copy passenger.send(Server.claims.mine())[0]
 }
 
 pub fn voi_times(actual: Str) -> Times {

@@ -1,13 +1,17 @@
 // What the server saves, and the rules that it follows. Rows are held in memory, and each change is
 // synced to a log on disk before the reply is sent.
+part rules
+
 import time { Date }
 import server/members
+import server/private_rows { Private }
 import server/saved_state
 import server/store
-import ../share/arrival { StopKey, Times }
-import ../share/refunds { Scale }
+import ../share/arrival { StopKey, Times, TrainStop }
+import ../share/refunds { Fare, Scale }
 import ../share/timetable { Timetable }
 import ./roles { Role }
+import ./tickets { Ticket }
 
 // A form shows the message that follows each `where`.
 pub type UserName = Text
@@ -32,12 +36,35 @@ pub data Arrival { latest: LogEntry, earlier: List<LogEntry> = [] }
 // The oldest comes first.
 pub fn Arrival.entries(self) -> List<LogEntry> { @earlier + [@latest] }
 
+pub data Journey { ticket: Ticket, stop: TrainStop, fare: Fare }
+
+pub type Status = open | withdrawn
+
+// Each is saved as a private row, whose owner is the passenger.
+pub data Claim { journey: Journey, made_at: Moment, status: Status = :open, closed: Stamp? = none }
+
+pub data ClaimIndexes {
+  passenger: store.Index<Text>,
+  stop: store.Index<StopKey>,
+  open_ticket: store.Index<Text>,
+}
+
+pub ClaimIndexes is store.Indexes<Text, Private<Claim>> {
+  fn add_keys(edit self, _id: Text, row: Private<Claim>) {
+    Claim { journey, status, .. } = row.read_for_index(@stop)
+    @passenger.add(row.owner)
+    @stop.add(journey.stop.key())
+    if status is :open { @open_ticket.add(journey.ticket) }
+  }
+}
+
 pub type State {
   // By user id. Show these to others, and not email addresses.
   pub names: store.Table<Text, UserName> = store.Table(),
   pub rates: store.Table<Date, SavedRates> = store.Table(),   // by the first day that they apply
   pub trains: store.Table<Text, SavedTrain> = store.Table(),  // by id
   pub arrivals: store.Table<StopKey, Arrival> = store.Table(),
+  pub claims: store.Table<Text, Private<Claim>, store.InMemory, ClaimIndexes> = store.Table(),
 }
 
 pub State is store.Tables
@@ -68,30 +95,35 @@ pub State is saved_state.Stored {
   // This runs after every change, whichever mutation, job or sign-up made it. If a rule is broken,
   // nothing is saved. Each `proved require` shows that no mutation can break its rule.
   fn rules(before: State, after: State, edit tx: saved_state.Tx) {
-    State { names, rates, trains, arrivals } = after
+    // A new table won't compile until it's listed here, as a reminder to give it a rule.
+    State { names, rates: _, trains: _, arrivals: _, claims: _ } = after
     role = roles.with_rank(tx.role)
 
     only_own_name = names.all_changes(before.names, (member_id, _, _) => member_id == tx.user_id)
     tx.guard_rule("only an admin can set someone else's name", only_own_name or role is :admin)
 
-    log_is_untouched = rates.all_changes(before.rates, (_, _, _) => false)
-      and trains.all_changes(before.trains, (_, _, _) => false)
-      and arrivals.all_changes(before.arrivals, (_, _, _) => false)
     kept_log_keepers = tx.keeps_rule(
       "only a controller changes timetables, times and rates",
-      log_is_untouched or role is :controller | :admin,
+      log_is_untouched(before, after) or role is :controller | :admin,
     )
     proved require kept_log_keepers
 
-    keeps_history = arrivals.all_changes(before.arrivals, (_, old_row, new_row) => {
-      previous = old_row else return true
-      new_row is some(next)
-        and next.earlier == previous.entries()
-        and next.latest.reason is not none
-        and next.latest.logged.user_id == tx.user_id
-    })
-
-    kept_history = tx.keeps_rule("a corrected time stays in the log", keeps_history)
+    kept_history = tx.keeps_rule(
+      "a corrected time stays in the log",
+      corrections_are_recorded(before, after, tx.user_id),
+    )
     proved require kept_history
+
+    kept_claims = tx.keeps_rule(
+      "a claim never changes, and a closed one stays closed",
+      claims_are_fixed(before, after),
+    )
+    proved require kept_claims
+
+    kept_hands = tx.keeps_rule(
+      "only its passenger makes or withdraws a claim",
+      claims_are_in_the_right_hands(before, after, tx.user_id),
+    )
+    proved require kept_hands
   }
 }

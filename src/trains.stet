@@ -66,7 +66,10 @@ export mutation remove(staff: Staff, edit db: State, seen: Seen<Train>) {
   db.trains.remove(id)
 }
 
-fn stops_in_use(db: State, id: Str) -> List<StopKey> { db.arrivals.all().under(id).keys() }
+fn stops_in_use(db: State, id: Str) -> List<StopKey> {
+  claimed = db.claims.all_by(it => it.stop).under(id).map(row => row.walk_key())
+  db.arrivals.all().under(id).keys() + claimed
+}
 
 fn check_timetable(db: State, id: Str, wanted: Timetable) {
   if not wanted.runs_on(wanted.first_day) {

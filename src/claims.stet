@@ -1,0 +1,67 @@
+// A passenger's own claims.
+import calls
+import server/backend { Tx, User }
+import server/private_rows { Private }
+import ../share/arrival { TrainStop }
+import ../share/rail_time { Day }
+import ../share/refunds { Fare }
+import ./access { Opened }
+import ./log
+import ./state { Claim, Journey, Stamp, State, Status }
+import ./summaries { Summary, summarize }
+import ./tickets
+
+pub data NewClaim { ticket: Text, day: Day, train_id: Text, station: Text, fare: Fare }
+
+export mutation make(user: User, edit db: State, edit tx: Tx, asked: NewClaim) -> Text {
+  ticket = tickets.parse(asked.ticket)
+    else fail calls.invalid("A ticket number has 4 to 20 letters and digits.", field: "ticket")
+  stop = TrainStop { train_id: asked.train_id, day: asked.day, station: asked.station }
+  if log.train_calling_at(db, stop).departure(stop.day).is_after(rail_time.at(tx.now)) {
+    fail calls.invalid(
+      "That train hasn't left yet. Give the day on which yours left.",
+      field: "day",
+    )
+  }
+
+  check_unclaimed(db, user, ticket)
+  id = tx.new_id()
+  journey = Journey { ticket, stop, fare: asked.fare }
+  db.claims.insert(id, Private(tx.user_id, Claim { journey, made_at: tx.now }))
+  id
+}
+
+// Someone else's open claim is no bar, or a stranger could lock a passenger out of their own
+// ticket.
+fn check_unclaimed(db: State, user: User, ticket: Str) {
+  if db.claims
+      .all_with_key(it => it.open_ticket, ticket)
+      .values()
+      .any(row => row.owner == user.id) {
+    fail calls.invalid("You already have an open claim for this ticket.", field: "ticket")
+  }
+}
+
+// The latest comes first.
+export query mine(user: User, db: State) -> List<Summary> {
+  ids = db.claims.all_with_key(it => it.passenger, user.id).reversed().keys()
+  ids.map(id => summarize(db, user, id))
+}
+
+export mutation withdraw(user: User, edit db: State, edit tx: Tx, id: Text) {
+  found = access.own_claim(db, user, id)
+  check_open(found.saved)
+  close(edit db, tx, found, :withdrawn)
+}
+
+pub fn check_open(saved: Claim) {
+  match saved.status {
+    :open => return
+    :withdrawn => fail calls.invalid("This claim has been withdrawn.")
+  }
+}
+
+pub fn close(edit db: State, tx: Tx, found: Opened, status: Status) {
+  closed = Claim { ..found.saved, status, closed: Stamp(tx) }
+  db.claims.put(found.id, Private(found.passenger_id, closed))
+}

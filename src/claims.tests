@@ -1,0 +1,93 @@
+import server/scenarios { anonymous, wait }
+import ../share/rail_time { date }
+import ../share/refunds { scale_of }
+import ../share/timetable { Timetable, night_train, stops_of }
+import ./account { joined, signed_in }
+import ./main { play }
+import ./railway { latest_claim, open_railway, saturday }
+import ./rates
+
+test "a claim waits for the time at its own stop, and is measured there" with scenarios {
+  play(() => {
+    (line, amina, baraka) = (open_railway(), joined("amina"), joined("baraka"))
+    _ = amina.send(line.claim_for("KR1001", "Voi", 700))
+    _ = baraka.send(line.claim_for("KR1002", "Nairobi", 1_500))
+    line.arrive("Nairobi", "2027-02-28 06:00")
+    expect latest_claim(amina).stage is :waiting_for_time and latest_claim(amina).assessment is none
+    expect latest_claim(baraka).assessment?.worth == 1_500
+    line.arrive("Voi", "2027-02-28 00:15")
+    expect latest_claim(amina).stage is :ready and latest_claim(amina).assessment?.worth == 175
+  })
+}
+
+test "a journey gets the rates of the day its train left, and waits if there are none"
+    with scenarios {
+  play(() => {
+    (line, amina) = (open_railway(), joined("amina"))
+    _ = amina.send(line.claim_for("KR1001", "Nairobi", 1_000))
+    line.arrive("Nairobi", "2027-02-28 04:55")
+    line.controller.send(Server.rates.add(scale_of([(60, 90)]), date("2027-02-28")))
+    expect latest_claim(amina).assessment?.worth == 500
+
+    usual = copy amina.send(Server.rates.list())[1]
+    line.controller.send(Server.rates.remove(calls.Seen.of(usual)))
+    expect latest_claim(amina).stage is :waiting_for_rates
+    line.controller.send(Server.rates.add(scale_of([(60, 70)]), saturday))
+    line.controller.send(Server.rates.add(scale_of([(60, 10)]), date("2027-02-26")))
+    expect latest_claim(amina).assessment?.worth == 700
+  })
+}
+
+test "a claim for a journey that can't have been made is refused" with scenarios {
+  play(() => {
+    (line, amina) = (open_railway(), joined("amina"))
+    good = NewClaim {
+      ticket: "KR1001",
+      day: saturday,
+      train_id: line.train_id,
+      station: "Voi",
+      fare: 700,
+    }
+
+    tonight = NewClaim { ..good, day: date("2027-03-01") }
+    mistakes = [
+      (NewClaim { ..good, ticket: "12" }, "4 to 20 letters and digits"),
+      (NewClaim { ..good, station: "Kisumu" }, "doesn't stop at that station"),
+      (NewClaim { ..good, day: date("2026-12-31") }, "doesn't run on"),
+      (tonight, "hasn't left yet"),
+    ]
+    for (asked, reason) in mistakes {
+      expect amina.send(Server.claims.make(asked)) fails e and e.message.contains(reason)
+    }
+
+    expect anonymous().send(Server.claims.make(good)) fails e and e.kind is :signed_out
+    wait(10h)  // It's then 22:00 in Kenya, though only 19:00 in UTC.
+    _ = amina.send(Server.claims.make(tonight))
+  })
+}
+
+test "a passenger has one open claim for a ticket, and withdraws it to start again" with scenarios {
+  play(() => {
+    (line, amina) = (open_railway(), joined("amina"))
+    id = amina.send(line.claim_for("KR1001", "Voi", 700))
+    expect amina.send(line.claim_for("kr-1001", "Emali", 900)) fails e
+      and e.message.contains("already have an open claim")
+    expect joined("mal").send(Server.claims.withdraw(id)) fails e and e.kind is :not_found
+    expect signed_in("admin").send(Server.claims.withdraw(id)) fails e and e.kind is :forbidden
+
+    amina.send(Server.claims.withdraw(id))
+    expect amina.send(Server.claims.withdraw(id)) fails e
+      and e.message.contains("has been withdrawn")
+    _ = amina.send(line.claim_for("kr-1001", "Emali", 900))
+    expect amina.send(Server.claims.mine()).map(it => it.stage) == [:waiting_for_time, :withdrawn]
+  })
+}
+
+test "a timetable can't lose a stop that a claim is waiting on" with scenarios {
+  play(() => {
+    line = open_railway()
+    _ = joined("amina").send(line.claim_for("KR1001", "Voi", 700))
+    without_voi = Timetable { ..night_train(), stops: stops_of([("Nairobi", "03:55")]) }
+    expect line.retime(without_voi) fails e and e.message.contains("Voi on Sat 27 Feb 2027")
+  })
+}

@@ -1,0 +1,52 @@
+// A claim as the screens show it.
+import fields
+import server/backend { User }
+import ../share/arrival { TrainStop }
+import ./access { Opened }
+import ./account
+import ./assessment { Assessment, assess }
+import ./state { Claim, State }
+import ./trains
+
+pub type Stage = waiting_for_time | waiting_for_rates | ready | withdrawn
+
+pub data Summary {
+  key id: Text,
+  passenger: Text,
+  ticket: Text,
+  train: Text,
+  stop: TrainStop,
+  fare: Int,
+  made_at: Moment,
+  stage: Stage,
+  assessment: Assessment?,
+}
+
+pub Summary is fields.Fields
+
+// Fails unless the user may see this claim.
+pub fn summarize(db: State, user: User, id: Str) -> Summary {
+  Opened { passenger_id, saved, .. } = access.find_claim(db, user, id)
+  journey = saved.journey
+  assessed = assess(db, journey)
+  Summary {
+    id,
+    passenger: account.name_of(db, passenger_id),
+    ticket: journey.ticket,
+    train: trains.timetable_of(db, journey.stop.train_id).title(),
+    stop: journey.stop,
+    fare: journey.fare,
+    made_at: saved.made_at,
+    stage: stage_of(db, saved, assessed),
+    assessment: assessed,
+  }
+}
+
+fn stage_of(db: State, saved: Claim, assessed: Assessment?) -> Stage {
+  match saved.status {
+    :open if assessed is not none => :ready
+    :open if db.arrivals.has(saved.journey.stop.key()) => :waiting_for_rates
+    :open => :waiting_for_time
+    :withdrawn => :withdrawn
+  }
+}
