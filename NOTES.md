@@ -56,3 +56,6 @@ People
   It also waits if that day has no rates. To change a claim, withdraw it and make another.
 - A ticket number is 4 to 20 letters and digits. Case, spaces, hyphens and slashes don't count.
 - Two people can each have an open claim for one ticket, and neither is told of the other's.
+- Settling a claim closes the other open claims for its ticket. A later one is refused, which tells
+  that person that the ticket is settled. A rejected or withdrawn claim leaves its ticket free.
+- A claim whose delay earns nothing is settled at KSh 0, and can be topped up like any other.

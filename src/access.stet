@@ -1,6 +1,6 @@
 // Who may see and do what. Queries and mutations ask here, and don't test the user themselves.
 import calls
-import server/backend { User }
+import server/backend { Staff, Tx, User }
 import server/private_rows
 import ./roles { Role }
 import ./state { Claim, State }
@@ -45,6 +45,11 @@ pub fn find_claim(db: State, user: User, id: Str) -> Opened {
     == (db.claims.row(id) is some(stored)
       and (stored.owner == user.id or roles.with_rank(user.role) is not :passenger))
 
+  claim if succeeds {
+    db.claims.row(id) is some(stored)
+      and identical(stored, private_rows.Private(result.passenger_id, result.saved))
+  }
+
   row = db.claims.get(id) else fail calls.not_found(no_such_claim)
   reader = private_rows.read_as(if may(user.role, :see_claims) { row.owner } else { user.id })
   saved = row.read(reader) else fail calls.not_found(no_such_claim)
@@ -54,5 +59,29 @@ pub fn find_claim(db: State, user: User, id: Str) -> Opened {
 pub fn own_claim(db: State, user: User, id: Str) -> Opened {
   found = find_claim(db, user, id)
   if found.passenger_id != user.id { fail calls.forbidden("That isn't your claim.") }
+  found
+}
+
+// The ids of the other claims for this one's ticket. A passenger isn't told of any.
+pub fn other_claims(db: State, user: User, found: Opened) -> List<Text> {
+  if not may(user.role, :see_claims) { return [] }
+  db.claims
+    .all_with_key(it => it.ticket, found.saved.journey.ticket)
+    .keys()
+    .filter(id => id != found.id)
+}
+
+// The page asks this, so that it offers only what `claim_to_decide` allows.
+pub fn may_decide(user: User, passenger_id: Str) -> Bool {
+  may(user.role, :decide_claims) and passenger_id != user.id
+}
+
+pub fn claim_to_decide(db: State, tx: Tx, staff: Staff, id: Str) -> Opened {
+  permit(staff.role, :decide_claims)
+  found = find_claim(db, User.of_staff(staff), id)
+  if found.passenger_id == tx.user_id {
+    fail calls.forbidden("Another clerk has to decide your own claim.")
+  }
+
   found
 }

@@ -34,6 +34,10 @@ export mutation make(user: User, edit db: State, edit tx: Tx, asked: NewClaim) -
 // Someone else's open claim is no bar, or a stranger could lock a passenger out of their own
 // ticket.
 fn check_unclaimed(db: State, user: User, ticket: Str) {
+  if db.settlements.has(ticket) {
+    fail calls.invalid("This ticket has already been settled.", field: "ticket")
+  }
+
   if db.claims
       .all_with_key(it => it.open_ticket, ticket)
       .values()
@@ -50,13 +54,17 @@ export query mine(user: User, db: State) -> List<Summary> {
 
 export mutation withdraw(user: User, edit db: State, edit tx: Tx, id: Text) {
   found = access.own_claim(db, user, id)
-  check_open(found.saved)
+  check_open(db, found.saved)
   close(edit db, tx, found, :withdrawn)
 }
 
-pub fn check_open(saved: Claim) {
+pub fn check_open(db: State, saved: Claim) {
   match saved.status {
+    :open if db.settlements.has(saved.journey.ticket) =>
+      fail calls.invalid("This ticket has already been settled on another claim.")
     :open => return
+    :settled => fail calls.invalid("This claim has already been settled.")
+    :rejected(_) => fail calls.invalid("This claim has been rejected.")
     :withdrawn => fail calls.invalid("This claim has been withdrawn.")
   }
 }

@@ -1,5 +1,5 @@
 // The railway that the scenes share. A scene starts at noon in Kenya, on Monday 1 March 2027.
-import calls { Edit, ExportCall }
+import calls { Edit, ExportCall, Seen }
 import test_tabs { BrowserTab, css }
 import time { Date }
 import server/scenarios { TestClient }
@@ -11,8 +11,10 @@ import ./claims { NewClaim }
 import ./log { Run, RunStop }
 import ./people { invited }
 import ./rates
+import ./settling { Offer }
 import ./summaries { Summary }
 import ./trains
+import ./details
 
 // The day on which most scenes' journeys began.
 pub const saturday = Date { year: 2027, month: 2, day: 27 }
@@ -66,6 +68,21 @@ pub fn Railway.claim_for(self, ticket: Str, station: Str, fare: Int) -> ExportCa
 
 pub fn latest_claim(passenger: TestClient) -> Summary {
   copy passenger.send(Server.claims.mine())[0]
+}
+
+pub fn offer_on(staff: TestClient, claim_id: Str) -> Offer {
+  shown = staff.send(Server.details.of(claim_id))
+  assessment = shown.summary.assessment else panic("it's still waiting")
+  Offer { claim_id, assessment, other_claims: shown.other_claims.size }
+}
+
+// The call that settles a claim as this person sees it now.
+pub fn settlement_of(staff: TestClient, claim_id: Str) -> ExportCall<()> {
+  Server.settling.settle(Seen.of(offer_on(staff, claim_id)))
+}
+
+pub fn amounts_paid(reader: TestClient, claim_id: Str) -> List<Int> {
+  reader.send(Server.details.of(claim_id)).grants.map(grant => grant.amount)
 }
 
 pub fn voi_times(actual: Str) -> Times {

@@ -4,10 +4,12 @@ import server/http
 import ./account
 import ./account_mail
 import ./claims
+import ./details
 import ./log
 import ./people
 import ./rates
 import ./reset
+import ./settling
 import ./state { database }
 import ./trains
 
@@ -22,10 +24,12 @@ pub fn config() -> http.Config {
 pub fn add(edit router: backend.Router) {
   account.add_routes(edit router)
   claims.add_routes(edit router)
+  details.add_routes(edit router)
   log.add_routes(edit router)
   people.add_routes(edit router)
   rates.add_routes(edit router)
   reset.add_routes(edit router)
+  settling.add_routes(edit router)
   trains.add_routes(edit router)
   backend.add_sign_out(edit router, database)
   router.background(() => account_mail.send_codes(database))

@@ -28,18 +28,69 @@ fn claims_are_fixed(before: State, after: State) -> Bool {
     previous = old_row else return true
     next = new_row else return false
     (was, now) = (inside(previous), inside(next))
-    was.status is :open
-      and next.owner == previous.owner
-      and now.journey == was.journey
-      and now.made_at == was.made_at
+    next.owner == previous.owner and now.journey == was.journey and now.made_at == was.made_at
   })
 }
 
-fn claims_are_in_the_right_hands(before: State, after: State, user_id: Str) -> Bool {
-  after.claims.all_changes(before.claims, (_, _, new_row) => {
+fn closed_claims_stay_closed(before: State, after: State) -> Bool {
+  after.claims.all_old_rows(before.claims, row => inside(row).status is :open)
+}
+
+fn claims_are_in_the_right_hands(before: State, after: State, user_id: Str, role: Role) -> Bool {
+  is_clerk = role is :clerk | :admin
+  claims_are_right = after.claims.all_changes(before.claims, (_, old_row, new_row) => {
     row = new_row else return false
     match inside(row).status {
       :open | :withdrawn => row.owner == user_id
+      :settled | :rejected(_) => old_row is not none and is_clerk and row.owner != user_id
     }
   })
+
+  claims_are_right and after.settlements.all_changes(before.settlements, (_, _, new_row) => {
+    settlement = new_row else return false
+    is_clerk and after.claims.get(settlement.claim_id)?.owner != user_id
+  })
+}
+
+// A settled claim is the one that its ticket's settlement names, and that never names another.
+fn tickets_are_settled_once(before: State, after: State) -> Bool {
+  is_named = after.claims.all_changes(before.claims, (id, _, new_row) => {
+    saved = inside(new_row else return true)
+    saved.status is not :settled or after.settlements.get(saved.journey.ticket)?.claim_id == id
+  })
+
+  is_named and after.settlements.all_changes(before.settlements, (_, old_row, new_row) => {
+    old_row is none or new_row?.claim_id == old_row?.claim_id
+  })
+}
+
+fn grants_are_kept(before: State, after: State) -> Bool {
+  never_falls = after.settlements.all_changes(before.settlements, (_, old_row, new_row) => {
+    previous = old_row else return true
+    new_row is some(next) and next.granted >= previous.granted
+  })
+
+  never_falls and after.payments.all_old_rows(before.payments, _ => false)
+}
+
+fn grants_follow_the_log(before: State, after: State) -> Bool {
+  after.settlements.all_changes(before.settlements, (ticket, _, new_row) => {
+    settlement = new_row else return true
+    saved = inside(after.claims.get(settlement.claim_id) else return false)
+    saved.status is :settled
+      and saved.journey.ticket == ticket
+      and assess(after, saved.journey)?.worth == settlement.granted
+      and settlement.granted <= saved.journey.fare
+  })
+}
+
+fn payments_add_up(before: State, after: State) -> Bool {
+  after.payments.totals_match(
+    before.payments,
+    key: payment => payment.ticket,
+    amount: payment => payment.amount,
+    totals: after.settlements,
+    totals_before: before.settlements,
+    total: settlement => settlement.granted,
+  )
 }

@@ -8,8 +8,9 @@ import server/private_rows { Private }
 import server/saved_state
 import server/store
 import ../share/arrival { StopKey, Times, TrainStop }
-import ../share/refunds { Fare, Scale }
+import ../share/refunds { Amount, Fare, Percent, Scale }
 import ../share/timetable { Timetable }
+import ./assessment { assess }
 import ./roles { Role }
 import ./tickets { Ticket }
 
@@ -38,7 +39,9 @@ pub fn Arrival.entries(self) -> List<LogEntry> { @earlier + [@latest] }
 
 pub data Journey { ticket: Ticket, stop: TrainStop, fare: Fare }
 
-pub type Status = open | withdrawn
+// An open claim is also over once its ticket is settled on another. That isn't saved here, since
+// `settlements` already says it.
+pub type Status = open | settled | rejected(Reason) | withdrawn
 
 // Each is saved as a private row, whose owner is the passenger.
 pub data Claim { journey: Journey, made_at: Moment, status: Status = :open, closed: Stamp? = none }
@@ -46,6 +49,7 @@ pub data Claim { journey: Journey, made_at: Moment, status: Status = :open, clos
 pub data ClaimIndexes {
   passenger: store.Index<Text>,
   stop: store.Index<StopKey>,
+  ticket: store.Index<Text>,
   open_ticket: store.Index<Text>,
 }
 
@@ -54,8 +58,21 @@ pub ClaimIndexes is store.Indexes<Text, Private<Claim>> {
     Claim { journey, status, .. } = row.read_for_index(@stop)
     @passenger.add(row.owner)
     @stop.add(journey.stop.key())
+    @ticket.add(journey.ticket)
     if status is :open { @open_ticket.add(journey.ticket) }
   }
+}
+
+// `granted` includes any top-ups.
+pub data Settlement { claim_id: Text, granted: Amount }
+
+// It keeps the delay and the percentage that it was worked out from, which may change later.
+pub data Payment { ticket: Text, amount: Amount, delay: Int, percent: Percent, made: Stamp }
+
+pub data PaymentIndexes { ticket: store.Index<Text> }
+
+pub PaymentIndexes is store.Indexes<Text, Payment> {
+  fn add_keys(edit self, _id: Text, payment: Payment) { @ticket.add(payment.ticket) }
 }
 
 pub type State {
@@ -65,6 +82,8 @@ pub type State {
   pub trains: store.Table<Text, SavedTrain> = store.Table(),  // by id
   pub arrivals: store.Table<StopKey, Arrival> = store.Table(),
   pub claims: store.Table<Text, Private<Claim>, store.InMemory, ClaimIndexes> = store.Table(),
+  pub settlements: store.Table<Text, Settlement> = store.Table(),  // by ticket
+  pub payments: store.Table<Text, Payment, store.InMemory, PaymentIndexes> = store.Table(),
 }
 
 pub State is store.Tables
@@ -96,7 +115,8 @@ pub State is saved_state.Stored {
   // nothing is saved. Each `proved require` shows that no mutation can break its rule.
   fn rules(before: State, after: State, edit tx: saved_state.Tx) {
     // A new table won't compile until it's listed here, as a reminder to give it a rule.
-    State { names, rates: _, trains: _, arrivals: _, claims: _ } = after
+    State { names, rates: _, trains: _, arrivals: _, claims: _, settlements: _, payments: _ } =
+      after
     role = roles.with_rank(tx.role)
 
     only_own_name = names.all_changes(before.names, (member_id, _, _) => member_id == tx.user_id)
@@ -114,16 +134,38 @@ pub State is saved_state.Stored {
     )
     proved require kept_history
 
-    kept_claims = tx.keeps_rule(
-      "a claim never changes, and a closed one stays closed",
-      claims_are_fixed(before, after),
-    )
+    kept_claims = tx.keeps_rule("what a claim says never changes", claims_are_fixed(before, after))
     proved require kept_claims
 
+    kept_closed =
+      tx.keeps_rule("a closed claim stays closed", closed_claims_stay_closed(before, after))
+    proved require kept_closed
+
     kept_hands = tx.keeps_rule(
-      "only its passenger makes or withdraws a claim",
-      claims_are_in_the_right_hands(before, after, tx.user_id),
+      "its passenger makes or withdraws a claim, and a clerk who isn't its passenger decides it",
+      claims_are_in_the_right_hands(before, after, tx.user_id, role),
     )
     proved require kept_hands
+
+    kept_once =
+      tx.keeps_rule("a ticket is settled only once", tickets_are_settled_once(before, after))
+    proved require kept_once
+
+    kept_grants =
+      tx.keeps_rule("nothing that was granted is reduced", grants_are_kept(before, after))
+    proved require kept_grants
+
+    kept_amounts = tx.keeps_rule(
+      "a ticket is granted what the log gives for its own stop",
+      grants_follow_the_log(before, after),
+    )
+    proved require kept_amounts
+  }
+
+  // A release also tests these on the rows that it starts with.
+  fn invariants(before: State, after: State, edit checks: saved_state.Checks) {
+    kept_totals =
+      checks.keeps_rule("a ticket's payments add up to its grant", payments_add_up(before, after))
+    proved require kept_totals
   }
 }

@@ -94,3 +94,70 @@ test "a claim never changes, and a closed one stays closed" {
   set_status(edit closed, :withdrawn)
   expect not is_allowed_from(closed, "amina", 0, db => set_status(edit db, :open))
 }
+
+// Records a settlement or a top-up of Amina's ticket, with none of the mutations' checks.
+fn grant(edit db: State, claim_id: Str, total: Amount, amount: Amount) {
+  db.settlements.put("KR1001", Settlement { claim_id, granted: total })
+  payment = Payment { ticket: "KR1001", amount, delay: 85, percent: 50, made: stamp }
+  db.payments.insert("{db.payments.size()}", payment)
+}
+
+fn settle_for(edit db: State, amount: Amount) {
+  set_status(edit db, :settled)
+  grant(edit db, "first", amount, amount)
+}
+
+// Amina was granted 175 before the time was corrected, and Bo has also claimed her ticket.
+fn settled_state() -> State {
+  var db = sample_state()
+  settle_for(edit db, 175)
+  db.claims.insert("second", Private("bo", voi_claim))
+  db
+}
+
+fn clerk_may(before: State, make_edit: fn(edit State)) -> Bool {
+  is_allowed_from(before, "wanjiru", Role.clerk.rank(), make_edit)
+}
+
+test "only a clerk decides or tops up a claim, and never their own" (role: Role) {
+  user_id = each("bo", "amina")
+  may = role is :clerk | :admin and user_id != "amina"
+  expect is_allowed(user_id, role.rank(), db => settle_for(edit db, 350)) == may
+  expect is_allowed(user_id, role.rank(), db => set_status(edit db, :rejected("No"))) == may
+  expect is_allowed_from(
+    settled_state(),
+    user_id,
+    role.rank(),
+    db => grant(edit db, "first", 350, 175),
+  ) == may
+}
+
+test "a ticket is granted what the log gives, and nothing before it's logged" {
+  expect not clerk_may(sample_state(), db => settle_for(edit db, each(0, 349, 351)))
+  var unlogged = sample_state()
+  unlogged.arrivals.remove(voi)
+  expect not clerk_may(unlogged, db => settle_for(edit db, each(0, 350)))
+}
+
+test "a ticket is settled only once" {
+  settled = Private("bo", Claim { ..voi_claim, status: :settled })
+  expect not clerk_may(settled_state(), db => db.claims.put("second", settled))
+  expect not clerk_may(settled_state(), db => {
+    db.claims.put("second", settled)
+    grant(edit db, "second", 350, 175)
+  })
+}
+
+test "nothing that was granted is reduced" {
+  var overpaid = sample_state()
+  settle_for(edit overpaid, 700)
+  expect not clerk_may(overpaid, db => {
+    db.settlements.put("KR1001", Settlement { claim_id: "first", granted: 350 })
+    _ = db.payments.update("0", payment => { payment.amount = 350 })
+  })
+}
+
+test "a ticket's payments add up to its grant" {
+  expect not clerk_may(settled_state(), db => grant(edit db, "first", 350, each(0, 350)))
+  expect not clerk_may(settled_state(), db => grant(edit db, "first", 175, 175))
+}

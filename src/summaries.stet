@@ -8,7 +8,14 @@ import ./assessment { Assessment, assess }
 import ./state { Claim, State }
 import ./trains
 
-pub type Stage = waiting_for_time | waiting_for_rates | ready | withdrawn
+pub type Stage =
+  | waiting_for_time
+  | waiting_for_rates
+  | ready
+  | settled
+  | duplicate
+  | rejected
+  | withdrawn
 
 pub data Summary {
   key id: Text,
@@ -20,6 +27,7 @@ pub data Summary {
   made_at: Moment,
   stage: Stage,
   assessment: Assessment?,
+  granted: Int?,  // none unless this claim was settled
 }
 
 pub Summary is fields.Fields
@@ -39,14 +47,22 @@ pub fn summarize(db: State, user: User, id: Str) -> Summary {
     made_at: saved.made_at,
     stage: stage_of(db, saved, assessed),
     assessment: assessed,
+    granted: if saved.status is :settled {
+      db.settlements.get(journey.ticket)?.granted
+    } else {
+      none
+    },
   }
 }
 
 fn stage_of(db: State, saved: Claim, assessed: Assessment?) -> Stage {
   match saved.status {
+    :open if db.settlements.has(saved.journey.ticket) => :duplicate
     :open if assessed is not none => :ready
     :open if db.arrivals.has(saved.journey.stop.key()) => :waiting_for_rates
     :open => :waiting_for_time
+    :settled => :settled
+    :rejected(_) => :rejected
     :withdrawn => :withdrawn
   }
 }

@@ -1,0 +1,55 @@
+// All that's shown on a claim's own screen.
+import server/backend { User }
+import ../share/refunds { Scale }
+import ./access
+import ./account
+import ./log { Run }
+import ./state { State }
+import ./summaries { Summary, summarize }
+import ./trains { Train }
+
+pub data Grant { key id: Text, amount: Int, delay: Int, percent: Int, by: Text, at: Moment }
+pub data Closing { by: Text, at: Moment, reason: Text }
+
+pub data Details {
+  summary: Summary,
+  run: Run,
+  scale: Scale?,
+  grants: List<Grant>,  // the settlement, and then each top-up
+  closing: Closing?,
+  other_claims: List<Summary>,  // for the same ticket, which only staff are sent
+  is_own: Bool,
+  may_decide: Bool,
+}
+
+export query of(user: User, db: State, id: Text) -> Details {
+  found = access.find_claim(db, user, id)
+  (saved, summary) = (found.saved, summarize(db, user, id))
+  stop = summary.stop
+  train = Train { id: stop.train_id, timetable: trains.timetable_of(db, stop.train_id) }
+  Details {
+    summary,
+    run: log.run_of(db, train, stop.day),
+    scale: db.scale_on(stop.day),
+    grants: if saved.status is :settled { grants_for(db, summary.ticket) } else { [] },
+    closing: saved.closed.map(stamp => Closing {
+      by: account.name_of(db, stamp.user_id),
+      at: stamp.at,
+      reason: if saved.status is :rejected(reason) { reason } else { "" },
+    }),
+    other_claims: access.other_claims(db, user, found).map(other => summarize(db, user, other)),
+    is_own: found.passenger_id == user.id,
+    may_decide: access.may_decide(user, found.passenger_id),
+  }
+}
+
+fn grants_for(db: State, ticket: Str) -> List<Grant> {
+  db.payments.all_with_key(it => it.ticket, ticket).to_list().map(((id, payment)) => Grant {
+    id,
+    amount: payment.amount,
+    delay: payment.delay,
+    percent: payment.percent,
+    by: account.name_of(db, payment.made.user_id),
+    at: payment.made.at,
+  })
+}

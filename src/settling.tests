@@ -1,0 +1,127 @@
+import tasks
+import server/scenarios { kill, start }
+import ./account { joined, signed_in }
+import ./main { play }
+import ./railway { amounts_paid, clerk, latest_claim, offer_on, open_railway, settlement_of }
+import ./details
+
+test "a settled ticket can't be settled, claimed, withdrawn or rejected, even after a restart"
+    with scenarios {
+  play(() => {
+    (line, amina, wanjiru) = (open_railway(), joined("amina"), clerk())
+    id = amina.send(line.claim_for("KR1001", "Voi", 700))
+    line.arrive("Voi", "2027-02-28 01:05")
+    settling = settlement_of(wanjiru, id)
+    wanjiru.send(settling)
+    kill()
+    start([])
+
+    expect wanjiru.send(settling) fails e and e.message == "This claim has already been settled."
+    expect wanjiru.send(Server.settling.reject(id, "Oops")) fails e
+      and e.message.contains("settled")
+    expect amina.send(Server.claims.withdraw(id)) fails e and e.message.contains("settled")
+    for passenger in [copy amina, joined("baraka")] {
+      expect passenger.send(line.claim_for("kr 1001", "Nairobi", 1_500)) fails e
+        and e.message == "This ticket has already been settled."
+    }
+
+    expect amounts_paid(amina, id) == [350]
+  })
+}
+
+test "two clerks settle two people's claims for one ticket at once, and only one is paid"
+    with scenarios {
+  play(() => {
+    (line, clerks) = (open_railway(), [clerk(), clerk("kip")])
+    line.arrive("Voi", "2027-02-28 01:05")
+    passengers = [joined("amina"), joined("baraka")]
+    ids = passengers.map(passenger => passenger.send(line.claim_for("KR1001", "Voi", 700)))
+    decisions = ids.map(id => settlement_of(clerks[0], id))
+    simulate(only: [], () => {
+      replies = tasks.map_index(2, i => clerks[i].post_call(decisions[i]))
+      (winner, loser) = if replies[0].status() == 200 { (0, 1) } else { (1, 0) }
+      expect replies[loser].contains("settled on another claim")
+      expect amounts_paid(passengers[winner], ids[winner]) == [350]
+      expect amounts_paid(passengers[loser], ids[loser]).is_empty()
+      expect latest_claim(passengers[loser]).stage is :duplicate
+      expect latest_claim(passengers[loser]).granted is none
+    })
+  })
+}
+
+test "a settlement is paid once, even if the server crashes or its disk fails" with scenarios {
+  set_time_limit(2m)
+  play(() => {
+    (line, amina, wanjiru) = (open_railway(), joined("amina"), clerk())
+    line.arrive("Voi", "2027-02-28 01:05")
+    id = amina.send(line.claim_for("KR1001", "Voi", 700))
+    (same_call, settling) =
+      (wanjiru.with_header("idempotency-key", "once"), settlement_of(wanjiru, id))
+    _ = simulate(() => same_call.post_call(settling))
+    same_call.send(settling)
+    expect amounts_paid(amina, id) == [350]
+  })
+}
+
+test "a clerk is stopped if the time has changed, or the ticket has another claim, since they looked"
+    with scenarios {
+  play(() => {
+    (line, amina, wanjiru) = (open_railway(), joined("amina"), clerk())
+    line.arrive("Voi", "2027-02-28 01:05")
+    id = amina.send(line.claim_for("KR1001", "Voi", 700))
+    behind = settlement_of(wanjiru, id)
+    if each(true, false) {
+      line.correct("Voi", "2027-02-28 00:15")
+    } else {
+      _ = joined("baraka").send(line.claim_for("KR1001", "Voi", 700))
+    }
+
+    expect wanjiru.send(behind) fails e and e.code == "changed_elsewhere"
+    expect amounts_paid(amina, id).is_empty()
+  })
+}
+
+test "a clerk can't name an amount, or borrow another stop's time" with scenarios {
+  play(() => {
+    (line, amina, wanjiru) = (open_railway(), joined("amina"), clerk())
+    line.arrive("Voi", "2027-02-28 01:05")
+    offer = offer_on(wanjiru, amina.send(line.claim_for("KR1001", "Voi", 700)))
+    padded = Offer { ..offer, assessment: Assessment { ..offer.assessment, worth: 700 } }
+    expect wanjiru.send(Server.settling.settle(Seen.of(padded))) fails e
+      and e.code == "changed_elsewhere"
+    borrowed = Offer { ..offer, claim_id: amina.send(line.claim_for("KR1002", "Emali", 700)) }
+    expect wanjiru.send(Server.settling.settle(Seen.of(borrowed))) fails e
+      and e.message.contains("still waiting")
+  })
+}
+
+test "only a clerk decides a claim, and never their own" with scenarios {
+  play(() => {
+    line = open_railway()
+    traveller = if each(true, false) { clerk() } else { signed_in("admin") }
+    line.arrive("Voi", "2027-02-28 01:05")
+    id = traveller.send(line.claim_for("KR1001", "Voi", 700))
+    settling = settlement_of(traveller, id)
+    for person in [copy traveller, copy line.controller, joined("mal")] {
+      expect person.send(settling) fails e and e.kind is :forbidden
+      expect person.send(Server.settling.reject(id, "No")) fails e and e.kind is :forbidden
+    }
+
+    expect not traveller.send(Server.details.of(id)).may_decide
+    expect not line.controller.send(Server.details.of(id)).may_decide
+  })
+}
+
+test "a rejected claim leaves its ticket free to be claimed properly" with scenarios {
+  play(() => {
+    (line, amina, wanjiru) = (open_railway(), joined("amina"), clerk())
+    line.arrive("Voi", "2027-02-28 01:05")
+    wrong = amina.send(line.claim_for("KR1001", "Voi", 7_000))
+    behind = settlement_of(wanjiru, wrong)
+    wanjiru.send(Server.settling.reject(wrong, "The fare was KSh 700."))
+    expect wanjiru.send(behind) fails e and e.message == "This claim has been rejected."
+    right = amina.send(line.claim_for("KR1001", "Voi", 700))
+    wanjiru.send(settlement_of(wanjiru, right))
+    expect amounts_paid(amina, right) == [350] and amounts_paid(amina, wrong).is_empty()
+  })
+}
