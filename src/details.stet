@@ -1,6 +1,5 @@
 // All that's shown on a claim's own screen.
 import server/backend { User }
-import ../share/refunds { Scale }
 import ./access
 import ./account
 import ./log { Run }
@@ -14,7 +13,6 @@ pub data Closing { by: Text, at: Moment, reason: Text }
 pub data Details {
   summary: Summary,
   run: Run,
-  scale: Scale?,
   grants: List<Grant>,  // the settlement, and then each top-up
   closing: Closing?,
   other_claims: List<Summary>,  // for the same ticket, which only staff are sent
@@ -30,7 +28,6 @@ export query of(user: User, db: State, id: Text) -> Details {
   Details {
     summary,
     run: log.run_of(db, train, stop.day),
-    scale: db.scale_on(stop.day),
     grants: if saved.status is :settled { grants_for(db, summary.ticket) } else { [] },
     closing: saved.closed.map(stamp => Closing {
       by: account.name_of(db, stamp.user_id),

@@ -4,6 +4,7 @@ import calls { CallError }
 import site
 import ./layout { Brand, Layout }
 import ./account_screen
+import ./claim_screen
 import ./log_screen
 import ./people_screen
 import ./rates_screen

@@ -1,0 +1,33 @@
+// The parts of a claim that several screens show.
+import ../../share/wording
+import ../../src/summaries { Stage, Summary }
+
+table label_of(stage: Stage) -> Str {
+  :waiting_for_time  => "Waiting for the time"
+  :waiting_for_rates => "Waiting for rates"
+  :ready             => "Ready for a clerk"
+  :settled           => "Settled"
+  :duplicate         => "Settled on another claim"
+  :rejected          => "Rejected"
+  :withdrawn         => "Withdrawn"
+}
+
+table tone_of(stage: Stage) -> Literal {
+  :waiting_for_time or :waiting_for_rates => "warning"
+  :ready                                  => "hue-1"
+  :settled                                => "success"
+  :rejected                               => "danger"
+  :duplicate or :withdrawn                => "muted"
+}
+
+pub view StageBadge(stage: Stage) { <span class="badge {tone_of(stage)}">{label_of(stage)}</span> }
+
+// What has been granted, or else what a clerk is about to be offered.
+pub fn amount_text(summary: Summary) -> Text {
+  amount = if summary.stage is :ready { summary.assessment.map(it => Int(it.worth)) } else { summary.granted }
+  amount.map(wording.shillings) else "–"
+}
+
+pub fn delay_text(summary: Summary) -> Text {
+  summary.assessment.map(it => wording.lateness(it.times.delay())) else "–"
+}
