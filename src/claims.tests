@@ -1,10 +1,11 @@
+import test_tabs { BrowserTab, css }
 import server/scenarios { anonymous, wait }
 import ../share/rail_time { date }
 import ../share/refunds { scale_of }
 import ../share/timetable { Timetable, night_train, stops_of }
 import ./account { joined, signed_in }
 import ./main { play }
-import ./railway { latest_claim, open_railway, saturday }
+import ./railway { clerk, latest_claim, open_railway, saturday, settlement_of }
 import ./rates
 
 test "a claim waits for the time at its own stop, and is measured there" with scenarios {
@@ -89,5 +90,68 @@ test "a timetable can't lose a stop that a claim is waiting on" with scenarios {
     _ = joined("amina").send(line.claim_for("KR1001", "Voi", 700))
     without_voi = Timetable { ..night_train(), stops: stops_of([("Nairobi", "03:55")]) }
     expect line.retime(without_voi) fails e and e.message.contains("Voi on Sat 27 Feb 2027")
+  })
+}
+
+// ## Through the page
+
+fn fill_in_claim(tab: BrowserTab) {
+  tab.type("Ticket number", "kr-1001")
+  tab.type("Day the train left its first station", "2027-02-27")
+  tab.type("Train", "N2 · 22:00 Mombasa to Nairobi")
+  tab.type("Where you got off", "Voi")
+  tab.type("Fare paid (KSh)", "700")
+}
+
+test "a passenger's claim is made once, whatever the network does" with scenarios, test_tabs {
+  play(() => {
+    (line, amina) = (open_railway(), joined("amina"))
+    tab = amina.open_tab("/")
+    expect tab.screen().contains("You have no claims yet.")
+    tab.click("Claim for a delay")
+    fill_in_claim(tab)
+    tab.set_network(each(:ok, :lost_request(1), :lost_reply(1)))
+    tab.click("Send claim")
+    wait(45s)
+    expect tab.is_visible("Ticket KR1001") and amina.send(Server.claims.mine()).size == 1
+    expect latest_claim(amina).stop == line.stop("Voi") and latest_claim(amina).fare == 700
+  })
+}
+
+test "the form explains mistakes, and offers that day's trains and rates"
+    with scenarios, test_tabs {
+  play(() => {
+    open_railway().controller.send(Server.rates.add(scale_of([(60, 90)]), date("2027-02-28")))
+    tab = joined("amina").open_tab("/my-claims/new")
+    expect tab.is_visible("90% back")
+    fill_in_claim(tab)
+    expect tab.is_visible("50% back") and not tab.is_visible("90% back")
+    tab.type("Fare paid (KSh)", "0")
+    tab.click("Send claim")
+    expect tab.is_visible("Enter a fare from 1 to 100,000, in whole shillings.")
+    tab.type("Fare paid (KSh)", "700")
+    tab.type("Ticket number", "#1")
+    tab.click("Send claim")
+    expect tab.texts(css(".field-error")) == ["A ticket number has 4 to 20 letters and digits."]
+    tab.type("Day the train left its first station", "2026-12-31")
+    expect tab.value("Train") == "" and tab.value("Where you got off") == ""
+  })
+}
+
+test "a passenger's total counts only what they have been granted" with scenarios, test_tabs {
+  play(() => {
+    (line, amina, wanjiru) = (open_railway(), joined("amina"), clerk())
+    line.arrive("Voi", "2027-02-28 01:05")
+    for (ticket, fare) in [("KR1001", 700), ("KR1002", 2_100)] {
+      wanjiru.send(settlement_of(wanjiru, amina.send(line.claim_for(ticket, "Voi", fare))))
+    }
+
+    _ = amina.send(line.claim_for("KR1003", "Voi", 400))
+    _ = amina.send(line.claim_for("KR1004", "Emali", 900))
+    _ = joined("baraka").send(line.claim_for("KR1005", "Voi", 700))
+    tab = amina.open_tab("/my-claims")
+    expect tab.is_visible("You've been granted KSh 1,400 in all.")
+    expect tab.texts(css(".stub small")) == ["KR1004", "KR1003", "KR1002", "KR1001"]
+    expect tab.texts(css(".stub b")) == ["–", "KSh 200", "KSh 1,050", "KSh 350"]
   })
 }

@@ -10,7 +10,7 @@ import ./railway { controller, set_usual_rates }
 test "a new server has no rates, and tells those who have joined" with scenarios, test_tabs {
   play(() => {
     expect anonymous().send(Server.rates.list()) fails e and e.kind is :signed_out
-    tab = open_tab("/")
+    tab = open_tab("/rates")
     join_by_form(tab, "amina")
     expect tab.is_visible("No refund rates have been set. Claims wait until they are.")
   })
@@ -20,7 +20,7 @@ test "a controller sets future rates, edits today's and removes them" with scena
   play(() => {
     otieno = controller()
     set_usual_rates(otieno)
-    tab = otieno.open_tab("/")
+    tab = otieno.open_tab("/rates")
     tab.click("Set new rates")
     tab.type("For trains leaving from", "2027-03-02")
     tab.click("Remove band 1")
@@ -45,7 +45,7 @@ test "rates that pay less for longer, or share a first day, are refused" with sc
   play(() => {
     otieno = controller()
     set_usual_rates(otieno)
-    tab = otieno.open_tab("/")
+    tab = otieno.open_tab("/rates")
     tab.click("Set new rates")
     tab.type("Percent of band 2", "5")
     tab.click("Save rates")
@@ -73,7 +73,7 @@ test "a clerk or a passenger can read the rates, but not set them" with scenario
   play(() => {
     set_usual_rates(controller())
     (other, _) = invited("other", each(:passenger, :clerk))
-    expect other.open_tab("/").count(css("main button")) == 0
+    expect other.open_tab("/rates").count(css("main button")) == 0
     seen = copy other.send(Server.rates.list())[0]
     editing = Server.rates.update(seen.first_day, Edit.of(seen.scale, scale_of([(1, 100)])))
     expect other.send(editing) fails e and e.kind is :forbidden

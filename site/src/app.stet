@@ -1,11 +1,15 @@
 // The page. Each screen is a view with an address. To add one, write it in a file of its own and
 // import that file here.
 import calls { CallError }
+import router
 import site
-import ./layout { Brand, Layout }
+import ../../src/account
+import ./layout { Brand, Layout, Shell }
 import ./account_screen
 import ./claim_screen
 import ./log_screen
+import ./my_claims_screen
+import ./new_claim_screen
 import ./people_screen
 import ./rates_screen
 import ./reset_screens
@@ -16,6 +20,15 @@ import ./welcome { Welcome }
 
 // The page's settings, which an ordinary app leaves as they are.
 const config = site.Config {}
+
+// Each person starts at the screen where they do their work.
+view Home() at "/" in Shell {
+  live me = await Server.account.me()
+
+  task go_to_work {
+    router.replace(if @me.duties.has(:keep_log) { "/log" } else { "/my-claims" })
+  }
+}
 
 // This takes a screen's place if there's no such address, or if a query that the screen awaits is
 // refused.

@@ -20,11 +20,18 @@ table tone_of(stage: Stage) -> Literal {
   :duplicate or :withdrawn                => "muted"
 }
 
-pub view StageBadge(stage: Stage) { <span class="badge {tone_of(stage)}">{label_of(stage)}</span> }
+pub view StageBadge(stage: Stage) {
+  <span class="badge {tone_of(stage)}">{label_of(stage)}</span>
+}
 
 // What has been granted, or else what a clerk is about to be offered.
 pub fn amount_text(summary: Summary) -> Text {
-  amount = if summary.stage is :ready { summary.assessment.map(it => Int(it.worth)) } else { summary.granted }
+  amount = if summary.stage is :ready {
+    summary.assessment.map(it => Int(it.worth))
+  } else {
+    summary.granted
+  }
+
   amount.map(wording.shillings) else "–"
 }
 

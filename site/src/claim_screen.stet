@@ -16,7 +16,9 @@ view ClaimScreen(id: Text) at "/claim/{id}" in Shell {
   <header>
     <hgroup>
       <h1>"Ticket {@summary.ticket}"</h1>
-      <p>"{@summary.passenger} · {@summary.train} · {wording.full_day(@stop.day)} · to {@stop.station}"</p>
+      <p>
+        "{@summary.passenger} · {@summary.train} · {wording.full_day(@stop.day)} · to {@stop.station}"
+      </p>
     </hgroup>
     <a class="button" href="/log/{@stop.train_id}/{@stop.day}">"See the log"</a>
   </header>
@@ -35,7 +37,11 @@ view Outcome(shown: Details) {
   action withdraw() {
     skip if running
 
-    if await dialog.confirm("Withdraw this claim?", detail: "You can claim for the ticket again afterwards.", accept: "Withdraw") {
+    if await dialog.confirm(
+      "Withdraw this claim?",
+      detail: "You can claim for the ticket again afterwards.",
+      accept: "Withdraw",
+    ) {
       await Server.claims.withdraw(@summary.id)
     }
   }
@@ -55,10 +61,12 @@ fn explain(shown: Details) -> Text {
   (worth, granted) = (summary.assessment?.worth else 0, summary.granted else 0)
   match summary.stage {
     :waiting_for_time => "The arrival at {summary.stop.station} hasn't been logged yet. This claim goes to a clerk as soon as it is."
-    :waiting_for_rates => "No refund rates have been set for this day. This claim goes to a clerk as soon as they are."
+    :waiting_for_rates =>
+      "No refund rates have been set for this day. This claim goes to a clerk as soon as they are."
     :ready if worth == 0 => "The time logged at {summary.stop.station} earns no refund."
     :ready => "This is granted once a clerk has checked the ticket."
-    :settled if granted > worth => "The log or the rates have changed since, and would now give less. What was granted stays."
+    :settled if granted > worth =>
+      "The log or the rates have changed since, and would now give less. What was granted stays."
     :settled => "If the time is corrected and more is owed, the difference will be added."
     :duplicate => "Someone else claimed this ticket too, and a clerk settled their claim. A ticket is settled only once."
     :rejected => "{shown.closing?.reason else ""}"
@@ -92,10 +100,18 @@ view History(shown: Details) {
     <Happening title="Claimed" by={shown.summary.passenger} at={shown.summary.made_at}/>
     for i, grant in shown.grants {
       verb = if i == 0 { "Settled for" } else { "Topped up by" }
-      <Happening title="{verb} {wording.shillings(grant.amount)} ({wording.lateness(grant.delay)}, {grant.percent}%)" by={grant.by} at={grant.at}/>
+      <Happening
+        title="{verb} {wording.shillings(grant.amount)} ({wording.lateness(grant.delay)}, {grant.percent}%)"
+        by={grant.by}
+        at={grant.at}
+      />
     }
     if shown.closing is some(closing) and shown.grants.is_empty() {
-      <Happening title={if shown.summary.stage is :rejected { "Rejected" } else { "Withdrawn" }} by={closing.by} at={closing.at}/>
+      <Happening
+        title={if shown.summary.stage is :rejected { "Rejected" } else { "Withdrawn" }}
+        by={closing.by}
+        at={closing.at}
+      />
     }
   </ul>
 }

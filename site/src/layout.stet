@@ -37,6 +37,9 @@ pub view Shell(children: view()) in Layout {
     <header>
       <Brand/>
       <nav aria-label="Main">
+        if not @me.duties.has(:see_claims) {
+          <NavLink to="my-claims" label="My claims"><Icon name={icons.ticket}/></NavLink>
+        }
         <NavLink to="log" label="Train log"><Icon name={icons.clock}/></NavLink>
         <NavLink to="timetables" label="Timetables"><Icon name={icons.route}/></NavLink>
         <NavLink to="rates" label="Rates"><Icon name={icons.percent}/></NavLink>
@@ -65,6 +68,7 @@ view AccountMenu(me: Profile) {
         <span class="who wide-only">{me.name}<small>{me.role.name}</small></span>
       }
       if me.duties.has(:manage_people) { <menus.MenuLink href="/people">"People"</menus.MenuLink> }
+      <menus.MenuLink href="/my-claims">"Your own claims"</menus.MenuLink>
       <menus.MenuLink href="/account">"Your account"</menus.MenuLink>
       <menus.MenuItem on.click={Server.sign_out("/")}>"Sign out"</menus.MenuItem>
     </menus.Menu>

@@ -9,7 +9,7 @@ import ./layout { Shell }
 import ./rates_forms { NewRatesDialog, RatesEditor }
 import ./today
 
-view RatesScreen() at "/" in Shell {
+view RatesScreen() at "/rates" in Shell {
   live me = await Server.account.me()
   live listed = await Server.rates.list()
   live may_edit = @me.duties.has(:keep_log)
