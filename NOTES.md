@@ -59,3 +59,4 @@ People
 - Settling a claim closes the other open claims for its ticket. A later one is refused, which tells
   that person that the ticket is settled. A rejected or withdrawn claim leaves its ticket free.
 - A claim whose delay earns nothing is settled at KSh 0, and can be topped up like any other.
+- Raising the rates for past days lists top-ups, as correcting a time does. A clerk has to grant each.

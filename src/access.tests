@@ -63,8 +63,8 @@ const railway_reads = """
 // Each role is refused every route but its own, so one that's added later is refused too.
 const for_passengers: Text = "{railway_reads} /_calls/claims/* /_calls/details/of /_calls/account/* /_calls/reset/* /_calls/session /_calls/sign_out"
 
-const for_staff: Text = "{for_passengers} /_calls/log/corrections"
-const for_clerks: Text = "{for_staff} /_calls/settling/*"
+const for_staff: Text = "{for_passengers} /_calls/log/corrections /_calls/top_ups/list"
+const for_clerks: Text = "{for_staff} /_calls/settling/* /_calls/top_ups/pay"
 const for_controllers: Text = "{for_staff} /_calls/log/* /_calls/rates/* /_calls/trains/*"
 
 fn all_but(routes: Str) -> Text { "/_calls/* except {routes}" }
@@ -80,6 +80,7 @@ fn set_up_users(name: Str) -> Customer {
   line = set_up_railway(admin, name)
   _ = user.send(line.claim_for("{name}1", "Voi", 700))
   admin.send(settlement_of(admin, user.send(line.claim_for("{name}2", "Voi", 700))))
+  line.correct("Voi", "2027-02-28 02:00")
   Customer {
     people: [user],
     staff: [copy admin, copy clerk, copy controller],  // They may see every user's data.

@@ -13,9 +13,9 @@ pub fn assess(db: State, journey: Journey) -> Assessment? {
     own_stop?.latest.times == found.times and found.worth <= journey.fare
   }
 
-  claim (result is none) == (own_stop is none or db.scale_on(journey.stop.day) is none)
+  claim (result is none) == (own_stop is none or state.scale_on(db.rates, journey.stop.day) is none)
 
   times = (try db.arrivals.get(journey.stop.key())).latest.times
-  percent = (try db.scale_on(journey.stop.day)).percent_for(times.delay())
+  percent = (try state.scale_on(db.rates, journey.stop.day)).percent_for(times.delay())
   Assessment { times, percent, worth: refunds.refund(journey.fare, percent) }
 }

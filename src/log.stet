@@ -29,7 +29,7 @@ pub RunStop is fields.Fields
 pub data Run { train: Train, day: Date, stops: List<RunStop> }
 
 pub fn run_of(db: State, train: Train, day: Date) -> Run {
-  scale = db.scale_on(day)
+  scale = state.scale_on(db.rates, day)
   stops = train.timetable.stops_in_order().map(stop => {
     logged = db.arrivals.get((train.id, day, stop.station))
     times = logged?.latest.times

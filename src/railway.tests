@@ -13,6 +13,7 @@ import ./people { invited }
 import ./rates
 import ./settling { Offer }
 import ./summaries { Summary }
+import ./top_ups { TopUp }
 import ./trains
 import ./details
 
@@ -79,6 +80,10 @@ pub fn offer_on(staff: TestClient, claim_id: Str) -> Offer {
 // The call that settles a claim as this person sees it now.
 pub fn settlement_of(staff: TestClient, claim_id: Str) -> ExportCall<()> {
   Server.settling.settle(Seen.of(offer_on(staff, claim_id)))
+}
+
+pub fn top_ups_due(staff: TestClient) -> List<TopUp> {
+  staff.send(Server.top_ups.list()).map(it => it.top_up)
 }
 
 pub fn amounts_paid(reader: TestClient, claim_id: Str) -> List<Int> {

@@ -11,6 +11,7 @@ import ./rates
 import ./reset
 import ./settling
 import ./state { database }
+import ./top_ups
 import ./trains
 
 // To keep one user from filling the server, add `calls_per_tenant` (`stet doc OVERLOAD`).
@@ -30,6 +31,7 @@ pub fn add(edit router: backend.Router) {
   rates.add_routes(edit router)
   reset.add_routes(edit router)
   settling.add_routes(edit router)
+  top_ups.add_routes(edit router)
   trains.add_routes(edit router)
   backend.add_sign_out(edit router, database)
   router.background(() => account_mail.send_codes(database))

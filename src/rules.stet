@@ -75,13 +75,16 @@ fn grants_are_kept(before: State, after: State) -> Bool {
 
 fn grants_follow_the_log(before: State, after: State) -> Bool {
   after.settlements.all_changes(before.settlements, (ticket, _, new_row) => {
-    settlement = new_row else return true
-    saved = inside(after.claims.get(settlement.claim_id) else return false)
-    saved.status is :settled
-      and saved.journey.ticket == ticket
-      and assess(after, saved.journey)?.worth == settlement.granted
-      and settlement.granted <= saved.journey.fare
+    follows_the_log(after, ticket, new_row else return true)
   })
+}
+
+pub fn follows_the_log(db: State, ticket: Str, settlement: Settlement) -> Bool {
+  saved = inside(db.claims.get(settlement.claim_id) else return false)
+  saved.status is :settled
+    and saved.journey.ticket == ticket
+    and assess(db, saved.journey)?.worth == settlement.granted
+    and settlement.granted <= saved.journey.fare
 }
 
 fn payments_add_up(before: State, after: State) -> Bool {

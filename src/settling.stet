@@ -26,10 +26,10 @@ export mutation settle(staff: Staff, edit db: State, edit tx: Tx, seen: Seen<Off
   // The proof that a claim never changes needs this step.
   prove db.claims.row(found.id)?.owner == owner
   db.settlements.insert(ticket, Settlement { claim_id: found.id, granted: assessed.worth })
-  pay(edit db, edit tx, ticket, assessed.worth, assessed)
+  record_payment(edit db, edit tx, ticket, assessed.worth, assessed)
 }
 
-fn pay(edit db: State, edit tx: Tx, ticket: Ticket, amount: Int, basis: Assessment) {
+pub fn record_payment(edit db: State, edit tx: Tx, ticket: Ticket, amount: Int, basis: Assessment) {
   payment = Payment {
     ticket,
     amount,

@@ -89,8 +89,8 @@ pub type State {
 pub State is store.Tables
 
 // The rates for a train that left on `day`.
-pub fn State.scale_on(self, day: Date) -> Scale? {
-  @rates.all().through(day).values().last()?.scale
+pub fn scale_on(rates: store.Table<Date, SavedRates>, day: Date) -> Scale? {
+  rates.all().through(day).values().last()?.scale
 }
 
 pub const database = saved_state.Database<State>.new()

@@ -13,6 +13,7 @@ pub type Stage =
   | waiting_for_rates
   | ready
   | settled
+  | owed_more
   | duplicate
   | rejected
   | withdrawn
@@ -37,6 +38,12 @@ pub fn summarize(db: State, user: User, id: Str) -> Summary {
   Opened { passenger_id, saved, .. } = access.find_claim(db, user, id)
   journey = saved.journey
   assessed = assess(db, journey)
+  granted: Int? = if saved.status is :settled {
+    db.settlements.get(journey.ticket)?.granted
+  } else {
+    none
+  }
+
   Summary {
     id,
     passenger: account.name_of(db, passenger_id),
@@ -45,22 +52,19 @@ pub fn summarize(db: State, user: User, id: Str) -> Summary {
     stop: journey.stop,
     fare: journey.fare,
     made_at: saved.made_at,
-    stage: stage_of(db, saved, assessed),
+    stage: stage_of(db, saved, assessed, granted),
     assessment: assessed,
-    granted: if saved.status is :settled {
-      db.settlements.get(journey.ticket)?.granted
-    } else {
-      none
-    },
+    granted,
   }
 }
 
-fn stage_of(db: State, saved: Claim, assessed: Assessment?) -> Stage {
+fn stage_of(db: State, saved: Claim, assessed: Assessment?, granted: Int?) -> Stage {
   match saved.status {
     :open if db.settlements.has(saved.journey.ticket) => :duplicate
     :open if assessed is not none => :ready
     :open if db.arrivals.has(saved.journey.stop.key()) => :waiting_for_rates
     :open => :waiting_for_time
+    :settled if (assessed?.worth else 0) > (granted else 0) => :owed_more
     :settled => :settled
     :rejected(_) => :rejected
     :withdrawn => :withdrawn

@@ -7,6 +7,7 @@ table label_of(stage: Stage) -> Str {
   :waiting_for_rates => "Waiting for rates"
   :ready             => "Ready for a clerk"
   :settled           => "Settled"
+  :owed_more         => "Owed more"
   :duplicate         => "Settled on another claim"
   :rejected          => "Rejected"
   :withdrawn         => "Withdrawn"
@@ -14,7 +15,7 @@ table label_of(stage: Stage) -> Str {
 
 table tone_of(stage: Stage) -> Literal {
   :waiting_for_time or :waiting_for_rates => "warning"
-  :ready                                  => "hue-1"
+  :ready or :owed_more                    => "hue-1"
   :settled                                => "success"
   :rejected                               => "danger"
   :duplicate or :withdrawn                => "muted"

@@ -68,6 +68,7 @@ fn explain(shown: Details) -> Text {
     :settled if granted > worth =>
       "The log or the rates have changed since, and would now give less. What was granted stays."
     :settled => "If the time is corrected and more is owed, the difference will be added."
+    :owed_more => "The log or the rates have changed since this was granted. Another {wording.shillings(worth - granted)} is owed, which a clerk will add."
     :duplicate => "Someone else claimed this ticket too, and a clerk settled their claim. A ticket is settled only once."
     :rejected => "{shown.closing?.reason else ""}"
     :withdrawn => "Nothing is paid on a claim that has been withdrawn."

@@ -52,16 +52,12 @@ view NewClaimScreen() at "/my-claims/new" in Shell {
         type="date"
         value={edit @draft.day}
         required
-        on.change={drop_choices_no_longer_offered()}
+        on.input={drop_choices_no_longer_offered()}
       />
       <div>
         <label>
           "Train"
-          <select
-            value={edit @draft.train_id}
-            required
-            on.change={drop_choices_no_longer_offered()}
-          >
+          <select value={edit @draft.train_id} required on.input={drop_choices_no_longer_offered()}>
             <option value="">
               if @running.is_empty() { "No train runs on that day" } else { "Choose your train" }
             </option>

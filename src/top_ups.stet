@@ -1,0 +1,76 @@
+// Settled claims that are now owed more, because a time was corrected or the rates were raised.
+import calls { Seen }
+import fields
+import server/backend { Staff, Tx, User }
+import ./access
+import ./assessment { assess }
+import ./settling
+import ./state { Settlement, State }
+import ./summaries { Summary, summarize }
+
+// What a clerk saw when they chose to top a claim up.
+pub data TopUp { claim_id: Text, granted: Int, worth: Int }
+
+pub data Shortfall { summary: Summary, top_up: TopUp, may_decide: Bool }
+
+pub Shortfall is fields.Fields
+
+// The ids of the claims that are owed more.
+pub fn owed_more(db: State, user: User) -> List<Text> {
+  short = db.settlements.all().values().filter(settlement => is_short(db, user, settlement))
+  short.map(settlement => settlement.claim_id)
+}
+
+fn is_short(db: State, user: User, settlement: Settlement) -> Bool {
+  journey = access.find_claim(db, user, settlement.claim_id).saved.journey
+  assess(db, journey) is some(assessed) and assessed.worth > settlement.granted
+}
+
+export query list(staff: Staff, db: State) -> List<Shortfall> {
+  access.permit(staff.role, :see_claims)
+  user = User.of_staff(staff)
+  owed_more(db, user).map(id => {
+    summary = summarize(db, user, id)
+    may_decide = access.may_decide(user, access.find_claim(db, user, id).passenger_id)
+    Shortfall { summary, top_up: top_up_for(summary), may_decide }
+  })
+}
+
+pub fn top_up_for(summary: Summary) -> TopUp {
+  TopUp {
+    claim_id: summary.id,
+    granted: summary.granted else 0,
+    worth: summary.assessment?.worth else 0,
+  }
+}
+
+// Pays all of them, or none if any has changed since the clerk saw it.
+export mutation pay(staff: Staff, edit db: State, edit tx: Tx, seen: Seen<List<TopUp>>) {
+  access.permit(staff.role, :decide_claims)
+  current = seen.value.map(it => top_up_for(summarize(db, User.of_staff(staff), it.claim_id)))
+  seen.check_unchanged(current)
+  spec before = db.settlements
+  for top_up in current {
+    // This is for the proof that every grant follows the log.
+    invariant every ticket: Text {
+      if db.settlements.row(ticket) is some(settlement) and before.row(ticket) != settlement {
+        state.follows_the_log(db, ticket, settlement)
+      }
+    }
+
+    pay_one(edit db, edit tx, staff, top_up.claim_id)
+  }
+}
+
+fn pay_one(edit db: State, edit tx: Tx, staff: Staff, claim_id: Str) {
+  saved = access.claim_to_decide(db, tx, staff, claim_id).saved
+  ticket = saved.journey.ticket
+  nothing_owed = calls.invalid("Ticket {ticket} isn't owed a top-up on this claim.")
+  settlement = db.settlements.get(ticket) else fail nothing_owed
+  assessed = assess(db, saved.journey) else fail nothing_owed
+  is_the_settled_claim = saved.status is :settled and settlement.claim_id == claim_id
+  if not is_the_settled_claim or assessed.worth <= settlement.granted { fail nothing_owed }
+
+  db.settlements.put(ticket, Settlement { ..settlement, granted: assessed.worth })
+  settling.record_payment(edit db, edit tx, ticket, assessed.worth - settlement.granted, assessed)
+}
