@@ -54,3 +54,6 @@ fieldset[name=code] { display: contents }
 .quick-arrival input { flex: none; width: auto }
 .quick-arrival .form-error { flex-basis: 100%; white-space: normal }
 output { align-self: center; font-weight: 600 }
+
+.two-lines small { display: block; font-weight: 400; color: var(--muted-foreground) }
+.two-lines a { font-weight: 600 }

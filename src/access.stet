@@ -34,6 +34,12 @@ pub fn permit(rank: Int, duty: Duty) {
   if not may(rank, duty) { fail calls.forbidden(refusal(duty)) }
 }
 
+// Returns a member of staff as a user for whom `find_claim` opens every claim.
+pub fn claims_reader(staff: Staff) -> User {
+  permit(staff.role, :see_claims)
+  User.of_staff(staff)
+}
+
 // A claim that the user has been allowed to look inside.
 pub data Opened { id: Text, passenger_id: Text, saved: Claim }
 

@@ -17,7 +17,6 @@ pub data Details {
   closing: Closing?,
   other_claims: List<Summary>,  // for the same ticket, which only staff are sent
   is_own: Bool,
-  may_decide: Bool,
 }
 
 export query of(user: User, db: State, id: Text) -> Details {
@@ -36,7 +35,6 @@ export query of(user: User, db: State, id: Text) -> Details {
     }),
     other_claims: access.other_claims(db, user, found).map(other => summarize(db, user, other)),
     is_own: found.passenger_id == user.id,
-    may_decide: access.may_decide(user, found.passenger_id),
   }
 }
 

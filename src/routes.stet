@@ -4,6 +4,7 @@ import server/http
 import ./account
 import ./account_mail
 import ./claims
+import ./desk
 import ./details
 import ./log
 import ./people
@@ -25,6 +26,7 @@ pub fn config() -> http.Config {
 pub fn add(edit router: backend.Router) {
   account.add_routes(edit router)
   claims.add_routes(edit router)
+  desk.add_routes(edit router)
   details.add_routes(edit router)
   log.add_routes(edit router)
   people.add_routes(edit router)

@@ -107,8 +107,8 @@ test "only a clerk decides a claim, and never their own" with scenarios {
       expect person.send(Server.settling.reject(id, "No")) fails e and e.kind is :forbidden
     }
 
-    expect not traveller.send(Server.details.of(id)).may_decide
-    expect not line.controller.send(Server.details.of(id)).may_decide
+    expect not traveller.send(Server.details.of(id)).summary.may_decide
+    expect not line.controller.send(Server.details.of(id)).summary.may_decide
   })
 }
 

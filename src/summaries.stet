@@ -29,6 +29,7 @@ pub data Summary {
   stage: Stage,
   assessment: Assessment?,
   granted: Int?,  // none unless this claim was settled
+  may_decide: Bool,
 }
 
 pub Summary is fields.Fields
@@ -55,6 +56,7 @@ pub fn summarize(db: State, user: User, id: Str) -> Summary {
     stage: stage_of(db, saved, assessed, granted),
     assessment: assessed,
     granted,
+    may_decide: access.may_decide(user, passenger_id),
   }
 }
 

@@ -11,7 +11,7 @@ import ./summaries { Summary, summarize }
 // What a clerk saw when they chose to top a claim up.
 pub data TopUp { claim_id: Text, granted: Int, worth: Int }
 
-pub data Shortfall { summary: Summary, top_up: TopUp, may_decide: Bool }
+pub data Shortfall { summary: Summary, top_up: TopUp }
 
 pub Shortfall is fields.Fields
 
@@ -27,12 +27,10 @@ fn is_short(db: State, user: User, settlement: Settlement) -> Bool {
 }
 
 export query list(staff: Staff, db: State) -> List<Shortfall> {
-  access.permit(staff.role, :see_claims)
-  user = User.of_staff(staff)
+  user = access.claims_reader(staff)
   owed_more(db, user).map(id => {
     summary = summarize(db, user, id)
-    may_decide = access.may_decide(user, access.find_claim(db, user, id).passenger_id)
-    Shortfall { summary, top_up: top_up_for(summary), may_decide }
+    Shortfall { summary, top_up: top_up_for(summary) }
   })
 }
 

@@ -93,7 +93,7 @@ test "a top-up can't be doubled, go to another claim, be paid by the wrong perso
     }
 
     for person in [copy kip, copy line.controller] {
-      expect not person.send(Server.top_ups.list())[0].may_decide
+      expect not person.send(Server.top_ups.list())[0].summary.may_decide
       expect pay_all(person) fails e and e.kind is :forbidden
     }
 

@@ -7,6 +7,7 @@ import ../../src/account
 import ./layout { Brand, Layout, Shell }
 import ./account_screen
 import ./claim_screen
+import ./desk_screen
 import ./log_screen
 import ./my_claims_screen
 import ./new_claim_screen
@@ -26,7 +27,11 @@ view Home() at "/" in Shell {
   live me = await Server.account.me()
 
   task go_to_work {
-    router.replace(if @me.duties.has(:keep_log) { "/log" } else { "/my-claims" })
+    router.replace(match @me.role {
+      :passenger => "/my-claims"
+      :clerk => "/desk"
+      :controller | :admin => "/log"
+    })
   }
 }
 

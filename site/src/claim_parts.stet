@@ -39,3 +39,9 @@ pub fn amount_text(summary: Summary) -> Text {
 pub fn delay_text(summary: Summary) -> Text {
   summary.assessment.map(it => wording.lateness(it.times.delay())) else "–"
 }
+
+pub view JourneyCell(summary: Summary) {
+  <div class="two-lines">
+    "{summary.stop.station} "<small>"{summary.train} · {wording.full_day(summary.stop.day)}"</small>
+  </div>
+}

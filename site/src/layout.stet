@@ -37,7 +37,9 @@ pub view Shell(children: view()) in Layout {
     <header>
       <Brand/>
       <nav aria-label="Main">
-        if not @me.duties.has(:see_claims) {
+        if @me.duties.has(:see_claims) {
+          <NavLink to="desk" label="Claims"><Icon name={icons.inbox}/></NavLink>
+        } else {
           <NavLink to="my-claims" label="My claims"><Icon name={icons.ticket}/></NavLink>
         }
         <NavLink to="log" label="Train log"><Icon name={icons.clock}/></NavLink>

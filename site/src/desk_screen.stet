@@ -1,0 +1,85 @@
+// The clerks' list of claims.
+import extra/data_table { DataTable, Query }
+import widgets/tabs
+import ../../share/wording
+import ../../src/desk { Pile }
+import ./claim_parts { JourneyCell, StageBadge }
+import ./layout { Shell }
+
+table when_empty(pile: Pile) -> Str {
+  :ready      => "No claim is ready. Each one appears here once its arrival is logged."
+  :waiting    => "No claim is waiting for the log."
+  :everything => "Nobody has made a claim yet."
+}
+
+view DeskScreen(
+  edit pile: Pile = :ready,
+  edit search: Text = "",
+  edit page: Int = 1,
+  edit page_size: Int = 25,
+) at "/desk" in Shell {
+  live workload = await Server.desk.workload()
+  live found =
+    await Server.desk.list(@pile, Query { search: @search, page: @page, page_size: @page_size })
+  live query = Query { search: @search, page: @page, page_size: @page_size }
+  live columns = [
+    data_table.column("ticket", "Ticket", sortable: false),
+    data_table.column("journey", "Journey", sortable: false),
+    data_table.column("delay", "Delay", sortable: false),
+    data_table.column("stage", "Status", sortable: false),
+    data_table.column("amount", "Amount", sortable: false, numeric: true),
+  ]
+  live table = data_table.table(
+    @found.rows,
+    row => row.summary.id,
+    @columns,
+    @query,
+    server_total: @found.total,
+    is_loading: @found.query != @query,
+    on.query: (@search, @page, @page_size) = (value.search, value.page, value.page_size),
+  )
+
+  <title>"Claims desk"</title>
+  <hgroup>
+    <h1>"Claims desk"</h1>
+    <p>
+      "{@workload.ready.with_noun("claim is", "claims are")} ready to settle, worth {wording.shillings(@workload.ready_worth)}."
+    </p>
+  </hgroup>
+  <tabs.Tabs
+    id="piles"
+    aria-label="Piles"
+    items={Pile.all}
+    selected={@pile}
+    on.select={(@pile, @page) = (value, 1)}
+  >
+    view label(choice) {
+      match choice {
+        :ready => "Ready ({@workload.ready})"
+        :waiting => "Waiting ({@workload.waiting})"
+        :everything => "All claims"
+      }
+    }
+  </tabs.Tabs>
+  <tabs.Panel id="piles">
+    <DataTable table={@table} label="Claims" empty={when_empty(@pile)}>
+      view cell(row, field) {
+        summary = row.summary
+        match field {
+          "ticket" => <div class="two-lines">
+            <a class="row-link" href="/claim/{summary.id}">{summary.ticket}</a>" "
+            <small>{summary.passenger}</small>
+          </div>
+          "journey" => <JourneyCell summary={summary}/>
+          "delay" => "{claim_parts.delay_text(summary)}"
+          "stage" => <span class="row">
+            <StageBadge stage={summary.stage}/> if row.is_contested {
+              <span class="badge danger">"Contested"</span>
+            }
+          </span>
+          else => <b>{claim_parts.amount_text(summary)}</b>
+        }
+      }
+    </DataTable>
+  </tabs.Panel>
+}

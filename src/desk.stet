@@ -1,0 +1,80 @@
+// The claims desk: everyone's claims, sorted into piles for the staff.
+import fields
+import text_search
+import extra/data_table { Query, ServerPage }
+import server/backend { Staff, User }
+import ./access
+import ./account
+import ./state { State }
+import ./summaries { Summary, summarize }
+import ./tickets
+
+pub type Pile = ready | waiting | everything
+
+pub data DeskRow { summary: Summary, is_contested: Bool }
+
+pub DeskRow is fields.Fields
+
+pub data Workload { ready: Int, ready_worth: Int, waiting: Int }
+
+export query workload(staff: Staff, db: State) -> Workload {
+  open = open_claims(db, access.claims_reader(staff))
+  ready = open.filter(it => it.stage is :ready)
+  Workload {
+    ready: ready.size,
+    ready_worth: ready.sum(it => Int(it.assessment?.worth else 0)),
+    waiting: open.count(is_waiting),
+  }
+}
+
+// Open claims are listed oldest first, so that they're answered in turn.
+export query list(staff: Staff, db: State, pile: Pile, query: Query) -> ServerPage<DeskRow> {
+  user = access.claims_reader(staff)
+  var ids = match pile {
+    :ready => open_claims(db, user).filter(it => it.stage is :ready).map(it => it.id)
+    :waiting => open_claims(db, user).filter(is_waiting).map(it => it.id)
+    :everything => db.claims.all().reversed().keys()
+  }
+
+  words = query.search_words()
+  if not words.is_empty() { ids.retain(id => matches(db, user, id, words)) }
+  page = query.page_of(ids)
+  rows = page.rows.map(id => {
+    summary = summarize(db, user, id)
+    is_undecided = summary.stage is :ready or is_waiting(summary)
+    DeskRow {
+      summary,
+      is_contested: is_undecided and db.claims.count_by(it => it.open_ticket, summary.ticket) > 1,
+    }
+  })
+
+  ServerPage { rows, total: page.total, query }
+}
+
+// The id of the oldest claim that this clerk can settle, other than the one that they're looking
+// at.
+export query next_ready(staff: Staff, db: State, shown_id: Text) -> Text? {
+  user = access.claims_reader(staff)
+  for summary in open_claims(db, user) {
+    if summary.stage is :ready and summary.may_decide and summary.id != shown_id {
+      return summary.id
+    }
+  }
+
+  none
+}
+
+fn open_claims(db: State, user: User) -> List<Summary> {
+  db.claims.all_by(it => it.open_ticket).keys().sorted().map(id => summarize(db, user, id))
+}
+
+fn is_waiting(summary: Summary) -> Bool { summary.stage is :waiting_for_time | :waiting_for_rates }
+
+fn matches(db: State, user: User, id: Str, words: [Text]) -> Bool {
+  found = access.find_claim(db, user, id)
+  journey = found.saved.journey
+  text = "{account.name_of(db, found.passenger_id)} {journey.stop.station}"
+  words.all(
+    word => journey.ticket.contains(tickets.normalize(word)) or text_search.contains(text, word)
+  )
+}
