@@ -51,17 +51,11 @@ export query list(staff: Staff, db: State, pile: Pile, query: Query) -> ServerPa
   ServerPage { rows, total: page.total, query }
 }
 
-// The id of the oldest claim that this clerk can settle, other than the one that they're looking
-// at.
+// The next claim after this one that the clerk can settle. After the newest comes the oldest.
 export query next_ready(staff: Staff, db: State, shown_id: Text) -> Text? {
-  user = access.claims_reader(staff)
-  for summary in open_claims(db, user) {
-    if summary.stage is :ready and summary.may_decide and summary.id != shown_id {
-      return summary.id
-    }
-  }
-
-  none
+  open = open_claims(db, access.claims_reader(staff))
+  ids = open.filter(it => it.stage is :ready and it.may_decide).map(it => it.id)
+  ids.filter(id => id != shown_id).min_by(id => (id < shown_id, id[..]))
 }
 
 fn open_claims(db: State, user: User) -> List<Summary> {

@@ -2,7 +2,7 @@ import test_tabs { css }
 import server/scenarios { wait }
 import ./account { joined }
 import ./main { play }
-import ./railway { clerk, column, open_railway, settlement_of }
+import ./railway { amounts_paid, clerk, column, open_railway, settlement_of }
 
 test "the desk sorts claims into piles, with their amounts" with scenarios, test_tabs {
   play(() => {
@@ -47,5 +47,56 @@ test "the second page starts where the first one ends" with scenarios {
     page = clerk().send(second)
     expect page.total == 5 and page.rows.map(row => row.summary.ticket) == ["KR1004", "KR1005"]
     expect amina.send(second) fails e and e.kind is :forbidden
+  })
+}
+
+test "a clerk works through the claims, rejecting one and settling another"
+    with scenarios, test_tabs {
+  play(() => {
+    (line, amina) = (open_railway(), joined("amina"))
+    line.arrive("Voi", "2027-02-28 01:05")
+    first = amina.send(line.claim_for("KR1001", "Voi", 700))
+    _ = joined("mal").send(line.claim_for("KR1001", "Voi", 9_000))
+    tab = clerk().open_tab("/claim/{first}")
+    expect tab.is_visible("mal, to Voi, fare KSh 9,000")
+    tab.click("Next claim")
+    tab.click("Reject")
+    tab.type("Reason", "The ticket is in another name.")
+    tab.click("Reject claim")
+    expect tab.texts(css(".explanation")) == ["The ticket is in another name."]
+
+    tab.click("Next claim")
+    tab.click("Settle for KSh 350")
+    tab.set_network(:lost_reply(1))
+    tab.click("Settle")
+    wait(45s)
+    expect tab.is_visible("Settled") and amounts_paid(amina, first) == [350]
+    tab.click("Next claim")
+    expect tab.is_visible("No other claim is ready.")
+
+    line.correct("Voi", "2027-02-28 02:00")
+    wait(5s)
+    tab.click("Top up by KSh 350")
+    tab.click("Grant")
+    expect tab.texts(css(".amount")) == ["KSh 700"]
+    expect tab.is_visible("Topped up by KSh 350 (2 h 20 min late, 100%)")
+  })
+}
+
+test "a time that's corrected while the clerk is confirming stops the settlement"
+    with scenarios, test_tabs {
+  play(() => {
+    (line, amina) = (open_railway(), joined("amina"))
+    line.arrive("Voi", "2027-02-28 00:15")
+    id = amina.send(line.claim_for("KR1001", "Voi", 700))
+    tab = clerk().open_tab("/claim/{id}")
+    tab.click("Settle for KSh 175")
+    line.correct("Voi", "2027-02-28 02:00")
+    wait(5s)
+    tab.click("Settle")
+    expect tab.screen().contains("changed since") and amounts_paid(amina, id).is_empty()
+    tab.click("Settle for KSh 700")
+    tab.click("Settle")
+    expect amounts_paid(amina, id) == [700]
   })
 }

@@ -25,6 +25,8 @@ pub view StageBadge(stage: Stage) {
   <span class="badge {tone_of(stage)}">{label_of(stage)}</span>
 }
 
+pub fn is_undecided(stage: Stage) -> Bool { stage is :waiting_for_time | :waiting_for_rates | :ready }
+
 // What has been granted, or else what a clerk is about to be offered.
 pub fn amount_text(summary: Summary) -> Text {
   amount = if summary.stage is :ready {

@@ -4,6 +4,7 @@ import ../../share/wording
 import ../../src/claims
 import ../../src/details { Details }
 import ./claim_parts { StageBadge }
+import ./decisions { Decisions, OtherClaims }
 import ./layout { Shell }
 import ./log_screen { RunLine }
 
@@ -22,6 +23,7 @@ view ClaimScreen(id: Text) at "/claim/{id}" in Shell {
     </hgroup>
     <a class="button" href="/log/{@stop.train_id}/{@stop.day}">"See the log"</a>
   </header>
+  <OtherClaims others={@shown.other_claims}/>
   <div class="columns">
     <div class="card stack outcome"><Outcome shown={@shown}/></div>
     <div class="card stack"><h2>"How it's worked out"</h2><Working shown={@shown}/></div>
@@ -32,7 +34,6 @@ view ClaimScreen(id: Text) at "/claim/{id}" in Shell {
 
 view Outcome(shown: Details) {
   live summary = shown.summary
-  live is_open = @summary.stage is :waiting_for_time | :waiting_for_rates | :ready
 
   action withdraw() {
     skip if running
@@ -51,7 +52,8 @@ view Outcome(shown: Details) {
     <p class="amount">{claim_parts.amount_text(@summary)}</p>
   }
   <p class="explanation">{explain(shown)}</p>
-  if shown.is_own and @is_open {
+  if @summary.may_decide { <div class="row"><Decisions shown={shown}/></div> }
+  if shown.is_own and claim_parts.is_undecided(@summary.stage) {
     <div class="row"><button on.click={withdraw()}>"Withdraw this claim"</button></div>
   }
 }
