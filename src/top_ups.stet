@@ -16,7 +16,7 @@ pub data Shortfall { summary: Summary, top_up: TopUp }
 pub Shortfall is fields.Fields
 
 // The ids of the claims that are owed more.
-pub fn owed_more(db: State, user: User) -> List<Text> {
+fn owed_more(db: State, user: User) -> List<Text> {
   short = db.settlements.all().values().filter(settlement => is_short(db, user, settlement))
   short.map(settlement => settlement.claim_id)
 }
@@ -24,6 +24,10 @@ pub fn owed_more(db: State, user: User) -> List<Text> {
 fn is_short(db: State, user: User, settlement: Settlement) -> Bool {
   journey = access.find_claim(db, user, settlement.claim_id).saved.journey
   assess(db, journey) is some(assessed) and assessed.worth > settlement.granted
+}
+
+export query count(staff: Staff, db: State) -> Int {
+  owed_more(db, access.claims_reader(staff)).size
 }
 
 export query list(staff: Staff, db: State) -> List<Shortfall> {
@@ -34,7 +38,7 @@ export query list(staff: Staff, db: State) -> List<Shortfall> {
   })
 }
 
-pub fn top_up_for(summary: Summary) -> TopUp {
+fn top_up_for(summary: Summary) -> TopUp {
   TopUp {
     claim_id: summary.id,
     granted: summary.granted else 0,

@@ -1,13 +1,15 @@
 import tasks
-import server/scenarios { TestClient }
+import test_tabs { css }
+import server/scenarios { TestClient, wait }
 import ../share/rail_time { date }
 import ../share/refunds { scale_of }
 import ./account { joined }
 import ./main { play }
 import ./railway {
-  amounts_paid, clerk, latest_claim, open_railway, saturday, settlement_of, top_ups_due,
+  amounts_paid, clerk, column, latest_claim, open_railway, saturday, settlement_of, top_ups_due,
 }
 import ./rates
+import ./claims
 
 fn pay_all(staff: TestClient) { staff.send(Server.top_ups.pay(Seen.of(top_ups_due(staff)))) }
 
@@ -100,5 +102,42 @@ test "a top-up can't be doubled, go to another claim, be paid by the wrong perso
     line.correct("Voi", "2027-02-28 01:05")
     expect wanjiru.send(Server.top_ups.pay(Seen.of(due))) fails e and e.code == "changed_elsewhere"
     expect amounts_paid(kip, id) == [175]
+  })
+}
+
+test "a controller sees what a correction has cost, and a clerk pays it" with scenarios, test_tabs {
+  play(() => {
+    (line, amina, wanjiru) = (open_railway(), joined("amina"), clerk())
+    line.arrive("Voi", "2027-02-28 00:15")
+    for (ticket, fare) in [("KR1001", 700), ("KR1002", 2_100), ("KR1003", 100)] {
+      wanjiru.send(settlement_of(wanjiru, amina.send(line.claim_for(ticket, "Voi", fare))))
+    }
+
+    sheet = line.controller.open_tab("/log/{line.train_id}/{saturday}")
+    expect sheet.count(css(".alert")) == 0
+    sheet.click("Correct Voi")
+    sheet.type("Actual time", "02:15")
+    sheet.type("Reason", "Misheard")
+    sheet.click("Save correction")
+    sheet.click("3 settled claims are now owed more")
+    expect sheet.screen().contains("3 settled claims are owed KSh 2,175 more.")
+    expect column(sheet, 4) == ["KSh 175", "KSh 525", "KSh 25"]
+    expect column(sheet, 5) == ["KSh 700", "KSh 2,100", "KSh 100"]
+    expect column(sheet, 6) == ["KSh 525", "KSh 1,575", "KSh 75"]
+    expect not sheet.screen().contains("Top up")
+
+    desk = wanjiru.open_tab("/")
+    desk.click("Owed more (3)")
+    desk.type(css("input[type=search]"), "KR1003")
+    wait(1s)
+    desk.click("Top up 1 on this page")
+    desk.click("Grant")
+    desk.type(css("input[type=search]"), "")
+    wait(1s)
+    desk.click("Top up 2 on this page")
+    expect desk.is_visible("Grant KSh 2,100 more on 2 tickets?")
+    desk.click("Grant")
+    expect desk.is_visible("Every settled claim has had all that it's owed.")
+    expect amina.send(Server.claims.mine()).map(it => it.granted else 0) == [100, 2_100, 700]
   })
 }

@@ -11,6 +11,7 @@ import ./desk_screen
 import ./log_screen
 import ./my_claims_screen
 import ./new_claim_screen
+import ./owed_more_screen
 import ./people_screen
 import ./rates_screen
 import ./reset_screens

@@ -25,7 +25,9 @@ pub view StageBadge(stage: Stage) {
   <span class="badge {tone_of(stage)}">{label_of(stage)}</span>
 }
 
-pub fn is_undecided(stage: Stage) -> Bool { stage is :waiting_for_time | :waiting_for_rates | :ready }
+pub fn is_undecided(stage: Stage) -> Bool {
+  stage is :waiting_for_time | :waiting_for_rates | :ready
+}
 
 // What has been granted, or else what a clerk is about to be offered.
 pub fn amount_text(summary: Summary) -> Text {
@@ -45,5 +47,12 @@ pub fn delay_text(summary: Summary) -> Text {
 pub view JourneyCell(summary: Summary) {
   <div class="two-lines">
     "{summary.stop.station} "<small>"{summary.train} · {wording.full_day(summary.stop.day)}"</small>
+  </div>
+}
+
+pub view TicketCell(summary: Summary) {
+  <div class="two-lines">
+    <a class="row-link" href="/claim/{summary.id}">{summary.ticket}</a>" "
+    <small>{summary.passenger}</small>
   </div>
 }

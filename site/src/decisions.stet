@@ -18,55 +18,88 @@ pub view Decisions(shown: Details) {
 
   if @summary.assessment is some(assessed) {
     if @summary.stage is :ready {
-      <SettleButton summary={@summary} offer={Offer { claim_id: @summary.id, assessment: assessed, other_claims: shown.other_claims.size }}/>
+      <SettleButton
+        summary={@summary}
+        offer={Offer {
+          claim_id: @summary.id,
+          assessment: assessed,
+          other_claims: shown.other_claims.size,
+        }}
+      />
     }
     if @summary.stage is :owed_more and @summary.granted is some(granted) {
-      <TopUpButton class="primary" due={[TopUp { claim_id: @summary.id, granted, worth: assessed.worth }]}>
+      <TopUpButton
+        class="primary"
+        due={[TopUp { claim_id: @summary.id, granted, worth: assessed.worth }]}
+      >
         "Top up by {wording.shillings(assessed.worth - granted)}"
       </TopUpButton>
     }
   }
-  if claim_parts.is_undecided(@summary.stage) { <button on.click={@is_rejecting = true}>"Reject"</button> }
-  if @is_rejecting { <RejectDialog id={@summary.id} on.close={@is_rejecting = false}/> }
-  <button class="ghost end" on.click={
-    match await Server.desk.next_ready(@summary.id) {
+  if claim_parts.is_undecided(@summary.stage) {
+    <button on.click={@is_rejecting = true}>"Reject"</button>
+  }
+  if @is_rejecting {
+    <RejectDialog id={@summary.id} on.close={@is_rejecting = false}/>
+  }
+  <button
+    class="ghost end"
+    on.click={match await Server.desk.next_ready(@summary.id) {
       some(id) => router.push("/claim/{id}")
       none => toasts.show("No other claim is ready.")
-    }
-  }>"Next claim"<Icon name={icons.arrow_right}/></button>
+    }}
+  >
+    "Next claim"<Icon name={icons.arrow_right}/>
+  </button>
 }
 
 view SettleButton(summary: Summary, offer: Offer) {
   live decision = calls.deciding_on(offer)
   live amount = wording.shillings(offer.assessment.worth)
 
-  <button class="primary" on.click={
-    detail = "Check that {summary.passenger} held this ticket, paid {wording.shillings(summary.fare)} and travelled to {summary.stop.station}. A settlement can't be undone."
-    if await dialog.confirm("Settle ticket {summary.ticket} for {@amount}?", detail: detail, accept: "Settle") {
-      await Server.settling.settle(@decision.seen)
+  <button
+    class="primary"
+    on.click={
+      detail = "Check that {summary.passenger} held this ticket, paid {wording.shillings(summary.fare)} and travelled to {summary.stop.station}. A settlement can't be undone."
+      if await dialog.confirm(
+        "Settle ticket {summary.ticket} for {@amount}?",
+        detail: detail,
+        accept: "Settle",
+      ) {
+        await Server.settling.settle(@decision.seen)
+      }
     }
-  }>"Settle for {@amount}"</button>
+  >
+    "Settle for {@amount}"
+  </button>
 }
 
 pub view TopUpButton(due: List<TopUp>, children: view(), ...button) {
   live decision = calls.deciding_on(due)
 
-  <button ... on.click={
-    amount = wording.shillings(due.sum(it => it.worth - it.granted))
-    question = "Grant {amount} more on {due.size.with_noun("ticket", "tickets")}?"
-    if await dialog.confirm(question, detail: "A top-up can't be undone.", accept: "Grant") {
-      await Server.top_ups.pay(@decision.seen)
-      toasts.show("{amount} has been granted.", kind: :success)
+  <button
+    ...
+    on.click={
+      amount = wording.shillings(due.sum(it => it.worth - it.granted))
+      question = "Grant {amount} more on {due.size.with_noun("ticket", "tickets")}?"
+      if await dialog.confirm(question, detail: "A top-up can't be undone.", accept: "Grant") {
+        await Server.top_ups.pay(@decision.seen)
+        toasts.show("{amount} has been granted.", kind: :success)
+      }
     }
-  }>children()</button>
+  >
+    children()
+  </button>
 }
 
 view RejectDialog(id: Text, on.close) {
   <dialog.Dialog aria-label="Rejection" on.close={on.close()}>
-    <form on.submit={
-      await Server.settling.reject(id, form)
-      await on.close()
-    }>
+    <form
+      on.submit={
+        await Server.settling.reject(id, form)
+        await on.close()
+      }
+    >
       <h2>"Reject this claim"</h2>
       <div><label>"Reason" <textarea name="reason" required></textarea></label></div>
       <p class="muted">"The passenger will read this, and can claim for the ticket again."</p>
@@ -83,10 +116,14 @@ pub view OtherClaims(others: [Summary]) {
   <div class="alert warning">
     <Icon name={icons.triangle_alert}/>
     <div class="stack other-claims">
-      <b>"This ticket has {others.size.with_noun("other claim", "other claims")}. It can be settled only once."</b>
+      <b>
+        "This ticket has {others.size.with_noun("other claim", "other claims")}. It can be settled only once."
+      </b>
       for other in others {
         <p class="row">
-          <a href="/claim/{other.id}">"{other.passenger}, to {other.stop.station}, fare {wording.shillings(other.fare)}"</a>
+          <a href="/claim/{other.id}">
+            "{other.passenger}, to {other.stop.station}, fare {wording.shillings(other.fare)}"
+          </a>
           <StageBadge stage={other.stage}/>
         </p>
       }

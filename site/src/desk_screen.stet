@@ -3,7 +3,7 @@ import extra/data_table { DataTable, Query }
 import widgets/tabs
 import ../../share/wording
 import ../../src/desk { Pile }
-import ./claim_parts { JourneyCell, StageBadge }
+import ./claim_parts { JourneyCell, StageBadge, TicketCell }
 import ./layout { Shell }
 
 table when_empty(pile: Pile) -> Str {
@@ -66,10 +66,7 @@ view DeskScreen(
       view cell(row, field) {
         summary = row.summary
         match field {
-          "ticket" => <div class="two-lines">
-            <a class="row-link" href="/claim/{summary.id}">{summary.ticket}</a>" "
-            <small>{summary.passenger}</small>
-          </div>
+          "ticket" => <TicketCell summary={summary}/>
           "journey" => <JourneyCell summary={summary}/>
           "delay" => "{claim_parts.delay_text(summary)}"
           "stage" => <span class="row">

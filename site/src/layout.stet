@@ -6,6 +6,7 @@ import widgets/dialog
 import widgets/menus
 import widgets/toasts
 import ../../src/account { Profile }
+import ../../src/top_ups
 import ./sign_in { SignInAgain }
 
 // Goes around every screen.
@@ -39,6 +40,7 @@ pub view Shell(children: view()) in Layout {
       <nav aria-label="Main">
         if @me.duties.has(:see_claims) {
           <NavLink to="desk" label="Claims"><Icon name={icons.inbox}/></NavLink>
+          <OwedMoreLink/>
         } else {
           <NavLink to="my-claims" label="My claims"><Icon name={icons.ticket}/></NavLink>
         }
@@ -60,6 +62,13 @@ view NavLink(to: Str, label: Str, children: view()) {
   <a href="/{to}" aria-current={if router.segments().first() == to { "page" }}>
     children(){label}
   </a>
+}
+
+view OwedMoreLink() {
+  live count = Server.top_ups.count()
+  live label = if @count is some(owed) and owed > 0 { "Owed more ({owed})" } else { "Owed more" }
+
+  <NavLink to="owed-more" label={@label}><Icon name={icons.trending_up}/></NavLink>
 }
 
 view AccountMenu(me: Profile) {
