@@ -63,8 +63,10 @@ const railway_reads = """
 // Each role is refused every route but its own, so one that's added later is refused too.
 const for_passengers: Text = "{railway_reads} /_calls/claims/* /_calls/details/of /_calls/account/* /_calls/reset/* /_calls/session /_calls/sign_out"
 
-const for_staff: Text = "{for_passengers} /_calls/log/corrections /_calls/top_ups/count /_calls/top_ups/list /_calls/desk/*"
-
+const for_staff: Text = """
+  {for_passengers} /_calls/log/corrections /_calls/desk/* /_calls/payments/*
+  /_calls/top_ups/count /_calls/top_ups/list
+  """
 const for_clerks: Text = "{for_staff} /_calls/settling/* /_calls/top_ups/pay"
 const for_controllers: Text = "{for_staff} /_calls/log/* /_calls/rates/* /_calls/trains/*"
 

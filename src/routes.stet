@@ -7,6 +7,7 @@ import ./claims
 import ./desk
 import ./details
 import ./log
+import ./payments
 import ./people
 import ./rates
 import ./reset
@@ -29,6 +30,7 @@ pub fn add(edit router: backend.Router) {
   desk.add_routes(edit router)
   details.add_routes(edit router)
   log.add_routes(edit router)
+  payments.add_routes(edit router)
   people.add_routes(edit router)
   rates.add_routes(edit router)
   reset.add_routes(edit router)

@@ -8,6 +8,7 @@ import server/private_rows { Private }
 import server/saved_state
 import server/store
 import ../share/arrival { StopKey, Times, TrainStop }
+import ../share/rail_time
 import ../share/refunds { Amount, Fare, Percent, Scale }
 import ../share/timetable { Timetable }
 import ./assessment { assess }
@@ -69,10 +70,13 @@ pub data Settlement { claim_id: Text, granted: Amount }
 // It keeps the delay and the percentage that it was worked out from, which may change later.
 pub data Payment { ticket: Text, amount: Amount, delay: Int, percent: Percent, made: Stamp }
 
-pub data PaymentIndexes { ticket: store.Index<Text> }
+pub data PaymentIndexes { ticket: store.Index<Text>, day: store.Index<Date> }
 
 pub PaymentIndexes is store.Indexes<Text, Payment> {
-  fn add_keys(edit self, _id: Text, payment: Payment) { @ticket.add(payment.ticket) }
+  fn add_keys(edit self, _id: Text, payment: Payment) {
+    @ticket.add(payment.ticket)
+    @day.add(rail_time.at(payment.made.at).day)
+  }
 }
 
 pub type State {

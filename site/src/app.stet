@@ -12,6 +12,7 @@ import ./log_screen
 import ./my_claims_screen
 import ./new_claim_screen
 import ./owed_more_screen
+import ./payments_screen
 import ./people_screen
 import ./rates_screen
 import ./reset_screens

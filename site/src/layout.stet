@@ -41,6 +41,7 @@ pub view Shell(children: view()) in Layout {
         if @me.duties.has(:see_claims) {
           <NavLink to="desk" label="Claims"><Icon name={icons.inbox}/></NavLink>
           <OwedMoreLink/>
+          <NavLink to="payments" label="Payments"><Icon name={icons.banknote}/></NavLink>
         } else {
           <NavLink to="my-claims" label="My claims"><Icon name={icons.ticket}/></NavLink>
         }

@@ -1,0 +1,50 @@
+// What was granted on one day.
+import router
+import extra/data_table { DataTable }
+import ../../share/rail_time { Day }
+import ../../share/wording
+import ../../src/payments
+import ./claim_parts { JourneyCell, TicketCell }
+import ./layout { Shell }
+import ./log_screen { DayPicker }
+
+view PaymentsScreen(day: Day? = none) at "/payments" in Shell {
+  live paid = await Server.payments.on_day(day)
+  live rows = @paid.rows
+  live columns = [
+    data_table.column("summary.ticket", "Ticket", also_shows: ["summary.passenger"]),
+    data_table.column("summary.stop.day", "Journey", also_shows: [
+      "summary.stop.station", "summary.train",
+    ]),
+    data_table.column("is_top_up", "Kind"),
+    data_table.column("at", "Granted", also_shows: ["clerk"]),
+    data_table.column("amount", "Amount"),
+  ]
+  live table = data_table.table(@rows, row => row.id, @columns)
+
+  <title>"Payments"</title>
+  <header>
+    <hgroup><h1>"Payments"</h1><p>"Granted on {wording.full_day(@paid.day)}"</p></hgroup>
+    <DayPicker day={@paid.day} on.pick={router.push("/payments?day={value}")}/>
+  </header>
+  <dl class="stats">
+    <Total label="Total" rows={@rows}/>
+    <Total label="Settlements" rows={@rows.filter(row => not row.is_top_up)}/>
+    <Total label="Top-ups" rows={@rows.filter(row => row.is_top_up)}/>
+  </dl>
+  <DataTable table={@table} label="Payments" empty="Nothing was granted on this day.">
+    view cell(row, field) {
+      match field {
+        "summary.ticket" => <TicketCell summary={row.summary}/>
+        "summary.stop.day" => <JourneyCell summary={row.summary}/>
+        "is_top_up" => if row.is_top_up { "Top-up" } else { "Settlement" }
+        "at" => "{wording.clock(rail_time.at(row.at).clock)} by {row.clerk}"
+        else => <b>{wording.shillings(row.amount)}</b>
+      }
+    }
+  </DataTable>
+}
+
+view Total(label: Str, rows: [payments.PaymentRow]) {
+  <div><dt>{label}</dt><dd>{wording.shillings(rows.sum(row => row.amount))}</dd></div>
+}
