@@ -3,6 +3,7 @@ import fields
 import text_search
 import extra/data_table { Query, ServerPage }
 import server/backend { Staff, User }
+import ../share/arrival { StopKey, TrainStop }
 import ./access
 import ./account
 import ./state { State }
@@ -56,6 +57,20 @@ export query next_ready(staff: Staff, db: State, shown_id: Text) -> Text? {
   open = open_claims(db, access.claims_reader(staff))
   ids = open.filter(it => it.stage is :ready and it.may_decide).map(it => it.id)
   ids.filter(id => id != shown_id).min_by(id => (id < shown_id, id[..]))
+}
+
+pub data AwaitedArrival { stop: TrainStop, train: Text, claims: Int = 0 }
+
+// The arrivals that claims are waiting for, earliest day first.
+export query awaited_arrivals(staff: Staff, db: State) -> List<AwaitedArrival> {
+  var awaited = Map<StopKey, AwaitedArrival>()
+  for summary in open_claims(db, access.claims_reader(staff)) {
+    if summary.stage is not :waiting_for_time { continue }
+    Summary { stop, train, .. } = summary
+    awaited.get_or_insert(stop.key(), AwaitedArrival { stop, train }).claims += 1
+  }
+
+  awaited.values().sorted_by(it => it.stop.day)
 }
 
 fn open_claims(db: State, user: User) -> List<Summary> {

@@ -100,3 +100,23 @@ test "a time that's corrected while the clerk is confirming stops the settlement
     expect amounts_paid(amina, id) == [700]
   })
 }
+
+test "a controller is led to the arrivals that claims are waiting for" with scenarios, test_tabs {
+  play(() => {
+    (line, amina) = (open_railway(), joined("amina"))
+    for i, station in ["Voi", "Emali", "Voi"] {
+      _ = amina.send(line.claim_for("KR100{i}", station, 700))
+    }
+
+    tab = line.controller.open_tab("/")
+    expect tab.texts(css(".awaited p")) == [
+      "N2 Night Express at Voi, Sat 27 Feb · 2 claims",
+      "N2 Night Express at Emali, Sat 27 Feb · 1 claim",
+    ]
+    tab.click("N2 Night Express at Voi, Sat 27 Feb")
+    tab.type("Arrival at Voi", "01:05")
+    tab.click("Log Voi")
+    tab.click("Train log")
+    expect tab.texts(css(".awaited p")) == ["N2 Night Express at Emali, Sat 27 Feb · 1 claim"]
+  })
+}

@@ -1,5 +1,7 @@
 // What the log means for claims, which staff are shown beside it.
 import icons { Icon }
+import ../../share/wording
+import ../../src/desk
 import ../../src/top_ups
 
 pub view OwedMoreAlert() {
@@ -11,6 +13,26 @@ pub view OwedMoreAlert() {
       <a href="/owed-more">
         "{owed.with_noun("settled claim is", "settled claims are")} now owed more"
       </a>
+    </div>
+  }
+}
+
+pub view AwaitedArrivals() {
+  live listed = Server.desk.awaited_arrivals()
+
+  if @listed is some(arrivals) and not arrivals.is_empty() {
+    <div class="alert warning">
+      <Icon name={icons.hourglass}/>
+      <div class="awaited">
+        <b>"Claims are waiting for these arrivals to be logged"</b>
+        for i, awaited in arrivals key i {
+          stop = awaited.stop
+          <p>
+            <a href="/log/{stop.train_id}/{stop.day}">"{awaited.train} at {stop.station}, {wording.short_day(stop.day)}"</a>
+            " · {awaited.claims.with_noun("claim", "claims")}"
+          </p>
+        }
+      </div>
     </div>
   }
 }

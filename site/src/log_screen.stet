@@ -4,12 +4,15 @@ import router
 import time { Date }
 import ../../share/rail_time { Day }
 import ../../share/wording
+import ../../src/account
 import ../../src/log { Run, RunStop }
 import ./layout { Shell }
+import ./log_alerts { AwaitedArrivals }
 import ./route_line { RouteLine, RouteStop, TrainTitle }
 import ./today
 
 view LogScreen(day: Day? = none) at "/log" in Shell {
+  live me = await Server.account.me()
   live listed = await Server.log.runs_on(day)
 
   <title>"Train log"</title>
@@ -20,6 +23,7 @@ view LogScreen(day: Day? = none) at "/log" in Shell {
     </hgroup>
     <DayPicker day={@listed.day} on.pick={router.push("/log?day={value}")}/>
   </header>
+  if @me.duties.has(:see_claims) { <AwaitedArrivals/> }
   if @listed.runs.is_empty() {
     <div class="empty">
       <p>"No train runs on this day."</p><a href="/timetables">"See the timetables"</a>
