@@ -16,7 +16,8 @@
 .sign-in-again > .row { order: -1 }
 .sign-in-again::backdrop { background: var(--background) }
 fieldset[name=code] { display: contents }
-.short-form { max-width: 28rem }
+.wide-form { max-width: none }
+.wide-form .columns { --column-width: 19rem; --gap: 2.5rem }
 
 /* A form's list of rows, each with two fields and a button that removes it. */
 .field-rows { display: grid; gap: .5rem }
@@ -57,3 +58,6 @@ output { align-self: center; font-weight: 600 }
 
 .two-lines small { display: block; font-weight: 400; color: var(--muted-foreground) }
 .two-lines a { font-weight: 600 }
+.corrections small { white-space: normal }
+.other-claims { --gap: .4rem }
+.legend { --gap: 1.25rem; font-size: .87rem }

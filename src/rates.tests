@@ -22,7 +22,7 @@ test "a controller sets future rates, edits today's and removes them" with scena
     set_usual_rates(otieno)
     tab = otieno.open_tab("/rates")
     tab.click("Set new rates")
-    tab.type("For trains leaving from", "2027-03-02")
+    tab.type("First day that they apply", "2027-03-02")
     tab.click("Remove band 1")
     tab.click("Add a band")
     tab.type("Minutes of band 3", "15")
@@ -51,7 +51,7 @@ test "rates that pay less for longer, or share a first day, are refused" with sc
     tab.click("Save rates")
     expect tab.screen().contains("make a longer delay earn more")
     tab.type("Percent of band 2", "55")
-    tab.type("For trains leaving from", "2027-01-01")
+    tab.type("First day that they apply", "2027-01-01")
     tab.click("Save rates")
     expect tab.is_visible("Other rates start on that day. Edit those instead.")
   })

@@ -30,6 +30,13 @@ view LogScreen(day: Day? = none) at "/log" in Shell {
     </div>
   }
   for run in @listed.runs key run.train.id { <RunCard run={run}/> }
+  if not @listed.runs.is_empty() {
+    <p class="row legend">
+      <span class="toned punctual">"● On time"</span>
+      <span class="toned late">"● Late"</span>
+      <span class="toned refundable">"● Late enough for a refund"</span>
+    </p>
+  }
 }
 
 pub view DayPicker(day: Date, on.pick: Date) {

@@ -29,7 +29,7 @@ pub view NewRatesDialog(latest: Scale?, on.close) {
     >
       <h2>"New rates"</h2>
       <label>
-        "For trains leaving from" <input name="first_day" type="date" value={today.day} required/>
+        "First day that they apply" <input name="first_day" type="date" value={today.day} required/>
       </label>
       <ScaleFields scale={edit @draft} on.cancel={on.close()}/>
     </form>

@@ -96,14 +96,14 @@ view ArrivedCell(run: Run, stop: RunStop, may_edit: Bool) {
 view ChangeButton(stop: RunStop, on.click) {
   if stop.times is none {
     <button
-      class="ghost icon"
+      class="small icon" title="Enter dates and times"
       aria-label="Enter dates and times for {stop.station}"
       on.click={on.click()}
     >
       <Icon name={icons.calendar_clock}/>
     </button>
   } else {
-    <button class="ghost" aria-label="Correct {stop.station}" on.click={on.click()}>
+    <button class="small" aria-label="Correct {stop.station}" on.click={on.click()}>
       "Correct"
     </button>
   }
@@ -123,8 +123,8 @@ view Corrections(train_id: Text, day: Day) {
               <small>
                 "Was {describe(day, correction.before)}. Now {describe(day, correction.after)}."
               </small>
+              <small>"{correction.by}, {wording.moment(correction.at)}"</small>
             </div>
-            <span class="muted">"{correction.by}, {wording.moment(correction.at)}"</span>
           </li>
         }
       </ul>

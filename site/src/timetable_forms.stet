@@ -30,7 +30,7 @@ view NewTrainForm(model: Timetable?) {
   })
 
   <form
-    class="card"
+    class="card wide-form"
     edits={edit @draft}
     key={1}
     on.submit={
@@ -73,7 +73,7 @@ view TrainEditor(id: Text) at "/timetables/{id}/edit" in Shell {
     <button class="ghost" on.click={remove()}>"Remove this train"</button>
   </header>
   <form
-    class="card"
+    class="card wide-form"
     edits={edit @draft}
     key={id}
     on.submit={
