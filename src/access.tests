@@ -65,7 +65,7 @@ const for_passengers: Text = "{railway_reads} /_calls/claims/* /_calls/details/o
 
 const for_staff: Text = """
   {for_passengers} /_calls/log/corrections /_calls/desk/* /_calls/payments/*
-  /_calls/top_ups/count /_calls/top_ups/list
+  /_calls/top_ups/count /_calls/top_ups/count_on_run /_calls/top_ups/list
   """
 const for_clerks: Text = "{for_staff} /_calls/settling/* /_calls/top_ups/pay"
 const for_controllers: Text = "{for_staff} /_calls/log/* /_calls/rates/* /_calls/trains/*"

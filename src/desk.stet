@@ -16,16 +16,11 @@ pub data DeskRow { summary: Summary, is_contested: Bool }
 
 pub DeskRow is fields.Fields
 
-pub data Workload { ready: Int, ready_worth: Int, waiting: Int }
+pub data Workload { ready: Int, waiting: Int }
 
 export query workload(staff: Staff, db: State) -> Workload {
   open = open_claims(db, access.claims_reader(staff))
-  ready = open.filter(it => it.stage is :ready)
-  Workload {
-    ready: ready.size,
-    ready_worth: ready.sum(it => Int(it.assessment?.worth else 0)),
-    waiting: open.count(is_waiting),
-  }
+  Workload { ready: open.count(it => it.stage is :ready), waiting: open.count(is_waiting) }
 }
 
 // Open claims are listed oldest first, so that they're answered in turn.

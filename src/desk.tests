@@ -19,7 +19,7 @@ test "the desk sorts claims into piles, with their amounts" with scenarios, test
     _ = baraka.send(line.claim_for("KR1004", "Voi", 400))
     wanjiru.send(settlement_of(wanjiru, amina.send(line.claim_for("KR1004", "Voi", 400))))
     wait(5s)
-    expect tab.is_visible("3 claims are ready to settle, worth KSh 1,175.")
+    expect tab.is_visible("Ready (3)")
     expect column(tab, 1) == ["KR9001 amina", "KR1002 baraka", "KR9001 baraka"]
     expect column(tab, 2)[1] == "Nairobi N2 Night Express · Sat 27 Feb 2027"
     expect column(tab, 3) == ["1 h 25 min late", "35 min late", "1 h 25 min late"]

@@ -1,6 +1,7 @@
 // Settled claims that are now owed more, because a time was corrected or the rates were raised.
 import calls { Seen }
 import fields
+import time { Date }
 import server/backend { Staff, Tx, User }
 import ./access
 import ./assessment { assess }
@@ -28,6 +29,12 @@ fn is_short(db: State, user: User, settlement: Settlement) -> Bool {
 
 export query count(staff: Staff, db: State) -> Int {
   owed_more(db, access.claims_reader(staff)).size
+}
+
+export query count_on_run(staff: Staff, db: State, train_id: Text, day: Date) -> Int {
+  user = access.claims_reader(staff)
+  ids = db.claims.all_by(it => it.stop).under((train_id, day)).keys()
+  ids.count(id => summarize(db, user, id).stage is :owed_more)
 }
 
 export query list(staff: Staff, db: State) -> List<Shortfall> {

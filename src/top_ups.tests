@@ -119,7 +119,8 @@ test "a controller sees what a correction has cost, and a clerk pays it" with sc
     sheet.type("Actual time", "02:15")
     sheet.type("Reason", "Misheard")
     sheet.click("Save correction")
-    sheet.click("3 settled claims are now owed more")
+    expect wanjiru.open_tab("/log/{line.train_id}/2027-02-28").count(css(".alert")) == 0
+    sheet.click("3 settled claims are now owed more for this train")
     expect sheet.screen().contains("3 settled claims are owed KSh 2,175 more.")
     expect column(sheet, 4) == ["KSh 175", "KSh 525", "KSh 25"]
     expect column(sheet, 5) == ["KSh 700", "KSh 2,100", "KSh 100"]

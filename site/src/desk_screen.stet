@@ -42,9 +42,7 @@ view DeskScreen(
   <title>"Claims desk"</title>
   <hgroup>
     <h1>"Claims desk"</h1>
-    <p>
-      "{@workload.ready.with_noun("claim is", "claims are")} ready to settle, worth {wording.shillings(@workload.ready_worth)}."
-    </p>
+    <p>"Open claims are listed oldest first. Choose one to check its ticket and decide it."</p>
   </hgroup>
   <tabs.Tabs
     id="piles"

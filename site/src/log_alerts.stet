@@ -1,17 +1,18 @@
 // What the log means for claims, which staff are shown beside it.
 import icons { Icon }
+import time { Date }
 import ../../share/wording
 import ../../src/desk
 import ../../src/top_ups
 
-pub view OwedMoreAlert() {
-  live count = Server.top_ups.count()
+pub view OwedMoreAlert(train_id: Text, day: Date) {
+  live count = Server.top_ups.count_on_run(train_id, day)
 
   if @count is some(owed) and owed > 0 {
     <div class="alert warning">
       <Icon name={icons.trending_up}/>
       <a href="/owed-more">
-        "{owed.with_noun("settled claim is", "settled claims are")} now owed more"
+        "{owed.with_noun("settled claim is", "settled claims are")} now owed more for this train"
       </a>
     </div>
   }

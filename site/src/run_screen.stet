@@ -26,7 +26,7 @@ view RunScreen(train_id: Text, day: Day) at "/log/{train_id}/{day}" in Shell {
     </hgroup>
     <a class="button" href="/log?day={day}">"All trains that day"</a>
   </header>
-  if @me.duties.has(:see_claims) { <OwedMoreAlert/> }
+  if @me.duties.has(:see_claims) { <OwedMoreAlert train_id={train_id} day={day}/> }
   <div class="card wide-only"><RunLine run={@run}/></div>
   <StopTable run={@run} may_edit={@me.duties.has(:keep_log)}/>
   if @me.duties.has(:see_claims) { <Corrections train_id={train_id} day={day}/> }
