@@ -60,3 +60,4 @@ People
   that person that the ticket is settled. A rejected or withdrawn claim leaves its ticket free.
 - A claim whose delay earns nothing is settled at KSh 0, and can be topped up like any other.
 - Raising the rates for past days lists top-ups, as correcting a time does. A clerk has to grant each.
+- Staff see the name and email address of whoever made a claim. Its passenger sees the clerk's name.

@@ -27,7 +27,8 @@ export mutation make(user: User, edit db: State, edit tx: Tx, asked: NewClaim) -
   check_unclaimed(db, user, ticket)
   id = tx.new_id()
   journey = Journey { ticket, stop, fare: asked.fare }
-  db.claims.insert(id, Private(tx.user_id, Claim { journey, made_at: tx.now }))
+  email = tx.members.get(tx.user_id)?.name else panic("a signed-in user has an account")
+  db.claims.insert(id, Private(tx.user_id, Claim { journey, email, made_at: tx.now }))
   id
 }
 

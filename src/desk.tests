@@ -58,6 +58,7 @@ test "a clerk works through the claims, rejecting one and settling another"
     first = amina.send(line.claim_for("KR1001", "Voi", 700))
     _ = joined("mal").send(line.claim_for("KR1001", "Voi", 9_000))
     tab = clerk().open_tab("/claim/{first}")
+    expect tab.is_visible("Claimed by amina (amina@example.com)")
     expect tab.is_visible("mal, to Voi, fare KSh 9,000")
     tab.click("Next claim")
     tab.click("Reject")

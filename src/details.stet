@@ -12,6 +12,7 @@ pub data Closing { by: Text, at: Moment, reason: Text }
 
 pub data Details {
   summary: Summary,
+  email: Text,
   run: Run,
   grants: List<Grant>,  // the settlement, and then each top-up
   closing: Closing?,
@@ -26,6 +27,7 @@ export query of(user: User, db: State, id: Text) -> Details {
   train = Train { id: stop.train_id, timetable: trains.timetable_of(db, stop.train_id) }
   Details {
     summary,
+    email: saved.email,
     run: log.run_of(db, train, stop.day),
     grants: if saved.status is :settled { grants_for(db, summary.ticket) } else { [] },
     closing: saved.closed.map(stamp => Closing {

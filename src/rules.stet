@@ -28,7 +28,10 @@ fn claims_are_fixed(before: State, after: State) -> Bool {
     previous = old_row else return true
     next = new_row else return false
     (was, now) = (inside(previous), inside(next))
-    next.owner == previous.owner and now.journey == was.journey and now.made_at == was.made_at
+    next.owner == previous.owner
+      and now.journey == was.journey
+      and now.email == was.email
+      and now.made_at == was.made_at
   })
 }
 

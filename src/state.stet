@@ -45,7 +45,13 @@ pub data Journey { ticket: Ticket, stop: TrainStop, fare: Fare }
 pub type Status = open | settled | rejected(Reason) | withdrawn
 
 // Each is saved as a private row, whose owner is the passenger.
-pub data Claim { journey: Journey, made_at: Moment, status: Status = :open, closed: Stamp? = none }
+pub data Claim {
+  journey: Journey,
+  email: Text,
+  made_at: Moment,
+  status: Status = :open,
+  closed: Stamp? = none,
+}
 
 pub data ClaimIndexes {
   passenger: store.Index<Text>,

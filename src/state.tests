@@ -17,6 +17,7 @@ const voi_claim = Claim {
     stop: TrainStop { train_id: "night", day: saturday, station: "Voi" },
     fare: 700,
   },
+  email: "amina@example.com",
   made_at: Moment.epoch(),
 }
 

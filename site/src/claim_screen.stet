@@ -17,9 +17,8 @@ view ClaimScreen(id: Text) at "/claim/{id}" in Shell {
   <header>
     <hgroup>
       <h1>"Ticket {@summary.ticket}"</h1>
-      <p>
-        "{@summary.passenger} · {@summary.train} · {wording.full_day(@stop.day)} · to {@stop.station}"
-      </p>
+      <p>"{@summary.train} · {wording.full_day(@stop.day)} · to {@stop.station}"</p>
+      <p>"Claimed by {@summary.passenger} ({@shown.email})"</p>
     </hgroup>
     <a class="button" href="/log/{@stop.train_id}/{@stop.day}">"See the log"</a>
   </header>

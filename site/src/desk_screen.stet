@@ -1,7 +1,6 @@
 // The clerks' list of claims.
 import extra/data_table { DataTable, Query }
 import widgets/tabs
-import ../../share/wording
 import ../../src/desk { Pile }
 import ./claim_parts { JourneyCell, StageBadge, TicketCell }
 import ./layout { Shell }

@@ -29,7 +29,9 @@ pub view AwaitedArrivals() {
         for i, awaited in arrivals key i {
           stop = awaited.stop
           <p>
-            <a href="/log/{stop.train_id}/{stop.day}">"{awaited.train} at {stop.station}, {wording.short_day(stop.day)}"</a>
+            <a href="/log/{stop.train_id}/{stop.day}">
+              "{awaited.train} at {stop.station}, {wording.short_day(stop.day)}"
+            </a>
             " · {awaited.claims.with_noun("claim", "claims")}"
           </p>
         }

@@ -96,7 +96,8 @@ view ArrivedCell(run: Run, stop: RunStop, may_edit: Bool) {
 view ChangeButton(stop: RunStop, on.click) {
   if stop.times is none {
     <button
-      class="small icon" title="Enter dates and times"
+      class="small icon"
+      title="Enter dates and times"
       aria-label="Enter dates and times for {stop.station}"
       on.click={on.click()}
     >
