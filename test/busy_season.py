@@ -1,0 +1,111 @@
+#!/usr/bin/env python3
+"""Gives the built server thousands of settled claims, corrects their time, and tops them all up.
+
+It checks the money, and prints how long the heaviest screens take. CLAIMS sets how many there are.
+"""
+import http.client
+import json
+import os
+import re
+import subprocess
+import time
+import uuid
+from concurrent.futures import ThreadPoolExecutor
+
+CLAIMS = int(os.environ.get("CLAIMS", 2000))
+PASSWORD = "a-long-password"
+DAY = "2024-02-28"
+
+
+def post(export, cookie, arguments):
+    connection = http.client.HTTPConnection("127.0.0.1", int(os.environ["PORT"]), timeout=60)
+    headers = {"content-type": "application/json", "idempotency-key": str(uuid.uuid4())}
+    connection.request("POST", f"/_calls/{export}", json.dumps(arguments), headers | {"cookie": cookie})
+    reply = connection.getresponse()
+    body = reply.read()
+    connection.close()
+    assert reply.status < 300, (export, reply.status, body)
+    return reply, json.loads(body or "null")
+
+
+def call(cookie, export, **arguments):
+    return post(export, cookie, arguments)[1]
+
+
+def cookie_from(export, **arguments):
+    cookies = post(export, "", arguments)[0].headers.get_all("set-cookie")
+    return "; ".join(cookie.split(";")[0] for cookie in cookies)
+
+
+def timed(cookie, export, **arguments):
+    start = time.monotonic()
+    result = call(cookie, export, **arguments)
+    print(f"{export}: {(time.monotonic() - start) * 1000:.0f} ms")
+    return result
+
+
+def once_ready(attempt):
+    for _ in range(300):
+        try:
+            return attempt()
+        except (ConnectionRefusedError, IndexError):
+            time.sleep(0.1)
+    raise TimeoutError(open("server.log").read())
+
+
+def join_as_passenger():
+    account = dict(name="Amina", email="amina@example.com", password=PASSWORD)
+    call("", "account/join", code=None, **account)
+    code = once_ready(lambda: re.findall(r"mail: +(\w+-\w+-\w+)\n", open("server.log").read())[0])
+    return cookie_from("account/join", code=code, **account)
+
+
+def arrived_at(clock):
+    return {"scheduled": {"day": DAY, "clock": "23:40"}, "actual": {"day": "2024-02-29", "clock": clock}}
+
+
+def open_railway(admin):
+    bands = [dict(row=1, from_minutes=30, percent=25), dict(row=2, from_minutes=60, percent=50)]
+    call(admin, "rates/add", first_day=DAY, scale={"bands": bands})
+    stops = [dict(row=1, station="Voi", due="23:40")]
+    timetable = dict(number="N2", name="Night", origin="Mombasa", departs="22:00", stops=stops, first_day=DAY)
+    stop = dict(train_id=call(admin, "trains/add", timetable=timetable), day=DAY, station="Voi")
+    call(admin, "log/record", stop=stop, times=arrived_at("00:15"))
+    return stop
+
+
+def for_each(items, work):
+    with ThreadPoolExecutor(8) as pool:
+        return list(pool.map(work, items))
+
+
+def play():
+    admin = once_ready(lambda: cookie_from("account/sign_in", email="admin@example.com", password=PASSWORD))
+    passenger, stop = join_as_passenger(), open_railway(admin)
+    asked = [dict(ticket=f"KR{number:06}", fare=700, **stop) for number in range(CLAIMS)]
+    ids = for_each(asked, lambda journey: call(passenger, "claims/make", asked=journey))
+    assert timed(admin, "desk/list", pile="ready", query={})["total"] == CLAIMS
+
+    assessment = dict(times=arrived_at("00:15"), percent=25, worth=175)
+    offers = [dict(claim_id=id, assessment=assessment, other_claims=0) for id in ids]
+    for_each(offers, lambda offer: call(admin, "settling/settle", seen=offer))
+    assert timed(admin, "top_ups/count") == 0
+    assert timed(admin, "desk/list", pile="everything", query={"search": "KR000007"})["total"] == 1
+
+    change = {"was": arrived_at("00:15"), "now": arrived_at("01:05")}
+    call(admin, "log/correct", stop=stop, change=change, reason="Misheard")
+    owed = [row["top_up"] for row in timed(admin, "top_ups/list")]
+    assert sum(top_up["worth"] - top_up["granted"] for top_up in owed) == CLAIMS * 175
+    for start in range(0, CLAIMS, 100):
+        call(admin, "top_ups/pay", seen=owed[start : start + 100])
+    assert sum(claim["granted"] for claim in timed(passenger, "claims/mine")) == CLAIMS * 350
+
+
+settings = dict(ADMIN_EMAIL="admin@example.com", ADMIN_PASSWORD=PASSWORD, SMTP="log")
+with open("server.log", "w") as log:
+    server = subprocess.Popen([os.environ["PROGRAM"]], env=os.environ | settings, stdout=log, stderr=log)
+try:
+    play()
+finally:
+    server.terminate()
+    server.wait()
