@@ -139,6 +139,7 @@ test "a controller sees what a correction has cost, and a clerk pays it" with sc
     expect desk.is_visible("Grant KSh 2,100 more on 2 tickets?")
     desk.click("Grant")
     expect desk.is_visible("Every settled claim has had all that it's owed.")
+    expect desk.texts(css("nav [aria-current]")) == ["Owed more"]
     expect amina.send(Server.claims.mine()).map(it => it.granted else 0) == [100, 2_100, 700]
   })
 }

@@ -9,6 +9,7 @@ import ../../share/rail_time { ClockTime, RailTime }
 import ../../share/wording
 import ../../src/log { Reason }
 import ./layout { Field }
+import ./owed_count
 
 const surprising_delay = 6 * 60
 
@@ -81,6 +82,7 @@ pub view CorrectionDialog(stop: TrainStop, logged: Times, on.close) {
 
     if not await is_meant(form_state.typed(change)) { return }
     await Server.log.correct(stop, change, reason)
+    owed_count.refresh()
     await on.close()
   }
 

@@ -11,6 +11,7 @@ import ../../src/settling { Offer }
 import ../../src/summaries { Summary }
 import ../../src/top_ups { TopUp }
 import ./claim_parts { StageBadge }
+import ./owed_count
 
 pub view Decisions(shown: Details) {
   live summary = shown.summary
@@ -84,6 +85,7 @@ pub view TopUpButton(due: List<TopUp>, children: view(), ...button) {
       question = "Grant {amount} more on {due.size.with_noun("ticket", "tickets")}?"
       if await dialog.confirm(question, detail: "A top-up can't be undone.", accept: "Grant") {
         await Server.top_ups.pay(@decision.seen)
+        owed_count.refresh()
         toasts.show("{amount} has been granted.", kind: :success)
       }
     }

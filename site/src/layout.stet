@@ -6,7 +6,7 @@ import widgets/dialog
 import widgets/menus
 import widgets/toasts
 import ../../src/account { Profile }
-import ../../src/top_ups
+import ./owed_count
 import ./sign_in { SignInAgain }
 
 // Goes around every screen.
@@ -66,8 +66,14 @@ view NavLink(to: Str, label: Str, children: view()) {
 }
 
 view OwedMoreLink() {
-  live count = Server.top_ups.count()
-  live label = if @count is some(owed) and owed > 0 { "Owed more ({owed})" } else { "Owed more" }
+  live label = if owed_count.count > 0 { "Owed more ({owed_count.count})" } else { "Owed more" }
+
+  task keep_counting {
+    loop {
+      owed_count.refresh()
+      await sleep(30s)
+    }
+  }
 
   <NavLink to="owed-more" label={@label}><Icon name={icons.trending_up}/></NavLink>
 }
