@@ -37,7 +37,7 @@ view TicketCard(summary: Summary) {
   <a class="ticket" href="/claim/{summary.id}">
     <div class="journey">
       <h2>"To {summary.stop.station}"</h2>
-      <p class="muted">"{summary.train} · {wording.full_day(summary.stop.day)}"</p>
+      <p class="muted">{wording.full_day(summary.stop.day)}<br/>{summary.train}</p>
       <p class="row">
         <StageBadge stage={summary.stage}/>
         if summary.assessment is not none {
