@@ -3,7 +3,6 @@
 import calls { Seen }
 import server/scenarios { TestClient }
 import ./account { joined, signed_in }
-import ./claims
 import ./main { play }
 import ./railway { Railway, amounts_paid, open_railway, settlement_of, top_ups_due }
 import ./settling

@@ -12,7 +12,7 @@ fn corrections_are_recorded(before: State, after: State, user_id: Str) -> Bool {
   after.arrivals.all_changes(before.arrivals, (_, old_row, new_row) => {
     previous = old_row else return true
     next = new_row else return false
-    next.earlier == previous.entries()
+    next.earlier == previous.earlier + [previous.latest]
       and next.latest.reason is not none
       and next.latest.logged.user_id == user_id
   })

@@ -86,8 +86,7 @@ pub PaymentIndexes is store.Indexes<Text, Payment> {
 }
 
 pub type State {
-  // By user id. Show these to others, and not email addresses.
-  pub names: store.Table<Text, UserName> = store.Table(),
+  pub names: store.Table<Text, UserName> = store.Table(),     // by user id
   pub rates: store.Table<Date, SavedRates> = store.Table(),   // by the first day that they apply
   pub trains: store.Table<Text, SavedTrain> = store.Table(),  // by id
   pub arrivals: store.Table<StopKey, Arrival> = store.Table(),
@@ -111,7 +110,7 @@ pub const store_options: saved_state.Options = saved_state.Options {
     token_transport: :cookie,
     names: :confirmed_emails,
     // So that an admin who leaves can be removed by another. Any admin can then demote or disable
-    // the rest, so say that in your README.
+    // the rest.
     top_role: Role.admin.rank(),
   },
 }
