@@ -48,14 +48,14 @@ People
 - A train runs every day from its first day to its last, and a journey takes under 24 hours. So a
   stop whose time is earlier than the departure's is on the next day.
 - Two timetables can share a train number only if they share no day.
-- A logged arrival keeps its own scheduled time, so editing a timetable changes no delay. A timetable
-  can't lose a stop or a day that has a logged time or a claim.
+- A logged arrival keeps its own scheduled time, so editing a timetable moves only the arrivals that
+  aren't logged yet. A timetable can't lose a stop or a day that has a logged time or a claim.
 - An arrival can't be in the future, or more than two hours early. It can be corrected, with a
   reason, but not removed. Only staff see the earlier times and the reasons.
 - A claim names the day on which its train left, and can be made once that train is due to have left.
   It also waits if that day has no rates. To change a claim, withdraw it and make another.
 - A ticket number is 4 to 20 letters and digits. Case, spaces, hyphens and slashes don't count.
-- Two people can each have an open claim for one ticket, and neither is told of the other's.
+- Two people can each have an open claim for one ticket, and neither is told until one is settled.
 - Settling a claim closes the other open claims for its ticket. A later one is refused, which tells
   that person that the ticket is settled. A rejected or withdrawn claim leaves its ticket free.
 - A claim whose delay earns nothing is settled at KSh 0, and can be topped up like any other.
