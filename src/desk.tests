@@ -77,6 +77,7 @@ test "a clerk works through the claims, rejecting one and settling another"
 
     line.correct("Voi", "2027-02-28 02:00")
     wait(5s)
+    expect tab.screen().contains("Another KSh 350 is owed")
     tab.click("Top up by KSh 350")
     tab.click("Grant")
     expect tab.texts(css(".amount")) == ["KSh 700"]
@@ -119,5 +120,18 @@ test "a controller is led to the arrivals that claims are waiting for" with scen
     tab.click("Log Voi")
     tab.click("Train log")
     expect tab.texts(css(".awaited p")) == ["N2 Night Express at Emali, Sat 27 Feb · 1 claim"]
+  })
+}
+
+test "the next claim skips a clerk's own, and goes round to the oldest" with scenarios {
+  play(() => {
+    (line, amina, wanjiru) = (open_railway(), joined("amina"), clerk())
+    line.arrive("Voi", "2027-02-28 01:05")
+    first = amina.send(line.claim_for("KR1001", "Voi", 700))
+    second = amina.send(line.claim_for("KR1002", "Voi", 700))
+    _ = wanjiru.send(line.claim_for("KR1003", "Voi", 700))
+    last = amina.send(line.claim_for("KR1004", "Voi", 700))
+    expect wanjiru.send(Server.desk.next_ready(second)) == last
+    expect wanjiru.send(Server.desk.next_ready(last)) == first
   })
 }

@@ -124,8 +124,11 @@ fn decide(edit model: Model, clerk: TestClient, index: Int, is_settling: Bool) {
   }
 }
 
-// Each run starts with a contested ticket, so that few steps are needed to reach a top-up.
-const opening: List<Step> = [:make_claim(0, 0, 0), :make_claim(1, 0, 1), :set_delay(0, 2)]
+// Each run starts with a settled ticket and a contested one, so that even a short run is telling.
+const opening: List<Step> = [
+  :make_claim(0, 0, 0), :make_claim(1, 0, 1), :set_delay(0, 3), :settle(0), :make_claim(0, 1, 1),
+  :make_claim(1, 1, 0),
+]
 
 test "the server grants and lists what a plain model does" (steps: List<Step>) with scenarios {
   set_time_limit(5m)

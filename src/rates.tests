@@ -82,3 +82,12 @@ test "a clerk or a passenger can read the rates, but not set them" with scenario
     expect other.send(adding) fails e and e.kind is :forbidden
   })
 }
+
+test "rates are in force on their first day" with scenarios, test_tabs {
+  play(() => {
+    otieno = controller()
+    otieno.send(Server.rates.add(scale_of([(60, 90)]), date("2027-03-01")))
+    expect otieno.open_tab("/rates").is_visible("In force today")
+    expect otieno.open_tab("/my-claims/new").is_visible("90% back")
+  })
+}
