@@ -13,7 +13,20 @@ pub type Day = Date where 2000 <= it.year <= 2999, "Enter a year from 2000 on."
 
 pub data RailTime { day: Date, clock: ClockTime }
 
+// Claims count time in minutes from the start of 1970 in Kenya, so midnight is nothing special.
+pub spec fn RailTime.minute_number(self) -> Int {
+  (time.epoch_day(@day) * 24 + @clock.hour) * 60 + @clock.minute
+}
+
+// The calendar stops at the years 0 and 9999, so claims keep clear of those. Every `Day` does.
+pub spec fn is_in_range(day: Date) -> Bool { 1970 <= day.year < 9999 }
+
 pub fn at(moment: Moment) -> RailTime {
+  // It's the minute that Kenya's clocks show, three hours ahead of UTC.
+  claim if is_in_range(time.date(moment)) {
+    result.minute_number() == moment.micros() / 60_000_000 + 3 * 60
+  }
+
   local = moment + ahead_of_utc
   clock = time.TimeOfDay { ..time.time_of_day(local), second: 0, ms: 0 }
   RailTime { day: time.date(local), clock }
@@ -22,6 +35,8 @@ pub fn at(moment: Moment) -> RailTime {
 pub fn today(now: Moment) -> Date { at(now).day }
 
 pub fn minutes_between(earlier: RailTime, later: RailTime) -> Int {
+  claim result == later.minute_number() - earlier.minute_number()
+
   // This spells out the same day and the next, in terms of what the clocks show.
   spec days = later.day.day_number() - earlier.day.day_number()
   spec from = earlier.clock
@@ -54,6 +69,9 @@ pub fn minutes_until(from: ClockTime, to: ClockTime) -> Int {
 
 // The first time that the clocks show `clock`, from this time on.
 pub fn RailTime.next(self, clock: ClockTime) -> RailTime {
+  claim result.clock == clock
+  claim if @day.year < 9999 { 0 <= result.minute_number() - @minute_number() < 24 * 60 }
+
   day = if clock < @clock { day_after(@day) } else { @day }
   RailTime { day, clock }
 }
@@ -61,7 +79,18 @@ pub fn RailTime.next(self, clock: ClockTime) -> RailTime {
 // A controller reads an arrival off a clock, and this finds its day. Trains run very late far more
 // often than very early, so it's taken to be from 2 hours early to 22 hours late.
 pub fn likely_arrival(scheduled: RailTime, clock: ClockTime) -> RailTime {
+  claim result.clock == clock
+  claim if is_in_range(scheduled.day) {
+    -2 * 60 <= result.minute_number() - scheduled.minute_number() < 22 * 60
+  }
+
   scheduled.plus(-1m * most_minutes_early).next(clock)
+}
+
+// Typing only the clock never costs a passenger their delay, or gives them a day's delay too much.
+pub proof fn a_real_arrival_is_found_from_its_clock(scheduled: RailTime, actual: RailTime) {
+  require is_in_range(scheduled.day), -2 * 60 <= minutes_between(scheduled, actual) < 22 * 60
+  claim likely_arrival(scheduled, actual.clock) == actual
 }
 
 pub fn RailTime.plus(self, length: Duration) -> RailTime {

@@ -34,7 +34,16 @@ pub fn Timetable.runs_on(self, day: Date) -> Bool {
 pub fn Timetable.departure(self, day: Date) -> RailTime { RailTime { day, clock: @departs } }
 
 // A journey takes under a day, so a stop whose clock is before the departure's is on the next day.
-pub fn Timetable.due_at(self, stop: Stop, day: Date) -> RailTime { @departure(day).next(stop.due) }
+pub fn Timetable.due_at(self, stop: Stop, day: Date) -> RailTime {
+  // A train is never due before it has left, or a day or more after.
+  spec left = RailTime { day, clock: @departs }
+  claim result.clock == stop.due
+  claim if rail_time.is_in_range(day) {
+    0 <= result.minute_number() - left.minute_number() < 24 * 60
+  }
+
+  @departure(day).next(stop.due)
+}
 
 pub fn Timetable.stops_in_order(self) -> List<Stop> {
   @stops.sorted_by(stop => rail_time.minutes_until(@departs, stop.due))
