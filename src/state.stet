@@ -99,7 +99,27 @@ pub State is store.Tables
 
 // The rates for a train that left on `day`.
 pub fn scale_on(rates: store.Table<Date, SavedRates>, day: Date) -> Scale? {
-  rates.all().through(day).values().last()?.scale
+  claim (result is none) == every first_day: Date {
+    if first_day <= day { rates.row(first_day) is none }
+  }
+
+  claim every first_day: Date {
+    if are_in_force(rates, first_day, day) { result == rates.row(first_day)?.scale }
+  }
+
+  // A proof doesn't know which dates `through(day)` would give, so this compares them itself.
+  for row in rates.all().reversed() {
+    if row.key() <= day { return row.value().scale }
+  }
+
+  none
+}
+
+// Rates began on `first_day`, and by `day` no others had taken their place.
+pub spec fn are_in_force(rates: store.Table<Date, SavedRates>, first_day: Date, day: Date) -> Bool {
+  rates.row(first_day) is not none
+    and first_day <= day
+    and every later: Date { if first_day < later <= day { rates.row(later) is none } }
 }
 
 pub const database = saved_state.Database<State>.new()
