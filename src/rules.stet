@@ -10,12 +10,19 @@ fn log_is_untouched(before: State, after: State) -> Bool {
 
 fn corrections_are_recorded(before: State, after: State, user_id: Str) -> Bool {
   after.arrivals.all_changes(before.arrivals, (_, old_row, new_row) => {
-    previous = old_row else return true
     next = new_row else return false
+    previous = old_row else return next.earlier.is_empty() and next.latest.reason is none
     next.earlier == previous.earlier + [previous.latest]
       and next.latest.reason is not none
       and next.latest.logged.user_id == user_id
   })
+}
+
+fn log_is_stamped(before: State, after: State, user_id: Str, now: Moment) -> Bool {
+  stamp = Stamp { user_id, at: now }
+  after.rates.all_changes(before.rates, (_, _, row) => row is none or row?.set == stamp)
+    and after.trains.all_changes(before.trains, (_, _, row) => row is none or row?.set == stamp)
+    and after.arrivals.all_changes(before.arrivals, (_, _, row) => row?.latest.logged == stamp)
 }
 
 // Only the rules can call this, since main.stet lists the functions that may look inside a claim.
@@ -53,6 +60,17 @@ fn claims_are_in_the_right_hands(before: State, after: State, user_id: Str, role
     settlement = new_row else return false
     is_clerk and after.claims.get(settlement.claim_id)?.owner != user_id
   })
+}
+
+fn claims_are_stamped(before: State, after: State, user_id: Str, now: Moment) -> Bool {
+  stamp = Stamp { user_id, at: now }
+  are_stamped = after.claims.all_changes(before.claims, (_, old_row, new_row) => {
+    saved = inside(new_row else return true)
+    (old_row is not none or saved.made_at == now)
+      and if saved.status is :open { saved.closed is none } else { saved.closed == stamp }
+  })
+
+  are_stamped and after.payments.all_changes(before.payments, (_, _, row) => row?.made == stamp)
 }
 
 // A settled claim is the one that its ticket's settlement names, and that never names another.

@@ -117,9 +117,9 @@ pub fn scale_on(rates: store.Table<Date, SavedRates>, day: Date) -> Scale? {
 
 // Rates began on `first_day`, and by `day` no others had taken their place.
 pub spec fn are_in_force(rates: store.Table<Date, SavedRates>, first_day: Date, day: Date) -> Bool {
-  rates.row(first_day) is not none
-    and first_day <= day
-    and every later: Date { if first_day < later <= day { rates.row(later) is none } }
+  rates.row(first_day) is not none and first_day <= day and every later: Date {
+    if first_day < later <= day { rates.row(later) is none }
+  }
 }
 
 pub const database = saved_state.Database<State>.new()
@@ -189,6 +189,18 @@ pub State is saved_state.Stored {
       grants_follow_the_log(before, after),
     )
     proved require kept_amounts
+
+    kept_log_stamps = tx.keeps_rule(
+      "a time, a timetable or a scale of rates says who entered it, and when",
+      log_is_stamped(before, after, tx.user_id, tx.now),
+    )
+    proved require kept_log_stamps
+
+    kept_claim_stamps = tx.keeps_rule(
+      "a claim and its payments say who acted, and when",
+      claims_are_stamped(before, after, tx.user_id, tx.now),
+    )
+    proved require kept_claim_stamps
   }
 
   // A release also tests these on the rows that it starts with.

@@ -1,12 +1,18 @@
 // These tests break each rule in `State.rules` on purpose. The mutations never do, so nothing else
-// would notice if a rule were weakened or removed. The same works for a rule that you add.
+// would notice if a rule were weakened or removed. Each names the rule that has to refuse it, so
+// that one rule can't hide a hole in another. The same works for a rule that you add.
 
 import ../share/rail_time { date }
 import ../share/refunds { usual_scale }
 import ../share/timetable { night_train }
 import ./railway { saturday, voi_times }
 
-const stamp = Stamp { user_id: "someone", at: Moment.epoch() }
+const noon = Moment.from_seconds(1_803_891_600)
+
+fn by(user_id: Str) -> Stamp { Stamp { user_id, at: noon } }
+
+// One names someone else, and the other an earlier time.
+fn forged(user_id: Str) -> List<Stamp> { [by("another"), Stamp { user_id, at: noon - 1s }] }
 
 const voi: StopKey = ("night", saturday, "Voi")
 const nairobi: StopKey = ("night", saturday, "Nairobi")
@@ -18,94 +24,159 @@ const voi_claim = Claim {
     fare: 700,
   },
   email: "amina@example.com",
-  made_at: Moment.epoch(),
+  made_at: noon,
 }
 
-fn entry_at(actual: Str) -> LogEntry { LogEntry { times: voi_times(actual), logged: stamp } }
+fn entry_at(actual: Str) -> LogEntry { LogEntry { times: voi_times(actual), logged: by("otieno") } }
 
 // The night train was 85 minutes late at Voi, which earns half of the fare. Amina has claimed for
 // it.
 fn sample_state() -> State {
   var db = State {}
-  db.rates.insert(date("2027-01-01"), SavedRates { scale: usual_scale(), set: stamp })
-  db.trains.insert("night", SavedTrain { timetable: night_train(), set: stamp })
+  db.rates.insert(date("2027-01-01"), SavedRates { scale: usual_scale(), set: by("otieno") })
+  db.trains.insert("night", SavedTrain { timetable: night_train(), set: by("otieno") })
   db.arrivals.insert(voi, Arrival { latest: entry_at("2027-02-28 01:05") })
   db.claims.insert("first", Private("amina", voi_claim))
   db
 }
 
-// Returns whether the rules let `user_id` make this edit to the sample.
-fn is_allowed(user_id: Str, role: Int = 0, make_edit: fn(edit State)) -> Bool {
-  is_allowed_from(sample_state(), user_id, role, make_edit)
+const allowed = "allowed"
+
+// Returns `allowed` if `user_id` may make this edit to the sample, or else the first broken rule.
+fn verdict(user_id: Str, role: Role = :passenger, make_edit: fn(edit State)) -> Text {
+  verdict_from(sample_state(), user_id, role, make_edit)
 }
 
-fn is_allowed_from(before: State, user_id: Str, role: Int, make_edit: fn(edit State)) -> Bool {
-  var after = copy before, tx = saved_state.fake_tx(user_id, Moment.epoch(), role)
+fn verdict_from(before: State, user_id: Str, role: Role, make_edit: fn(edit State)) -> Text {
+  var after = copy before, tx = saved_state.fake_tx(user_id, noon, role.rank())
   make_edit(edit after)
   saved_state.run_rules(before, after, edit tx)
-  tx.broken_rule is none  // It's an Error, whose text() is the rule's message, or else its name.
+  if tx.broken_rule is some(rule) { "{rule.text()}" } else { allowed }
+}
+
+fn as_controller(make_edit: fn(edit State)) -> Text { verdict("otieno", :controller, make_edit) }
+
+fn as_clerk(before: State, make_edit: fn(edit State)) -> Text {
+  verdict_from(before, "wanjiru", :clerk, make_edit)
 }
 
 test "only an admin can set someone else's name" {
-  expect is_allowed("ann", current => current.names.put("ann", "Ann"))
-  expect not is_allowed("bo", current => current.names.put("ann", "Ann"))
-  expect is_allowed("bo", Role.admin.rank(), current => current.names.put("ann", "Ann"))
+  expect verdict("ann", db => db.names.put("ann", "Ann")) == allowed
+  expect verdict("bo", db => db.names.put("ann", "Ann")).contains("someone else's name")
+  expect verdict("bo", :admin, db => db.names.put("ann", "Ann")) == allowed
 }
 
-test "only a controller changes timetables, times and rates" (role: Role) {
-  may = role is :controller | :admin
-  rates = SavedRates { scale: usual_scale(), set: stamp }
-  expect is_allowed("bo", role.rank(), db => db.rates.put(date("2027-02-01"), rates)) == may
-  train = SavedTrain { timetable: night_train(), set: stamp }
-  expect is_allowed("bo", role.rank(), db => db.trains.put("new", train)) == may
-  arrival = Arrival { latest: entry_at("2027-02-28 04:00") }
-  expect is_allowed("bo", role.rank(), db => db.arrivals.put(nairobi, arrival)) == may
+// ## The log
+
+type LogPart = rates | train | arrival
+
+fn add_to_log(edit db: State, part: LogPart, stamp: Stamp) {
+  match part {
+    :rates => db.rates.put(date("2027-02-01"), SavedRates { scale: usual_scale(), set: stamp })
+    :train => db.trains.put("new", SavedTrain { timetable: night_train(), set: stamp })
+    :arrival => {
+      latest = LogEntry { ..entry_at("2027-02-28 04:00"), logged: stamp }
+      db.arrivals.put(nairobi, Arrival { latest })
+    }
+  }
 }
 
-test "a corrected time stays in the log, with who corrected it and why" {
-  (rank, first) = (Role.controller.rank(), entry_at("2027-02-28 01:05"))
+test "only a controller changes timetables, times and rates" (role: Role, part: LogPart) {
+  wanted = if role is :controller | :admin { allowed } else { "only a controller" }
+  expect verdict("bo", role, db => add_to_log(edit db, part, by("bo"))).contains(wanted)
+}
+
+test "a time, a timetable or a scale of rates says who entered it, and when" (part: LogPart) {
+  for stamp in forged("otieno") {
+    expect as_controller(db => add_to_log(edit db, part, stamp)).contains("who entered it")
+  }
+}
+
+fn logging(stop: StopKey, arrival: Arrival) -> Text {
+  as_controller(db => db.arrivals.put(stop, arrival))
+}
+
+test "a corrected time stays in the log, with who corrected it, when and why" {
   latest = LogEntry { ..entry_at("2027-02-28 02:00"), reason: "Misheard" }
-  kept = Arrival { latest, earlier: [first] }
-  expect is_allowed("someone", rank, db => db.arrivals.put(voi, kept))
-  expect not is_allowed("another", rank, db => db.arrivals.put(voi, kept))
-  expect not is_allowed("someone", rank, db => db.arrivals.put(voi, Arrival { latest }))
-  expect not is_allowed("someone", rank, db => db.arrivals.remove(voi))
-  unexplained = Arrival { ..kept, latest: entry_at("2027-02-28 02:00") }
-  expect not is_allowed("someone", rank, db => db.arrivals.put(voi, unexplained))
+  kept = Arrival { latest, earlier: [entry_at("2027-02-28 01:05")] }
+  rule = "stays in the log"
+  expect logging(voi, kept) == allowed
+  expect verdict("another", :controller, db => db.arrivals.put(voi, kept)).contains(rule)
+  expect logging(voi, Arrival { latest }).contains(rule)
+  expect as_controller(db => db.arrivals.remove(voi)).contains(rule)
+  expect logging(voi, Arrival { ..kept, latest: entry_at("2027-02-28 02:00") }).contains(rule)
+  backdated = LogEntry { ..latest, logged: forged("otieno")[1] }
+  expect logging(voi, Arrival { ..kept, latest: backdated }).contains("who entered it")
 }
 
-fn set_status(edit db: State, status: Status) {
-  db.claims.put("first", Private("amina", Claim { ..voi_claim, status }))
+test "a stop's first entry can't pose as a correction" {
+  first = entry_at("2027-02-28 04:00")
+  posing = each(
+    Arrival { latest: first, earlier: [first] },
+    Arrival { latest: LogEntry { ..first, reason: "Misheard" } },
+  )
+  expect logging(nairobi, posing).contains("stays in the log")
 }
+
+// ## Claims
+
+fn save_claim(edit db: State, saved: Claim) { db.claims.put("first", Private("amina", saved)) }
+
+fn close(edit db: State, status: Status, user_id: Str) {
+  save_claim(edit db, Claim { ..voi_claim, status, closed: by(user_id) })
+}
+
+const right_hands = "its passenger makes or withdraws a claim, and a clerk"
 
 test "only its passenger makes or withdraws a claim" {
-  expect is_allowed("bo", db => db.claims.put("second", Private("bo", voi_claim)))
-  expect not is_allowed("bo", db => db.claims.put("second", Private("amina", voi_claim)))
-  expect is_allowed("amina", db => set_status(edit db, :withdrawn))
-  expect not is_allowed("bo", Role.admin.rank(), db => set_status(edit db, :withdrawn))
+  expect verdict("bo", db => db.claims.put("second", Private("bo", voi_claim))) == allowed
+  hers = Private("amina", voi_claim)
+  expect verdict("bo", db => db.claims.put("second", hers)).contains(right_hands)
+  expect verdict("amina", db => close(edit db, :withdrawn, "amina")) == allowed
+  expect verdict("bo", :admin, db => close(edit db, :withdrawn, "bo")).contains(right_hands)
 }
 
 test "a claim never changes, and a closed one stays closed" {
-  dearer = Claim { ..voi_claim, journey: Journey { ..voi_claim.journey, fare: 7_000 } }
-  expect not is_allowed("amina", db => db.claims.put("first", Private("amina", dearer)))
-  expect not is_allowed("bo", db => db.claims.put("first", Private("bo", voi_claim)))
-  expect not is_allowed("amina", db => db.claims.remove("first"))
+  altered = each(
+    Claim { ..voi_claim, journey: Journey { ..voi_claim.journey, fare: 7_000 } },
+    Claim { ..voi_claim, email: "bo@example.com" },
+    Claim { ..voi_claim, made_at: noon - 1s },
+  )
+  rule = "never changes"
+  expect verdict("amina", db => save_claim(edit db, altered)).contains(rule)
+  expect verdict("bo", db => db.claims.put("first", Private("bo", voi_claim))).contains(rule)
+  expect verdict("amina", db => db.claims.remove("first")).contains(rule)
 
   var closed = sample_state()
-  set_status(edit closed, :withdrawn)
-  expect not is_allowed_from(closed, "amina", 0, db => set_status(edit db, :open))
+  close(edit closed, :withdrawn, "amina")
+  reopening = verdict_from(closed, "amina", :passenger, db => save_claim(edit db, voi_claim))
+  expect reopening.contains("stays closed")
 }
 
+test "a claim says when it was made, and who closed it and when" {
+  rule = "who acted, and when"
+  for made in [Claim { ..voi_claim, made_at: noon - 1s }, Claim { ..voi_claim, closed: by("bo") }] {
+    expect verdict("bo", db => db.claims.put("second", Private("bo", made))).contains(rule)
+  }
+
+  for closed in forged("wanjiru").map(stamp => some(stamp)) + [none] {
+    rejected = Claim { ..voi_claim, status: :rejected("No"), closed }
+    expect as_clerk(sample_state(), db => save_claim(edit db, rejected)).contains(rule)
+  }
+}
+
+// ## Money
+
 // Records a settlement or a top-up of Amina's ticket, with none of the mutations' checks.
-fn grant(edit db: State, claim_id: Str, total: Amount, amount: Amount) {
+fn grant(edit db: State, claim_id: Str, total: Amount, amount: Amount, clerk: Str = "wanjiru") {
   db.settlements.put("KR1001", Settlement { claim_id, granted: total })
-  payment = Payment { ticket: "KR1001", amount, delay: 85, percent: 50, made: stamp }
+  payment = Payment { ticket: "KR1001", amount, delay: 85, percent: 50, made: by(clerk) }
   db.payments.insert("{db.payments.size()}", payment)
 }
 
-fn settle_for(edit db: State, amount: Amount) {
-  set_status(edit db, :settled)
-  grant(edit db, "first", amount, amount)
+fn settle_for(edit db: State, amount: Amount, clerk: Str = "wanjiru") {
+  close(edit db, :settled, clerk)
+  grant(edit db, "first", amount, amount, clerk)
 }
 
 // Amina was granted 175 before the time was corrected, and Bo has also claimed her ticket.
@@ -116,49 +187,65 @@ fn settled_state() -> State {
   db
 }
 
-fn clerk_may(before: State, make_edit: fn(edit State)) -> Bool {
-  is_allowed_from(before, "wanjiru", Role.clerk.rank(), make_edit)
-}
-
 test "only a clerk decides or tops up a claim, and never their own" (role: Role) {
-  user_id = each("bo", "amina")
-  may = role is :clerk | :admin and user_id != "amina"
-  expect is_allowed(user_id, role.rank(), db => settle_for(edit db, 350)) == may
-  expect is_allowed(user_id, role.rank(), db => set_status(edit db, :rejected("No"))) == may
-  expect is_allowed_from(
-    settled_state(),
-    user_id,
-    role.rank(),
-    db => grant(edit db, "first", 350, 175),
-  ) == may
+  who = each("bo", "amina")
+  wanted = if role is :clerk | :admin and who != "amina" { allowed } else { right_hands }
+  expect verdict(who, role, db => settle_for(edit db, 350, who)).contains(wanted)
+  expect verdict(who, role, db => close(edit db, :rejected("No"), who)).contains(wanted)
+  top_up = verdict_from(settled_state(), who, role, db => grant(edit db, "first", 350, 175, who))
+  expect top_up.contains(wanted)
 }
 
 test "a ticket is granted what the log gives, and nothing before it's logged" {
-  expect not clerk_may(sample_state(), db => settle_for(edit db, each(0, 349, 351)))
+  rule = "what the log gives"
+  expect as_clerk(sample_state(), db => settle_for(edit db, each(0, 349, 351))).contains(rule)
   var unlogged = sample_state()
   unlogged.arrivals.remove(voi)
-  expect not clerk_may(unlogged, db => settle_for(edit db, each(0, 350)))
+  expect as_clerk(unlogged, db => settle_for(edit db, each(0, 350))).contains(rule)
 }
 
-test "a ticket is settled only once" {
-  settled = Private("bo", Claim { ..voi_claim, status: :settled })
-  expect not clerk_may(settled_state(), db => db.claims.put("second", settled))
-  expect not clerk_may(settled_state(), db => {
-    db.claims.put("second", settled)
-    grant(edit db, "second", 350, 175)
+test "a ticket is settled only once" (is_granted: Bool) {
+  settled = Claim { ..voi_claim, status: :settled, closed: by("wanjiru") }
+  settling_again = as_clerk(settled_state(), db => {
+    db.claims.put("second", Private("bo", settled))
+    if is_granted { grant(edit db, "second", 350, 175) }
   })
+
+  expect settling_again.contains("settled only once")
 }
 
 test "nothing that was granted is reduced" {
   var overpaid = sample_state()
   settle_for(edit overpaid, 700)
-  expect not clerk_may(overpaid, db => {
-    db.settlements.put("KR1001", Settlement { claim_id: "first", granted: 350 })
-    _ = db.payments.update("0", payment => { payment.amount = 350 })
+  (lowers_grant, lowers_payment) = each((true, true), (true, false), (false, true))
+  reducing = as_clerk(overpaid, db => {
+    if lowers_grant {
+      _ = db.settlements.update("KR1001", it => { it.granted = 350 })
+    }
+
+    if lowers_payment {
+      _ = db.payments.update("0", it => { it.amount = 350 })
+    }
   })
+
+  expect reducing.contains("is reduced")
 }
 
 test "a ticket's payments add up to its grant" {
-  expect not clerk_may(settled_state(), db => grant(edit db, "first", 350, each(0, 350)))
-  expect not clerk_may(settled_state(), db => grant(edit db, "first", 175, 175))
+  (total, amount) = each((350, 0), (350, 350), (175, 175))
+  expect as_clerk(settled_state(), db => grant(edit db, "first", total, amount)).contains("add up")
+}
+
+// Settles Amina's claim properly, apart from this edit to its payment.
+fn settling_with(alter: fn(edit Payment)) -> Text {
+  as_clerk(sample_state(), db => {
+    settle_for(edit db, 350)
+    _ = db.payments.update("0", payment => alter(edit payment))
+  })
+}
+
+test "a payment names the clerk who made it, and when" {
+  for stamp in forged("wanjiru") {
+    expect settling_with(payment => { payment.made = stamp }).contains("who acted, and when")
+  }
 }
