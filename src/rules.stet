@@ -108,6 +108,30 @@ pub fn follows_the_log(db: State, ticket: Str, settlement: Settlement) -> Bool {
     and settlement.granted <= saved.journey.fare
 }
 
+fn payments_follow_the_log(before: State, after: State) -> Bool {
+  after.payments.all_changes(before.payments, (_, _, new_row) => {
+    payment = new_row else return true
+    after.settlements.get(payment.ticket) != before.settlements.get(payment.ticket)
+      and has_its_working(after, payment)
+  })
+}
+
+fn has_its_working(db: State, payment: Payment) -> Bool {
+  settlement = db.settlements.get(payment.ticket) else return false
+  saved = inside(db.claims.get(settlement.claim_id) else return false)
+  assessed = assess(db, saved.journey) else return false
+  payment.percent == assessed.percent
+    and payment.delay == rail_time.minutes_between(assessed.times.scheduled, assessed.times.actual)
+}
+
+// The totals would miss a payment of nothing, which a claim's history shows like any other.
+fn grants_have_one_payment(before: State, after: State) -> Bool {
+  after.settlements.all_changes(before.settlements, (ticket, _, _) => {
+    after.payments.count_by(it => it.ticket, ticket)
+      == before.payments.count_by(it => it.ticket, ticket) + 1
+  })
+}
+
 fn payments_add_up(before: State, after: State) -> Bool {
   after.payments.totals_match(
     before.payments,

@@ -201,6 +201,14 @@ pub State is saved_state.Stored {
       claims_are_stamped(before, after, tx.user_id, tx.now),
     )
     proved require kept_claim_stamps
+
+    kept_workings = tx.keeps_rule(
+      "a payment goes with a grant, and has that grant's delay and percentage",
+      payments_follow_the_log(before, after),
+    )
+    proved require kept_workings
+
+    tx.guard_rule("each grant has just one payment", grants_have_one_payment(before, after))
   }
 
   // A release also tests these on the rows that it starts with.

@@ -232,8 +232,29 @@ test "nothing that was granted is reduced" {
 }
 
 test "a ticket's payments add up to its grant" {
-  (total, amount) = each((350, 0), (350, 350), (175, 175))
-  expect as_clerk(settled_state(), db => grant(edit db, "first", total, amount)).contains("add up")
+  amount = each(0, 350)
+  expect as_clerk(settled_state(), db => grant(edit db, "first", 350, amount)).contains("add up")
+}
+
+test "nobody adds a payment without a grant, even one of nothing" (role: Role) {
+  amount = each(0, 175)
+  paying =
+    verdict_from(settled_state(), "bo", role, db => grant(edit db, "first", 175, amount, "bo"))
+  expect paying.contains("goes with a grant")
+}
+
+test "a settlement for nothing has just one payment, like any other" {
+  var punctual = sample_state()
+  punctual.arrivals.put(voi, Arrival { latest: entry_at("2027-02-27 23:40") })
+  payment = Payment { ticket: "KR1001", amount: 0, delay: 0, percent: 0, made: by("wanjiru") }
+  count = each(0, 1, 2)
+  settling = as_clerk(punctual, db => {
+    close(edit db, :settled, "wanjiru")
+    db.settlements.put("KR1001", Settlement { claim_id: "first", granted: 0 })
+    for id in 0..count { db.payments.put("{id}", payment) }
+  })
+
+  expect settling.contains(if count == 1 { allowed } else { "just one payment" })
 }
 
 // Settles Amina's claim properly, apart from this edit to its payment.
@@ -248,4 +269,10 @@ test "a payment names the clerk who made it, and when" {
   for stamp in forged("wanjiru") {
     expect settling_with(payment => { payment.made = stamp }).contains("who acted, and when")
   }
+}
+
+test "a payment has the delay and the percentage that its grant was worked out from" {
+  rule = "delay and percentage"
+  expect settling_with(payment => { payment.delay = 86 }).contains(rule)
+  expect settling_with(payment => { payment.percent = 100 }).contains(rule)
 }
