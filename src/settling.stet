@@ -21,12 +21,16 @@ export mutation settle(staff: Staff, edit db: State, edit tx: Tx, seen: Seen<Off
   seen.check_unchanged(Offer { claim_id: found.id, assessment: assessed, other_claims })
 
   spec owner = db.claims.row(found.id)?.owner
+  spec was_valid = db.is_valid()
   claims.close(edit db, tx, found, :settled)
 
   // The proof that a claim never changes needs this step.
   prove db.claims.row(found.id)?.owner == owner
   db.settlements.insert(ticket, Settlement { claim_id: found.id, granted: assessed.worth })
   record_payment(edit db, edit tx, ticket, assessed.worth, assessed)
+
+  // And the proof that settled claims and settlements stay in pairs needs this one.
+  prove if was_valid { db.is_valid() }
 }
 
 pub fn record_payment(edit db: State, edit tx: Tx, ticket: Ticket, amount: Int, basis: Assessment) {

@@ -97,6 +97,34 @@ pub type State {
 
 pub State is store.Tables
 
+// What's inside a saved claim, for proofs.
+pub spec fn State.saved_claim(self, id: Str) -> Claim? {
+  row = try @claims.row(id)
+  row.read(private_rows.read_as(row.owner))
+}
+
+// Settled claims and settlements come in pairs. Every change is proved to keep this true, and
+// `State.invariants` tests it on the rows that a release starts with.
+pub spec fn State.is_valid(self) -> Bool {
+  opaque
+
+  claims_are_named = every id: Text {
+    if @saved_claim(id) is some(saved) and saved.status is :settled {
+      @settlements.row(saved.journey.ticket)?.claim_id == id
+    }
+  }
+
+  claims_are_named and every ticket: Text {
+    if @settlements.row(ticket) is some(settlement) {
+      @saved_claim(settlement.claim_id) is some(saved)
+        and saved.status is :settled
+        and saved.journey.ticket == ticket
+    }
+  }
+}
+
+pub proof fn a_new_state_is_valid() { claim State {}.is_valid() }
+
 // The rates for a train that left on `day`.
 pub fn scale_on(rates: store.Table<Date, SavedRates>, day: Date) -> Scale? {
   claim (result is none) == every first_day: Date {
@@ -209,6 +237,11 @@ pub State is saved_state.Stored {
     proved require kept_workings
 
     tx.guard_rule("each grant has just one payment", grants_have_one_payment(before, after))
+
+    // Only the tests that break a rule on purpose skip this.
+    if not tx.skips_proof {
+      proved require if before.is_valid() { after.is_valid() }
+    }
   }
 
   // A release also tests these on the rows that it starts with.
@@ -216,5 +249,9 @@ pub State is saved_state.Stored {
     kept_totals =
       checks.keeps_rule("a ticket's payments add up to its grant", payments_add_up(before, after))
     proved require kept_totals
+
+    // At a start, `before` is empty.
+    are_paired = before.claims.size() > 0 or settlements_match_claims(after)
+    checks.guard_rule("a settled claim and its settlement name each other", are_paired)
   }
 }

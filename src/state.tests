@@ -276,3 +276,16 @@ test "a payment has the delay and the percentage that its grant was worked out f
   expect settling_with(payment => { payment.delay = 86 }).contains(rule)
   expect settling_with(payment => { payment.percent = 100 }).contains(rule)
 }
+
+test "saved rows are refused unless settled claims and settlements come in pairs" {
+  var db = settled_state()
+  expect settlements_match_claims(db)
+  match each(0..4) {
+    0 => db.settlements.remove("KR1001")
+    1 => save_claim(edit db, voi_claim)
+    2 => db.settlements.put("KR1002", Settlement { claim_id: each("first", "lost"), granted: 0 })
+    else => db.claims.put("second", Private("bo", Claim { ..voi_claim, status: :settled }))
+  }
+
+  expect not settlements_match_claims(db)
+}
