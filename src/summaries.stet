@@ -34,8 +34,65 @@ pub data Summary {
 
 pub Summary is fields.Fields
 
+// It's open, and its ticket hasn't been settled on another claim.
+pub spec fn is_undecided(db: State, id: Str) -> Bool {
+  db.saved_claim(id) is some(saved)
+    and saved.status is :open
+    and db.settlements.row(saved.journey.ticket) is none
+}
+
+pub spec fn is_ready(db: State, id: Str) -> Bool {
+  is_undecided(db, id)
+    and db.saved_claim(id) is some(saved)
+    and assess(db, saved.journey) is not none
+}
+
+pub spec fn is_owed_more(db: State, id: Str) -> Bool {
+  db.saved_claim(id) is some(saved)
+    and saved.status is :settled
+    and db.settlements.row(saved.journey.ticket) is some(settlement)
+    and assess(db, saved.journey) is some(assessed)
+    and assessed.worth > settlement.granted
+}
+
+// What each stage tells whoever reads it.
+spec fn is_at_stage(db: State, id: Str, stage: Stage) -> Bool {
+  saved = db.saved_claim(id) else return false
+  is_logged = db.arrivals.row(saved.journey.stop.key()) is not none
+  match stage {
+    :waiting_for_time => is_undecided(db, id) and not is_logged
+    :waiting_for_rates => is_undecided(db, id) and is_logged and not is_ready(db, id)
+    :ready => is_ready(db, id)
+    :settled => saved.status is :settled and not is_owed_more(db, id)
+    :owed_more => is_owed_more(db, id)
+    :duplicate => saved.status is :open and not is_undecided(db, id)
+    :rejected => saved.status is :rejected(_)
+    :withdrawn => saved.status is :withdrawn
+  }
+}
+
+// Its journey, its stage and its amounts are the saved and assessed ones.
+pub spec fn Summary.is_true_of(self, db: State) -> Bool {
+  saved = db.saved_claim(@id) else return false
+  (journey, settlement) = (saved.journey, db.settlements.row(saved.journey.ticket))
+  @ticket == journey.ticket
+    and @stop == journey.stop
+    and @fare == journey.fare
+    and @made_at == saved.made_at
+    and @assessment == assess(db, journey)
+    and is_at_stage(db, @id, @stage)
+    and if settlement is some(own) and own.claim_id == @id {
+      @granted == Int(own.granted)
+    } else {
+      @granted is none
+    }
+}
+
 // Fails unless the user may see this claim.
 pub fn summarize(db: State, user: User, id: Str) -> Summary {
+  claim if succeeds { result.id == id }
+  claim if succeeds and db.is_valid() { result.is_true_of(db) }
+
   Opened { passenger_id, saved, .. } = access.find_claim(db, user, id)
   journey = saved.journey
   assessed = assess(db, journey)

@@ -7,7 +7,7 @@ import ./access
 import ./assessment { assess }
 import ./settling
 import ./state { Settlement, State }
-import ./summaries { Summary, summarize }
+import ./summaries { Summary, is_owed_more, summarize }
 
 // What a clerk saw when they chose to top a claim up.
 pub data TopUp { claim_id: Text, granted: Int, worth: Int }
@@ -18,11 +18,43 @@ pub Shortfall is fields.Fields
 
 // The ids of the claims that are owed more.
 fn owed_more(db: State, user: User) -> List<Text> {
-  short = db.settlements.all().values().filter(settlement => is_short(db, user, settlement))
+  claim if succeeds and db.is_valid() {
+    every id: Text { result.has(id) == is_owed_more(db, id) }
+  }
+
+  claim if succeeds and db.is_valid() { result.all_distinct(id => id) }
+
+  settlements = db.settlements.all().values()
+  prove if db.is_valid() {
+    every it in settlements {
+      db.saved_claim(it.claim_id) is some(saved) and db.settlements.row(saved.journey.ticket) == it
+    }
+  }
+
+  prove if db.is_valid() {
+    every i, it in settlements {
+      db.saved_claim(it.claim_id)?.journey.ticket == db.settlements.entries()[i].0
+    }
+  }
+
+  prove if db.is_valid() { settlements.all_distinct(it => it.claim_id) }
+  short = settlements.filter(settlement => is_short(db, user, settlement))
+  prove if db.is_valid() {
+    short == settlements.filter(it => is_owed_more(db, it.claim_id))
+  }
+
   short.map(settlement => settlement.claim_id)
 }
 
 fn is_short(db: State, user: User, settlement: Settlement) -> Bool {
+  claim if succeeds and db.is_valid() {
+    every ticket: Text {
+      if db.settlements.row(ticket) == settlement {
+        result == is_owed_more(db, settlement.claim_id)
+      }
+    }
+  }
+
   journey = access.find_claim(db, user, settlement.claim_id).saved.journey
   assess(db, journey) is some(assessed) and assessed.worth > settlement.granted
 }
@@ -38,6 +70,25 @@ export query count_on_run(staff: Staff, db: State, train_id: Text, day: Date) ->
 }
 
 export query list(staff: Staff, db: State) -> List<Shortfall> {
+  // Every settled claim that's owed more is listed, and no other.
+  claim if succeeds and db.is_valid() {
+    every id: Text {
+      result.any(row => row.summary.id == id) == is_owed_more(db, id)
+    }
+  }
+
+  // Each says so, and offers just the difference.
+  claim if succeeds and db.is_valid() {
+    every row in result {
+      row.summary.is_true_of(db)
+        and row.summary.stage is :owed_more
+        and row.top_up.claim_id == row.summary.id
+        and row.summary.granted == row.top_up.granted
+        and row.summary.assessment is some(assessed)
+        and assessed.worth == row.top_up.worth
+    }
+  }
+
   user = access.claims_reader(staff)
   owed_more(db, user).map(id => {
     summary = summarize(db, user, id)
