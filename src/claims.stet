@@ -49,6 +49,16 @@ fn check_unclaimed(db: State, user: User, ticket: Str) {
 
 // The latest comes first.
 export query mine(user: User, db: State) -> List<Summary> {
+  claim if succeeds and db.is_valid() {
+    every summary in result { summary.is_true_of(db) }
+  }
+
+  claim if succeeds {
+    every id: Text {
+      result.any(it => it.id == id) == (db.claims.row(id)?.owner == user.id)
+    }
+  }
+
   ids = db.claims.all_with_key(it => it.passenger, user.id).reversed().keys()
   ids.map(id => summarize(db, user, id))
 }

@@ -7,7 +7,7 @@ import ../share/arrival { StopKey, TrainStop }
 import ./access
 import ./account
 import ./state { State }
-import ./summaries { Summary, summarize }
+import ./summaries { Summary, is_ready, summarize }
 import ./tickets
 
 pub type Pile = ready | waiting | everything
@@ -25,13 +25,12 @@ export query workload(staff: Staff, db: State) -> Workload {
 
 // Open claims are listed oldest first, so that they're answered in turn.
 export query list(staff: Staff, db: State, pile: Pile, query: Query) -> ServerPage<DeskRow> {
-  user = access.claims_reader(staff)
-  var ids = match pile {
-    :ready => open_claims(db, user).filter(it => it.stage is :ready).map(it => it.id)
-    :waiting => open_claims(db, user).filter(is_waiting).map(it => it.id)
-    :everything => db.claims.all().reversed().keys()
+  claim if succeeds and db.is_valid() {
+    every row in result.rows { row.summary.is_true_of(db) }
   }
 
+  user = access.claims_reader(staff)
+  var ids = ids_in(db, user, pile)
   words = query.search_words()
   if not words.is_empty() { ids.retain(id => matches(db, user, id, words)) }
   page = query.page_of(ids)
@@ -45,6 +44,26 @@ export query list(staff: Staff, db: State, pile: Pile, query: Query) -> ServerPa
   })
 
   ServerPage { rows, total: page.total, query }
+}
+
+spec fn belongs_in(db: State, pile: Pile, id: Str) -> Bool {
+  match pile {
+    :ready => is_ready(db, id)
+    :waiting => summaries.is_undecided(db, id) and not is_ready(db, id)
+    :everything => db.claims.row(id) is not none
+  }
+}
+
+fn ids_in(db: State, user: User, pile: Pile) -> List<Text> {
+  claim if succeeds and db.is_valid() {
+    every id: Text { result.has(id) == belongs_in(db, pile, id) }
+  }
+
+  match pile {
+    :ready => open_claims(db, user).filter(it => it.stage is :ready).map(it => it.id)
+    :waiting => open_claims(db, user).filter(is_waiting).map(it => it.id)
+    :everything => db.claims.all().reversed().keys()
+  }
 }
 
 // The next claim after this one that the clerk can settle. After the newest comes the oldest.
@@ -69,6 +88,16 @@ export query awaited_arrivals(staff: Staff, db: State) -> List<AwaitedArrival> {
 }
 
 fn open_claims(db: State, user: User) -> List<Summary> {
+  claim if succeeds and db.is_valid() {
+    every summary in result { summary.is_true_of(db) }
+  }
+
+  claim if succeeds {
+    every id: Text {
+      if summaries.is_undecided(db, id) { result.any(it => it.id == id) }
+    }
+  }
+
   db.claims.all_by(it => it.open_ticket).keys().sorted().map(id => summarize(db, user, id))
 }
 

@@ -3,6 +3,7 @@ import server/backend { User }
 import ./access
 import ./account
 import ./log { Run }
+import ./roles
 import ./state { State }
 import ./summaries { Summary, summarize }
 import ./trains { Train }
@@ -21,6 +22,23 @@ pub data Details {
 }
 
 export query of(user: User, db: State, id: Text) -> Details {
+  claim if succeeds and db.is_valid() { result.summary.id == id and result.summary.is_true_of(db) }
+
+  // A passenger gets only their own claim, and isn't told of any other for its ticket.
+  claim if succeeds and roles.with_rank(user.role) is :passenger {
+    db.claims.row(id)?.owner == user.id and result.other_claims.is_empty()
+  }
+
+  // Nobody is shown a payment as theirs when it went to another claim.
+  claim if succeeds and db.is_valid() {
+    every grant in result.grants {
+      db.payments.row(grant.id) is some(payment)
+        and db.settlements.row(payment.ticket)?.claim_id == id
+        and (grant.amount, grant.delay, grant.percent)
+          == (Int(payment.amount), payment.delay, Int(payment.percent))
+    }
+  }
+
   found = access.find_claim(db, user, id)
   (saved, summary) = (found.saved, summarize(db, user, id))
   stop = summary.stop
