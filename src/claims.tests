@@ -7,6 +7,7 @@ import ./account { joined, signed_in }
 import ./main { play }
 import ./railway { clerk, latest_claim, open_railway, saturday, settlement_of }
 import ./rates
+import ./trains
 
 test "a claim waits for the time at its own stop, and is measured there" with scenarios {
   play(() => {
@@ -84,12 +85,16 @@ test "a passenger has one open claim for a ticket, and withdraws it to start aga
   })
 }
 
-test "a timetable can't lose a stop that a claim is waiting on" with scenarios {
+test "a timetable can't lose a stop, a day or a train that a claim is waiting on" with scenarios {
   play(() => {
     line = open_railway()
     _ = joined("amina").send(line.claim_for("KR1001", "Voi", 700))
     without_voi = Timetable { ..night_train(), stops: stops_of([("Nairobi", "03:55")]) }
     expect line.retime(without_voi) fails e and e.message.contains("Voi on Sat 27 Feb 2027")
+    ended = Timetable { ..night_train(), last_day: date("2027-02-26") }
+    expect line.retime(ended) fails e and e.message.contains("Voi on Sat 27 Feb 2027")
+    removing = Server.trains.remove(calls.Seen.of(line.run().train))
+    expect line.controller.send(removing) fails e and e.message.contains("logged times or claims")
   })
 }
 

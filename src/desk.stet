@@ -55,6 +55,7 @@ spec fn belongs_in(db: State, pile: Pile, id: Str) -> Bool {
 }
 
 fn ids_in(db: State, user: User, pile: Pile) -> List<Text> {
+  claim if db.is_valid() and access.may(user.role, :see_claims) { succeeds }
   claim if succeeds and db.is_valid() {
     every id: Text { result.has(id) == belongs_in(db, pile, id) }
   }

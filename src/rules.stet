@@ -143,20 +143,21 @@ fn payments_add_up(before: State, after: State) -> Bool {
   )
 }
 
-// This reads every row, so it's only for a start. Each change is proved to keep the pairs.
-fn settlements_match_claims(db: State) -> Bool {
+// This reads every row, so it's only for a start. Each change is proved to keep it true.
+fn rows_are_linked(db: State) -> Bool {
   claim result == db.is_valid()
 
-  db.claims.all().keys().all(id => claim_is_paired(db, id))
-    and db.settlements.all().keys().all(ticket => ticket_is_paired(db, ticket))
+  db.claims.all().keys().all(id => claim_is_linked(db, id))
+    and db.settlements.all().keys().all(ticket => ticket_is_linked(db, ticket))
 }
 
-fn claim_is_paired(db: State, id: Str) -> Bool {
+fn claim_is_linked(db: State, id: Str) -> Bool {
   saved = inside(db.claims.get(id) else return true)
+  if not db.trains.has(saved.journey.stop.train_id) { return false }
   saved.status is not :settled or db.settlements.get(saved.journey.ticket)?.claim_id == id
 }
 
-fn ticket_is_paired(db: State, ticket: Str) -> Bool {
+fn ticket_is_linked(db: State, ticket: Str) -> Bool {
   settlement = db.settlements.get(ticket) else return true
   saved = inside(db.claims.get(settlement.claim_id) else return false)
   saved.status is :settled and saved.journey.ticket == ticket

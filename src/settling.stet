@@ -4,7 +4,7 @@ import server/backend { Staff, Tx }
 import ./access
 import ./assessment { Assessment, assess }
 import ./claims
-import ./state { Payment, Reason, Settlement, Stamp, State }
+import ./state { Journey, Payment, Reason, Settlement, Stamp, State }
 import ./tickets { Ticket }
 
 // What a clerk saw when they chose to settle. They're stopped if the log or the rates have changed
@@ -21,7 +21,9 @@ export mutation settle(staff: Staff, edit db: State, edit tx: Tx, seen: Seen<Off
   seen.check_unchanged(Offer { claim_id: found.id, assessment: assessed, other_claims })
 
   spec owner = db.claims.row(found.id)?.owner
-  spec was_valid = db.is_valid()
+  spec before = db
+  spec id = found.id
+  spec journey = found.saved.journey
   claims.close(edit db, tx, found, :settled)
 
   // The proof that a claim never changes needs this step.
@@ -30,7 +32,18 @@ export mutation settle(staff: Staff, edit db: State, edit tx: Tx, seen: Seen<Off
   record_payment(edit db, edit tx, ticket, assessed.worth, assessed)
 
   // And the proof that settled claims and settlements stay in pairs needs this one.
-  prove if was_valid { db.is_valid() }
+  proof settling_makes_a_pair(before, db, id, journey)
+}
+
+proof fn settling_makes_a_pair(before: State, after: State, id: Text, journey: Journey) {
+  require before.saved_claim(id)?.journey == journey, before.settlements.row(journey.ticket) is none
+  require after.saved_claim(id) is some(saved)
+    and saved.journey == journey
+    and saved.status is :settled
+  require after.settlements.row(journey.ticket)?.claim_id == id
+  require after.claims.differs_only_at(before.claims, id), identical(after.trains, before.trains)
+  require after.settlements.differs_only_at(before.settlements, journey.ticket)
+  claim if before.is_valid() { after.is_valid() }
 }
 
 pub fn record_payment(edit db: State, edit tx: Tx, ticket: Ticket, amount: Int, basis: Assessment) {

@@ -103,10 +103,14 @@ pub spec fn State.saved_claim(self, id: Str) -> Claim? {
   row.read(private_rows.read_as(row.owner))
 }
 
-// Settled claims and settlements come in pairs. Every change is proved to keep this true, and
-// `State.invariants` tests it on the rows that a release starts with.
+// What the lists rely on: every claim's train exists, and settled claims and settlements come in
+// pairs. Each change is proved to keep this true, and a release tests it on the rows that it finds.
 pub spec fn State.is_valid(self) -> Bool {
   opaque
+
+  trains_exist = every id: Text {
+    if @saved_claim(id) is some(saved) { @trains.row(saved.journey.stop.train_id) is not none }
+  }
 
   claims_are_named = every id: Text {
     if @saved_claim(id) is some(saved) and saved.status is :settled {
@@ -114,7 +118,7 @@ pub spec fn State.is_valid(self) -> Bool {
     }
   }
 
-  claims_are_named and every ticket: Text {
+  trains_exist and claims_are_named and every ticket: Text {
     if @settlements.row(ticket) is some(settlement) {
       @saved_claim(settlement.claim_id) is some(saved)
         and saved.status is :settled
@@ -251,7 +255,7 @@ pub State is saved_state.Stored {
     proved require kept_totals
 
     // At a start, `before` is empty.
-    are_paired = before.claims.size() > 0 or settlements_match_claims(after)
-    checks.guard_rule("a settled claim and its settlement name each other", are_paired)
+    are_linked = before.claims.size() > 0 or rows_are_linked(after)
+    checks.guard_rule("claims, their trains and their settlements agree", are_linked)
   }
 }

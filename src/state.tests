@@ -277,15 +277,16 @@ test "a payment has the delay and the percentage that its grant was worked out f
   expect settling_with(payment => { payment.percent = 100 }).contains(rule)
 }
 
-test "saved rows are refused unless settled claims and settlements come in pairs" {
+test "saved rows are refused unless claims, their trains and their settlements agree" {
   var db = settled_state()
-  expect settlements_match_claims(db)
-  match each(0..4) {
+  expect rows_are_linked(db)
+  match each(0..5) {
     0 => db.settlements.remove("KR1001")
     1 => save_claim(edit db, voi_claim)
     2 => db.settlements.put("KR1002", Settlement { claim_id: each("first", "lost"), granted: 0 })
+    3 => db.trains.remove("night")
     else => db.claims.put("second", Private("bo", Claim { ..voi_claim, status: :settled }))
   }
 
-  expect not settlements_match_claims(db)
+  expect not rows_are_linked(db)
 }

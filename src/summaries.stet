@@ -90,6 +90,10 @@ pub spec fn Summary.is_true_of(self, db: State) -> Bool {
 
 // Fails unless the user may see this claim.
 pub fn summarize(db: State, user: User, id: Str) -> Summary {
+  claim if db.is_valid() and db.claims.row(id) is some(row) {
+    succeeds == (row.owner == user.id or access.may(user.role, :see_claims))
+  }
+
   claim if succeeds { result.id == id }
   claim if succeeds and db.is_valid() { result.is_true_of(db) }
 

@@ -5,6 +5,7 @@ import time { Date }
 import server/backend { Staff, Tx, User }
 import ./access
 import ./assessment { assess }
+import ./roles
 import ./settling
 import ./state { Settlement, State }
 import ./summaries { Summary, is_owed_more, summarize }
@@ -18,6 +19,7 @@ pub Shortfall is fields.Fields
 
 // The ids of the claims that are owed more.
 fn owed_more(db: State, user: User) -> List<Text> {
+  claim if db.is_valid() and access.may(user.role, :see_claims) { succeeds }
   claim if succeeds and db.is_valid() {
     every id: Text { result.has(id) == is_owed_more(db, id) }
   }
@@ -70,6 +72,8 @@ export query count_on_run(staff: Staff, db: State, train_id: Text, day: Date) ->
 }
 
 export query list(staff: Staff, db: State) -> List<Shortfall> {
+  claim if db.is_valid() { succeeds == (roles.with_rank(staff.role) is not :passenger) }
+
   // Every settled claim that's owed more is listed, and no other.
   claim if succeeds and db.is_valid() {
     every id: Text {

@@ -59,11 +59,17 @@ export mutation remove(staff: Staff, edit db: State, seen: Seen<Train>) {
   id = seen.value.id
   saved = db.trains.get(id) else return
   seen.check_unchanged(Train { id, timetable: saved.timetable })
-  if not stops_in_use(db, id).is_empty() {
+  if has_claims(db, id) or db.arrivals.count_under(id) > 0 {
     fail calls.invalid("This train has logged times or claims. Give it a last day instead.")
   }
 
   db.trains.remove(id)
+}
+
+fn has_claims(db: State, train_id: Str) -> Bool {
+  claim result or every id: Text { db.saved_claim(id)?.journey.stop.train_id != train_id }
+
+  not db.claims.all_by(it => it.stop).under(train_id).keys().is_empty()
 }
 
 fn stops_in_use(db: State, id: Str) -> List<StopKey> {
