@@ -1,87 +1,197 @@
-// Plays random claims, times and decisions on the real server, and on a plain model of the brief.
-// The model shares no code with the server.
-import calls { Seen }
-import server/scenarios { TestClient }
+// Plays random claims, times, rates and decisions on the real server, and on a plain model of the
+// brief. The model shares no code with the server.
+import calls { Edit, ExportCall, Seen }
+import random
+import time { Date }
+import extra/data_table { Query }
+import server/scenarios { TestClient, kill, start }
+import ../share/arrival { Times, TrainStop }
+import ../share/rail_time { RailTime, hhmm }
+import ../share/refunds { Scale, scale_of, usual_scale }
+import ../share/timetable { Timetable, night_train }
 import ./account { joined, signed_in }
+import ./claims { NewClaim }
+import ./desk { Pile }
+import ./details
+import ./log
 import ./main { play }
-import ./railway { Railway, amounts_paid, open_railway, settlement_of, top_ups_due }
+import ./payments
+import ./railway { controller, settlement_of, top_ups_due }
+import ./rates { Rates }
 import ./settling
-import ./top_ups
+import ./summaries { Stage, Summary }
+import ./top_ups { TopUp }
+import ./trains
+
+// ## The model
 
 type Choice = Int where 0 <= it <= 1
-type TicketNumber = Int where 0 <= it <= 3
+type Third = Int where 0 <= it <= 2
+type TicketNumber = Int where 0 <= it <= 11
 type Delay = Int where 0 <= it <= 5
 
-type Step =
-  | make_claim(passenger: Choice, ticket: TicketNumber, stop: Choice)
-  | set_delay(stop: Choice, delay: Delay)
-  | settle(u8)
-  | reject(u8)
-  | top_up
+// Day 0 is Friday 26 February, and times are in minutes since it began.
+data Place { train: Choice, day: Choice, stop: Choice }
 
 const stations: [Str; 2] = ["Voi", "Nairobi"]
 const fares = [705, 1_500]
-const due_after_saturday_begins = [23 * 60 + 40, 27 * 60 + 55]
+const due_after_day_begins = [23 * 60 + 40, 27 * 60 + 55]
 const delays = [-5, 29, 30, 60, 119, 120]
-const percents = [0, 0, 25, 50, 50, 100]
+
+// A scheduled time may be this far from the timetable's. The last takes Voi past midnight.
+const retimings = [0, -30, 30]
+
+data Paid { amount: Int, delay: Int, percent: Int }
 
 data ModelClaim {
-  id: Text,
+  id: Text = "",
   passenger: Int,
   ticket: Int,
-  stop: Int,
-  is_rejected: Bool = false,
-  granted: Int? = none,
+  place: Place,
+  ended: Stage? = none,  // if it was rejected or withdrawn
+  paid: List<Paid> = [],
 }
 
-data Model { claims: List<ModelClaim> = [], percent_at: Map<Int, Int> = Map() }
+fn ModelClaim.granted(self) -> Int? {
+  if @paid.is_empty() { none } else { @paid.sum(it => it.amount) }
+}
 
-fn Model.worth(self, made: ModelClaim) -> Int? {
-  (fares[made.stop] * try @percent_at.get(made.stop)).ceil_div(100)
+data Model {
+  claims: List<ModelClaim> = [],
+  times: Map<Place, (Int, Int)> = Map(),  // scheduled, and then actual
+  scales: Map<Int, Int> = Map(),          // by first day
+}
+
+table percent_in(scale: Int, delay: Int) -> Int {
+  0 | 30..=59     => 25
+  0 | 60..=119    => 50
+  0 | 120..=1_000 => 100
+  1 | 20..=89     => 10
+  1 | 90..=1_000  => 75
+  _ | _           => 0
+}
+
+// What a first settlement would be now.
+fn Model.worth(self, made: ModelClaim) -> Paid? {
+  (scheduled, actual) = try @times.get(made.place)
+  for first_day in reverse 0..=made.place.day {
+    scale = @scales.get(first_day) else continue
+    percent = percent_in(scale, actual - scheduled)
+    amount = (fares[made.place.stop] * percent).ceil_div(100)
+    return Paid { amount, delay: actual - scheduled, percent }
+  }
+
+  none
 }
 
 fn Model.is_settled(self, ticket: Int) -> Bool {
-  @claims.any(it => it.ticket == ticket and it.granted is not none)
+  @claims.any(it => it.ticket == ticket and it.granted() is not none)
 }
 
 fn Model.is_open(self, made: ModelClaim) -> Bool {
-  not made.is_rejected and not @is_settled(made.ticket)
+  made.ended is none and not @is_settled(made.ticket)
 }
 
-fn Model.is_owed_more(self, made: ModelClaim) -> Bool {
-  made.granted is some(granted) and (@worth(made) else 0) > granted
+fn Model.stage(self, made: ModelClaim) -> Stage {
+  if made.ended is some(stage) { return stage }
+  if made.granted() is some(granted) {
+    return if (@worth(made)?.amount else 0) > granted { :owed_more } else { :settled }
+  }
+
+  if @is_settled(made.ticket) { return :duplicate }
+  if not @times.has(made.place) { return :waiting_for_time }
+  if @worth(made) is none { :waiting_for_rates } else { :ready }
 }
 
-data World { line: Railway, clerk: TestClient, passengers: List<TestClient> }
+fn Model.at_stages(self, stages: [Stage]) -> List<ModelClaim> {
+  @claims.filter(it => stages.has(@stage(it)))
+}
+
+fn Model.top_up(self, made: ModelClaim) -> TopUp {
+  TopUp { claim_id: made.id, granted: made.granted() else 0, worth: @worth(made)?.amount else 0 }
+}
+
+fn Model.pay(edit self, index: Int) {
+  worth = @worth(@claims[index]) else panic("only a claim with an amount is paid")
+  amount = worth.amount - (@claims[index].granted() else 0)
+  @claims[index].paid.push(Paid { ..worth, amount })
+}
+
+// ## The same steps on both
+
+type Decision = settle | reject | withdraw | top_up
+
+type Step =
+  | make_claim(passenger: Choice, ticket: TicketNumber, spelling: Third, place: Place)
+  | set_times(place: Place, retiming: Third, delay: Delay)
+  | set_rates(first_day: Third, scale: Choice?)
+  | decide(pick: u8, decision: Decision)
+  | top_up_all
+  | restart
+
+data World {
+  controller: TestClient,
+  clerk: TestClient,
+  passengers: List<TestClient>,
+  train_ids: List<Text>,
+}
+
+fn date_of(day: Int) -> Date { Date { year: 2027, month: 2, day: 26 + day } }
+
+fn time_of(minutes: Int) -> RailTime {
+  clock = hhmm("{(minutes / 60 % 24).zero_pad(2)}:{(minutes % 60).zero_pad(2)}")
+  RailTime { day: date_of(minutes / 1_440), clock }
+}
+
+fn times_of(minutes: (Int, Int)) -> Times {
+  Times { scheduled: time_of(minutes.0), actual: time_of(minutes.1) }
+}
+
+fn real_scale(scale: Int) -> Scale {
+  if scale == 0 { usual_scale() } else { scale_of([(90, 75), (20, 10)]) }
+}
+
+fn World.stop(self, place: Place) -> TrainStop {
+  TrainStop {
+    train_id: @train_ids[place.train],
+    day: date_of(place.day),
+    station: stations[place.stop],
+  }
+}
 
 fn take_step(edit model: Model, world: World, step: Step) {
   match step {
-    :make_claim(passenger, ticket, stop) =>
-      make_claim(edit model, world, ModelClaim { id: "", passenger, ticket, stop })
-    :set_delay(stop, delay) => set_delay(edit model, world.line, stop, delay)
-    :settle(pick) | :reject(pick) => {
-      if model.claims.is_empty() { return }
-      decide(
-        edit model,
-        world.clerk,
-        Int(pick) % model.claims.size,
-        is_settling: step is :settle(_),
-      )
+    :make_claim(passenger, ticket, spelling, place) =>
+      make_claim(edit model, world, ModelClaim { passenger, ticket, place }, spelling)
+    :set_times(place, retiming, delay) => {
+      due = place.day * 1_440 + due_after_day_begins[place.stop]
+      set_times(edit model, world, place, (due + retimings[retiming], due + delays[delay]))
     }
-    :top_up => {
+    :set_rates(first_day, scale) => set_rates(edit model, world.controller, first_day, scale)
+    :decide(pick, decision) => if not model.claims.is_empty() {
+      decide(edit model, world, model.claims.size - 1 - Int(pick) % model.claims.size, decision)
+    }
+    :top_up_all => {
       world.clerk.send(Server.top_ups.pay(Seen.of(top_ups_due(world.clerk))))
-      for i, made in copy model.claims {
-        if model.is_owed_more(made) { model.claims[i].granted = model.worth(made) }
+      for i in 0..model.claims.size {
+        if model.stage(model.claims[i]) is :owed_more { model.pay(i) }
       }
+    }
+    :restart => {
+      kill()
+      start([])
     }
   }
 }
 
-fn make_claim(edit model: Model, world: World, made: ModelClaim) {
+fn make_claim(edit model: Model, world: World, made: ModelClaim, spelling: Third) {
   is_repeat = model.claims.any(
-    it => it.ticket == made.ticket and it.passenger == made.passenger and not it.is_rejected
+    it => it.ticket == made.ticket and it.passenger == made.passenger and it.ended is none
   )
-  claiming = world.line.claim_for("KR100{made.ticket}", stations[made.stop], fares[made.stop])
+  prefixes: [Str; 3] = ["KR100", "kr-100", " Kr 1/00 "]
+  TrainStop { train_id, day, station } = world.stop(made.place)
+  (ticket, fare) = ("{prefixes[spelling]}{made.ticket}", fares[made.place.stop])
+  claiming = Server.claims.make(NewClaim { ticket, day, train_id, station, fare })
   if is_repeat or model.is_settled(made.ticket) {
     expect world.passengers[made.passenger].send(claiming) fails e and e.kind is :invalid
   } else {
@@ -89,65 +199,187 @@ fn make_claim(edit model: Model, world: World, made: ModelClaim) {
   }
 }
 
-fn set_delay(edit model: Model, line: Railway, stop: Choice, delay: Delay) {
-  minutes = due_after_saturday_begins[stop] + delays[delay]
-  actual =
-    "2027-02-{27 + minutes / 1_440} {(minutes / 60 % 24).zero_pad(2)}:{(minutes % 60).zero_pad(2)}"
-  if model.percent_at.has(stop) {
-    line.correct(stations[stop], actual) catch e { expect e.message.contains("already has") }
+fn set_times(edit model: Model, world: World, place: Place, minutes: (Int, Int)) {
+  (stop, times) = (world.stop(place), times_of(minutes))
+  if model.times.get(place) is some(logged) {
+    correcting = Server.log.correct(stop, Edit.of(times_of(logged), times), "Misheard")
+    if logged == minutes {
+      expect world.controller.send(correcting) fails e and e.message.contains("already has")
+    } else {
+      _ = world.controller.send(correcting)
+    }
   } else {
-    line.arrive(stations[stop], actual)
+    world.controller.send(Server.log.record(stop, times))
   }
 
-  model.percent_at[stop] = percents[delay]
+  model.times[place] = minutes
 }
 
-fn decide(edit model: Model, clerk: TestClient, index: Int, is_settling: Bool) {
-  made = copy model.claims[index]
-  if is_settling and model.worth(made) is none { return }
-  decision = if is_settling {
-    settlement_of(clerk, made.id)
-  } else {
-    Server.settling.reject(made.id, "No")
+fn set_rates(edit model: Model, staff: TestClient, day: Int, wanted: Choice?) {
+  first_day = date_of(day)
+  match (model.scales.swap_remove(day), wanted) {
+    (none, none) => return
+    (none, some(scale)) => staff.send(Server.rates.add(real_scale(scale), first_day))
+    (some(was), none) =>
+      staff.send(Server.rates.remove(Seen.of(Rates { first_day, scale: real_scale(was) })))
+    (some(was), some(scale)) =>
+      _ = staff.send(Server.rates.update(first_day, Edit.of(real_scale(was), real_scale(scale))))
   }
 
-  if not model.is_open(made) {
-    expect clerk.send(decision) fails e and e.kind is :invalid
+  if wanted is some(scale) { model.scales[day] = scale }
+}
+
+fn decide(edit model: Model, world: World, index: Int, decision: Decision) {
+  made = copy model.claims[index]
+  if decision is :settle and model.worth(made) is none { return }  // There's no offer to send.
+  call: ExportCall<()> = match decision {
+    :settle => settlement_of(world.clerk, made.id)
+    :reject => Server.settling.reject(made.id, "No")
+    :withdraw => Server.claims.withdraw(made.id)
+    :top_up => Server.top_ups.pay(Seen.of([model.top_up(made)]))
+  }
+
+  person = if decision is :withdraw { world.passengers[made.passenger] } else { world.clerk }
+  is_due = if decision is :top_up { model.stage(made) is :owed_more } else { model.is_open(made) }
+  if not is_due {
+    expect person.send(call) fails e and e.kind is :invalid
     return
   }
 
-  clerk.send(decision)
-  if is_settling {
-    model.claims[index].granted = model.worth(made)
-  } else {
-    model.claims[index].is_rejected = true
+  person.send(call)
+  match decision {
+    :settle | :top_up => model.pay(index)
+    :reject => model.claims[index].ended = :rejected
+    :withdraw => model.claims[index].ended = :withdrawn
   }
 }
 
-// Each run starts with a settled ticket and a contested one, so that even a short run is telling.
-const opening: List<Step> = [
-  :make_claim(0, 0, 0), :make_claim(1, 0, 1), :set_delay(0, 3), :settle(0), :make_claim(0, 1, 1),
-  :make_claim(1, 1, 0),
-]
+// ## Comparing them
 
-test "the server grants and lists what a plain model does" (steps: List<Step>) with scenarios {
-  set_time_limit(5m)
+data Shown { id: Text, stage: Stage, worth: Int?, granted: Int? }
+
+fn shown(summary: Summary) -> Shown {
+  worth = summary.assessment.map(it => Int(it.worth))
+  Shown { id: summary.id, stage: summary.stage, worth, granted: summary.granted }
+}
+
+fn Model.shown(self, claims_made: [ModelClaim]) -> List<Shown> {
+  claims_made.map(it => {
+    Shown { id: it.id, stage: @stage(it), worth: @worth(it)?.amount, granted: it.granted() }
+  })
+}
+
+fn compare_owed_more(model: Model, world: World) {
+  owed = model.at_stages([:owed_more])
+  expect top_ups_due(world.clerk).sorted_by(it => it.claim_id[..])
+    == owed.map(it => model.top_up(it))
+  expect world.clerk.send(Server.top_ups.count()) == owed.size
+}
+
+fn World.pile(self, pile: Pile) -> List<Shown> {
+  @clerk.send(Server.desk.list(pile, Query { page_size: 100 })).rows.map(it => shown(it.summary))
+}
+
+fn compare_desk(model: Model, world: World) {
+  ready = model.at_stages([:ready])
+  waiting = model.at_stages([:waiting_for_time, :waiting_for_rates])
+  expect world.pile(:ready) == model.shown(ready)
+  expect world.pile(:waiting) == model.shown(waiting)
+  expect world.pile(:everything) == model.shown(model.claims.reversed())
+  workload = world.clerk.send(Server.desk.workload())
+  expect (workload.ready, workload.waiting) == (ready.size, waiting.size)
+}
+
+fn compare_log_alerts(model: Model, world: World) {
+  awaited = world.controller.send(Server.desk.awaited_arrivals())
+  for place in places {
+    stop = world.stop(place)
+    expect awaited.filter(it => it.stop == stop).sum(it => it.claims)
+      == model.at_stages([:waiting_for_time]).count(it => it.place == place)
+    expect world.controller.send(Server.top_ups.count_on_run(stop.train_id, stop.day))
+      == model.at_stages([:owed_more]).count(it => Place { ..it.place, stop: place.stop } == place)
+  }
+}
+
+fn compare_money(model: Model, world: World) {
+  for number, passenger in world.passengers {
+    own = model.claims.filter(it => it.passenger == number).reversed()
+    expect passenger.send(Server.claims.mine()).map(shown) == model.shown(own)
+    for made in own {
+      grants = passenger.send(Server.details.of(made.id)).grants
+      expect grants.map(it => Paid { amount: it.amount, delay: it.delay, percent: it.percent })
+        == made.paid
+    }
+  }
+
+  rows = world.clerk.send(Server.payments.on_day(none)).rows
+  for made in model.claims {
+    expect rows.filter(it => it.summary.id == made.id).map(it => it.amount)
+      == made.paid.map(it => it.amount).filter(amount => amount > 0)
+  }
+}
+
+const places: List<Place> =
+  List.filled_by(8, i => Place { train: i / 4, day: i / 2 % 2, stop: i % 2 })
+
+// So that even a short run is telling, each starts with a claim at every place. Six are settled,
+// and the other two are waiting. One ticket of each kind has a second claim.
+fn opening() -> List<Step> {
+  var steps: List<Step> = [:set_rates(0, 0), :make_claim(1, 0, 1, places[1])]
+  for i, place in places {
+    steps.push(:make_claim(0, i, 0, place))
+    if i >= 6 { continue }
+    steps.push(:set_times(place, 0, 1 + i % 3))
+    steps.push(:decide(0, :settle))
+  }
+
+  steps + [Step.make_claim(1, 7, 2, places[0])]
+}
+
+fn play_on_both(steps: [Step]) {
   play(() => {
+    otieno = controller()
     world = World {
-      line: open_railway(),
+      controller: otieno,
       clerk: signed_in("admin"),
       passengers: [joined("amina"), joined("baraka")],
+      train_ids: ["N2", "N4"].map(number => {
+        otieno.send(Server.trains.add(Timetable { ..night_train(), number }))
+      }),
     }
 
     var model = Model {}
-    for step in opening + steps {
+    for step in opening() { take_step(edit model, world, step) }
+    for step in steps {
       take_step(edit model, world, step)
-      listed = top_ups_due(world.clerk).map(it => it.claim_id).sorted()
-      expect listed == model.claims.filter(it => model.is_owed_more(it)).map(it => it.id)
+      compare_owed_more(model, world)
+      compare_desk(model, world)
     }
 
-    for made in model.claims {
-      expect amounts_paid(world.clerk, made.id).sum() == (made.granted else 0)
-    }
+    compare_log_alerts(model, world)
+    compare_money(model, world)
   })
+}
+
+test "the server grants and lists what a plain model does" (steps: List<Step>) with scenarios {
+  set_time_limit(5m)
+  play_on_both(steps)
+}
+
+// Generated lists are short, so they seldom take one claim through many changes.
+test "the server still agrees with the model after a long day" (seed: u8) with scenarios {
+  set_time_limit(5m)
+  var dice = random.new(seed), steps = List<Step>()
+  for _ in 0..150 {
+    place = places[dice.below(8)]
+    steps.push(match dice.below(20) {
+      0..=3 => :make_claim(dice.below(2), 5 + dice.below(7), dice.below(3), place)
+      4..=8 => :set_times(place, dice.below(3), dice.below(6))
+      9..=11 => :set_rates(dice.below(3), Choice.of(dice.below(3)))
+      12 => :top_up_all
+      else => :decide(u8(dice.below(12)), Decision.all[dice.below(4)])
+    })
+  }
+
+  play_on_both(steps)
 }
