@@ -1,18 +1,21 @@
-import calls { Edit }
+import calls { Edit, Seen }
 import server/access_test { Customer }
-import server/scenarios { TestClient, anonymous }
+import server/scenarios { Reply, TestClient, anonymous }
 import server/two_worlds
 import ../share/arrival { TrainStop }
 import ../share/rail_time { date }
 import ../share/refunds { scale_of, usual_scale }
 import ../share/timetable { Timetable, night_train }
 import ./account { joined, signed_in }
+import ./assessment { Assessment }
+import ./log
 import ./main { play }
 import ./people { invited }
 import ./railway { Railway, open_railway, saturday, settlement_of, voi_times }
 import ./rates
-import ./trains
-import ./log
+import ./settling { Offer }
+import ./top_ups
+import ./trains { Train }
 
 // This fails if a user can see or change what's another's, or use what's only for staff. It finds
 // each export by itself. What the app is meant to share is listed here.
@@ -32,27 +35,106 @@ test "each route keeps users apart" with scenarios {
 test "a passenger can't tell what anyone else's email address is" with scenarios {
   set_time_limit(5m)
   two_worlds.run(play, worlds => {
-    (admin, (bo, _)) = (signed_in("admin"), invited("bo"))
+    (line, admin, (bo, _)) = (late_railway(), signed_in("admin"), invited("bo"))
     _ = worlds.secretly_either(
       owner: admin,
       outsiders: [bo, anonymous()],
       () => admin.post_call(Server.people.invite("Ann", "ann@example.com", :passenger)),
       () => admin.post_call(Server.people.invite("Ann", "amy@example.com", :passenger)),
     )
+    pry(bo, line, bo.send(line.claim_for("KR1001", "Voi", 700)))
   })
 }
 
 test "a passenger can't tell that another has made a claim, even for their ticket" with scenarios {
   set_time_limit(5m)
+  is_logged = each(false, true)
   two_worlds.run(play, worlds => {
     (line, amina, baraka) = (open_railway(), joined("amina"), joined("baraka"))
-    _ = worlds.secretly(
+    if is_logged { line.arrive("Voi", late_at_voi) }
+    hers = worlds.secretly(
       owner: amina,
       outsiders: [baraka, anonymous()],
       () => amina.post_call(line.claim_for("KR1001", "Voi", 700)),
     )
     _ = baraka.send(line.claim_for("KR1001", "Voi", 700))
+    pry(baraka, line, hers.text_at(""))
   })
+}
+
+test "a passenger can't tell who their ticket was settled for, or for how much" with scenarios {
+  set_time_limit(5m)
+  two_worlds.run(play, worlds => {
+    (line, admin, baraka) = (late_railway(), signed_in("admin"), joined("baraka"))
+    _ = baraka.send(line.claim_for("KR1001", "Voi", 700))
+    hers = joined("amina").send(line.claim_for("KR1001", "Voi", 700))
+    his = joined("mal").send(line.claim_for("KR1001", "Voi", 900))
+    (for_her, for_him) = (settlement_of(admin, hers), settlement_of(admin, his))
+    _ = worlds.secretly_either(
+      owner: admin,
+      outsiders: [baraka, anonymous()],
+      () => admin.post_call(for_her),
+      () => admin.post_call(for_him),
+    )
+    pry(baraka, line, hers)
+  })
+}
+
+test "a passenger can't tell what a corrected time was, or why it was corrected" with scenarios {
+  set_time_limit(5m)
+  two_worlds.run(play, worlds => {
+    (line, amina) = (open_railway(), joined("amina"))
+    id = amina.send(line.claim_for("KR1001", "Voi", 700))
+    _ = worlds.secretly_either(
+      owner: line.controller,
+      outsiders: [amina, anonymous()],
+      () => log_and_correct(line, "2027-02-28 00:15", "Misheard"),
+      () => log_and_correct(line, "2027-02-28 02:00", "Baraka complained"),
+    )
+    pry(amina, line, id)
+  })
+}
+
+const late_at_voi = "2027-02-28 01:05"
+
+fn late_railway() -> Railway {
+  line = open_railway()
+  line.arrive("Voi", late_at_voi)
+  line
+}
+
+fn log_and_correct(line: Railway, mistaken: Str, reason: Str) -> Reply {
+  line.arrive("Voi", mistaken)
+  change = Edit.of(voi_times(mistaken), voi_times(late_at_voi))
+  line.controller.post_call(Server.log.correct(line.stop("Voi"), change, reason))
+}
+
+// two_worlds can't make up these calls, since several of their arguments have to agree. It compares
+// their replies in both worlds.
+fn pry(passenger: TestClient, line: Railway, claim_id: Str) {
+  (id, train, times) = (line.train_id, night_train(), voi_times(late_at_voi))
+  renumbered = Timetable { ..train, number: "X9" }
+  later = Edit.of(times, voi_times("2027-02-28 03:00"))
+  assessment = Assessment { times, percent: 50, worth: 350 }
+  for (outsider, refusal) in [(copy passenger, 403), (anonymous(), 401)] {
+    _ = outsider.post_call(Server.log.run(id, saturday))
+    replies = [
+      outsider.post_call(Server.log.corrections(id, saturday)),
+      outsider.post_call(Server.top_ups.count_on_run(id, saturday)),
+      outsider.post_call(Server.log.record(line.stop("Emali"), times)),
+      outsider.post_call(Server.log.correct(line.stop("Voi"), later, "I say so")),
+      outsider.post_call(Server.settling.settle(Seen.of(Offer {
+        claim_id,
+        assessment,
+        other_claims: 1,
+      }))),
+      outsider.post_call(Server.settling.reject(claim_id, "No")),
+      outsider.post_call(Server.trains.add(renumbered)),
+      outsider.post_call(Server.trains.update(id, Edit.of(train, renumbered))),
+      outsider.post_call(Server.trains.remove(Seen.of(Train { id, timetable: train }))),
+    ]
+    expect replies.all(reply => reply.status() == refusal)
+  }
 }
 
 // Everyone who is signed in may read the timetables, the log and the rates.
