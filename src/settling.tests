@@ -2,8 +2,11 @@ import tasks
 import server/scenarios { kill, start }
 import ./account { joined, signed_in }
 import ./main { play }
-import ./railway { amounts_paid, clerk, latest_claim, offer_on, open_railway, settlement_of }
+import ./railway {
+  amounts_paid, clerk, latest_claim, offer_on, open_railway, settlement_of, top_ups_due, voi_times,
+}
 import ./details
+import ./log
 
 test "a settled ticket can't be settled, claimed, withdrawn or rejected, even after a restart"
     with scenarios {
@@ -45,6 +48,32 @@ test "two clerks settle two people's claims for one ticket at once, and only one
       expect amounts_paid(passengers[loser], ids[loser]).is_empty()
       expect latest_claim(passengers[loser]).stage is :duplicate
       expect latest_claim(passengers[loser]).granted is none
+    })
+  })
+}
+
+test "a settlement that races a correction and a withdrawal leaves nobody short" with scenarios {
+  play(() => {
+    (line, amina, wanjiru) = (open_railway(), joined("amina"), clerk())
+    line.arrive("Voi", "2027-02-28 00:15")
+    id = amina.send(line.claim_for("KR1001", "Voi", 700))
+    settling = settlement_of(wanjiru, id)
+    later = calls.Edit.of(voi_times("2027-02-28 00:15"), voi_times("2027-02-28 02:00"))
+    simulate(only: [], () => {
+      replies = tasks.map_index(3, i => match i {
+        0 => wanjiru.post_call(settling)
+        1 => amina.post_call(Server.claims.withdraw(id))
+        else => line.controller.post_call(Server.log.correct(line.stop("Voi"), later, "Misheard"))
+      })
+
+      accepted = replies.map(reply => reply.status() == 200)
+      if accepted[0] {
+        expect accepted == [true, false, true] and amounts_paid(amina, id) == [175]
+        expect top_ups_due(wanjiru).map(it => it.worth) == [700]
+      } else {
+        expect accepted == [false, true, true] and amounts_paid(amina, id).is_empty()
+        expect latest_claim(amina).stage is :withdrawn
+      }
     })
   })
 }
