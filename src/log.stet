@@ -91,7 +91,7 @@ export query corrections(staff: Staff, db: State, train_id: Text, day: Day) -> L
 
 export mutation record(staff: Staff, edit db: State, edit tx: Tx, stop: TrainStop, times: Times) {
   access.permit(staff.role, :keep_log)
-  _ = train_calling_at(db, stop)
+  train = train_calling_at(db, stop)
   if db.arrivals.has(stop.key()) {
     fail calls.invalid(
       "Someone has already logged {stop.station}. Correct their time if it's wrong."
@@ -99,6 +99,7 @@ export mutation record(staff: Staff, edit db: State, edit tx: Tx, stop: TrainSto
   }
 
   check_times(stop, times, tx.now)
+  check_due_after_leaving(train, stop.day, times.scheduled)
   db.arrivals.insert(stop.key(), Arrival { latest: LogEntry { times, logged: Stamp(tx) } })
 }
 
@@ -118,6 +119,12 @@ export mutation correct(
   }
 
   check_times(stop, times, tx.now)
+
+  // A logged arrival keeps its scheduled time, even if the timetable has since moved past it.
+  if times.scheduled != saved.latest.times.scheduled {
+    check_due_after_leaving(trains.timetable_of(db, stop.train_id), stop.day, times.scheduled)
+  }
+
   latest = LogEntry { times, reason, logged: Stamp(tx) }
   db.arrivals.put(stop.key(), Arrival { latest, earlier: saved.entries() })
   times
@@ -159,6 +166,15 @@ fn check_times(stop: TrainStop, times: Times, now: Moment) {
   if times.delay() < -rail_time.most_minutes_early {
     fail calls.invalid(
       "That would be {wording.lateness(times.delay())}. If it arrived after midnight, use the next day's date."
+    )
+  }
+}
+
+// A time after midnight that's given the day before's date would add a whole day to the delay.
+fn check_due_after_leaving(train: Timetable, day: Date, scheduled: RailTime) {
+  if train.departure(day).is_after(scheduled) {
+    fail calls.invalid(
+      "The train can't be due before it left, at {wording.clock(train.departs)}. If it was due after midnight, use the next day's date."
     )
   }
 }

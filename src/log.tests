@@ -29,6 +29,7 @@ test "an arrival that can't be right is refused, with the reason" with scenarios
       (voi, voi_times("2027-02-27 01:05"), "If it arrived after midnight"),
       (voi, voi_times("2027-03-01 12:30"), "hasn't come yet"),
       (voi, Times { ..late, scheduled: when("2027-02-26 23:40") }, "the day that the train left"),
+      (voi, Times { ..late, scheduled: when("2027-02-27 21:59") }, "before it left"),
       (line.stop("Mombasa"), late, "doesn't stop at that station"),
       (TrainStop { ..voi, day: date("2026-12-31") }, late, "doesn't run on Thu 31 Dec 2026"),
       (TrainStop { ..voi, train_id: "ghost" }, late, "no such train"),
@@ -41,6 +42,21 @@ test "an arrival that can't be right is refused, with the reason" with scenarios
     line.arrive("Voi", "2027-02-28 01:05")
     expect line.correct("Voi", "2027-02-27 01:10") fails e and e.message.contains("after midnight")
     expect line.correct("Voi", "2027-02-28 01:05") fails e and e.message.contains("already has")
+  })
+}
+
+test "an arrival may be two hours early or this very minute, and no further" with scenarios {
+  play(() => {
+    line = open_railway()
+    expect line.arrive("Voi", "2027-02-27 21:39") fails e and e.message.contains("2 h 1 min early")
+    line.arrive("Voi", "2027-02-27 21:40")
+    expect line.correct("Voi", "2027-03-01 12:01") fails e and e.message.contains("hasn't come yet")
+    line.correct("Voi", "2027-03-01 12:00")
+    expect line.run().stops[1].times?.delay() == 36 * 60 + 20
+
+    monday = when("2027-03-01 00:00")
+    too_late = Server.log.record(line.stop("Emali"), Times { scheduled: monday, actual: monday })
+    expect line.controller.send(too_late) fails e and e.message.contains("or the next")
   })
 }
 
@@ -84,6 +100,16 @@ test "a new timetable doesn't move a logged time, or strand one" with scenarios 
 
     line.retime(Timetable { ..night_train(), stops: stops_of([("Voi", "00:50")]) })
     expect line.run().stops[0].times?.delay() == 85
+  })
+}
+
+test "a logged time can still be corrected once its train has been moved later" with scenarios {
+  play(() => {
+    line = open_railway()
+    line.arrive("Voi", "2027-02-28 01:05")
+    line.retime(Timetable { ..night_train(), departs: rail_time.hhmm("23:50") })
+    line.correct("Voi", "2027-02-28 02:00")
+    expect line.run().stops.first_where(it => it.station == "Voi")?.times?.delay() == 140
   })
 }
 
@@ -171,5 +197,25 @@ test "a correction past midnight needs the next day, and is listed for staff"
     passenger = joined("amina").open_tab("/log/{line.train_id}/{saturday}")
     expect passenger.is_visible("Corrected") and not passenger.screen().contains("Misheard")
     expect passenger.count(css("tbody button")) == 0
+  })
+}
+
+test "a scheduled time that's moved past midnight without its day is refused"
+    with scenarios, test_tabs {
+  play(() => {
+    line = open_railway()
+    line.arrive("Voi", "2027-02-28 00:20")
+    tab = line.controller.open_tab("/log/{line.train_id}/{saturday}")
+    tab.click("Correct Voi")
+    tab.type("Scheduled time", "00:10")
+    tab.type("Reason", "It was retimed")
+    tab.click("Save correction")
+    expect tab.is_visible("Was it really 24 h 10 min late?")
+    tab.click("Yes, log it")
+    expect line.run().stops[1].times?.delay() == 40
+    expect tab.screen().contains("If it was due after midnight, use the next day's date.")
+    tab.type("Scheduled day", "2027-02-28")
+    tab.click("Save correction")
+    expect line.run().stops[1].times?.delay() == 10
   })
 }
