@@ -1,10 +1,11 @@
 // A clerk's decisions: settling a claim, or rejecting it.
 import calls { Seen }
 import server/backend { Staff, Tx }
-import ./access
+import ../share/refunds { Amount }
+import ./access { Opened }
 import ./assessment { Assessment, assess }
 import ./claims
-import ./state { Journey, Payment, Reason, Settlement, Stamp, State }
+import ./state { Claim, Payment, Reason, Settlement, Stamp, State }
 import ./tickets { Ticket }
 
 // What a clerk saw when they chose to settle. They're stopped if the log or the rates have changed
@@ -19,31 +20,23 @@ export mutation settle(staff: Staff, edit db: State, edit tx: Tx, seen: Seen<Off
     else fail calls.invalid("This claim is still waiting for its arrival time or its rates.")
   other_claims = db.claims.count_by(it => it.ticket, ticket) - 1
   seen.check_unchanged(Offer { claim_id: found.id, assessment: assessed, other_claims })
-
-  spec owner = db.claims.row(found.id)?.owner
-  spec before = db
-  spec id = found.id
-  spec journey = found.saved.journey
-  claims.close(edit db, tx, found, :settled)
-
-  // The proof that a claim never changes needs this step.
-  prove db.claims.row(found.id)?.owner == owner
-  db.settlements.insert(ticket, Settlement { claim_id: found.id, granted: assessed.worth })
+  save_settlement(edit db, tx, found, assessed.worth)
   record_payment(edit db, edit tx, ticket, assessed.worth, assessed)
-
-  // And the proof that settled claims and settlements stay in pairs needs this one.
-  proof settling_makes_a_pair(before, db, id, journey)
 }
 
-proof fn settling_makes_a_pair(before: State, after: State, id: Text, journey: Journey) {
-  require before.saved_claim(id)?.journey == journey, before.settlements.row(journey.ticket) is none
-  require after.saved_claim(id) is some(saved)
-    and saved.journey == journey
-    and saved.status is :settled
-  require after.settlements.row(journey.ticket)?.claim_id == id
-  require after.claims.differs_only_at(before.claims, id), identical(after.trains, before.trains)
-  require after.settlements.differs_only_at(before.settlements, journey.ticket)
-  claim if before.is_valid() { after.is_valid() }
+fn save_settlement(edit db: State, tx: Tx, found: Opened, granted: Amount) {
+  // The proofs of `State.rules` know only this much about what's saved.
+  spec ticket = found.saved.journey.ticket
+  claim identical(db, State { ..old db, claims: db.claims, settlements: db.settlements })
+  claim db.claims.differs_only_at((old db).claims, found.id)
+  claim db.claims.row(found.id)?.owner == found.passenger_id
+  claim db.saved_claim(found.id) == Claim { ..found.saved, status: :settled, closed: Stamp(tx) }
+  claim db.settlements.differs_only_at((old db).settlements, ticket)
+  claim db.settlements.row(ticket) == Settlement { claim_id: found.id, granted }
+  claim if (old db).is_valid() and (old db).saved_claim(found.id) == found.saved { db.is_valid() }
+
+  claims.close(edit db, tx, found, :settled)
+  db.settlements.insert(found.saved.journey.ticket, Settlement { claim_id: found.id, granted })
 }
 
 pub fn record_payment(edit db: State, edit tx: Tx, ticket: Ticket, amount: Int, basis: Assessment) {
