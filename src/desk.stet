@@ -90,7 +90,10 @@ export query awaited_arrivals(staff: Staff, db: State) -> List<AwaitedArrival> {
 
 fn open_claims(db: State, user: User) -> List<Summary> {
   claim if succeeds and db.is_valid() {
-    every summary in result { summary.is_true_of(db) }
+    every summary in result {
+      (summary.stage is :ready) == belongs_in(db, :ready, summary.id)
+        and is_waiting(summary) == belongs_in(db, :waiting, summary.id)
+    }
   }
 
   claim if succeeds {
@@ -99,7 +102,14 @@ fn open_claims(db: State, user: User) -> List<Summary> {
     }
   }
 
-  db.claims.all_by(it => it.open_ticket).keys().sorted().map(id => summarize(db, user, id))
+  ids = db.claims.all_by(it => it.open_ticket).keys()
+
+  // The index has every open claim.
+  prove every id: Text {
+    if summaries.is_undecided(db, id) { ids.has(id) }
+  }
+
+  ids.sorted().map(id => summarize(db, user, id))
 }
 
 fn is_waiting(summary: Summary) -> Bool { summary.stage is :waiting_for_time | :waiting_for_rates }

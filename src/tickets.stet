@@ -19,9 +19,7 @@ pub fn parse(typed: Str) -> Ticket? {
   claim if result is some(ticket) { ticket.bytes == number }
   claim if is_well_typed(typed) { (result is not none) == (4 <= number.size <= 20) }
 
-  normal = normalize(typed)
-  proof capitals_stand_for_themselves(normal)
-  Ticket.of(normal)
+  Ticket.of(normalize(typed))
 }
 
 // Retyping a number never makes a second ticket, and two numbers are never taken for one.

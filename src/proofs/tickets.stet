@@ -5,10 +5,6 @@ spec fn is_capitals_and_digits(text: [u8]) -> Bool {
   every byte in text { byte is 'A'..='Z' | '0'..='9' }
 }
 
-proof fn capitals_stand_for_themselves(text: [u8]) {
-  claim if is_capitals_and_digits(text) { letters_and_digits(text) == text }
-}
-
 proof fn trimming_keeps_the_number(text: [u8]) {
   claim text.trim().filter(counts) == text.filter(counts)
   claim if is_well_typed(text) { is_well_typed(text.trim()) }
