@@ -41,6 +41,8 @@ People
 11. A **controller** keeps the timetables, the log and the rates. They see claims, but decide none.
 12. An **admin** gives out roles, and can do a clerk's work and a controller's.
 13. What a claim says never changes, and a claim that has been closed stays closed.
+14. Each logged time, decision and payment names who made it, and when. A payment also keeps the
+    delay and the percentage that it was worked out from.
 
 ## Other rules
 

@@ -14,30 +14,48 @@ Open http://127.0.0.1:8081 and sign in as that admin. Add a train under Timetabl
 
 ## What's proved
 
-For every mutation, by `State.rules` and `State.invariants` in src/state.stet:
+**What can be saved.** These hold for every mutation, by `State.rules` and `State.invariants` in src/state.stet. That a proper request is accepted, and saves what was typed, is only tested.
 
 - A ticket is settled on only one claim, and its top-ups go to that claim.
 - An amount that was granted never goes down, and a payment is never changed or removed.
 - Each settlement or top-up brings a ticket to just what its claim is assessed at, which is never more than the fare. The ticket's payments add up to that.
+- A payment is only made with a settlement or a top-up, and has the delay and the percentage that the claim was then assessed at.
 - Only a clerk or an admin decides a claim, and never their own. Only its passenger makes or withdraws it. What it says never changes, and once settled, rejected or withdrawn, it stays so.
-- Only a controller or an admin changes timetables, times and rates. A corrected time stays in the log, with who corrected it and why.
+- Only a controller or an admin changes timetables, times and rates. A corrected time stays in the log, with its reason.
+- Each payment, closed claim, logged time, timetable and scale of rates names who saved it, and when.
+- Every settled claim has its settlement, every settlement has its claim, and every claim's train exists. The proofs about lists rest on this.
 
-For every input:
+**What a journey is worth.**
 
-- A claim is assessed from the times logged for its own train, day and stop. It has no amount exactly when those are missing, or no rates were found for that day.
+- A claim is assessed from the times logged for its own train, day and stop, and from the latest rates that began on or before the day its train left. It has no amount exactly when one of those is missing.
 - Its percentage is that of the best band that its delay reaches, and its amount is that share of the fare, rounded up. A longer delay never earns less, and a train that wasn't late earns nothing.
-- A delay that ends on the same day or the next is the minutes between the two clocks, counted through midnight.
-- Apart from the rules, one function can look inside a saved claim, and it does so only for the claim's passenger and for staff. A claim's ticket and stop are also in indexes, which that doesn't cover.
+- A delay is the minutes from the scheduled time to the actual one, however many midnights lie between.
+- A timetable puts each stop in the 24 hours after its train leaves. An arrival from 2 hours early to under 22 hours late is put on its true day from its clock alone. Both are proved for the years 1970 to 9998. That the log's forms use them is only tested.
+- Two ticket numbers are read as one exactly when they have the same letters and digits in the same order, whatever the case. Any 4 to 20 of those are accepted, with any spaces, hyphens and slashes. That a new claim's number is read this way is only tested.
 
-The proofs take Stet's store and its calendar on trust.
+**What the server answers.** These stop at a query's result, so what the page draws from it is only tested.
+
+- A claim's journey, stage, assessment and granted amount are the saved and assessed ones, in a passenger's list, on the claim's screen, at the desk and under "Owed more".
+- "Owed more" has every settled claim that's now worth more than it was granted, and no other. Each has that stage and both amounts. Its query refuses no member of staff.
+- The desk's ready pile has just the undecided claims that have an amount, and its waiting pile just those that don't. Picking the pile that was asked for, and its order, search and pages, are only tested.
+- A passenger's list has all their claims and nobody else's. A claim's screen sends a passenger only their own, and lists no other claim for its ticket.
+- Each payment in a claim's history went to that claim, and has its saved amount, delay and percentage. That none is left out is only tested.
+- Apart from the rules and invariants, one function can look inside a saved claim, and it does so only for the claim's passenger and for staff. A claim's ticket and stop are also in indexes, which that doesn't cover.
+
+The proofs take Stet's store, its sign-in and its calendar on trust, and say nothing of a call that panics.
+
+## What's checked at run time
+
+- At each write: a settlement or a top-up has just one payment, and only an admin sets someone else's name.
+- When a release starts on rows that another saved: payments add up to their grants, and claims, their trains and their settlements agree. The other rules are about changes, so they don't look at older rows.
 
 ## What's only tested
 
-- That every claim that's owed more is listed, and that a proper claim or settlement is accepted. src/model.tests compares these with a plain model, on random steps.
-- Finding a day's rates, putting a typed clock time on the right day, delays of over a day, and reading two spellings of a ticket number as one.
-- That no reply gives a passenger anything of another's claim, except that its ticket has been settled.
-- Clerks acting at once, screens that are out of date, lost replies, crashes and restarts.
-- Timetables, accounts, and all that the page shows.
+- That a proper claim or decision is accepted, the counts and alerts that staff see, and each day's payments. src/model.tests compares these and the lists of claims with a plain model. Its random steps cover two trains and two days, changes to the rates and to both times, withdrawals and restarts.
+- That no reply tells a passenger what a corrected time was or why it changed, or anything of another's claim except that its ticket has been settled. src/access.tests plays each scene with two different secrets, and compares the replies. It doesn't compare how long they take.
+- Which times the log refuses, and the times and percentages that it shows for a train's stops.
+- Several people acting at once, screens that are out of date, lost replies, crashes and restarts.
+- The other rules for timetables, accounts, and all that the page shows.
 
 test/busy_season.py runs 2,000 claims through the built server. Run by hand with 50,000, finding those that are owed more took about 60 ms.
 
