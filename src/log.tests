@@ -5,7 +5,7 @@ import ../share/timetable { night_train, stops_of }
 import ./account { joined }
 import ./main { play }
 import ./people { invited }
-import ./railway { column, controller, open_railway, saturday, voi_times }
+import ./railway { column, controller, latest_claim, open_railway, saturday, voi_times }
 
 test "each stop has its own delay and refund, and another day has none" with scenarios {
   play(() => {
@@ -110,6 +110,17 @@ test "a logged time can still be corrected once its train has been moved later" 
     line.retime(Timetable { ..night_train(), departs: rail_time.hhmm("23:50") })
     line.correct("Voi", "2027-02-28 02:00")
     expect line.run().stops.first_where(it => it.station == "Voi")?.times?.delay() == 140
+  })
+}
+
+test "a journey from before its train was moved later can be given its true times" with scenarios {
+  play(() => {
+    (line, amina) = (open_railway(), joined("amina"))
+    _ = amina.send(line.claim_for("KR1001", "Voi", 700))
+    stops = stops_of([("Voi", "01:30")])
+    line.retime(Timetable { ..night_train(), departs: rail_time.hhmm("23:50"), stops })
+    line.controller.send(Server.log.record(line.stop("Voi"), voi_times("2027-02-28 01:05")))
+    expect latest_claim(amina).assessment?.worth == 350
   })
 }
 
