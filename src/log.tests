@@ -1,7 +1,7 @@
 import test_tabs { BrowserTab, css }
 import server/scenarios
 import ../share/rail_time { date, when }
-import ../share/timetable { night_train, stops_of }
+import ../share/timetable { Stop, night_train, stops_of }
 import ./account { joined }
 import ./main { play }
 import ./people { invited }
@@ -121,6 +121,45 @@ test "a journey from before its train was moved later can be given its true time
     line.retime(Timetable { ..night_train(), departs: rail_time.hhmm("23:50"), stops })
     line.controller.send(Server.log.record(line.stop("Voi"), voi_times("2027-02-28 01:05")))
     expect latest_claim(amina).assessment?.worth == 350
+  })
+}
+
+type MinuteOfDay = Int where 0 <= it < 24 * 60
+type JourneyMinutes = Int where 1 <= it < 24 * 60
+type UnderHalfADay = Int where -12 * 60 < it < 12 * 60
+
+// One day's schedule differs from the timetable after a one-off change, or a later edit of it.
+test "a scheduled time near the timetable's is taken on its own day, and never on the day before" (
+  leaves: MinuteOfDay,
+  takes: JourneyMinutes,
+  moved: UnderHalfADay,
+) with scenarios {
+  friday = when("2027-02-26 00:00")
+  (departure, due) = (friday.plus(1m * leaves), friday.plus(1m * (leaves + takes)))
+  scheduled = due.plus(1m * moved)
+  right = Times { scheduled, actual: scheduled.plus(85m) }
+  a_day_out = Times { ..right, scheduled: scheduled.plus(-24h) }
+  is_on_its_days = 0 <= leaves + takes + moved < 48 * 60
+  play(() => {
+    otieno = controller()
+    stops: List<Stop> = [Stop { row: 0, station: "Voi", due: due.clock }]
+    train = Timetable { ..night_train(), departs: departure.clock, stops }
+    stop = TrainStop {
+      train_id: otieno.send(Server.trains.add(train)),
+      day: friday.day,
+      station: "Voi",
+    }
+
+    on_time = Times { scheduled: due, actual: due }
+    is_correction = each(false, true)
+    if is_correction { otieno.send(Server.log.record(stop, on_time)) }
+    statuses = [a_day_out, right].map(times => if is_correction {
+      otieno.post_call(Server.log.correct(stop, Edit.of(on_time, times), "Retimed")).status()
+    } else {
+      otieno.post_call(Server.log.record(stop, times)).status()
+    })
+
+    expect statuses == [400, if is_on_its_days { 200 } else { 400 }]
   })
 }
 
