@@ -11,9 +11,6 @@ The brief doesn't answer these. Each says what the app does meanwhile.
   It doesn't move money.
 - **What is owed if a train is cancelled, or never reaches a stop?** There's no arrival to log, so
   the claim waits until a clerk rejects it with a reason.
-- **Can one day's train be scheduled to run much earlier than its timetable?** The app refuses a
-  scheduled arrival that's before the timetable's departure, since that's how a time after midnight
-  looks with the wrong date, and it would add a day to the delay. Such a run needs its own timetable.
 - **Is there a deadline for claiming?** There is none.
 - **Do new refund rates apply to earlier journeys?** Only if the controller dates them back. A
   journey gets the rates in force on the day that its train left.
@@ -55,8 +52,8 @@ People
 - Two timetables can share a train number only if they share no day.
 - A logged arrival keeps its own scheduled time, so editing a timetable moves only the arrivals that
   aren't logged yet. A timetable can't lose a stop or a day that has a logged time or a claim.
-- A scheduled time that a controller enters or changes can't be before the timetable's departure,
-  or later than the next day.
+- A scheduled time that a controller enters or changes is on the day that the train left, or the
+  next. It can't be 12 hours or more before the timetable's, since that's how a wrong date looks.
 - An arrival can't be in the future, or more than two hours early. It can be corrected, with a
   reason, but not removed. Only staff see the earlier times and the reasons.
 - A claim names the day on which its train left, and can be made once that train is due to have left.

@@ -99,7 +99,7 @@ export mutation record(staff: Staff, edit db: State, edit tx: Tx, stop: TrainSto
   }
 
   check_times(stop, times, tx.now)
-  check_due_after_leaving(train, stop.day, times.scheduled)
+  check_scheduled_day(train, stop, times.scheduled)
   db.arrivals.insert(stop.key(), Arrival { latest: LogEntry { times, logged: Stamp(tx) } })
 }
 
@@ -122,7 +122,7 @@ export mutation correct(
 
   // A logged arrival keeps its scheduled time, even if the timetable has since moved past it.
   if times.scheduled != saved.latest.times.scheduled {
-    check_due_after_leaving(trains.timetable_of(db, stop.train_id), stop.day, times.scheduled)
+    check_scheduled_day(trains.timetable_of(db, stop.train_id), stop, times.scheduled)
   }
 
   latest = LogEntry { times, reason, logged: Stamp(tx) }
@@ -170,11 +170,15 @@ fn check_times(stop: TrainStop, times: Times, now: Moment) {
   }
 }
 
-// A time after midnight that's given the day before's date would add a whole day to the delay.
-fn check_due_after_leaving(train: Timetable, day: Date, scheduled: RailTime) {
-  if train.departure(day).is_after(scheduled) {
+// A time after midnight that's given the day before's date would add a whole day to the delay. One
+// day's schedule can differ from the timetable, so it's only refused if the next day fits as well.
+fn check_scheduled_day(train: Timetable, stop: TrainStop, scheduled: RailTime) {
+  planned = train.stops.first_where(it => it.station == stop.station)
+    else panic("a timetable has every stop that's logged")
+  minutes_early = rail_time.minutes_between(scheduled, train.due_at(planned, stop.day))
+  if minutes_early >= 12 * 60 {
     fail calls.invalid(
-      "The train can't be due before it left, at {wording.clock(train.departs)}. If it was due after midnight, use the next day's date."
+      "That's due {wording.duration(minutes_early)} before the timetable's time. If it was due after midnight, use the next day's date."
     )
   }
 }

@@ -29,7 +29,7 @@ test "an arrival that can't be right is refused, with the reason" with scenarios
       (voi, voi_times("2027-02-27 01:05"), "If it arrived after midnight"),
       (voi, voi_times("2027-03-01 12:30"), "hasn't come yet"),
       (voi, Times { ..late, scheduled: when("2027-02-26 23:40") }, "the day that the train left"),
-      (voi, Times { ..late, scheduled: when("2027-02-27 21:59") }, "before it left"),
+      (voi, Times { ..late, scheduled: when("2027-02-27 11:40") }, "12 h before the timetable"),
       (line.stop("Mombasa"), late, "doesn't stop at that station"),
       (TrainStop { ..voi, day: date("2026-12-31") }, late, "doesn't run on Thu 31 Dec 2026"),
       (TrainStop { ..voi, train_id: "ghost" }, late, "no such train"),
