@@ -72,6 +72,7 @@ test "a controller adds a train, edits it, copies it and removes the copy"
     expect tab.is_visible("Daily from Mon 1 Mar 2027")
 
     tab.click("Edit N2")
+    expect tab.is_visible("A change moves every arrival that isn't logged yet, even on past days.")
     tab.type("Scheduled arrival 2", "23:45")
     tab.click("Save timetable")
     expect tab.texts(css(".route li"))

@@ -68,7 +68,8 @@ view TrainEditor(id: Text) at "/timetables/{id}/edit" in Shell {
   <header>
     <hgroup>
       <h1>"Edit {@train.timetable.title()}"</h1>
-      <p>"Arrivals that are already logged keep the scheduled time that they were logged with."</p>
+      <p>"A change moves every arrival that isn't logged yet, even on past days."</p>
+      <p>"For new times from a date on, give this timetable a last day, and then copy it."</p>
     </hgroup>
     <button class="ghost" on.click={remove()}>"Remove this train"</button>
   </header>
