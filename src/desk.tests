@@ -2,7 +2,7 @@ import test_tabs { css }
 import server/scenarios { wait }
 import ./account { joined }
 import ./main { play }
-import ./railway { amounts_paid, clerk, column, open_railway, settlement_of }
+import ./railway { amounts_paid, clerk, column, latest_claim, open_railway, settlement_of }
 
 test "the desk sorts claims into piles, with their amounts" with scenarios, test_tabs {
   play(() => {
@@ -133,5 +133,23 @@ test "the next claim skips a clerk's own, and goes round to the oldest" with sce
     last = amina.send(line.claim_for("KR1004", "Voi", 700))
     expect wanjiru.send(Server.desk.next_ready(second)) == last
     expect wanjiru.send(Server.desk.next_ready(last)) == first
+  })
+}
+
+test "an arrival that's logged while the clerk is giving a reason stops the rejection"
+    with scenarios, test_tabs {
+  play(() => {
+    (line, amina) = (open_railway(), joined("amina"))
+    tab = clerk().open_tab("/claim/{amina.send(line.claim_for("KR1001", "Voi", 700))}")
+    tab.click("Reject")
+    tab.type("Reason", "The train never reached Voi.")
+    line.arrive("Voi", "2027-02-28 03:15")
+    wait(5s)
+    tab.click("Reject claim")
+    expect latest_claim(amina).stage is :ready and tab.screen().contains("changed since")
+    expect tab.value("Reason") == "The train never reached Voi."
+    tab.type("Reason", "The ticket is in another name.")
+    tab.click("Reject claim")
+    expect tab.texts(css(".explanation")) == ["The ticket is in another name."]
   })
 }
