@@ -1,8 +1,14 @@
 import test_tabs { css }
 import server/scenarios { wait }
+import ../share/refunds { scale_of }
 import ./account { joined }
+import ./claims
+import ./details
 import ./main { play }
-import ./railway { amounts_paid, clerk, column, latest_claim, open_railway, settlement_of }
+import ./railway {
+  amounts_paid, clerk, column, latest_claim, open_railway, saturday, settlement_of,
+}
+import ./rates
 
 test "the desk sorts claims into piles, with their amounts" with scenarios, test_tabs {
   play(() => {
@@ -151,5 +157,59 @@ test "an arrival that's logged while the clerk is giving a reason stops the reje
     tab.type("Reason", "The ticket is in another name.")
     tab.click("Reject claim")
     expect tab.texts(css(".explanation")) == ["The ticket is in another name."]
+  })
+}
+
+table Decision | opens: Str           | confirms: Str {
+  settle       | "Settle for KSh 350" | "Settle"
+  reject       | "Reject"             | "Reject claim"
+  top_up       | "Top up by KSh 175"  | "Grant"
+}
+
+type News = new_time | new_rates | new_rival | rival_gone
+
+// A settlement is still right once a rival has gone, and a settled ticket has no rivals.
+table depends_on(decision: Decision, news: News) -> Bool {
+  :settle | :rival_gone               => false
+  :top_up | :new_rival or :rival_gone => false
+  _       | _                         => true
+}
+
+test "no decision is saved if what it depends on has changed since the clerk looked"
+    with scenarios, test_tabs {
+  set_time_limit(2m)
+  (decision, news, has_reached_page) = (each(Decision.all), each(News.all), each(true, false))
+  if not depends_on(decision, news) { return }
+  play(() => {
+    (line, amina, baraka, wanjiru) = (open_railway(), joined("amina"), joined("baraka"), clerk())
+    line.arrive("Voi", "2027-02-28 00:15")
+    id = amina.send(line.claim_for("KR1001", "Voi", 700))
+    rival = baraka.send(line.claim_for("KR1001", "Voi", 700))
+    if decision is :top_up { wanjiru.send(settlement_of(wanjiru, id)) }
+    line.correct("Voi", "2027-02-28 01:05")
+    was = amina.send(Server.details.of(id))
+
+    tab = wanjiru.open_tab("/claim/{id}")
+    tab.click(decision.opens)
+    if decision is :reject { tab.type("Reason", "No.") }
+    if not has_reached_page {
+      tab.set_network(:late_request(5s))
+      tab.click(decision.confirms)
+    }
+
+    match news {
+      :new_time => line.correct("Voi", "2027-02-28 02:00")
+      :new_rates => line.controller.send(Server.rates.add(scale_of([(60, 90)]), saturday))
+      :new_rival => _ = line.controller.send(line.claim_for("KR1001", "Voi", 700))
+      :rival_gone => baraka.send(Server.claims.withdraw(rival))
+    }
+
+    wait(45s)
+    if has_reached_page { tab.click(decision.confirms) }
+    now = amina.send(Server.details.of(id))
+    expect (now.closing, now.grants) == (was.closing, was.grants)
+    expect tab.screen().contains(
+      if has_reached_page { "changed since you opened it" } else { "changed since you saw it" }
+    )
   })
 }
