@@ -62,6 +62,8 @@ People
 - Two people can each have an open claim for one ticket, and neither is told until one is settled.
 - Settling a claim closes the other open claims for its ticket. A later one is refused, which tells
   that person that the ticket is settled. A rejected or withdrawn claim leaves its ticket free.
+- A clerk's decision is stopped if the claim's times or amount have changed since they looked, or its
+  ticket has a new claim. A rejection is also stopped if another claim for the ticket has closed.
 - A claim whose delay earns nothing is settled at KSh 0, and can be topped up like any other.
 - Raising the rates for past days lists top-ups, as correcting a time does. A clerk has to grant each.
 - Staff see the name and email address of whoever made a claim. Its passenger sees the clerk's name.

@@ -13,7 +13,7 @@ import ./main { play }
 import ./people { invited }
 import ./railway { Railway, open_railway, saturday, settlement_of, voi_times }
 import ./rates
-import ./settling { Offer }
+import ./settling { Grounds, Offer }
 import ./top_ups
 import ./trains { Train }
 
@@ -116,6 +116,7 @@ fn pry(passenger: TestClient, line: Railway, claim_id: Str) {
   renumbered = Timetable { ..train, number: "X9" }
   later = Edit.of(times, voi_times("2027-02-28 03:00"))
   assessment = Assessment { times, percent: 50, worth: 350 }
+  grounds = Grounds { claim_id, times, assessment, other_claims: 1, other_open_claims: 1 }
   for (outsider, refusal) in [(copy passenger, 403), (anonymous(), 401)] {
     _ = outsider.post_call(Server.log.run(id, saturday))
     replies = [
@@ -128,7 +129,7 @@ fn pry(passenger: TestClient, line: Railway, claim_id: Str) {
         assessment,
         other_claims: 1,
       }))),
-      outsider.post_call(Server.settling.reject(claim_id, "No")),
+      outsider.post_call(Server.settling.reject(Seen.of(grounds), "No")),
       outsider.post_call(Server.trains.add(renumbered)),
       outsider.post_call(Server.trains.update(id, Edit.of(train, renumbered))),
       outsider.post_call(Server.trains.remove(Seen.of(Train { id, timetable: train }))),

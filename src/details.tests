@@ -2,8 +2,7 @@ import test_tabs { css }
 import server/scenarios { becomes_true }
 import ./account { joined }
 import ./main { play }
-import ./railway { clerk, open_railway, settlement_of }
-import ./settling
+import ./railway { clerk, open_railway, rejection_of, settlement_of }
 
 test "a passenger watches their claim go from waiting to settled" with scenarios, test_tabs {
   play(() => {
@@ -44,7 +43,8 @@ test "a passenger withdraws one claim, and reads why another was rejected"
 
     id = amina.send(line.claim_for("KR1001", "Voi", 7_000))
     line.arrive("Voi", "2027-02-28 01:05")
-    clerk().send(Server.settling.reject(id, "The fare was KSh 700."))
+    wanjiru = clerk()
+    wanjiru.send(rejection_of(wanjiru, id, "The fare was KSh 700."))
     tab.visit("/claim/{id}")
     expect tab.is_visible("The fare was KSh 700.") and tab.count(css(".amount")) == 0
   })

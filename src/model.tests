@@ -16,9 +16,8 @@ import ./details
 import ./log
 import ./main { play }
 import ./payments
-import ./railway { controller, settlement_of, top_ups_due }
+import ./railway { controller, rejection_of, settlement_of, top_ups_due }
 import ./rates { Rates }
-import ./settling
 import ./summaries { Stage, Summary }
 import ./top_ups { TopUp }
 import ./trains
@@ -234,7 +233,7 @@ fn decide(edit model: Model, world: World, index: Int, decision: Decision) {
   if decision is :settle and model.worth(made) is none { return }  // There's no offer to send.
   call: ExportCall<()> = match decision {
     :settle => settlement_of(world.clerk, made.id)
-    :reject => Server.settling.reject(made.id, "No")
+    :reject => rejection_of(world.clerk, made.id, "No")
     :withdraw => Server.claims.withdraw(made.id)
     :top_up => Server.top_ups.pay(Seen.of([model.top_up(made)]))
   }

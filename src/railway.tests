@@ -11,11 +11,11 @@ import ./claims { NewClaim }
 import ./log { Run, RunStop }
 import ./people { invited }
 import ./rates
-import ./settling { Offer }
+import ./settling { Grounds, Offer }
 import ./summaries { Summary }
 import ./top_ups { TopUp }
 import ./trains
-import ./details
+import ./details { Details }
 
 // The day on which most scenes' journeys began.
 pub const saturday = Date { year: 2027, month: 2, day: 27 }
@@ -80,6 +80,20 @@ pub fn offer_on(staff: TestClient, claim_id: Str) -> Offer {
 // The call that settles a claim as this person sees it now.
 pub fn settlement_of(staff: TestClient, claim_id: Str) -> ExportCall<()> {
   Server.settling.settle(Seen.of(offer_on(staff, claim_id)))
+}
+
+// The call that rejects a claim as this person sees it now.
+pub fn rejection_of(staff: TestClient, claim_id: Str, reason: Str) -> ExportCall<()> {
+  Details { summary, run, other_claims, .. } = staff.send(Server.details.of(claim_id))
+  grounds = Grounds {
+    claim_id,
+    times: run.stops.first_where(it => it.station == summary.stop.station)?.times,
+    assessment: summary.assessment,
+    other_claims: other_claims.size,
+    other_open_claims: other_claims.count(it => it.stage is not :rejected | :withdrawn),
+  }
+
+  Server.settling.reject(Seen.of(grounds), reason)
 }
 
 pub fn top_ups_due(staff: TestClient) -> List<TopUp> {

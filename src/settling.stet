@@ -1,6 +1,7 @@
 // A clerk's decisions: settling a claim, or rejecting it.
 import calls { Seen }
 import server/backend { Staff, Tx }
+import ../share/arrival { Times }
 import ../share/refunds { Amount }
 import ./access { Opened }
 import ./assessment { Assessment, assess }
@@ -51,10 +52,34 @@ pub fn record_payment(edit db: State, edit tx: Tx, ticket: Ticket, amount: Int, 
   db.payments.insert(tx.new_id(), payment)
 }
 
-// This leaves the ticket free to be claimed again. What a claim says never changes, so its id is
-// all that the clerk has to have seen.
-export mutation reject(staff: Staff, edit db: State, edit tx: Tx, id: Text, reason: Reason) {
-  found = access.claim_to_decide(db, tx, staff, id)
+// What a clerk saw when they chose to reject. A claim may be rejected for having no arrival, for
+// earning nothing or in favour of another, so they're stopped if any of those has changed.
+pub data Grounds {
+  claim_id: Text,
+  times: Times?,
+  assessment: Assessment?,
+  other_claims: Int,
+  other_open_claims: Int,
+}
+
+// This leaves the ticket free to be claimed again.
+export mutation reject(
+  staff: Staff,
+  edit db: State,
+  edit tx: Tx,
+  seen: Seen<Grounds>,
+  reason: Reason,
+) {
+  found = access.claim_to_decide(db, tx, staff, seen.value.claim_id)
   claims.check_open(db, found.saved)
+  journey = found.saved.journey
+  seen.check_unchanged(Grounds {
+    claim_id: found.id,
+    times: db.arrivals.get(journey.stop.key())?.latest.times,
+    assessment: assess(db, journey),
+    other_claims: db.claims.count_by(it => it.ticket, journey.ticket) - 1,
+    other_open_claims: db.claims.count_by(it => it.open_ticket, journey.ticket) - 1,
+  })
+
   claims.close(edit db, tx, found, :rejected(reason))
 }

@@ -3,10 +3,12 @@ import server/scenarios { kill, start }
 import ./account { joined, signed_in }
 import ./main { play }
 import ./railway {
-  amounts_paid, clerk, latest_claim, offer_on, open_railway, settlement_of, top_ups_due, voi_times,
+  amounts_paid, clerk, latest_claim, offer_on, open_railway, rejection_of, settlement_of,
+  top_ups_due, voi_times,
 }
 import ./details
 import ./log
+import ./rates
 
 test "a settled ticket can't be settled, claimed, withdrawn or rejected, even after a restart"
     with scenarios {
@@ -20,8 +22,7 @@ test "a settled ticket can't be settled, claimed, withdrawn or rejected, even af
     start([])
 
     expect wanjiru.send(settling) fails e and e.message == "This claim has already been settled."
-    expect wanjiru.send(Server.settling.reject(id, "Oops")) fails e
-      and e.message.contains("settled")
+    expect wanjiru.send(rejection_of(wanjiru, id, "Oops")) fails e and e.message.contains("settled")
     expect amina.send(Server.claims.withdraw(id)) fails e and e.message.contains("settled")
     for passenger in [copy amina, joined("baraka")] {
       expect passenger.send(line.claim_for("kr 1001", "Nairobi", 1_500)) fails e
@@ -110,6 +111,31 @@ test "a clerk is stopped if the time has changed, or the ticket has another clai
   })
 }
 
+test "two clerks each reject one of a ticket's two claims at once, and one claim is left"
+    with scenarios {
+  play(() => {
+    (line, clerks) = (open_railway(), [clerk(), clerk("kip")])
+    passengers = [joined("amina"), joined("baraka")]
+    ids = passengers.map(passenger => passenger.send(line.claim_for("KR1001", "Voi", 700)))
+    decisions = ids.map(id => rejection_of(clerks[0], id, "The other claim will be paid."))
+    simulate(only: [], () => {
+      replies = tasks.map_index(2, i => clerks[i].post_call(decisions[i]))
+      expect replies.count(reply => reply.status() == 200) == 1
+      expect passengers.count(it => latest_claim(it).stage is :waiting_for_time) == 1
+    })
+  })
+}
+
+test "a newly logged arrival stops a rejection, even on a day with no rates" with scenarios {
+  play(() => {
+    (line, amina, wanjiru) = (open_railway(), joined("amina"), clerk())
+    line.controller.send(Server.rates.remove(Seen.of(amina.send(Server.rates.list())[0])))
+    behind = rejection_of(wanjiru, amina.send(line.claim_for("KR1001", "Voi", 700)), "Cancelled")
+    line.arrive("Voi", "2027-02-28 01:05")
+    expect wanjiru.send(behind) fails e and e.code == "changed_elsewhere"
+  })
+}
+
 test "a clerk can't name an amount, or borrow another stop's time" with scenarios {
   play(() => {
     (line, amina, wanjiru) = (open_railway(), joined("amina"), clerk())
@@ -133,7 +159,7 @@ test "only a clerk decides a claim, and never their own" with scenarios {
     settling = settlement_of(traveller, id)
     for person in [copy traveller, copy line.controller, joined("mal")] {
       expect person.send(settling) fails e and e.kind is :forbidden
-      expect person.send(Server.settling.reject(id, "No")) fails e and e.kind is :forbidden
+      expect person.send(rejection_of(traveller, id, "No")) fails e and e.kind is :forbidden
     }
 
     expect not traveller.send(Server.details.of(id)).summary.may_decide
@@ -147,7 +173,7 @@ test "a rejected claim leaves its ticket free to be claimed properly" with scena
     line.arrive("Voi", "2027-02-28 01:05")
     wrong = amina.send(line.claim_for("KR1001", "Voi", 7_000))
     behind = settlement_of(wanjiru, wrong)
-    wanjiru.send(Server.settling.reject(wrong, "The fare was KSh 700."))
+    wanjiru.send(rejection_of(wanjiru, wrong, "The fare was KSh 700."))
     expect wanjiru.send(behind) fails e and e.message == "This claim has been rejected."
     right = amina.send(line.claim_for("KR1001", "Voi", 700))
     wanjiru.send(settlement_of(wanjiru, right))

@@ -1,5 +1,5 @@
 // The buttons with which a clerk decides a claim.
-import calls
+import calls { Seen }
 import icons { Icon }
 import router
 import widgets/dialog
@@ -7,7 +7,7 @@ import widgets/toasts
 import ../../share/wording
 import ../../src/desk
 import ../../src/details { Details }
-import ../../src/settling { Offer }
+import ../../src/settling { Grounds, Offer }
 import ../../src/summaries { Summary }
 import ../../src/top_ups { TopUp }
 import ./claim_parts { StageBadge }
@@ -15,6 +15,7 @@ import ./owed_count
 
 pub view Decisions(shown: Details) {
   live summary = shown.summary
+  live rejection = calls.deciding_on(grounds_in(shown))
   var is_rejecting = false
 
   if @summary.assessment is some(assessed) {
@@ -41,7 +42,7 @@ pub view Decisions(shown: Details) {
     <button on.click={@is_rejecting = true}>"Reject"</button>
   }
   if @is_rejecting {
-    <RejectDialog id={@summary.id} on.close={@is_rejecting = false}/>
+    <RejectDialog seen={@rejection.seen} on.close={@is_rejecting = false}/>
   }
   <button
     class="ghost end"
@@ -94,11 +95,22 @@ pub view TopUpButton(due: List<TopUp>, children: view(), ...button) {
   </button>
 }
 
-view RejectDialog(id: Text, on.close) {
+fn grounds_in(shown: Details) -> Grounds {
+  summary = shown.summary
+  Grounds {
+    claim_id: summary.id,
+    times: shown.run.stops.first_where(it => it.station == summary.stop.station)?.times,
+    assessment: summary.assessment,
+    other_claims: shown.other_claims.size,
+    other_open_claims: shown.other_claims.count(it => claim_parts.is_undecided(it.stage)),
+  }
+}
+
+view RejectDialog(seen: Seen<Grounds>, on.close) {
   <dialog.Dialog aria-label="Rejection" on.close={on.close()}>
     <form
       on.submit={
-        await Server.settling.reject(id, form)
+        await Server.settling.reject(seen, form)
         await on.close()
       }
     >
