@@ -213,3 +213,41 @@ test "no decision is saved if what it depends on has changed since the clerk loo
     )
   })
 }
+
+table Mark | text: Str {
+  nothing  | ""
+  space    | " "
+  hyphen   | "-"
+  slash    | "/"
+  dash     | " - "
+}
+
+test "each of the staff's lists finds a claim by its ticket, however that's spelled" (
+  marks: [Mark; 5],
+  is_lower_case: Bool,
+) with scenarios, test_tabs {
+  set_time_limit(2m)
+  var spelled = "K"
+  for i, mark in marks { spelled.add("{mark.text}{"R4782"[i..i + 1]}") }
+  if is_lower_case { spelled = spelled.lower_ascii() }
+  play(() => {
+    (line, amina, wanjiru) = (open_railway(), joined("amina"), clerk())
+    line.arrive("Voi", "2027-02-28 00:15")
+    tickets_held: [Str; 2] = ["KR4782", "MS9999"]
+    for ticket in tickets_held {
+      wanjiru.send(settlement_of(wanjiru, amina.send(line.claim_for(ticket, "Voi", 700))))
+    }
+
+    line.correct("Voi", "2027-02-28 01:05")
+    lists: [Str; 3] = ["/desk?pile=everything", "/payments", "/owed-more"]
+    for address in lists {
+      tab = wanjiru.open_tab(address)
+      tab.type(css("input[type=search]"), "{spelled} amina")
+      wait(1s)
+      expect column(tab, 1) == ["KR4782 amina"]
+      tab.type(css("input[type=search]"), "{spelled} baraka")
+      wait(1s)
+      expect column(tab, 1).is_empty()
+    }
+  })
+}
