@@ -5,11 +5,11 @@ import server/private_rows { Private }
 import ../share/arrival { TrainStop }
 import ../share/rail_time { Day }
 import ../share/refunds { Fare }
+import ../share/tickets
 import ./access { Opened }
 import ./log
 import ./state { Claim, Journey, Stamp, State, Status }
 import ./summaries { Summary, summarize }
-import ./tickets
 
 pub data NewClaim { ticket: Text, day: Day, train_id: Text, station: Text, fare: Fare }
 

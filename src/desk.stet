@@ -4,11 +4,11 @@ import text_search
 import extra/data_table { Query, ServerPage }
 import server/backend { Staff, User }
 import ../share/arrival { StopKey, TrainStop }
+import ../share/tickets
 import ./access
 import ./account
 import ./state { State }
 import ./summaries { Summary, is_ready, summarize }
-import ./tickets
 
 pub type Pile = ready | waiting | everything
 
@@ -118,7 +118,5 @@ fn matches(db: State, user: User, id: Str, words: [Text]) -> Bool {
   found = access.find_claim(db, user, id)
   journey = found.saved.journey
   text = "{account.name_of(db, found.passenger_id)} {journey.stop.station}"
-  words.all(
-    word => journey.ticket.contains(tickets.normalize(word)) or text_search.contains(text, word)
-  )
+  words.all(word => tickets.is_found_by(journey.ticket, word) or text_search.contains(text, word))
 }

@@ -3,11 +3,11 @@ import calls { Seen }
 import server/backend { Staff, Tx }
 import ../share/arrival { Times }
 import ../share/refunds { Amount }
+import ../share/tickets { Ticket }
 import ./access { Opened }
 import ./assessment { Assessment, assess }
 import ./claims
 import ./state { Claim, Payment, Reason, Settlement, Stamp, State }
-import ./tickets { Ticket }
 
 // What a clerk saw when they chose to settle. They're stopped if the log or the rates have changed
 // it since, or if someone else has claimed the ticket. No amount is ever taken from it.

@@ -10,10 +10,10 @@ import server/store
 import ../share/arrival { StopKey, Times, TrainStop }
 import ../share/rail_time
 import ../share/refunds { Amount, Fare, Percent, Scale }
+import ../share/tickets { Ticket }
 import ../share/timetable { Timetable }
 import ./assessment { assess }
 import ./roles { Role }
-import ./tickets { Ticket }
 
 // A form shows the message that follows each `where`.
 pub type UserName = Text

@@ -1,27 +1,36 @@
 // The settled claims that the log now gives more.
-import extra/data_table { DataTable }
+import extra/data_table { DataTable, Query }
 import ../../share/wording
 import ../../src/top_ups
 import ./claim_parts { JourneyCell, TicketCell }
 import ./decisions { TopUpButton }
 import ./layout { Shell }
+import ./ticket_search
 
 view OwedMoreScreen() at "/owed-more" in Shell {
   live owed = await Server.top_ups.list()
   live total = @owed.sum(row => row.top_up.worth - row.top_up.granted)
   live columns = [
-    data_table.column("summary.ticket", "Ticket", also_shows: ["summary.passenger"]),
-    data_table.column("summary.stop.day", "Journey", also_shows: [
-      "summary.stop.station", "summary.train",
+    data_table.column("row.summary.ticket", "Ticket", also_shows: [
+      "row.summary.passenger", "spellings",
+    ]),
+    data_table.column("row.summary.stop.day", "Journey", also_shows: [
+      "row.summary.stop.station", "row.summary.train",
     ]),
     data_table.column("delay", "Delay now", has_data: false),
-    data_table.column("top_up.granted", "Granted"),
-    data_table.column("top_up.worth", "Worth now"),
+    data_table.column("row.top_up.granted", "Granted"),
+    data_table.column("row.top_up.worth", "Worth now"),
     data_table.column("owed", "Still owed", numeric: true, has_data: false),
   ]
-  live table = data_table.table(@owed, row => row.summary.id, @columns)
-  live payable =
-    @table.page.filter(row => row.record.summary.may_decide).map(row => row.record.top_up)
+  var query = Query {}
+  live words = @query.search_words()
+  live findable = ticket_search.findable(@owed, @words, row => row.summary.ticket)
+  live table =
+    data_table.table(@findable, it => it.row.summary.id, @columns, @query, on.query: @query = value)
+  live payable = @table.page
+    .map(it => it.record.row)
+    .filter(row => row.summary.may_decide)
+    .map(row => row.top_up)
 
   <title>"Owed more"</title>
   <hgroup>
@@ -42,13 +51,14 @@ view OwedMoreScreen() at "/owed-more" in Shell {
         </TopUpButton>
       }
     }
-    view cell(row, field) {
+    view cell(found, field) {
+      row = found.row
       match field {
-        "summary.ticket" => <TicketCell summary={row.summary}/>
-        "summary.stop.day" => <JourneyCell summary={row.summary}/>
+        "row.summary.ticket" => <TicketCell summary={row.summary}/>
+        "row.summary.stop.day" => <JourneyCell summary={row.summary}/>
         "delay" => "{claim_parts.delay_text(row.summary)}"
-        "top_up.granted" => "{wording.shillings(row.top_up.granted)}"
-        "top_up.worth" => "{wording.shillings(row.top_up.worth)}"
+        "row.top_up.granted" => "{wording.shillings(row.top_up.granted)}"
+        "row.top_up.worth" => "{wording.shillings(row.top_up.worth)}"
         else => <b>{wording.shillings(row.top_up.worth - row.top_up.granted)}</b>
       }
     }

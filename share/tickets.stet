@@ -29,7 +29,10 @@ pub proof fn one_number_is_one_ticket(first: Str, second: Str) {
   }
 }
 
-pub fn normalize(typed: Str) -> Text {
+// Whether a word that someone searches for spells a part of this ticket.
+pub fn is_found_by(ticket: Str, word: Str) -> Bool { ticket.contains(normalize(word)) }
+
+fn normalize(typed: Str) -> Text {
   claim letters_and_digits(result) == letters_and_digits(typed)
   claim if is_well_typed(typed) { is_capitals_and_digits(result) }
 
