@@ -40,9 +40,9 @@ Open http://127.0.0.1:8081 and sign in as that admin. Add a train under Timetabl
 - The desk's ready pile has just the undecided claims that have an amount, and its waiting pile just those that don't. Picking the pile that was asked for, and its order, search and pages, are only tested.
 - A passenger's list has all their claims and nobody else's. A claim's screen sends a passenger only their own, and lists no other claim for its ticket.
 - Each payment in a claim's history went to that claim, and has its saved amount, delay and percentage. That none is left out is only tested.
-- Apart from the rules and invariants, one function can look inside a saved claim, and it does so only for the claim's passenger and for staff. A claim's ticket and stop are also in indexes, which that doesn't cover.
+- Apart from the rules and invariants, one function can look inside a saved claim, and it does so only for the claim's passenger and for staff. That doesn't cover who made a claim, its ticket, its stop or its payments, which are also saved outside it.
 
-The proofs take Stet's store, its sign-in and its calendar on trust, and say nothing of a call that panics.
+The proofs take Stet's store, its sign-in and its calendar on trust, and say nothing of a call that panics. They can't tell whether a logged time or a fare is true, or whether two accounts are one person.
 
 ## What's checked at run time
 
@@ -54,10 +54,11 @@ The proofs take Stet's store, its sign-in and its calendar on trust, and say not
 - That a proper claim or decision is accepted, the counts and alerts that staff see, and each day's payments. src/model.tests compares these and the lists of claims with a plain model. Its random steps cover two trains and two days, changes to the rates and to both times, withdrawals and restarts.
 - That no reply tells a passenger what a corrected time was or why it changed, or anything of another's claim except that its ticket has been settled. src/access.tests plays each scene with two different secrets, and compares the replies. It doesn't compare how long they take.
 - Which times the log refuses, and the times and percentages that it shows for a train's stops.
-- Several people acting at once, screens that are out of date, lost replies, crashes and restarts.
+- That a clerk's decision is stopped if what it depends on has changed since they looked.
+- Several people acting at once, other screens that are out of date, lost replies, crashes and restarts.
 - The other rules for timetables, accounts, and all that the page shows.
 
-test/busy_season.py runs 2,000 claims through the built server. Run by hand with 50,000, finding those that are owed more took about 60 ms.
+test/busy_season.py runs 2,000 claims through the built server. Run by hand with 50,000, finding those that are owed more took about 60 ms. That list isn't sent in pages, so it took about a second when all of them were.
 
 ## Reading the code
 

@@ -87,7 +87,7 @@ pub fn likely_arrival(scheduled: RailTime, clock: ClockTime) -> RailTime {
   scheduled.plus(-1m * most_minutes_early).next(clock)
 }
 
-// Typing only the clock never costs a passenger their delay, or gives them a day's delay too much.
+// The clock alone is enough for a train that's from 2 hours early to under 22 hours late.
 pub proof fn a_real_arrival_is_found_from_its_clock(scheduled: RailTime, actual: RailTime) {
   require is_in_range(scheduled.day), -2 * 60 <= minutes_between(scheduled, actual) < 22 * 60
   claim likely_arrival(scheduled, actual.clock) == actual
