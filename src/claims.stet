@@ -82,6 +82,11 @@ pub fn check_open(db: State, saved: Claim) {
 }
 
 pub fn close(edit db: State, tx: Tx, found: Opened, status: Status) {
+  // Closing an open claim without settling it leaves the claims and the settlements in pairs.
+  claim if (old db).is_valid() and (old db).saved_claim(found.id) == found.saved {
+    if found.saved.status is :open and status is not :settled { db.is_valid() }
+  }
+
   closed = Claim { ..found.saved, status, closed: Stamp(tx) }
   db.claims.put(found.id, Private(found.passenger_id, closed))
 }

@@ -72,14 +72,17 @@ export mutation reject(
 ) {
   found = access.claim_to_decide(db, tx, staff, seen.value.claim_id)
   claims.check_open(db, found.saved)
+  seen.check_unchanged(grounds_for(db, found))
+  claims.close(edit db, tx, found, :rejected(reason))
+}
+
+fn grounds_for(db: State, found: Opened) -> Grounds {
   journey = found.saved.journey
-  seen.check_unchanged(Grounds {
+  Grounds {
     claim_id: found.id,
     times: db.arrivals.get(journey.stop.key())?.latest.times,
     assessment: assess(db, journey),
     other_claims: db.claims.count_by(it => it.ticket, journey.ticket) - 1,
     other_open_claims: db.claims.count_by(it => it.open_ticket, journey.ticket) - 1,
-  })
-
-  claims.close(edit db, tx, found, :rejected(reason))
+  }
 }
