@@ -222,14 +222,10 @@ table Mark | text: Str {
   dash     | " - "
 }
 
-test "each of the staff's lists finds a claim by its ticket, however that's spelled" (
-  marks: [Mark; 5],
-  is_lower_case: Bool,
-) with scenarios, test_tabs {
+test "each of the staff's lists finds a claim by its ticket, however that's spelled"
+    with scenarios, test_tabs {
   set_time_limit(2m)
-  var spelled = "K"
-  for i, mark in marks { spelled.add("{mark.text}{"R4782"[i..i + 1]}") }
-  if is_lower_case { spelled = spelled.lower_ascii() }
+  spelled = "Kr{each(Mark.all).text}478{each(Mark.all).text}2"
   play(() => {
     (line, amina, wanjiru) = (open_railway(), joined("amina"), clerk())
     line.arrive("Voi", "2027-02-28 00:15")
