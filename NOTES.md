@@ -4,10 +4,6 @@
 
 The brief doesn't answer these. Each says what the app does meanwhile.
 
-- **Is there a record of ticket sales to check a claim against?** The app has none. A passenger's
-  word for their ticket, stop and fare is taken as given, and the clerk is asked to check it before
-  settling. A settlement can't be undone, even if it went to the wrong person. One for KSh 0 also
-  shuts out the ticket's real holder.
 - **Should editing a timetable reach back to past days?** It does, for arrivals that aren't logged,
   so that a typo can be mended. But a real change of times then alters what waiting claims are
   worth, unless the controller types each old scheduled time. The log refuses those if the departure
@@ -16,22 +12,7 @@ The brief doesn't answer these. Each says what the app does meanwhile.
   Correcting 00:20 to 23:55 without changing the day adds 24 hours, and a full refund, if the
   controller says yes. From its clock alone, a train 22 to 24 hours late is logged as early with no
   question, even if that's before it left.
-- **Should a controller be able to remove an arrival?** They can only correct one. If it's logged for
-  a train that never came, its claims get an amount, and never go back to waiting.
-- **May staff act where they have an interest?** The only bar is deciding their own account's claim.
-  A controller can log the time for their own claim, and a clerk can reject a rival for their own
-  ticket, or settle a claim from a second account. An admin can both log a delay and pay for it.
-- **Should one account's claims be limited?** They aren't. Anyone can fill the desk with made-up
-  tickets, which a clerk rejects one by one, or keep stopping a decision by claiming its ticket
-  again. Even a withdrawn claim keeps its stop and day in the timetable for good.
-- **How does the money reach the passenger?** The app grants amounts and lists each day's payments.
-  It doesn't move money.
-- **What is owed if a train is cancelled, or never reaches a stop?** There's no arrival to log, so
-  the claim waits until a clerk rejects it with a reason.
-- **Is there a deadline for claiming?** There is none.
-- **Do new refund rates apply to earlier journeys?** Only if the controller dates them back. A
-  journey gets the rates in force on the day that its train left. Editing or removing those can
-  lower a waiting claim, or take one off "Owed more", and the app doesn't keep the old rates.
+- **May a clerk decide a rival's claim?** They can reject one for a ticket that they've claimed too.
 
 ## Rules that always hold
 
@@ -61,10 +42,16 @@ People
 
 ## Other rules
 
+- The app moves no money, has no record of sales, and sets no deadline for claiming. A passenger's
+  word for their ticket, stop and fare is taken as given, and the clerk is asked to check it.
+- Claims aren't limited. An admin disables an account that abuses this.
+- A controller may log their own journey, and an admin may both log a delay and pay for it.
 - Amounts are whole shillings, and a part of one is rounded up. A fare is at most KSh 100,000.
 - A band starts on its own minute: with "30 min or more", 29 minutes earn nothing.
 - Every time is Kenya's, whatever the reader's device is set to.
 - Rates have up to 12 bands, and a longer delay has to earn more than a shorter one.
+- A journey gets the rates of the day that its train left. Editing or removing those can lower an
+  undecided claim, or take one off "Owed more", and the old rates aren't kept.
 - A train runs every day from its first day to its last, and a journey takes under 24 hours. So a
   stop whose time is earlier than the departure's is on the next day.
 - Two timetables can share a train number only if they share no day.
@@ -76,6 +63,7 @@ People
   reason, but not removed. Only staff see the earlier times and the reasons.
 - A claim names the day on which its train left, and can be made once that train is due to have left.
   It also waits if that day has no rates. To change a claim, withdraw it and make another.
+- A claim for a train that never came waits until a clerk rejects it.
 - A ticket number is 4 to 20 letters and digits. Case, spaces, hyphens and slashes don't count.
 - The desk's search reads a claim's ticket, passenger and stop, and not its train or day.
 - Two people can each have an open claim for one ticket, and neither is told until one is settled.
@@ -83,6 +71,7 @@ People
   that person that the ticket is settled. A rejected or withdrawn claim leaves its ticket free.
 - A clerk's decision is stopped if the claim's times or amount have changed since they looked, or its
   ticket has a new claim. A rejection is also stopped if another claim for the ticket has closed.
-- A claim whose delay earns nothing is settled at KSh 0, and can be topped up like any other.
+- A claim whose delay earns nothing is settled at KSh 0. That uses up its ticket, and can be topped
+  up like any other. No settlement can be undone, even if it went to the wrong person.
 - Raising the rates for past days lists top-ups, as correcting a time does. A clerk has to grant each.
 - Staff see the name and email address of whoever made a claim. Its passenger sees the clerk's name.
