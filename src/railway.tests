@@ -4,7 +4,7 @@ import test_tabs { BrowserTab, css }
 import time { Date }
 import server/scenarios { TestClient }
 import ../share/arrival { Times, TrainStop }
-import ../share/rail_time { date, when }
+import ../share/rail_time { RailTime, date, when }
 import ../share/refunds { usual_scale }
 import ../share/timetable { Timetable, night_train }
 import ./claims { NewClaim }
@@ -60,7 +60,13 @@ pub fn Railway.correct(self, station: Str, actual: Str) {
 }
 
 pub fn Railway.retime(self, edited: Timetable) {
-  _ = @controller.send(Server.trains.update(@train_id, Edit.of(night_train(), edited)))
+  saved = @controller.send(Server.trains.one(@train_id)).timetable
+  _ = @controller.send(Server.trains.update(@train_id, Edit.of(saved, edited)))
+}
+
+pub fn Railway.due_at_voi(self, day: Str) -> RailTime? {
+  run = @controller.send(Server.log.run(@train_id, date(day)))
+  run.stops.first_where(stop => stop.station == "Voi")?.scheduled
 }
 
 pub fn Railway.claim_for(self, ticket: Str, station: Str, fare: Int) -> ExportCall<Text> {

@@ -1,10 +1,12 @@
 import test_tabs { css }
-import server/scenarios
-import ../share/rail_time { date }
+import server/scenarios { kill, start }
+import ../share/rail_time { date, hhmm, when }
 import ../share/timetable { night_train, stops_of }
+import ./account { joined }
+import ./claims { NewClaim }
 import ./main { play }
 import ./people { invited }
-import ./railway { controller }
+import ./railway { Railway, controller, latest_claim, open_railway, saturday }
 
 test "a timetable that makes no sense is refused, with the reason" with scenarios {
   play(() => {
@@ -90,5 +92,49 @@ test "a controller adds a train, edits it, copies it and removes the copy"
     tab.click("Remove this train")
     tab.click("Remove")
     expect tab.texts(css("article h2")) == ["N2 Night Express"]
+  })
+}
+
+test "retiming a train leaves a waiting claim its refund" with scenarios, test_tabs {
+  play(() => {
+    (line, amina) = (open_railway(), joined("amina"))
+    _ = amina.send(line.claim_for("KR1001", "Voi", 700))
+    tab = line.controller.open_tab("/timetables/{line.train_id}/edit")
+    tab.type("Leaves at", "23:50")
+    for i, due in ["00:15", "01:30", "03:55", "05:45"] {
+      tab.type("Scheduled arrival {i + 1}", due)
+    }
+
+    tab.click("Save timetable")
+    tab.visit("/log/{line.train_id}/{saturday}")
+    tab.type("Arrival at Voi", "01:05")
+    tab.click("Log Voi")
+    for _ in 0..2 {
+      expect latest_claim(amina).assessment?.worth == 350
+      expect latest_claim(amina).assessment?.times.delay() == 85
+      expect line.due_at_voi("2027-03-01") == when("2027-03-01 23:40")
+      expect line.due_at_voi("2027-03-02") == when("2027-03-03 01:30")
+      kill()
+      start([])
+    }
+  })
+}
+
+test "moving a departure to before midnight leaves earlier journeys as they were" with scenarios {
+  play(() => {
+    (otieno, amina) = (controller(), joined("amina"))
+    stops = stops_of([("Voi", "01:50")])
+    n4 = Timetable { ..night_train(), number: "N4", departs: hhmm("00:10"), stops }
+    line = Railway { controller: otieno, train_id: otieno.send(Server.trains.add(n4)) }
+    line.retime(Timetable { ..n4, departs: hhmm("23:50"), stops: stops_of([("Voi", "01:30")]) })
+    line.arrive("Voi", "2027-02-27 03:15")
+    expect line.run().stops[0].times?.delay() == 85
+    _ = amina.send(Server.claims.make(NewClaim {
+      ticket: "KR1001",
+      day: date("2027-03-01"),
+      train_id: line.train_id,
+      station: "Voi",
+      fare: 700,
+    }))
   })
 }
