@@ -1,9 +1,11 @@
 import test_tabs { css }
 import server/scenarios { kill, start }
 import ../share/rail_time { date, hhmm, when }
-import ../share/timetable { night_train, stops_of }
+import ../share/timetable { Stop, night_train, stops_of }
 import ./account { joined }
 import ./claims { NewClaim }
+import ./details
+import ./log
 import ./main { play }
 import ./people { invited }
 import ./railway { Railway, controller, latest_claim, open_railway, saturday }
@@ -136,5 +138,38 @@ test "moving a departure to before midnight leaves earlier journeys as they were
       station: "Voi",
       fare: 700,
     }))
+  })
+}
+
+type MinuteOfDay = Int where 0 <= it < 24 * 60
+type JourneyMinutes = Int where 1 <= it < 24 * 60
+
+test "no change of times alters what anyone is told about a train that left before it" (
+  leaves: MinuteOfDay,
+  takes: JourneyMinutes,
+  keeps_origin: Bool,
+) with scenarios {
+  departure = when("2027-03-02 00:00").plus(1m * leaves)
+  edited = Timetable {
+    ..night_train(),
+    origin: if keeps_origin { "Mombasa" } else { "Miritini" },
+    departs: departure.clock,
+    stops: [Stop { row: 1, station: "Voi", due: departure.plus(1m * takes).clock }],
+  }
+
+  play(() => {
+    (line, amina) = (open_railway(), joined("amina"))
+    id = amina.send(line.claim_for("KR1001", "Voi", 700))
+    days = ["2027-01-01", "2027-02-27", "2027-03-01"].map(date)
+    told = days.map(day => amina.send(Server.log.runs_on(day)))
+    shown = amina.send(Server.details.of(id))
+    line.retime(edited)
+    expect days.map(day => amina.send(Server.log.runs_on(day))) == told
+    expect amina.send(Server.details.of(id)) == shown
+    expect line.due_at_voi("2027-03-02") == departure.plus(1m * takes)
+
+    line.arrive("Voi", "2027-02-28 01:05")
+    expect latest_claim(amina).assessment?.worth == 350
+    _ = amina.send(line.claim_for("KR1002", "Emali", 700))
   })
 }
