@@ -4,10 +4,6 @@
 
 The brief doesn't answer these. Each says what the app does meanwhile.
 
-- **Should editing a timetable reach back to past days?** It does, for arrivals that aren't logged,
-  so that a typo can be mended. But a real change of times then alters what waiting claims are
-  worth, unless the controller types each old scheduled time. The log refuses those if the departure
-  was moved from just after midnight to just before. The screen says to end the timetable and copy it.
 - **Should the log doubt more of what's typed?** It asks only about a delay of 6 hours or more.
   Correcting 00:20 to 23:55 without changing the day adds 24 hours, and a full refund, if the
   controller says yes. From its clock alone, a train 22 to 24 hours late is logged as early with no
@@ -28,16 +24,17 @@ Time
 
 7. A delay is the time from the scheduled arrival to the actual one, whichever days they fall on.
 8. A corrected time stays in the log, with who corrected it and why.
+9. Changing a timetable from a day on never changes what an earlier journey is due or is worth.
 
 People
 
-9. A **passenger** makes and withdraws their own claims, and sees nobody else's. They can read the
-   timetables, the log and the rates. Anyone can join as one.
-10. A **clerk** sees every claim, and settles, rejects and tops up any but their own.
-11. A **controller** keeps the timetables, the log and the rates. They see claims, but decide none.
-12. An **admin** gives out roles, and can do a clerk's work and a controller's.
-13. What a claim says never changes, and a claim that has been closed stays closed.
-14. Each logged time, decision and payment names who made it, and when. A payment also keeps the
+10. A **passenger** makes and withdraws their own claims, and sees nobody else's. They can read the
+    timetables, the log and the rates. Anyone can join as one.
+11. A **clerk** sees every claim, and settles, rejects and tops up any but their own.
+12. A **controller** keeps the timetables, the log and the rates. They see claims, but decide none.
+13. An **admin** gives out roles, and can do a clerk's work and a controller's.
+14. What a claim says never changes, and a claim that has been closed stays closed.
+15. Each logged time, decision and payment names who made it, and when. A payment also keeps the
     delay and the percentage that it was worked out from.
 
 ## Other rules
@@ -55,8 +52,15 @@ People
 - A train runs every day from its first day to its last, and a journey takes under 24 hours. So a
   stop whose time is earlier than the departure's is on the next day.
 - Two timetables can share a train number only if they share no day.
-- A logged arrival keeps its own scheduled time, so editing a timetable moves only the arrivals that
-  aren't logged yet. A timetable can't lose a stop or a day that has a logged time or a claim.
+- An edit to a timetable's departure (its station or its time), stops or times names the first day
+  that it applies to, and replaces all times from then on. That's tomorrow unless the controller
+  picks another. Today or an earlier day brings a warning, and one after the last day is refused.
+- A train's number, name, first day and last day aren't dated. Editing only those changes no times.
+- Timetables shows today's times, and each coming change with its day. The editor starts with
+  tomorrow's times, or with a coming change's times and day if it's opened from that. Picking
+  another day applies the times in the form, even if they're unchanged. Copy takes today's.
+- A logged arrival keeps its own scheduled time, even if an edit is dated back before it. A timetable
+  can't lose a day that has a logged time or a claim, and no day can lose a stop that has one.
 - A scheduled time that a controller enters or changes is on the day that the train left, or the
   next. It can't be 12 hours or more before the timetable's, since that's how a wrong date looks.
 - An arrival can't be in the future, or more than two hours early. It can be corrected, with a

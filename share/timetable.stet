@@ -27,8 +27,26 @@ pub data Timetable {
   last_day: Day? = none,
 } where 1 <= stops.size <= max_stops, "Give the train from 1 to 50 stops."
 
+// The part of a timetable that can change from a day on.
+pub data Schedule { origin: Station, departs: ClockTime, stops: List<Stop> }
+  where 1 <= stops.size <= max_stops
+
+pub fn Timetable.schedule(self) -> Schedule {
+  Schedule { origin: @origin, departs: @departs, stops: @stops }
+}
+
+pub fn Timetable.keeping(self, schedule: Schedule) -> Timetable {
+  Timetable { ..self, origin: schedule.origin, departs: schedule.departs, stops: schedule.stops }
+}
+
 pub fn Timetable.runs_on(self, day: Date) -> Bool {
   @first_day <= day and day <= (@last_day else day)
+}
+
+// Of the days on which it runs, the nearest to `day`.
+pub fn Timetable.nearest_day(self, day: Date) -> Date {
+  if day < @first_day { return @first_day }
+  if @last_day is some(last) and last < day { last } else { day }
 }
 
 pub fn Timetable.departure(self, day: Date) -> RailTime { RailTime { day, clock: @departs } }

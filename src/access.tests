@@ -5,6 +5,7 @@ import server/two_worlds
 import ../share/arrival { TrainStop }
 import ../share/rail_time { date }
 import ../share/refunds { scale_of, usual_scale }
+import ../share/service { Service }
 import ../share/timetable { Timetable, night_train }
 import ./account { joined, signed_in }
 import ./assessment { Assessment }
@@ -113,7 +114,8 @@ fn log_and_correct(line: Railway, mistaken: Str, reason: Str) -> Reply {
 // their replies in both worlds.
 fn pry(passenger: TestClient, line: Railway, claim_id: Str) {
   (id, train, times) = (line.train_id, night_train(), voi_times(late_at_voi))
-  renumbered = Timetable { ..train, number: "X9" }
+  (saved, renumbered) = (Service { initial: train }, Timetable { ..train, number: "X9" })
+  renumbering = Edit.of(saved, Service { initial: renumbered })
   later = Edit.of(times, voi_times("2027-02-28 03:00"))
   assessment = Assessment { times, percent: 50, worth: 350 }
   grounds = Grounds { claim_id, times, assessment, other_claims: 1, other_open_claims: 1 }
@@ -131,8 +133,8 @@ fn pry(passenger: TestClient, line: Railway, claim_id: Str) {
       }))),
       outsider.post_call(Server.settling.reject(Seen.of(grounds), "No")),
       outsider.post_call(Server.trains.add(renumbered)),
-      outsider.post_call(Server.trains.update(id, Edit.of(train, renumbered))),
-      outsider.post_call(Server.trains.remove(Seen.of(Train { id, timetable: train }))),
+      outsider.post_call(Server.trains.update(id, saturday, renumbering, none)),
+      outsider.post_call(Server.trains.remove(Seen.of(Train { id, service: saved }))),
     ]
     expect replies.all(reply => reply.status() == refusal)
   }
@@ -194,14 +196,12 @@ fn set_up_railway(admin: TestClient, name: Str) -> Railway {
   )
   train = Timetable { ..night_train(), number }
   train_id = admin.send(Server.trains.add(train))
-  _ = admin.send(Server.trains.update(train_id, Edit.of(train, Timetable {
-    ..train,
-    name: "Mail",
-  })))
+  line = Railway { controller: admin, train_id }
+  line.retime(Timetable { ..train, name: "Mail", origin: "Miritini" })
 
   stop = TrainStop { train_id, day: saturday, station: "Voi" }
   (logged, corrected) = (voi_times("2027-02-28 00:15"), voi_times("2027-02-28 01:05"))
   admin.send(Server.log.record(stop, logged))
   _ = admin.send(Server.log.correct(stop, Edit.of(logged, corrected), "Misheard"))
-  Railway { controller: admin, train_id }
+  line
 }

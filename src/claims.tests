@@ -90,10 +90,12 @@ test "a timetable can't lose a stop, a day or a train that a claim is waiting on
     line = open_railway()
     _ = joined("amina").send(line.claim_for("KR1001", "Voi", 700))
     without_voi = Timetable { ..night_train(), stops: stops_of([("Nairobi", "03:55")]) }
-    expect line.retime(without_voi) fails e and e.message.contains("Voi on Sat 27 Feb 2027")
+    expect line.retime(without_voi, saturday) fails e
+      and e.message.contains("Voi on Sat 27 Feb 2027")
     ended = Timetable { ..night_train(), last_day: date("2027-02-26") }
-    expect line.retime(ended) fails e and e.message.contains("Voi on Sat 27 Feb 2027")
-    removing = Server.trains.remove(calls.Seen.of(line.run().train))
+    expect line.controller.send(line.editing(ended, none)) fails e
+      and e.message.contains("Voi on Sat 27 Feb 2027")
+    removing = Server.trains.remove(calls.Seen.of(line.train()))
     expect line.controller.send(removing) fails e and e.message.contains("logged times or claims")
   })
 }

@@ -6,7 +6,7 @@ import ./log { Run }
 import ./roles
 import ./state { State }
 import ./summaries { Summary, summarize }
-import ./trains { Train }
+import ./trains
 
 pub data Grant { key id: Text, amount: Int, delay: Int, percent: Int, by: Text, at: Moment }
 pub data Closing { by: Text, at: Moment, reason: Text }
@@ -42,11 +42,11 @@ export query of(user: User, db: State, id: Text) -> Details {
   found = access.find_claim(db, user, id)
   (saved, summary) = (found.saved, summarize(db, user, id))
   stop = summary.stop
-  train = Train { id: stop.train_id, timetable: trains.timetable_of(db, stop.train_id) }
+  timetable = trains.timetable_on(db, stop.train_id, stop.day)
   Details {
     summary,
     email: saved.email,
-    run: log.run_of(db, train, stop.day),
+    run: log.run_of(db, stop.train_id, timetable, stop.day),
     grants: if saved.status is :settled { grants_for(db, summary.ticket) } else { [] },
     closing: saved.closed.map(stamp => Closing {
       by: account.name_of(db, stamp.user_id),

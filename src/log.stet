@@ -10,7 +10,7 @@ import ../share/wording
 import ./access
 import ./account
 import ./state { Arrival, LogEntry, Stamp, State }
-import ./trains { Train }
+import ./trains
 
 pub type Reason = state.Reason
 
@@ -25,24 +25,24 @@ pub data RunStop {
 
 pub RunStop is fields.Fields
 
-// One train on one day.
-pub data Run { train: Train, day: Date, stops: List<RunStop> }
+// One train on one day, with that day's timetable.
+pub data Run { train_id: Text, timetable: Timetable, day: Date, stops: List<RunStop> }
 
-pub fn run_of(db: State, train: Train, day: Date) -> Run {
+pub fn run_of(db: State, train_id: Str, train: Timetable, day: Date) -> Run {
   scale = state.scale_on(db.rates, day)
-  stops = train.timetable.stops_in_order().map(stop => {
-    logged = db.arrivals.get((train.id, day, stop.station))
+  stops = train.stops_in_order().map(stop => {
+    logged = db.arrivals.get((train_id, day, stop.station))
     times = logged?.latest.times
     RunStop {
       station: stop.station,
-      scheduled: times?.scheduled else train.timetable.due_at(stop, day),
+      scheduled: times?.scheduled else train.due_at(stop, day),
       times,
       percent: if times is some(known) { scale?.percent_for(known.delay()) } else { none },
       is_corrected: logged is some(arrival) and not arrival.earlier.is_empty(),
     }
   })
 
-  Run { train, day, stops }
+  Run { train_id, timetable: train, day, stops }
 }
 
 pub data DayOfRuns { day: Date, runs: List<Run> }
@@ -50,12 +50,13 @@ pub data DayOfRuns { day: Date, runs: List<Run> }
 // The day is today, unless another is chosen.
 export query runs_on(_user: User, db: State, now: Now, chosen: Day?) -> DayOfRuns {
   day: Date = chosen else rail_time.today(now)
-  running = trains.in_departure_order(db).filter(train => train.timetable.runs_on(day))
-  DayOfRuns { day, runs: running.map(train => run_of(db, train, day)) }
+  running = trains.all(db).filter(train => train.service.initial.runs_on(day))
+  runs = running.map(train => run_of(db, train.id, train.service.on(day), day))
+  DayOfRuns { day, runs: runs.sorted_by(it => it.timetable.departs) }
 }
 
 export query run(_user: User, db: State, train_id: Text, day: Day) -> Run {
-  run_of(db, Train { id: train_id, timetable: running_train(db, train_id, day) }, day)
+  run_of(db, train_id, running_train(db, train_id, day), day)
 }
 
 pub data Correction {
@@ -122,7 +123,7 @@ export mutation correct(
 
   // A logged arrival keeps its scheduled time, even if the timetable has since moved past it.
   if times.scheduled != saved.latest.times.scheduled {
-    check_scheduled_day(trains.timetable_of(db, stop.train_id), stop, times.scheduled)
+    check_scheduled_day(trains.timetable_on(db, stop.train_id, stop.day), stop, times.scheduled)
   }
 
   latest = LogEntry { times, reason, logged: Stamp(tx) }
@@ -131,7 +132,7 @@ export mutation correct(
 }
 
 fn running_train(db: State, train_id: Str, day: Date) -> Timetable {
-  train = trains.timetable_of(db, train_id)
+  train = trains.timetable_on(db, train_id, day)
   if not train.runs_on(day) {
     fail calls.invalid("{train.title()} doesn't run on {wording.full_day(day)}.")
   }

@@ -91,14 +91,14 @@ test "a new timetable doesn't move a logged time, or strand one" with scenarios 
     line.arrive("Voi", "2027-02-28 01:05")
     without_voi = Timetable { ..night_train(), stops: stops_of([("Nairobi", "03:55")]) }
     ended = Timetable { ..night_train(), last_day: date("2027-02-26") }
-    for edited in [without_voi, ended] {
-      expect line.retime(edited) fails e and e.message.contains("Voi on Sat 27 Feb 2027")
+    for editing in [line.editing(without_voi, saturday), line.editing(ended, none)] {
+      expect line.controller.send(editing) fails e and e.message.contains("Voi on Sat 27 Feb 2027")
     }
 
-    removing = Server.trains.remove(calls.Seen.of(line.run().train))
+    removing = Server.trains.remove(calls.Seen.of(line.train()))
     expect line.controller.send(removing) fails e and e.message.contains("last day")
 
-    line.retime(Timetable { ..night_train(), stops: stops_of([("Voi", "00:50")]) })
+    line.retime(Timetable { ..night_train(), stops: stops_of([("Voi", "00:50")]) }, saturday)
     expect line.run().stops[0].times?.delay() == 85
   })
 }
@@ -107,7 +107,7 @@ test "a logged time can still be corrected once its train has been moved later" 
   play(() => {
     line = open_railway()
     line.arrive("Voi", "2027-02-28 01:05")
-    line.retime(Timetable { ..night_train(), departs: rail_time.hhmm("23:50") })
+    line.retime(Timetable { ..night_train(), departs: rail_time.hhmm("23:50") }, saturday)
     line.correct("Voi", "2027-02-28 02:00")
     expect line.run().stops.first_where(it => it.station == "Voi")?.times?.delay() == 140
   })
@@ -118,7 +118,7 @@ test "a journey from before its train was moved later can be given its true time
     (line, amina) = (open_railway(), joined("amina"))
     _ = amina.send(line.claim_for("KR1001", "Voi", 700))
     stops = stops_of([("Voi", "01:30")])
-    line.retime(Timetable { ..night_train(), departs: rail_time.hhmm("23:50"), stops })
+    line.retime(Timetable { ..night_train(), departs: rail_time.hhmm("23:50"), stops }, saturday)
     line.controller.send(Server.log.record(line.stop("Voi"), voi_times("2027-02-28 01:05")))
     expect latest_claim(amina).assessment?.worth == 350
   })

@@ -4,8 +4,9 @@ import test_tabs { BrowserTab, css }
 import time { Date }
 import server/scenarios { TestClient }
 import ../share/arrival { Times, TrainStop }
-import ../share/rail_time { RailTime, date, when }
+import ../share/rail_time { Day, RailTime, date, when }
 import ../share/refunds { usual_scale }
+import ../share/service { Service }
 import ../share/timetable { Timetable, night_train }
 import ./claims { NewClaim }
 import ./log { Run, RunStop }
@@ -14,11 +15,12 @@ import ./rates
 import ./settling { Grounds, Offer }
 import ./summaries { Summary }
 import ./top_ups { TopUp }
-import ./trains
+import ./trains { Train }
 import ./details { Details }
 
 // The day on which most scenes' journeys began.
 pub const saturday = Date { year: 2027, month: 2, day: 27 }
+pub const tomorrow = Date { year: 2027, month: 3, day: 2 }
 
 pub fn controller(name: Str = "otieno") -> TestClient { invited(name, :controller).0 }
 pub fn clerk(name: Str = "wanjiru") -> TestClient { invited(name, :clerk).0 }
@@ -59,9 +61,17 @@ pub fn Railway.correct(self, station: Str, actual: Str) {
   _ = @controller.send(Server.log.correct(@stop(station), change, "The station's book says so"))
 }
 
-pub fn Railway.retime(self, edited: Timetable) {
-  saved = @controller.send(Server.trains.one(@train_id)).timetable
-  _ = @controller.send(Server.trains.update(@train_id, Edit.of(saved, edited)))
+pub fn Railway.train(self) -> Train { @controller.send(Server.trains.one(@train_id)) }
+
+// The call that edits the timetable as it's saved now.
+pub fn Railway.editing(self, edited: Timetable, from: Day?) -> ExportCall<Service> {
+  shown = @train().service.since(tomorrow)
+  change = Edit.of(shown, Service { ..shown, initial: edited })
+  Server.trains.update(@train_id, tomorrow, change, from)
+}
+
+pub fn Railway.retime(self, edited: Timetable, from: Day = tomorrow) {
+  _ = @controller.send(@editing(edited, from))
 }
 
 pub fn Railway.due_at_voi(self, day: Str) -> RailTime? {

@@ -10,6 +10,7 @@ import server/store
 import ../share/arrival { StopKey, Times, TrainStop }
 import ../share/rail_time
 import ../share/refunds { Amount, Fare, Percent, Scale }
+import ../share/service { Retiming, Service }
 import ../share/tickets { Ticket }
 import ../share/timetable { Timetable }
 import ./assessment { assess }
@@ -28,7 +29,13 @@ pub data Stamp { user_id: Text, at: Moment }
 pub fn Stamp.new(tx: saved_state.Tx) -> Stamp { Stamp { user_id: tx.user_id, at: tx.now } }
 
 pub data SavedRates { scale: Scale, set: Stamp }
-pub data SavedTrain { timetable: Timetable, set: Stamp }
+
+// `timetable` has the train's first times, so ask its service for any day's.
+pub data SavedTrain { timetable: Timetable, set: Stamp, retimings: List<Retiming> = [] }
+
+pub fn SavedTrain.service(self) -> Service {
+  Service { initial: @timetable, retimings: @retimings }
+}
 
 // A correction has a `reason`, and a stop's first entry doesn't.
 pub data LogEntry { times: Times, reason: Reason? = none, logged: Stamp }

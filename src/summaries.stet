@@ -110,7 +110,7 @@ pub fn summarize(db: State, user: User, id: Str) -> Summary {
     id,
     passenger: account.name_of(db, passenger_id),
     ticket: journey.ticket,
-    train: trains.timetable_of(db, journey.stop.train_id).title(),
+    train: trains.title_of(db, journey.stop.train_id),
     stop: journey.stop,
     fare: journey.fare,
     made_at: saved.made_at,

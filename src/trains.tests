@@ -1,5 +1,6 @@
 import test_tabs { css }
 import server/scenarios { kill, start }
+import ../share/arrival { Times, TrainStop }
 import ../share/rail_time { date, hhmm, when }
 import ../share/timetable { Stop, night_train, stops_of }
 import ./account { joined }
@@ -46,13 +47,11 @@ test "a number is only used again once its old timetable has ended" with scenari
 
 test "a clerk or a passenger can read a timetable, but not change one" with scenarios {
   play(() => {
-    id = controller().send(Server.trains.add(night_train()))
-    (other, _) = invited("other", each(:passenger, :clerk))
-    train = other.send(Server.trains.one(id))
+    (line, (other, _)) = (open_railway(), invited("other", each(:passenger, :clerk)))
+    train = other.send(Server.trains.one(line.train_id))
     renumbered = Timetable { ..night_train(), number: "X9" }
     expect other.send(Server.trains.add(renumbered)) fails e and e.kind is :forbidden
-    expect other.send(Server.trains.update(id, Edit.of(train.timetable, renumbered))) fails e
-      and e.kind is :forbidden
+    expect other.send(line.editing(renumbered, none)) fails e and e.kind is :forbidden
     expect other.send(Server.trains.remove(Seen.of(train))) fails e and e.kind is :forbidden
   })
 }
@@ -76,9 +75,11 @@ test "a controller adds a train, edits it, copies it and removes the copy"
     expect tab.is_visible("Daily from Mon 1 Mar 2027")
 
     tab.click("Edit N2")
-    expect tab.is_visible("A change moves every arrival that isn't logged yet, even on past days.")
+    expect tab.value("Times apply from") == "2027-03-02"
     tab.type("Scheduled arrival 2", "23:45")
+    tab.type("Times apply from", "2027-03-01")
     tab.click("Save timetable")
+    tab.click("Change the times")
     expect tab.texts(css(".route li"))
       == ["Mombasa Leaves 22:00", "Voi 23:45", "Nairobi 03:55 next day"]
 
@@ -171,5 +172,58 @@ test "no change of times alters what anyone is told about a train that left befo
     line.arrive("Voi", "2027-02-28 01:05")
     expect latest_claim(amina).assessment?.worth == 350
     _ = amina.send(line.claim_for("KR1002", "Emali", 700))
+  })
+}
+
+fn voi_at(due: Str) -> Timetable {
+  var train = night_train()
+  train.stops[1].due = hhmm(due)
+  train
+}
+
+fn Railway.clocks_at_voi(self, days: [Str]) -> List<Text> {
+  days.map(day => @due_at_voi("2027-{day}").map(due => wording.clock(due.clock)) else "none")
+}
+
+test "an edit replaces all times from its day on, after a warning if that day has come"
+    with scenarios, test_tabs {
+  play(() => {
+    line = open_railway()
+    friday = Times { scheduled: when("2027-02-26 23:40"), actual: when("2027-02-26 23:45") }
+    stop = TrainStop { ..line.stop("Voi"), day: date("2027-02-26") }
+    line.controller.send(Server.log.record(stop, friday))
+    tab = line.controller.open_tab("/timetables")
+    tab.click("Edit N2")
+    tab.type("Scheduled arrival 2", "23:50")
+    tab.type("Times apply from", "2027-03-10")
+    tab.click("Save timetable")
+    expect tab.texts(css("article h3")) == ["New times from Wed 10 Mar 2027"]
+    expect tab.texts(css(".route li:nth-child(3)")) == ["Voi 23:40", "Voi 23:50"]
+
+    tab.click("Edit N2")
+    expect tab.screen().contains("The times change on Wed 10 Mar 2027.")
+    tab.type("Scheduled arrival 2", "23:10")
+    tab.type("Times apply from", "2027-02-01")
+    tab.click("Save timetable")
+    expect tab.screen().contains("Waiting claims may change")
+    tab.press("escape")
+    expect line.clocks_at_voi(["02-27", "03-09", "03-10"]) == ["23:40", "23:40", "23:50"]
+    tab.click("Save timetable")
+    tab.click("Change the times")
+    expect line.clocks_at_voi(["01-31", "02-01", "02-26", "02-27", "03-10"])
+      == ["23:40", "23:10", "23:40", "23:10", "23:10"]
+    expect tab.count(css("article h3")) == 0
+    expect tab.texts(css(".route li:nth-child(3)")) == ["Voi 23:10"]
+  })
+}
+
+test "new times have to name a day, and one that the train reaches" with scenarios {
+  play(() => {
+    line = open_railway()
+    expect line.controller.send(line.editing(voi_at("23:50"), none)) fails e
+      and e.message.contains("Give the first day")
+    ending = Timetable { ..voi_at("23:50"), last_day: date("2027-03-01") }
+    expect line.retime(ending) fails e and e.message.contains("No train would get these times")
+    line.retime(ending, date("2027-03-01"))
   })
 }

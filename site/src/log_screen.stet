@@ -29,7 +29,7 @@ view LogScreen(day: Day? = none) at "/log" in Shell {
       <p>"No train runs on this day."</p><a href="/timetables">"See the timetables"</a>
     </div>
   }
-  for run in @listed.runs key run.train.id { <RunCard run={run}/> }
+  for run in @listed.runs key run.train_id { <RunCard run={run}/> }
   if not @listed.runs.is_empty() {
     <p class="row legend">
       <span class="toned punctual">"● On time"</span>
@@ -59,7 +59,7 @@ pub view DayPicker(day: Date, on.pick: Date) {
 }
 
 view RunCard(run: Run) {
-  live plan = run.train.timetable
+  live plan = run.timetable
   live logged = run.stops.count(stop => stop.times is not none)
 
   <article class="card stack">
@@ -68,7 +68,7 @@ view RunCard(run: Run) {
       <span class="muted">"{@logged} of {run.stops.size} logged"</span>
       <a
         class="button end"
-        href="/log/{run.train.id}/{run.day}"
+        href="/log/{run.train_id}/{run.day}"
         aria-label="Times of {@plan.number}"
       >
         "Times"<Icon name={icons.chevron_right}/>
@@ -80,7 +80,7 @@ view RunCard(run: Run) {
 
 // `own_station` is marked as the one where a passenger got off.
 pub view RunLine(run: Run, own_station: Str = "") {
-  <RouteLine origin={run.train.timetable.origin} departs={run.train.timetable.departs}>
+  <RouteLine origin={run.timetable.origin} departs={run.timetable.departs}>
     for stop in run.stops {
       <RouteStop
         station={stop.station}

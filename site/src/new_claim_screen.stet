@@ -16,8 +16,10 @@ view NewClaimScreen() at "/my-claims/new" in Shell {
   // The day starts blank, since a wrong one would have the claim answered from another day's train.
   var draft = Draft<NewClaim>.blank()
   live day = @draft.day.value() else today.day
-  live running = @all_trains.filter(it => it.timetable.runs_on(@day))
-  live train = @running.first_where(it => it.id == @draft.train_id.text())?.timetable
+  live running = @all_trains
+    .filter(it => it.service.initial.runs_on(@day))
+    .sorted_by(it => it.service.on(@day).departs)
+  live train = @running.first_where(it => it.id == @draft.train_id.text())?.service.on(@day)
 
   fn drop_choices_no_longer_offered() {
     if @train is none { @draft.train_id.set("") }
@@ -62,9 +64,8 @@ view NewClaimScreen() at "/my-claims/new" in Shell {
               if @running.is_empty() { "No train runs on that day" } else { "Choose your train" }
             </option>
             for choice in @running {
-              <option value={choice.id}>
-                "{choice.timetable.number} · {choice.timetable.route()}"
-              </option>
+              plan = choice.service.on(@day)
+              <option value={choice.id}>"{plan.number} · {plan.route()}"</option>
             }
           </select>
         </label>

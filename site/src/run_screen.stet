@@ -16,7 +16,7 @@ import ./route_line { TrainTitle }
 view RunScreen(train_id: Text, day: Day) at "/log/{train_id}/{day}" in Shell {
   live me = await Server.account.me()
   live run = await Server.log.run(train_id, day)
-  live plan = @run.train.timetable
+  live plan = @run.timetable
 
   <title>"{@plan.title()}, {wording.full_day(day)}"</title>
   <header>
@@ -77,7 +77,7 @@ view StopTable(run: Run, may_edit: Bool) {
 }
 
 fn place_of(run: Run, stop: RunStop) -> TrainStop {
-  TrainStop { train_id: run.train.id, day: run.day, station: stop.station }
+  TrainStop { train_id: run.train_id, day: run.day, station: stop.station }
 }
 
 view ArrivedCell(run: Run, stop: RunStop, may_edit: Bool) {

@@ -1,10 +1,14 @@
 // The screens on which a controller adds a train and edits one.
-import calls
+import calls { Edit }
 import editing { Draft }
+import form_state
 import icons { Icon }
 import router
 import widgets/dialog
+import ../../share/rail_time { Day }
+import ../../share/service { Service }
 import ../../share/timetable { Timetable }
+import ../../share/wording
 import ../../src/trains
 import ./layout { Field, Shell }
 import ./today
@@ -12,10 +16,11 @@ import ./today
 // `like` is the id of a train to start from.
 view NewTrain(like: Text = "") at "/timetables/new" in Shell {
   live listed = await Server.trains.list()
+  live model = @listed.first_where(train => train.id == like)?.service.since(today.day).initial
 
   <title>"Add a train"</title>
   <h1>"Add a train"</h1>
-  <NewTrainForm key={like} model={@listed.first_where(train => train.id == like)?.timetable}/>
+  <NewTrainForm key={like} model={@model}/>
 }
 
 view NewTrainForm(model: Timetable?) {
@@ -46,48 +51,68 @@ view NewTrainForm(model: Timetable?) {
   </form>
 }
 
-view TrainEditor(id: Text) at "/timetables/{id}/edit" in Shell {
+// It starts with tomorrow's times, or with those of the `day` on which a coming change begins.
+view TrainEditor(id: Text, day: Day? = none) at "/timetables/{id}/edit" in Shell {
   live train = await Server.trains.one(id)
   live decision = calls.deciding_on(@train)
-  var draft = Draft.of(@train.timetable)
+  live offered = day else rail_time.day_after(today.day)
+  live shown = @train.service.since(@offered)
+  live title = @shown.initial.title()
+  var draft = Draft.of(@shown)
+
+  action save(change: Edit<Service>, from: Day) {
+    skip if running
+
+    // A new name or last day mustn't replace a coming change of times.
+    is_retimed =
+      from != @offered or form_state.typed(change).initial.schedule() != @shown.initial.schedule()
+    shown_day = @offered
+    if is_retimed and not await is_meant(from) { return }
+    _ = await Server.trains.update(id, shown_day, change, if is_retimed { from } else { none })
+    router.push("/timetables")
+  }
 
   action remove() {
     skip if running
 
-    if await dialog.confirm(
-      "Remove {@train.timetable.title()}?",
-      accept: "Remove",
-      is_destructive: true,
-    ) {
+    if await dialog.confirm("Remove {@title}?", accept: "Remove", is_destructive: true) {
       await Server.trains.remove(@decision.seen)
       router.push("/timetables")
     }
   }
 
-  <title>"Edit {@train.timetable.title()}"</title>
+  <title>"Edit {@title}"</title>
   <header>
     <hgroup>
-      <h1>"Edit {@train.timetable.title()}"</h1>
-      <p>"A change moves every arrival that isn't logged yet, even on past days."</p>
-      <p>"For new times from a date on, give this timetable a last day, and then copy it."</p>
+      <h1>"Edit {@title}"</h1>
+      <p>"New times apply from the day that you give. Trains that leave before it keep theirs."</p>
     </hgroup>
     <button class="ghost" on.click={remove()}>"Remove this train"</button>
   </header>
-  <form
-    class="card wide-form"
-    edits={edit @draft}
-    key={id}
-    on.submit={
-      await Server.trains.update(id, form)
-      router.push("/timetables")
+  <form class="card wide-form" edits={edit @draft} key={id} on.submit={save(form)}>
+    <TimetableFields plan={edit @draft.initial}/>
+    <div class="row">
+      <Field label="Times apply from" type="date" name="from" value={@offered} required/>
+    </div>
+    for coming in @shown.retimings {
+      <p class="alert warning">
+        "The times change on {wording.full_day(coming.from)}. New times from that day or before will replace that change."
+      </p>
     }
-  >
-    <TimetableFields plan={edit @draft}/>
     <footer>
       <button type="button" on.click={router.push("/timetables")}>"Cancel"</button>
       <button class="primary">"Save timetable"</button>
     </footer>
   </form>
+}
+
+fn is_meant(from: Day) -> Bool {
+  if from > rail_time.today(Clock.now()) { return true }
+  await dialog.confirm(
+    "Change the times from {wording.full_day(from)}?",
+    detail: "Waiting claims may change, since this moves every arrival from that day on that isn't logged yet.",
+    accept: "Change the times",
+  )
 }
 
 view TimetableFields(edit plan: Draft<Timetable>) {

@@ -1,13 +1,16 @@
 // Every train, with its stops drawn along a line.
+import ../../share/timetable { Timetable }
 import ../../share/wording
 import ../../src/account
 import ../../src/trains { Train }
 import ./layout { Shell }
 import ./route_line { RouteLine, RouteStop, TrainTitle }
+import ./today
 
 view TimetablesScreen() at "/timetables" in Shell {
   live me = await Server.account.me()
   live listed = await Server.trains.list()
+  live in_order = @listed.sorted_by(it => it.service.since(today.day).initial.departs)
   live may_edit = @me.duties.has(:keep_log)
 
   <title>"Timetables"</title>
@@ -23,11 +26,12 @@ view TimetablesScreen() at "/timetables" in Shell {
   if @listed.is_empty() {
     <p class="empty">"There are no trains yet. A controller adds them."</p>
   }
-  for train in @listed { <TrainCard train={train} may_edit={@may_edit}/> }
+  for train in @in_order { <TrainCard train={train} may_edit={@may_edit}/> }
 }
 
 view TrainCard(train: Train, may_edit: Bool) {
-  live plan = train.timetable
+  live current = train.service.since(today.day)
+  live plan = @current.initial
 
   <article class="card stack">
     <div class="row">
@@ -53,13 +57,33 @@ view TrainCard(train: Train, may_edit: Bool) {
         </a>
       }
     </div>
-    <RouteLine origin={@plan.origin} departs={@plan.departs}>
-      for stop in @plan.stops_in_order() key stop.station {
-        <RouteStop station={stop.station}>
-          {wording.clock(stop.due)}
-          if stop.due < @plan.departs { " next day" }
-        </RouteStop>
-      }
-    </RouteLine>
+    <PlanLine plan={@plan}/>
+    for coming in @current.retimings {
+      since = wording.full_day(coming.from)
+      <div class="row">
+        <h3>"New times from {since}"</h3>
+        if may_edit {
+          <a
+            class="button ghost end"
+            href="/timetables/{train.id}/edit?day={coming.from}"
+            aria-label="Edit {@plan.number} from {since}"
+          >
+            "Edit"
+          </a>
+        }
+      </div>
+      <PlanLine plan={@plan.keeping(coming.schedule)}/>
+    }
   </article>
+}
+
+view PlanLine(plan: Timetable) {
+  <RouteLine origin={plan.origin} departs={plan.departs}>
+    for stop in plan.stops_in_order() key stop.station {
+      <RouteStop station={stop.station}>
+        {wording.clock(stop.due)}
+        if stop.due < plan.departs { " next day" }
+      </RouteStop>
+    }
+  </RouteLine>
 }
