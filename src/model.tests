@@ -8,7 +8,7 @@ import server/scenarios { TestClient, kill, start }
 import ../share/arrival { Times, TrainStop }
 import ../share/rail_time { RailTime, hhmm }
 import ../share/refunds { Scale, scale_of, usual_scale }
-import ../share/timetable { Timetable, night_train }
+import ../share/timetable { Stop, Timetable, night_train }
 import ./account { joined, signed_in }
 import ./claims { NewClaim }
 import ./desk { Pile }
@@ -16,7 +16,7 @@ import ./details
 import ./log
 import ./main { play }
 import ./payments
-import ./railway { controller, rejection_of, settlement_of, top_ups_due }
+import ./railway { Railway, controller, rejection_of, settlement_of, top_ups_due }
 import ./rates { Rates }
 import ./summaries { Stage, Summary }
 import ./top_ups { TopUp }
@@ -37,7 +37,7 @@ const fares = [705, 1_500]
 const due_after_day_begins = [23 * 60 + 40, 27 * 60 + 55]
 const delays = [-5, 29, 30, 60, 119, 120]
 
-// A scheduled time may be this far from the timetable's. The last takes Voi past midnight.
+// A scheduled time may be this far from the first timetable's. The last takes Voi past midnight.
 const retimings = [0, -30, 30]
 
 data Paid { amount: Int, delay: Int, percent: Int }
@@ -59,6 +59,12 @@ data Model {
   claims: List<ModelClaim> = [],
   times: Map<Place, (Int, Int)> = Map(),  // scheduled, and then actual
   scales: Map<Int, Int> = Map(),          // by first day
+  moved: Map<(Int, Int), Int> = Map(),    // how far each train's times have been moved, by day
+}
+
+fn Model.due(self, place: Place) -> Int {
+  planned = due_after_day_begins[place.stop] + (@moved.get((place.train, place.day)) else 0)
+  @times.get(place)?.0 else (place.day * 1_440 + planned)
 }
 
 table percent_in(scale: Int, delay: Int) -> Int {
@@ -123,6 +129,7 @@ type Decision = settle | reject | withdraw | top_up
 type Step =
   | make_claim(passenger: Choice, ticket: TicketNumber, spelling: Third, place: Place)
   | set_times(place: Place, retiming: Third, delay: Delay)
+  | retime(train: Choice, first_day: Third, retiming: Third)
   | set_rates(first_day: Third, scale: Choice?)
   | decide(pick: u8, decision: Decision)
   | top_up_all
@@ -166,6 +173,8 @@ fn take_step(edit model: Model, world: World, step: Step) {
       due = place.day * 1_440 + due_after_day_begins[place.stop]
       set_times(edit model, world, place, (due + retimings[retiming], due + delays[delay]))
     }
+    :retime(train, first_day, retiming) =>
+      retime(edit model, world, train, first_day, retimings[retiming])
     :set_rates(first_day, scale) => set_rates(edit model, world.controller, first_day, scale)
     :decide(pick, decision) => if not model.claims.is_empty() {
       decide(edit model, world, model.claims.size - 1 - Int(pick) % model.claims.size, decision)
@@ -212,6 +221,19 @@ fn set_times(edit model: Model, world: World, place: Place, minutes: (Int, Int))
   }
 
   model.times[place] = minutes
+}
+
+fn retime(edit model: Model, world: World, train: Int, first_day: Int, minutes: Int) {
+  line = Railway { controller: world.controller, train_id: world.train_ids[train] }
+  var edited = line.run().timetable
+  edited.stops = List.filled_by(2, row => Stop {
+    row,
+    station: stations[row],
+    due: time_of(due_after_day_begins[row] + minutes).clock,
+  })
+
+  line.retime(edited, date_of(first_day))
+  for day in first_day..2 { model.moved[(train, day)] = minutes }
 }
 
 fn set_rates(edit model: Model, staff: TestClient, day: Int, wanted: Choice?) {
@@ -289,6 +311,15 @@ fn compare_desk(model: Model, world: World) {
   expect (workload.ready, workload.waiting) == (ready.size, waiting.size)
 }
 
+fn compare_due_times(model: Model, world: World) {
+  for place in places {
+    stop = world.stop(place)
+    run = world.controller.send(Server.log.run(stop.train_id, stop.day))
+    expect run.stops.first_where(it => it.station == stop.station)?.scheduled
+      == time_of(model.due(place))
+  }
+}
+
 fn compare_log_alerts(model: Model, world: World) {
   awaited = world.controller.send(Server.desk.awaited_arrivals())
   for place in places {
@@ -353,8 +384,10 @@ fn play_on_both(steps: [Step]) {
       take_step(edit model, world, step)
       compare_owed_more(model, world)
       compare_desk(model, world)
+      if step is :retime(_, _, _) { compare_due_times(model, world) }
     }
 
+    compare_due_times(model, world)
     compare_log_alerts(model, world)
     compare_money(model, world)
   })
@@ -371,11 +404,12 @@ test "the server still agrees with the model after a long day" (seed: u8) with s
   var dice = random.new(seed), steps = List<Step>()
   for _ in 0..150 {
     place = places[dice.below(8)]
-    steps.push(match dice.below(20) {
+    steps.push(match dice.below(21) {
       0..=3 => :make_claim(dice.below(2), 5 + dice.below(7), dice.below(3), place)
       4..=8 => :set_times(place, dice.below(3), dice.below(6))
       9..=11 => :set_rates(dice.below(3), Choice.of(dice.below(3)))
       12 => :top_up_all
+      13 => :retime(dice.below(2), dice.below(3), dice.below(3))
       else => :decide(u8(dice.below(12)), Decision.all[dice.below(4)])
     })
   }

@@ -1,5 +1,6 @@
+import tasks
 import test_tabs { css }
-import server/scenarios { kill, start }
+import server/scenarios { kill, start, wait }
 import ../share/arrival { Times, TrainStop }
 import ../share/rail_time { date, hhmm, when }
 import ../share/timetable { Stop, night_train, stops_of }
@@ -9,7 +10,7 @@ import ./details
 import ./log
 import ./main { play }
 import ./people { invited }
-import ./railway { Railway, controller, latest_claim, open_railway, saturday }
+import ./railway { Railway, controller, latest_claim, open_railway, saturday, tomorrow }
 
 test "a timetable that makes no sense is refused, with the reason" with scenarios {
   play(() => {
@@ -225,5 +226,115 @@ test "new times have to name a day, and one that the train reaches" with scenari
     ending = Timetable { ..voi_at("23:50"), last_day: date("2027-03-01") }
     expect line.retime(ending) fails e and e.message.contains("No train would get these times")
     line.retime(ending, date("2027-03-01"))
+  })
+}
+
+test "a coming change outlasts a new name, and can be mended or called off"
+    with scenarios, test_tabs {
+  play(() => {
+    line = open_railway()
+    line.retime(voi_at("23:50"), date("2027-03-10"))
+    tab = line.controller.open_tab("/timetables")
+    tab.click("Edit N2")
+    tab.type("Name", "Night Mail")
+    tab.click("Save timetable")
+    expect line.run().timetable.name == "Night Mail"
+    expect line.clocks_at_voi(["03-09", "03-10"]) == ["23:40", "23:50"]
+
+    tab.click("Edit N2 from Wed 10 Mar 2027")
+    expect tab.value("Scheduled arrival 2") == "23:50"
+    tab.type("Scheduled arrival 2", "23:55")
+    tab.click("Save timetable")
+    expect line.clocks_at_voi(["03-09", "03-10"]) == ["23:40", "23:55"]
+
+    tab.click("Edit N2")
+    tab.type("Times apply from", "2027-03-10")
+    tab.click("Save timetable")
+    expect line.clocks_at_voi(["03-10"]) == ["23:40"] and tab.count(css("article h3")) == 0
+  })
+}
+
+test "a change stops being a coming one on its day" with scenarios, test_tabs {
+  play(() => {
+    line = open_railway()
+    line.retime(voi_at("23:50"))
+    wait(12h)
+    tab = line.controller.open_tab("/timetables")
+    expect tab.texts(css(".route li:nth-child(3)")) == ["Voi 23:50"]
+    tab.click("Copy N2")
+    expect tab.value("Scheduled arrival 2") == "23:50"
+  })
+}
+
+test "each day's trains are listed in that day's order, with that day's stops"
+    with scenarios, test_tabs {
+  play(() => {
+    (line, amina) = (open_railway(), joined("amina"))
+    n4 = Timetable { ..night_train(), number: "N4", departs: hhmm("21:00") }
+    _ = line.controller.send(Server.trains.add(n4))
+    _ = amina.send(line.claim_for("KR1001", "Voi", 700))
+    stops = stops_of([("Athi River", "01:00")])
+    line.retime(Timetable { ..night_train(), departs: hhmm("20:00"), stops }, date("2027-02-28"))
+    expect amina.send(line.claim_for("KR1002", "Athi River", 700)) fails e
+      and e.message.contains("doesn't stop at that station")
+
+    tab = amina.open_tab("/log?day={saturday}")
+    expect tab.texts(css(".train-number")) == ["N4", "N2"]
+    tab.click("Day after")
+    expect tab.texts(css(".train-number")) == ["N2", "N4"]
+    tab.visit("/my-claims/new")
+    tab.type("Day the train left its first station", "2027-02-27")
+    tab.type("Train", "N2 · 22:00 Mombasa to Nairobi")
+    tab.type("Where you got off", "Voi")
+    tab.type("Day the train left its first station", "2027-02-28")
+    expect tab.value("Where you got off") == ""
+    expect tab.texts(css("option")) == [
+      "Choose your train", "N2 · 20:00 Mombasa to Athi River", "N4 · 21:00 Mombasa to Nairobi",
+      "Choose your stop", "Athi River",
+    ]
+  })
+}
+
+test "two controllers retime a train at once, and neither replaces a change unseen" with scenarios {
+  play(() => {
+    line = open_railway()
+    people = [copy line.controller, controller("halima")]
+    edits = [
+      line.editing(voi_at("23:50"), date("2027-03-10")),
+      line.editing(voi_at("23:10"), tomorrow),
+    ]
+    simulate(only: [], () => {
+      saved = tasks.map_index(2, i => people[i].post_call(edits[i]).status() == 200)
+      expect saved[0] != saved[1]
+      expect line.clocks_at_voi(["03-02", "03-10"])
+        == if saved[0] { ["23:40", "23:50"] } else { ["23:10", "23:10"] }
+    })
+  })
+}
+
+test "a change that's made while the editor is open stops the first save"
+    with scenarios, test_tabs {
+  play(() => {
+    line = open_railway()
+    tab = controller("halima").open_tab("/timetables/{line.train_id}/edit")
+    tab.type("Scheduled arrival 2", "23:10")
+    line.retime(voi_at("23:50"), date("2027-03-10"))
+    wait(5s)
+    tab.click("Save timetable")
+    expect line.clocks_at_voi(["03-02", "03-10"]) == ["23:40", "23:50"]
+    expect tab.screen().contains("The times change on Wed 10 Mar 2027.")
+    tab.click("Save timetable")
+    expect line.clocks_at_voi(["03-02", "03-10"]) == ["23:10", "23:10"]
+  })
+}
+
+test "a typo that's mended from a train's first day is gone, even if it then starts earlier"
+    with scenarios {
+  play(() => {
+    line = open_railway()
+    line.retime(voi_at("23:10"), night_train().first_day)
+    earlier = Timetable { ..voi_at("23:10"), first_day: date("2026-12-01") }
+    _ = line.controller.send(line.editing(earlier, none))
+    expect line.due_at_voi("2026-12-31") == when("2026-12-31 23:10")
   })
 }
