@@ -5,7 +5,10 @@ import ../share/timetable { Stop, night_train, stops_of }
 import ./account { joined }
 import ./main { play }
 import ./people { invited }
-import ./railway { column, controller, latest_claim, open_railway, saturday, voi_times }
+import ./railway {
+  clerk, column, controller, latest_claim, open_railway, saturday, settlement_of, top_ups_due,
+  voi_times,
+}
 
 test "each stop has its own delay and refund, and another day has none" with scenarios {
   play(() => {
@@ -267,5 +270,38 @@ test "a scheduled time that's moved past midnight without its day is refused"
     tab.type("Scheduled day", "2027-02-28")
     tab.click("Save correction")
     expect line.run().stops[1].times?.delay() == 10
+  })
+}
+
+fn correct_clock(tab: BrowserTab, station: Str, clock: Str) {
+  tab.click("Correct {station}")
+  tab.type("Actual time", clock)
+  tab.type("Reason", "Misheard")
+}
+
+test "a corrected clock goes to the nearest day, until the controller sets the day"
+    with scenarios, test_tabs {
+  play(() => {
+    (line, amina, wanjiru) = (open_railway(), joined("amina"), clerk())
+    line.arrive("Voi", "2027-02-28 00:20")
+    wanjiru.send(settlement_of(wanjiru, amina.send(line.claim_for("KR1001", "Voi", 700))))
+    tab = line.controller.open_tab("/log/{line.train_id}/{saturday}")
+    correct_clock(tab, "Voi", "23:55")
+    expect tab.value("Actual day") == "2027-02-27"
+    tab.click("Save correction")
+    expect line.run().stops[1].times?.delay() == 15
+    expect latest_claim(amina).granted == 175 and top_ups_due(wanjiru).is_empty()
+
+    correct_clock(tab, "Voi", "00:45")
+    tab.click("Save correction")
+    expect line.run().stops[1].times == voi_times("2027-02-28 00:45")
+    expect top_ups_due(wanjiru).map(it => it.worth - it.granted) == [175]
+
+    correct_clock(tab, "Voi", "23:55")
+    tab.type("Actual day", "2027-02-28")
+    tab.click("Save correction")
+    expect tab.is_visible("Was it really 24 h 15 min late?")
+    tab.click("Yes, log it")
+    expect line.run().stops[1].times == voi_times("2027-02-28 23:55")
   })
 }
