@@ -305,3 +305,39 @@ test "a corrected clock goes to the nearest day, until the controller sets the d
     expect line.run().stops[1].times == voi_times("2027-02-28 23:55")
   })
 }
+
+type LoggedDelay = Int where 10 * 60 <= it <= 60 * 60
+type Nudge = Int where -12 * 60 <= it < 12 * 60 and it != 0
+type UsualDelay = Int where -2 * 60 <= it < 22 * 60
+
+fn save_and_agree(tab: BrowserTab, button: Str) {
+  tab.click(button)
+  if tab.is_visible("Yes, log it") { tab.click("Yes, log it") }
+}
+
+test "a controller who types only the clock gets the time that they meant, in every form" (
+  logged: LoggedDelay,
+  nudge: Nudge,
+  delay: UsualDelay,
+) with scenarios, test_tabs {
+  set_time_limit(2m)
+  play(() => {
+    line = open_railway()
+    stop = TrainStop { ..line.stop("Voi"), day: date("2027-02-20") }
+    scheduled = when("2027-02-20 23:40")
+    times = Times { scheduled, actual: scheduled.plus(1m * logged) }
+    line.controller.send(Server.log.record(stop, times))
+    tab = line.controller.open_tab("/log/{line.train_id}/{stop.day}")
+    correct_clock(tab, "Voi", wording.clock(times.actual.plus(1m * nudge).clock))
+    save_and_agree(tab, "Save correction")
+
+    tab.click("Enter dates and times for Emali")
+    tab.type("Actual time", wording.clock(when("2027-02-21 02:05").plus(1m * delay).clock))
+    save_and_agree(tab, "Log arrival")
+    tab.type("Arrival at Nairobi", wording.clock(when("2027-02-21 03:55").plus(1m * delay).clock))
+    save_and_agree(tab, "Log Nairobi")
+
+    stops = line.controller.send(Server.log.run(line.train_id, stop.day)).stops
+    expect stops[1..].filter_map(it => it.times?.delay()) == [logged + nudge, delay, delay]
+  })
+}
