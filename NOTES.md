@@ -5,9 +5,8 @@
 The brief doesn't answer these. Each says what the app does meanwhile.
 
 - **Should the log doubt more of what's typed?** It asks only about a delay of 6 hours or more.
-  Correcting 00:20 to 23:55 without changing the day adds 24 hours, and a full refund, if the
-  controller says yes. From its clock alone, a train 22 to 24 hours late is logged as early with no
-  question, even if that's before it left.
+  From its clock alone, a train 22 to 24 hours late is logged as early with no question, even if
+  that's before it left.
 - **May a clerk decide a rival's claim?** They can reject one for a ticket that they've claimed too.
 
 ## Rules that always hold
@@ -63,6 +62,9 @@ People
   can't lose a day that has a logged time or a claim, and no day can lose a stop that has one.
 - A scheduled time that a controller enters or changes is on the day that the train left, or the
   next. It can't be 12 hours or more before the timetable's, since that's how a wrong date looks.
+- Until the controller sets an arrival's actual day, it follows the clock that they type. In a
+  correction it's the day nearest the time being corrected, or the earlier on a tie. In a first entry
+  it's from 2 hours before the form's scheduled time to under 22 hours after, as in the quick form.
 - An arrival can't be in the future, or more than two hours early. It can be corrected, with a
   reason, but not removed. Only staff see the earlier times and the reasons.
 - A claim names the day on which its train left, and can be made once that train is due to have left.

@@ -87,6 +87,17 @@ pub fn likely_arrival(scheduled: RailTime, clock: ClockTime) -> RailTime {
   scheduled.plus(-1m * most_minutes_early).next(clock)
 }
 
+// When a clock that's corrected from `logged` most likely showed `clock`. It's the nearest such
+// time, or the earlier on a tie.
+pub fn nearest(logged: RailTime, clock: ClockTime) -> RailTime {
+  claim result.clock == clock
+  claim if is_in_range(logged.day) {
+    -12 * 60 <= result.minute_number() - logged.minute_number() < 12 * 60
+  }
+
+  logged.plus(-12h).next(clock)
+}
+
 // The clock alone is enough for a train that's from 2 hours early to under 22 hours late.
 pub proof fn a_real_arrival_is_found_from_its_clock(scheduled: RailTime, actual: RailTime) {
   require is_in_range(scheduled.day), -2 * 60 <= minutes_between(scheduled, actual) < 22 * 60

@@ -23,6 +23,13 @@ test "a clock reading is put on the day that makes sense" {
   expect likely_arrival(when("2027-02-27 14:00"), hhmm("11:59")) == when("2027-02-28 11:59")
 }
 
+test "a corrected clock is put on the nearest day, or the earlier on a tie" {
+  expect nearest(when("2027-02-28 00:20"), hhmm("23:55")) == when("2027-02-27 23:55")
+  expect nearest(when("2027-02-28 00:20"), hhmm("12:19")) == when("2027-02-28 12:19")
+  expect nearest(when("2027-02-28 00:20"), hhmm("12:20")) == when("2027-02-27 12:20")
+  expect nearest(when("2027-02-27 23:55"), hhmm("11:55")) == when("2027-02-27 11:55")
+}
+
 test "the railway's day begins at 21:00 UTC" {
   midnight = date("2027-02-27").at(hhmm("21:00"))
   expect at(midnight - 1s) == when("2027-02-27 23:59") and at(midnight) == when("2027-02-28 00:00")

@@ -1,5 +1,5 @@
 import test_tabs { BrowserTab, css }
-import server/scenarios
+import server/scenarios { wait }
 import ../share/rail_time { date, when }
 import ../share/timetable { Stop, night_train, stops_of }
 import ./account { joined }
@@ -230,7 +230,7 @@ test "a controller is asked about a delay that may be a slip" with scenarios, te
   })
 }
 
-test "a correction past midnight needs the next day, and is listed for staff"
+test "a correction past midnight is refused on the day before, and is listed for staff"
     with scenarios, test_tabs {
   play(() => {
     line = open_railway()
@@ -238,6 +238,7 @@ test "a correction past midnight needs the next day, and is listed for staff"
     tab = line.controller.open_tab("/log/{line.train_id}/{saturday}")
     tab.click("Correct Voi")
     tab.type("Actual time", "00:55")
+    tab.type("Actual day", "2027-02-27")
     tab.type("Reason", "Misheard")
     tab.click("Save correction")
     expect tab.screen().contains("If it arrived after midnight, use the next day's date.")
@@ -339,5 +340,42 @@ test "a controller who types only the clock gets the time that they meant, in ev
 
     stops = line.controller.send(Server.log.run(line.train_id, stop.day)).stops
     expect stops[1..].filter_map(it => it.times?.delay()) == [logged + nudge, delay, delay]
+  })
+}
+
+test "a first entry's day follows both of its times, until the controller sets the day"
+    with scenarios, test_tabs {
+  play(() => {
+    line = open_railway()
+    tab = line.controller.open_tab("/log/{line.train_id}/{saturday}")
+    tab.click("Enter dates and times for Voi")
+    tab.type("Actual time", "21:05")
+    expect tab.value("Actual day") == "2027-02-28"
+    tab.type("Scheduled time", "21:00")
+    expect tab.value("Actual day") == "2027-02-27"
+    tab.type("Actual day", "2027-03-01")
+    tab.type("Actual time", "01:05")
+    expect tab.value("Actual day") == "2027-03-01"
+  })
+}
+
+test "another controller's correction doesn't move a typed clock to the wrong day"
+    with scenarios, test_tabs {
+  play(() => {
+    line = open_railway()
+    line.arrive("Voi", "2027-02-27 23:50")
+    tab = controller("halima").open_tab("/log/{line.train_id}/{saturday}")
+    correct_clock(tab, "Voi", "23:55")
+    line.correct("Voi", "2027-02-28 00:20")
+    wait(5s)
+    expect (tab.value("Actual day"), tab.value("Actual time")) == ("2027-02-27", "23:55")
+    tab.click("Save correction")
+    expect line.run().stops[1].times?.delay() == 40
+    for field in 3..=4 {
+      tab.click(css(".field-pairs > :nth-child({field}) button", text: "Keep mine"))
+    }
+
+    tab.click("Save correction")
+    expect line.run().stops[1].times?.delay() == 15
   })
 }

@@ -89,7 +89,7 @@ pub view CorrectionDialog(stop: TrainStop, logged: Times, on.close) {
   <dialog.Dialog aria-label="Correct a time" on.close={on.close()}>
     <form edits={edit @draft} key={stop.station} on.submit={correct(form)}>
       <h2>"Correct the time at {stop.station}"</h2>
-      <TimesFields day={stop.day} times={edit @draft}/>
+      <TimesFields day={stop.day} times={edit @draft} logged={logged.actual}/>
       <Field label="Reason" name="reason" required autocomplete="off"/>
       <p class="muted">
         "Settled claims that this leaves short are listed for a top-up. No amount goes down."
@@ -102,11 +102,29 @@ pub view CorrectionDialog(stop: TrainStop, logged: Times, on.close) {
   </dialog.Dialog>
 }
 
-view TimesFields(day: Date, edit times: Draft<Times>) {
+// `logged` is the time that's being corrected, if there is one.
+view TimesFields(day: Date, edit times: Draft<Times>, logged: RailTime? = none) {
+  var has_set_day = false
+
+  // Someone else's correction can change the draft's day too, so this watches more than the typing.
+  task follow_the_clock {
+    run while not @has_set_day
+    restart on @times, logged
+
+    clock = @times.actual.clock.value() else return
+    likely = if logged is some(was) {
+      rail_time.nearest(was, clock)
+    } else {
+      rail_time.likely_arrival(@times.scheduled.value() else return, clock)
+    }
+
+    if @times.actual.day.value() != likely.day { @times.actual.day.set(likely.day) }
+  }
+
   <div class="field-pairs">
     <Field label="Scheduled day" type="date" value={edit @times.scheduled.day} required/>
     <Field label="Scheduled time" type="time" value={edit @times.scheduled.clock} required/>
-    <Field label="Actual day" type="date" value={edit @times.actual.day} required/>
+    <Field label="Actual day" type="date" value={edit @times.actual.day} required on.input={@has_set_day = true}/>
     <Field label="Actual time" type="time" value={edit @times.actual.clock} required autofocus/>
   </div>
   if @times.value() is some(entered) { <Preview day={day} times={entered}/> }
