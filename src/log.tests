@@ -379,3 +379,73 @@ test "another controller's correction doesn't move a typed clock to the wrong da
     expect line.run().stops[1].times?.delay() == 15
   })
 }
+
+test "an early arrival is asked about, and one from before the train left is refused"
+    with scenarios, test_tabs {
+  play(() => {
+    line = open_railway()
+    tab = line.controller.open_tab("/log/{line.train_id}/{saturday}")
+    tab.type("Arrival at Voi", "21:59")
+    tab.click("Log Voi")
+    expect line.run().stops[1].times is none
+    expect tab.screen().contains("before the train left") and tab.count(css("dialog")) == 0
+    tab.type("Arrival at Voi", "22:00")
+    tab.click("Log Voi")
+    expect tab.is_visible("Was it really 1 h 40 min early?")
+    expect tab.screen().contains("It may be a day late.") and line.run().stops[1].times is none
+    tab.click("Yes, log it")
+    expect line.run().stops[1].times?.delay() == -100
+  })
+}
+
+test "each form asks about an arrival that's over 30 minutes early" with scenarios, test_tabs {
+  (clock, delay) = each(("03:25", -30), ("03:24", -31))
+  play(() => {
+    line = open_railway()
+    button = each("Log Nairobi", "Log arrival", "Save correction")
+    if button == "Save correction" { line.arrive("Nairobi", "2027-02-28 03:55") }
+    tab = line.controller.open_tab("/log/{line.train_id}/{saturday}")
+    match button {
+      "Log Nairobi" => tab.type("Arrival at Nairobi", clock)
+      "Log arrival" => {
+        tab.click("Enter dates and times for Nairobi")
+        tab.type("Actual time", clock)
+      }
+      else => correct_clock(tab, "Nairobi", clock)
+    }
+
+    tab.click(button)
+    if delay == -31 {
+      expect line.run().stops[3].times?.delay() != delay
+      tab.click("Yes, log it")
+    }
+
+    expect line.run().stops[3].times?.delay() == delay
+  })
+}
+
+test "a one-off early run can arrive before the timetable's departure" with scenarios, test_tabs {
+  play(() => {
+    line = open_railway()
+    tab = line.controller.open_tab("/log/{line.train_id}/{saturday}")
+    tab.click("Enter dates and times for Voi")
+    tab.type("Scheduled time", "21:40")
+    tab.type("Actual time", "21:45")
+    tab.click("Log arrival")
+    expect line.run().stops[1].times?.delay() == 5
+  })
+}
+
+test "an arrival may be 72 hours late, and no more" with scenarios {
+  play(() => {
+    line = open_railway()
+    stop = TrainStop { ..line.stop("Voi"), day: date("2027-02-20") }
+    latest = Times { scheduled: when("2027-02-20 23:40"), actual: when("2027-02-23 23:40") }
+    too_late = Times { ..latest, actual: when("2027-02-23 23:41") }
+    expect line.controller.send(Server.log.record(stop, too_late)) fails e
+      and e.message.contains("72 h 1 min late")
+    line.controller.send(Server.log.record(stop, latest))
+    expect line.controller.send(Server.log.correct(stop, Edit.of(latest, too_late), "Typo")) fails e
+      and e.message.contains("72 h 1 min late")
+  })
+}
