@@ -63,6 +63,11 @@ pub fn Timetable.due_at(self, stop: Stop, day: Date) -> RailTime {
   @departure(day).next(stop.due)
 }
 
+// Returns none if it doesn't stop there.
+pub fn Timetable.due_at_station(self, station: Str, day: Date) -> RailTime? {
+  @due_at(try @stops.first_where(stop => stop.station == station), day)
+}
+
 pub fn Timetable.stops_in_order(self) -> List<Stop> {
   @stops.sorted_by(stop => rail_time.minutes_until(@departs, stop.due))
 }

@@ -166,6 +166,39 @@ test "a scheduled time near the timetable's is taken on its own day, and never o
   })
 }
 
+type Offset = Int where -2 <= it <= 2
+
+test "the log takes just the arrivals that can be true, by that day's timetable" (
+  leaves: MinuteOfDay,
+  takes: JourneyMinutes,
+  offset: Offset,
+  is_one_off: Bool,
+  is_correction: Bool,
+) with scenarios {
+  set_time_limit(2m)
+  departure = when("2027-02-20 00:00").plus(1m * leaves)
+  due = departure.plus(1m * takes)
+  stops: List<Stop> = [Stop { row: 0, station: "Voi", due: due.clock }]
+  scheduled = if is_one_off { due.plus(1m) } else { due }
+  actual = each(departure, scheduled.plus(-2h), scheduled.plus(72h)).plus(1m * offset)
+  (times, first) = (Times { scheduled, actual }, Times { scheduled: due, actual: due.plus(1h) })
+  is_possible = -120 <= times.delay() <= 4_320 and (is_one_off or not departure.is_after(actual))
+  play(() => {
+    line = open_railway()
+    line.retime(Timetable { ..night_train(), departs: departure.clock, stops }, departure.day)
+    line.retime(night_train(), date("2027-02-21"))
+    stop = TrainStop { ..line.stop("Voi"), day: departure.day }
+    status = if is_correction {
+      line.controller.send(Server.log.record(stop, first))
+      line.controller.post_call(Server.log.correct(stop, Edit.of(first, times), "Typo")).status()
+    } else {
+      line.controller.post_call(Server.log.record(stop, times)).status()
+    }
+
+    expect status == if is_possible { 200 } else { 400 }
+  })
+}
+
 // ## Through the page
 
 test "a passenger reads a day's delays, and then one train's times" with scenarios, test_tabs {

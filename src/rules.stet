@@ -18,6 +18,18 @@ fn corrections_are_recorded(before: State, after: State, user_id: Str) -> Bool {
   })
 }
 
+// This only looks at a time as it's saved, so one that an earlier release accepted stays.
+fn logged_times_are_possible(before: State, after: State) -> Bool {
+  after.arrivals.all_changes(before.arrivals, (stop, _, new_row) => {
+    Times { scheduled, actual } = (new_row else return true).latest.times
+    (train_id, day, station) = stop
+    train = (after.trains.get(train_id) else return false).service().on(day)
+    -2 * 60 <= rail_time.minutes_between(scheduled, actual) <= 72 * 60
+      and (rail_time.minutes_between(train.departure(day), actual) >= 0
+        or train.due_at_station(station, day) != scheduled)
+  })
+}
+
 fn log_is_stamped(before: State, after: State, user_id: Str, now: Moment) -> Bool {
   stamp = Stamp { user_id, at: now }
   after.rates.all_changes(before.rates, (_, _, row) => row is none or row?.set == stamp)

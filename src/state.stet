@@ -202,6 +202,12 @@ pub State is saved_state.Stored {
     )
     proved require kept_history
 
+    kept_possible = tx.keeps_rule(
+      "a logged arrival is one that can be true",
+      logged_times_are_possible(before, after),
+    )
+    proved require kept_possible
+
     kept_claims = tx.keeps_rule("what a claim says never changes", claims_are_fixed(before, after))
     proved require kept_claims
 

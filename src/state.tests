@@ -2,7 +2,7 @@
 // would notice if a rule were weakened or removed. Each names the rule that has to refuse it, so
 // that one rule can't hide a hole in another. The same works for a rule that you add.
 
-import ../share/rail_time { date }
+import ../share/rail_time { date, when }
 import ../share/refunds { usual_scale }
 import ../share/timetable { night_train }
 import ./railway { saturday, voi_times }
@@ -116,6 +116,33 @@ test "a stop's first entry can't pose as a correction" {
     Arrival { latest: LogEntry { ..first, reason: "Misheard" } },
   )
   expect logging(nairobi, posing).contains("stays in the log")
+}
+
+test "an arrival that can't be true isn't logged" {
+  cases = [
+    ("2027-02-27 23:40", "2027-02-27 22:00", true),
+    ("2027-02-27 23:40", "2027-02-27 21:59", false),
+    ("2027-02-27 23:39", "2027-02-27 21:39", true),
+    ("2027-02-27 23:39", "2027-02-27 21:38", false),
+    ("2027-02-27 23:40", "2027-03-02 23:40", true),
+    ("2027-02-27 23:40", "2027-03-02 23:41", false),
+  ]
+  for (scheduled, actual, is_possible) in cases {
+    times = Times { scheduled: when(scheduled), actual: when(actual) }
+    latest = LogEntry { times, reason: "Misheard", logged: by("otieno") }
+    expect logging(voi, Arrival { latest, earlier: [entry_at("2027-02-28 01:05")] })
+      .contains(if is_possible { allowed } else { "can be true" })
+  }
+}
+
+test "a time that an earlier release logged stays, and can be corrected" {
+  var db = sample_state()
+  db.arrivals.put(voi, Arrival { latest: entry_at("2028-02-28 01:05") })
+  latest = LogEntry { ..entry_at("2027-02-28 01:05"), reason: "Wrong year" }
+  mended = Arrival { latest, earlier: [entry_at("2028-02-28 01:05")] }
+  expect verdict_from(db, "otieno", :controller, it => it.arrivals.put(voi, mended)) == allowed
+  expect verdict_from(db, "otieno", :controller, it => add_to_log(edit it, :arrival, by("otieno")))
+    == allowed
 }
 
 // ## Claims
