@@ -4,9 +4,6 @@
 
 The brief doesn't answer these. Each says what the app does meanwhile.
 
-- **Should the log doubt more of what's typed?** It asks only about a delay of 6 hours or more.
-  From its clock alone, a train 22 to 24 hours late is logged as early with no question, even if
-  that's before it left.
 - **May a clerk decide a rival's claim?** They can reject one for a ticket that they've claimed too.
 
 ## Rules that always hold
@@ -65,8 +62,8 @@ People
 - Until the controller sets an arrival's actual day, it follows the clock that they type. In a
   correction it's the day nearest the time being corrected, or the earlier on a tie. In a first entry
   it's from 2 hours before the form's scheduled time to under 22 hours after, as in the quick form.
-- An arrival can't be in the future, or more than two hours early. It can be corrected, with a
-  reason, but not removed. Only staff see the earlier times and the reasons.
+- An arrival can be corrected, with a reason, but not removed. Only staff see the earlier times and
+  the reasons.
 - A claim names the day on which its train left, and can be made once that train is due to have left.
   It also waits if that day has no rates. To change a claim, withdraw it and make another.
 - A claim for a train that never came waits until a clerk rejects it.

@@ -4,6 +4,14 @@ A delay claims desk for a Kenyan intercity railway. Passengers claim with their 
 
 The app grants amounts and lists each day's payments. It doesn't move money, or check a ticket against a record of sales. [NOTES.md](NOTES.md) has the rules and the open questions.
 
+## What the log accepts
+
+These limits apply to first entries and to corrections. Times that are already saved stay.
+
+- An arrival is refused if it's in the future, more than 2 hours early or more than 72 hours late.
+- It's refused if it's from before that day's departure, unless its scheduled time differs from the timetable's, as on a one-off early run.
+- The controller is asked first if it's 6 hours late or more. They're also asked if it's over 30 minutes early, since it may be a day late.
+
 ## Starting it
 
     ADMIN_EMAIL=you@example.com ADMIN_PASSWORD=a-long-password stet run --watch

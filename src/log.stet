@@ -99,7 +99,7 @@ export mutation record(staff: Staff, edit db: State, edit tx: Tx, stop: TrainSto
     )
   }
 
-  check_times(stop, times, tx.now)
+  check_times(train, stop, times, tx.now)
   check_scheduled_day(train, stop, times.scheduled)
   db.arrivals.insert(stop.key(), Arrival { latest: LogEntry { times, logged: Stamp(tx) } })
 }
@@ -119,11 +119,12 @@ export mutation correct(
     fail calls.invalid("Those are the times that the log already has.")
   }
 
-  check_times(stop, times, tx.now)
+  train = trains.timetable_on(db, stop.train_id, stop.day)
+  check_times(train, stop, times, tx.now)
 
   // A logged arrival keeps its scheduled time, even if the timetable has since moved past it.
   if times.scheduled != saved.latest.times.scheduled {
-    check_scheduled_day(trains.timetable_on(db, stop.train_id, stop.day), stop, times.scheduled)
+    check_scheduled_day(train, stop, times.scheduled)
   }
 
   latest = LogEntry { times, reason, logged: Stamp(tx) }
@@ -150,7 +151,7 @@ pub fn train_calling_at(db: State, stop: TrainStop) -> Timetable {
   train
 }
 
-fn check_times(stop: TrainStop, times: Times, now: Moment) {
+fn check_times(train: Timetable, stop: TrainStop, times: Times, now: Moment) {
   if time.days_between(stop.day, times.scheduled.day) is not 0..=1 {
     fail calls.invalid(
       "The scheduled arrival has to be on the day that the train left, or the next."
@@ -163,20 +164,15 @@ fn check_times(stop: TrainStop, times: Times, now: Moment) {
     )
   }
 
-  // This is what a train that's late past midnight looks like, if it's given the day before's date.
-  if times.delay() < -rail_time.most_minutes_early {
-    fail calls.invalid(
-      "That would be {wording.lateness(times.delay())}. If it arrived after midnight, use the next day's date."
-    )
-  }
+  if times.objection(train, stop) is some(reason) { fail calls.invalid(reason) }
 }
 
 // A time after midnight that's given the day before's date would add a whole day to the delay. One
 // day's schedule can differ from the timetable, so it's only refused if the next day fits as well.
 fn check_scheduled_day(train: Timetable, stop: TrainStop, scheduled: RailTime) {
-  planned = train.stops.first_where(it => it.station == stop.station)
+  planned = train.due_at_station(stop.station, stop.day)
     else panic("a timetable has every stop that's logged")
-  minutes_early = rail_time.minutes_between(scheduled, train.due_at(planned, stop.day))
+  minutes_early = rail_time.minutes_between(scheduled, planned)
   if minutes_early >= 12 * 60 {
     fail calls.invalid(
       "That's due {wording.duration(minutes_early)} before the timetable's time. If it was due after midnight, use the next day's date."

@@ -51,8 +51,11 @@ test "an arrival that can't be right is refused, with the reason" with scenarios
 test "an arrival may be two hours early or this very minute, and no further" with scenarios {
   play(() => {
     line = open_railway()
-    expect line.arrive("Voi", "2027-02-27 21:39") fails e and e.message.contains("2 h 1 min early")
-    line.arrive("Voi", "2027-02-27 21:40")
+    expect line.arrive("Nairobi", "2027-02-28 01:54") fails e
+      and e.message.contains("2 h 1 min early")
+    line.arrive("Nairobi", "2027-02-28 01:55")
+    expect line.arrive("Voi", "2027-02-27 21:40") fails e and e.message.contains("before the train")
+    line.arrive("Voi", "2027-02-27 22:00")
     expect line.correct("Voi", "2027-03-01 12:01") fails e and e.message.contains("hasn't come yet")
     line.correct("Voi", "2027-03-01 12:00")
     expect line.run().stops[1].times?.delay() == 36 * 60 + 20
@@ -357,22 +360,25 @@ test "a controller who types only the clock gets the time that they meant, in ev
   set_time_limit(2m)
   play(() => {
     line = open_railway()
-    stop = TrainStop { ..line.stop("Voi"), day: date("2027-02-20") }
-    scheduled = when("2027-02-20 23:40")
+    stop = TrainStop { ..line.stop("Nairobi"), day: date("2027-02-19") }
+    scheduled = when("2027-02-20 03:55")
     times = Times { scheduled, actual: scheduled.plus(1m * logged) }
     line.controller.send(Server.log.record(stop, times))
     tab = line.controller.open_tab("/log/{line.train_id}/{stop.day}")
-    correct_clock(tab, "Voi", wording.clock(times.actual.plus(1m * nudge).clock))
+    correct_clock(tab, "Nairobi", wording.clock(times.actual.plus(1m * nudge).clock))
     save_and_agree(tab, "Save correction")
+    corrected = line.controller.send(Server.log.run(line.train_id, stop.day)).stops[3]
+    expect corrected.times?.delay() == logged + nudge
 
+    tab.visit("/log/{line.train_id}/2027-02-20")
     tab.click("Enter dates and times for Emali")
     tab.type("Actual time", wording.clock(when("2027-02-21 02:05").plus(1m * delay).clock))
     save_and_agree(tab, "Log arrival")
     tab.type("Arrival at Nairobi", wording.clock(when("2027-02-21 03:55").plus(1m * delay).clock))
     save_and_agree(tab, "Log Nairobi")
 
-    stops = line.controller.send(Server.log.run(line.train_id, stop.day)).stops
-    expect stops[1..].filter_map(it => it.times?.delay()) == [logged + nudge, delay, delay]
+    stops = line.controller.send(Server.log.run(line.train_id, date("2027-02-20"))).stops
+    expect stops.filter_map(it => it.times?.delay()) == [delay, delay]
   })
 }
 

@@ -6,25 +6,31 @@ import time { Date }
 import widgets/dialog
 import ../../share/arrival { Times, TrainStop }
 import ../../share/rail_time { ClockTime, RailTime }
+import ../../share/timetable { Timetable }
 import ../../share/wording
 import ../../src/log { Reason }
 import ./layout { Field }
 import ./owed_count
 
 const surprising_delay = 6 * 60
+const most_minutes_early_unasked = 30
 
-// A refund can't be taken back, so a very long delay is queried in case it's a slip.
-fn is_meant(times: Times) -> Bool {
-  if times.delay() < surprising_delay { return true }
+// A refund can't be taken back, so a very long delay is queried in case it's a slip. So is an early
+// arrival, since that's how the clock reads for a train that's nearly a day late.
+fn is_meant(train: Timetable, stop: TrainStop, times: Times) -> Bool {
+  // Nobody should be asked to confirm what the server will refuse.
+  if times.objection(train, stop) is some(reason) { fail calls.invalid(reason) }
+  if -most_minutes_early_unasked <= times.delay() < surprising_delay { return true }
+  entered = "It was due on {wording.day_and_clock(times.scheduled)}, and you entered {wording.day_and_clock(times.actual)}."
   await dialog.confirm(
     "Was it really {wording.lateness(times.delay())}?",
-    detail: "It was due on {wording.day_and_clock(times.scheduled)}, and you entered {wording.day_and_clock(times.actual)}.",
+    detail: if times.delay() < 0 { "{entered} It may be a day late. If so, use the next day's date." } else { entered },
     accept: "Yes, log it",
   )
 }
 
 // This takes just the time on the clock, and shows which day that is before it's saved.
-pub view QuickArrival(stop: TrainStop, scheduled: RailTime) {
+pub view QuickArrival(train: Timetable, stop: TrainStop, scheduled: RailTime) {
   var clock: ClockTime? = none
   live times =
     @clock.map(shown => Times { scheduled, actual: rail_time.likely_arrival(scheduled, shown) })
@@ -33,7 +39,7 @@ pub view QuickArrival(stop: TrainStop, scheduled: RailTime) {
     class="row quick-arrival"
     on.submit={
       if @times is some(times) {
-        if await is_meant(times) { await Server.log.record(stop, times) }
+        if await is_meant(train, stop, times) { await Server.log.record(stop, times) }
       }
     }
   >
@@ -48,7 +54,7 @@ view Preview(day: Date, times: Times) {
 }
 
 // For an arrival whose scheduled time wasn't the timetable's, or that was about a day late.
-pub view ArrivalDialog(stop: TrainStop, scheduled: RailTime, on.close) {
+pub view ArrivalDialog(train: Timetable, stop: TrainStop, scheduled: RailTime, on.close) {
   var draft = Draft<Times>.blank().preset((edit new) => {
     new.scheduled.set(scheduled)
     new.actual.day.set(scheduled.day)
@@ -57,7 +63,7 @@ pub view ArrivalDialog(stop: TrainStop, scheduled: RailTime, on.close) {
   action record(times: Times) {
     skip if running
 
-    if not await is_meant(times) { return }
+    if not await is_meant(train, stop, times) { return }
     await Server.log.record(stop, times)
     await on.close()
   }
@@ -74,13 +80,13 @@ pub view ArrivalDialog(stop: TrainStop, scheduled: RailTime, on.close) {
   </dialog.Dialog>
 }
 
-pub view CorrectionDialog(stop: TrainStop, logged: Times, on.close) {
+pub view CorrectionDialog(train: Timetable, stop: TrainStop, logged: Times, on.close) {
   var draft = Draft.of(logged)
 
   action correct(change: Edit<Times>, reason: Reason) {
     skip if running
 
-    if not await is_meant(form_state.typed(change)) { return }
+    if not await is_meant(train, stop, form_state.typed(change)) { return }
     await Server.log.correct(stop, change, reason)
     owed_count.refresh()
     await on.close()

@@ -65,9 +65,10 @@ view StopTable(run: Run, may_edit: Bool) {
   </data_table.Table>
   if run.stops.first_where(it => it.station == @open_station) is some(stop) {
     if stop.times is some(logged) {
-      <CorrectionDialog stop={place_of(run, stop)} logged={logged} on.close={@open_station = none}/>
+      <CorrectionDialog train={run.timetable} stop={place_of(run, stop)} logged={logged} on.close={@open_station = none}/>
     } else {
       <ArrivalDialog
+        train={run.timetable}
         stop={place_of(run, stop)}
         scheduled={stop.scheduled}
         on.close={@open_station = none}
@@ -87,7 +88,7 @@ view ArrivedCell(run: Run, stop: RunStop, may_edit: Bool) {
       if stop.is_corrected { <span class="badge">"Corrected"</span> }
     </span>
   } else if may_edit {
-    <QuickArrival stop={place_of(run, stop)} scheduled={stop.scheduled}/>
+    <QuickArrival train={run.timetable} stop={place_of(run, stop)} scheduled={stop.scheduled}/>
   } else {
     <span class="muted">"Not logged yet"</span>
   }
