@@ -1,4 +1,5 @@
 import tasks
+import test_tabs { css }
 import server/scenarios { kill, start }
 import ./account { joined, signed_in }
 import ./main { play }
@@ -6,6 +7,7 @@ import ./railway {
   amounts_paid, clerk, latest_claim, offer_on, open_railway, rejection_of, settlement_of,
   top_ups_due, voi_times,
 }
+import ./desk
 import ./details
 import ./log
 import ./rates
@@ -178,5 +180,23 @@ test "a rejected claim leaves its ticket free to be claimed properly" with scena
     right = amina.send(line.claim_for("KR1001", "Voi", 700))
     wanjiru.send(settlement_of(wanjiru, right))
     expect amounts_paid(amina, right) == [350] and amounts_paid(amina, wrong).is_empty()
+  })
+}
+
+test "a clerk who has claimed a ticket can't decide a rival's claim, and another clerk can"
+    with scenarios, test_tabs {
+  play(() => {
+    (line, amina, kip) = (open_railway(), joined("amina"), clerk("kip"))
+    rival = if each(true, false) { clerk() } else { signed_in("admin") }
+    line.arrive("Voi", "2027-02-28 01:05")
+    id = amina.send(line.claim_for("KR1001", "Voi", 700))
+    own = rival.send(line.claim_for("kr-1001", "Voi", 700))
+    decisions = [rejection_of(kip, id, "No"), settlement_of(kip, id)]
+    for decision in decisions { expect rival.send(decision) fails e and e.kind is :forbidden }
+
+    tab = rival.open_tab("/claim/{id}")
+    expect tab.is_visible("Ready for a clerk") and tab.count(css(".outcome button")) == 0
+    expect rival.send(Server.desk.next_ready(own)) is none
+    kip.send(decisions[each(0, 1)])
   })
 }
