@@ -97,6 +97,15 @@ fn Model.is_open(self, made: ModelClaim) -> Bool {
   made.ended is none and not @is_settled(made.ticket)
 }
 
+const the_clerk = 2
+
+fn Model.may_decide(self, made: ModelClaim) -> Bool {
+  made.passenger != the_clerk
+    and not @claims.any(
+      it => it.passenger == the_clerk and it.ticket == made.ticket and @is_open(it)
+    )
+}
+
 fn Model.stage(self, made: ModelClaim) -> Stage {
   if made.ended is some(stage) { return stage }
   if made.granted() is some(granted) {
@@ -127,7 +136,7 @@ fn Model.pay(edit self, index: Int) {
 type Decision = settle | reject | withdraw | top_up
 
 type Step =
-  | make_claim(passenger: Choice, ticket: TicketNumber, spelling: Third, place: Place)
+  | make_claim(passenger: Third, ticket: TicketNumber, spelling: Third, place: Place)
   | set_times(place: Place, retiming: Third, delay: Delay)
   | retime(train: Choice, first_day: Third, retiming: Third)
   | set_rates(first_day: Third, scale: Choice?)
@@ -138,7 +147,7 @@ type Step =
 data World {
   controller: TestClient,
   clerk: TestClient,
-  passengers: List<TestClient>,
+  passengers: List<TestClient>,  // The last is the clerk, who travels too.
   train_ids: List<Text>,
 }
 
@@ -262,6 +271,11 @@ fn decide(edit model: Model, world: World, index: Int, decision: Decision) {
 
   person = if decision is :withdraw { world.passengers[made.passenger] } else { world.clerk }
   is_due = if decision is :top_up { model.stage(made) is :owed_more } else { model.is_open(made) }
+  if decision is not :withdraw and not model.may_decide(made) {
+    expect person.send(call) fails e and e.kind is :forbidden
+    return
+  }
+
   if not is_due {
     expect person.send(call) fails e and e.kind is :invalid
     return
@@ -306,7 +320,10 @@ fn compare_desk(model: Model, world: World) {
   waiting = model.at_stages([:waiting_for_time, :waiting_for_rates])
   expect world.pile(:ready) == model.shown(ready)
   expect world.pile(:waiting) == model.shown(waiting)
-  expect world.pile(:everything) == model.shown(model.claims.reversed())
+  everything = world.clerk.send(Server.desk.list(:everything, Query { page_size: 100 })).rows
+  expect everything.map(it => shown(it.summary)) == model.shown(model.claims.reversed())
+  expect everything.map(it => it.summary.may_decide)
+    == model.claims.reversed().map(it => model.may_decide(it))
   workload = world.clerk.send(Server.desk.workload())
   expect (workload.ready, workload.waiting) == (ready.size, waiting.size)
 }
@@ -372,7 +389,7 @@ fn play_on_both(steps: [Step]) {
     world = World {
       controller: otieno,
       clerk: signed_in("admin"),
-      passengers: [joined("amina"), joined("baraka")],
+      passengers: [joined("amina"), joined("baraka"), signed_in("admin")],
       train_ids: ["N2", "N4"].map(number => {
         otieno.send(Server.trains.add(Timetable { ..night_train(), number }))
       }),
@@ -405,7 +422,7 @@ test "the server still agrees with the model after a long day" (seed: u8) with s
   for _ in 0..150 {
     place = places[dice.below(8)]
     steps.push(match dice.below(21) {
-      0..=3 => :make_claim(dice.below(2), 5 + dice.below(7), dice.below(3), place)
+      0..=3 => :make_claim(dice.below(3), 5 + dice.below(7), dice.below(3), place)
       4..=8 => :set_times(place, dice.below(3), dice.below(6))
       9..=11 => :set_rates(dice.below(3), Choice.of(dice.below(3)))
       12 => :top_up_all

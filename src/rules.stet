@@ -74,6 +74,18 @@ fn claims_are_in_the_right_hands(before: State, after: State, user_id: Str, role
   })
 }
 
+// It asks what was open before, so withdrawing their own in the same change doesn't let them off.
+fn deciders_have_no_stake(before: State, after: State, user_id: Str) -> Bool {
+  after.claims.all_changes(before.claims, (_, _, new_row) => {
+    saved = inside(new_row else return true)
+    saved.status is :open | :withdrawn
+      or before.claims
+        .all_with_key(it => it.open_ticket, saved.journey.ticket)
+        .values()
+        .all(row => row.owner != user_id)
+  })
+}
+
 fn claims_are_stamped(before: State, after: State, user_id: Str, now: Moment) -> Bool {
   stamp = Stamp { user_id, at: now }
   are_stamped = after.claims.all_changes(before.claims, (_, old_row, new_row) => {

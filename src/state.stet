@@ -221,6 +221,12 @@ pub State is saved_state.Stored {
     )
     proved require kept_hands
 
+    kept_impartial = tx.keeps_rule(
+      "no clerk decides a claim for a ticket that they have an open claim for",
+      deciders_have_no_stake(before, after, tx.user_id),
+    )
+    proved require kept_impartial
+
     kept_once =
       tx.keeps_rule("a ticket is settled only once", tickets_are_settled_once(before, after))
     proved require kept_once

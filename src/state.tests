@@ -223,6 +223,21 @@ test "only a clerk decides or tops up a claim, and never their own" (role: Role)
   expect top_up.contains(wanted)
 }
 
+test "no clerk decides a claim for a ticket that they have an open claim for" {
+  (ticket, status, owner) = (
+    each("KR1001", "KR1002"),
+    each(Status.open, :withdrawn, :rejected("No")),
+    each("wanjiru", "bo"),
+  )
+  var db = sample_state()
+  other = Claim { ..voi_claim, journey: Journey { ..voi_claim.journey, ticket }, status }
+  db.claims.insert("second", Private(owner, other))
+  has_stake = ticket == "KR1001" and status is :open and owner == "wanjiru"
+  wanted = if has_stake { "have an open claim for" } else { allowed }
+  expect as_clerk(db, it => settle_for(edit it, 350)).contains(wanted)
+  expect as_clerk(db, it => close(edit it, :rejected("No"), "wanjiru")).contains(wanted)
+}
+
 test "a ticket is granted what the log gives, and nothing before it's logged" {
   rule = "what the log gives"
   expect as_clerk(sample_state(), db => settle_for(edit db, each(0, 349, 351))).contains(rule)
