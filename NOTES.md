@@ -2,9 +2,9 @@
 
 ## Open questions
 
-The brief doesn't answer these. Each says what the app does meanwhile.
-
-- **May a clerk decide a rival's claim?** They can reject one for a ticket that they've claimed too.
+- **May a clerk decide a ticket that they once claimed, or claim one that they've decided?** Only an
+  open claim bars them. So a clerk can withdraw theirs, reject the rival and claim again, though
+  another clerk has to settle that claim, and sees the earlier ones.
 
 ## Rules that always hold
 
@@ -26,7 +26,8 @@ People
 
 10. A **passenger** makes and withdraws their own claims, and sees nobody else's. They can read the
     timetables, the log and the rates. Anyone can join as one.
-11. A **clerk** sees every claim, and settles, rejects and tops up any but their own.
+11. A **clerk** sees every claim, and settles, rejects and tops up any but their own. No
+    clerk decides a claim for a ticket that they have an open claim for.
 12. A **controller** keeps the timetables, the log and the rates. They see claims, but decide none.
 13. An **admin** gives out roles, and can do a clerk's work and a controller's.
 14. What a claim says never changes, and a claim that has been closed stays closed.
@@ -72,6 +73,7 @@ People
 - Two people can each have an open claim for one ticket, and neither is told until one is settled.
 - Settling a claim closes the other open claims for its ticket. A later one is refused, which tells
   that person that the ticket is settled. A rejected or withdrawn claim leaves its ticket free.
+- A clerk whose own claim for a ticket was closed that way may top up the one that was settled.
 - A clerk's decision is stopped if the claim's times or amount have changed since they looked, or its
   ticket has a new claim. A rejection is also stopped if another claim for the ticket has closed.
 - A claim whose delay earns nothing is settled at KSh 0. That uses up its ticket, and can be topped

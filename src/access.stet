@@ -77,9 +77,17 @@ pub fn other_claims(db: State, user: User, found: Opened) -> List<Text> {
     .filter(id => id != found.id)
 }
 
+// Settling a ticket closes all of its claims, so one that lost is no bar to a top-up.
+fn has_open_claim(db: State, user_id: Str, ticket: Str) -> Bool {
+  db.claims.count_by(it => it.open_ticket_and_passenger, (ticket, user_id)) > 0
+    and not db.settlements.has(ticket)
+}
+
 // The page asks this, so that it offers only what `claim_to_decide` allows.
-pub fn may_decide(user: User, passenger_id: Str) -> Bool {
-  may(user.role, :decide_claims) and passenger_id != user.id
+pub fn may_decide(db: State, user: User, passenger_id: Str, ticket: Str) -> Bool {
+  may(user.role, :decide_claims)
+    and passenger_id != user.id
+    and not has_open_claim(db, user.id, ticket)
 }
 
 pub fn claim_to_decide(db: State, tx: Tx, staff: Staff, id: Str) -> Opened {
@@ -87,6 +95,10 @@ pub fn claim_to_decide(db: State, tx: Tx, staff: Staff, id: Str) -> Opened {
   found = find_claim(db, User.of_staff(staff), id)
   if found.passenger_id == tx.user_id {
     fail calls.forbidden("Another clerk has to decide your own claim.")
+  }
+
+  if has_open_claim(db, tx.user_id, found.saved.journey.ticket) {
+    fail calls.forbidden("You've claimed this ticket too, so another clerk has to decide.")
   }
 
   found

@@ -11,6 +11,7 @@ import ./desk
 import ./details
 import ./log
 import ./rates
+import ./top_ups
 
 test "a settled ticket can't be settled, claimed, withdrawn or rejected, even after a restart"
     with scenarios {
@@ -198,5 +199,19 @@ test "a clerk who has claimed a ticket can't decide a rival's claim, and another
     expect tab.is_visible("Ready for a clerk") and tab.count(css(".outcome button")) == 0
     expect rival.send(Server.desk.next_ready(own)) is none
     kip.send(decisions[each(0, 1)])
+  })
+}
+
+test "a clerk whose claim lost to another can still top that one up" with scenarios {
+  play(() => {
+    (line, amina, wanjiru, kip) = (open_railway(), joined("amina"), clerk(), clerk("kip"))
+    line.arrive("Voi", "2027-02-28 00:15")
+    id = amina.send(line.claim_for("KR1001", "Voi", 700))
+    _ = wanjiru.send(line.claim_for("KR1001", "Voi", 700))
+    kip.send(settlement_of(kip, id))
+    line.correct("Voi", "2027-02-28 01:05")
+    expect wanjiru.send(Server.details.of(id)).summary.may_decide
+    wanjiru.send(Server.top_ups.pay(Seen.of(top_ups_due(wanjiru))))
+    expect amounts_paid(amina, id) == [175, 175]
   })
 }

@@ -65,6 +65,7 @@ pub data ClaimIndexes {
   stop: store.Index<StopKey>,
   ticket: store.Index<Text>,
   open_ticket: store.Index<Text>,
+  open_ticket_and_passenger: store.Index<(Text, Text)>,
 }
 
 pub ClaimIndexes is store.Indexes<Text, Private<Claim>> {
@@ -73,7 +74,10 @@ pub ClaimIndexes is store.Indexes<Text, Private<Claim>> {
     @passenger.add(row.owner)
     @stop.add(journey.stop.key())
     @ticket.add(journey.ticket)
-    if status is :open { @open_ticket.add(journey.ticket) }
+    if status is :open {
+      @open_ticket.add(journey.ticket)
+      @open_ticket_and_passenger.add((journey.ticket, row.owner))
+    }
   }
 }
 

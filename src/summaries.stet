@@ -117,7 +117,7 @@ pub fn summarize(db: State, user: User, id: Str) -> Summary {
     stage: stage_of(db, saved, assessed, granted),
     assessment: assessed,
     granted,
-    may_decide: access.may_decide(user, passenger_id),
+    may_decide: access.may_decide(db, user, passenger_id, journey.ticket),
   }
 }
 
