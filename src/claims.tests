@@ -162,3 +162,16 @@ test "a passenger's total counts only what they have been granted" with scenario
     expect tab.texts(css(".stub b")) == ["–", "KSh 200", "KSh 1,050", "KSh 350"]
   })
 }
+
+test "My claims says whether an amount has been granted" with scenarios, test_tabs {
+  play(() => {
+    (line, amina, wanjiru) = (open_railway(), joined("amina"), clerk())
+    id = amina.send(line.claim_for("KR1001", "Voi", 700))
+    line.arrive("Voi", "2027-02-28 00:20")
+    tab = amina.open_tab("/my-claims")
+    expect tab.texts(css(".stub > *")) == ["KR1001", "KSh 175", "Not yet granted"]
+    wanjiru.send(settlement_of(wanjiru, id))
+    wait(5s)
+    expect tab.texts(css(".stub > *")) == ["KR1001", "KSh 175", "Granted"]
+  })
+}
