@@ -5,8 +5,11 @@ import ../share/refunds { scale_of }
 import ../share/timetable { Timetable, night_train, stops_of }
 import ./account { joined, signed_in }
 import ./main { play }
-import ./railway { clerk, latest_claim, open_railway, saturday, settlement_of }
+import ./railway {
+  amounts_paid, clerk, latest_claim, open_railway, rejection_of, saturday, settlement_of,
+}
 import ./rates
+import ./summaries { Stage }
 import ./trains
 
 test "a claim waits for the time at its own stop, and is measured there" with scenarios {
@@ -173,5 +176,38 @@ test "My claims says whether an amount has been granted" with scenarios, test_ta
     wanjiru.send(settlement_of(wanjiru, id))
     wait(5s)
     expect tab.texts(css(".stub > *")) == ["KR1001", "KSh 175", "Granted"]
+  })
+}
+
+test "at every stage, My claims calls an amount granted just when it was paid"
+    with scenarios, test_tabs {
+  stage = each(Stage.all)
+  play(() => {
+    (line, amina, wanjiru) = (open_railway(), joined("amina"), clerk())
+    id = amina.send(line.claim_for("KR1001", "Voi", 700))
+    if stage is not :waiting_for_time { line.arrive("Voi", "2027-02-28 00:20") }
+    match stage {
+      :waiting_for_time | :ready => {}
+      :waiting_for_rates =>
+        line.controller.send(Server.rates.remove(calls.Seen.of(amina.send(Server.rates.list())[0])))
+      :settled | :owed_more => wanjiru.send(settlement_of(wanjiru, id))
+      :duplicate => wanjiru.send(
+        settlement_of(wanjiru, line.controller.send(line.claim_for("KR1001", "Voi", 900)))
+      )
+      :rejected => wanjiru.send(rejection_of(wanjiru, id, "No"))
+      :withdrawn => amina.send(Server.claims.withdraw(id))
+    }
+
+    if stage is :owed_more { line.correct("Voi", "2027-02-28 02:00") }
+    expect latest_claim(amina).stage == stage
+    paid = amounts_paid(amina, id)
+    expect amina.open_tab("/my-claims").texts(css(".stub > *"))[1..]
+      == if not paid.is_empty() {
+        ["KSh {paid.sum()}", "Granted"]
+      } else if stage is :ready {
+        ["KSh 175", "Not yet granted"]
+      } else {
+        ["–"]
+      }
   })
 }
