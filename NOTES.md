@@ -79,4 +79,5 @@ People
 - A claim whose delay earns nothing is settled at KSh 0. That uses up its ticket, and can be topped
   up like any other. No settlement can be undone, even if it went to the wrong person.
 - Raising the rates for past days lists top-ups, as correcting a time does. A clerk has to grant each.
+- My claims marks each amount as granted or not yet granted. A top-up counts once it's granted.
 - Staff see the name and email address of whoever made a claim. Its passenger sees the clerk's name.

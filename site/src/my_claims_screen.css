@@ -7,3 +7,4 @@
 .stub { display: grid; place-content: center; gap: .2rem; width: clamp(7.75rem, 28%, 10rem); padding: .5rem; border-inline-start: 3px dotted var(--card); background: var(--livery); color: white; text-align: center }
 .stub small { color: var(--stripe); letter-spacing: .04em; overflow-wrap: anywhere }
 .stub b { font-size: 1.15rem }
+.stub span { font-size: .87rem }

@@ -45,6 +45,14 @@ view TicketCard(summary: Summary) {
         }
       </p>
     </div>
-    <div class="stub"><small>{summary.ticket}</small><b>{claim_parts.amount_text(summary)}</b></div>
+    <div class="stub">
+      <small>{summary.ticket}</small>
+      <b>{claim_parts.amount_text(summary)}</b>
+      if summary.granted is not none {
+        <span>"Granted"</span>
+      } else if summary.stage is :ready {
+        <span>"Not yet granted"</span>
+      }
+    </div>
   </a>
 }
