@@ -24,7 +24,11 @@ fn is_meant(train: Timetable, stop: TrainStop, times: Times) -> Bool {
   entered = "It was due on {wording.day_and_clock(times.scheduled)}, and you entered {wording.day_and_clock(times.actual)}."
   await dialog.confirm(
     "Was it really {wording.lateness(times.delay())}?",
-    detail: if times.delay() < 0 { "{entered} It may be a day late. If so, use the next day's date." } else { entered },
+    detail: if times.delay() < 0 {
+      "{entered} It may be a day late. If so, use the next day's date."
+    } else {
+      entered
+    },
     accept: "Yes, log it",
   )
 }
@@ -130,7 +134,13 @@ view TimesFields(day: Date, edit times: Draft<Times>, logged: RailTime? = none) 
   <div class="field-pairs">
     <Field label="Scheduled day" type="date" value={edit @times.scheduled.day} required/>
     <Field label="Scheduled time" type="time" value={edit @times.scheduled.clock} required/>
-    <Field label="Actual day" type="date" value={edit @times.actual.day} required on.input={@has_set_day = true}/>
+    <Field
+      label="Actual day"
+      type="date"
+      value={edit @times.actual.day}
+      required
+      on.input={@has_set_day = true}
+    />
     <Field label="Actual time" type="time" value={edit @times.actual.clock} required autofocus/>
   </div>
   if @times.value() is some(entered) { <Preview day={day} times={entered}/> }

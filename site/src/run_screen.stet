@@ -65,7 +65,12 @@ view StopTable(run: Run, may_edit: Bool) {
   </data_table.Table>
   if run.stops.first_where(it => it.station == @open_station) is some(stop) {
     if stop.times is some(logged) {
-      <CorrectionDialog train={run.timetable} stop={place_of(run, stop)} logged={logged} on.close={@open_station = none}/>
+      <CorrectionDialog
+        train={run.timetable}
+        stop={place_of(run, stop)}
+        logged={logged}
+        on.close={@open_station = none}
+      />
     } else {
       <ArrivalDialog
         train={run.timetable}
