@@ -18,11 +18,7 @@ import ./routes
 import ./state { database }
 
 // Nothing else can look inside a saved claim. The rules show nobody what they read.
-claim never uses private_rows.read_as except [
-  access.find_claim,
-  state.State.rules,
-  state.State.invariants,
-]
+claim never uses private_rows.read_as except [access.find_claim, state.State.rules]
 
 fn main() {
   system.private_file_modes()  // so that this machine's other users can't read what it saves

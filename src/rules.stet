@@ -167,22 +167,77 @@ fn payments_add_up(before: State, after: State) -> Bool {
   )
 }
 
-// This reads every row, so it's only for a start. Each change is proved to keep it true.
+// This reads every row, so it's only for a start. Each change is proved to keep it true. It goes by
+// the indexes, since `State.invariants` may not look inside a claim.
 fn rows_are_linked(db: State) -> Bool {
   claim result == db.is_valid()
 
-  db.claims.all().keys().all(id => claim_is_linked(db, id))
-    and db.settlements.all().keys().all(ticket => ticket_is_linked(db, ticket))
+  trains_exist(db) and settled_claims_are_named(db) and settlements_have_their_claims(db)
 }
 
-fn claim_is_linked(db: State, id: Str) -> Bool {
-  saved = inside(db.claims.get(id) else return true)
-  if not db.trains.has(saved.journey.stop.train_id) { return false }
-  saved.status is not :settled or db.settlements.get(saved.journey.ticket)?.claim_id == id
+fn trains_exist(db: State) -> Bool {
+  claim result == every id: Text {
+    if db.saved_claim(id) is some(saved) { db.trains.row(saved.journey.stop.train_id) is not none }
+  }
+
+  train_ids = db.trains.all().keys()
+  prove every id: Text { train_ids.has(id) == (db.trains.row(id) is not none) }
+  placed = Set.of(train_ids.flat_map(train_id => claims_on(db, train_id)))
+  prove every id: Text {
+    placed.has(id)
+      == (db.saved_claim(id) is some(saved) and train_ids.has(saved.journey.stop.train_id))
+  }
+
+  ids = db.claims.all().keys()
+  prove every id: Text { ids.has(id) == (db.saved_claim(id) is not none) }
+  ids.all(id => placed.has(id))
+}
+
+fn claims_on(db: State, train_id: Str) -> List<Text> {
+  claim every id: Text {
+    result.has(id) == (db.saved_claim(id)?.journey.stop.train_id == train_id)
+  }
+
+  db.claims.all_with_key(it => it.train, train_id).keys()
+}
+
+fn settled_claims_are_named(db: State) -> Bool {
+  claim result == every id: Text {
+    if db.saved_claim(id)?.status is some(:settled) {
+      db.settlements.entries().any(it => it.1.claim_id == id)
+    }
+  }
+
+  ids = db.claims.all_by(it => it.settled_ticket).keys()
+  prove every id: Text {
+    if ids.has(id) { db.saved_claim(id)?.status is some(:settled) }
+  }
+
+  prove every id: Text {
+    if db.saved_claim(id)?.status is some(:settled) { ids.has(id) }
+  }
+
+  named = Set.of(db.settlements.all().to_list().map(it => it.1.claim_id))
+  prove every id: Text {
+    named.has(id) == db.settlements.entries().any(it => it.1.claim_id == id)
+  }
+
+  ids.all(id => named.has(id))
+}
+
+fn settlements_have_their_claims(db: State) -> Bool {
+  claim result == every ticket: Text {
+    if db.settlements.row(ticket) is some(settlement) {
+      db.saved_claim(settlement.claim_id) is some(saved)
+        and saved.status is :settled
+        and saved.journey.ticket == ticket
+    }
+  }
+
+  db.settlements.all().keys().all(ticket => ticket_is_linked(db, ticket))
 }
 
 fn ticket_is_linked(db: State, ticket: Str) -> Bool {
   settlement = db.settlements.get(ticket) else return true
-  saved = inside(db.claims.get(settlement.claim_id) else return false)
-  saved.status is :settled and saved.journey.ticket == ticket
+  db.claims.all_with_key(it => it.settled_ticket, ticket).keys().has(settlement.claim_id)
 }

@@ -62,18 +62,22 @@ pub data Claim {
 
 pub data ClaimIndexes {
   passenger: store.Index<Text>,
+  train: store.Index<Text>,
   stop: store.Index<StopKey>,
   ticket: store.Index<Text>,
   open_ticket: store.Index<Text>,
   open_ticket_and_passenger: store.Index<(Text, Text)>,
+  settled_ticket: store.Index<Text>,
 }
 
 pub ClaimIndexes is store.Indexes<Text, Private<Claim>> {
   fn add_keys(edit self, _id: Text, row: Private<Claim>) {
     Claim { journey, status, .. } = row.read_for_index(@stop)
     @passenger.add(row.owner)
+    @train.add(journey.stop.train_id)
     @stop.add(journey.stop.key())
     @ticket.add(journey.ticket)
+    if status is :settled { @settled_ticket.add(journey.ticket) }
     if status is :open {
       @open_ticket.add(journey.ticket)
       @open_ticket_and_passenger.add((journey.ticket, row.owner))
