@@ -87,6 +87,10 @@ pub fn close(edit db: State, tx: Tx, found: Opened, status: Status) {
     if found.saved.status is :open and status is not :settled { db.is_valid() }
   }
 
+  // The proofs of `State.rules` need to know that it saves just this.
+  claim db.claims.differs_only_at((old db).claims, found.id)
+  claim db.saved_claim(found.id) == Claim { ..found.saved, status, closed: Stamp(tx) }
+
   closed = Claim { ..found.saved, status, closed: Stamp(tx) }
   db.claims.put(found.id, Private(found.passenger_id, closed))
 }
