@@ -125,9 +125,9 @@ fn check_stops_in_use(db: State, id: Str, wanted: Service) {
   }
 }
 
-fn stops_in_use(db: State, id: Str) -> List<StopKey> {
+fn stops_in_use(db: State, id: Str) -> Set<StopKey> {
   claimed = db.claims.all_by(it => it.stop).under(id).map(row => row.walk_key())
-  db.arrivals.all().under(id).keys() + claimed
+  Set.of(db.arrivals.all().under(id).keys() + claimed)
 }
 
 fn check_timetable(db: State, id: Str, wanted: Timetable) {

@@ -11,6 +11,7 @@ import subprocess
 import time
 import uuid
 from concurrent.futures import ThreadPoolExecutor
+from datetime import date, timedelta
 
 CLAIMS = int(os.environ.get("CLAIMS", 2000))
 PASSWORD = "a-long-password"
@@ -74,6 +75,20 @@ def open_railway(admin):
     return stop
 
 
+def retime_often(admin, stop):
+    """Gives the train all the stops that it may have, and new times on each of 100 later days."""
+    shown = call(admin, "trains/one", id=stop["train_id"])["service"]
+    for number in range(1, 101):
+        day = str(date.fromisoformat(DAY) + timedelta(number))
+        stops = [dict(row=row, station=f"Halt {row}", due=f"{number % 20:02}:{row:02}") for row in range(50)]
+        change = {"was": shown, "now": shown | {"initial": shown["initial"] | {"stops": stops}}}
+        send = timed if number == 100 else call
+        shown = send(admin, "trains/update", id=stop["train_id"], shown_day="2025-01-01", change=change, **{"from": day})
+    assert len(timed(admin, "trains/list")[0]["service"]["retimings"]) == 100
+    run = timed(admin, "log/run", train_id=stop["train_id"], day=DAY)
+    assert [it["station"] for it in run["stops"]] == ["Voi"]
+
+
 def for_each(items, work):
     with ThreadPoolExecutor(8) as pool:
         return list(pool.map(work, items))
@@ -84,6 +99,7 @@ def play():
     passenger, stop = join_as_passenger(), open_railway(admin)
     asked = [dict(ticket=f"KR{number:06}", fare=700, **stop) for number in range(CLAIMS)]
     ids = for_each(asked, lambda journey: call(passenger, "claims/make", asked=journey))
+    retime_often(admin, stop)
     assert timed(admin, "desk/list", pile="ready", query={})["total"] == CLAIMS
 
     assessment = dict(times=arrived_at("00:15"), percent=25, worth=175)
