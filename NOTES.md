@@ -73,7 +73,7 @@ People
 - Two people can each have an open claim for one ticket, and neither is told until one is settled.
 - Settling a claim closes the other open claims for its ticket. A later one is refused, which tells
   that person that the ticket is settled. A rejected or withdrawn claim leaves its ticket free.
-- A clerk whose own claim for a ticket was closed that way may top up the one that was settled.
+- A clerk whose claim was closed by another's settlement may top that settlement up.
 - A clerk's decision is stopped if the claim's times or amount have changed since they looked, or its
   ticket has a new claim. A rejection is also stopped if another claim for the ticket has closed.
 - A claim whose delay earns nothing is settled at KSh 0. That uses up its ticket, and can be topped

@@ -28,8 +28,9 @@ Open http://127.0.0.1:8081 and sign in as that admin. Add a train under Timetabl
 - An amount that was granted never goes down, and a payment is never changed or removed.
 - Each settlement or top-up brings a ticket to just what its claim is assessed at, which is never more than the fare. The ticket's payments add up to that.
 - A payment is only made with a settlement or a top-up, and has the delay and the percentage that the claim was then assessed at.
-- Only a clerk or an admin decides a claim, and never their own. Only its passenger makes or withdraws it. What it says never changes, and once settled, rejected or withdrawn, it stays so.
+- Only a clerk or an admin decides a claim, and never their own. Nor do they settle or reject any claim for a ticket that they have an open claim for. Only its passenger makes or withdraws it. What it says never changes, and once settled, rejected or withdrawn, it stays so.
 - Only a controller or an admin changes timetables, times and rates. A corrected time stays in the log, with its reason.
+- No arrival is logged or corrected to over 2 hours early or over 72 hours late, or to before that day's departure while it has the timetable's scheduled time. The check for this objects to nothing else. That the forms make it before they ask a question is only tested.
 - Each payment, closed claim, logged time, timetable and scale of rates names who saved it, and when.
 - Every settled claim has its settlement, every settlement has its claim, and every claim's train exists. The proofs about lists rest on this.
 
@@ -38,7 +39,8 @@ Open http://127.0.0.1:8081 and sign in as that admin. Add a train under Timetabl
 - A claim is assessed from the times logged for its own train, day and stop, and from the latest rates that began on or before the day its train left. It has no amount exactly when one of those is missing.
 - Its percentage is that of the best band that its delay reaches, and its amount is that share of the fare, rounded up. A longer delay never earns less, and a train that wasn't late earns nothing.
 - A delay is the minutes from the scheduled time to the actual one, however many midnights lie between.
-- A timetable puts each stop in the 24 hours after its train leaves. An arrival from 2 hours early to under 22 hours late is put on its true day from its clock alone. Both are proved for the years 1970 to 9998. That the log's forms use them is only tested.
+- A timetable puts each stop in the 24 hours after its train leaves. An arrival from 2 hours early to under 22 hours late is put on its true day from its clock alone. A corrected clock is put on the day nearest the time that it corrects, or the earlier on a tie. These are proved for the years 1970 to 9998. That the log's forms use them is only tested.
+- Editing a timetable from a day on leaves each earlier day on which the train still runs with its departure, stops and times. An edit that names no day leaves them on every such day. Neither touches the log, the rates, the claims or another train, so no claim's amount changes. That the log and the screens ask for the right day's timetable is only tested.
 - Two ticket numbers are read as one exactly when they have the same letters and digits in the same order, whatever the case. Any 4 to 20 of those are accepted, with any spaces, hyphens and slashes. That a new claim's number is read this way is only tested.
 
 **What the server answers.** These stop at a query's result, so what the page draws from it is only tested.
@@ -48,7 +50,7 @@ Open http://127.0.0.1:8081 and sign in as that admin. Add a train under Timetabl
 - The desk's ready pile has just the undecided claims that have an amount, and its waiting pile just those that don't. Picking the pile that was asked for, and its order, search and pages, are only tested.
 - A passenger's list has all their claims and nobody else's. A claim's screen sends a passenger only their own, and lists no other claim for its ticket.
 - Each payment in a claim's history went to that claim, and has its saved amount, delay and percentage. That none is left out is only tested.
-- Apart from the rules and invariants, one function can look inside a saved claim, and it does so only for the claim's passenger and for staff. That doesn't cover who made a claim, its ticket, its stop or its payments, which are also saved outside it.
+- Apart from `State.rules`, one function can look inside a saved claim, and it does so only for the claim's passenger and for staff. That doesn't cover who made a claim, its ticket, its stop or its payments, which are also saved outside it.
 
 The proofs take Stet's store, its sign-in and its calendar on trust, and say nothing of a call that panics. They can't tell whether a logged time or a fare is true, or whether two accounts are one person.
 
@@ -59,18 +61,19 @@ The proofs take Stet's store, its sign-in and its calendar on trust, and say not
 
 ## What's only tested
 
-- That a proper claim or decision is accepted, the counts and alerts that staff see, and each day's payments. src/model.tests compares these and the lists of claims with a plain model. Its random steps cover two trains and two days, changes to the rates and to both times, withdrawals and restarts.
+- That a proper claim or decision is accepted, the counts and alerts that staff see, and each day's payments. src/model.tests compares these and the lists of claims with a plain model. Its random steps cover two trains and two days, changes to the rates, the timetables and both times, a clerk's own claims, withdrawals and restarts.
 - That no reply tells a passenger what a corrected time was or why it changed, or anything of another's claim except that its ticket has been settled. src/access.tests plays each scene with two different secrets, and compares the replies. It doesn't compare how long they take.
-- Which times the log refuses, and the times and percentages that it shows for a train's stops.
+- That the log refuses a time in the future or a scheduled time on the wrong day, the questions that it asks, and the times and percentages that it shows for a train's stops.
+- That an edit to a timetable saves the times that were typed, warns about past days, and keeps the stops that are in use. That a clerk isn't offered a decision that they'd be refused.
 - That a clerk's decision is stopped if what it depends on has changed since they looked.
 - Several people acting at once, other screens that are out of date, lost replies, crashes and restarts.
 - The other rules for timetables, accounts, and all that the page shows.
 
-test/busy_season.py runs 2,000 claims through the built server. Run by hand with 50,000, finding those that are owed more took about 60 ms. That list isn't sent in pages, so it took about a second when all of them were.
+test/busy_season.py runs 2,000 claims through the built server, on a train that's retimed 100 times with 50 stops. Run by hand with 50,000, finding those that are owed more took about 100 ms. That list isn't sent in pages, so it took about a second when all of them were.
 
 ## Reading the code
 
-Start with src/state.stet and src/rules.stet for the data and its rules, src/assessment.stet for what a journey is worth, and src/access.stet for who may do what. The other files in src/ export what the screens in site/src/ call.
+Start with src/state.stet and src/rules.stet for the data and its rules, share/service.stet for which times a day's train has, src/assessment.stet for what a journey is worth, and src/access.stet for who may do what. The other files in src/ export what the screens in site/src/ call.
 
 The page uses Stet's look, data tables, dialogs, menus, tabs, toasts and icons. It leaves out the combobox, since a day has few trains and stops, and a phone's own picker suits them.
 
