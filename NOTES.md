@@ -2,9 +2,11 @@
 
 ## Open questions
 
-- **May a clerk decide a ticket that they once claimed, or claim one that they've decided?** Only an
-  open claim bars them. So a clerk can withdraw theirs, reject the rival and claim again, though
-  another clerk has to settle that claim, and sees the earlier ones.
+- **Should a timetable have to keep a day or a stop that has only sales?** It needn't, since no sale
+  can be removed, and a coming train could then never be cancelled. The sales stay as they are. If a
+  new timetable takes over the number, its claims are contradicted until the file is loaded again.
+- **What if a day's sales come in several files?** Once a train has one sale for a day, each of its
+  claims that has none is contradicted, and a clerk could reject it before the rest are loaded.
 
 ## Rules that always hold
 
@@ -27,17 +29,29 @@ People
 10. A **passenger** makes and withdraws their own claims, and sees nobody else's. They can read the
     timetables, the log and the rates. Anyone can join as one.
 11. A **clerk** sees every claim, and settles, rejects and tops up any but their own. No
-    clerk decides a claim for a ticket that they have an open claim for.
-12. A **controller** keeps the timetables, the log and the rates. They see claims, but decide none.
+    clerk decides a claim for a ticket that they have an open claim for. Their closed claim is no
+    bar to deciding its ticket, and a decision is no bar to claiming it.
+12. A **controller** keeps the timetables, the log and the rates, and loads the sales. They see
+    claims, but decide none.
 13. An **admin** gives out roles, and can do a clerk's work and a controller's.
 14. What a claim says never changes, and a claim that has been closed stays closed.
 15. Each logged time, decision and payment names who made it, and when. A payment also keeps the
     delay and the percentage that it was worked out from.
 
+Sales
+
+16. Nothing is settled or topped up on a claim while the sales contradict it. What it was granted
+    stays, and if it's owed more it stays listed.
+17. Settling together grants just what settling each claim alone would, or nothing at all.
+18. The app tells a passenger nothing from the sales, not even whether a ticket was sold.
+19. No sale is removed, and nor is its train. One that's replaced is kept. Each names who loaded it,
+    and when.
+20. A file of sales is loaded whole or not at all.
+
 ## Other rules
 
-- The app moves no money, has no record of sales, and sets no deadline for claiming. A passenger's
-  word for their ticket, stop and fare is taken as given, and the clerk is asked to check it.
+- The app moves no money, and sets no deadline for claiming. Amounts come from the claimed fare,
+  whatever the ticket was sold for.
 - Claims aren't limited. An admin disables an account that abuses this.
 - A controller may log their own journey, and an admin may both log a delay and pay for it.
 - Amounts are whole shillings, and a part of one is rounded up. A fare is at most KSh 100,000.
@@ -74,10 +88,23 @@ People
 - Settling a claim closes the other open claims for its ticket. A later one is refused, which tells
   that person that the ticket is settled. A rejected or withdrawn claim leaves its ticket free.
 - A clerk whose claim was closed by another's settlement may top that settlement up.
-- A clerk's decision is stopped if the claim's times or amount have changed since they looked, or its
-  ticket has a new claim. A rejection is also stopped if another claim for the ticket has closed.
+- A clerk's decision is stopped if the claim's times, amount, sale or check have changed since they
+  looked, or its ticket has a new claim. A rejection is also stopped if another claim for the ticket
+  has closed. A sale that was changed and changed back counts as changed.
 - A claim whose delay earns nothing is settled at KSh 0. That uses up its ticket, and can be topped
   up like any other. No settlement can be undone, even if it went to the wrong person.
 - Raising the rates for past days lists top-ups, as correcting a time does. A clerk has to grant each.
 - My claims marks each amount as granted or not yet granted. A top-up counts once it's granted.
 - Staff see the name and email address of whoever made a claim. Its passenger sees the clerk's name.
+- A refused file's lines are numbered as in a text editor, so the header is line 1. Of two rows for
+  one ticket, the later is named. Rows with nothing in them are skipped.
+- A sale's name may be blank, and then no claim matches it. A row that says just what its ticket's
+  latest sale does is unchanged, and that sale keeps who loaded it and when.
+- A sale belongs to the train that had its number on that day when it was loaded. Only a ticket's
+  latest sale is counted or checked against, though a replaced one also keeps its train from removal.
+- In a name, an apostrophe is dropped and other punctuation parts words. So Ng'ang'a is one word,
+  the same as Nganga, and Mary-Jane is two. Accents count.
+- A stop is earlier than the sale's if that day's timetable has it due earlier. If the timetable no
+  longer has the sale's stop, the claim is checked by hand.
+- The claims to settle together stay as they were when the clerk opened them, until they ask for the
+  new list or try to settle. A claim has changed if its times have, even if its amount hasn't.
