@@ -156,6 +156,42 @@ fn grants_have_one_payment(before: State, after: State) -> Bool {
   })
 }
 
+fn sales_are_in_the_right_hands(before: State, after: State, stamp: Stamp, role: Role) -> Bool {
+  after.sales.all_changes(before.sales, (_, _, new_row) => {
+    role is :controller | :admin and (new_row is none or new_row?.loaded == stamp)
+  })
+}
+
+// A sale that's replaced moves to `replaced`, where it stays. Nothing else gets in there.
+fn sales_are_kept(before: State, after: State) -> Bool {
+  are_moved = after.sales.all_changes(before.sales, (ticket, old_row, new_row) => {
+    next = new_row else return false
+    previous = old_row else return next.version == 1
+    next.version == previous.version + 1
+      and after.replaced.get((ticket, previous.version)) == previous
+  })
+
+  are_moved and after.replaced.all_changes(before.replaced, (key, old_row, new_row) => {
+    old_row is none
+      and new_row == before.sales.get(key.0)
+      and new_row != after.sales.get(key.0)
+      and new_row?.version == key.1
+  })
+}
+
+fn sold_trains_exist(before: State, after: State) -> Bool {
+  are_real = after.sales.all_new_values(
+    before.sales,
+    it => it.sold.stop.train_id,
+    id => after.trains.has(id),
+  )
+  are_real and after.trains.all_changes(before.trains, (id, _, new_row) => {
+    new_row is not none
+      or (after.sales.count_by(it => it.train, id) == 0
+        and after.replaced.count_by(it => it.train, id) == 0)
+  })
+}
+
 fn payments_add_up(before: State, after: State) -> Bool {
   after.payments.totals_match(
     before.payments,

@@ -100,6 +100,27 @@ pub PaymentIndexes is store.Indexes<Text, Payment> {
   }
 }
 
+// What a ticket was sold for. `stop` is where it goes to, and `name` is who it was sold to.
+pub data Sold { stop: TrainStop, fare: Fare, name: Text }
+
+// A ticket's first sale is version 1, and each that replaces it has the next.
+pub data Sale { sold: Sold, version: Int, loaded: Stamp }
+
+pub data SaleIndexes { train: store.Index<Text>, run: store.Index<(Text, Date)> }
+
+pub SaleIndexes is store.Indexes<Text, Sale> {
+  fn add_keys(edit self, _ticket: Text, sale: Sale) {
+    @train.add(sale.sold.stop.train_id)
+    @run.add((sale.sold.stop.train_id, sale.sold.stop.day))
+  }
+}
+
+pub data ReplacedIndexes { train: store.Index<Text> }
+
+pub ReplacedIndexes is store.Indexes<(Text, Int), Sale> {
+  fn add_keys(edit self, _key: (Text, Int), sale: Sale) { @train.add(sale.sold.stop.train_id) }
+}
+
 pub type State {
   pub names: store.Table<Text, UserName> = store.Table(),     // by user id
   pub rates: store.Table<Date, SavedRates> = store.Table(),   // by the first day that they apply
@@ -108,6 +129,10 @@ pub type State {
   pub claims: store.Table<Text, Private<Claim>, store.InMemory, ClaimIndexes> = store.Table(),
   pub settlements: store.Table<Text, Settlement> = store.Table(),  // by ticket
   pub payments: store.Table<Text, Payment, store.InMemory, PaymentIndexes> = store.Table(),
+
+  // Each ticket's latest sale, and then its earlier ones, by ticket and version.
+  pub sales: store.Table<Text, Sale, store.InMemory, SaleIndexes> = store.Table(),
+  pub replaced: store.Table<(Text, Int), Sale, store.InMemory, ReplacedIndexes> = store.Table(),
 }
 
 pub State is store.Tables
@@ -191,8 +216,18 @@ pub State is saved_state.Stored {
   // nothing is saved. Each `proved require` shows that no mutation can break its rule.
   fn rules(before: State, after: State, edit tx: saved_state.Tx) {
     // A new table won't compile until it's listed here, as a reminder to give it a rule.
-    State { names, rates: _, trains: _, arrivals: _, claims: _, settlements: _, payments: _ } =
-      after
+    State {
+      names,
+      rates: _,
+      trains: _,
+      arrivals: _,
+      claims: _,
+      settlements: _,
+      payments: _,
+      sales: _,
+      replaced: _,
+    } = after
+
     role = roles.with_rank(tx.role)
 
     only_own_name = names.all_changes(before.names, (member_id, _, _) => member_id == tx.user_id)
@@ -266,6 +301,18 @@ pub State is saved_state.Stored {
       payments_follow_the_log(before, after),
     )
     proved require kept_workings
+
+    kept_loaders = tx.keeps_rule(
+      "only a controller loads a sale, which says who did and when",
+      sales_are_in_the_right_hands(before, after, Stamp(tx), role),
+    )
+    proved require kept_loaders
+
+    kept_sales = tx.keeps_rule("no sale is lost", sales_are_kept(before, after))
+    proved require kept_sales
+
+    kept_sold_trains = tx.keeps_rule("a sale's train exists", sold_trains_exist(before, after))
+    proved require kept_sold_trains
 
     tx.guard_rule("each grant has just one payment", grants_have_one_payment(before, after))
 

@@ -332,3 +332,71 @@ test "saved rows are refused unless claims, their trains and their settlements a
 
   expect not rows_are_linked(db)
 }
+
+// ## Sales
+
+const voi_sale = Sale {
+  sold: Sold { stop: voi_claim.journey.stop, fare: 700, name: "Amina Hassan" },
+  version: 1,
+  loaded: by("otieno"),
+}
+
+fn sold_state(sale: Sale = voi_sale) -> State {
+  var db = sample_state()
+  db.sales.put("KR1001", sale)
+  db
+}
+
+fn sold_on(train_id: Str) -> Sale {
+  stop = TrainStop { ..voi_sale.sold.stop, train_id }
+  Sale { ..voi_sale, sold: Sold { ..voi_sale.sold, stop } }
+}
+
+test "only a controller loads a sale, which says who did and when" (role: Role) {
+  rule = "loads a sale"
+  wanted = if role is :controller | :admin { allowed } else { rule }
+  expect verdict("otieno", role, db => db.sales.put("KR1001", voi_sale)).contains(wanted)
+  for loaded in forged("otieno") {
+    expect as_controller(db => db.sales.put("KR1001", Sale { ..voi_sale, loaded })).contains(rule)
+  }
+}
+
+fn changing_sales(before: State, make_edit: fn(edit State)) -> Text {
+  verdict_from(before, "otieno", :controller, make_edit)
+}
+
+test "no sale is removed, and one that's replaced is kept as it was" {
+  second = Sale { ..voi_sale, sold: Sold { ..voi_sale.sold, fare: 900 }, version: 2 }
+  var resold = sold_state(second)
+  resold.replaced.put(("KR1001", 1), voi_sale)
+  expect changing_sales(sold_state(), db => { db = copy resold }) == allowed
+
+  verdicts = [
+    changing_sales(sold_state(), db => db.sales.remove("KR1001")),
+    changing_sales(sold_state(), db => db.sales.put("KR1001", second)),
+    changing_sales(sold_state(), db => db.sales.put("KR1002", second)),
+    changing_sales(sold_state(), db => db.replaced.put(("KR1001", 1), voi_sale)),
+    changing_sales(sold_state(), db => {
+      db = copy resold
+      db.sales.put("KR1001", Sale { ..second, version: 1 })
+    }),
+    changing_sales(resold, db => db.replaced.remove(("KR1001", 1))),
+    changing_sales(resold, db => db.replaced.put(("KR1001", 1), second)),
+  ]
+  expect verdicts.all(it => it.contains("no sale is lost"))
+}
+
+test "a sale's train exists, and stays even once the sale is replaced" {
+  rule = "a sale's train exists"
+  expect as_controller(db => db.sales.put("KR1001", sold_on("new"))).contains(rule)
+  var db = sample_state()
+  add_to_log(edit db, :train, by("otieno"))
+  expect changing_sales(db, it => it.trains.remove("new")) == allowed
+  if each(true, false) {
+    db.sales.put("KR1001", sold_on("new"))
+  } else {
+    db.replaced.put(("KR1001", 1), sold_on("new"))
+  }
+
+  expect changing_sales(db, it => it.trains.remove("new")).contains(rule)
+}

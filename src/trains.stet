@@ -107,6 +107,10 @@ export mutation remove(staff: Staff, edit db: State, seen: Seen<Train>) {
     fail calls.invalid("This train has logged times or claims. Give it a last day instead.")
   }
 
+  if db.sales.count_by(it => it.train, id) > 0 or db.replaced.count_by(it => it.train, id) > 0 {
+    fail calls.invalid("This train has ticket sales. Give it a last day instead.")
+  }
+
   db.trains.remove(id)
 }
 
