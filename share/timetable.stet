@@ -1,5 +1,6 @@
 // A train's daily timetable.
 import time { Date }
+import unicode
 import ./rail_time { ClockTime, Day, RailTime }
 import ./wording
 
@@ -74,6 +75,12 @@ pub fn Timetable.stops_in_order(self) -> List<Stop> {
 
 pub fn Timetable.calls_at(self, station: Str) -> Bool {
   @stops.any(stop => stop.station == station)
+}
+
+// Finds a stop whatever its case.
+pub fn Timetable.stop_named(self, station: Str) -> Stop? {
+  wanted = unicode.name_key(station)
+  @stops.first_where(stop => unicode.name_key(stop.station) == wanted)
 }
 
 pub fn Timetable.title(self) -> Text { "{@number} {@name}" }
