@@ -5,15 +5,15 @@ import server/private_rows
 import ./roles { Role }
 import ./state { Claim, State }
 
-pub type Duty = see_claims | decide_claims | keep_log | manage_people
+pub type Duty = see_claims | decide_claims | keep_log | load_sales | manage_people
 
-// Keeping the log includes the timetables and the rates.
+// Seeing claims includes the sales. Keeping the log includes the timetables and the rates.
 table has_duty(role: Role, duty: Duty) -> Bool {
-  :admin                | _              => true
-  :clerk or :controller | :see_claims    => true
-  :clerk                | :decide_claims => true
-  :controller           | :keep_log      => true
-  _                     | _              => false
+  :admin                | _                        => true
+  :clerk or :controller | :see_claims              => true
+  :clerk                | :decide_claims           => true
+  :controller           | :keep_log or :load_sales => true
+  _                     | _                        => false
 }
 
 // Only an admin can both make a train late and pay out for it.
@@ -25,6 +25,7 @@ table refusal(duty: Duty) -> Str {
   :see_claims    => "Only staff can see other people's claims."
   :decide_claims => "Only a clerk can decide a claim."
   :keep_log      => "Only a controller can change timetables, times and rates."
+  :load_sales    => "Only a controller can load sales."
   :manage_people => "Only an admin can manage people."
 }
 

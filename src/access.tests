@@ -151,9 +151,12 @@ const for_passengers: Text = "{railway_reads} /_calls/claims/* /_calls/details/o
 const for_staff: Text = """
   {for_passengers} /_calls/log/corrections /_calls/desk/* /_calls/payments/*
   /_calls/top_ups/count /_calls/top_ups/count_on_run /_calls/top_ups/list
+  /_calls/sales/on_day /_calls/sales/of_ticket
   """
 const for_clerks: Text = "{for_staff} /_calls/settling/* /_calls/top_ups/pay"
-const for_controllers: Text = "{for_staff} /_calls/log/* /_calls/rates/* /_calls/trains/*"
+
+const for_controllers: Text =
+  "{for_staff} /_calls/log/* /_calls/rates/* /_calls/trains/* /_calls/sales/load"
 
 fn all_but(routes: Str) -> Text { "/_calls/* except {routes}" }
 
@@ -203,5 +206,6 @@ fn set_up_railway(admin: TestClient, name: Str) -> Railway {
   (logged, corrected) = (voi_times("2027-02-28 00:15"), voi_times("2027-02-28 01:05"))
   admin.send(Server.log.record(stop, logged))
   _ = admin.send(Server.log.correct(stop, Edit.of(logged, corrected), "Misheard"))
+  _ = line.load([1, 2].map(it => "{name}{it},{number},{saturday},Voi,700,Bought by {name}"))
   line
 }

@@ -12,6 +12,8 @@ import ./claims { NewClaim }
 import ./log { Run, RunStop }
 import ./people { invited }
 import ./rates
+import ./sales { Loaded }
+import ./sales_file { file_of }
 import ./settling { Grounds, Offer }
 import ./summaries { Summary }
 import ./top_ups { TopUp }
@@ -82,6 +84,16 @@ pub fn Railway.due_at_voi(self, day: Str) -> RailTime? {
 pub fn Railway.claim_for(self, ticket: Str, station: Str, fare: Int) -> ExportCall<Text> {
   Server.claims.make(NewClaim { ticket, day: saturday, train_id: @train_id, station, fare })
 }
+
+pub fn loading(file: Str) -> ExportCall<Loaded> {
+  Server.sales.load(calls.Upload {
+    client_file_name: "sales.csv",
+    client_content_type: "text/csv",
+    bytes: file.bytes,
+  })
+}
+
+pub fn Railway.load(self, rows: [Text]) -> Loaded { @controller.send(loading(file_of(rows))) }
 
 pub fn latest_claim(passenger: TestClient) -> Summary {
   copy passenger.send(Server.claims.mine())[0]

@@ -11,6 +11,7 @@ import ./payments
 import ./people
 import ./rates
 import ./reset
+import ./sales
 import ./settling
 import ./state { database }
 import ./top_ups
@@ -34,6 +35,7 @@ pub fn add(edit router: backend.Router) {
   people.add_routes(edit router)
   rates.add_routes(edit router)
   reset.add_routes(edit router)
+  sales.add_routes(edit router)
   settling.add_routes(edit router)
   top_ups.add_routes(edit router)
   trains.add_routes(edit router)

@@ -1,0 +1,124 @@
+import calls { Seen }
+import tasks
+import server/scenarios { TestClient, kill, start, wait }
+import ../share/rail_time { date }
+import ../share/timetable { Timetable, night_train }
+import ./account { joined, signed_in }
+import ./main { play }
+import ./railway { clerk, controller, loading, open_railway, saturday }
+import ./sales_file { file_of, header, sample_rows }
+
+fn sales_on(staff: TestClient, day: Str) -> List<Text> {
+  staff.send(Server.sales.on_day(date(day))).trains.map(it => "{it.train}: {it.sales}")
+}
+
+fn history_of(staff: TestClient, ticket: Str) -> List<Text> {
+  staff.send(Server.sales.of_ticket(ticket)).map(it => "{it.train} at {it.fare}, by {it.by}")
+}
+
+test "a file with bad rows saves nothing, and a good one is counted each time it's loaded"
+    with scenarios {
+  play(() => {
+    otieno = open_railway().controller
+    var bad = sample_rows + [Text("KR 1001,N2,2027-02-27,Voi,700,Amina Hassan")]
+    (bad[1], bad[2]) = (bad[1].replace("1500", "0"), bad[2].replace("Nairobi", "Kisumu"))
+    expect otieno.send(loading(file_of(bad))) fails e
+      and e.message.lines() == [
+        "Nothing was loaded.",
+        `Line 3: "0" isn't a fare from 1 to 100,000, in whole shillings.`,
+        `Line 4: N2 doesn't stop at "Kisumu" on Sat 27 Feb 2027.`,
+        "Line 7: Ticket KR1001 is already on line 2.",
+      ]
+    expect sales_on(otieno, "2027-02-27") == ["N2 Night Express: 0"]
+
+    expect otieno.send(loading(file_of(sample_rows))) == Loaded { new: 5 }
+    with_seats = "\u{feff}{header},seat\r\n{sample_rows.map(it => "{it},12A\r\n").join("")}"
+    expect signed_in("admin").send(loading(with_seats)) == Loaded { unchanged: 5 }
+    expect history_of(otieno, "kr-1002") == ["N2 Night Express at 1500, by otieno"]
+    expect sales_on(otieno, "2027-02-27") == ["N2 Night Express: 4"]
+    expect sales_on(otieno, "2027-02-26") == ["N2 Night Express: 1"]
+    expect sales_on(otieno, "2026-12-31").is_empty()
+  })
+}
+
+test "a clerk can read the sales but can't load them, and a passenger can do neither"
+    with scenarios {
+  play(() => {
+    (line, wanjiru, amina) = (open_railway(), clerk(), joined("amina"))
+    for person in [copy wanjiru, copy amina] {
+      expect person.send(loading(file_of(sample_rows))) fails e and e.kind is :forbidden
+    }
+
+    expect history_of(wanjiru, "KR1001").is_empty()
+    _ = line.load(sample_rows)
+    expect history_of(wanjiru, "KR1001") == ["N2 Night Express at 700, by otieno"]
+    expect history_of(amina, "KR1001") fails e and e.kind is :forbidden
+    expect sales_on(amina, "2027-02-27") fails e and e.kind is :forbidden
+  })
+}
+
+test "a row replaces its ticket's sale, which is kept but no longer counted" with scenarios {
+  play(() => {
+    (line, admin) = (open_railway(), signed_in("admin"))
+    _ = line.load(sample_rows)
+    wait(10m)
+    moved: Text = "KR1001,N2,2027-02-26,Voi,900,Amina Zawadi Hassan"
+    expect admin.send(loading(file_of([moved, sample_rows[1], "KR10011,N2,2027-02-25,Voi,1,A"])))
+      == Loaded { new: 1, changed: 1, unchanged: 1 }
+    expect line.load([moved.replace("Zawadi ", "")]) == Loaded { changed: 1 }
+    kill()
+    start([])
+
+    expect history_of(admin, "KR1001") == [
+      "N2 Night Express at 900, by otieno",
+      "N2 Night Express at 900, by Admin",
+      "N2 Night Express at 700, by otieno",
+    ]
+    kept = admin.send(Server.sales.of_ticket("KR1001"))
+    expect 10m <= kept[1].at - kept[2].at < 11m
+    expect sales_on(admin, "2027-02-27") == ["N2 Night Express: 3"]
+    expect sales_on(admin, "2027-02-26") == ["N2 Night Express: 2"]
+  })
+}
+
+test "a renumbered train keeps its sales, and can't be removed even once they're replaced"
+    with scenarios {
+  play(() => {
+    line = open_railway()
+    otieno = line.controller
+    _ = line.load(sample_rows[..1])
+    _ = otieno.send(line.editing(Timetable { ..night_train(), number: "X9" }, none))
+    _ = otieno.send(Server.trains.add(Timetable { ..night_train(), name: "Mail" }))
+    expect sales_on(otieno, "2027-02-27") == ["X9 Night Express: 1", "N2 Mail: 0"]
+    removing = Server.trains.remove(Seen.of(line.train()))
+    expect otieno.send(removing) fails e and e.message.contains("has ticket sales")
+
+    expect line.load(sample_rows[..1]) == Loaded { changed: 1 }
+    expect sales_on(otieno, "2027-02-27") == ["X9 Night Express: 0", "N2 Mail: 1"]
+    expect otieno.send(removing) fails e and e.message.contains("has ticket sales")
+  })
+}
+
+test "a day's sales are still counted once its train no longer runs then" with scenarios {
+  play(() => {
+    line = open_railway()
+    _ = line.load(sample_rows)
+    _ = line.controller.send(line.editing(Timetable { ..night_train(), first_day: saturday }, none))
+    expect sales_on(line.controller, "2027-02-26") == ["N2 Night Express: 1"]
+  })
+}
+
+test "two controllers load sales for one ticket at once, and both are kept" with scenarios {
+  play(() => {
+    loaders = [open_railway().controller, controller("akinyi")]
+    simulate(only: [], () => {
+      counts = tasks.map_index(2, i => {
+        loaders[i].send(loading(file_of(["KR1001,N2,2027-02-27,Voi,{700 + i},Amina Hassan"])))
+      })
+
+      expect counts.sum(it => it.new) == 1 and counts.sum(it => it.changed) == 1
+      fares = loaders[0].send(Server.sales.of_ticket("KR1001")).map(it => it.fare)
+      expect fares == if counts[0].new == 1 { [701, 700] } else { [700, 701] }
+    })
+  })
+}
