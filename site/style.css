@@ -61,3 +61,7 @@ output { align-self: center; font-weight: 600 }
 .corrections small { white-space: normal }
 .other-claims { --gap: .4rem }
 .legend { --gap: 1.25rem; font-size: .87rem }
+
+/* A refused file of sales has a line for each bad row. */
+.uploads li[data-stage=failed] { white-space: pre-line }
+.sale { overflow-wrap: anywhere }

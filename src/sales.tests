@@ -1,11 +1,12 @@
 import calls { Seen }
 import tasks
+import test_tabs { BrowserTab, css }
 import server/scenarios { TestClient, kill, start, wait }
 import ../share/rail_time { date }
 import ../share/timetable { Timetable, night_train }
 import ./account { joined, signed_in }
 import ./main { play }
-import ./railway { clerk, controller, loading, open_railway, saturday }
+import ./railway { clerk, column, controller, loading, open_railway, saturday }
 import ./sales_file { file_of, header, sample_rows }
 
 fn sales_on(staff: TestClient, day: Str) -> List<Text> {
@@ -120,5 +121,59 @@ test "two controllers load sales for one ticket at once, and both are kept" with
       fares = loaders[0].send(Server.sales.of_ticket("KR1001")).map(it => it.fare)
       expect fares == if counts[0].new == 1 { [701, 700] } else { [700, 701] }
     })
+  })
+}
+
+fn drop_file(tab: BrowserTab, name: Str, rows: [Text]) {
+  tab.add_file(name, "text/csv", file_of(rows).bytes)
+  tab.drop_files(css(".drop-zone"), [name])
+}
+
+test "a controller is shown a file's bad lines, and then loads the mended one"
+    with scenarios, test_tabs {
+  play(() => {
+    tab = open_railway().controller.open_tab("/sales?day={saturday}")
+    drop_file(tab, "bad.csv", List.filled_by(21, i => "KR10{10 + i},N2,{saturday},Kisumu,700,A"))
+    for line in 2..=21 {
+      expect tab.screen().contains("Line {line}: N2 doesn't stop at \"Kisumu\"")
+    }
+
+    expect tab.screen().contains("And 1 more line.") and column(tab, 2) == ["0"]
+
+    drop_file(tab, "sales.csv", sample_rows)
+    expect tab.is_visible("Loaded sales.csv: 5 new, 0 changed and 0 unchanged.")
+    expect not tab.screen().contains("Nothing was loaded")
+    expect column(tab, 1) == ["N2 Night Express"] and column(tab, 2) == ["4"]
+    tab.click("Day before")
+    expect column(tab, 2) == ["1"]
+
+    tab.set_network(:lost_reply(1))
+    drop_file(tab, "more.csv", [sample_rows[0].replace("700", "900")] + sample_rows[1..3])
+    wait(45s)
+    expect tab.is_visible("Loaded more.csv: 0 new, 1 changed and 2 unchanged.")
+  })
+}
+
+test "a clerk looks up a ticket, and sees each of its sales" with scenarios, test_tabs {
+  play(() => {
+    line = open_railway()
+    _ = line.load(sample_rows)
+    wait(10m)
+    _ = line.load(["KR1001,N2,2027-02-26,Emali,900,"])
+    tab = clerk().open_tab("/")
+    tab.click("Sales")
+    expect not tab.is_visible("Load a file")
+    tab.type("Ticket number", "KR1")
+    tab.click("Look up")
+    expect tab.screen().contains("A ticket number has 4 to 20 letters and digits.")
+    tab.type("Ticket number", "kr-1001")
+    tab.click("Look up")
+    expect tab.texts(css(".sales li")) == [
+      "No name · KSh 900 N2 Night Express · Fri 26 Feb 2027 · to Emali Loaded by otieno · Mon 1 Mar, 12:10 Latest",
+      "Amina Zawadi Hassan · KSh 700 N2 Night Express · Sat 27 Feb 2027 · to Voi Loaded by otieno · Mon 1 Mar, 12:00 Replaced",
+    ]
+    tab.visit("/sales/KR9999")
+    expect tab.is_visible("No sale of this ticket has been loaded.")
+    expect joined("amina").open_tab("/sales/KR1001").count(css(".sale")) == 0
   })
 }

@@ -17,6 +17,7 @@ import ./people_screen
 import ./rates_screen
 import ./reset_screens
 import ./run_screen
+import ./sales_screen
 import ./timetable_forms
 import ./timetables_screen
 import ./welcome { Welcome }

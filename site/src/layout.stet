@@ -42,6 +42,7 @@ pub view Shell(children: view()) in Layout {
           <NavLink to="desk" label="Claims"><Icon name={icons.inbox}/></NavLink>
           <OwedMoreLink/>
           <NavLink to="payments" label="Payments"><Icon name={icons.banknote}/></NavLink>
+          <NavLink to="sales" label="Sales"><Icon name={icons.ticket}/></NavLink>
         } else {
           <NavLink to="my-claims" label="My claims"><Icon name={icons.ticket}/></NavLink>
         }

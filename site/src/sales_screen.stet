@@ -1,0 +1,132 @@
+// The record of ticket sales: loading a file, each day's counts, and looking up a ticket.
+import calls
+import page { Files }
+import router
+import uploads
+import extra/data_table
+import ../../share/rail_time { Day }
+import ../../share/tickets
+import ../../share/wording
+import ../../src/account
+import ../../src/sales { ShownSale }
+import ./layout { Field, Shell }
+import ./log_screen { DayPicker }
+
+view SalesScreen(day: Day? = none) at "/sales" in Shell {
+  live me = await Server.account.me()
+  live counted = await Server.sales.on_day(day)
+  live columns = [
+    data_table.column("train", "Train", sortable: false),
+    data_table.column("sales", "Sales", sortable: false),
+  ]
+  live table = data_table.table(@counted.trains, it => it.train_id, @columns)
+
+  <title>"Ticket sales"</title>
+  <header>
+    <hgroup>
+      <h1>"Ticket sales"</h1>
+      <p>"For trains leaving on {wording.full_day(@counted.day)}"</p>
+    </hgroup>
+    <DayPicker day={@counted.day} on.pick={router.push("/sales?day={value}")}/>
+  </header>
+  <data_table.Table table={@table} label="Sales" empty="No train runs on this day." cards={false}/>
+  if @table.page_count > 1 { <data_table.Footer table={@table}/> }
+  <div class="columns">
+    <div class="card stack"><h2>"Look up a ticket"</h2><LookUpForm/></div>
+    if @me.duties.has(:load_sales) { <div class="card stack"><h2>"Load sales"</h2><Loader/></div> }
+  </div>
+}
+
+view LookUpForm() {
+  fn look_up(typed: Text) {
+    ticket = tickets.parse(typed)
+      else fail calls.invalid("A ticket number has 4 to 20 letters and digits.", field: "typed")
+    router.push("/sales/{ticket}")
+  }
+
+  <form on.submit={look_up(form)}>
+    <Field
+      label="Ticket number"
+      name="typed"
+      required
+      autocomplete="off"
+      autocapitalize="characters"
+    />
+    <button>"Look up"</button>
+  </form>
+}
+
+view Loader() {
+  var outcomes = List<Text>()
+
+  action load(files: List<File>) {
+    queue if running
+
+    // An earlier file's refusal would be taken for theirs.
+    for entry in copy uploads.queue { uploads.cancel(entry.id) }
+    @outcomes = []
+    for file in files {
+      counts = await uploads.send(file, () => await Server.sales.load(file)) else continue
+      @outcomes.push(
+        "Loaded {Files.name(file)}: {counts.new.with_commas()} new, {counts.changed.with_commas()} changed and {counts.unchanged.with_commas()} unchanged."
+      )
+    }
+  }
+
+  <uploads.DropZone class="stack" on.files={load(value)}>
+    <p class="muted">
+      "A CSV file of up to 5,000 sales, whose header names ticket, train, day, to, fare and name. The day is when the train leaves, as 2027-02-27. A row replaces its ticket's earlier sale."
+    </p>
+    <div class="row">
+      <uploads.FileButton
+        class="primary"
+        accept=".csv,text/csv"
+        multiple={false}
+        on.files={load(value)}
+      >
+        "Load a file"
+      </uploads.FileButton>
+    </div>
+    <uploads.UploadList/>
+    <div role="status">
+      for i, outcome in @outcomes key i { <p class="alert success">{outcome}</p> }
+    </div>
+  </uploads.DropZone>
+}
+
+view TicketSalesScreen(ticket: Text) at "/sales/{ticket}" in Shell {
+  live found = await Server.sales.of_ticket(ticket)
+
+  <title>"Sales of ticket {ticket}"</title>
+  <header>
+    <h1>"Sales of ticket {ticket}"</h1><a class="button" href="/sales">"Look up another"</a>
+  </header>
+  if @found.is_empty() {
+    <p class="empty">"No sale of this ticket has been loaded."</p>
+  }
+  <ul class="list sales">
+    for i, sale in @found {
+      <li>
+        <SaleLines sale={sale}/>
+        if i == 0 {
+          <span class="badge success">"Latest"</span>
+        } else {
+          <span class="badge muted">"Replaced"</span>
+        }
+      </li>
+    }
+  </ul>
+}
+
+pub view SaleLines(sale: ShownSale) {
+  <div class="sale">
+    <p>
+      <b>
+        {if sale.name == "" { "No name" } else { sale.name }}
+      </b>
+      " · {wording.shillings(sale.fare)}"
+    </p>
+    <p>"{sale.train} · {wording.full_day(sale.stop.day)} · to {sale.stop.station}"</p>
+    <small class="muted">"Loaded by {sale.by} · {wording.moment(sale.at)}"</small>
+  </div>
+}
