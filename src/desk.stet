@@ -7,12 +7,13 @@ import ../share/arrival { StopKey, TrainStop }
 import ../share/tickets
 import ./access
 import ./account
+import ./checks { Check }
 import ./state { State }
 import ./summaries { Summary, is_ready, summarize }
 
 pub type Pile = ready | waiting | everything
 
-pub data DeskRow { summary: Summary, is_contested: Bool }
+pub data DeskRow { summary: Summary, check: Check, is_contested: Bool }
 
 pub DeskRow is fields.Fields
 
@@ -39,6 +40,7 @@ export query list(staff: Staff, db: State, pile: Pile, query: Query) -> ServerPa
     is_undecided = summary.stage is :ready or is_waiting(summary)
     DeskRow {
       summary,
+      check: checks.of(db, user, id).checked.check,
       is_contested: is_undecided and db.claims.count_by(it => it.open_ticket, summary.ticket) > 1,
     }
   })

@@ -30,15 +30,15 @@ test "the desk sorts claims into piles, with their amounts" with scenarios, test
     expect column(tab, 2)[1] == "Nairobi N2 Night Express · Sat 27 Feb 2027"
     expect column(tab, 3) == ["1 h 25 min late", "35 min late", "1 h 25 min late"]
     expect column(tab, 4).map(it => it.contains("Contested")) == [true, false, true]
-    expect column(tab, 5) == ["KSh 350", "KSh 375", "KSh 450"]
+    expect column(tab, 6) == ["KSh 350", "KSh 375", "KSh 450"]
 
     tab.click("Waiting (1)")
-    expect column(tab, 1) == ["KR1003 amina"] and column(tab, 5) == ["–"]
+    expect column(tab, 1) == ["KR1003 amina"] and column(tab, 6) == ["–"]
     tab.click("All claims")
     tab.type(css("input[type=search]"), "kr-1004")
     wait(1s)
     expect column(tab, 4) == ["Settled", "Settled on another claim"]
-    expect column(tab, 5) == ["KSh 200", "–"]
+    expect column(tab, 6) == ["KSh 200", "–"]
     tab.type(css("input[type=search]"), "Baraka nairobi")
     wait(1s)
     expect column(tab, 1) == ["KR1002 baraka"]

@@ -2,14 +2,17 @@
 import server/backend { User }
 import ./access
 import ./account
+import ./checks { Finding }
 import ./log { Run }
 import ./roles
+import ./sales { ShownSale }
 import ./state { State }
 import ./summaries { Summary, summarize }
 import ./trains
 
 pub data Grant { key id: Text, amount: Int, delay: Int, percent: Int, by: Text, at: Moment }
 pub data Closing { by: Text, at: Moment, reason: Text }
+pub data SaleCheck { finding: Finding, sale: ShownSale? }
 
 pub data Details {
   summary: Summary,
@@ -18,6 +21,7 @@ pub data Details {
   grants: List<Grant>,  // the settlement, and then each top-up
   closing: Closing?,
   other_claims: List<Summary>,  // for the same ticket, which only staff are sent
+  sale_check: SaleCheck?,       // which is also only for staff
   is_own: Bool,
 }
 
@@ -54,7 +58,16 @@ export query of(user: User, db: State, id: Text) -> Details {
       reason: if saved.status is :rejected(reason) { reason } else { "" },
     }),
     other_claims: access.other_claims(db, user, found).map(other => summarize(db, user, other)),
+    sale_check: sale_check_for(db, user, id, summary.ticket),
     is_own: found.passenger_id == user.id,
+  }
+}
+
+fn sale_check_for(db: State, user: User, id: Str, ticket: Str) -> SaleCheck? {
+  if not access.may(user.role, :see_claims) { return none }
+  SaleCheck {
+    finding: checks.of(db, user, id),
+    sale: db.sales.get(ticket).map(sale => sales.shown(db, sale)),
   }
 }
 

@@ -14,6 +14,14 @@ pub fn invited(name: Str, role: Role = :passenger) -> (TestClient, Text) {
   (signed_in(name), id_of(admin, name))
 }
 
+// Someone whose account has this name. They sign in by its first word.
+pub fn named(name: Str, role: Role = :passenger) -> TestClient {
+  (login, since) = (name.cut(' ').0.lower_ascii(), checkpoint())
+  signed_in("admin").send(Server.people.invite(name, "{login}@example.com", role))
+  anonymous().send(Server.reset.set_password(mailed_code(login, since), "a-password"))
+  signed_in(login)
+}
+
 fn id_of(staff: TestClient, name: Str) -> Text {
   everyone = staff.send(Server.people.list())
   copy (everyone.first_where(it => it.email == "{name}@example.com") else panic("not listed")).id

@@ -13,7 +13,7 @@ import ./log { Run, RunStop }
 import ./people { invited }
 import ./rates
 import ./sales { Loaded }
-import ./sales_file { file_of }
+import ./sales_file { file_of, sample_rows }
 import ./settling { Grounds, Offer }
 import ./summaries { Summary }
 import ./top_ups { TopUp }
@@ -40,6 +40,21 @@ pub fn open_railway() -> Railway {
   set_usual_rates(otieno)
   train_id = otieno.send(Server.trains.add(night_train()))
   Railway { controller: otieno, train_id }
+}
+
+// Saturday's train was on time at Mariakani, 40 minutes late at Voi and 135 at Nairobi.
+pub fn logged_railway() -> Railway {
+  line = open_railway()
+  line.arrive("Mariakani", "2027-02-27 22:25")
+  line.arrive("Voi", "2027-02-28 00:20")
+  line.arrive("Nairobi", "2027-02-28 06:10")
+  line
+}
+
+pub fn sold_railway() -> Railway {
+  line = logged_railway()
+  _ = line.load(sample_rows)
+  line
 }
 
 pub fn Railway.stop(self, station: Str) -> TrainStop {

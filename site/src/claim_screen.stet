@@ -3,6 +3,7 @@ import widgets/dialog
 import ../../share/wording
 import ../../src/claims
 import ../../src/details { Details }
+import ./check_parts { SaleCard }
 import ./claim_parts { StageBadge }
 import ./decisions { Decisions, OtherClaims }
 import ./layout { Shell }
@@ -23,6 +24,7 @@ view ClaimScreen(id: Text) at "/claim/{id}" in Shell {
     <a class="button" href="/log/{@stop.train_id}/{@stop.day}">"See the log"</a>
   </header>
   <OtherClaims others={@shown.other_claims}/>
+  if @shown.sale_check is some(checked) { <SaleCard shown={checked} ticket={@summary.ticket}/> }
   <div class="columns">
     <div class="card stack outcome"><Outcome shown={@shown}/></div>
     <div class="card stack"><h2>"How it's worked out"</h2><Working shown={@shown}/></div>

@@ -2,6 +2,7 @@
 import extra/data_table { DataTable, Query }
 import widgets/tabs
 import ../../src/desk { Pile }
+import ./check_parts { CheckBadge }
 import ./claim_parts { JourneyCell, StageBadge, TicketCell }
 import ./layout { Shell }
 
@@ -26,6 +27,7 @@ view DeskScreen(
     data_table.column("journey", "Journey", sortable: false),
     data_table.column("delay", "Delay", sortable: false),
     data_table.column("stage", "Status", sortable: false),
+    data_table.column("check", "Check", sortable: false),
     data_table.column("amount", "Amount", sortable: false, numeric: true),
   ]
   live table = data_table.table(
@@ -71,6 +73,7 @@ view DeskScreen(
               <span class="badge danger">"Contested"</span>
             }
           </span>
+          "check" => <CheckBadge check={row.check}/>
           else => <b>{claim_parts.amount_text(summary)}</b>
         }
       }
