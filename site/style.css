@@ -65,3 +65,4 @@ output { align-self: center; font-weight: 600 }
 /* A refused file of sales has a line for each bad row. */
 .uploads li[data-stage=failed] { white-space: pre-line }
 .sale { overflow-wrap: anywhere }
+.held small { max-width: 16rem; white-space: normal }

@@ -11,12 +11,16 @@ import ./account { joined, signed_in }
 import ./assessment { Assessment }
 import ./log
 import ./main { play }
-import ./people { invited }
-import ./railway { Railway, open_railway, saturday, settlement_of, voi_times }
+import ./people { invited, named }
+import ./railway { Railway, loading, open_railway, saturday, settlement_of, voi_times }
 import ./rates
+import ./sales_file { file_of, sample_rows }
 import ./settling { Grounds, Offer }
 import ./top_ups
 import ./trains { Train }
+import ./details
+import ./claims
+import ./sales
 
 // This fails if a user can see or change what's another's, or use what's only for staff. It finds
 // each export by itself. What the app is meant to share is listed here.
@@ -96,6 +100,30 @@ test "a passenger can't tell what a corrected time was, or why it was corrected"
   })
 }
 
+// In the other world there are no sales. Her claims are contradicted, unsold, matching and settled.
+test "a passenger can't tell anything from the sales, or whether there are any" with scenarios {
+  set_time_limit(5m)
+  two_worlds.run(play, worlds => {
+    (line, admin, amina) = (late_railway(), signed_in("admin"), named("Amina Hassan"))
+    settled = amina.send(line.claim_for("KR1004", "Voi", 900))
+    admin.send(settlement_of(admin, settled))
+    line.correct("Voi", "2027-02-28 02:00")
+    _ = worlds.secretly(
+      owner: line.controller,
+      outsiders: [amina, anonymous()],
+      () => line.controller.post_call(loading(file_of(sample_rows))),
+    )
+    _ = amina.post_call(Server.details.of(settled))
+    for (ticket, fare) in [("KR1001", 701), ("KR1005", 700), ("KR9999", 100_000), ("KR1001", 700)] {
+      id = amina.send(line.claim_for(ticket, "Voi", fare))
+      _ = [amina.post_call(Server.details.of(id)), amina.post_call(Server.claims.mine())]
+      amina.send(Server.claims.withdraw(id))
+    }
+
+    pry(amina, line, settled)
+  })
+}
+
 const late_at_voi = "2027-02-28 01:05"
 
 fn late_railway() -> Railway {
@@ -132,6 +160,9 @@ fn pry(passenger: TestClient, line: Railway, claim_id: Str) {
         other_claims: 1,
       }))),
       outsider.post_call(Server.settling.reject(Seen.of(grounds), "No")),
+      outsider.post_call(Server.sales.of_ticket("KR1001")),
+      outsider.post_call(Server.sales.on_day(saturday)),
+      outsider.post_call(loading(file_of(sample_rows))),
       outsider.post_call(Server.trains.add(renumbered)),
       outsider.post_call(Server.trains.update(id, saturday, renumbering, none)),
       outsider.post_call(Server.trains.remove(Seen.of(Train { id, service: saved }))),

@@ -1,5 +1,6 @@
 // How a claim compares with the sales. This is worked out afresh each time that it's needed, so
 // it's always from the latest.
+import calls
 import unicode
 import server/backend { User }
 import ../share/arrival { TrainStop }
@@ -35,6 +36,14 @@ pub fn of(db: State, user: User, id: Str) -> Finding {
   compare(db, found.saved.journey, account.name_of(db, found.passenger_id))
 }
 
+pub fn refuse_if_contradicted(db: State, journey: Journey) {
+  if not contradictions_of(db, journey).is_empty() {
+    fail calls.invalid(
+      "The sales contradict the claim for ticket {journey.ticket}, so it can't be paid."
+    )
+  }
+}
+
 fn compare(db: State, journey: Journey, claimant: Str) -> Finding {
   contradictions = contradictions_of(db, journey)
   sale = db.sales.get(journey.ticket)
@@ -57,7 +66,7 @@ fn compare(db: State, journey: Journey, claimant: Str) -> Finding {
   Finding { checked: Checked { check, sale_version: sale?.version else 0 }, contradictions, others }
 }
 
-pub fn contradictions_of(db: State, journey: Journey) -> List<Difference> {
+fn contradictions_of(db: State, journey: Journey) -> List<Difference> {
   TrainStop { train_id, day, .. } = journey.stop
   sold = db.sales.get(journey.ticket)?.sold
     else return if db.sales.count_by(it => it.run, (train_id, day)) > 0 { [:unsold] } else { [] }

@@ -1,11 +1,21 @@
+import calls { Seen }
 import test_tabs { css }
-import server/scenarios { TestClient, wait }
-import ../share/rail_time { date }
+import server/scenarios { TestClient, kill, start, wait }
+import ../share/arrival { Times, TrainStop }
+import ../share/rail_time { date, when }
 import ../share/timetable { Timetable, night_train, stops_of }
 import ./main { play }
 import ./people { named }
-import ./railway { clerk, column, open_railway, saturday, sold_railway }
+import ./sales { Loaded }
+import ./sales_file { sample_rows }
+import ./railway {
+  amounts_paid, check_on, clerk, column, latest_claim, logged_railway, open_railway, rejection_of,
+  settlement_of, sold_railway, top_ups_due,
+}
+import ./claims { NewClaim }
 import ./details
+import ./log
+import ./top_ups
 
 fn finding_on(staff: TestClient, id: Str) -> (Check, List<Difference>) {
   finding = staff.send(Server.details.of(id)).sale_check?.finding else panic("staff are sent it")
@@ -116,5 +126,142 @@ test "staff see each claim's check at the desk, and its sale on its screen"
 
     own = amina.open_tab("/claim/{ids[1]}")
     expect own.is_visible("Ready for a clerk") and own.count(css(".sale-check")) == 0
+  })
+}
+
+// ## What a check means for a decision
+
+test "a contradicted claim can be rejected, but not settled" with scenarios, test_tabs {
+  (ticket, fare) = each(("KR1001", 701), ("KR1005", 700), ("KR9999", 100_000))
+  play(() => {
+    (line, amina, wanjiru) = (sold_railway(), named("Amina Hassan"), clerk())
+    id = amina.send(line.claim_for(ticket, "Voi", fare))
+    expect wanjiru.send(settlement_of(wanjiru, id)) fails e
+      and e.message.contains("sales contradict")
+    tab = wanjiru.open_tab("/claim/{id}")
+    expect tab.texts(css(".outcome button")) == ["Reject", "Next claim"]
+    expect tab.screen().contains("can be rejected but not settled")
+    tab.click("Reject")
+    tab.type("Reason", "We can't accept this ticket.")
+    tab.click("Reject claim")
+    expect latest_claim(amina).stage is :rejected and amounts_paid(amina, id).is_empty()
+  })
+}
+
+test "on a day with no sales, a claim is settled unless its ticket was sold for another"
+    with scenarios {
+  play(() => {
+    (line, amina, wanjiru) = (sold_railway(), named("Amina Hassan"), clerk())
+    stop = TrainStop { ..line.stop("Voi"), day: date("2027-02-25") }
+    times = Times { scheduled: when("2027-02-25 23:40"), actual: when("2027-02-26 00:20") }
+    line.controller.send(Server.log.record(stop, times))
+    asked = NewClaim {
+      ticket: "KR8888",
+      day: stop.day,
+      train_id: stop.train_id,
+      station: "Voi",
+      fare: 700,
+    }
+
+    unsold = amina.send(Server.claims.make(asked))
+    sold = amina.send(Server.claims.make(NewClaim { ..asked, ticket: "KR1004" }))
+    expect check_on(wanjiru, unsold).check is :unchecked
+      and check_on(wanjiru, sold).check is :contradicted
+    wanjiru.send(settlement_of(wanjiru, unsold))
+    expect amounts_paid(amina, unsold) == [175]
+    expect wanjiru.send(settlement_of(wanjiru, sold)) fails e
+      and e.message.contains("sales contradict")
+  })
+}
+
+test "a contradicted claim keeps its grant, and its top-up is held until its sale is mended"
+    with scenarios, test_tabs {
+  play(() => {
+    (line, amina, wanjiru) = (logged_railway(), named("Amina Hassan"), clerk())
+    ids = [
+      amina.send(line.claim_for("KR1001", "Voi", 900)),
+      amina.send(line.claim_for("KR1004", "Voi", 700)),
+    ]
+    for id in ids { wanjiru.send(settlement_of(wanjiru, id)) }
+    _ = line.load(sample_rows)
+    line.correct("Voi", "2027-02-28 00:45")
+    due = top_ups_due(wanjiru)
+    for paying in [copy due, due.reversed(), [due[0]]] {
+      expect wanjiru.send(Server.top_ups.pay(Seen.of(paying))) fails e
+        and e.message.contains("sales contradict")
+    }
+
+    tab = wanjiru.open_tab("/claim/{ids[0]}")
+    expect tab.texts(css(".amount")) == ["KSh 225"]
+      and tab.texts(css(".outcome button")) == ["Next claim"]
+    tab.visit("/owed-more")
+    expect column(tab, 7)
+      == ["Contradicted Held. The ticket was sold for less than the claimed fare.", "Check by hand"]
+    tab.click("Top up 1 on this page")
+    tab.click("Grant")
+    expect ids.map(id => amounts_paid(amina, id)) == [[225], [175, 175]]
+    expect column(tab, 1) == ["KR1001 Amina Hassan"] and not tab.screen().contains("Top up")
+
+    expect line.load([sample_rows[0].replace("700", "900")]) == Loaded { changed: 1 }
+    wait(5s)
+    expect column(tab, 7) == ["Matches"]
+    tab.click("Top up 1 on this page")
+    tab.click("Grant")
+    expect amounts_paid(amina, ids[0]) == [225, 225]
+    kill()
+    start([])
+    expect wanjiru.send(Server.sales.of_ticket("KR1001")).map(it => it.fare) == [900, 700]
+  })
+}
+
+test "a decision is stopped by a change to its claim's sale or check, and by no other load"
+    with scenarios {
+  (own, other) = (copy sample_rows[0], copy sample_rows[3])
+  loads: List<(List<Text>, List<Text>, Bool)> = [
+    ([], [other], true),
+    ([], [own], true),
+    ([own], [own.replace("Zawadi ", "")], true),
+    ([own], [own.replace("700", "600"), own], true),
+    ([own], [own, other], false),
+  ]
+  (at_first, since, is_stopped) = each(loads)
+  decision = each(0..3)
+  play(() => {
+    (line, amina, wanjiru) = (logged_railway(), named("Amina Hassan"), clerk())
+    _ = line.load(at_first)
+    id = amina.send(line.claim_for("KR1001", "Voi", 700))
+    deciding = match decision {
+      0 => settlement_of(wanjiru, id)
+      1 => rejection_of(wanjiru, id, "No")
+      else => {
+        wanjiru.send(settlement_of(wanjiru, id))
+        line.correct("Voi", "2027-02-28 00:45")
+        Server.top_ups.pay(Seen.of(top_ups_due(wanjiru)))
+      }
+    }
+
+    was = latest_claim(amina)
+    for row in since { _ = line.load([row]) }
+    if is_stopped {
+      expect wanjiru.send(deciding) fails e and e.code == "changed_elsewhere"
+    } else {
+      wanjiru.send(deciding)
+    }
+
+    expect (latest_claim(amina) == was) == is_stopped
+  })
+}
+
+test "a sale that contradicts a claim while the clerk is confirming stops the settlement"
+    with scenarios, test_tabs {
+  play(() => {
+    (line, amina) = (logged_railway(), named("Amina Hassan"))
+    id = amina.send(line.claim_for("KR1001", "Voi", 900))
+    tab = clerk().open_tab("/claim/{id}")
+    tab.click("Settle for KSh 225")
+    _ = line.load(sample_rows)
+    wait(5s)
+    expect tab.screen().contains("This page changed before you could answer")
+    expect tab.is_visible("Contradicted") and amounts_paid(amina, id).is_empty()
   })
 }

@@ -69,7 +69,7 @@ fn ids_in(db: State, user: User, pile: Pile) -> List<Text> {
   }
 }
 
-// The next claim after this one that the clerk can settle. After the newest comes the oldest.
+// The next claim after this one that's ready for this clerk. After the newest comes the oldest.
 export query next_ready(staff: Staff, db: State, shown_id: Text) -> Text? {
   open = open_claims(db, access.claims_reader(staff))
   ids = open.filter(it => it.stage is :ready and it.may_decide).map(it => it.id)

@@ -166,7 +166,7 @@ table Decision | opens: Str           | confirms: Str {
   top_up       | "Top up by KSh 175"  | "Grant"
 }
 
-type News = new_time | new_rates | new_rival | rival_gone
+type News = new_time | new_rates | new_rival | rival_gone | new_sale
 
 // A settlement is still right once a rival has gone, and a settled ticket has no rivals.
 table depends_on(decision: Decision, news: News) -> Bool {
@@ -201,6 +201,7 @@ test "no decision is saved if what it depends on has changed since the clerk loo
       :new_time => line.correct("Voi", "2027-02-28 02:00")
       :new_rates => line.controller.send(Server.rates.add(scale_of([(60, 90)]), saturday))
       :new_rival => _ = line.controller.send(line.claim_for("KR1001", "Voi", 700))
+      :new_sale => _ = line.load(["KR1001,N2,{saturday},Voi,700,Amina Hassan"])
       :rival_gone => baraka.send(Server.claims.withdraw(rival))
     }
 

@@ -8,6 +8,7 @@ import ../share/rail_time { Day, RailTime, date, when }
 import ../share/refunds { usual_scale }
 import ../share/service { Service }
 import ../share/timetable { Timetable, night_train }
+import ./checks { Checked }
 import ./claims { NewClaim }
 import ./log { Run, RunStop }
 import ./people { invited }
@@ -114,10 +115,20 @@ pub fn latest_claim(passenger: TestClient) -> Summary {
   copy passenger.send(Server.claims.mine())[0]
 }
 
+pub fn check_on(staff: TestClient, claim_id: Str) -> Checked {
+  staff.send(Server.details.of(claim_id)).sale_check?.finding.checked
+    else panic("they aren't staff")
+}
+
 pub fn offer_on(staff: TestClient, claim_id: Str) -> Offer {
   shown = staff.send(Server.details.of(claim_id))
   assessment = shown.summary.assessment else panic("it's still waiting")
-  Offer { claim_id, assessment, other_claims: shown.other_claims.size }
+  Offer {
+    claim_id,
+    assessment,
+    other_claims: shown.other_claims.size,
+    checked: check_on(staff, claim_id),
+  }
 }
 
 // The call that settles a claim as this person sees it now.
@@ -134,6 +145,7 @@ pub fn rejection_of(staff: TestClient, claim_id: Str, reason: Str) -> ExportCall
     assessment: summary.assessment,
     other_claims: other_claims.size,
     other_open_claims: other_claims.count(it => it.stage is not :rejected | :withdrawn),
+    checked: check_on(staff, claim_id),
   }
 
   Server.settling.reject(Seen.of(grounds), reason)

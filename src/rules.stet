@@ -156,6 +156,19 @@ fn grants_have_one_payment(before: State, after: State) -> Bool {
   })
 }
 
+fn grants_follow_the_sales(before: State, after: State) -> Bool {
+  after.settlements.all_changes(before.settlements, (_, _, new_row) => {
+    settlement = new_row else return true
+    sales_allow(after, inside(after.claims.get(settlement.claim_id) else return false).journey)
+  })
+}
+
+fn sales_allow(db: State, journey: Journey) -> Bool {
+  run = (journey.stop.train_id, journey.stop.day)
+  sold = db.sales.get(journey.ticket)?.sold else return db.sales.count_by(it => it.run, run) == 0
+  (sold.stop.train_id, sold.stop.day) == run and journey.fare <= sold.fare
+}
+
 fn sales_are_in_the_right_hands(before: State, after: State, stamp: Stamp, role: Role) -> Bool {
   after.sales.all_changes(before.sales, (_, _, new_row) => {
     role is :controller | :admin and (new_row is none or new_row?.loaded == stamp)

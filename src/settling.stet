@@ -1,17 +1,24 @@
 // A clerk's decisions: settling a claim, or rejecting it.
 import calls { Seen }
-import server/backend { Staff, Tx }
+import server/backend { Staff, Tx, User }
 import ../share/arrival { Times }
 import ../share/refunds { Amount }
 import ../share/tickets { Ticket }
 import ./access { Opened }
 import ./assessment { Assessment, assess }
+import ./checks { Checked }
 import ./claims
 import ./state { Claim, Payment, Reason, Settlement, Stamp, State }
 
-// What a clerk saw when they chose to settle. They're stopped if the log or the rates have changed
-// it since, or if someone else has claimed the ticket. No amount is ever taken from it.
-pub data Offer { claim_id: Text, assessment: Assessment, other_claims: Int }
+// What a clerk saw when they chose to settle. They're stopped if the log, the rates or the sales
+// have changed it since, or if someone else has claimed the ticket. No amount is ever taken from
+// it.
+pub data Offer {
+  claim_id: Text,
+  assessment: Assessment,
+  other_claims: Int,
+  checked: Checked = Checked {},
+}
 
 export mutation settle(staff: Staff, edit db: State, edit tx: Tx, seen: Seen<Offer>) {
   found = access.claim_to_decide(db, tx, staff, seen.value.claim_id)
@@ -20,7 +27,9 @@ export mutation settle(staff: Staff, edit db: State, edit tx: Tx, seen: Seen<Off
   assessed = assess(db, found.saved.journey)
     else fail calls.invalid("This claim is still waiting for its arrival time or its rates.")
   other_claims = db.claims.count_by(it => it.ticket, ticket) - 1
-  seen.check_unchanged(Offer { claim_id: found.id, assessment: assessed, other_claims })
+  checked = checks.of(db, User.of_staff(staff), found.id).checked
+  seen.check_unchanged(Offer { claim_id: found.id, assessment: assessed, other_claims, checked })
+  checks.refuse_if_contradicted(db, found.saved.journey)
   save_settlement(edit db, tx, found, assessed.worth)
   record_payment(edit db, edit tx, ticket, assessed.worth, assessed)
 }
@@ -53,13 +62,15 @@ pub fn record_payment(edit db: State, edit tx: Tx, ticket: Ticket, amount: Int, 
 }
 
 // What a clerk saw when they chose to reject. A claim may be rejected for having no arrival, for
-// earning nothing or in favour of another, so they're stopped if any of those has changed.
+// earning nothing, for its sale or in favour of another, so they're stopped if any of those has
+// changed.
 pub data Grounds {
   claim_id: Text,
   times: Times?,
   assessment: Assessment?,
   other_claims: Int,
   other_open_claims: Int,
+  checked: Checked = Checked {},
 }
 
 // This leaves the ticket free to be claimed again.
@@ -72,11 +83,11 @@ export mutation reject(
 ) {
   found = access.claim_to_decide(db, tx, staff, seen.value.claim_id)
   claims.check_open(db, found.saved)
-  seen.check_unchanged(grounds_for(db, found))
+  seen.check_unchanged(grounds_for(db, User.of_staff(staff), found))
   claims.close(edit db, tx, found, :rejected(reason))
 }
 
-fn grounds_for(db: State, found: Opened) -> Grounds {
+fn grounds_for(db: State, user: User, found: Opened) -> Grounds {
   journey = found.saved.journey
   Grounds {
     claim_id: found.id,
@@ -84,5 +95,6 @@ fn grounds_for(db: State, found: Opened) -> Grounds {
     assessment: assess(db, journey),
     other_claims: db.claims.count_by(it => it.ticket, journey.ticket) - 1,
     other_open_claims: db.claims.count_by(it => it.open_ticket, journey.ticket) - 1,
+    checked: checks.of(db, user, found.id).checked,
   }
 }

@@ -302,6 +302,12 @@ pub State is saved_state.Stored {
     )
     proved require kept_workings
 
+    kept_uncontradicted = tx.keeps_rule(
+      "nothing is granted on a claim while the sales contradict it",
+      grants_follow_the_sales(before, after),
+    )
+    proved require kept_uncontradicted
+
     kept_loaders = tx.keeps_rule(
       "only a controller loads a sale, which says who did and when",
       sales_are_in_the_right_hands(before, after, Stamp(tx), role),

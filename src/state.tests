@@ -400,3 +400,24 @@ test "a sale's train exists, and stays even once the sale is replaced" {
 
   expect changing_sales(db, it => it.trains.remove("new")).contains(rule)
 }
+
+test "nothing is settled or topped up on a claim while the sales contradict it" {
+  friday = TrainStop { ..voi_sale.sold.stop, day: date("2027-02-26") }
+  (ticket, sold, is_contradicted) = each(
+    ("KR1001", voi_sale.sold, false),
+    ("KR1001", Sold { ..voi_sale.sold, fare: 701, name: "Bo" }, false),
+    ("KR1001", Sold { ..voi_sale.sold, fare: 699 }, true),
+    ("KR1001", Sold { ..voi_sale.sold, stop: friday }, true),
+    ("KR1001", sold_on("new").sold, true),
+    ("KR1002", voi_sale.sold, true),
+    ("KR1002", Sold { ..voi_sale.sold, stop: friday }, false),
+    ("KR1002", sold_on("new").sold, false),
+  )
+  var open = sample_state(), settled = settled_state()
+  open.sales.put(ticket, Sale { ..voi_sale, sold })
+  settled.sales.put(ticket, Sale { ..voi_sale, sold })
+  wanted = if is_contradicted { "the sales contradict it" } else { allowed }
+  expect as_clerk(open, db => settle_for(edit db, 350)).contains(wanted)
+  expect as_clerk(settled, db => grant(edit db, "first", 350, 175)).contains(wanted)
+  expect as_clerk(open, db => close(edit db, :rejected("No"), "wanjiru")) == allowed
+}

@@ -5,15 +5,17 @@ import time { Date }
 import server/backend { Staff, Tx, User }
 import ./access
 import ./assessment { assess }
+import ./checks { Checked, Difference }
 import ./roles
 import ./settling
 import ./state { Settlement, State }
 import ./summaries { Summary, is_owed_more, summarize }
 
 // What a clerk saw when they chose to top a claim up.
-pub data TopUp { claim_id: Text, granted: Int, worth: Int }
+pub data TopUp { claim_id: Text, granted: Int, worth: Int, checked: Checked = Checked {} }
 
-pub data Shortfall { summary: Summary, top_up: TopUp }
+// It can't be topped up until `held_for` is empty.
+pub data Shortfall { summary: Summary, top_up: TopUp, held_for: List<Difference> }
 
 pub Shortfall is fields.Fields
 
@@ -94,24 +96,25 @@ export query list(staff: Staff, db: State) -> List<Shortfall> {
   }
 
   user = access.claims_reader(staff)
-  owed_more(db, user).map(id => {
-    summary = summarize(db, user, id)
-    Shortfall { summary, top_up: top_up_for(summary) }
-  })
+  owed_more(db, user).map(id => shortfall_of(db, user, id))
 }
 
-fn top_up_for(summary: Summary) -> TopUp {
-  TopUp {
+fn shortfall_of(db: State, user: User, id: Str) -> Shortfall {
+  (summary, finding) = (summarize(db, user, id), checks.of(db, user, id))
+  top_up = TopUp {
     claim_id: summary.id,
     granted: summary.granted else 0,
     worth: summary.assessment?.worth else 0,
+    checked: finding.checked,
   }
+
+  Shortfall { summary, top_up, held_for: finding.contradictions }
 }
 
 // Pays all of them, or none if any has changed since the clerk saw it.
 export mutation pay(staff: Staff, edit db: State, edit tx: Tx, seen: Seen<List<TopUp>>) {
   access.permit(staff.role, :decide_claims)
-  current = seen.value.map(it => top_up_for(summarize(db, User.of_staff(staff), it.claim_id)))
+  current = seen.value.map(it => shortfall_of(db, User.of_staff(staff), it.claim_id).top_up)
   seen.check_unchanged(current)
   spec before = db.settlements
   for top_up in current {
@@ -134,6 +137,7 @@ fn pay_one(edit db: State, edit tx: Tx, staff: Staff, claim_id: Str) {
   assessed = assess(db, saved.journey) else fail nothing_owed
   is_the_settled_claim = saved.status is :settled and settlement.claim_id == claim_id
   if not is_the_settled_claim or assessed.worth <= settlement.granted { fail nothing_owed }
+  checks.refuse_if_contradicted(db, saved.journey)
 
   db.settlements.put(ticket, Settlement { ..settlement, granted: assessed.worth })
   settling.record_payment(edit db, edit tx, ticket, assessed.worth - settlement.granted, assessed)

@@ -53,7 +53,9 @@ view Outcome(shown: Details) {
     <p class="amount">{claim_parts.amount_text(@summary)}</p>
   }
   <p class="explanation">{explain(shown)}</p>
-  if @summary.may_decide { <div class="row"><Decisions shown={shown}/></div> }
+  if @summary.may_decide and shown.sale_check is some(sale_check) {
+    <div class="row"><Decisions shown={shown} checked={sale_check.finding.checked}/></div>
+  }
   if shown.is_own and claim_parts.is_undecided(@summary.stage) {
     <div class="row"><button on.click={withdraw()}>"Withdraw this claim"</button></div>
   }
@@ -62,7 +64,10 @@ view Outcome(shown: Details) {
 fn explain(shown: Details) -> Text {
   summary = shown.summary
   (worth, granted) = (summary.assessment?.worth else 0, summary.granted else 0)
+  is_held = shown.sale_check?.finding.checked.check is some(:contradicted)
   match summary.stage {
+    :ready if is_held => "The sales contradict this claim, so it can be rejected but not settled."
+    :owed_more if is_held => "Another {wording.shillings(worth - granted)} is owed, but it's held while the sales contradict this claim. What was granted stays."
     :waiting_for_time => "The arrival at {summary.stop.station} hasn't been logged yet. This claim goes to a clerk as soon as it is."
     :waiting_for_rates =>
       "No refund rates have been set for this day. This claim goes to a clerk as soon as they are."

@@ -5,6 +5,7 @@ import router
 import widgets/dialog
 import widgets/toasts
 import ../../share/wording
+import ../../src/checks { Checked }
 import ../../src/desk
 import ../../src/details { Details }
 import ../../src/settling { Grounds, Offer }
@@ -13,12 +14,12 @@ import ../../src/top_ups { TopUp }
 import ./claim_parts { StageBadge }
 import ./owed_count
 
-pub view Decisions(shown: Details) {
+pub view Decisions(shown: Details, checked: Checked) {
   live summary = shown.summary
-  live rejection = calls.deciding_on(grounds_in(shown))
+  live rejection = calls.deciding_on(grounds_in(shown, checked))
   var is_rejecting = false
 
-  if @summary.assessment is some(assessed) {
+  if @summary.assessment is some(assessed) and checked.check is not :contradicted {
     if @summary.stage is :ready {
       <SettleButton
         summary={@summary}
@@ -26,13 +27,14 @@ pub view Decisions(shown: Details) {
           claim_id: @summary.id,
           assessment: assessed,
           other_claims: shown.other_claims.size,
+          checked,
         }}
       />
     }
     if @summary.stage is :owed_more and @summary.granted is some(granted) {
       <TopUpButton
         class="primary"
-        due={[TopUp { claim_id: @summary.id, granted, worth: assessed.worth }]}
+        due={[TopUp { claim_id: @summary.id, granted, worth: assessed.worth, checked }]}
       >
         "Top up by {wording.shillings(assessed.worth - granted)}"
       </TopUpButton>
@@ -95,7 +97,7 @@ pub view TopUpButton(due: List<TopUp>, children: view(), ...button) {
   </button>
 }
 
-fn grounds_in(shown: Details) -> Grounds {
+fn grounds_in(shown: Details, checked: Checked) -> Grounds {
   summary = shown.summary
   Grounds {
     claim_id: summary.id,
@@ -103,6 +105,7 @@ fn grounds_in(shown: Details) -> Grounds {
     assessment: summary.assessment,
     other_claims: shown.other_claims.size,
     other_open_claims: shown.other_claims.count(it => claim_parts.is_undecided(it.stage)),
+    checked,
   }
 }
 

@@ -2,6 +2,7 @@
 import extra/data_table { DataTable, Query }
 import ../../share/wording
 import ../../src/top_ups
+import ./check_parts { CheckBadge }
 import ./claim_parts { JourneyCell, TicketCell }
 import ./decisions { TopUpButton }
 import ./layout { Shell }
@@ -21,6 +22,7 @@ view OwedMoreScreen() at "/owed-more" in Shell {
     data_table.column("row.top_up.granted", "Granted"),
     data_table.column("row.top_up.worth", "Worth now"),
     data_table.column("owed", "Still owed", numeric: true, has_data: false),
+    data_table.column("check", "Check", has_data: false),
   ]
   var query = Query {}
   live words = @query.search_words()
@@ -29,7 +31,7 @@ view OwedMoreScreen() at "/owed-more" in Shell {
     data_table.table(@findable, it => it.row.summary.id, @columns, @query, on.query: @query = value)
   live payable = @table.page
     .map(it => it.record.row)
-    .filter(row => row.summary.may_decide)
+    .filter(row => row.summary.may_decide and row.held_for.is_empty())
     .map(row => row.top_up)
 
   <title>"Owed more"</title>
@@ -59,6 +61,15 @@ view OwedMoreScreen() at "/owed-more" in Shell {
         "delay" => "{claim_parts.delay_text(row.summary)}"
         "row.top_up.granted" => "{wording.shillings(row.top_up.granted)}"
         "row.top_up.worth" => "{wording.shillings(row.top_up.worth)}"
+        "check" => <div class="two-lines held">
+          <CheckBadge check={row.top_up.checked.check}/>
+          if not row.held_for.is_empty() {
+            " "
+            <small>
+              "Held. {row.held_for.map(it => Text(check_parts.describe(it))).join(" ")}"
+            </small>
+          }
+        </div>
         else => <b>{wording.shillings(row.top_up.worth - row.top_up.granted)}</b>
       }
     }
