@@ -21,6 +21,7 @@ import ./trains { Train }
 import ./details
 import ./claims
 import ./sales
+import ./together
 
 // This fails if a user can see or change what's another's, or use what's only for staff. It finds
 // each export by itself. What the app is meant to share is listed here.
@@ -163,6 +164,7 @@ fn pry(passenger: TestClient, line: Railway, claim_id: Str) {
       outsider.post_call(Server.sales.of_ticket("KR1001")),
       outsider.post_call(Server.sales.on_day(saturday)),
       outsider.post_call(loading(file_of(sample_rows))),
+      outsider.post_call(Server.together.on_run(id, saturday)),
       outsider.post_call(Server.trains.add(renumbered)),
       outsider.post_call(Server.trains.update(id, saturday, renumbering, none)),
       outsider.post_call(Server.trains.remove(Seen.of(Train { id, service: saved }))),
@@ -182,9 +184,11 @@ const for_passengers: Text = "{railway_reads} /_calls/claims/* /_calls/details/o
 const for_staff: Text = """
   {for_passengers} /_calls/log/corrections /_calls/desk/* /_calls/payments/*
   /_calls/top_ups/count /_calls/top_ups/count_on_run /_calls/top_ups/list
-  /_calls/sales/on_day /_calls/sales/of_ticket
+  /_calls/sales/on_day /_calls/sales/of_ticket /_calls/together/list /_calls/together/on_run
   """
-const for_clerks: Text = "{for_staff} /_calls/settling/* /_calls/top_ups/pay"
+
+const for_clerks: Text =
+  "{for_staff} /_calls/settling/* /_calls/together/settle /_calls/top_ups/pay"
 
 const for_controllers: Text =
   "{for_staff} /_calls/log/* /_calls/rates/* /_calls/trains/* /_calls/sales/load"

@@ -14,6 +14,7 @@ import ./reset
 import ./sales
 import ./settling
 import ./state { database }
+import ./together
 import ./top_ups
 import ./trains
 
@@ -37,6 +38,7 @@ pub fn add(edit router: backend.Router) {
   reset.add_routes(edit router)
   sales.add_routes(edit router)
   settling.add_routes(edit router)
+  together.add_routes(edit router)
   top_ups.add_routes(edit router)
   trains.add_routes(edit router)
   backend.add_sign_out(edit router, database)

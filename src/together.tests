@@ -1,0 +1,184 @@
+import calls { ExportCall }
+import tasks
+import server/scenarios { TestClient }
+import ../share/refunds { scale_of }
+import ../share/timetable { Timetable, night_train, stops_of }
+import ./claims
+import ./main { play }
+import ./payments
+import ./people { named }
+import ./railway {
+  Railway, amounts_paid, check_on, clerk, offer_on, rejection_of, saturday, settlement_of,
+  sold_railway,
+}
+import ./rates
+import ./sales_file { sample_rows }
+
+// Three claims that match, which are worth 175, 1,500 and 375.
+fn claim_three(line: Railway) -> List<(TestClient, Text)> {
+  journeys: [(Str, Str, Str, Int)] = [
+    ("Amina Hassan", "KR1001", "Voi", 700),
+    ("Baraka Mwangi", "KR1002", "Nairobi", 1_500),
+    ("Chebet Koech", "KR1003", "Voi", 1_500),
+  ]
+  journeys.map(((name, ticket, station, fare)) => {
+    passenger = named(name)
+    (copy passenger, passenger.send(line.claim_for(ticket, station, fare)))
+  })
+}
+
+fn batches_for(staff: TestClient) -> List<(Int, Int)> {
+  staff.send(Server.together.list()).map(it => (it.claims, it.total))
+}
+
+fn offers_to(staff: TestClient, line: Railway) -> List<Offer> {
+  staff.send(Server.together.on_run(line.train_id, saturday)).map(it => it.offer)
+}
+
+fn settling_all(offers: List<Offer>) -> ExportCall<()> { Server.together.settle(Seen.of(offers)) }
+
+fn paid_today(staff: TestClient) -> List<Text> {
+  staff.send(Server.payments.on_day(none)).rows
+    .map(it => "{it.summary.ticket} {it.amount} {it.clerk}")
+}
+
+fn three_payments(by: Str) -> List<Text> {
+  ["KR1001 175 {by}", "KR1002 1500 {by}", "KR1003 375 {by}"]
+}
+
+test "one confirmation gives each matching claim its own settlement and payment" with scenarios {
+  play(() => {
+    (line, wanjiru) = (sold_railway(), clerk())
+    made = claim_three(line)
+    expect batches_for(wanjiru) == [(3, 2_050)]
+    offers = offers_to(wanjiru, line)
+    expect batches_for(line.controller).is_empty() and offers_to(line.controller, line).is_empty()
+    for person in [copy line.controller, copy made[0].0] {
+      expect person.send(settling_all(offers)) fails e and e.kind is :forbidden
+    }
+
+    expect wanjiru.send(settling_all(offers + offers)) fails e and e.message.contains("already")
+    wanjiru.send(settling_all(offers))
+    expect paid_today(wanjiru) == three_payments("wanjiru") and batches_for(wanjiru).is_empty()
+    expect made.map(((passenger, id)) => amounts_paid(passenger, id)) == [[175], [1_500], [375]]
+  })
+}
+
+test "two clerks confirm at once, and there are still just three payments" with scenarios {
+  play(() => {
+    (line, clerks) = (sold_railway(), [clerk(), clerk("kip")])
+    _ = claim_three(line)
+    settling = settling_all(offers_to(clerks[0], line))
+    simulate(only: [], () => {
+      replies = tasks.map_index(2, i => clerks[i].post_call(settling))
+      (winner, loser) = if replies[0].status() == 200 { ("wanjiru", 1) } else { ("kip", 0) }
+      expect replies[loser].contains("Nothing was settled. Ticket KR1001 has already been settled.")
+      expect paid_today(clerks[0]) == three_payments(winner)
+    })
+  })
+}
+
+test "they're all paid or none is, even if the server crashes or its disk fails" with scenarios {
+  set_time_limit(2m)
+  play(() => {
+    (line, wanjiru) = (sold_railway(), clerk())
+    _ = claim_three(line)
+    (same_call, settling) =
+      (wanjiru.with_header("idempotency-key", "once"), settling_all(offers_to(wanjiru, line)))
+    _ = simulate(() => same_call.post_call(settling))
+    expect paid_today(wanjiru).size is 0 | 3
+    same_call.send(settling)
+    expect paid_today(wanjiru) == three_payments("wanjiru")
+  })
+}
+
+test "a claim that's to be checked by hand is only settled alone" with scenarios {
+  cases: [(Str, Str, Str, Int, Int)] = [
+    ("Daudi Were", "KR1004", "Nairobi", 700, 700),
+    ("Amina Hassan", "KR1001", "Voi", 600, 150),
+    ("Amina Hassan", "KR1003", "Nairobi", 1_500, 1_500),
+    ("Baraka", "KR1002", "Nairobi", 1_500, 1_500),
+  ]
+  (name, ticket, station, fare, worth) = each(cases)
+  play(() => {
+    (line, passenger, wanjiru) = (sold_railway(), named(name), clerk())
+    id = passenger.send(line.claim_for(ticket, station, fare))
+    expect batches_for(wanjiru).is_empty() and offers_to(wanjiru, line).is_empty()
+    expect wanjiru.send(settling_all([offer_on(wanjiru, id)])) fails e
+      and e.message == "Nothing was settled. Ticket {ticket} doesn't match its sale."
+    wanjiru.send(settlement_of(wanjiru, id))
+    expect amounts_paid(passenger, id) == [worth]
+  })
+}
+
+test "a claim that matches isn't offered if it has a rival, waits, is worth nothing or is their own"
+    with scenarios {
+  play(() => {
+    (line, mal, baraka) = (sold_railway(), named("Mal Practice"), named("Baraka Mwangi", :clerk))
+    mal.send(Server.claims.withdraw(mal.send(line.claim_for("KR1001", "Voi", 700))))
+    ids = [
+      named("Amina Hassan").send(line.claim_for("KR1001", "Voi", 700)),
+      named("Chebet Koech").send(line.claim_for("KR1003", "Emali", 1_500)),
+      named("Daudi Were").send(line.claim_for("KR1004", "Mariakani", 700)),
+      baraka.send(line.claim_for("KR1002", "Nairobi", 1_500)),
+    ]
+    for id in ids { expect check_on(baraka, id).check is :matches }
+    expect batches_for(baraka).is_empty() and offers_to(baraka, line).is_empty()
+    expect baraka.send(settling_all([0, 2, 3].map(i => offer_on(baraka, ids[i])))) fails e
+      and e.message
+        == "Nothing was settled. Ticket KR1001 has another claim. Ticket KR1004 is worth nothing. Ticket KR1002 is your own claim."
+
+    wanjiru = clerk()
+    expect batches_for(wanjiru) == [(1, 1_500)]
+    expect offers_to(wanjiru, line).map(it => it.claim_id) == [ids[3]]
+  })
+}
+
+table News      | why: Str                              | total_after: Int {
+  later_at_voi  | "KR1001 has a changed time or amount. Ticket KR1003 has a changed time or amount" | 2_600
+  minute_later  | "KR1002 has a changed time or amount" | 2_050
+  lower_rates   | "KR1002 has a changed time or amount" | 925
+  lower_fare    | "KR1002 doesn't match its sale"       | 550
+  longer_name   | "KR1002 has a changed sale"           | 2_050
+  stops_swapped | "KR1003 doesn't match its sale"       | 1_675
+  rival         | "KR1003 has another claim"            | 1_675
+  withdrawn     | "KR1003 has been withdrawn"           | 1_675
+  rejected      | "KR1003 has been rejected"            | 1_675
+}
+
+test "nothing is settled if any claim has changed since the clerk looked, and they're told why"
+    with scenarios {
+  news = each(News.all)
+  play(() => {
+    (line, wanjiru) = (sold_railway(), clerk())
+    (chebet, hers) = copy claim_three(line)[2]
+    behind = settling_all(offers_to(wanjiru, line))
+    swapped = stops_of([("Mariakani", "22:25"), ("Nairobi", "23:00"), ("Voi", "23:40")])
+    match news {
+      :later_at_voi => line.correct("Voi", "2027-02-28 00:45")
+      :minute_later => line.correct("Nairobi", "2027-02-28 06:11")
+      :lower_rates => line.controller.send(Server.rates.add(scale_of([(30, 25)]), saturday))
+      :lower_fare => _ = line.load([sample_rows[1].replace("1500", "1400")])
+      :longer_name => _ = line.load([sample_rows[1].replace("BARAKA", "BARAKA J")])
+      :stops_swapped => line.retime(Timetable { ..night_train(), stops: swapped }, saturday)
+      :rival => _ = line.controller.send(line.claim_for("KR1003", "Voi", 700))
+      :withdrawn => chebet.send(Server.claims.withdraw(hers))
+      :rejected => wanjiru.send(rejection_of(wanjiru, hers, "No"))
+    }
+
+    expect wanjiru.send(behind) fails e and e.message == "Nothing was settled. Ticket {news.why}."
+    expect paid_today(wanjiru).is_empty() and batches_for(wanjiru)[0].1 == news.total_after
+  })
+}
+
+test "only the first five changed claims are named" with scenarios {
+  play(() => {
+    (line, amina, wanjiru) = (sold_railway(), named("Amina Hassan"), clerk())
+    _ = line.load(List.filled_by(7, i => "KR200{i},N2,{saturday},Voi,700,Amina Hassan"))
+    for i in 0..7 { _ = amina.send(line.claim_for("KR200{i}", "Voi", 700)) }
+    behind = settling_all(offers_to(wanjiru, line))
+    line.correct("Voi", "2027-02-27 23:45")
+    expect wanjiru.send(behind) fails e
+      and e.message.ends_with("Ticket KR2004 is worth nothing. 2 other claims have changed too.")
+  })
+}
