@@ -66,3 +66,7 @@ output { align-self: center; font-weight: 600 }
 .uploads li[data-stage=failed] { white-space: pre-line }
 .sale { overflow-wrap: anywhere }
 .held small { max-width: 16rem; white-space: normal }
+.sale p { margin: 0 }
+
+/* Staff have seven links along the bottom of a phone. */
+@media (max-width: 26rem) { .shell > header nav:has(a:nth-child(7)) a { font-size: .66rem } }

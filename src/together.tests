@@ -1,6 +1,7 @@
 import calls { ExportCall }
 import tasks
-import server/scenarios { TestClient }
+import test_tabs { BrowserTab, css }
+import server/scenarios { TestClient, wait }
 import ../share/refunds { scale_of }
 import ../share/timetable { Timetable, night_train, stops_of }
 import ./claims
@@ -8,7 +9,7 @@ import ./main { play }
 import ./payments
 import ./people { named }
 import ./railway {
-  Railway, amounts_paid, check_on, clerk, offer_on, rejection_of, saturday, settlement_of,
+  Railway, amounts_paid, check_on, clerk, column, offer_on, rejection_of, saturday, settlement_of,
   sold_railway,
 }
 import ./rates
@@ -180,5 +181,91 @@ test "only the first five changed claims are named" with scenarios {
     line.correct("Voi", "2027-02-27 23:45")
     expect wanjiru.send(behind) fails e
       and e.message.ends_with("Ticket KR2004 is worth nothing. 2 other claims have changed too.")
+  })
+}
+
+// ## The screens
+
+fn look_through(staff: TestClient) -> BrowserTab {
+  tab = staff.open_tab("/desk")
+  expect tab.texts(css(".batches li > div"))
+    == ["N2 Night Express · Sat 27 Feb 2027 3 claims for KSh 2,050"]
+  tab.click("Look through N2 Night Express · Sat 27 Feb 2027")
+  tab
+}
+
+test "a clerk looks through a train's claims, and settles them all with one confirmation"
+    with scenarios, test_tabs {
+  play(() => {
+    (line, wanjiru) = (sold_railway(), clerk())
+    _ = claim_three(line)
+    tab = look_through(wanjiru)
+    expect column(tab, 1) == ["KR1001 Amina Hassan", "KR1002 Baraka Mwangi", "KR1003 Chebet Koech"]
+    expect column(tab, 2) == ["Voi", "Nairobi", "Voi"]
+    expect column(tab, 4) == ["KSh 700", "KSh 1,500", "KSh 1,500"]
+    expect column(tab, 5) == ["KSh 175", "KSh 1,500", "KSh 375"]
+    tab.type(css("input[type=search]"), "kr-1002")
+    wait(1s)
+    expect column(tab, 1) == ["KR1002 Baraka Mwangi"]
+
+    tab.click("Settle 3 claims for KSh 2,050")
+    tab.click("Cancel")
+    expect paid_today(wanjiru).is_empty()
+    tab.click("Settle 3 claims for KSh 2,050")
+    tab.set_network(:lost_reply(1))
+    tab.click("Settle")
+    wait(45s)
+    expect paid_today(wanjiru) == three_payments("wanjiru") and tab.count(css(".alert")) == 0
+    tab.click("Back to the desk")
+    expect tab.is_visible("Ready (0)") and tab.count(css(".batches")) == 0
+  })
+}
+
+test "a change while the clerk is looking settles nothing, and brings the new offer"
+    with scenarios, test_tabs {
+  (is_corrected, is_asking) = (each(true, false), each(true, false))
+  play(() => {
+    (line, wanjiru) = (sold_railway(), clerk())
+    _ = claim_three(line)
+    tab = look_through(wanjiru)
+    if is_asking { tab.click("Settle 3 claims for KSh 2,050") }
+    if is_corrected {
+      line.correct("Voi", "2027-02-28 00:45")
+    } else {
+      _ = line.load([sample_rows[1].replace("1500", "1400")])
+    }
+
+    wait(5s)
+    if not is_asking { tab.click("Settle 3 claims for KSh 2,050") }
+    tab.click("Settle")
+    (news, offer) = if is_corrected {
+      (News.later_at_voi, "3 claims for KSh 2,600")
+    } else {
+      (News.lower_fare, "2 claims for KSh 550")
+    }
+
+    expect tab.texts(css(".alert")) == ["Nothing was settled. Ticket {news.why}."]
+    expect paid_today(wanjiru).is_empty()
+    tab.click("Settle {offer}")
+    tab.click("Settle")
+    expect tab.is_visible("Settled {offer}.") and tab.count(css(".alert")) == 0
+  })
+}
+
+test "a claim that qualifies while the clerk is looking waits for next time"
+    with scenarios, test_tabs {
+  play(() => {
+    (line, wanjiru, daudi) = (sold_railway(), clerk(), named("Daudi Were"))
+    _ = claim_three(line)
+    (tab, other_tab) = (look_through(wanjiru), look_through(wanjiru))
+    _ = daudi.send(line.claim_for("KR1004", "Voi", 700))
+    wait(5s)
+    other_tab.click("Show the new list")
+    expect other_tab.is_visible("Settle 4 claims for KSh 2,225")
+
+    tab.click("Settle 3 claims for KSh 2,050")
+    tab.click("Settle")
+    expect paid_today(wanjiru) == three_payments("wanjiru")
+    expect column(tab, 1) == ["KR1004 Daudi Were"] and tab.is_visible("Settle 1 claim for KSh 175")
   })
 }

@@ -20,6 +20,7 @@ import ./run_screen
 import ./sales_screen
 import ./timetable_forms
 import ./timetables_screen
+import ./together_screen
 import ./welcome { Welcome }
 
 // The page's settings, which an ordinary app leaves as they are.

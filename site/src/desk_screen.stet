@@ -2,9 +2,11 @@
 import extra/data_table { DataTable, Query }
 import widgets/tabs
 import ../../src/desk { Pile }
+import ../../src/together
 import ./check_parts { CheckBadge }
 import ./claim_parts { JourneyCell, StageBadge, TicketCell }
 import ./layout { Shell }
+import ./together_screen { Batches }
 
 table when_empty(pile: Pile) -> Str {
   :ready      => "No claim is ready. Each one appears here once its arrival is logged."
@@ -19,6 +21,7 @@ view DeskScreen(
   edit page_size: Int = 25,
 ) at "/desk" in Shell {
   live workload = await Server.desk.workload()
+  live batches = await Server.together.list()
   live found =
     await Server.desk.list(@pile, Query { search: @search, page: @page, page_size: @page_size })
   live query = Query { search: @search, page: @page, page_size: @page_size }
@@ -45,6 +48,7 @@ view DeskScreen(
     <h1>"Claims desk"</h1>
     <p>"Open claims are listed oldest first. Choose one to check its ticket and decide it."</p>
   </hgroup>
+  <Batches batches={@batches}/>
   <tabs.Tabs
     id="piles"
     aria-label="Piles"
