@@ -1,7 +1,8 @@
 #!/usr/bin/env python3
 """Gives the built server thousands of settled claims, corrects their time, and tops them all up.
 
-It checks the money, and prints how long the heaviest screens take. CLAIMS sets how many there are.
+It then loads the largest file of sales, and settles a full train together. It checks the money, and
+prints how long the heaviest screens take. CLAIMS and TOGETHER set how many claims each part has.
 """
 import http.client
 import json
@@ -14,17 +15,23 @@ from concurrent.futures import ThreadPoolExecutor
 from datetime import date, timedelta
 
 CLAIMS = int(os.environ.get("CLAIMS", 2000))
+TOGETHER = int(os.environ.get("TOGETHER", 1500))
 PASSWORD = "a-long-password"
 DAY = "2024-02-28"
 
 
-def post(export, cookie, arguments):
+def send(export, cookie, content_type, content):
     connection = http.client.HTTPConnection("127.0.0.1", int(os.environ["PORT"]), timeout=60)
-    headers = {"content-type": "application/json", "idempotency-key": str(uuid.uuid4())}
-    connection.request("POST", f"/_calls/{export}", json.dumps(arguments), headers | {"cookie": cookie})
+    headers = {"content-type": content_type, "idempotency-key": str(uuid.uuid4())}
+    connection.request("POST", f"/_calls/{export}", content, headers | {"cookie": cookie})
     reply = connection.getresponse()
     body = reply.read()
     connection.close()
+    return reply, body
+
+
+def post(export, cookie, arguments):
+    reply, body = send(export, cookie, "application/json", json.dumps(arguments))
     assert reply.status < 300, (export, reply.status, body)
     return reply, json.loads(body or "null")
 
@@ -55,7 +62,7 @@ def once_ready(attempt):
 
 
 def join_as_passenger():
-    account = dict(name="Amina", email="amina@example.com", password=PASSWORD)
+    account = dict(name="Amina Hassan", email="amina@example.com", password=PASSWORD)
     call("", "account/join", code=None, **account)
     code = once_ready(lambda: re.findall(r"mail: +(\w+-\w+-\w+)\n", open("server.log").read())[0])
     return cookie_from("account/join", code=code, **account)
@@ -82,8 +89,8 @@ def retime_often(admin, stop):
         day = str(date.fromisoformat(DAY) + timedelta(number))
         stops = [dict(row=row, station=f"Halt {row}", due=f"{number % 20:02}:{row:02}") for row in range(50)]
         change = {"was": shown, "now": shown | {"initial": shown["initial"] | {"stops": stops}}}
-        send = timed if number == 100 else call
-        shown = send(admin, "trains/update", id=stop["train_id"], shown_day="2025-01-01", change=change, **{"from": day})
+        update = timed if number == 100 else call
+        shown = update(admin, "trains/update", id=stop["train_id"], shown_day="2025-01-01", change=change, **{"from": day})
     assert len(timed(admin, "trains/list")[0]["service"]["retimings"]) == 100
     run = timed(admin, "log/run", train_id=stop["train_id"], day=DAY)
     assert [it["station"] for it in run["stops"]] == ["Voi"]
@@ -92,6 +99,43 @@ def retime_often(admin, stop):
 def for_each(items, work):
     with ThreadPoolExecutor(8) as pool:
         return list(pool.map(work, items))
+
+
+def load_sales(admin, day, count, fare):
+    """Sends nearly the 10 MB that a file may have. Each ticket goes to the last of 50 stops."""
+    rows = "".join(f"SL{it:06},N2,{day},halt 49,{fare},HASSAN AMINA,{'x' * 1940}\r\n" for it in range(count))
+    part = "--next\r\nContent-Disposition: form-data; name="
+    form = (
+        f'{part}"arguments"\r\n\r\n{{"file": 1}}\r\n{part}"file"; filename="sales.csv"\r\n\r\n'
+        f"ticket,train,day,to,fare,name,note\r\n{rows}\r\n--next--\r\n"
+    )
+    start = time.monotonic()
+    _, body = send("sales/load", admin, "multipart/form-data; boundary=next", form)
+    seconds = time.monotonic() - start
+    print(f"sales/load: {seconds * 1000:.0f} ms")
+    assert seconds < 10
+    return json.loads(body)
+
+
+def settle_a_full_train(admin, passenger, train_id):
+    day = "2024-03-10"
+    assert "more than 5,000" in load_sales(admin, day, 5001, 600)["message"]
+    assert load_sales(admin, day, 5000, 600) == dict(new=5000, changed=0, unchanged=0)
+    assert load_sales(admin, day, 5000, 700) == dict(new=0, changed=5000, unchanged=0)
+    assert timed(admin, "sales/on_day", chosen=day)["trains"][0]["sales"] == 5000
+
+    stop = dict(train_id=train_id, day=day, station="Halt 48")
+    times = {name: dict(day="2024-03-11", clock=clock) for name, clock in [("scheduled", "11:48"), ("actual", "12:28")]}
+    call(admin, "log/record", stop=stop, times=times)
+    asked = [dict(ticket=f"SL{number:06}", fare=700, **stop) for number in range(TOGETHER)]
+    for_each(asked, lambda journey: call(passenger, "claims/make", asked=journey))
+    assert [(it["claims"], it["total"]) for it in timed(admin, "together/list")] == [(TOGETHER, TOGETHER * 175)]
+    offers = [row["offer"] for row in timed(admin, "together/on_run", train_id=train_id, day=day)]
+    start = time.monotonic()
+    timed(admin, "together/settle", seen=offers)
+    assert time.monotonic() - start < 10
+    granted = [claim["granted"] for claim in call(passenger, "claims/mine") if claim["stop"] == stop]
+    assert granted == [175] * TOGETHER and call(admin, "together/list") == []
 
 
 def play():
@@ -115,6 +159,7 @@ def play():
     for start in range(0, CLAIMS, 100):
         call(admin, "top_ups/pay", seen=owed[start : start + 100])
     assert sum(claim["granted"] for claim in timed(passenger, "claims/mine")) == CLAIMS * 350
+    settle_a_full_train(admin, passenger, stop["train_id"])
 
 
 settings = dict(ADMIN_EMAIL="admin@example.com", ADMIN_PASSWORD=PASSWORD, SMTP="log")
