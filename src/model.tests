@@ -1,5 +1,5 @@
-// Plays random claims, times, rates and decisions on the real server, and on a plain model of the
-// brief. The model shares no code with the server.
+// Plays random claims, times, rates, sales and decisions on the real server, and on a plain model
+// of the brief. The model shares no code with the server.
 import calls { Edit, ExportCall, Seen }
 import random
 import time { Date }
@@ -9,16 +9,20 @@ import ../share/arrival { Times, TrainStop }
 import ../share/rail_time { RailTime, hhmm }
 import ../share/refunds { Scale, scale_of, usual_scale }
 import ../share/timetable { Stop, Timetable, night_train }
-import ./account { joined, signed_in }
+import ./checks { Check, Checked }
 import ./claims { NewClaim }
 import ./desk { Pile }
 import ./details
 import ./log
 import ./main { play }
 import ./payments
-import ./railway { Railway, controller, rejection_of, settlement_of, top_ups_due }
+import ./people { named }
+import ./railway { Railway, controller, loading, rejection_of, settlement_of, top_ups_due }
 import ./rates { Rates }
+import ./sales { Loaded }
+import ./sales_file { file_of }
 import ./summaries { Stage, Summary }
+import ./together
 import ./top_ups { TopUp }
 import ./trains
 
@@ -55,11 +59,15 @@ fn ModelClaim.granted(self) -> Int? {
   if @paid.is_empty() { none } else { @paid.sum(it => it.amount) }
 }
 
+// `holder` is the passenger whose name it has.
+data ModelSale { place: Place, fare: Int, holder: Int }
+
 data Model {
   claims: List<ModelClaim> = [],
-  times: Map<Place, (Int, Int)> = Map(),  // scheduled, and then actual
-  scales: Map<Int, Int> = Map(),          // by first day
-  moved: Map<(Int, Int), Int> = Map(),    // how far each train's times have been moved, by day
+  times: Map<Place, (Int, Int)> = Map(),      // scheduled, and then actual
+  scales: Map<Int, Int> = Map(),              // by first day
+  moved: Map<(Int, Int), Int> = Map(),        // how far each train's times have been moved, by day
+  sales: Map<Int, (ModelSale, Int)> = Map(),  // each ticket's latest, and how many it has had
 }
 
 fn Model.due(self, place: Place) -> Int {
@@ -106,6 +114,31 @@ fn Model.may_decide(self, made: ModelClaim) -> Bool {
     )
 }
 
+fn is_same_run(first: Place, second: Place) -> Bool {
+  first.train == second.train and first.day == second.day
+}
+
+fn Model.check(self, made: ModelClaim) -> Check {
+  (sale, _) = @sales.get(made.ticket) else {
+    is_on_sale = @sales.any((_, it) => is_same_run(it.0.place, made.place))
+    return if is_on_sale { :contradicted } else { :unchecked }
+  }
+
+  fare = fares[made.place.stop]
+  if not is_same_run(sale.place, made.place) or sale.fare < fare { return :contradicted }
+  is_match =
+    sale.fare == fare and made.place.stop <= sale.place.stop and sale.holder == made.passenger
+  if is_match { :matches } else { :by_hand }
+}
+
+fn Model.goes_together(self, made: ModelClaim) -> Bool {
+  @stage(made) is :ready
+    and @check(made) is :matches
+    and @worth(made)?.amount != 0
+    and made.passenger != the_clerk
+    and @claims.count(it => it.ticket == made.ticket) == 1
+}
+
 fn Model.stage(self, made: ModelClaim) -> Stage {
   if made.ended is some(stage) { return stage }
   if made.granted() is some(granted) {
@@ -122,7 +155,13 @@ fn Model.at_stages(self, stages: [Stage]) -> List<ModelClaim> {
 }
 
 fn Model.top_up(self, made: ModelClaim) -> TopUp {
-  TopUp { claim_id: made.id, granted: made.granted() else 0, worth: @worth(made)?.amount else 0 }
+  checked = Checked { check: @check(made), sale_version: @sales.get(made.ticket)?.1 else 0 }
+  TopUp {
+    claim_id: made.id,
+    granted: made.granted() else 0,
+    worth: @worth(made)?.amount else 0,
+    checked,
+  }
 }
 
 fn Model.pay(edit self, index: Int) {
@@ -135,12 +174,18 @@ fn Model.pay(edit self, index: Int) {
 
 type Decision = settle | reject | withdraw | top_up
 
+// How a sale differs from the claim that it's made to fit.
+type Slip = exact | train | day | stop | cheaper | dearer | holder
+
 type Step =
   | make_claim(passenger: Third, ticket: TicketNumber, spelling: Third, place: Place)
+  | claim_afresh(passenger: Third, place: Place)  // for a ticket that nobody has claimed
   | set_times(place: Place, retiming: Third, delay: Delay)
   | retime(train: Choice, first_day: Third, retiming: Third)
   | set_rates(first_day: Third, scale: Choice?)
   | decide(pick: u8, decision: Decision)
+  | sell(pick: u8, slip: Slip)
+  | settle_together(place: Place)
   | top_up_all
   | restart
 
@@ -178,6 +223,12 @@ fn take_step(edit model: Model, world: World, step: Step) {
   match step {
     :make_claim(passenger, ticket, spelling, place) =>
       make_claim(edit model, world, ModelClaim { passenger, ticket, place }, spelling)
+    :claim_afresh(passenger, place) => make_claim(
+      edit model,
+      world,
+      ModelClaim { passenger, ticket: 100 + model.claims.size, place },
+      0,
+    )
     :set_times(place, retiming, delay) => {
       due = place.day * 1_440 + due_after_day_begins[place.stop]
       set_times(edit model, world, place, (due + retimings[retiming], due + delays[delay]))
@@ -188,10 +239,17 @@ fn take_step(edit model: Model, world: World, step: Step) {
     :decide(pick, decision) => if not model.claims.is_empty() {
       decide(edit model, world, model.claims.size - 1 - Int(pick) % model.claims.size, decision)
     }
+    :sell(pick, slip) => if not model.claims.is_empty() {
+      sell(edit model, world, model.claims.size - 1 - Int(pick) % model.claims.size, slip)
+    }
+    :settle_together(place) => settle_together(edit model, world, place)
     :top_up_all => {
-      world.clerk.send(Server.top_ups.pay(Seen.of(top_ups_due(world.clerk))))
-      for i in 0..model.claims.size {
-        if model.stage(model.claims[i]) is :owed_more { model.pay(i) }
+      due = world.clerk.send(Server.top_ups.list()).filter(it => it.held_for.is_empty())
+      world.clerk.send(Server.top_ups.pay(Seen.of(due.map(it => it.top_up))))
+      for i, made in copy model.claims {
+        if model.stage(made) is :owed_more and model.check(made) is not :contradicted {
+          model.pay(i)
+        }
       }
     }
     :restart => {
@@ -259,6 +317,43 @@ fn set_rates(edit model: Model, staff: TestClient, day: Int, wanted: Choice?) {
   if wanted is some(scale) { model.scales[day] = scale }
 }
 
+const sold_names: [Str; 3] = ["HASSAN Amina Z.", "Mwangi-Baraka", "wanjiru kamau"]
+
+fn sell(edit model: Model, world: World, index: Int, slip: Slip) {
+  ModelClaim { ticket, place, passenger, .. } = copy model.claims[index]
+  var sale = ModelSale { place, fare: fares[place.stop], holder: passenger }
+  match slip {
+    :exact => {}
+    :train => sale.place.train = 1 - place.train
+    :day => sale.place.day = 1 - place.day
+    :stop => sale.place.stop = 1 - place.stop
+    :cheaper => sale.fare -= 1
+    :dearer => sale.fare += 1
+    :holder => sale.holder = (passenger + 1) % 3
+  }
+
+  stop = world.stop(sale.place)
+  row: Text = "kr-100{ticket},n{2 + 2 * sale.place.train},{stop.day},{stop.station},{sale.fare},{sold_names[sale.holder]}"
+  counts = world.controller.send(loading(file_of([row])))
+  was = copy model.sales.get(ticket)
+  if was?.0 == sale {
+    expect counts == Loaded { unchanged: 1 }
+  } else {
+    expect counts == if was is none { Loaded { new: 1 } } else { Loaded { changed: 1 } }
+    model.sales[ticket] = (sale, (was?.1 else 0) + 1)
+  }
+}
+
+// The model settles each of them alone.
+fn settle_together(edit model: Model, world: World, place: Place) {
+  stop = world.stop(place)
+  offered = world.clerk.send(Server.together.on_run(stop.train_id, stop.day))
+  world.clerk.send(Server.together.settle(Seen.of(offered.map(it => it.offer))))
+  for i, made in copy model.claims {
+    if is_same_run(made.place, place) and model.goes_together(made) { model.pay(i) }
+  }
+}
+
 fn decide(edit model: Model, world: World, index: Int, decision: Decision) {
   made = copy model.claims[index]
   if decision is :settle and model.worth(made) is none { return }  // There's no offer to send.
@@ -276,7 +371,8 @@ fn decide(edit model: Model, world: World, index: Int, decision: Decision) {
     return
   }
 
-  if not is_due {
+  is_held = decision is :settle | :top_up and model.check(made) is :contradicted
+  if not is_due or is_held {
     expect person.send(call) fails e and e.kind is :invalid
     return
   }
@@ -324,8 +420,20 @@ fn compare_desk(model: Model, world: World) {
   expect everything.map(it => shown(it.summary)) == model.shown(model.claims.reversed())
   expect everything.map(it => it.summary.may_decide)
     == model.claims.reversed().map(it => model.may_decide(it))
+  expect everything.map(it => it.check) == model.claims.reversed().map(it => model.check(it))
   workload = world.clerk.send(Server.desk.workload())
   expect (workload.ready, workload.waiting) == (ready.size, waiting.size)
+}
+
+fn compare_together(model: Model, world: World) {
+  batches = world.clerk.send(Server.together.list())
+  for place in places {
+    stop = world.stop(place)
+    own = model.claims.filter(it => is_same_run(it.place, place) and model.goes_together(it))
+    listed = batches.filter(it => it.train_id == stop.train_id and it.day == stop.day)
+    expect listed.size == min(own.size, 1) and listed.sum(it => it.claims) == own.size
+    expect listed.sum(it => it.total) == own.sum(it => model.worth(it)?.amount else 0)
+  }
 }
 
 fn compare_due_times(model: Model, world: World) {
@@ -385,11 +493,11 @@ fn opening() -> List<Step> {
 
 fn play_on_both(steps: [Step]) {
   play(() => {
-    otieno = controller()
+    (otieno, wanjiru) = (controller(), named("Wanjiru Kamau", :admin))
     world = World {
       controller: otieno,
-      clerk: signed_in("admin"),
-      passengers: [joined("amina"), joined("baraka"), signed_in("admin")],
+      clerk: wanjiru,
+      passengers: [named("Amina Hassan"), named("Baraka Mwangi"), wanjiru],
       train_ids: ["N2", "N4"].map(number => {
         otieno.send(Server.trains.add(Timetable { ..night_train(), number }))
       }),
@@ -401,6 +509,7 @@ fn play_on_both(steps: [Step]) {
       take_step(edit model, world, step)
       compare_owed_more(model, world)
       compare_desk(model, world)
+      if not model.sales.is_empty() { compare_together(model, world) }
       if step is :retime(_, _, _) { compare_due_times(model, world) }
     }
 
@@ -429,6 +538,27 @@ test "the server still agrees with the model after a long day" (seed: u8) with s
       13 => :retime(dice.below(2), dice.below(3), dice.below(3))
       else => :decide(u8(dice.below(12)), Decision.all[dice.below(4)])
     })
+  }
+
+  play_on_both(steps)
+}
+
+// Most of the new claims here are sold just as they're claimed, so that some are settled together.
+test "the server agrees with the model on a day of sales" (seed: u8) with scenarios {
+  set_time_limit(5m)
+  var dice = random.new(seed), steps = List<Step>()
+  for _ in 0..16 {
+    place = places[dice.below(8)]
+    steps.push(:claim_afresh(dice.below(3), place))
+    steps.push(:sell(0, if dice.below(3) > 0 { :exact } else { Slip.all[dice.below(7)] }))
+    steps.push(match dice.below(6) {
+      0 => :sell(u8(dice.below(16)), Slip.all[dice.below(7)])
+      1 => :top_up_all
+      2 | 3 => :set_times(place, 0, dice.below(6))
+      else => :decide(u8(dice.below(16)), Decision.all[dice.below(4)])
+    })
+
+    if dice.below(2) == 0 { steps.push(:settle_together(place)) }
   }
 
   play_on_both(steps)

@@ -202,6 +202,18 @@ test "a clerk who has claimed a ticket can't decide a rival's claim, and another
   })
 }
 
+test "a clerk's closed claim is no bar to deciding its ticket, nor a decision to claiming it"
+    with scenarios {
+  play(() => {
+    (line, amina, wanjiru) = (open_railway(), joined("amina"), clerk())
+    id = amina.send(line.claim_for("KR1001", "Voi", 700))
+    wanjiru.send(Server.claims.withdraw(wanjiru.send(line.claim_for("KR1001", "Voi", 700))))
+    wanjiru.send(rejection_of(wanjiru, id, "No"))
+    _ = wanjiru.send(line.claim_for("KR1001", "Voi", 700))
+    expect latest_claim(wanjiru).stage is :waiting_for_time
+  })
+}
+
 test "a clerk whose claim lost to another can still top that one up" with scenarios {
   play(() => {
     (line, amina, wanjiru, kip) = (open_railway(), joined("amina"), clerk(), clerk("kip"))
