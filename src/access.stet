@@ -78,8 +78,19 @@ pub fn other_claims(db: State, user: User, found: Opened) -> List<Text> {
     .filter(id => id != found.id)
 }
 
+pub spec fn is_claiming(db: State, user_id: Str, ticket: Str) -> Bool {
+  any id: Text {
+    db.claims.row(id)?.owner == user_id
+      and db.saved_claim(id) is some(saved)
+      and saved.status is :open
+      and saved.journey.ticket == ticket
+  }
+}
+
 // Settling a ticket closes all of its claims, so one that lost is no bar to a top-up.
 fn has_open_claim(db: State, user_id: Str, ticket: Str) -> Bool {
+  claim result or not is_claiming(db, user_id, ticket) or db.settlements.row(ticket) is not none
+
   db.claims.count_by(it => it.open_ticket_and_passenger, (ticket, user_id)) > 0
     and not db.settlements.has(ticket)
 }

@@ -8,8 +8,7 @@ import ../share/rail_time
 import ./access
 import ./account
 import ./names
-import ./state { Journey, Sold, State }
-import ./trains
+import ./state { Journey, Sales, Sold, State }
 
 pub type Check = contradicted | unchecked | matches | by_hand
 
@@ -29,14 +28,58 @@ pub data Checked { check: Check = :unchecked, sale_version: Int = 0 }
 
 pub data Finding { checked: Checked, contradictions: List<Difference>, others: List<Difference> }
 
+pub spec fn is_contradicted(sales: Sales, journey: Journey) -> Bool {
+  TrainStop { train_id, day, .. } = journey.stop
+  if sales.row(journey.ticket)?.sold is some(sold) {
+    return sold.stop.train_id != train_id or sold.stop.day != day or sold.fare < journey.fare
+  }
+
+  any ticket: Text {
+    sales.row(ticket)?.sold is some(other)
+      and other.stop.train_id == train_id
+      and other.stop.day == day
+  }
+}
+
+// The first check that fits.
+spec fn check_for(db: State, journey: Journey, claimant: Str) -> Check {
+  opaque
+
+  if is_contradicted(db.sales, journey) { return :contradicted }
+  sold = db.sales.row(journey.ticket)?.sold else return :unchecked
+  is_on_the_way = unicode.name_key(journey.stop.station) == unicode.name_key(sold.stop.station)
+    or comes_before(db, journey.stop, sold.stop.station)
+  if sold.fare == journey.fare and is_on_the_way and names.is_within(claimant, sold.name) {
+    :matches
+  } else {
+    :by_hand
+  }
+}
+
+pub spec fn check_of(db: State, id: Str) -> Check? {
+  check_for(
+    db,
+    (try db.saved_claim(id)).journey,
+    account.name_of(db, (try db.claims.row(id)).owner),
+  )
+}
+
 // Fails for a passenger, even if it's their own claim.
 pub fn of(db: State, user: User, id: Str) -> Finding {
+  claim succeeds == (access.may(user.role, :see_claims) and db.claims.row(id) is not none)
+  claim if succeeds { result.checked.check == check_of(db, id) }
+  claim if succeeds {
+    result.contradictions.is_empty() == (result.checked.check is not :contradicted)
+  }
+
   access.permit(user.role, :see_claims)
   found = access.find_claim(db, user, id)
   compare(db, found.saved.journey, account.name_of(db, found.passenger_id))
 }
 
 pub fn refuse_if_contradicted(db: State, journey: Journey) {
+  claim fails == is_contradicted(db.sales, journey)
+
   if not contradictions_of(db, journey).is_empty() {
     fail calls.invalid(
       "The sales contradict the claim for ticket {journey.ticket}, so it can't be paid."
@@ -45,6 +88,9 @@ pub fn refuse_if_contradicted(db: State, journey: Journey) {
 }
 
 fn compare(db: State, journey: Journey, claimant: Str) -> Finding {
+  claim result.checked.check == check_for(db, journey, claimant)
+  claim result.contradictions.is_empty() == (result.checked.check is not :contradicted)
+
   contradictions = contradictions_of(db, journey)
   sale = db.sales.get(journey.ticket)
   others = if sale is some(known) {
@@ -67,6 +113,8 @@ fn compare(db: State, journey: Journey, claimant: Str) -> Finding {
 }
 
 fn contradictions_of(db: State, journey: Journey) -> List<Difference> {
+  claim result.is_empty() == not is_contradicted(db.sales, journey)
+
   TrainStop { train_id, day, .. } = journey.stop
   sold = db.sales.get(journey.ticket)?.sold
     else return if db.sales.count_by(it => it.run, (train_id, day)) > 0 { [:unsold] } else { [] }
@@ -94,7 +142,7 @@ fn other_differences(db: State, journey: Journey, claimant: Str, sold: Sold) -> 
 
 // Whether that day's timetable has the train at `stop` before it's at `station`.
 fn comes_before(db: State, stop: TrainStop, station: Str) -> Bool {
-  train = trains.timetable_on(db, stop.train_id, stop.day)
+  train = db.trains.get(stop.train_id)?.service().on(stop.day) else return false
   own = train.stop_named(stop.station) else return false
   other = train.stop_named(station) else return false
   rail_time.minutes_until(train.departs, own.due)

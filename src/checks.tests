@@ -16,6 +16,7 @@ import ./claims { NewClaim }
 import ./details
 import ./log
 import ./top_ups
+import ./trains
 
 fn finding_on(staff: TestClient, id: Str) -> (Check, List<Difference>) {
   finding = staff.send(Server.details.of(id)).sale_check?.finding else panic("staff are sent it")

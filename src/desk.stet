@@ -30,22 +30,29 @@ export query list(staff: Staff, db: State, pile: Pile, query: Query) -> ServerPa
     every row in result.rows { row.summary.is_true_of(db) }
   }
 
+  claim if succeeds {
+    every row in result.rows { row.check == checks.check_of(db, row.summary.id) }
+  }
+
   user = access.claims_reader(staff)
   var ids = ids_in(db, user, pile)
   words = query.search_words()
   if not words.is_empty() { ids.retain(id => matches(db, user, id, words)) }
   page = query.page_of(ids)
-  rows = page.rows.map(id => {
-    summary = summarize(db, user, id)
-    is_undecided = summary.stage is :ready or is_waiting(summary)
-    DeskRow {
-      summary,
-      check: checks.of(db, user, id).checked.check,
-      is_contested: is_undecided and db.claims.count_by(it => it.open_ticket, summary.ticket) > 1,
-    }
-  })
+  ServerPage { rows: page.rows.map(id => row_for(db, user, id)), total: page.total, query }
+}
 
-  ServerPage { rows, total: page.total, query }
+fn row_for(db: State, user: User, id: Str) -> DeskRow {
+  claim if succeeds and db.is_valid() { result.summary.is_true_of(db) }
+  claim if succeeds { result.check == checks.check_of(db, result.summary.id) }
+
+  summary = summarize(db, user, id)
+  is_undecided = summary.stage is :ready or is_waiting(summary)
+  DeskRow {
+    summary,
+    check: checks.of(db, user, id).checked.check,
+    is_contested: is_undecided and db.claims.count_by(it => it.open_ticket, summary.ticket) > 1,
+  }
 }
 
 spec fn belongs_in(db: State, pile: Pile, id: Str) -> Bool {

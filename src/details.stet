@@ -33,6 +33,15 @@ export query of(user: User, db: State, id: Text) -> Details {
     db.claims.row(id)?.owner == user.id and result.other_claims.is_empty()
   }
 
+  // Only staff are sent its check and its sale.
+  claim if succeeds {
+    if roles.with_rank(user.role) is :passenger {
+      result.sale_check is none
+    } else {
+      result.sale_check?.finding.checked.check == checks.check_of(db, id)
+    }
+  }
+
   // Nobody is shown a payment as theirs when it went to another claim.
   claim if succeeds and db.is_valid() {
     every grant in result.grants {

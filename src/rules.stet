@@ -1,5 +1,7 @@
 // The tests behind `State.rules`. Each compares the data before a change with the data after it.
 // They state who may do what by themselves, so that a slip in access.stet can't loosen them.
+// Their claims about `only_settles` and `totals_follow` show that settling many claims in one
+// change passes them.
 part of state
 
 fn log_is_untouched(before: State, after: State) -> Bool {
@@ -43,6 +45,10 @@ fn inside(row: Private<Claim>) -> Claim {
 }
 
 fn claims_are_fixed(before: State, after: State) -> Bool {
+  claim every clerk: Stamp {
+    if only_settles(before, after, clerk) { result }
+  }
+
   after.claims.all_changes(before.claims, (_, old_row, new_row) => {
     previous = old_row else return true
     next = new_row else return false
@@ -55,10 +61,20 @@ fn claims_are_fixed(before: State, after: State) -> Bool {
 }
 
 fn closed_claims_stay_closed(before: State, after: State) -> Bool {
+  claim every clerk: Stamp {
+    if only_settles(before, after, clerk) { result }
+  }
+
   after.claims.all_old_rows(before.claims, row => inside(row).status is :open)
 }
 
 fn claims_are_in_the_right_hands(before: State, after: State, user_id: Str, role: Role) -> Bool {
+  claim every clerk: Stamp {
+    if only_settles(before, after, clerk) and clerk.user_id == user_id and role is :clerk | :admin {
+      result
+    }
+  }
+
   is_clerk = role is :clerk | :admin
   claims_are_right = after.claims.all_changes(before.claims, (_, old_row, new_row) => {
     row = new_row else return false
@@ -76,17 +92,36 @@ fn claims_are_in_the_right_hands(before: State, after: State, user_id: Str, role
 
 // It asks what was open before, so withdrawing their own in the same change doesn't let them off.
 fn deciders_have_no_stake(before: State, after: State, user_id: Str) -> Bool {
+  claim every clerk: Stamp {
+    if only_settles(before, after, clerk) and clerk.user_id == user_id { result }
+  }
+
   after.claims.all_changes(before.claims, (_, _, new_row) => {
     saved = inside(new_row else return true)
     saved.status is :open | :withdrawn
-      or before.claims
-        .all_with_key(it => it.open_ticket, saved.journey.ticket)
-        .values()
-        .all(row => row.owner != user_id)
+      or open_claims_for(before, saved.journey.ticket)
+        .all(id => before.claims.get(id)?.owner != user_id)
   })
 }
 
+fn open_claims_for(db: State, ticket: Str) -> List<Text> {
+  claim every id: Text {
+    result.has(id)
+      == (db.saved_claim(id) is some(saved)
+        and saved.status is :open
+        and saved.journey.ticket == ticket)
+  }
+
+  db.claims.all_with_key(it => it.open_ticket, ticket).keys()
+}
+
 fn claims_are_stamped(before: State, after: State, user_id: Str, now: Moment) -> Bool {
+  claim every clerk: Stamp {
+    if only_settles(before, after, clerk) and clerk.user_id == user_id and clerk.at == now {
+      result
+    }
+  }
+
   stamp = Stamp { user_id, at: now }
   are_stamped = after.claims.all_changes(before.claims, (_, old_row, new_row) => {
     saved = inside(new_row else return true)
@@ -99,6 +134,10 @@ fn claims_are_stamped(before: State, after: State, user_id: Str, now: Moment) ->
 
 // A settled claim is the one that its ticket's settlement names, and that never names another.
 fn tickets_are_settled_once(before: State, after: State) -> Bool {
+  claim every clerk: Stamp {
+    if only_settles(before, after, clerk) { result }
+  }
+
   is_named = after.claims.all_changes(before.claims, (id, _, new_row) => {
     saved = inside(new_row else return true)
     saved.status is not :settled or after.settlements.get(saved.journey.ticket)?.claim_id == id
@@ -157,15 +196,24 @@ fn grants_have_one_payment(before: State, after: State) -> Bool {
 }
 
 fn grants_follow_the_sales(before: State, after: State) -> Bool {
+  claim every clerk: Stamp {
+    if only_settles(before, after, clerk) { result }
+  }
+
   after.settlements.all_changes(before.settlements, (_, _, new_row) => {
-    settlement = new_row else return true
-    sales_allow(after, inside(after.claims.get(settlement.claim_id) else return false).journey)
+    follows_the_sales(after, new_row else return true)
   })
 }
 
-fn sales_allow(db: State, journey: Journey) -> Bool {
+pub fn follows_the_sales(db: State, settlement: Settlement) -> Bool {
+  sales_allow(db.sales, inside(db.claims.get(settlement.claim_id) else return false).journey)
+}
+
+fn sales_allow(sales: Sales, journey: Journey) -> Bool {
+  claim result == not checks.is_contradicted(sales, journey)
+
   run = (journey.stop.train_id, journey.stop.day)
-  sold = db.sales.get(journey.ticket)?.sold else return db.sales.count_by(it => it.run, run) == 0
+  sold = sales.get(journey.ticket)?.sold else return sales.count_by(it => it.run, run) == 0
   (sold.stop.train_id, sold.stop.day) == run and journey.fare <= sold.fare
 }
 
@@ -206,6 +254,8 @@ fn sold_trains_exist(before: State, after: State) -> Bool {
 }
 
 fn payments_add_up(before: State, after: State) -> Bool {
+  claim if totals_follow(before, after) { result }
+
   after.payments.totals_match(
     before.payments,
     key: payment => payment.ticket,

@@ -22,8 +22,15 @@ export mutation load(
   file: calls.Upload<10_000_000>,
 ) -> Loaded {
   access.permit(staff.role, :load_sales)
+  in_file = sales_file.read(file.bytes, trains.all(db))
   var counts = Loaded {}
-  for ticket, sold in sales_file.read(file.bytes, trains.all(db)) {
+  spec before = db
+  for ticket, sold in in_file {
+    // The file has each ticket once.
+    invariant every later: Text {
+      if _rest.has(later) { db.sales.row(later) == before.sales.row(later) }
+    }
+
     match db.sales.get(ticket) {
       none => {
         db.sales.insert(ticket, Sale { sold, version: 1, loaded: Stamp(tx) })

@@ -23,6 +23,10 @@ data BadRow { why: Text }
 
 // Fails unless every row is good. The message then has a line for each of the first bad rows.
 pub fn read(bytes: [u8], trains: [Train]) -> Map<Ticket, Sold> {
+  claim if succeeds {
+    every _, sold in result { trains.any(it => it.id == sold.stop.train_id) }
+  }
+
   rows = rows_in(text_of(bytes))
   header = rows.first() else fail refusal(["The file is empty."])
   positions = positions_in(header)
@@ -32,6 +36,8 @@ pub fn read(bytes: [u8], trains: [Train]) -> Map<Ticket, Sold> {
 
   var sales = Map<Ticket, Sold>(), first_lines = Map<Ticket, Int>(), problems = List<Text>()
   for row in rows[1..] {
+    invariant every _, sold in sales { trains.any(it => it.id == sold.stop.train_id) }
+
     _ = {
       cells = cells_in(row, positions, header.cells.size)
       ticket = tickets.parse(cells[Int(Column.ticket)])
@@ -120,6 +126,8 @@ fn cells_in(row: Row, positions: [Int], width: Int) -> List<Text> {
 }
 
 fn sold_in(cells: [Text], trains: [Train]) -> Sold {
+  claim if succeeds { trains.any(it => it.id == result.stop.train_id) }
+
   [_, number, typed_day, to, typed_fare, name] = cells else panic("there's a cell for each Column")
   day = Date.parse(typed_day)
     else fail BadRow { why: "{quoted(typed_day)} isn't a day, written as 2027-02-27." }

@@ -1,5 +1,6 @@
 // What the server saves, and the rules that it follows. Rows are held in memory, and each change is
 // synced to a log on disk before the reply is sent.
+part proofs/settled
 part rules
 
 import time { Date }
@@ -13,7 +14,9 @@ import ../share/refunds { Amount, Fare, Percent, Scale }
 import ../share/service { Retiming, Service }
 import ../share/tickets { Ticket }
 import ../share/timetable { Timetable }
+import ./access
 import ./assessment { assess }
+import ./checks
 import ./roles { Role }
 
 // A form shows the message that follows each `where`.
@@ -115,6 +118,8 @@ pub SaleIndexes is store.Indexes<Text, Sale> {
   }
 }
 
+pub type Sales = store.Table<Text, Sale, store.InMemory, SaleIndexes>
+
 pub data ReplacedIndexes { train: store.Index<Text> }
 
 pub ReplacedIndexes is store.Indexes<(Text, Int), Sale> {
@@ -131,7 +136,7 @@ pub type State {
   pub payments: store.Table<Text, Payment, store.InMemory, PaymentIndexes> = store.Table(),
 
   // Each ticket's latest sale, and then its earlier ones, by ticket and version.
-  pub sales: store.Table<Text, Sale, store.InMemory, SaleIndexes> = store.Table(),
+  pub sales: Sales = store.Table(),
   pub replaced: store.Table<(Text, Int), Sale, store.InMemory, ReplacedIndexes> = store.Table(),
 }
 

@@ -95,11 +95,26 @@ export query list(staff: Staff, db: State) -> List<Shortfall> {
     }
   }
 
+  // Each has its check, and is held just when the sales contradict it.
+  claim if succeeds {
+    every row in result {
+      row.top_up.checked.check == checks.check_of(db, row.summary.id)
+        and row.held_for.is_empty() == (row.top_up.checked.check is not :contradicted)
+    }
+  }
+
   user = access.claims_reader(staff)
   owed_more(db, user).map(id => shortfall_of(db, user, id))
 }
 
 fn shortfall_of(db: State, user: User, id: Str) -> Shortfall {
+  claim if db.is_valid() and db.claims.row(id) is not none and access.may(user.role, :see_claims) {
+    succeeds
+  }
+
+  claim if succeeds { result.summary.id == id and result.top_up.claim_id == id }
+  claim if succeeds and db.is_valid() { result.summary.is_true_of(db) }
+
   (summary, finding) = (summarize(db, user, id), checks.of(db, user, id))
   top_up = TopUp {
     claim_id: summary.id,
@@ -118,10 +133,17 @@ export mutation pay(staff: Staff, edit db: State, edit tx: Tx, seen: Seen<List<T
   seen.check_unchanged(current)
   spec before = db.settlements
   for top_up in current {
-    // This is for the proof that every grant follows the log.
+    // This is for the proof that every grant follows the log and the sales.
     invariant every ticket: Text {
       if db.settlements.row(ticket) is some(settlement) and before.row(ticket) != settlement {
         state.follows_the_log(db, ticket, settlement)
+      }
+    }
+
+    invariant every ticket: Text {
+      if db.settlements.row(ticket) is some(settlement) and before.row(ticket) != settlement {
+        db.saved_claim(settlement.claim_id) is some(saved)
+          and not checks.is_contradicted(db.sales, saved.journey)
       }
     }
 

@@ -27,6 +27,8 @@ pub fn title_of(db: State, id: Str) -> Text {
 }
 
 pub fn all(db: State) -> List<Train> {
+  claim every train in result { db.trains.row(train.id) is not none }
+
   db.trains.all().map(row => Train { id: row.key(), service: row.value().service() })
 }
 
