@@ -38,9 +38,11 @@ pub fn add(edit router: backend.Router) {
   reset.add_routes(edit router)
   sales.add_routes(edit router)
   settling.add_routes(edit router)
-  together.add_routes(edit router)
   top_ups.add_routes(edit router)
   trains.add_routes(edit router)
+
+  // A clerk sends back each claim that they saw, and the usual limit would fit only about 7,000.
+  router.with(http.Options { max_body: 10_000_000 }, group => together.add_routes(edit group))
   backend.add_sign_out(edit router, database)
   router.background(() => account_mail.send_codes(database))
   router.background(() => account_mail.send_links(database))
