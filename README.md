@@ -1,8 +1,8 @@
 # Late at My Station
 
-A delay claims desk for a Kenyan intercity railway. Passengers claim with their ticket number, train, stop and fare. A controller keeps one log of train times, and sets the refund rates. Each claim waits for the time at its own stop, and then goes to a clerk with its amount worked out. If a time is corrected, the settled claims that are now owed more are listed for a top-up.
+A delay claims desk for a Kenyan intercity railway. Passengers claim with their ticket number, train, stop and fare. A controller keeps one log of train times, and sets the refund rates. Each claim waits for the time at its own stop, and then goes to a clerk with its amount worked out, and checked against the ticket sales. If a time is corrected, the settled claims that are now owed more are listed for a top-up.
 
-The app grants amounts and lists each day's payments. It doesn't move money, or check a ticket against a record of sales. [NOTES.md](NOTES.md) has the rules and the open questions.
+The app grants amounts and lists each day's payments. It doesn't move money. [NOTES.md](NOTES.md) has the rules and the open questions.
 
 ## What the log accepts
 
@@ -11,6 +11,32 @@ These limits apply to first entries and to corrections. Times that are already s
 - An arrival is refused if it's in the future, more than 2 hours early or more than 72 hours late.
 - It's refused if it's from before that day's departure, unless its scheduled time differs from the timetable's, as on a one-off early run.
 - The controller is asked first if it's 6 hours late or more. They're also asked if it's over 30 minutes early, since it may be a day late.
+
+## Ticket sales
+
+A controller or an admin loads a CSV file under Sales, with up to 5,000 sales and 10 MB. Staff see each day's counts there, and look up a ticket.
+
+    ticket,train,day,to,fare,name
+    KR1001,N2,2027-02-27,Voi,700,Amina Zawadi Hassan
+    kr-1002,n2,2027-02-27,nairobi,1500,"MWANGI, BARAKA"
+    KR1003,N2,2027-02-27,Nairobi,1500,Chebet Koech
+    KR1004,N2,2027-02-27,Voi,700,Daudi Were
+    KR1005,N2,2027-02-26,Voi,700,Esther Njeri
+
+The columns may be in any order, and others are ignored. The day is when the train leaves, and that day's train has to stop at "to". A fare may be written 1500, 1,500 or 1500.00. Semicolons and Excel's plain CSV work too, but save as "CSV UTF-8" if names have letters such as ũ. One bad row or repeated ticket refuses the file, and the first 20 are named. A row replaces its ticket's sale, and the earlier one is kept.
+
+Staff see the first of these checks that fits a claim. Passengers see none of it, though they do read a clerk's reason for a rejection.
+
+| Check | When | A clerk can |
+|-|-|-|
+| Contradicted | The ticket was sold for another train or day, or for less than the claimed fare. Or it has no sale, though that train has sales for that day | Only reject it. If it's settled, its grant stays and any top-up is held |
+| Unchecked | The ticket has no sale | Decide it alone |
+| Matches | The fare is the same, the stop is the sale's or an earlier one, and the claimant's name is two or more different words of the sale's | Decide it alone, or settle it with the rest of its train |
+| Check by hand | Anything else, such as a parent claiming for a child | Decide it alone |
+
+**A matching name doesn't prove who someone is.** People choose their own names when they join, so anyone who has seen a ticket can make a claim that matches it.
+
+The desk lists each train and day with claims to settle together. Those are the ready claims that match, are worth something, aren't the clerk's own, and are their ticket's only claim. If any has changed since the clerk looked, none is settled.
 
 ## Starting it
 
@@ -31,7 +57,9 @@ Open http://127.0.0.1:8081 and sign in as that admin. Add a train under Timetabl
 - Only a clerk or an admin decides a claim, and never their own. Nor do they settle or reject any claim for a ticket that they have an open claim for. Only its passenger makes or withdraws it. What it says never changes, and once settled, rejected or withdrawn, it stays so.
 - Only a controller or an admin changes timetables, times and rates. A corrected time stays in the log, with its reason.
 - No arrival is logged or corrected to over 2 hours early or over 72 hours late, or to before that day's departure while it has the timetable's scheduled time. The check for this objects to nothing else. That the forms make it before they ask a question is only tested.
-- Each payment, closed claim, logged time, timetable and scale of rates names who saved it, and when.
+- Nothing is settled or topped up on a claim while the sales contradict it.
+- Only a controller or an admin loads a sale. No sale is removed, one that's replaced is kept as it was, and the train of either can't be removed.
+- Each payment, closed claim, sale, logged time, timetable and scale of rates names who saved it, and when.
 - Every settled claim has its settlement, every settlement has its claim, and every claim's train exists. The proofs about lists rest on this.
 
 **What a journey is worth.**
@@ -43,16 +71,22 @@ Open http://127.0.0.1:8081 and sign in as that admin. Add a train under Timetabl
 - Editing a timetable from a day on leaves each earlier day on which the train still runs with its departure, stops and times. An edit that names no day leaves them on every such day. Neither touches the log, the rates, the claims or another train, so no claim's amount changes. That the log and the screens ask for the right day's timetable is only tested.
 - Two ticket numbers are read as one exactly when they have the same letters and digits in the same order, whatever the case. Any 4 to 20 of those are accepted, with any spaces, hyphens and slashes. That a new claim's number is read this way is only tested.
 
+**Checks, and settling together.**
+
+- A claim gets the first check that fits it, from the latest sales. Whether its name matches, and whether its stop is an earlier one, are only tested.
+- When a clerk settles claims together, each that they confirmed is settled in their name, for what it's assessed at, which is the amount that they saw. No other claim changes. Each was ready, matched, was worth something, wasn't theirs, and was its ticket's only claim. That every such claim is offered, and the desk's numbers and totals, are only tested. That a refusal saves nothing rests on Stet's store, and is tested.
+
 **What the server answers.** These stop at a query's result, so what the page draws from it is only tested.
 
 - A claim's journey, stage, assessment and granted amount are the saved and assessed ones, in a passenger's list, on the claim's screen, at the desk and under "Owed more".
+- The desk, "Owed more" and a claim's screen give staff the claim's check, and "Owed more" marks as held just the contradicted ones. The sale and the differences that are shown with it are only tested.
 - "Owed more" has every settled claim that's now worth more than it was granted, and no other. Each has that stage and both amounts. Its query refuses no member of staff.
 - The desk's ready pile has just the undecided claims that have an amount, and its waiting pile just those that don't. Picking the pile that was asked for, and its order, search and pages, are only tested.
-- A passenger's list has all their claims and nobody else's. A claim's screen sends a passenger only their own, and lists no other claim for its ticket.
+- A passenger's list has all their claims and nobody else's. A claim's screen sends a passenger only their own, lists no other claim for its ticket, and has no check or sale.
 - Each payment in a claim's history went to that claim, and has its saved amount, delay and percentage. That none is left out is only tested.
 - Apart from `State.rules`, one function can look inside a saved claim, and it does so only for the claim's passenger and for staff. That doesn't cover who made a claim, its ticket, its stop or its payments, which are also saved outside it.
 
-The proofs take Stet's store, its sign-in and its calendar on trust, and say nothing of a call that panics. They can't tell whether a logged time or a fare is true, or whether two accounts are one person.
+The proofs take Stet's store, its sign-in and its calendar on trust, and say nothing of a call that panics. They can't tell whether a logged time, a fare or a sale is true, or whether two accounts are one person.
 
 ## What's checked at run time
 
@@ -61,21 +95,22 @@ The proofs take Stet's store, its sign-in and its calendar on trust, and say not
 
 ## What's only tested
 
-- That a proper claim or decision is accepted, the counts and alerts that staff see, and each day's payments. src/model.tests compares these and the lists of claims with a plain model. Its random steps cover two trains and two days, changes to the rates, the timetables and both times, a clerk's own claims, withdrawals and restarts.
-- That no reply tells a passenger what a corrected time was or why it changed, or anything of another's claim except that its ticket has been settled. src/access.tests plays each scene with two different secrets, and compares the replies. It doesn't compare how long they take.
+- That a proper claim or decision is accepted, the counts and alerts that staff see, and each day's payments. src/model.tests compares these and the lists of claims with a plain model. Its random steps cover two trains and two days, changes to the rates, the timetables, both times and the sales, settling together, a clerk's own claims, withdrawals and restarts.
+- That no reply tells a passenger anything from the sales, what a corrected time was or why it changed, or anything of another's claim except that its ticket has been settled. src/access.tests plays each scene with two different secrets, and compares the replies. It doesn't compare how long they take.
+- Reading a file of sales, loading it whole or not at all, and the counts and sales that staff see.
 - That the log refuses a time in the future or a scheduled time on the wrong day, the questions that it asks, and the times and percentages that it shows for a train's stops.
 - That an edit to a timetable saves the times that were typed, warns about past days, and keeps the stops that are in use. That a clerk isn't offered a decision that they'd be refused.
 - That a clerk's decision is stopped if what it depends on has changed since they looked.
 - Several people acting at once, other screens that are out of date, lost replies, crashes and restarts.
 - The other rules for timetables, accounts, and all that the page shows.
 
-test/busy_season.py runs 2,000 claims through the built server, on a train that's retimed 100 times with 50 stops. Run by hand with 50,000, finding those that are owed more took about 100 ms. That list isn't sent in pages, so it took about a second when all of them were.
+test/busy_season.py runs 2,000 claims through the built server, on a train that's retimed 100 times with 50 stops. Run by hand with 50,000, finding those that are owed more took about 100 ms. That list isn't sent in pages, so it took about a second when all of them were. The script also loads 5,000 sales and settles 1,500 claims together, which took about 0.1 s and 0.4 s.
 
 ## Reading the code
 
-Start with src/state.stet and src/rules.stet for the data and its rules, share/service.stet for which times a day's train has, src/assessment.stet for what a journey is worth, and src/access.stet for who may do what. The other files in src/ export what the screens in site/src/ call.
+Start with src/state.stet and src/rules.stet for the data and its rules, share/service.stet for which times a day's train has, src/assessment.stet for what a journey is worth, src/checks.stet for how it compares with the sales, and src/access.stet for who may do what. The other files in src/ export what the screens in site/src/ call.
 
-The page uses Stet's look, data tables, dialogs, menus, tabs, toasts and icons. It leaves out the combobox, since a day has few trains and stops, and a phone's own picker suits them.
+The page uses Stet's look, data tables, dialogs, menus, tabs, toasts, uploads and icons. It leaves out the combobox, since a day has few trains and stops, and a phone's own picker suits them.
 
 ## Putting it online
 Stet's pages are experimental, and `stet doc KNOWN.pages` lists their known bugs.
