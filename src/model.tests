@@ -11,7 +11,7 @@ import ../share/refunds { Scale, scale_of, usual_scale }
 import ../share/timetable { Stop, Timetable, night_train }
 import ./checks { Check, Checked }
 import ./claims { NewClaim }
-import ./desk { Pile }
+import ./desk { DeskRow, Pile }
 import ./details
 import ./log
 import ./main { play }
@@ -407,16 +407,24 @@ fn compare_owed_more(model: Model, world: World) {
   expect world.clerk.send(Server.top_ups.count()) == owed.size
 }
 
-fn World.pile(self, pile: Pile) -> List<Shown> {
-  @clerk.send(Server.desk.list(pile, Query { page_size: 100 })).rows.map(it => shown(it.summary))
+fn World.rows(self, pile: Pile) -> List<DeskRow> {
+  first = @clerk.send(Server.desk.list(pile, Query { page_size: 100 }))
+  var rows = copy first.rows
+  for page in 2..=first.total.ceil_div(100) {
+    rows += @clerk.send(Server.desk.list(pile, Query { page, page_size: 100 })).rows
+  }
+
+  rows
 }
+
+fn World.pile(self, pile: Pile) -> List<Shown> { @rows(pile).map(it => shown(it.summary)) }
 
 fn compare_desk(model: Model, world: World) {
   ready = model.at_stages([:ready])
   waiting = model.at_stages([:waiting_for_time, :waiting_for_rates])
   expect world.pile(:ready) == model.shown(ready)
   expect world.pile(:waiting) == model.shown(waiting)
-  everything = world.clerk.send(Server.desk.list(:everything, Query { page_size: 100 })).rows
+  everything = world.rows(:everything)
   expect everything.map(it => shown(it.summary)) == model.shown(model.claims.reversed())
   expect everything.map(it => it.summary.may_decide)
     == model.claims.reversed().map(it => model.may_decide(it))
