@@ -147,6 +147,7 @@ fn pry(passenger: TestClient, line: Railway, claim_id: Str) {
   renumbering = Edit.of(saved, Service { initial: renumbered })
   later = Edit.of(times, voi_times("2027-02-28 03:00"))
   assessment = Assessment { times, percent: 50, worth: 350 }
+  offer = Offer { claim_id, assessment, other_claims: 1 }
   grounds = Grounds { claim_id, times, assessment, other_claims: 1, other_open_claims: 1 }
   for (outsider, refusal) in [(copy passenger, 403), (anonymous(), 401)] {
     _ = outsider.post_call(Server.log.run(id, saturday))
@@ -155,16 +156,13 @@ fn pry(passenger: TestClient, line: Railway, claim_id: Str) {
       outsider.post_call(Server.top_ups.count_on_run(id, saturday)),
       outsider.post_call(Server.log.record(line.stop("Emali"), times)),
       outsider.post_call(Server.log.correct(line.stop("Voi"), later, "I say so")),
-      outsider.post_call(Server.settling.settle(Seen.of(Offer {
-        claim_id,
-        assessment,
-        other_claims: 1,
-      }))),
+      outsider.post_call(Server.settling.settle(Seen.of(offer))),
       outsider.post_call(Server.settling.reject(Seen.of(grounds), "No")),
       outsider.post_call(Server.sales.of_ticket("KR1001")),
       outsider.post_call(Server.sales.on_day(saturday)),
       outsider.post_call(loading(file_of(sample_rows))),
       outsider.post_call(Server.together.on_run(id, saturday)),
+      outsider.post_call(Server.together.settle(Seen.of([offer]))),
       outsider.post_call(Server.trains.add(renumbered)),
       outsider.post_call(Server.trains.update(id, saturday, renumbering, none)),
       outsider.post_call(Server.trains.remove(Seen.of(Train { id, service: saved }))),

@@ -124,23 +124,23 @@ test "two controllers load sales for one ticket at once, and both are kept" with
   })
 }
 
-fn drop_file(tab: BrowserTab, name: Str, rows: [Text]) {
+fn choose_file(tab: BrowserTab, name: Str, rows: [Text]) {
   tab.add_file(name, "text/csv", file_of(rows).bytes)
-  tab.drop_files(css(".drop-zone"), [name])
+  tab.type(css("input[type=file]"), name)
 }
 
 test "a controller is shown a file's bad lines, and then loads the mended one"
     with scenarios, test_tabs {
   play(() => {
     tab = open_railway().controller.open_tab("/sales?day={saturday}")
-    drop_file(tab, "bad.csv", List.filled_by(21, i => "KR10{10 + i},N2,{saturday},Kisumu,700,A"))
+    choose_file(tab, "bad.csv", List.filled_by(21, i => "KR10{10 + i},N2,{saturday},Kisumu,700,A"))
     for line in 2..=21 {
       expect tab.screen().contains("Line {line}: N2 doesn't stop at \"Kisumu\"")
     }
 
     expect tab.screen().contains("And 1 more line.") and column(tab, 2) == ["0"]
 
-    drop_file(tab, "sales.csv", sample_rows)
+    choose_file(tab, "sales.csv", sample_rows)
     expect tab.is_visible("Loaded sales.csv: 5 new, 0 changed and 0 unchanged.")
     expect not tab.screen().contains("Nothing was loaded")
     expect column(tab, 1) == ["N2 Night Express"] and column(tab, 2) == ["4"]
@@ -148,7 +148,7 @@ test "a controller is shown a file's bad lines, and then loads the mended one"
     expect column(tab, 2) == ["1"]
 
     tab.set_network(:lost_reply(1))
-    drop_file(tab, "more.csv", [sample_rows[0].replace("700", "900")] + sample_rows[1..3])
+    choose_file(tab, "more.csv", [sample_rows[0].replace("700", "900")] + sample_rows[1..3])
     wait(45s)
     expect tab.is_visible("Loaded more.csv: 0 new, 1 changed and 2 unchanged.")
   })
