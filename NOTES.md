@@ -2,11 +2,9 @@
 
 ## Open questions
 
-- **Should a timetable have to keep a day or a stop that has only sales?** It needn't, since no sale
-  can be removed, and a coming train could then never be cancelled. The sales stay as they are. If a
-  new timetable takes over the number, its claims are contradicted until the file is loaded again.
-- **What if a day's sales come in several files?** Once a train has one sale for a day, each of its
-  claims that has none is contradicted, and a clerk could reject it before the rest are loaded.
+- **Should a passenger be told that their claim is on hold?** They aren't, since a hold shows that
+  the sales contradict the claim, and rule 18 forbids that. They read "Ready for a clerk" or "Owed
+  more", with the amount, so they may be waiting for money that a clerk can't grant.
 
 ## Rules that always hold
 
@@ -47,6 +45,13 @@ Sales
 19. No sale is removed, and nor is its train. One that's replaced is kept. Each names who loaded it,
     and when.
 20. A file of sales is loaded whole or not at all.
+
+Holds
+
+21. To staff, a claim that would be "Ready for a clerk" or "Owed more", but is contradicted, is "On
+    hold". Nobody sets or lifts a hold: it follows the latest sales, log and rates.
+22. Each undecided claim is in just one of the desk's Ready, On hold and Waiting tabs.
+23. No claim in the Ready tab, or in the menu's "Owed more" count, is contradicted.
 
 ## Other rules
 
@@ -102,9 +107,20 @@ Sales
   latest sale does is unchanged, and that sale keeps who loaded it and when.
 - A sale belongs to the train that had its number on that day when it was loaded. Only a ticket's
   latest sale is counted or checked against, though a replaced one also keeps its train from removal.
+- A timetable may drop a day or a stop that has only sales, and the sales stay as they are. If a new
+  timetable takes over the number, its claims are contradicted until the file is loaded again.
+- A claim is checked against whichever sales have been loaded so far.
 - In a name, an apostrophe is dropped and other punctuation parts words. So Ng'ang'a is one word,
   the same as Nganga, and Mary-Jane is two. Accents count.
 - A stop is earlier than the sale's if that day's timetable has it due earlier. If the timetable no
   longer has the sale's stop, the claim is checked by hand.
 - The claims to settle together stay as they were when the clerk opened them, until they ask for the
   new list or try to settle. A claim has changed if its times have, even if its amount hasn't.
+- An undecided claim that's on hold shows no amount, except in its working. It can still be rejected
+  or withdrawn, and still contests its ticket. A settled one shows what it was granted.
+- The desk's On hold tab has only undecided claims, oldest first. "Next claim" skips them.
+- "Owed more" lists held claims with their reasons, and its heading counts and totals them apart. The
+  train log's alert leaves them out.
+- Staff see a hold on their own claims too, as they see its check.
+- The menu's "Owed more" count is taken every 30 seconds, and when that person tops up, corrects a
+  time or loads sales. So someone else's change can take that long to reach it.
