@@ -133,6 +133,7 @@ test "a controller is shown a file's bad lines, and then loads the mended one"
     with scenarios, test_tabs {
   play(() => {
     tab = open_railway().controller.open_tab("/sales?day={saturday}")
+    expect tab.screen().contains("Put all of a train's sales for a day in one file.")
     choose_file(tab, "bad.csv", List.filled_by(21, i => "KR10{10 + i},N2,{saturday},Kisumu,700,A"))
     for line in 2..=21 {
       expect tab.screen().contains("Line {line}: N2 doesn't stop at \"Kisumu\"")

@@ -77,6 +77,9 @@ view Loader() {
     <p class="muted">
       "A CSV file of up to 5,000 sales, whose header names ticket, train, day, to, fare and name. The day is when the train leaves, as 2027-02-27. A row replaces its ticket's earlier sale."
     </p>
+    <p class="muted">
+      "Put all of a train's sales for a day in one file. Claims are checked against the sales loaded so far, so a ticket that's left for a later file looks unsold."
+    </p>
     <div class="row">
       <uploads.FileButton
         class="primary"
