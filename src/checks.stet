@@ -77,10 +77,16 @@ pub fn of(db: State, user: User, id: Str) -> Finding {
   compare(db, found.saved.journey, account.name_of(db, found.passenger_id))
 }
 
+pub fn bar_payment(db: State, journey: Journey) -> Bool {
+  claim result == is_contradicted(db.sales, journey)
+
+  not contradictions_of(db, journey).is_empty()
+}
+
 pub fn refuse_if_contradicted(db: State, journey: Journey) {
   claim fails == is_contradicted(db.sales, journey)
 
-  if not contradictions_of(db, journey).is_empty() {
+  if bar_payment(db, journey) {
     fail calls.invalid(
       "The sales contradict the claim for ticket {journey.ticket}, so it can't be paid."
     )

@@ -109,7 +109,9 @@ test "staff see each claim's check at the desk, and its sale on its screen"
       ((ticket, fare)) => amina.send(line.claim_for(ticket, "Voi", fare))
     )
     tab = clerk().open_tab("/desk")
-    expect column(tab, 5) == ["Matches", "Contradicted", "Check by hand"]
+    expect column(tab, 5) == ["Matches", "Check by hand"]
+    tab.click("On hold (1)")
+    expect column(tab, 5) == ["Contradicted"]
     tab.visit("/claim/{ids[1]}")
     expect tab.texts(css(".sale-check p"))
       == ["MWANGI, BARAKA · KSh 1,500", "N2 Night Express · Sat 27 Feb 2027 · to Nairobi"]

@@ -51,7 +51,7 @@ fn check_unclaimed(db: State, user: User, ticket: Str) {
 export query mine(user: User, db: State) -> List<Summary> {
   claim if db.is_valid() { succeeds }
   claim if succeeds and db.is_valid() {
-    every summary in result { summary.is_true_of(db) }
+    every summary in result { summary.is_true_of(db, user) }
   }
 
   claim if succeeds {

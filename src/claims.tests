@@ -182,12 +182,14 @@ test "My claims says whether an amount has been granted" with scenarios, test_ta
 test "at every stage, My claims calls an amount granted just when it was paid"
     with scenarios, test_tabs {
   stage = each(Stage.all)
+  is_held = stage is :on_hold
   play(() => {
-    (line, amina, wanjiru) = (open_railway(), joined("amina"), clerk())
+    (line, wanjiru) = (open_railway(), clerk())
+    amina = if is_held { clerk("amina") } else { joined("amina") }  // Only staff see a hold.
     id = amina.send(line.claim_for("KR1001", "Voi", 700))
     if stage is not :waiting_for_time { line.arrive("Voi", "2027-02-28 00:20") }
     match stage {
-      :waiting_for_time | :ready => {}
+      :waiting_for_time | :ready | :on_hold => {}
       :waiting_for_rates =>
         line.controller.send(Server.rates.remove(calls.Seen.of(amina.send(Server.rates.list())[0])))
       :settled | :owed_more => wanjiru.send(settlement_of(wanjiru, id))
@@ -199,6 +201,7 @@ test "at every stage, My claims calls an amount granted just when it was paid"
     }
 
     if stage is :owed_more { line.correct("Voi", "2027-02-28 02:00") }
+    if is_held { _ = line.load(["KR1001,N2,{saturday},Voi,600,Amina Hassan"]) }
     expect latest_claim(amina).stage == stage
     paid = amounts_paid(amina, id)
     expect amina.open_tab("/my-claims").texts(css(".stub > *"))[1..]

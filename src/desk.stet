@@ -9,25 +9,29 @@ import ./access
 import ./account
 import ./checks { Check }
 import ./state { State }
-import ./summaries { Summary, is_ready, summarize }
+import ./summaries { Summary, is_assessed, is_contradicted, summarize }
 
-pub type Pile = ready | waiting | everything
+pub type Pile = ready | on_hold | waiting | everything
 
 pub data DeskRow { summary: Summary, check: Check, is_contested: Bool }
 
 pub DeskRow is fields.Fields
 
-pub data Workload { ready: Int, waiting: Int }
+pub data Workload { ready: Int, on_hold: Int, waiting: Int }
 
 export query workload(staff: Staff, db: State) -> Workload {
   open = open_claims(db, access.claims_reader(staff))
-  Workload { ready: open.count(it => it.stage is :ready), waiting: open.count(is_waiting) }
+  Workload {
+    ready: open.count(it => it.stage is :ready),
+    on_hold: open.count(it => it.stage is :on_hold),
+    waiting: open.count(is_waiting),
+  }
 }
 
 // Open claims are listed oldest first, so that they're answered in turn.
 export query list(staff: Staff, db: State, pile: Pile, query: Query) -> ServerPage<DeskRow> {
   claim if succeeds and db.is_valid() {
-    every row in result.rows { row.summary.is_true_of(db) }
+    every row in result.rows { row.summary.is_true_of(db, User.of_staff(staff)) }
   }
 
   claim if succeeds {
@@ -43,11 +47,11 @@ export query list(staff: Staff, db: State, pile: Pile, query: Query) -> ServerPa
 }
 
 fn row_for(db: State, user: User, id: Str) -> DeskRow {
-  claim if succeeds and db.is_valid() { result.summary.is_true_of(db) }
+  claim if succeeds and db.is_valid() { result.summary.is_true_of(db, user) }
   claim if succeeds { result.check == checks.check_of(db, result.summary.id) }
 
   summary = summarize(db, user, id)
-  is_undecided = summary.stage is :ready or is_waiting(summary)
+  is_undecided = summary.stage is :ready | :on_hold or is_waiting(summary)
   DeskRow {
     summary,
     check: checks.of(db, user, id).checked.check,
@@ -57,8 +61,9 @@ fn row_for(db: State, user: User, id: Str) -> DeskRow {
 
 spec fn belongs_in(db: State, pile: Pile, id: Str) -> Bool {
   match pile {
-    :ready => is_ready(db, id)
-    :waiting => summaries.is_undecided(db, id) and not is_ready(db, id)
+    :ready => is_assessed(db, id) and not is_contradicted(db, id)
+    :on_hold => is_assessed(db, id) and is_contradicted(db, id)
+    :waiting => summaries.is_undecided(db, id) and not is_assessed(db, id)
     :everything => db.claims.row(id) is not none
   }
 }
@@ -71,6 +76,7 @@ fn ids_in(db: State, user: User, pile: Pile) -> List<Text> {
 
   match pile {
     :ready => open_claims(db, user).filter(it => it.stage is :ready).map(it => it.id)
+    :on_hold => open_claims(db, user).filter(it => it.stage is :on_hold).map(it => it.id)
     :waiting => open_claims(db, user).filter(is_waiting).map(it => it.id)
     :everything => db.claims.all().reversed().keys()
   }
@@ -101,6 +107,7 @@ fn open_claims(db: State, user: User) -> List<Summary> {
   claim if succeeds and db.is_valid() {
     every summary in result {
       (summary.stage is :ready) == belongs_in(db, :ready, summary.id)
+        and (summary.stage is :on_hold) == belongs_in(db, :on_hold, summary.id)
         and is_waiting(summary) == belongs_in(db, :waiting, summary.id)
     }
   }

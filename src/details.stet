@@ -26,7 +26,9 @@ pub data Details {
 }
 
 export query of(user: User, db: State, id: Text) -> Details {
-  claim if succeeds and db.is_valid() { result.summary.id == id and result.summary.is_true_of(db) }
+  claim if succeeds and db.is_valid() {
+    result.summary.id == id and result.summary.is_true_of(db, user)
+  }
 
   // A passenger gets only their own claim, and isn't told of any other for its ticket.
   claim if succeeds and roles.with_rank(user.role) is :passenger {

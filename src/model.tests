@@ -139,6 +139,7 @@ fn Model.goes_together(self, made: ModelClaim) -> Bool {
     and @claims.count(it => it.ticket == made.ticket) == 1
 }
 
+// What a passenger is told.
 fn Model.stage(self, made: ModelClaim) -> Stage {
   if made.ended is some(stage) { return stage }
   if made.granted() is some(granted) {
@@ -150,8 +151,15 @@ fn Model.stage(self, made: ModelClaim) -> Stage {
   if @worth(made) is none { :waiting_for_rates } else { :ready }
 }
 
+fn Model.staff_stage(self, made: ModelClaim) -> Stage {
+  match (@stage(made), @check(made)) {
+    (:ready, :contradicted) => :on_hold
+    (stage, _) => stage
+  }
+}
+
 fn Model.at_stages(self, stages: [Stage]) -> List<ModelClaim> {
-  @claims.filter(it => stages.has(@stage(it)))
+  @claims.filter(it => stages.has(@staff_stage(it)))
 }
 
 fn Model.top_up(self, made: ModelClaim) -> TopUp {
@@ -394,9 +402,10 @@ fn shown(summary: Summary) -> Shown {
   Shown { id: summary.id, stage: summary.stage, worth, granted: summary.granted }
 }
 
-fn Model.shown(self, claims_made: [ModelClaim]) -> List<Shown> {
+fn Model.shown(self, claims_made: [ModelClaim], is_staff: Bool = true) -> List<Shown> {
   claims_made.map(it => {
-    Shown { id: it.id, stage: @stage(it), worth: @worth(it)?.amount, granted: it.granted() }
+    stage = if is_staff { @staff_stage(it) } else { @stage(it) }
+    Shown { id: it.id, stage, worth: @worth(it)?.amount, granted: it.granted() }
   })
 }
 
@@ -420,9 +429,10 @@ fn World.rows(self, pile: Pile) -> List<DeskRow> {
 fn World.pile(self, pile: Pile) -> List<Shown> { @rows(pile).map(it => shown(it.summary)) }
 
 fn compare_desk(model: Model, world: World) {
-  ready = model.at_stages([:ready])
+  (ready, held) = (model.at_stages([:ready]), model.at_stages([:on_hold]))
   waiting = model.at_stages([:waiting_for_time, :waiting_for_rates])
   expect world.pile(:ready) == model.shown(ready)
+  expect world.pile(:on_hold) == model.shown(held)
   expect world.pile(:waiting) == model.shown(waiting)
   everything = world.rows(:everything)
   expect everything.map(it => shown(it.summary)) == model.shown(model.claims.reversed())
@@ -430,7 +440,8 @@ fn compare_desk(model: Model, world: World) {
     == model.claims.reversed().map(it => model.may_decide(it))
   expect everything.map(it => it.check) == model.claims.reversed().map(it => model.check(it))
   workload = world.clerk.send(Server.desk.workload())
-  expect (workload.ready, workload.waiting) == (ready.size, waiting.size)
+  expect (workload.ready, workload.on_hold, workload.waiting)
+    == (ready.size, held.size, waiting.size)
 }
 
 fn compare_together(model: Model, world: World) {
@@ -467,7 +478,8 @@ fn compare_log_alerts(model: Model, world: World) {
 fn compare_money(model: Model, world: World) {
   for number, passenger in world.passengers {
     own = model.claims.filter(it => it.passenger == number).reversed()
-    expect passenger.send(Server.claims.mine()).map(shown) == model.shown(own)
+    expect passenger.send(Server.claims.mine()).map(shown)
+      == model.shown(own, is_staff: number == the_clerk)
     for made in own {
       grants = passenger.send(Server.details.of(made.id)).grants
       expect grants.map(it => Paid { amount: it.amount, delay: it.delay, percent: it.percent })

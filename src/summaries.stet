@@ -5,6 +5,8 @@ import ../share/arrival { TrainStop }
 import ./access { Opened }
 import ./account
 import ./assessment { Assessment, assess }
+import ./checks
+import ./roles
 import ./state { Claim, State }
 import ./trains
 
@@ -12,6 +14,7 @@ pub type Stage =
   | waiting_for_time
   | waiting_for_rates
   | ready
+  | on_hold
   | settled
   | owed_more
   | duplicate
@@ -41,7 +44,8 @@ pub spec fn is_undecided(db: State, id: Str) -> Bool {
     and db.settlements.row(saved.journey.ticket) is none
 }
 
-pub spec fn is_ready(db: State, id: Str) -> Bool {
+// It's undecided and has an amount, so it's either ready or on hold.
+pub spec fn is_assessed(db: State, id: Str) -> Bool {
   is_undecided(db, id)
     and db.saved_claim(id) is some(saved)
     and assess(db, saved.journey) is not none
@@ -55,14 +59,20 @@ pub spec fn is_owed_more(db: State, id: Str) -> Bool {
     and assessed.worth > settlement.granted
 }
 
+pub spec fn is_contradicted(db: State, id: Str) -> Bool {
+  db.saved_claim(id) is some(saved) and checks.is_contradicted(db.sales, saved.journey)
+}
+
 // What each stage tells whoever reads it.
-spec fn is_at_stage(db: State, id: Str, stage: Stage) -> Bool {
+spec fn is_at_stage(db: State, reader: User, id: Str, stage: Stage) -> Bool {
   saved = db.saved_claim(id) else return false
+  sees_hold = roles.with_rank(reader.role) is not :passenger and is_contradicted(db, id)
   is_logged = db.arrivals.row(saved.journey.stop.key()) is not none
   match stage {
     :waiting_for_time => is_undecided(db, id) and not is_logged
-    :waiting_for_rates => is_undecided(db, id) and is_logged and not is_ready(db, id)
-    :ready => is_ready(db, id)
+    :waiting_for_rates => is_undecided(db, id) and is_logged and not is_assessed(db, id)
+    :ready => is_assessed(db, id) and not sees_hold
+    :on_hold => is_assessed(db, id) and sees_hold
     :settled => saved.status is :settled and not is_owed_more(db, id)
     :owed_more => is_owed_more(db, id)
     :duplicate => saved.status is :open and not is_undecided(db, id)
@@ -72,7 +82,7 @@ spec fn is_at_stage(db: State, id: Str, stage: Stage) -> Bool {
 }
 
 // Its journey, its stage and its amounts are the saved and assessed ones.
-pub spec fn Summary.is_true_of(self, db: State) -> Bool {
+pub spec fn Summary.is_true_of(self, db: State, reader: User) -> Bool {
   saved = db.saved_claim(@id) else return false
   (journey, settlement) = (saved.journey, db.settlements.row(saved.journey.ticket))
   @ticket == journey.ticket
@@ -80,7 +90,7 @@ pub spec fn Summary.is_true_of(self, db: State) -> Bool {
     and @fare == journey.fare
     and @made_at == saved.made_at
     and @assessment == assess(db, journey)
-    and is_at_stage(db, @id, @stage)
+    and is_at_stage(db, reader, @id, @stage)
     and if settlement is some(own) and own.claim_id == @id {
       @granted == Int(own.granted)
     } else {
@@ -95,7 +105,7 @@ pub fn summarize(db: State, user: User, id: Str) -> Summary {
   }
 
   claim if succeeds { result.id == id }
-  claim if succeeds and db.is_valid() { result.is_true_of(db) }
+  claim if succeeds and db.is_valid() { result.is_true_of(db, user) }
 
   Opened { passenger_id, saved, .. } = access.find_claim(db, user, id)
   journey = saved.journey
@@ -114,16 +124,17 @@ pub fn summarize(db: State, user: User, id: Str) -> Summary {
     stop: journey.stop,
     fare: journey.fare,
     made_at: saved.made_at,
-    stage: stage_of(db, saved, assessed, granted),
+    stage: stage_of(db, user, saved, assessed, granted),
     assessment: assessed,
     granted,
     may_decide: access.may_decide(db, user, passenger_id, journey.ticket),
   }
 }
 
-fn stage_of(db: State, saved: Claim, assessed: Assessment?, granted: Int?) -> Stage {
+fn stage_of(db: State, user: User, saved: Claim, assessed: Assessment?, granted: Int?) -> Stage {
   match saved.status {
     :open if db.settlements.has(saved.journey.ticket) => :duplicate
+    :open if assessed is not none and is_shown_held(db, user, saved) => :on_hold
     :open if assessed is not none => :ready
     :open if db.arrivals.has(saved.journey.stop.key()) => :waiting_for_rates
     :open => :waiting_for_time
@@ -132,4 +143,9 @@ fn stage_of(db: State, saved: Claim, assessed: Assessment?, granted: Int?) -> St
     :rejected(_) => :rejected
     :withdrawn => :withdrawn
   }
+}
+
+// A hold would tell a passenger what the sales say, so only staff are shown one.
+fn is_shown_held(db: State, user: User, saved: Claim) -> Bool {
+  access.may(user.role, :see_claims) and checks.bar_payment(db, saved.journey)
 }

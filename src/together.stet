@@ -28,7 +28,7 @@ spec fn qualifies(db: State, user: User, offer: Offer) -> Bool {
   id = offer.claim_id
   journey = db.saved_claim(id)?.journey else return false
   access.may(user.role, :decide_claims)
-    and summaries.is_ready(db, id)
+    and summaries.is_assessed(db, id)
     and checks.check_of(db, id) == Check.matches
     and assess(db, journey) == offer.assessment
     and offer.assessment.worth > 0

@@ -86,7 +86,7 @@ export query list(staff: Staff, db: State) -> List<Shortfall> {
   // Each says so, and offers just the difference.
   claim if succeeds and db.is_valid() {
     every row in result {
-      row.summary.is_true_of(db)
+      row.summary.is_true_of(db, User.of_staff(staff))
         and row.summary.stage is :owed_more
         and row.top_up.claim_id == row.summary.id
         and row.summary.granted == row.top_up.granted
@@ -113,7 +113,7 @@ fn shortfall_of(db: State, user: User, id: Str) -> Shortfall {
   }
 
   claim if succeeds { result.summary.id == id and result.top_up.claim_id == id }
-  claim if succeeds and db.is_valid() { result.summary.is_true_of(db) }
+  claim if succeeds and db.is_valid() { result.summary.is_true_of(db, user) }
 
   (summary, finding) = (summarize(db, user, id), checks.of(db, user, id))
   top_up = TopUp {

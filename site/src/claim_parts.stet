@@ -6,6 +6,7 @@ table label_of(stage: Stage) -> Str {
   :waiting_for_time  => "Waiting for the time"
   :waiting_for_rates => "Waiting for rates"
   :ready             => "Ready for a clerk"
+  :on_hold           => "On hold"
   :settled           => "Settled"
   :owed_more         => "Owed more"
   :duplicate         => "Settled on another claim"
@@ -14,11 +15,11 @@ table label_of(stage: Stage) -> Str {
 }
 
 table tone_of(stage: Stage) -> Literal {
-  :waiting_for_time or :waiting_for_rates => "warning"
-  :ready or :owed_more                    => "hue-1"
-  :settled                                => "success"
-  :rejected                               => "danger"
-  :duplicate or :withdrawn                => "muted"
+  :waiting_for_time or :waiting_for_rates or :on_hold => "warning"
+  :ready or :owed_more     => "hue-1"
+  :settled                 => "success"
+  :rejected                => "danger"
+  :duplicate or :withdrawn => "muted"
 }
 
 pub view StageBadge(stage: Stage) {
@@ -26,7 +27,7 @@ pub view StageBadge(stage: Stage) {
 }
 
 pub fn is_undecided(stage: Stage) -> Bool {
-  stage is :waiting_for_time | :waiting_for_rates | :ready
+  stage is :waiting_for_time | :waiting_for_rates | :ready | :on_hold
 }
 
 // What has been granted, or else what a clerk is about to be offered.

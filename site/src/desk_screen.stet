@@ -10,6 +10,7 @@ import ./together_screen { Batches }
 
 table when_empty(pile: Pile) -> Str {
   :ready      => "No claim is ready. Each one appears here once its arrival is logged."
+  :on_hold    => "No undecided claim is on hold."
   :waiting    => "No claim is waiting for the log."
   :everything => "Nobody has made a claim yet."
 }
@@ -59,6 +60,7 @@ view DeskScreen(
     view label(choice) {
       match choice {
         :ready => "Ready ({@workload.ready})"
+        :on_hold => "On hold ({@workload.on_hold})"
         :waiting => "Waiting ({@workload.waiting})"
         :everything => "All claims"
       }
