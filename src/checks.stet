@@ -77,7 +77,7 @@ pub fn of(db: State, user: User, id: Str) -> Finding {
   compare(db, found.saved.journey, account.name_of(db, found.passenger_id))
 }
 
-pub fn bar_payment(db: State, journey: Journey) -> Bool {
+pub fn sales_contradict(db: State, journey: Journey) -> Bool {
   claim result == is_contradicted(db.sales, journey)
 
   not contradictions_of(db, journey).is_empty()
@@ -86,7 +86,7 @@ pub fn bar_payment(db: State, journey: Journey) -> Bool {
 pub fn refuse_if_contradicted(db: State, journey: Journey) {
   claim fails == is_contradicted(db.sales, journey)
 
-  if bar_payment(db, journey) {
+  if sales_contradict(db, journey) {
     fail calls.invalid(
       "The sales contradict the claim for ticket {journey.ticket}, so it can't be paid."
     )

@@ -198,8 +198,10 @@ test "a contradicted claim keeps its grant, and its top-up is held until its sal
     expect tab.texts(css(".amount")) == ["KSh 225"]
       and tab.texts(css(".outcome button")) == ["Next claim"]
     tab.visit("/owed-more")
-    expect column(tab, 7)
-      == ["Contradicted Held. The ticket was sold for less than the claimed fare.", "Check by hand"]
+    expect column(tab, 7) == [
+      "Contradicted On hold. The ticket was sold for less than the claimed fare.",
+      "Check by hand",
+    ]
     tab.click("Top up 1 on this page")
     tab.click("Grant")
     expect ids.map(id => amounts_paid(amina, id)) == [[225], [175, 175]]

@@ -182,7 +182,7 @@ test "My claims says whether an amount has been granted" with scenarios, test_ta
 test "at every stage, My claims calls an amount granted just when it was paid"
     with scenarios, test_tabs {
   stage = each(Stage.all)
-  is_held = stage is :on_hold
+  is_held = stage is :on_hold | :top_up_on_hold
   play(() => {
     (line, wanjiru) = (open_railway(), clerk())
     amina = if is_held { clerk("amina") } else { joined("amina") }  // Only staff see a hold.
@@ -192,7 +192,7 @@ test "at every stage, My claims calls an amount granted just when it was paid"
       :waiting_for_time | :ready | :on_hold => {}
       :waiting_for_rates =>
         line.controller.send(Server.rates.remove(calls.Seen.of(amina.send(Server.rates.list())[0])))
-      :settled | :owed_more => wanjiru.send(settlement_of(wanjiru, id))
+      :settled | :owed_more | :top_up_on_hold => wanjiru.send(settlement_of(wanjiru, id))
       :duplicate => wanjiru.send(
         settlement_of(wanjiru, line.controller.send(line.claim_for("KR1001", "Voi", 900)))
       )
@@ -200,7 +200,7 @@ test "at every stage, My claims calls an amount granted just when it was paid"
       :withdrawn => amina.send(Server.claims.withdraw(id))
     }
 
-    if stage is :owed_more { line.correct("Voi", "2027-02-28 02:00") }
+    if stage is :owed_more | :top_up_on_hold { line.correct("Voi", "2027-02-28 02:00") }
     if is_held { _ = line.load(["KR1001,N2,{saturday},Voi,600,Amina Hassan"]) }
     expect latest_claim(amina).stage == stage
     paid = amounts_paid(amina, id)

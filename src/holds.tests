@@ -9,7 +9,10 @@ import ./desk
 import ./log
 import ./main { play }
 import ./people { named }
-import ./railway { Railway, clerk, column, saturday, settlement_of, sold_railway }
+import ./railway {
+  Railway, amounts_paid, choose_file, clerk, column, logged_railway, saturday, settlement_of,
+  sold_railway,
+}
 import ./roles { Role }
 import ./sales_file { sample_rows }
 
@@ -189,5 +192,74 @@ test "a passenger isn't shown a hold, but a clerk is on their own claim, and can
     tab.click("Withdraw this claim")
     tab.click("Withdraw")
     expect tab.texts(css(".outcome .badge")) == ["Withdrawn"]
+  })
+}
+
+// ## Top-ups on hold
+
+fn owed_link(tab: BrowserTab) -> List<Text> { tab.texts(css("nav a[href='/owed-more']")) }
+
+fn heading(tab: BrowserTab) -> Text { tab.texts(css("hgroup p")).join("") }
+
+test "a held top-up is listed but not counted, until its sale is mended" with scenarios, test_tabs {
+  play(() => {
+    (line, amina, wanjiru) = (sold_railway(), named("Amina Hassan"), clerk())
+    ids = ["KR1001", "KR1004"].map(ticket => amina.send(line.claim_for(ticket, "Voi", 700)))
+    for id in ids { wanjiru.send(settlement_of(wanjiru, id)) }
+    _ = line.load([sample_rows[3].replace("700", "600")])
+    tab = wanjiru.open_tab("/desk?pile=everything")
+    expect rows(tab) == ["KR1004, Settled, KSh 175", "KR1001, Settled, KSh 175"]
+
+    line.correct("Voi", "2027-02-28 00:45")
+    wait(35s)
+    expect rows(tab) == ["KR1004, On hold, KSh 175", "KR1001, Owed more, KSh 175"]
+    expect piles(tab)[1] == "On hold (0)" and owed_link(tab) == ["Owed more (1)"]
+    tab.visit("/claim/{ids[1]}")
+    expect tab.texts(css(".outcome .badge")) == ["On hold"]
+      and tab.texts(css(".amount")) == ["KSh 175"]
+    expect tab.texts(css(".outcome button")) == ["Next claim"]
+    own = amina.open_tab("/my-claims")
+    expect own.texts(css(".ticket .badge")) == ["Owed more", "Owed more"]
+
+    tab.visit("/log/{line.train_id}/{saturday}")
+    tab.click("1 settled claim is now owed more for this train")
+    expect column(tab, 1) == ["KR1001 Amina Hassan", "KR1004 Amina Hassan"]
+    expect heading(tab)
+      == "After changes to the log or the rates, 1 settled claim is owed KSh 175 more. 1 other is on hold, for KSh 175."
+
+    tab.click("Top up 1 on this page")
+    tab.click("Grant")
+    expect owed_link(tab) == ["Owed more"] and column(tab, 1) == ["KR1004 Amina Hassan"]
+    tab.visit("/log/{line.train_id}/{saturday}")
+    expect tab.count(css(".alert")) == 0
+
+    _ = line.load([sample_rows[3]])
+    tab.visit("/claim/{ids[1]}")
+    wait(35s)
+    expect tab.texts(css(".outcome .badge")) == ["Owed more"]
+      and owed_link(tab) == ["Owed more (1)"]
+    tab.click("Top up by KSh 175")
+    tab.click("Grant")
+    expect ids.map(id => amounts_paid(amina, id)) == [[175, 175], [175, 175]]
+  })
+}
+
+test "loading sales changes the loader's count at once, and the heading totals the held apart"
+    with scenarios, test_tabs {
+  play(() => {
+    (line, amina, wanjiru) = (logged_railway(), named("Amina Hassan"), clerk())
+    for (ticket, fare) in [("KR1001", 400), ("KR1004", 800), ("KR9999", 2_000)] {
+      wanjiru.send(settlement_of(wanjiru, amina.send(line.claim_for(ticket, "Voi", fare))))
+    }
+
+    line.correct("Voi", "2027-02-28 02:00")
+    tab = line.controller.open_tab("/owed-more")
+    expect heading(tab)
+      == "After changes to the log or the rates, 3 settled claims are owed KSh 2,400 more."
+    tab.click("Sales")
+    choose_file(tab, "sales.csv", sample_rows)
+    tab.click("Owed more (1)")
+    expect heading(tab)
+      == "After changes to the log or the rates, 1 settled claim is owed KSh 300 more. 2 others are on hold, for KSh 2,100."
   })
 }

@@ -154,6 +154,7 @@ fn Model.stage(self, made: ModelClaim) -> Stage {
 fn Model.staff_stage(self, made: ModelClaim) -> Stage {
   match (@stage(made), @check(made)) {
     (:ready, :contradicted) => :on_hold
+    (:owed_more, :contradicted) => :top_up_on_hold
     (stage, _) => stage
   }
 }
@@ -410,10 +411,10 @@ fn Model.shown(self, claims_made: [ModelClaim], is_staff: Bool = true) -> List<S
 }
 
 fn compare_owed_more(model: Model, world: World) {
-  owed = model.at_stages([:owed_more])
+  owed = model.at_stages([:owed_more, :top_up_on_hold])
   expect top_ups_due(world.clerk).sorted_by(it => it.claim_id[..])
     == owed.map(it => model.top_up(it))
-  expect world.clerk.send(Server.top_ups.count()) == owed.size
+  expect world.clerk.send(Server.top_ups.count()) == model.at_stages([:owed_more]).size
 }
 
 fn World.rows(self, pile: Pile) -> List<DeskRow> {

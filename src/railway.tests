@@ -111,6 +111,11 @@ pub fn loading(file: Str) -> ExportCall<Loaded> {
 
 pub fn Railway.load(self, rows: [Text]) -> Loaded { @controller.send(loading(file_of(rows))) }
 
+pub fn choose_file(tab: BrowserTab, name: Str, rows: [Text]) {
+  tab.add_file(name, "text/csv", file_of(rows).bytes)
+  tab.type(css("input[type=file]"), name)
+}
+
 pub fn latest_claim(passenger: TestClient) -> Summary {
   copy passenger.send(Server.claims.mine())[0]
 }

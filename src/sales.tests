@@ -6,7 +6,7 @@ import ../share/rail_time { date }
 import ../share/timetable { Timetable, night_train }
 import ./account { joined, signed_in }
 import ./main { play }
-import ./railway { clerk, column, controller, loading, open_railway, saturday }
+import ./railway { choose_file, clerk, column, controller, loading, open_railway, saturday }
 import ./sales_file { file_of, header, sample_rows }
 
 fn sales_on(staff: TestClient, day: Str) -> List<Text> {
@@ -122,11 +122,6 @@ test "two controllers load sales for one ticket at once, and both are kept" with
       expect fares == if counts[0].new == 1 { [701, 700] } else { [700, 701] }
     })
   })
-}
-
-fn choose_file(tab: BrowserTab, name: Str, rows: [Text]) {
-  tab.add_file(name, "text/csv", file_of(rows).bytes)
-  tab.type(css("input[type=file]"), name)
 }
 
 test "a controller is shown a file's bad lines, and then loads the mended one"

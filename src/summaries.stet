@@ -17,6 +17,7 @@ pub type Stage =
   | on_hold
   | settled
   | owed_more
+  | top_up_on_hold
   | duplicate
   | rejected
   | withdrawn
@@ -74,7 +75,8 @@ spec fn is_at_stage(db: State, reader: User, id: Str, stage: Stage) -> Bool {
     :ready => is_assessed(db, id) and not sees_hold
     :on_hold => is_assessed(db, id) and sees_hold
     :settled => saved.status is :settled and not is_owed_more(db, id)
-    :owed_more => is_owed_more(db, id)
+    :owed_more => is_owed_more(db, id) and not sees_hold
+    :top_up_on_hold => is_owed_more(db, id) and sees_hold
     :duplicate => saved.status is :open and not is_undecided(db, id)
     :rejected => saved.status is :rejected(_)
     :withdrawn => saved.status is :withdrawn
@@ -138,7 +140,11 @@ fn stage_of(db: State, user: User, saved: Claim, assessed: Assessment?, granted:
     :open if assessed is not none => :ready
     :open if db.arrivals.has(saved.journey.stop.key()) => :waiting_for_rates
     :open => :waiting_for_time
-    :settled if (assessed?.worth else 0) > (granted else 0) => :owed_more
+    :settled if (assessed?.worth else 0) > (granted else 0) => if is_shown_held(db, user, saved) {
+      :top_up_on_hold
+    } else {
+      :owed_more
+    }
     :settled => :settled
     :rejected(_) => :rejected
     :withdrawn => :withdrawn
@@ -147,5 +153,5 @@ fn stage_of(db: State, user: User, saved: Claim, assessed: Assessment?, granted:
 
 // A hold would tell a passenger what the sales say, so only staff are shown one.
 fn is_shown_held(db: State, user: User, saved: Claim) -> Bool {
-  access.may(user.role, :see_claims) and checks.bar_payment(db, saved.journey)
+  access.may(user.role, :see_claims) and checks.sales_contradict(db, saved.journey)
 }

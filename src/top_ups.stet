@@ -9,7 +9,7 @@ import ./checks { Checked, Difference }
 import ./roles
 import ./settling
 import ./state { Settlement, State }
-import ./summaries { Summary, is_owed_more, summarize }
+import ./summaries { Stage, Summary, is_contradicted, is_owed_more, summarize }
 
 // What a clerk saw when they chose to top a claim up.
 pub data TopUp { claim_id: Text, granted: Int, worth: Int, checked: Checked = Checked {} }
@@ -19,7 +19,7 @@ pub data Shortfall { summary: Summary, top_up: TopUp, held_for: List<Difference>
 
 pub Shortfall is fields.Fields
 
-// The ids of the claims that are owed more.
+// The ids of the claims that are owed more, whether or not they're held.
 fn owed_more(db: State, user: User) -> List<Text> {
   claim if db.is_valid() and access.may(user.role, :see_claims) { succeeds }
   claim if succeeds and db.is_valid() {
@@ -63,8 +63,11 @@ fn is_short(db: State, user: User, settlement: Settlement) -> Bool {
   assess(db, journey) is some(assessed) and assessed.worth > settlement.granted
 }
 
+// Both counts leave out the claims that are on hold.
 export query count(staff: Staff, db: State) -> Int {
-  owed_more(db, access.claims_reader(staff)).size
+  user = access.claims_reader(staff)
+  owed_more(db, user)
+    .count(id => not checks.sales_contradict(db, access.find_claim(db, user, id).saved.journey))
 }
 
 export query count_on_run(staff: Staff, db: State, train_id: Text, day: Date) -> Int {
@@ -83,11 +86,16 @@ export query list(staff: Staff, db: State) -> List<Shortfall> {
     }
   }
 
-  // Each says so, and offers just the difference.
+  // Each says so, or that it's on hold, and offers just the difference.
   claim if succeeds and db.is_valid() {
     every row in result {
       row.summary.is_true_of(db, User.of_staff(staff))
-        and row.summary.stage is :owed_more
+        and row.summary.stage
+          == if is_contradicted(db, row.summary.id) {
+            Stage.top_up_on_hold
+          } else {
+            Stage.owed_more
+          }
         and row.top_up.claim_id == row.summary.id
         and row.summary.granted == row.top_up.granted
         and row.summary.assessment is some(assessed)

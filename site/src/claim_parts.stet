@@ -3,23 +3,24 @@ import ../../share/wording
 import ../../src/summaries { Stage, Summary }
 
 table label_of(stage: Stage) -> Str {
-  :waiting_for_time  => "Waiting for the time"
-  :waiting_for_rates => "Waiting for rates"
-  :ready             => "Ready for a clerk"
-  :on_hold           => "On hold"
-  :settled           => "Settled"
-  :owed_more         => "Owed more"
-  :duplicate         => "Settled on another claim"
-  :rejected          => "Rejected"
-  :withdrawn         => "Withdrawn"
+  :waiting_for_time           => "Waiting for the time"
+  :waiting_for_rates          => "Waiting for rates"
+  :ready                      => "Ready for a clerk"
+  :on_hold or :top_up_on_hold => "On hold"
+  :settled                    => "Settled"
+  :owed_more                  => "Owed more"
+  :duplicate                  => "Settled on another claim"
+  :rejected                   => "Rejected"
+  :withdrawn                  => "Withdrawn"
 }
 
 table tone_of(stage: Stage) -> Literal {
-  :waiting_for_time or :waiting_for_rates or :on_hold => "warning"
-  :ready or :owed_more     => "hue-1"
-  :settled                 => "success"
-  :rejected                => "danger"
-  :duplicate or :withdrawn => "muted"
+  :waiting_for_time or :waiting_for_rates => "warning"
+  :on_hold or :top_up_on_hold             => "warning"
+  :ready or :owed_more                    => "hue-1"
+  :settled                                => "success"
+  :rejected                               => "danger"
+  :duplicate or :withdrawn                => "muted"
 }
 
 pub view StageBadge(stage: Stage) {

@@ -64,10 +64,9 @@ view Outcome(shown: Details) {
 fn explain(shown: Details) -> Text {
   summary = shown.summary
   (worth, granted) = (summary.assessment?.worth else 0, summary.granted else 0)
-  is_held = shown.sale_check?.finding.checked.check is some(:contradicted)
   match summary.stage {
     :on_hold => "The sales contradict this claim, so it can be rejected but not settled."
-    :owed_more if is_held => "Another {wording.shillings(worth - granted)} is owed, but it's held while the sales contradict this claim. What was granted stays."
+    :top_up_on_hold => "Another {wording.shillings(worth - granted)} is owed, but it's held while the sales contradict this claim. What was granted stays."
     :waiting_for_time => "The arrival at {summary.stop.station} hasn't been logged yet. This claim goes to a clerk as soon as it is."
     :waiting_for_rates =>
       "No refund rates have been set for this day. This claim goes to a clerk as soon as they are."

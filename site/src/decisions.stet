@@ -19,7 +19,7 @@ pub view Decisions(shown: Details, checked: Checked) {
   live rejection = calls.deciding_on(grounds_in(shown, checked))
   var is_rejecting = false
 
-  if @summary.assessment is some(assessed) and checked.check is not :contradicted {
+  if @summary.assessment is some(assessed) {
     if @summary.stage is :ready {
       <SettleButton
         summary={@summary}

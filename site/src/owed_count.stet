@@ -1,5 +1,5 @@
-// How many settled claims are owed more, for the staff's menu. Counting them reads every
-// settlement, so it's done now and then, and not after everyone's every change.
+// How many settled claims are owed more and aren't on hold, for the staff's menu. Counting them
+// reads every settlement, so it's done now and then, and not after everyone's every change.
 import ../../src/top_ups
 
 pub var count = 0

@@ -1,7 +1,7 @@
 // The settled claims that the log now gives more.
 import extra/data_table { DataTable, Query }
 import ../../share/wording
-import ../../src/top_ups
+import ../../src/top_ups { Shortfall }
 import ./check_parts { CheckBadge }
 import ./claim_parts { JourneyCell, TicketCell }
 import ./decisions { TopUpButton }
@@ -10,7 +10,6 @@ import ./ticket_search
 
 view OwedMoreScreen() at "/owed-more" in Shell {
   live owed = await Server.top_ups.list()
-  live total = @owed.sum(row => row.top_up.worth - row.top_up.granted)
   live columns = [
     data_table.column("row.summary.ticket", "Ticket", also_shows: [
       "row.summary.passenger", "spellings",
@@ -37,9 +36,7 @@ view OwedMoreScreen() at "/owed-more" in Shell {
   <title>"Owed more"</title>
   <hgroup>
     <h1>"Owed more"</h1>
-    <p>
-      "After changes to the log or the rates, {@owed.size.with_noun("settled claim is", "settled claims are")} owed {wording.shillings(@total)} more."
-    </p>
+    <p>{heading_for(@owed)}</p>
   </hgroup>
   <DataTable
     table={@table}
@@ -66,7 +63,7 @@ view OwedMoreScreen() at "/owed-more" in Shell {
           if not row.held_for.is_empty() {
             " "
             <small>
-              "Held. {row.held_for.map(it => Text(check_parts.describe(it))).join(" ")}"
+              "On hold. {row.held_for.map(it => Text(check_parts.describe(it))).join(" ")}"
             </small>
           }
         </div>
@@ -74,4 +71,16 @@ view OwedMoreScreen() at "/owed-more" in Shell {
       }
     }
   </DataTable>
+}
+
+fn heading_for(owed: [Shortfall]) -> Text {
+  due = owed.filter(row => row.held_for.is_empty())
+  held = owed.filter(row => not row.held_for.is_empty())
+  heading: Text = "After changes to the log or the rates, {due.size.with_noun("settled claim is", "settled claims are")} owed {total_of(due)} more."
+  if held.is_empty() { return heading }
+  "{heading} {held.size.with_noun("other is", "others are")} on hold, for {total_of(held)}."
+}
+
+fn total_of(rows: [Shortfall]) -> Text {
+  wording.shillings(rows.sum(row => row.top_up.worth - row.top_up.granted))
 }

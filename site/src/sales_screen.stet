@@ -11,6 +11,7 @@ import ../../src/account
 import ../../src/sales { ShownSale }
 import ./layout { Field, Shell }
 import ./log_screen { DayPicker }
+import ./owed_count
 
 view SalesScreen(day: Day? = none) at "/sales" in Shell {
   live me = await Server.account.me()
@@ -67,6 +68,7 @@ view Loader() {
     @outcomes = []
     for file in files {
       counts = await uploads.send(file, () => await Server.sales.load(file)) else continue
+      owed_count.refresh()
       @outcomes.push(
         "Loaded {Files.name(file)}: {counts.new.with_commas()} new, {counts.changed.with_commas()} changed and {counts.unchanged.with_commas()} unchanged."
       )
