@@ -1,8 +1,9 @@
 #!/usr/bin/env python3
 """Gives the built server thousands of settled claims, corrects their time, and tops them all up.
 
-It then loads the largest file of sales, and settles a full train together. It checks the money, and
-prints how long the heaviest screens take. CLAIMS and TOGETHER set how many claims each part has.
+It then loads the largest file of sales, settles a full train together, and puts that train's claims
+on hold before and after. It checks the money, and prints how long the heaviest screens take. CLAIMS
+and TOGETHER set how many claims each part has.
 """
 import http.client
 import json
@@ -129,6 +130,7 @@ def settle_a_full_train(admin, passenger, train_id):
     call(admin, "log/record", stop=stop, times=times)
     asked = [dict(ticket=f"SL{number:06}", fare=700, **stop) for number in range(TOGETHER)]
     for_each(asked, lambda journey: call(passenger, "claims/make", asked=journey))
+    hold_undecided(admin, day)
     assert [(it["claims"], it["total"]) for it in timed(admin, "together/list")] == [(TOGETHER, TOGETHER * 175)]
     offers = [row["offer"] for row in timed(admin, "together/on_run", train_id=train_id, day=day)]
     start = time.monotonic()
@@ -136,6 +138,25 @@ def settle_a_full_train(admin, passenger, train_id):
     assert time.monotonic() - start < 10
     granted = [claim["granted"] for claim in call(passenger, "claims/mine") if claim["stop"] == stop]
     assert granted == [175] * TOGETHER and call(admin, "together/list") == []
+    hold_top_ups(admin, stop, times)
+
+
+def hold_undecided(admin, day):
+    load_sales(admin, day, 5000, 600)
+    assert timed(admin, "desk/workload") == dict(ready=0, on_hold=TOGETHER, waiting=0)
+    assert timed(admin, "desk/list", pile="on_hold", query={})["total"] == TOGETHER
+    load_sales(admin, day, 5000, 700)
+    assert timed(admin, "desk/workload") == dict(ready=TOGETHER, on_hold=0, waiting=0)
+
+
+def hold_top_ups(admin, stop, times):
+    later = times | {"actual": times["actual"] | {"clock": "13:00"}}
+    call(admin, "log/correct", stop=stop, change={"was": times, "now": later}, reason="Misheard")
+    load_sales(admin, stop["day"], 1000, 600)
+    payable = max(TOGETHER - 1000, 0)
+    assert timed(admin, "top_ups/count") == payable
+    assert timed(admin, "top_ups/count_on_run", train_id=stop["train_id"], day=stop["day"]) == payable
+    assert len(timed(admin, "top_ups/list")) == TOGETHER
 
 
 def play():
