@@ -8,6 +8,7 @@ import ../share/refunds { Fare }
 import ../share/tickets
 import ./access { Opened }
 import ./log
+import ./roles
 import ./state { Claim, Journey, Stamp, State, Status }
 import ./summaries { Summary, summarize }
 
@@ -52,6 +53,11 @@ export query mine(user: User, db: State) -> List<Summary> {
   claim if db.is_valid() { succeeds }
   claim if succeeds and db.is_valid() {
     every summary in result { summary.is_true_of(db, user) }
+  }
+
+  // A hold would tell a passenger what the sales say.
+  claim if succeeds and roles.with_rank(user.role) is :passenger {
+    every summary in result { summary.stage is not :on_hold | :top_up_on_hold }
   }
 
   claim if succeeds {

@@ -38,6 +38,15 @@ export query list(staff: Staff, db: State, pile: Pile, query: Query) -> ServerPa
     every row in result.rows { row.check == checks.check_of(db, row.summary.id) }
   }
 
+  claim if succeeds and db.is_valid() {
+    every row in result.rows { belongs_in(db, pile, row.summary.id) }
+  }
+
+  // The Ready tab offers a clerk nothing that the sales would stop them from paying.
+  claim if succeeds and db.is_valid() and pile is :ready {
+    every row in result.rows { row.check is not :contradicted }
+  }
+
   user = access.claims_reader(staff)
   var ids = ids_in(db, user, pile)
   words = query.search_words()
@@ -47,6 +56,7 @@ export query list(staff: Staff, db: State, pile: Pile, query: Query) -> ServerPa
 }
 
 fn row_for(db: State, user: User, id: Str) -> DeskRow {
+  claim if succeeds { result.summary.id == id }
   claim if succeeds and db.is_valid() { result.summary.is_true_of(db, user) }
   claim if succeeds { result.check == checks.check_of(db, result.summary.id) }
 
@@ -68,8 +78,16 @@ spec fn belongs_in(db: State, pile: Pile, id: Str) -> Bool {
   }
 }
 
+// No undecided claim is lost between the three tabs or is in two, and they have no other claim.
+pub proof fn each_undecided_claim_is_in_one_tab(db: State, id: Str) {
+  spec tabs = [Pile.ready, Pile.on_hold, Pile.waiting]
+  claim tabs.count(pile => belongs_in(db, pile, id))
+    == if summaries.is_undecided(db, id) { 1 } else { 0 }
+}
+
 fn ids_in(db: State, user: User, pile: Pile) -> List<Text> {
-  claim if db.is_valid() and access.may(user.role, :see_claims) { succeeds }
+  proved require access.may(user.role, :see_claims)
+  claim if db.is_valid() { succeeds }
   claim if succeeds and db.is_valid() {
     every id: Text { result.has(id) == belongs_in(db, pile, id) }
   }
@@ -84,6 +102,8 @@ fn ids_in(db: State, user: User, pile: Pile) -> List<Text> {
 
 // The next claim after this one that's ready for this clerk. After the newest comes the oldest.
 export query next_ready(staff: Staff, db: State, shown_id: Text) -> Text? {
+  claim if succeeds and db.is_valid() and result is some(id) { belongs_in(db, :ready, id) }
+
   open = open_claims(db, access.claims_reader(staff))
   ids = open.filter(it => it.stage is :ready and it.may_decide).map(it => it.id)
   ids.filter(id => id != shown_id).min_by(id => (id < shown_id, id[..]))
@@ -104,6 +124,7 @@ export query awaited_arrivals(staff: Staff, db: State) -> List<AwaitedArrival> {
 }
 
 fn open_claims(db: State, user: User) -> List<Summary> {
+  proved require access.may(user.role, :see_claims)
   claim if succeeds and db.is_valid() {
     every summary in result {
       (summary.stage is :ready) == belongs_in(db, :ready, summary.id)

@@ -35,10 +35,10 @@ export query of(user: User, db: State, id: Text) -> Details {
     db.claims.row(id)?.owner == user.id and result.other_claims.is_empty()
   }
 
-  // Only staff are sent its check and its sale.
+  // Only staff are sent its check and its sale, or told that it's on hold.
   claim if succeeds {
     if roles.with_rank(user.role) is :passenger {
-      result.sale_check is none
+      result.sale_check is none and result.summary.stage is not :on_hold | :top_up_on_hold
     } else {
       result.sale_check?.finding.checked.check == checks.check_of(db, id)
     }

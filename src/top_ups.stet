@@ -27,6 +27,12 @@ fn owed_more(db: State, user: User) -> List<Text> {
   }
 
   claim if succeeds and db.is_valid() { result.all_distinct(id => id) }
+  claim if succeeds and db.is_valid() {
+    result == db.settlements.all()
+      .values()
+      .filter(it => is_owed_more(db, it.claim_id))
+      .map(it => it.claim_id)
+  }
 
   settlements = db.settlements.all().values()
   prove if db.is_valid() {
@@ -63,11 +69,32 @@ fn is_short(db: State, user: User, settlement: Settlement) -> Bool {
   assess(db, journey) is some(assessed) and assessed.worth > settlement.granted
 }
 
-// Both counts leave out the claims that are on hold.
+// This leaves out the claims that are on hold, as `count_on_run` does.
 export query count(staff: Staff, db: State) -> Int {
+  claim if succeeds and db.is_valid() {
+    result == db.settlements.all()
+      .values()
+      .count(it => is_owed_more(db, it.claim_id) and not is_contradicted(db, it.claim_id))
+  }
+
   user = access.claims_reader(staff)
-  owed_more(db, user)
-    .count(id => not checks.sales_contradict(db, access.find_claim(db, user, id).saved.journey))
+  owed = owed_more(db, user)
+  payable = owed.count(id => not is_held(db, user, id))
+  prove payable == owed.count(id => not is_contradicted(db, id))
+  prove if db.is_valid() {
+    payable == db.settlements.all()
+      .values()
+      .filter(it => is_owed_more(db, it.claim_id))
+      .count(it => not is_contradicted(db, it.claim_id))
+  }
+
+  payable
+}
+
+fn is_held(db: State, user: User, id: Str) -> Bool {
+  claim if succeeds { result == is_contradicted(db, id) }
+
+  checks.sales_contradict(db, access.find_claim(db, user, id).saved.journey)
 }
 
 export query count_on_run(staff: Staff, db: State, train_id: Text, day: Date) -> Int {
