@@ -31,10 +31,12 @@ Staff see the first of these checks that fits a claim. Passengers see none of it
 
 | Check | When | A clerk can |
 |-|-|-|
-| Contradicted | The ticket was sold for another train or day, or for less than the claimed fare. Or it has no sale, though that train has sales for that day | Only reject it. If it's settled, its grant stays and any top-up is held |
+| Contradicted | The ticket was sold for another train or day, or for less than the claimed fare. Or it has no sale, though that train has sales for that day | Only reject it. If it's settled, its grant stays and any top-up is on hold |
 | Unchecked | The ticket has no sale | Decide it alone |
 | Matches | The fare is the same, the stop is the sale's or an earlier one, and the claimant's name is two or more different words of the sale's | Decide it alone, or settle it with the rest of its train |
 | Check by hand | Anything else, such as a parent claiming for a child | Decide it alone |
+
+A contradicted claim that would be "Ready for a clerk" or "Owed more" reads **On hold** to staff, for as long as that's so. An undecided one is in the desk's On hold tab, with no amount. A settled one stays on the "Owed more" page, but isn't in the menu's count or the log's alert. A passenger isn't shown a hold, since it would tell them what the sales say.
 
 **A matching name doesn't prove who someone is.** People choose their own names when they join, so anyone who has seen a ticket can make a claim that matches it.
 
@@ -80,11 +82,12 @@ Open http://127.0.0.1:8081 and sign in as that admin. Add a train under Timetabl
 
 **What the server answers.** These stop at a query's result, so what the page draws from it is only tested.
 
-- A claim's journey, stage, assessment and granted amount are the saved and assessed ones, in a passenger's list, on the claim's screen, at the desk and under "Owed more".
+- A claim's journey, stage, assessment and granted amount are the saved and assessed ones, in a passenger's list, on the claim's screen, at the desk and under "Owed more". For staff, it's on hold just when it's contradicted and would otherwise be ready or owed more.
 - The desk, "Owed more" and a claim's screen give staff the claim's check, and "Owed more" marks as held just the contradicted ones. The sale and the differences that are shown with it are only tested.
-- "Owed more" has every settled claim that's now worth more than it was granted, and no other. Each has that stage and both amounts. Its query refuses no member of staff.
-- The desk's ready pile has just the undecided claims that have an amount, and its waiting pile just those that don't. Picking the pile that was asked for, and its order, search and pages, are only tested.
-- A passenger's list has all their claims and nobody else's. A claim's screen sends a passenger only their own, lists no other claim for its ticket, and has no check or sale.
+- "Owed more" has every settled claim that's now worth more than it was granted, and no other. Each has both amounts, and that stage unless it's on hold. Its query refuses no member of staff.
+- The menu's count is the number of settled claims that are owed more and aren't contradicted. When the page asks for it again is only tested.
+- Each undecided claim is in just one of the desk's three piles: Waiting if it has no amount, or else On hold if it's contradicted, or else Ready. Every row that's sent belongs to the pile that was asked for, so none in Ready is contradicted. "Next claim" never gives a claim from outside Ready. Which it picks, the tabs' counts, their order, and that searching and paging lose no row, are only tested.
+- A passenger's list has all their claims and nobody else's. A claim's screen sends a passenger only their own, lists no other claim for its ticket, and has no check or sale. Neither tells a passenger that a claim is on hold.
 - Each payment in a claim's history went to that claim, and has its saved amount, delay and percentage. That none is left out is only tested.
 - Apart from `State.rules`, one function can look inside a saved claim, and it does so only for the claim's passenger and for staff. That doesn't cover who made a claim, its ticket, its stop or its payments, which are also saved outside it.
 
@@ -97,7 +100,7 @@ The proofs take Stet's store, its sign-in and its calendar on trust, and say not
 
 ## What's only tested
 
-- That a proper claim or decision is accepted, the counts and alerts that staff see, and each day's payments. src/model.tests compares these and the lists of claims with a plain model. Its random steps cover two trains and two days, changes to the rates, the timetables, both times and the sales, settling together, a clerk's own claims, withdrawals and restarts.
+- That a proper claim or decision is accepted, the other counts and alerts that staff see, and each day's payments. src/model.tests compares these and the lists of claims with a plain model. Its random steps cover two trains and two days, changes to the rates, the timetables, both times and the sales, settling together, a clerk's own claims, withdrawals and restarts.
 - That no reply tells a passenger anything from the sales, what a corrected time was or why it changed, or anything of another's claim except that its ticket has been settled. src/access.tests plays each scene with two different secrets, and compares the replies. It doesn't compare how long they take.
 - Reading a file of sales, loading it whole or not at all, and the counts and sales that staff see.
 - That the log refuses a time in the future or a scheduled time on the wrong day, the questions that it asks, and the times and percentages that it shows for a train's stops.
@@ -106,7 +109,7 @@ The proofs take Stet's store, its sign-in and its calendar on trust, and say not
 - Several people acting at once, other screens that are out of date, lost replies, crashes and restarts.
 - The other rules for timetables, accounts, and all that the page shows.
 
-test/busy_season.py runs 2,000 claims through the built server, on a train that's retimed 100 times with 50 stops. Run by hand with 50,000, finding those that are owed more took about 100 ms. That list isn't sent in pages, so it took about a second when all of them were. The script also loads 5,000 sales and settles 1,500 claims together, which took about 0.1 s and 0.4 s.
+test/busy_season.py runs 2,000 claims through the built server, on a train that's retimed 100 times with 50 stops. Run by hand with 50,000, finding those that are owed more took about 100 ms. That list isn't sent in pages, so it took about a second when all of them were. The script also loads 5,000 sales and settles 1,500 claims together, which took about 0.1 s and 0.4 s, and puts them on hold before and after. With 50,000 open claims and half of them on hold, a tab of the desk took about 100 ms.
 
 ## Reading the code
 
