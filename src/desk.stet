@@ -92,11 +92,21 @@ fn ids_in(db: State, user: User, pile: Pile) -> List<Text> {
     every id: Text { result.has(id) == belongs_in(db, pile, id) }
   }
 
+  if pile is :everything { return db.claims.all().reversed().keys() }
+  open = open_claims(db, user)
+  prove if db.is_valid() {
+    every summary in open { is_in(pile, summary) == belongs_in(db, pile, summary.id) }
+  }
+
+  open.filter(it => is_in(pile, it)).map(it => it.id)
+}
+
+fn is_in(pile: Pile, summary: Summary) -> Bool {
   match pile {
-    :ready => open_claims(db, user).filter(it => it.stage is :ready).map(it => it.id)
-    :on_hold => open_claims(db, user).filter(it => it.stage is :on_hold).map(it => it.id)
-    :waiting => open_claims(db, user).filter(is_waiting).map(it => it.id)
-    :everything => db.claims.all().reversed().keys()
+    :ready => summary.stage is :ready
+    :on_hold => summary.stage is :on_hold
+    :waiting => is_waiting(summary)
+    :everything => true
   }
 }
 
