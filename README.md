@@ -52,46 +52,55 @@ Open http://127.0.0.1:8081 and sign in as that admin. Add a train under Timetabl
 
 ## What's proved
 
-**What can be saved.** These hold for every mutation, by `State.rules` and `State.invariants` in src/state.stet. That a proper request is accepted, and saves what was typed, is only tested.
+The proofs are about what the server saves and answers. **What the page shows, and what its forms and buttons send, is only tested.** So is that a proper request is accepted and saves what was typed, unless a rule below says otherwise.
+
+**What can be saved.** No request can break these. They're `State.rules` and `State.invariants`, in src/state.stet.
 
 - A ticket is settled on only one claim, and its top-ups go to that claim.
 - An amount that was granted never goes down, and a payment is never changed or removed.
-- Each settlement or top-up brings a ticket to just what its claim is assessed at, which is never more than the fare. The ticket's payments add up to that.
-- A payment is only made with a settlement or a top-up, and has the delay and the percentage that the claim was then assessed at.
-- Only a clerk or an admin decides a claim, and never their own. Nor do they settle or reject any claim for a ticket that they have an open claim for. Only its passenger makes or withdraws it. What it says never changes, and once settled, rejected or withdrawn, it stays so.
-- Only a controller or an admin changes timetables, times and rates. A corrected time stays in the log, with its reason.
-- No arrival is logged or corrected to over 2 hours early or over 72 hours late, or to before that day's departure while it has the timetable's scheduled time. The check for this objects to nothing else. That the forms make it before they ask a question is only tested.
+- Each settlement or top-up brings a ticket to just what its claim is then worth, which is never more than the claimed fare. The ticket's payments add up to that.
+- A payment is only made with a settlement or a top-up, and keeps the delay and the percentage that it was worked out from.
 - Nothing is settled or topped up on a claim while the sales contradict it.
-- Only a controller or an admin loads a sale. No sale is removed, one that's replaced is kept as it was, and the train of either can't be removed.
+- Only a clerk or an admin settles, rejects or tops up a claim, and never their own. Nor do they settle or reject a claim for a ticket that they have an open claim for.
+- Only its passenger makes or withdraws a claim. What it says never changes, and once settled, rejected or withdrawn, it stays so.
+- Only a controller or an admin changes timetables, times and rates, or loads sales.
+- A corrected time stays in the log, with the reason for the correction.
+- No arrival is logged or corrected to over 2 hours early or over 72 hours late. Nor is it put before that day's departure, unless its scheduled time differs from the timetable's. These limits refuse no other time, but the log has others, which are only tested.
+- No sale is removed, one that's replaced is kept as it was, and the train of either can't be removed.
 - Each payment, closed claim, sale, logged time, timetable and scale of rates names who saved it, and when.
-- Every settled claim has its settlement, every settlement has its claim, and every claim's train exists. The proofs about lists rest on this.
+- Every settled claim has its settlement, every settlement has its claim, and every claim's train exists.
 
 **What a journey is worth.**
 
-- A claim is assessed from the times logged for its own train, day and stop, and from the latest rates that began on or before the day its train left. It has no amount exactly when one of those is missing.
+- A claim is worked out from the times logged for its own train, day and stop, and from the rates in force on the day that its train left. It has no amount exactly when one of those is missing.
 - Its percentage is that of the best band that its delay reaches, and its amount is that share of the fare, rounded up. A longer delay never earns less, and a train that wasn't late earns nothing.
 - A delay is the minutes from the scheduled time to the actual one, however many midnights lie between.
-- A timetable puts each stop in the 24 hours after its train leaves. An arrival from 2 hours early to under 22 hours late is put on its true day from its clock alone. A corrected clock is put on the day nearest the time that it corrects, or the earlier on a tie. These are proved for the years 1970 to 9998. That the log's forms use them is only tested.
-- Editing a timetable from a day on leaves each earlier day on which the train still runs with its departure, stops and times. An edit that names no day leaves them on every such day. Neither touches the log, the rates, the claims or another train, so no claim's amount changes. That the log and the screens ask for the right day's timetable is only tested.
-- Two ticket numbers are read as one exactly when they have the same letters and digits in the same order, whatever the case. Any 4 to 20 of those are accepted, with any spaces, hyphens and slashes. That a new claim's number is read this way is only tested.
+- A timetable puts each stop in the 24 hours after its train leaves. That the log offers the right stop's time, from the right day's timetable, is only tested.
+- The clock alone gives an arrival its true day, if it's from 2 hours early to under 22 hours late. A corrected clock goes on the day nearest the time that it corrects, or the earlier on a tie.
+- Editing a timetable from a day on leaves the departure, stops and times of each earlier day on which the train still runs. An edit that names no day leaves them on every such day.
+- No timetable edit touches the log, the rates, the claims or another train, so an amount that has been worked out stays. But an edit that's dated back moves the arrivals that aren't logged yet, so it can change what a waiting claim will get.
+- Two ticket numbers are read as one exactly when they have the same letters and digits in the same order, whatever the case. Any 4 to 20 of those are accepted, with any spaces, hyphens and slashes. That new claims and sales files are read this way is only tested.
 
 **Checks, and settling together.**
 
-- A claim gets the first check that fits it, from the latest sales. Whether its name matches, and whether its stop is an earlier one, are only tested.
-- When a clerk settles claims together, each that they confirmed is settled in their name, for what it's assessed at, which is the amount that they saw. No other claim changes. Each was ready, matched, was worth something, wasn't theirs, and was its ticket's only claim. That every such claim is offered, and the desk's numbers and totals, are only tested. That a refusal saves nothing rests on Stet's store, and is tested.
+- A claim gets the first check that fits it, from the latest sales. Whether its name matches, and whether its stop is an earlier one, are only tested. So is reading the sales from a file.
+- Settling together settles each claim on the clerk's list, in their name, for what it's worth, which is also the amount on that list. No other claim changes.
+- Each claim that's settled together was ready, matched its sale, was worth something, wasn't the clerk's own, and was its ticket's only claim. That every such claim is offered, the desk's numbers and totals for them, and that a refusal saves nothing, are only tested.
 
-**What the server answers.** These stop at a query's result, so what the page draws from it is only tested.
+**What the server answers.**
 
-- A claim's journey, stage, assessment and granted amount are the saved and assessed ones, in a passenger's list, on the claim's screen, at the desk and under "Owed more". For staff, it's on hold just when it's contradicted and would otherwise be ready or owed more.
-- The desk, "Owed more" and a claim's screen give staff the claim's check, and "Owed more" marks as held just the contradicted ones. The sale and the differences that are shown with it are only tested.
-- "Owed more" has every settled claim that's now worth more than it was granted, and no other. Each has both amounts, and that stage unless it's on hold. Its query refuses no member of staff.
-- The menu's count is the number of settled claims that are owed more and aren't contradicted. When the page asks for it again is only tested.
-- Each undecided claim is in just one of the desk's three piles: Waiting if it has no amount, or else On hold if it's contradicted, or else Ready. Every row that's sent belongs to the pile that was asked for, so none in Ready is contradicted. "Next claim" never gives a claim from outside Ready. Which it picks, the tabs' counts, their order, and that searching and paging lose no row, are only tested.
-- A passenger's list has all their claims and nobody else's. A claim's screen sends a passenger only their own, lists no other claim for its ticket, and has no check or sale. Neither tells a passenger that a claim is on hold.
+- A claim's ticket, journey, fare, status, worth and granted amount are right in My claims, on its own screen, at the desk and under "Owed more". The names beside it, and the times and delay under "How it's worked out", are only tested.
+- Staff are told that a claim is on hold just when it's contradicted and would otherwise be ready or owed more.
+- The desk, "Owed more" and a claim's screen give staff the claim's check. The sale and the differences that come with it are only tested.
+- Staff always get the "Owed more" list. It has every settled claim that's now worth more than it was granted, with both amounts, and no other claim. Just the contradicted ones are marked as held.
+- The menu's count is the number of settled claims that are owed more and aren't contradicted, at the moment when it's taken.
+- Each undecided claim belongs in just one of the desk's tabs: Waiting if it has no amount, or else On hold if it's contradicted, or else Ready. No tab has a claim that belongs elsewhere, so none in Ready is contradicted. That a tab lists all of its claims, in order and with the right count, is only tested.
+- "Next claim" never goes to a claim outside Ready. Which one it picks is only tested.
+- My claims always has all of a passenger's claims, and nobody else's. A passenger can open only their own, and isn't sent its check, its sale or the other claims for its ticket. Neither screen tells them of a hold.
 - Each payment in a claim's history went to that claim, and has its saved amount, delay and percentage. That none is left out is only tested.
-- Apart from `State.rules`, one function can look inside a saved claim, and it does so only for the claim's passenger and for staff. That doesn't cover who made a claim, its ticket, its stop or its payments, which are also saved outside it.
+- A saved claim can be opened only for its passenger or for staff, which protects its fare, its email address and any reason for rejecting it. Who made it, its ticket, its journey, its status and its payments can be found without opening it. So beyond the screens above, their privacy is only tested.
 
-The proofs take Stet's store, its sign-in and its calendar on trust, and say nothing of a call that panics. They can't tell whether a logged time, a fare or a sale is true, or whether two accounts are one person.
+The proofs take Stet's store, its sign-in and its calendar on trust, and those about days cover the years 1970 to 9998. They say nothing of a call that panics. They go by each account's role, and that only an admin gives out roles is only tested. They can't tell whether a logged time, a fare or a sale is true, or whether two accounts are one person.
 
 ## What's checked at run time
 
@@ -103,7 +112,7 @@ The proofs take Stet's store, its sign-in and its calendar on trust, and say not
 - That a proper claim or decision is accepted, the other counts and alerts that staff see, and each day's payments. src/model.tests compares these and the lists of claims with a plain model. Its random steps cover two trains and two days, changes to the rates, the timetables, both times and the sales, settling together, a clerk's own claims, withdrawals and restarts.
 - That no reply tells a passenger anything from the sales, what a corrected time was or why it changed, or anything of another's claim except that its ticket has been settled. src/access.tests plays each scene with two different secrets, and compares the replies. It doesn't compare how long they take.
 - Reading a file of sales, loading it whole or not at all, and the counts and sales that staff see.
-- That the log refuses a time in the future or a scheduled time on the wrong day, the questions that it asks, and the times and percentages that it shows for a train's stops.
+- That the log refuses a time in the future or a scheduled time on the wrong day, the questions that it asks and when, and the times and percentages that it shows for a train's stops.
 - That an edit to a timetable saves the times that were typed, warns about past days, and keeps the stops that are in use. That a clerk isn't offered a decision that they'd be refused.
 - That a clerk's decision is stopped if what it depends on has changed since they looked.
 - Several people acting at once, other screens that are out of date, lost replies, crashes and restarts.
