@@ -85,3 +85,110 @@ The program does each of these, and most are in README.md or NOTES.md. Each coul
     for them, for KSh 1,500.
 11. **Any passenger can fix a day in a timetable for good.** After one claim for 1 January 2026, which
     was withdrawn, the train's first day could no longer be moved later.
+
+## 8 January 2027, a second review, at 3573be0
+
+I found six more bugs. The first two can give a claim the wrong amount. The code hasn't changed since
+the review above, so I didn't try its findings again.
+
+I looked at timetables over their whole life, accounts, upgrades, hostile passengers and slow
+networks, in scenes and as the built server in Chromium. These all gave the right answer:
+
+- Starting on claims and payments that the releases at 1354a94 and 4f64dc0 had run on. Going back to
+  4f64dc0 was refused once there were sales, and lost nothing.
+- Two admins demoting each other at once, 30 times, and a restart with a disabled admin's or a
+  passenger's address as ADMIN_EMAIL.
+- Back while a clerk's question is open, and a half-typed claim when another person signs in.
+- Two controllers editing one scale of rates, or logging one stop. A band of 2^63 - 1 minutes.
+- Leaving Sales during an upload, and dropping a bad file and a good one together. Files of random
+  bytes, in UTF-16, or with a broken quote on every row were refused at once.
+
+I didn't try `stet release`, backups or a real mail relay.
+
+### Bugs, worst first
+
+In the first two, N2 is due at Voi at 23:40, 30 minutes earn 25% and an hour 50%, and the fare is
+KSh 700.
+
+**1. A train that's brought back runs to times that its editor didn't show.**
+
+- Input: on 1 March, move Voi to 00:40 from 10 March. Then give N2 a last day of 5 March, which takes
+  that change off Timetables. On 13 March, edit N2. The form has Voi at 23:40, and "Times apply from"
+  14 March. Clear the last day, and save. The train of 14 March is logged at Voi at 00:45.
+- Right: it was due at 23:40, as the form said, so a claim is worth KSh 350. Or else the form shows
+  00:40, or warns of it. NOTES.md says that the editor starts with tomorrow's times.
+- Seen: it saves with no warning, and Timetables then has Voi at 00:40. The train is 5 minutes late,
+  and the claim is worth KSh 0.
+
+**2. An arrival is logged against a scheduled time that another controller has just changed.**
+
+- Input: on the train of 27 February, a controller presses "Enter dates and times for Voi", and types
+  an actual time of 00:20. Another moves Voi to 00:10 from that day, and is told that this "moves
+  every arrival from that day on that isn't logged yet". A minute later the first presses "Log
+  arrival", without having touched the scheduled time.
+- Right: it's logged as 10 minutes late, which earns nothing, or they're stopped and told of the
+  change. It is 10 minutes late if they type 00:20 just after the change.
+- Seen: the dialog keeps 23:40, and says nothing of the change. It's logged as 40 minutes late, and a
+  claim was settled for KSh 175, which can't be taken back.
+
+**3. A stranger can put the desk out of use, and disabling them doesn't bring it back.**
+
+- Input: join four times, and have a script make 95,000 claims from each account, with made-up
+  tickets, for a stop that's logged on a day with no sales. It took under three minutes. An admin
+  then disables all four, and the server is restarted.
+- Right: clerks can work again. NOTES.md gives disabling as the answer to this abuse.
+- Seen: a clerk's first screen says only "Something went wrong", and its link leads back there. The
+  Ready tab is over the server's memory limit for a request. With 285,000 claims it still opened. A
+  typed address still reaches All claims, but claims can only be rejected one at a time.
+
+**4. On a slow connection, typing a date opens another year's day.**
+
+- Input: on 8 January 2027, in Chromium with 300 ms of latency, click the Day field of Payments, and
+  type 12252026 at five keys a second. The field has the month first. Train log and Sales do the same.
+- Right: 25 December 2026, as with 150 ms of latency.
+- Seen: the field has the year 0026, and the screen is for 25 December 2027. So someone who wants
+  last month's payments gets an empty day, and only the heading says which.
+
+**5. A passenger's name can turn round the text that a clerk reads after it.**
+
+- Input: join as "Eve" followed by U+202E, the right-to-left override, and claim at a fare of 501.
+- Right: the name is refused, or it changes nothing around it.
+- Seen: the question before settling reads "Check that Evedna 105 hSK diap ,tekcit siht dleh". A
+  rival's claim lists it as "Eve105 hSK eraf". The amount and the working are still right.
+
+**6. A wide sales file that's within the limits is refused.**
+
+- Input: 600 good rows, each filled out with empty cells to a spreadsheet's 16,384 columns (9.87 MB).
+- Right: it loads. README.md allows 5,000 sales and 10 MB, and says that other columns are ignored.
+- Seen: "this needs more than a request's memory limit of 268435456 bytes". 550 such rows load.
+
+### For the owner to decide
+
+These follow on from the list above.
+
+12. **Two ditto marks in a sales file lose a sale with no warning.** Of four rows, the second and third
+    had just `"` as the name. That's valid CSV, so the third row became the second's name, and the
+    screen said "3 new". The lost ticket's claim was put on hold. A quote that opens on one row and
+    closes on a later one loses every row up to there.
+13. **Disabling an account does nothing to its claims.** Its matching claim was still offered for
+    settling together, and no clerk's screen says that it's disabled. Another's 1,095 claims for
+    arrivals that weren't logged stayed at the top of Train log, with the trains 40 screens below.
+14. **Anyone can stop a train's claims from being settled together, for good.** A stranger claimed
+    and withdrew 18 consecutive ticket numbers, and the offer of 20 claims fell to 2.
+15. **A controller can log their own delay, and a clerk can't tell.** One logged 2 h 5 min and claimed
+    KSh 1,500, which was offered for settling together. Who first logged a time is saved, but no
+    screen shows it.
+16. **Mending a timetable's typo doesn't reach the people it short-changed.** Voi was moved from 23:40
+    to 23:10, from the train's first day. A claim that had arrived at 00:20 stayed at KSh 175, not 350,
+    and wasn't listed. Each logged arrival has to be found and corrected by hand.
+17. **Bringing a timetable change forward can wipe out another, unseen.** With changes on 10 and 20
+    March, the second was opened and moved to 5 March. The first was lost, and that editor hadn't
+    mentioned it, though the train's own Edit would have.
+18. **A passenger whose train never arrives gets nothing.** Their claim can only be rejected, unless a
+    controller logs an arrival that didn't happen.
+19. **A title or an initial counts as a word of a name.** "Mrs Hassan" matched "Mrs Amina Hassan", and
+    "A B" matched "A. B. Otieno".
+20. **Every admin that ADMIN_EMAIL adds is named "Admin",** and nobody can change a name. So the
+    screens can't tell apart their payments or corrections.
+21. **Payments can't be searched by kind or time.** "Top-up" and "12:00" found nothing, though rows
+    showed both.
