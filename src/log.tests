@@ -7,7 +7,7 @@ import ./main { play }
 import ./people { invited }
 import ./railway {
   clerk, column, controller, latest_claim, open_railway, saturday, settlement_of, top_ups_due,
-  voi_times,
+  voi_at, voi_times,
 }
 
 test "each stop has its own delay and refund, and another day has none" with scenarios {
@@ -486,5 +486,69 @@ test "an arrival may be 72 hours late, and no more" with scenarios {
     line.controller.send(Server.log.record(stop, latest))
     expect line.controller.send(Server.log.correct(stop, Edit.of(latest, too_late), "Typo")) fails e
       and e.message.contains("72 h 1 min late")
+  })
+}
+
+// ## A timetable that changes under a form
+
+test "an open dialog logs nothing against a replaced time, until it has named the new one"
+    with scenarios, test_tabs {
+  play(() => {
+    (line, amina) = (open_railway(), joined("amina"))
+    _ = amina.send(line.claim_for("KR1001", "Voi", 700))
+    tab = controller("halima").open_tab("/log/{line.train_id}/{saturday}")
+    tab.click("Enter dates and times for Voi")
+    tab.type("Actual time", "00:20")
+    line.retime(voi_at("00:10"), saturday)
+    wait(1m)
+    tab.click("Log arrival")
+    expect line.run().stops[1].times is none and latest_claim(amina).stage is :waiting_for_time
+    expect tab.has_text(css("dialog"), "now due at Voi on Sun 28 Feb, 00:10")
+    expect (tab.value("Scheduled time"), tab.value("Actual time")) == ("00:10", "00:20")
+
+    tab.click("Log arrival")
+    expect line.run().stops[1].times
+      == Times { scheduled: when("2027-02-28 00:10"), actual: when("2027-02-28 00:20") }
+    expect latest_claim(amina).assessment?.worth == 0
+  })
+}
+
+test "the quick form logs nothing if its time is replaced while it's on its way"
+    with scenarios, test_tabs {
+  play(() => {
+    (line, amina) = (open_railway(), joined("amina"))
+    _ = amina.send(line.claim_for("KR1001", "Voi", 700))
+    tab = controller("halima").open_tab("/log/{line.train_id}/{saturday}")
+    tab.type("Arrival at Voi", "00:20")
+    tab.set_network(:late_request(5s))
+    tab.click("Log Voi")
+    line.retime(voi_at("00:10"), saturday)
+    wait(10s)
+    expect line.run().stops[1].times is none and latest_claim(amina).stage is :waiting_for_time
+    expect tab.screen().contains("now due at Voi on Sun 28 Feb, 00:10")
+    expect tab.value("Arrival at Voi") == "00:20"
+
+    tab.click("Log Voi")
+    expect line.run().stops[1].times?.delay() == 10 and latest_claim(amina).assessment?.worth == 0
+  })
+}
+
+test "a typed scheduled time stands, and so does one whose own stop wasn't moved"
+    with scenarios, test_tabs {
+  is_typed = each(true, false)
+  play(() => {
+    (line, amina) = (open_railway(), joined("amina"))
+    _ = amina.send(line.claim_for("KR1001", "Voi", 700))
+    tab = controller("halima").open_tab("/log/{line.train_id}/{saturday}")
+    tab.click("Enter dates and times for Voi")
+    tab.type("Actual time", "00:20")
+    if is_typed { tab.type("Scheduled time", "23:50") }
+    var edited = voi_at(if is_typed { "00:10" } else { "23:40" })
+    edited.stops[3].due = rail_time.hhmm("04:30")
+    line.retime(edited, saturday)
+    wait(1m)
+    tab.click("Log arrival")
+    expect line.run().stops[1].times?.delay() == if is_typed { 30 } else { 40 }
+    expect latest_claim(amina).assessment?.worth == 175
   })
 }

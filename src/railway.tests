@@ -4,7 +4,7 @@ import test_tabs { BrowserTab, css }
 import time { Date }
 import server/scenarios { TestClient }
 import ../share/arrival { Times, TrainStop }
-import ../share/rail_time { Day, RailTime, date, when }
+import ../share/rail_time { Day, RailTime, date, hhmm, when }
 import ../share/refunds { usual_scale }
 import ../share/service { Service }
 import ../share/timetable { Timetable, night_train }
@@ -162,6 +162,12 @@ pub fn top_ups_due(staff: TestClient) -> List<TopUp> {
 
 pub fn amounts_paid(reader: TestClient, claim_id: Str) -> List<Int> {
   reader.send(Server.details.of(claim_id)).grants.map(grant => grant.amount)
+}
+
+pub fn voi_at(due: Str) -> Timetable {
+  var train = night_train()
+  train.stops[1].due = hhmm(due)
+  train
 }
 
 pub fn voi_times(actual: Str) -> Times {

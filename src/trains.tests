@@ -10,7 +10,7 @@ import ./details
 import ./log
 import ./main { play }
 import ./people { invited }
-import ./railway { Railway, controller, latest_claim, open_railway, saturday, tomorrow }
+import ./railway { Railway, controller, latest_claim, open_railway, saturday, tomorrow, voi_at }
 
 test "a timetable that makes no sense is refused, with the reason" with scenarios {
   play(() => {
@@ -174,12 +174,6 @@ test "no change of times alters what anyone is told about a train that left befo
     expect latest_claim(amina).assessment?.worth == 350
     _ = amina.send(line.claim_for("KR1002", "Emali", 700))
   })
-}
-
-fn voi_at(due: Str) -> Timetable {
-  var train = night_train()
-  train.stops[1].due = hhmm(due)
-  train
 }
 
 fn Railway.clocks_at_voi(self, days: [Str]) -> List<Text> {
