@@ -1,13 +1,14 @@
 import test_tabs { BrowserTab, css }
 import server/scenarios { wait }
 import ../share/rail_time { date, when }
+import ../share/service { Service }
 import ../share/timetable { Stop, night_train, stops_of }
 import ./account { joined }
 import ./main { play }
 import ./people { invited }
 import ./railway {
-  clerk, column, controller, latest_claim, open_railway, saturday, settlement_of, top_ups_due,
-  voi_at, voi_times,
+  Railway, clerk, column, controller, latest_claim, open_railway, saturday, settlement_of,
+  top_ups_due, voi_at, voi_times,
 }
 
 test "each stop has its own delay and refund, and another day has none" with scenarios {
@@ -551,4 +552,56 @@ test "a typed scheduled time stands, and so does one whose own stop wasn't moved
     expect line.run().stops[1].times?.delay() == if is_typed { 30 } else { 40 }
     expect latest_claim(amina).assessment?.worth == 175
   })
+}
+
+type Form = quick | dialog | dialog_with_typed_time
+type Lands = before_typing | before_pressing | during_question | during_request
+type Shift = Int where -60 <= it <= 60
+
+// The train is seven hours late or so, which brings a question before it's logged.
+test "an arrival is logged against the time that was typed, or else the timetable's latest" (
+  moved: Shift,
+  typed: Shift,
+) with scenarios, test_tabs {
+  set_time_limit(2m)
+  form = each(Form.quick, :dialog, :dialog_with_typed_time)
+  lands = each(Lands.before_typing, :before_pressing, :during_question, :during_request)
+  first = when("2027-02-27 23:40")
+  (latest, own) = (first.plus(1m * moved), first.plus(1m * typed))
+  play(() => {
+    line = open_railway()
+    retiming = line.editing(voi_at(wording.clock(latest.clock)), saturday)
+    tab = controller("halima").open_tab("/log/{line.train_id}/{saturday}")
+    button = if form is :quick { "Log Voi" } else { "Log arrival" }
+    if form is not :quick { tab.click("Enter dates and times for Voi") }
+    if lands is :before_typing { line.send_and_wait(retiming) }
+    tab.type(if form is :quick { "Arrival at Voi" } else { "Actual time" }, "07:00")
+    if form is :dialog_with_typed_time {
+      tab.type("Scheduled day", "{own.day}")
+      tab.type("Scheduled time", wording.clock(own.clock))
+    }
+
+    if lands is :before_pressing { line.send_and_wait(retiming) }
+    tab.click(button)
+    if lands is :during_question { line.send_and_wait(retiming) }
+    if lands is :during_request { tab.set_network(:late_request(5s)) }
+    if tab.is_visible("Yes, log it") { tab.click("Yes, log it") }
+    if lands is :during_request { line.send_and_wait(retiming) }
+
+    // The quick form shows a change as soon as it comes, and the dialog doesn't.
+    was_shown = form is :quick and lands is :before_typing | :before_pressing
+    if moved != 0 and form is not :dialog_with_typed_time and not was_shown {
+      expect line.run().stops[1].times is none
+      expect tab.screen().contains("now due at Voi on {wording.day_and_clock(latest)}")
+      save_and_agree(tab, button)
+    }
+
+    scheduled = if form is :dialog_with_typed_time { own } else { latest }
+    expect line.run().stops[1].times == Times { scheduled, actual: when("2027-02-28 07:00") }
+  })
+}
+
+fn Railway.send_and_wait(self, retiming: calls.ExportCall<Service>) {
+  _ = @controller.send(retiming)
+  wait(10s)
 }
