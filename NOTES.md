@@ -53,6 +53,11 @@ Holds
 22. Each undecided claim is in just one of the desk's Ready, On hold and Waiting tabs.
 23. No claim in the Ready tab, or in the menu's "Owed more" count, is contradicted.
 
+Unseen changes and limits
+
+24. No arrival is logged against a timetable's time that has since been replaced, unless the
+    controller typed that time.
+
 ## Other rules
 
 - The app moves no money, and sets no deadline for claiming. Amounts come from the claimed fare,
@@ -79,6 +84,10 @@ Holds
   can't lose a day that has a logged time or a claim, and no day can lose a stop that has one.
 - A scheduled time that a controller enters or changes is on the day that the train left, or the
   next. It can't be 12 hours or more before the timetable's, since that's how a wrong date looks.
+- If a stop's time is replaced under a form that's logging it, the press logs nothing and names the
+  new time, and the next logs against that. The quick form, and a dialog with nothing typed in it,
+  just follow a change that reaches their screen. A scheduled time is the controller's own once they
+  type in its clock, even the same time, or give it another day.
 - Until the controller sets an arrival's actual day, it follows the clock that they type. In a
   correction it's the day nearest the time being corrected, or the earlier on a tie. In a first entry
   it's from 2 hours before the form's scheduled time to under 22 hours after, as in the quick form.

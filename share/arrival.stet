@@ -1,10 +1,12 @@
 // When a train was due at a stop, and when it got there.
+import calls { CallError }
 import time { Date }
 import ./rail_time { RailTime }
 import ./timetable { Timetable }
 import ./wording
 
 const most_minutes_late = 72 * 60
+pub const retimed_code = "retimed"
 
 // One stop of one day's train. `day` is when the train left, even if it got here after midnight.
 pub data TrainStop { train_id: Text, day: Date, station: Text }
@@ -12,6 +14,13 @@ pub data TrainStop { train_id: Text, day: Date, station: Text }
 pub type StopKey = (Text, Date, Text)
 
 pub fn TrainStop.key(self) -> StopKey { (@train_id, @day, @station) }
+
+// For a controller whose form has a time that the timetable has since replaced with `due`.
+pub fn TrainStop.retimed_refusal(self, due: RailTime) -> CallError {
+  calls.invalid(
+    "Nothing was logged. The timetable has changed, and the train is now due at {@station} on {wording.day_and_clock(due)}. Press again to log it against that time."
+  ).with_code(retimed_code)
+}
 
 pub data Times { scheduled: RailTime, actual: RailTime }
 

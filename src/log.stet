@@ -90,7 +90,22 @@ export query corrections(staff: Staff, db: State, train_id: Text, day: Day) -> L
   found.sorted_by(correction => correction.at).reversed()
 }
 
-export mutation record(staff: Staff, edit db: State, edit tx: Tx, stop: TrainStop, times: Times) {
+// `is_typed` says that the scheduled time is the controller's own, and not one from the timetable.
+export mutation record(
+  staff: Staff,
+  edit db: State,
+  edit tx: Tx,
+  stop: TrainStop,
+  times: Times,
+  is_typed: Bool = false,
+) {
+  // No arrival is logged against a time that has been replaced, unless the controller typed it.
+  claim if succeeds { db.arrivals.row(stop.key())?.latest.times == times }
+  claim if succeeds and not is_typed {
+    db.trains.row(stop.train_id) is some(saved)
+      and saved.service().on(stop.day).due_at_station(stop.station, stop.day) == times.scheduled
+  }
+
   access.permit(staff.role, :keep_log)
   train = train_calling_at(db, stop)
   if db.arrivals.has(stop.key()) {
@@ -99,6 +114,8 @@ export mutation record(staff: Staff, edit db: State, edit tx: Tx, stop: TrainSto
     )
   }
 
+  planned = planned_at(train, stop)
+  if not is_typed and times.scheduled != planned { fail stop.retimed_refusal(planned) }
   check_times(train, stop, times, tx.now)
   check_scheduled_day(train, stop, times.scheduled)
   db.arrivals.insert(stop.key(), Arrival { latest: LogEntry { times, logged: Stamp(tx) } })
@@ -151,6 +168,11 @@ pub fn train_calling_at(db: State, stop: TrainStop) -> Timetable {
   train
 }
 
+fn planned_at(train: Timetable, stop: TrainStop) -> RailTime {
+  train.due_at_station(stop.station, stop.day)
+    else panic("a timetable has every stop that's logged")
+}
+
 fn check_times(train: Timetable, stop: TrainStop, times: Times, now: Moment) {
   if time.days_between(stop.day, times.scheduled.day) is not 0..=1 {
     fail calls.invalid(
@@ -170,9 +192,7 @@ fn check_times(train: Timetable, stop: TrainStop, times: Times, now: Moment) {
 // A time after midnight that's given the day before's date would add a whole day to the delay. One
 // day's schedule can differ from the timetable, so it's only refused if the next day fits as well.
 fn check_scheduled_day(train: Timetable, stop: TrainStop, scheduled: RailTime) {
-  planned = train.due_at_station(stop.station, stop.day)
-    else panic("a timetable has every stop that's logged")
-  minutes_early = rail_time.minutes_between(scheduled, planned)
+  minutes_early = rail_time.minutes_between(scheduled, planned_at(train, stop))
   if minutes_early >= 12 * 60 {
     fail calls.invalid(
       "That's due {wording.duration(minutes_early)} before the timetable's time. If it was due after midnight, use the next day's date."

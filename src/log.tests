@@ -39,7 +39,7 @@ test "an arrival that can't be right is refused, with the reason" with scenarios
       (TrainStop { ..voi, train_id: "ghost" }, late, "no such train"),
     ]
     for (stop, times, reason) in mistakes {
-      expect line.controller.send(Server.log.record(stop, times)) fails e
+      expect line.controller.send(Server.log.record(stop, times, is_typed: true)) fails e
         and e.message.contains(reason)
     }
 
@@ -62,7 +62,11 @@ test "an arrival may be two hours early or this very minute, and no further" wit
     expect line.run().stops[1].times?.delay() == 36 * 60 + 20
 
     monday = when("2027-03-01 00:00")
-    too_late = Server.log.record(line.stop("Emali"), Times { scheduled: monday, actual: monday })
+    too_late = Server.log.record(
+      line.stop("Emali"),
+      Times { scheduled: monday, actual: monday },
+      is_typed: true,
+    )
     expect line.controller.send(too_late) fails e and e.message.contains("or the next")
   })
 }
@@ -126,7 +130,9 @@ test "a journey from before its train was moved later can be given its true time
     _ = amina.send(line.claim_for("KR1001", "Voi", 700))
     stops = stops_of([("Voi", "01:30")])
     line.retime(Timetable { ..night_train(), departs: rail_time.hhmm("23:50"), stops }, saturday)
-    line.controller.send(Server.log.record(line.stop("Voi"), voi_times("2027-02-28 01:05")))
+    line.controller.send(
+      Server.log.record(line.stop("Voi"), voi_times("2027-02-28 01:05"), is_typed: true)
+    )
     expect latest_claim(amina).assessment?.worth == 350
   })
 }
@@ -163,7 +169,7 @@ test "a scheduled time near the timetable's is taken on its own day, and never o
     statuses = [a_day_out, right].map(times => if is_correction {
       otieno.post_call(Server.log.correct(stop, Edit.of(on_time, times), "Retimed")).status()
     } else {
-      otieno.post_call(Server.log.record(stop, times)).status()
+      otieno.post_call(Server.log.record(stop, times, is_typed: true)).status()
     })
 
     expect statuses == [400, if is_on_its_days { 200 } else { 400 }]
@@ -196,7 +202,7 @@ test "the log takes just the arrivals that can be true, by that day's timetable"
       line.controller.send(Server.log.record(stop, first))
       line.controller.post_call(Server.log.correct(stop, Edit.of(first, times), "Typo")).status()
     } else {
-      line.controller.post_call(Server.log.record(stop, times)).status()
+      line.controller.post_call(Server.log.record(stop, times, is_typed: is_one_off)).status()
     }
 
     expect status == if is_possible { 200 } else { 400 }
@@ -554,18 +560,50 @@ test "a typed scheduled time stands, and so does one whose own stop wasn't moved
   })
 }
 
+test "the dialog stops at each change, unless the scheduled time in it is the controller's"
+    with scenarios, test_tabs {
+  (days, clock, stands) = each(
+    (List<Text>(), "", ""),
+    (["2027-02-28", "2027-02-27"], "", ""),
+    (["2027-02-28"], "", "2027-02-28 23:45"),
+    ([], "23:45", "2027-02-27 23:45"),
+  )
+  play(() => {
+    line = open_railway()
+    tab = controller("halima").open_tab("/log/{line.train_id}/{saturday}")
+    tab.click("Enter dates and times for Voi")
+    line.send_and_wait(line.editing(voi_at("23:45"), saturday))
+    tab.type("Actual time", "00:20")
+    for day in days { tab.type("Scheduled day", day) }
+    if clock != "" { tab.type("Scheduled time", clock) }
+    for due in ["23:50", "00:10"] {
+      line.send_and_wait(line.editing(voi_at(due), saturday))
+      tab.click("Log arrival")
+      if stands != "" {
+        expect line.run().stops[1].times?.scheduled == when(stands)
+        return
+      }
+
+      expect line.run().stops[1].times is none and tab.has_text(css("dialog"), due)
+    }
+
+    tab.click("Log arrival")
+    expect line.run().stops[1].times?.delay() == 10
+  })
+}
+
 type Form = quick | dialog | dialog_with_typed_time
 type Lands = before_typing | before_pressing | during_question | during_request
 type Shift = Int where -60 <= it <= 60
 
 // The train is seven hours late or so, which brings a question before it's logged.
 test "an arrival is logged against the time that was typed, or else the timetable's latest" (
+  form: Form,
+  lands: Lands,
   moved: Shift,
   typed: Shift,
 ) with scenarios, test_tabs {
   set_time_limit(2m)
-  form = each(Form.quick, :dialog, :dialog_with_typed_time)
-  lands = each(Lands.before_typing, :before_pressing, :during_question, :during_request)
   first = when("2027-02-27 23:40")
   (latest, own) = (first.plus(1m * moved), first.plus(1m * typed))
   play(() => {
@@ -588,8 +626,8 @@ test "an arrival is logged against the time that was typed, or else the timetabl
     if tab.is_visible("Yes, log it") { tab.click("Yes, log it") }
     if lands is :during_request { line.send_and_wait(retiming) }
 
-    // The quick form shows a change as soon as it comes, and the dialog doesn't.
-    was_shown = form is :quick and lands is :before_typing | :before_pressing
+    // The quick form shows a change as soon as it comes, and the dialog only until it's typed in.
+    was_shown = lands is :before_typing or (form is :quick and lands is :before_pressing)
     if moved != 0 and form is not :dialog_with_typed_time and not was_shown {
       expect line.run().stops[1].times is none
       expect tab.screen().contains("now due at Voi on {wording.day_and_clock(latest)}")

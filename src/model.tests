@@ -293,7 +293,13 @@ fn set_times(edit model: Model, world: World, place: Place, minutes: (Int, Int))
       _ = world.controller.send(correcting)
     }
   } else {
-    world.controller.send(Server.log.record(stop, times))
+    // Only a time that the controller typed may differ from that day's timetable.
+    is_typed = minutes.0 != model.due(place)
+    if is_typed {
+      expect world.controller.send(Server.log.record(stop, times)) fails e and e.code == "retimed"
+    }
+
+    world.controller.send(Server.log.record(stop, times, is_typed))
   }
 
   model.times[place] = minutes

@@ -64,18 +64,43 @@ pub view ArrivalDialog(train: Timetable, stop: TrainStop, scheduled: RailTime, o
     new.actual.day.set(scheduled.day)
   })
 
+  // The form follows the timetable only until something is typed in it.
+  var has_typed_day = false
+  var has_typed_clock = false
+
+  fn stop_and_offer(due: RailTime) {
+    @draft.scheduled.set(due)
+    fail stop.retimed_refusal(due)
+  }
+
   action record(times: Times) {
     skip if running
 
+    // A day that was changed and put back is still the timetable's.
+    is_usual_day = train.departure(stop.day).next(times.scheduled.clock) == times.scheduled
+    is_typed = @has_typed_clock or (@has_typed_day and not is_usual_day)
+    if not is_typed and times.scheduled != scheduled { stop_and_offer(scheduled) }
     if not await is_meant(train, stop, times) { return }
-    await Server.log.record(stop, times)
+    await Server.log.record(stop, times, is_typed) catch e {
+      if e.code != arrival.retimed_code { fail e }
+
+      // `scheduled` still has the time from before the press.
+      run = await Server.log.run(stop.train_id, stop.day)
+      stop_and_offer(run.stops.first_where(it => it.station == stop.station)?.scheduled else fail e)
+    }
+
     await on.close()
   }
 
   <dialog.Dialog aria-label="Log an arrival" on.close={on.close()}>
     <form edits={edit @draft} key={stop.station} on.submit={record(form)}>
       <h2>"Log the arrival at {stop.station}"</h2>
-      <TimesFields day={stop.day} times={edit @draft}/>
+      <TimesFields
+        day={stop.day}
+        times={edit @draft}
+        on.scheduled_day={@has_typed_day = true}
+        on.scheduled_clock={@has_typed_clock = true}
+      />
       <footer>
         <button type="button" on.click={on.close()}>"Cancel"</button>
         <button class="primary">"Log arrival"</button>
@@ -113,7 +138,13 @@ pub view CorrectionDialog(train: Timetable, stop: TrainStop, logged: Times, on.c
 }
 
 // `logged` is the time that's being corrected, if there is one.
-view TimesFields(day: Date, edit times: Draft<Times>, logged: RailTime? = none) {
+view TimesFields(
+  day: Date,
+  edit times: Draft<Times>,
+  logged: RailTime? = none,
+  on.scheduled_day,
+  on.scheduled_clock,
+) {
   var has_set_day = false
 
   // Someone else's correction can change the draft's day too, so this watches more than the typing.
@@ -132,8 +163,20 @@ view TimesFields(day: Date, edit times: Draft<Times>, logged: RailTime? = none) 
   }
 
   <div class="field-pairs">
-    <Field label="Scheduled day" type="date" value={edit @times.scheduled.day} required/>
-    <Field label="Scheduled time" type="time" value={edit @times.scheduled.clock} required/>
+    <Field
+      label="Scheduled day"
+      type="date"
+      value={edit @times.scheduled.day}
+      required
+      on.input={on.scheduled_day()}
+    />
+    <Field
+      label="Scheduled time"
+      type="time"
+      value={edit @times.scheduled.clock}
+      required
+      on.input={on.scheduled_clock()}
+    />
     <Field
       label="Actual day"
       type="date"
