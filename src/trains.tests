@@ -4,7 +4,7 @@ import server/scenarios { kill, start, wait }
 import ../share/arrival { Times, TrainStop }
 import ../share/rail_time { date, hhmm, when }
 import ../share/timetable { Stop, night_train, stops_of }
-import ./account { joined }
+import ./account { joined, signed_in }
 import ./claims { NewClaim }
 import ./details
 import ./log
@@ -330,5 +330,60 @@ test "a typo that's mended from a train's first day is gone, even if it then sta
     earlier = Timetable { ..voi_at("23:10"), first_day: date("2026-12-01") }
     _ = line.controller.send(line.editing(earlier, none))
     expect line.due_at_voi("2026-12-31") == when("2026-12-31 23:10")
+  })
+}
+
+// ## A last day and the changes after it
+
+test "a last day calls off a later change, which doesn't come back with the train"
+    with scenarios, test_tabs {
+  play(() => {
+    line = open_railway()
+    line.retime(voi_at("00:40"), date("2027-03-10"))
+    tab = line.controller.open_tab("/timetables")
+    tab.click(each("Edit N2", "Edit N2 from Wed 10 Mar 2027"))
+    tab.type("Last day, if any", "2027-03-05")
+    warnings = tab.texts(css("form .alert"))
+    tab.click("Save timetable")
+    tab.close()
+
+    wait(12 * 24h)
+    later = signed_in("otieno").open_tab("/timetables/{line.train_id}/edit")
+    expect later.value("Scheduled arrival 2") == "23:40"
+    later.type("Last day, if any", each("", "2027-03-31"))
+    later.click("Save timetable")
+    later.close()
+    expect line.clocks_at_voi(["03-10", "03-14"]) == ["23:40", "23:40"]
+    expect warnings == [
+      "The change of times from Wed 10 Mar 2027 begins after this last day, so it will be called off for good.",
+    ]
+
+    wait(2 * 24h)
+    (amina, day) = (joined("amina"), date("2027-03-14"))
+    asked = NewClaim { ticket: "KR1001", day, train_id: line.train_id, station: "Voi", fare: 700 }
+    _ = amina.send(Server.claims.make(asked))
+    log_tab = signed_in("otieno").open_tab("/log/{line.train_id}/{day}")
+    log_tab.type("Arrival at Voi", "00:45")
+    log_tab.click("Log Voi")
+    expect latest_claim(amina).assessment is some(found)
+      and (found.times.delay(), Int(found.worth)) == (65, 350)
+  })
+}
+
+test "a change that begins on the last day isn't called off" with scenarios, test_tabs {
+  play(() => {
+    line = open_railway()
+    line.retime(voi_at("00:40"), date("2027-03-10"))
+    tab = line.controller.open_tab("/timetables/{line.train_id}/edit")
+    tab.type("Last day, if any", "2027-03-10")
+    expect not tab.screen().contains("called off")
+    tab.click("Save timetable")
+    expect line.due_at_voi("2027-03-09") == when("2027-03-09 23:40")
+    expect line.due_at_voi("2027-03-10") == when("2027-03-11 00:40")
+
+    tab.click("Edit N2")
+    tab.type("Last day, if any", "")
+    tab.click("Save timetable")
+    expect line.clocks_at_voi(["03-09", "03-11", "12-31"]) == ["23:40", "00:40", "00:40"]
   })
 }
