@@ -57,13 +57,21 @@ export mutation update(
   change: Edit<Service>,
   from: Day?,
 ) -> Service {
-  // Whatever was sent, an earlier journey is due when it was, and is worth what it was.
+  // Whatever was sent, an earlier journey is due when it was, and is worth what it was. A day
+  // that's added at the end gets the times of the last train that ran, whatever was saved for after
+  // that.
   claim if succeeds {
     (old db).trains.row(id) is some(was) and db.trains.row(id) is some(now) and every day: Date {
       if now.timetable.runs_on(day) and (from is none or from is some(first) and day < first) {
-        now.service().on(day).schedule() == was.service().on(day).schedule()
+        now.service().on(day).schedule()
+          == was.service().on(min(day, was.timetable.last_day else day)).schedule()
       }
     }
+  }
+
+  // No change is left waiting beyond the last day, where no screen would show it.
+  claim if succeeds and db.trains.row(id) is some(now) and now.timetable.last_day is some(last) {
+    every retiming in now.retimings { retiming.from <= last }
   }
 
   claim db.trains.differs_only_at((old db).trains, id)
