@@ -76,7 +76,9 @@ Unseen changes and limits
 - An edit to a timetable's departure (its station or its time), stops or times names the first day
   that it applies to, and replaces all times from then on. That's tomorrow unless the controller
   picks another. Today or an earlier day brings a warning, and one after the last day is refused.
-- A train's number, name, first day and last day aren't dated. Editing only those changes no times.
+- A train's number, name, first day and last day aren't dated. Editing only those changes no times,
+  except that a last day calls off for good any change that begins after it. The editor says so
+  first. Days that are added at the end get the times of the old last day.
 - Timetables shows today's times, and each coming change with its day. The editor starts with
   tomorrow's times, or with a coming change's times and day if it's opened from that. Picking
   another day applies the times in the form, even if they're unchanged. Copy takes today's.

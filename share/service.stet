@@ -24,11 +24,18 @@ pub fn Service.since(self, day: Date) -> Service {
   Service { initial: @on(nearest), retimings: coming }
 }
 
-// Takes its number, name and days from `edited`, and leaves every day's times alone.
+// Takes its number, name and days from `edited`, and calls off the changes after its last day.
 pub fn Service.relabelled(self, edited: Timetable) -> Service {
-  claim every day: Date { result.on(day) == edited.keeping(@on(day).schedule()) }
+  claim every day: Date {
+    if edited.runs_on(day) {
+      result.on(day) == edited.keeping(@on(min(day, @initial.last_day else day)).schedule())
+    }
+  }
 
-  Service { ..self, initial: edited.keeping(@initial.schedule()) }
+  // A train that an earlier release saved may still have a change after its old last day.
+  retimings =
+    @retimings.filter(it => not edited.ends_before(it.from) and not @initial.ends_before(it.from))
+  Service { initial: edited.keeping(@initial.schedule()), retimings }
 }
 
 pub fn Service.retimed(self, from: Day, schedule: Schedule) -> Service {

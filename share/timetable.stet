@@ -44,6 +44,8 @@ pub fn Timetable.runs_on(self, day: Date) -> Bool {
   @first_day <= day and day <= (@last_day else day)
 }
 
+pub fn Timetable.ends_before(self, day: Date) -> Bool { @last_day is some(last) and last < day }
+
 // Of the days on which it runs, the nearest to `day`.
 pub fn Timetable.nearest_day(self, day: Date) -> Date {
   if day < @first_day { return @first_day }

@@ -387,3 +387,10 @@ test "a change that begins on the last day isn't called off" with scenarios, tes
     expect line.clocks_at_voi(["03-09", "03-11", "12-31"]) == ["23:40", "00:40", "00:40"]
   })
 }
+
+test "a change that an earlier release left after a last day doesn't come back" {
+  ended = Timetable { ..night_train(), last_day: date("2027-03-05") }
+  saved = Service { initial: ended }.retimed(date("2027-03-10"), voi_at("00:40").schedule())
+  last_day = each(none, Day.of(date("2027-03-31")))
+  expect saved.relabelled(Timetable { ..ended, last_day }).retimings.is_empty()
+}

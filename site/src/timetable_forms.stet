@@ -94,10 +94,17 @@ view TrainEditor(id: Text, day: Day? = none) at "/timetables/{id}/edit" in Shell
     <div class="row">
       <Field label="Times apply from" type="date" name="from" value={@offered} required/>
     </div>
-    for coming in @shown.retimings {
-      <p class="alert warning">
-        "The times change on {wording.full_day(coming.from)}. New times from that day or before will replace that change."
-      </p>
+    for retiming in @train.service.retimings if not @shown.initial.ends_before(retiming.from) {
+      since = wording.full_day(retiming.from)
+      if @draft.initial.last_day.value() is some(last) and last < retiming.from {
+        <p class="alert warning" role="alert">
+          "The change of times from {since} begins after this last day, so it will be called off for good."
+        </p>
+      } else if @shown.retimings.has(retiming) {
+        <p class="alert warning">
+          "The times change on {since}. New times from that day or before will replace that change."
+        </p>
+      }
     }
     <footer>
       <button type="button" on.click={router.push("/timetables")}>"Cancel"</button>
