@@ -79,6 +79,8 @@ Unseen changes and limits
 - A train's number, name, first day and last day aren't dated. Editing only those changes no times,
   except that a last day calls off for good any change that begins after it. The editor says so
   first. Days that are added at the end get the times of the old last day.
+- Moving a first day back over a change gives the days before it their older times again, and the
+  editor shows those first.
 - Timetables shows today's times, and each coming change with its day. The editor starts with
   tomorrow's times, or with a coming change's times and day if it's opened from that. Picking
   another day applies the times in the form, even if they're unchanged. Copy takes today's.

@@ -394,3 +394,21 @@ test "a change that an earlier release left after a last day doesn't come back" 
   last_day = each(none, Day.of(date("2027-03-31")))
   expect saved.relabelled(Timetable { ..ended, last_day }).retimings.is_empty()
 }
+
+test "an earlier first day shows the older times that it brings back" with scenarios, test_tabs {
+  play(() => {
+    line = open_railway()
+    line.retime(voi_at("00:40"), date("2027-03-10"))
+    tab = line.controller.open_tab("/timetables/{line.train_id}/edit")
+    tab.type("First day", "2027-03-15")
+    tab.click("Save timetable")
+    tab.click("Edit N2")
+    tab.type("First day", "2027-03-10")
+    expect tab.value("Scheduled arrival 2") == "00:40" and tab.count(css("form .alert")) == 0
+    tab.type("First day", "2027-03-09")
+    expect tab.screen().contains("brings back these times from before Wed 10 Mar 2027")
+    expect tab.texts(css(".route li:nth-child(3)")) == ["Voi 23:40"]
+    tab.click("Save timetable")
+    expect line.clocks_at_voi(["03-09", "03-10"]) == ["23:40", "00:40"]
+  })
+}

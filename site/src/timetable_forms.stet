@@ -11,6 +11,7 @@ import ../../share/timetable { Timetable }
 import ../../share/wording
 import ../../src/trains
 import ./layout { Field, Shell }
+import ./timetables_screen { PlanLine }
 import ./today
 
 // `like` is the id of a train to start from.
@@ -104,6 +105,12 @@ view TrainEditor(id: Text, day: Day? = none) at "/timetables/{id}/edit" in Shell
         <p class="alert warning">
           "The times change on {since}. New times from that day or before will replace that change."
         </p>
+      } else if @draft.initial.first_day.value() is some(first)
+          and first < retiming.from <= @shown.initial.first_day {
+        <p class="alert warning" role="alert">
+          "This first day brings back these times from before {since}, unless new times replace them."
+        </p>
+        <PlanLine plan={@train.service.on(rail_time.day_before(retiming.from))}/>
       }
     }
     <footer>

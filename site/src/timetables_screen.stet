@@ -77,7 +77,7 @@ view TrainCard(train: Train, may_edit: Bool) {
   </article>
 }
 
-view PlanLine(plan: Timetable) {
+pub view PlanLine(plan: Timetable) {
   <RouteLine origin={plan.origin} departs={plan.departs}>
     for stop in plan.stops_in_order() key stop.station {
       <RouteStop station={stop.station}>
