@@ -8,12 +8,14 @@ import server/saved_state
 import server/scenarios { TestClient }
 import ./account { joined }
 import ./claims
-import ./desk
+import ./desk { Pile }
 import ./main { play, scene_settings }
 import ./people
-import ./railway { Railway, clerk, open_railway, rejection_of, settlement_of }
+import ./railway { Railway, clerk, open_railway, rejection_of, saturday, settlement_of }
 import ./routes
 import ./state { database }
+import ./together
+import ./top_ups
 
 fn Railway.claim_many(
   self,
@@ -85,20 +87,40 @@ fn serve_with_little_memory() {
   }
 }
 
-test "the Ready tab opens after a flood of claims" with scenarios {
+fn play_with_little_memory(scene: fn()) {
+  scenarios.run(() => {
+    serve_with_little_memory()
+    0
+  }, settings: scene_settings(), scene)
+}
+
+test "every list and count that staff use works after a flood, whichever tab it's in"
+    with scenarios {
   set_time_limit(2m)
-  scenarios.run(
-    () => {
-      serve_with_little_memory()
-      0
-    },
-    settings: scene_settings(),
-    () => {
-      (line, wanjiru) = (open_railway(), clerk())
-      line.arrive("Voi", "2027-02-28 00:20")
-      for i in 0..flood_size / 200 { _ = line.claim_many(joined("eve{i}"), "E{i}", 200, "Voi") }
-      page = wanjiru.send(Server.desk.list(:ready, Query { page_size: 25 }))
-      expect page.total == flood_size and page.rows.size == 25
-    },
-  )
+  play_with_little_memory(() => {
+    (line, wanjiru) = (open_railway(), clerk())
+    var ids = List<Text>()
+    for i in 0..flood_size / 200 { ids += line.claim_many(joined("eve{i}"), "E{i}", 200, "Voi") }
+    for flooded in [Pile.waiting, :ready, :on_hold] {
+      if flooded is :ready { line.arrive("Voi", "2027-02-28 00:20") }
+      if flooded is :on_hold { _ = line.load(["KR1001,N2,2027-02-27,Voi,700,Amina Hassan"]) }
+      for (pile, search) in Pile.all.flat_map(it => [(it, Text("")), (it, Text("eve"))]) {
+        page = wanjiru.send(Server.desk.list(pile, Query { search, page_size: 25 }))
+        has_them = pile == flooded or pile is :everything
+        expect (page.total, page.rows.size) == if has_them { (flood_size, 25) } else { (0, 0) }
+      }
+
+      counts = wanjiru.send(Server.desk.workload())
+      expect [counts.waiting, counts.ready, counts.on_hold]
+        == [Pile.waiting, :ready, :on_hold].map(it => if it == flooded { flood_size } else { 0 })
+      expect wanjiru.send(Server.desk.awaited_arrivals()).sum(it => it.claims) == counts.waiting
+      expect wanjiru.send(Server.desk.next_ready(ids[0]))
+        == if flooded is :ready { some(copy ids[1]) } else { none }
+      expect wanjiru.send(Server.together.list()).is_empty()
+      expect wanjiru.send(Server.together.on_run(line.train_id, saturday)).is_empty()
+      expect wanjiru.send(Server.top_ups.count_on_run(line.train_id, saturday)) == 0
+    }
+
+    wanjiru.send(rejection_of(wanjiru, ids[0], "No such ticket"))
+  })
 }

@@ -90,6 +90,25 @@ fn claims_are_in_the_right_hands(before: State, after: State, user_id: Str, role
   })
 }
 
+// This only looks at a new claim, so an account that's already over the limit keeps what it has.
+fn claimants_have_room(before: State, after: State) -> Bool {
+  claim every clerk: Stamp {
+    if only_settles(before, after, clerk) { result }
+  }
+
+  after.claims.all_changes(before.claims, (_, old_row, new_row) => {
+    old_row is not none or undecided_count(before, (new_row else return true).owner) < 200
+  })
+}
+
+fn undecided_count(db: State, passenger_id: Str) -> Int {
+  claim result == open_claims_of(db, passenger_id).count(id => summaries.is_undecided(db, id))
+
+  open_claims_of(db, passenger_id).count(id => {
+    db.claims.get(id) is some(row) and not db.settlements.has(inside(row).journey.ticket)
+  })
+}
+
 // It asks what was open before, so withdrawing their own in the same change doesn't let them off.
 fn deciders_have_no_stake(before: State, after: State, user_id: Str) -> Bool {
   claim every clerk: Stamp {

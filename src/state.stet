@@ -18,6 +18,7 @@ import ./access
 import ./assessment { assess }
 import ./checks
 import ./roles { Role }
+import ./summaries
 
 // A form shows the message that follows each `where`.
 pub type UserName = Text
@@ -69,6 +70,7 @@ pub data ClaimIndexes {
   stop: store.Index<StopKey>,
   ticket: store.Index<Text>,
   open_ticket: store.Index<Text>,
+  open_passenger: store.Index<Text>,
   open_ticket_and_passenger: store.Index<(Text, Text)>,
   settled_ticket: store.Index<Text>,
 }
@@ -83,6 +85,7 @@ pub ClaimIndexes is store.Indexes<Text, Private<Claim>> {
     if status is :settled { @settled_ticket.add(journey.ticket) }
     if status is :open {
       @open_ticket.add(journey.ticket)
+      @open_passenger.add(row.owner)
       @open_ticket_and_passenger.add((journey.ticket, row.owner))
     }
   }
@@ -173,6 +176,17 @@ pub spec fn State.is_valid(self) -> Bool {
 }
 
 pub proof fn a_new_state_is_valid() { claim State {}.is_valid() }
+
+// This includes any whose ticket has been settled on another claim.
+pub fn open_claims_of(db: State, passenger_id: Str) -> List<Text> {
+  claim result.all_distinct(id => id)
+  claim every id: Text {
+    result.has(id)
+      == (db.claims.row(id)?.owner == passenger_id and db.saved_claim(id)?.status is some(:open))
+  }
+
+  db.claims.all_with_key(it => it.open_passenger, passenger_id).keys()
+}
 
 // The rates for a train that left on `day`.
 pub fn scale_on(rates: store.Table<Date, SavedRates>, day: Date) -> Scale? {
@@ -268,6 +282,12 @@ pub State is saved_state.Stored {
       claims_are_in_the_right_hands(before, after, tx.user_id, role),
     )
     proved require kept_hands
+
+    kept_limit = tx.keeps_rule(
+      "no claim is accepted from an account that has 200 or more undecided",
+      claimants_have_room(before, after),
+    )
+    proved require kept_limit
 
     kept_impartial = tx.keeps_rule(
       "no clerk decides a claim for a ticket that they have an open claim for",

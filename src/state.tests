@@ -192,6 +192,23 @@ test "a claim says when it was made, and who closed it and when" {
   }
 }
 
+test "an account with 200 undecided claims makes no more, but keeps and can close those it has" {
+  count = each(199, 200, 201)
+  var db = settled_state()
+  for i in 0..count {
+    journey = Journey { ..voi_claim.journey, ticket: "KR{2_000 + i}" }
+    db.claims.insert("{i}", Private("bo", Claim { ..voi_claim, journey }))
+  }
+
+  // His claim for Amina's settled ticket isn't one of them.
+  (his, hers) = (Private("bo", voi_claim), Private("amina", voi_claim))
+  expect verdict_from(db, "bo", :passenger, it => it.claims.put("new", his))
+    .contains(if count < 200 { allowed } else { "200 or more undecided" })
+  expect verdict_from(db, "amina", :passenger, it => it.claims.put("new", hers)) == allowed
+  withdrawn = Private("bo", Claim { ..voi_claim, status: :withdrawn, closed: by("bo") })
+  expect verdict_from(db, "bo", :passenger, it => it.claims.put("second", withdrawn)) == allowed
+}
+
 // ## Money
 
 // Records a settlement or a top-up of Amina's ticket, with none of the mutations' checks.
