@@ -57,12 +57,14 @@ Unseen changes and limits
 
 24. No arrival is logged against a timetable's time that has since been replaced, unless the
     controller typed that time.
+25. No claim is accepted from an account that has 200 or more undecided.
 
 ## Other rules
 
 - The app moves no money, and sets no deadline for claiming. Amounts come from the claimed fare,
   whatever the ticket was sold for.
-- Claims aren't limited. An admin disables an account that abuses this.
+- A claim whose ticket was settled on another isn't undecided, so it doesn't count towards the 200.
+  Closed claims aren't limited. Disabling an account leaves its claims as they are.
 - A controller may log their own journey, and an admin may both log a delay and pay for it.
 - Amounts are whole shillings, and a part of one is rounded up. A fare is at most KSh 100,000.
 - A band starts on its own minute: with "30 min or more", 29 minutes earn nothing.

@@ -4,6 +4,8 @@ A delay claims desk for a Kenyan intercity railway. Passengers claim with their 
 
 The app grants amounts and lists each day's payments. It doesn't move money. [NOTES.md](NOTES.md) has the rules and the open questions.
 
+An account can have at most 200 undecided claims, whether they're waiting, ready or on hold. Another is refused until one is withdrawn, rejected or settled. Claims that were saved before this limit stay, even if there are more.
+
 ## What the log accepts
 
 These limits apply to first entries and to corrections. Times that are already saved stay.

@@ -12,9 +12,12 @@ import ./roles
 import ./state { Claim, Journey, Stamp, State, Status }
 import ./summaries { Summary, summarize }
 
+const max_undecided = 200
+
 pub data NewClaim { ticket: Text, day: Day, train_id: Text, station: Text, fare: Fare }
 
 export mutation make(user: User, edit db: State, edit tx: Tx, asked: NewClaim) -> Text {
+  check_room(db, user)
   ticket = tickets.parse(asked.ticket)
     else fail calls.invalid("A ticket number has 4 to 20 letters and digits.", field: "ticket")
   stop = TrainStop { train_id: asked.train_id, day: asked.day, station: asked.station }
@@ -31,6 +34,22 @@ export mutation make(user: User, edit db: State, edit tx: Tx, asked: NewClaim) -
   email = tx.members.get(tx.user_id)?.name else panic("a signed-in user has an account")
   db.claims.insert(id, Private(tx.user_id, Claim { journey, email, made_at: tx.now }))
   id
+}
+
+// A claim whose ticket was settled on another is still saved as open, but takes up no room.
+fn check_room(db: State, user: User) {
+  claim fails
+    == (state.open_claims_of(db, user.id).count(id => summaries.is_undecided(db, id)) >= 200)
+
+  undecided = state.open_claims_of(db, user.id).count(id => {
+    not db.settlements.has(access.find_claim(db, user, id).saved.journey.ticket)
+  })
+
+  if undecided >= max_undecided {
+    fail calls.invalid(
+      "An account can have at most {max_undecided} undecided claims. Withdraw one, or wait until a clerk has decided one."
+    )
+  }
 }
 
 // Someone else's open claim is no bar, or a stranger could lock a passenger out of their own

@@ -1,6 +1,7 @@
 // A stranger who makes claims by the thousand mustn't stop the clerks from working.
 import settings
 import tasks
+import test_tabs
 import extra/data_table { Query }
 import server/backend
 import server/http
@@ -27,7 +28,8 @@ fn Railway.claim_many(
   List.filled_by(count, i => passenger.send(@claim_for("{prefix}{i.zero_pad(16)}", station, 700)))
 }
 
-test "an account's 200th undecided claim is its last, until one of them is closed" with scenarios {
+test "an account's 200th undecided claim is its last, until one of them is closed"
+    with scenarios, test_tabs {
   set_time_limit(2m)
   play(() => {
     (line, eve, amina, wanjiru) = (open_railway(), joined("eve"), joined("amina"), clerk())
@@ -65,6 +67,15 @@ test "an account's 200th undecided claim is its last, until one of them is close
       _ = eve.send(line.claim_for("KR300{i}", "Voi", 700))
       expect eve.send(line.claim_for("KR4000", "Voi", 700)) fails e and e.message.contains("200")
     }
+
+    tab = eve.open_tab("/my-claims/new")
+    tab.type("Ticket number", "KR4000")
+    tab.type("Day the train left its first station", "2027-02-27")
+    tab.type("Train", "N2 · 22:00 Mombasa to Nairobi")
+    tab.type("Where you got off", "Voi")
+    tab.type("Fare paid (KSh)", "700")
+    tab.click("Send claim")
+    expect tab.screen().contains("An account can have at most 200 undecided claims.")
   })
 }
 

@@ -276,7 +276,8 @@ fn make_claim(edit model: Model, world: World, made: ModelClaim, spelling: Third
   TrainStop { train_id, day, station } = world.stop(made.place)
   (ticket, fare) = ("{prefixes[spelling]}{made.ticket}", fares[made.place.stop])
   claiming = Server.claims.make(NewClaim { ticket, day, train_id, station, fare })
-  if is_repeat or model.is_settled(made.ticket) {
+  is_full = model.claims.count(it => it.passenger == made.passenger and model.is_open(it)) >= 200
+  if is_repeat or is_full or model.is_settled(made.ticket) {
     expect world.passengers[made.passenger].send(claiming) fails e and e.kind is :invalid
   } else {
     model.claims.push(ModelClaim { ..made, id: world.passengers[made.passenger].send(claiming) })

@@ -7,6 +7,7 @@ and TOGETHER set how many claims each part has.
 """
 import http.client
 import json
+import math
 import os
 import re
 import subprocess
@@ -17,6 +18,7 @@ from datetime import date, timedelta
 
 CLAIMS = int(os.environ.get("CLAIMS", 2000))
 TOGETHER = int(os.environ.get("TOGETHER", 1500))
+MAX_UNDECIDED = 200
 PASSWORD = "a-long-password"
 DAY = "2024-02-28"
 
@@ -62,10 +64,10 @@ def once_ready(attempt):
     raise TimeoutError(open("server.log").read())
 
 
-def join_as_passenger():
-    account = dict(name="Amina Hassan", email="amina@example.com", password=PASSWORD)
+def join_as_passenger(number):
+    account = dict(name="Amina Hassan", email=f"amina{number}@example.com", password=PASSWORD)
     call("", "account/join", code=None, **account)
-    code = once_ready(lambda: re.findall(r"mail: +(\w+-\w+-\w+)\n", open("server.log").read())[0])
+    code = once_ready(lambda: re.findall(r"mail: +(\w+-\w+-\w+)\n", open("server.log").read())[number])
     return cookie_from("account/join", code=code, **account)
 
 
@@ -102,6 +104,14 @@ def for_each(items, work):
         return list(pool.map(work, items))
 
 
+def make_claims(passengers, asked):
+    return for_each(enumerate(asked), lambda it: call(passengers[it[0] // MAX_UNDECIDED], "claims/make", asked=it[1]))
+
+
+def claims_of(passengers):
+    return [claim for passenger in passengers for claim in call(passenger, "claims/mine")]
+
+
 def load_sales(admin, day, count, fare):
     """Sends nearly the 10 MB that a file may have. Each ticket goes to the last of 50 stops."""
     rows = "".join(f"SL{it:06},N2,{day},halt 49,{fare},HASSAN AMINA,{'x' * 1940}\r\n" for it in range(count))
@@ -118,7 +128,7 @@ def load_sales(admin, day, count, fare):
     return json.loads(body)
 
 
-def settle_a_full_train(admin, passenger, train_id):
+def settle_a_full_train(admin, passengers, train_id):
     day = "2024-03-10"
     assert "more than 5,000" in load_sales(admin, day, 5001, 600)["message"]
     assert load_sales(admin, day, 5000, 600) == dict(new=5000, changed=0, unchanged=0)
@@ -129,14 +139,14 @@ def settle_a_full_train(admin, passenger, train_id):
     times = {name: dict(day="2024-03-11", clock=clock) for name, clock in [("scheduled", "11:48"), ("actual", "12:28")]}
     call(admin, "log/record", stop=stop, times=times)
     asked = [dict(ticket=f"SL{number:06}", fare=700, **stop) for number in range(TOGETHER)]
-    for_each(asked, lambda journey: call(passenger, "claims/make", asked=journey))
+    make_claims(passengers, asked)
     hold_undecided(admin, day)
     assert [(it["claims"], it["total"]) for it in timed(admin, "together/list")] == [(TOGETHER, TOGETHER * 175)]
     offers = [row["offer"] for row in timed(admin, "together/on_run", train_id=train_id, day=day)]
     start = time.monotonic()
     timed(admin, "together/settle", seen=offers)
     assert time.monotonic() - start < 10
-    granted = [claim["granted"] for claim in call(passenger, "claims/mine") if claim["stop"] == stop]
+    granted = [claim["granted"] for claim in claims_of(passengers) if claim["stop"] == stop]
     assert granted == [175] * TOGETHER and call(admin, "together/list") == []
     hold_top_ups(admin, stop, times)
 
@@ -161,9 +171,10 @@ def hold_top_ups(admin, stop, times):
 
 def play():
     admin = once_ready(lambda: cookie_from("account/sign_in", email="admin@example.com", password=PASSWORD))
-    passenger, stop = join_as_passenger(), open_railway(admin)
+    passengers = [join_as_passenger(number) for number in range(math.ceil(max(CLAIMS, TOGETHER) / MAX_UNDECIDED))]
+    stop = open_railway(admin)
     asked = [dict(ticket=f"KR{number:06}", fare=700, **stop) for number in range(CLAIMS)]
-    ids = for_each(asked, lambda journey: call(passenger, "claims/make", asked=journey))
+    ids = make_claims(passengers, asked)
     retime_often(admin, stop)
     assert timed(admin, "desk/list", pile="ready", query={})["total"] == CLAIMS
 
@@ -179,8 +190,8 @@ def play():
     assert sum(top_up["worth"] - top_up["granted"] for top_up in owed) == CLAIMS * 175
     for start in range(0, CLAIMS, 100):
         call(admin, "top_ups/pay", seen=owed[start : start + 100])
-    assert sum(claim["granted"] for claim in timed(passenger, "claims/mine")) == CLAIMS * 350
-    settle_a_full_train(admin, passenger, stop["train_id"])
+    assert sum(claim["granted"] for claim in claims_of(passengers)) == CLAIMS * 350
+    settle_a_full_train(admin, passengers, stop["train_id"])
 
 
 settings = dict(ADMIN_EMAIL="admin@example.com", ADMIN_PASSWORD=PASSWORD, SMTP="log")
