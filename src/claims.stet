@@ -32,8 +32,20 @@ export mutation make(user: User, edit db: State, edit tx: Tx, asked: NewClaim) -
   id = tx.new_id()
   journey = Journey { ticket, stop, fare: asked.fare }
   email = tx.members.get(tx.user_id)?.name else panic("a signed-in user has an account")
-  db.claims.insert(id, Private(tx.user_id, Claim { journey, email, made_at: tx.now }))
+  save_new(edit db, id, tx.user_id, Claim { journey, email, made_at: tx.now })
   id
+}
+
+fn save_new(edit db: State, id: Str, passenger_id: Str, made: Claim) {
+  // The proofs of `State.rules` know only this much about what's saved.
+  claim identical(db, State { ..old db, claims: db.claims })
+  claim db.claims.differs_only_at((old db).claims, id) and (old db).claims.row(id) is none
+  claim db.claims.row(id)?.owner == passenger_id and db.saved_claim(id) == made
+  claim if (old db).is_valid() and db.trains.row(made.journey.stop.train_id) is not none {
+    made.status is :settled or db.is_valid()
+  }
+
+  db.claims.insert(id, Private(passenger_id, made))
 }
 
 // A claim whose ticket was settled on another is still saved as open, but takes up no room.

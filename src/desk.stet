@@ -17,15 +17,19 @@ pub data DeskRow { summary: Summary, check: Check, is_contested: Bool }
 
 pub DeskRow is fields.Fields
 
-pub data Workload { ready: Int, on_hold: Int, waiting: Int }
+pub data Workload { ready: Int = 0, on_hold: Int = 0, waiting: Int = 0 }
 
 export query workload(staff: Staff, db: State) -> Workload {
-  open = open_claims(db, access.claims_reader(staff))
-  Workload {
-    ready: open.count(it => it.stage is :ready),
-    on_hold: open.count(it => it.stage is :on_hold),
-    waiting: open.count(is_waiting),
+  user = access.claims_reader(staff)
+  var counts = Workload {}
+  for id in open_ids(db) {
+    summary = summarize(db, user, id)
+    if summary.stage is :ready { counts.ready += 1 }
+    if summary.stage is :on_hold { counts.on_hold += 1 }
+    if is_waiting(summary) { counts.waiting += 1 }
   }
+
+  counts
 }
 
 // Open claims are listed oldest first, so that they're answered in turn.
@@ -93,15 +97,18 @@ fn ids_in(db: State, user: User, pile: Pile) -> List<Text> {
   }
 
   if pile is :everything { return db.claims.all().reversed().keys() }
-  open = open_claims(db, user)
-  prove if db.is_valid() {
-    every summary in open { is_in(pile, summary) == belongs_in(db, pile, summary.id) }
-  }
-
-  open.filter(it => is_in(pile, it)).map(it => it.id)
+  open = open_ids(db)
+  ids = open.filter(id => is_in(db, user, pile, id))
+  prove if db.is_valid() { ids == open.filter(id => belongs_in(db, pile, id)) }
+  ids
 }
 
-fn is_in(pile: Pile, summary: Summary) -> Bool {
+fn is_in(db: State, user: User, pile: Pile, id: Str) -> Bool {
+  proved require access.may(user.role, :see_claims)
+  claim if db.is_valid() and db.claims.row(id) is not none { succeeds }
+  claim if succeeds and db.is_valid() { result == belongs_in(db, pile, id) }
+
+  summary = summarize(db, user, id)
   match pile {
     :ready => summary.stage is :ready
     :on_hold => summary.stage is :on_hold
@@ -114,17 +121,24 @@ fn is_in(pile: Pile, summary: Summary) -> Bool {
 export query next_ready(staff: Staff, db: State, shown_id: Text) -> Text? {
   claim if succeeds and db.is_valid() and result is some(id) { belongs_in(db, :ready, id) }
 
-  open = open_claims(db, access.claims_reader(staff))
-  ids = open.filter(it => it.stage is :ready and it.may_decide).map(it => it.id)
-  ids.filter(id => id != shown_id).min_by(id => (id < shown_id, id[..]))
+  user = access.claims_reader(staff)
+  for id in open_ids(db).sorted_by(id => id < shown_id) {
+    if id != shown_id and is_in(db, user, :ready, id) and summarize(db, user, id).may_decide {
+      return id
+    }
+  }
+
+  none
 }
 
 pub data AwaitedArrival { stop: TrainStop, train: Text, claims: Int = 0 }
 
 // The arrivals that claims are waiting for, earliest day first.
 export query awaited_arrivals(staff: Staff, db: State) -> List<AwaitedArrival> {
+  user = access.claims_reader(staff)
   var awaited = Map<StopKey, AwaitedArrival>()
-  for summary in open_claims(db, access.claims_reader(staff)) {
+  for id in open_ids(db) {
+    summary = summarize(db, user, id)
     if summary.stage is not :waiting_for_time { continue }
     Summary { stop, train, .. } = summary
     awaited.get_or_insert(stop.key(), AwaitedArrival { stop, train }).claims += 1
@@ -133,30 +147,17 @@ export query awaited_arrivals(staff: Staff, db: State) -> List<AwaitedArrival> {
   awaited.values().sorted_by(it => it.stop.day)
 }
 
-fn open_claims(db: State, user: User) -> List<Summary> {
-  proved require access.may(user.role, :see_claims)
-  claim if succeeds and db.is_valid() {
-    every summary in result {
-      (summary.stage is :ready) == belongs_in(db, :ready, summary.id)
-        and (summary.stage is :on_hold) == belongs_in(db, :on_hold, summary.id)
-        and is_waiting(summary) == belongs_in(db, :waiting, summary.id)
-    }
+// The oldest comes first. There may be too many for a request to hold all of their summaries, so
+// look at one at a time.
+fn open_ids(db: State) -> List<Text> {
+  claim every id in result { db.claims.row(id) is not none }
+  claim every id: Text {
+    if summaries.is_undecided(db, id) { result.has(id) }
   }
 
-  claim if succeeds {
-    every id: Text {
-      if summaries.is_undecided(db, id) { result.any(it => it.id == id) }
-    }
-  }
-
-  ids = db.claims.all_by(it => it.open_ticket).keys()
-
-  // The index has every open claim.
-  prove every id: Text {
-    if summaries.is_undecided(db, id) { ids.has(id) }
-  }
-
-  ids.sorted().map(id => summarize(db, user, id))
+  var ids = db.claims.all_by(it => it.open_ticket).keys()
+  ids.sort()
+  ids
 }
 
 fn is_waiting(summary: Summary) -> Bool { summary.stage is :waiting_for_time | :waiting_for_rates }
