@@ -173,3 +173,43 @@ test "a clerk looks up a ticket, and sees each of its sales" with scenarios, tes
     expect joined("amina").open_tab("/sales/KR1001").count(css(".sale")) == 0
   })
 }
+
+// ## Several files
+
+test "a file that's chosen while another is being sent doesn't hide what became of that"
+    with scenarios, test_tabs {
+  fare = each(0, 700)
+  play(() => {
+    tab = open_railway().controller.open_tab("/sales")
+    tab.set_network(:late_request(5s))
+    choose_file(tab, "a.csv", ["KR1001,N2,2027-02-27,Voi,{fare},Amina Hassan"])
+    wait(2s)
+    choose_file(tab, "b.csv", ["KR1002,N2,2027-02-26,Voi,700,Daudi Were"])
+    waiting = tab.screen()
+    wait(15s)
+    expect tab.is_visible("Loaded b.csv: 1 new, 0 changed and 0 unchanged.")
+    if fare == 0 {
+      expect tab.texts(css(".uploads li"))
+        .any(it => it.starts_with("a.csv Nothing was loaded. Line 2:"))
+    } else {
+      expect tab.is_visible("Loaded a.csv: 1 new, 0 changed and 0 unchanged.")
+    }
+
+    expect waiting.contains("b.csv is waiting for a.csv to be sent.")
+  })
+}
+
+test "a file doesn't wait for one that failed in an outage" with scenarios, test_tabs {
+  play(() => {
+    tab = open_railway().controller.open_tab("/sales")
+    tab.set_network(:offline)
+    choose_file(tab, "a.csv", ["KR1001,N2,2027-02-27,Voi,700,Amina Hassan"])
+    wait(1m)
+    expect tab.texts(css(".uploads li"))
+      .any(it => it.starts_with("a.csv The server can't be reached."))
+    tab.set_network(:ok)
+    choose_file(tab, "b.csv", ["KR1002,N2,2027-02-26,Voi,700,Daudi Were"])
+    wait(5s)
+    expect tab.is_visible("Loaded b.csv: 1 new, 0 changed and 0 unchanged.")
+  })
+}
