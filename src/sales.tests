@@ -1,6 +1,6 @@
 import calls { Seen }
 import tasks
-import test_tabs { BrowserTab, css }
+import test_tabs { BrowserTab, becomes_true, css }
 import server/scenarios { TestClient, kill, start, wait }
 import ../share/rail_time { date }
 import ../share/timetable { Timetable, night_train }
@@ -211,5 +211,71 @@ test "a file doesn't wait for one that failed in an outage" with scenarios, test
     choose_file(tab, "b.csv", ["KR1002,N2,2027-02-26,Voi,700,Daudi Were"])
     wait(5s)
     expect tab.is_visible("Loaded b.csv: 1 new, 0 changed and 0 unchanged.")
+  })
+}
+
+type Line = clear | slow_request | slow_reply | lost_reply | down
+type Pause = Int where 0 <= it <= 45
+
+data Choice { is_good: Bool, line: Line, pause: Pause, looks_away: Bool }
+type Choices = List<Choice> where 2 <= it.size <= 6
+
+// What the screen says has become of a file, or none if it doesn't name it.
+fn said_of(tab: BrowserTab, name: Str) -> Text? {
+  if tab.screen().contains("Loaded {name}: ") { return "loaded" }
+  if tab.screen().contains("{name} is waiting for ") { return "waiting" }
+  row = try tab.texts(css(".uploads li")).first_where(it => it.starts_with(name))
+  if row.contains("Nothing was loaded. Line 2:") { return "refused" }
+  if row.contains("can't be reached") { "failed" } else { "sending" }
+}
+
+test "every file's outcome is shown and is true, and stays until it could have been read" (
+  choices: Choices,
+) with scenarios, test_tabs {
+  set_time_limit(2m)
+  play(() => {
+    otieno = open_railway().controller
+    tab = otieno.open_tab("/sales")
+    var files = Map<Text, Bool>(), read = Map<Text, Text>()
+    for choice in choices {
+      tab.set_network(:ok)
+      match choice.line {
+        :clear => {}
+        :slow_request => tab.set_network(:late_request(5s), optional: true)
+        :slow_reply => tab.set_network(:late_reply(5s), optional: true)
+        :lost_reply => tab.set_network(:lost_reply(1), optional: true)
+        :down => tab.set_network(:offline)
+      }
+
+      for name, _ in files {
+        if said_of(tab, name) is some(said) and said is "loaded" | "refused" | "failed" {
+          read[name] = said
+        }
+      }
+
+      ticket: Text = "KR{1_000 + files.size}"
+      fare = if choice.is_good { 700 } else { 0 }
+      choose_file(tab, "{ticket}.csv", ["{ticket},N2,2027-02-27,Voi,{fare},Amina Hassan"])
+      files["{ticket}.csv"] = choice.is_good
+      expect files.all((name, _) => read.has(name) or said_of(tab, name) is not none)
+      expect files.count((name, _) => said_of(tab, name) == "sending") <= 1
+      if choice.looks_away and choice.line is not :down {
+        tab.click("Train log")
+        wait(1s * choice.pause)
+        tab.click("Sales")
+        expect becomes_true(3m, () => tab.is_visible("Load a file"))
+      } else {
+        wait(1s * choice.pause)
+      }
+    }
+
+    tab.set_network(:ok)
+    wait(3m)
+    for name, is_good in files {
+      said = said_of(tab, name) else read.get(name) else "nothing"
+      expect said == "failed" or said == if is_good { "loaded" } else { "refused" }
+      expect (said == "loaded") == not history_of(otieno, name[..6]).is_empty()
+      if said == "failed" { expect choices.any(it => it.line is :down) }
+    }
   })
 }
