@@ -116,6 +116,9 @@ Unseen changes and limits
 - Raising the rates for past days lists top-ups, as correcting a time does. A clerk has to grant each.
 - My claims marks each amount as granted or not yet granted. A top-up counts once it's granted.
 - Staff see the name and email address of whoever made a claim. Its passenger sees the clerk's name.
+- Sales files are sent one at a time, in the order chosen, and one that failed holds up no other.
+  Each shows by name that it's being sent, waiting for another, loaded, refused or failed, until a
+  reload. Choosing a file clears only the outcomes that were showing before the chooser opened.
 - A refused file's lines are numbered as in a text editor, so the header is line 1. Of two rows for
   one ticket, the later is named. Rows with nothing in them are skipped.
 - A sale's name may be blank, and then no claim matches it. A row that says just what its ticket's

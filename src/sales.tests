@@ -214,6 +214,63 @@ test "a file doesn't wait for one that failed in an outage" with scenarios, test
   })
 }
 
+test "what comes while the file chooser is open stays once a file is chosen"
+    with scenarios, test_tabs {
+  fare = each(0, 700)
+  play(() => {
+    tab = open_railway().controller.open_tab("/sales")
+    choose_file(tab, "old.csv", ["KR1000,N2,2027-02-27,Voi,{fare},Amina Hassan"])
+    tab.click("Load a file")
+    tab.set_network(:late_request(5s))
+    choose_file(tab, "a.csv", ["KR1001,N2,2027-02-27,Voi,{fare},Amina Hassan"])
+    tab.click("Load a file")
+    wait(15s)
+    choose_file(tab, "b.csv", ["KR1002,N2,2027-02-26,Voi,700,Daudi Were"])
+    expect ["old.csv", "a.csv", "b.csv"].map(name => said_of(tab, name) else "nothing")
+      == ["nothing", if fare == 0 { "refused" } else { "loaded" }, "loaded"]
+  })
+}
+
+test "files that are waiting are loaded in the order that they were chosen"
+    with scenarios, test_tabs {
+  play(() => {
+    otieno = open_railway().controller
+    tab = otieno.open_tab("/sales")
+    tab.set_network(:late_request(5s))
+    for fare in 701..=705 {
+      choose_file(tab, "{fare}.csv", ["KR1001,N2,{saturday},Voi,{fare},A"])
+    }
+
+    for fare in 702..=705 {
+      expect tab.is_visible("{fare}.csv is waiting for 701.csv to be sent.")
+    }
+
+    wait(15s)
+    expect otieno.send(Server.sales.of_ticket("KR1001")).map(it => it.fare)
+      == [705, 704, 703, 702, 701]
+  })
+}
+
+test "a file that's tried again waits for one that was tried before it" with scenarios, test_tabs {
+  play(() => {
+    tab = open_railway().controller.open_tab("/sales")
+    tab.set_network(:offline)
+    for name in ["a.csv", "b.csv"] { choose_file(tab, name, sample_rows) }
+    wait(1m)
+    tab.set_network(:late_request(5s))
+    for row in [2, 1] {
+      tab.click(css(".uploads li:nth-child({row}) button", text: "Try again"))
+    }
+
+    expect tab.is_visible("a.csv is waiting for b.csv to be sent.")
+    wait(15s)
+    expect tab.texts(css(".alert.success")) == [
+      "Loaded b.csv: 5 new, 0 changed and 0 unchanged.",
+      "Loaded a.csv: 0 new, 0 changed and 5 unchanged.",
+    ]
+  })
+}
+
 type Line = clear | slow_request | slow_reply | lost_reply | down
 type Pause = Int where 0 <= it <= 45
 
@@ -270,7 +327,7 @@ test "every file's outcome is shown and is true, and stays until it could have b
     }
 
     tab.set_network(:ok)
-    wait(3m)
+    expect becomes_true(3m, () => tab.count(css(".uploads li:not([data-stage=failed])")) == 0)
     for name, is_good in files {
       said = said_of(tab, name) else read.get(name) else "nothing"
       expect said == "failed" or said == if is_good { "loaded" } else { "refused" }

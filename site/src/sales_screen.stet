@@ -57,25 +57,43 @@ view LookUpForm() {
   </form>
 }
 
+// This outlasts the screen, as `uploads.queue` does, since a file may finish while it's not shown.
+var loaded = List<Text>()
+
+// The page sends its mutations in turn, so files are loaded in the order that they were chosen.
+action load(file: File) {
+  overlap if running
+
+  counts = await uploads.send(file, () => await Server.sales.load(file)) else return
+  owed_count.refresh()
+  @loaded.push(
+    "Loaded {Files.name(file)}: {counts.new.with_commas()} new, {counts.changed.with_commas()} changed and {counts.unchanged.with_commas()} unchanged."
+  )
+}
+
+data Outcomes { loaded_count: Int, failed: List<uploads.Entry> }
+
 view Loader() {
-  var outcomes = List<Text>()
-
-  action load(files: List<File>) {
-    queue if running
-
-    // An earlier file's refusal would be taken for theirs.
-    for entry in copy uploads.queue { uploads.cancel(entry.id) }
-    @outcomes = []
-    for file in files {
-      counts = await uploads.send(file, () => await Server.sales.load(file)) else continue
-      owed_count.refresh()
-      @outcomes.push(
-        "Loaded {Files.name(file)}: {counts.new.with_commas()} new, {counts.changed.with_commas()} changed and {counts.unchanged.with_commas()} unchanged."
-      )
-    }
+  live shown = Outcomes {
+    loaded_count: @loaded.size,
+    failed: uploads.queue.filter(it => it.stage is :failed(_, _)),
   }
 
-  <uploads.DropZone class="stack" on.files={load(value)}>
+  // The browser's file chooser covers the screen, so what comes while it's open hasn't been seen.
+  var before_chooser: Outcomes? = none
+
+  // An earlier file's outcome would be taken for theirs.
+  fn choose(files: List<File>) {
+    seen = @before_chooser.take() else @shown
+    @loaded.remove_range(0, seen.loaded_count)
+    for entry in seen.failed {
+      if uploads.queue.has(entry) { uploads.cancel(entry.id) }
+    }
+
+    for file in files { load(file) }
+  }
+
+  <uploads.DropZone class="stack" on.files={choose(value)}>
     <p class="muted">
       "A CSV file of up to 5,000 sales, whose header names ticket, train, day, to, fare and name. The day is when the train leaves, as 2027-02-27. A row replaces its ticket's earlier sale."
     </p>
@@ -87,16 +105,31 @@ view Loader() {
         class="primary"
         accept=".csv,text/csv"
         multiple={false}
-        on.files={load(value)}
+        on.click={@before_chooser = @shown}
+        on.files={choose(value)}
       >
         "Load a file"
       </uploads.FileButton>
     </div>
     <uploads.UploadList/>
-    <div role="status">
-      for i, outcome in @outcomes key i { <p class="alert success">{outcome}</p> }
+    <div class="stack" role="status">
+      <WaitingFiles/>
+      for i, outcome in @loaded key i { <p class="alert success">{outcome}</p> }
     </div>
   </uploads.DropZone>
+}
+
+view WaitingFiles() {
+  live unsent = uploads.queue.filter(it => it.stage is not :failed(_, _))
+
+  // One that's tried again keeps its place in the queue, but not its turn.
+  live current = @unsent.min_by(it => it.name != uploads.sending.first()?.name)
+
+  ahead = @current else return
+
+  for entry in @unsent if entry.id != ahead.id {
+    <p class="muted">"{entry.name} is waiting for {ahead.name} to be sent."</p>
+  }
 }
 
 view TicketSalesScreen(ticket: Text) at "/sales/{ticket}" in Shell {
