@@ -336,3 +336,28 @@ test "every file's outcome is shown and is true, and stays until it could have b
     }
   })
 }
+
+test "a file with two ditto marks is refused, and one with proper quotes is loaded" with scenarios {
+  (columns, name) = each((Text(header), ""), ("{header},note", "Some Name,"))
+  play(() => {
+    otieno = open_railway().controller
+    files = [[`"`, `"`], [`"MWANGI, BARAKA"`, `"Chebet ""Chebby"" Koech"`]].map(cells => {
+      """
+        {columns}
+        KR1001,N2,2027-02-27,Voi,700,{name}Amina Hassan
+        KR1002,N2,2027-02-27,Voi,700,{name}{cells[0]}
+        KR1003,N2,2027-02-27,Voi,700,{name}{cells[1]}
+        KR1004,N2,2027-02-27,Voi,700,{name}Daudi Were
+        """
+    })
+
+    expect otieno.send(loading(files[0])) fails e
+      and e.message.lines() == [
+        "Nothing was loaded.",
+        "Line 3: It can't be read, since a quote isn't closed.",
+        "Line 4: It can't be read, since a quote isn't closed.",
+      ]
+    expect sales_on(otieno, "2027-02-27") == ["N2 Night Express: 0"]
+    expect otieno.send(loading(files[1])) == Loaded { new: 4 }
+  })
+}
