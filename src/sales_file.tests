@@ -136,3 +136,34 @@ test "a damaged file is read or refused, and never panics" (at: u8, damage: List
   file = file_of(sample_rows)
   expect reading(concat([file.bytes[..at], damage, file.bytes[at..]])).size >= 1
 }
+
+type Spelling = plain | quoted | opened | closed | ditto
+type Position = Int where 0 <= it <= 6
+
+// A line of sales, with quotes in or around one of its cells. The last cell is an ignored note.
+data Marked { at: Position, spelling: Spelling }
+
+test "every line is a sale or is named as bad, whatever quotes the others have" (
+  marks: List<Marked>,
+) {
+  (separator, ending) = (each(",", ";", "\t"), each("\n", "\r\n", "\r", "\r\r\n"))
+  var lines: List<Text> = ["{header},note".replace(",", separator)]
+  var sales = List<Text>(), bad = List<Text>()
+  for i, mark in marks[..min(marks.size, 20)] {
+    var cells: List<Text> = ["KR{1_000 + i}", "N2", "2027-02-27", "Voi", "700", "Amina", "Seat 4"]
+    cells[mark.at] = match mark.spelling {
+      :plain => copy cells[mark.at]
+      :quoted => "\"{cells[mark.at]}\""
+      :opened => "\"{cells[mark.at]}"
+      :closed => "{cells[mark.at]}\""
+      :ditto => "\""
+    }
+
+    lines.push(cells.join(separator))
+    sales.push("KR{1_000 + i} night 2027-02-27 Voi 700 Amina")
+    if mark.spelling is not :plain | :quoted { bad.push("Line {i + 2}") }
+  }
+
+  found = reading(lines.join(ending)).map(it => Text(it.cut(':').0))
+  expect found == if bad.is_empty() { sales } else { bad }
+}
