@@ -44,7 +44,7 @@ Sales
 18. The app tells a passenger nothing from the sales, not even whether a ticket was sold.
 19. No sale is removed, and nor is its train. One that's replaced is kept. Each names who loaded it,
     and when.
-20. A file of sales is loaded whole or not at all.
+20. Every line of sales in a chosen file is loaded, or none is and the controller is told.
 
 Holds
 
@@ -120,7 +120,8 @@ Unseen changes and limits
   Each shows by name that it's being sent, waiting for another, loaded, refused or failed, until a
   reload. Choosing a file clears only the outcomes that were showing before the chooser opened.
 - A refused file's lines are numbered as in a text editor, so the header is line 1. Of two rows for
-  one ticket, the later is named. Rows with nothing in them are skipped.
+  one ticket, the later is named. Rows with nothing in them are skipped. A line ends at an LF or a
+  CR, even between quotes, and the header alone decides the separator.
 - A sale's name may be blank, and then no claim matches it. A row that says just what its ticket's
   latest sale does is unchanged, and that sale keeps who loaded it and when.
 - A sale belongs to the train that had its number on that day when it was loaded. Only a ticket's

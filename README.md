@@ -27,6 +27,8 @@ A controller or an admin loads a CSV file under Sales, with up to 5,000 sales an
 
 The columns may be in any order, and others are ignored. The day is when the train leaves, and that day's train has to stop at "to". A fare may be written 1500, 1,500 or 1500.00. Semicolons and Excel's plain CSV work too, but save as "CSV UTF-8" if names have letters such as ũ. One bad row or repeated ticket refuses the file, and the first 20 are named. A row replaces its ticket's sale, and the earlier one is kept.
 
+**Each row has to be on one line.** A quoted cell that isn't closed on its own line makes that line bad, in any column, even one that's ignored. So no cell can have a line break, and a ditto mark refuses the file. The lines after it are judged by themselves.
+
 **Put all of a train's sales for a day in one file.** A claim is checked against whichever sales have been loaded so far, so one whose sale is left for a later file is contradicted until then, and a clerk could reject it.
 
 Staff see the first of these checks that fits a claim. Passengers see none of it, though they do read a clerk's reason for a rejection.

@@ -71,25 +71,17 @@ fn text_of(bytes: [u8]) -> Text {
   Text.from_latin1(bytes).replace("\u{91}", "‘").replace("\u{92}", "’")
 }
 
-// The header and the rows that aren't blank, up to one more than a file may have.
+// The header and the rows that aren't blank, up to one more than a file may have. A row is one
+// line, since a quote that ran on would take the sales below it into its cell.
 fn rows_in(text: Str) -> List<Row> {
-  separator = csv.guess_separator(text)
-  var reader = csv.line_reader(separator), rows = List<Row>()
-  (reader.reread_after_error, reader.max_cells) = (true, max_cells)
-  repaired = csv.repair(text, separator)
-  var lines = repaired.split('\n')
-  while rows.size <= max_sales + 1 {
-    step = if reader.reread_next() is some(again) {
-      again
-    } else if lines.next() is some(line) {
-      reader.add_line(line)
-    } else if reader.is_mid_row() {
-      reader.end()
-    } else {
-      break
-    }
-
-    match step {
+  plain = text.replace("\r\r\n", "\n").replace("\r\n", "\n").replace("\r", "\n")
+  var reader = csv.line_reader(separator_of(plain)), rows = List<Row>()
+  reader.max_cells = max_cells
+  for line in plain.split('\n') {
+    if rows.size > max_sales + 1 { break }
+    step = reader.add_line(line)
+    ending = reader.end()
+    match if step is :need_input { ending } else { step } {
       :row if reader.row.any(cell => not cell.is_blank()) =>
         rows.push(Row { line: reader.line, cells: reader.row })
       :invalid(kind) =>
@@ -101,8 +93,21 @@ fn rows_in(text: Str) -> List<Row> {
   rows
 }
 
+// This goes by the header alone, since a quote that's left open below it would mislead the guess.
+fn separator_of(text: Str) -> csv.Separator {
+  for line in text.split('\n') {
+    if line.bytes.any(it => it is 'a'..='z' | 'A'..='Z') { return csv.guess_separator(line) }
+  }
+
+  ','
+}
+
 // Where each Column is in a row.
 fn positions_in(header: Row) -> List<Int> {
+  if header.unreadable is some(why) {
+    fail refusal(["Line {header.line}: It can't be read, since {why}."])
+  }
+
   headings = header.cells.map(cell => unicode.name_key(cell))
   wrong = Column.all.filter(column => headings.count(it => it == column.name) != 1)
   if not wrong.is_empty() {

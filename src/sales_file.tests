@@ -57,8 +57,7 @@ test "the sample is read however a spreadsheet starts the file and ends its line
 test "columns come in any order and case, and other columns and empty rows are ignored" {
   file = """
     "Name",note, FARE ,to,day,train,note,Ticket,,
-    Amina Hassan,"two
-    lines","1,500.00", voi ,2027-02-27,N2,,KR1001,,
+    Amina Hassan,"one, or two","1,500.00", voi ,2027-02-27,N2,,KR1001,,
     ,,,,,,,,,
 
     ,,700,Voi,2026-12-31,N2,,KR1002
@@ -79,6 +78,8 @@ test "a file needs a header that names each column once" {
   expect reading("ticket,train,day,fare,fare,name")
     == [`Line 1: The header needs just one column each for "to", "fare".`]
   expect reading(sample_rows.join("\n"))[0].starts_with("Line 1: The header needs")
+  expect reading("{header},\"note\n{sample_rows[1]}")
+    == ["Line 1: It can't be read, since a quote isn't closed."]
 }
 
 test "a bad row is named, with why" {
@@ -102,17 +103,18 @@ expect [Text("1"), "100000", "100,000", "700.00"].map(it => fare_in(it) else 1)
 
 expect fare_in(each("", "0", "-700", "100001", "700.50", "1.000", "7,00", "1e3", "KSh 7")) is none
 
-test "a broken quote costs only its own line, and a line break in a cell is counted" {
+test "a broken quote costs only its own line, and a cell can't have a line break" {
   named = reading(file_of([
     "KR1001,N2,2027-02-27,Voi,0,\"Amina\nHassan\"",
     "KR1002,N2,2027-02-27,Voi,700,\"Baraka",
     "KR1003,N2,2027-02-27,Voi,700,Chebet",
-    "KR1001,N2,2027-02-27,Voi,700,Amina",
+    "KR1003,N2,2027-02-27,Voi,700,Amina",
   ]))
   expect named == [
-    `Line 2: "0" isn't a fare from 1 to 100,000, in whole shillings.`,
+    "Line 2: It can't be read, since a quote isn't closed.",
+    "Line 3: It can't be read, since an unquoted cell contains a quote.",
     "Line 4: It can't be read, since a quote isn't closed.",
-    "Line 6: Ticket KR1001 is already on line 2.",
+    "Line 6: Ticket KR1003 is already on line 5.",
   ]
 }
 
@@ -124,6 +126,13 @@ test "only the first 20 bad lines are named" {
   expect reading(many_rows(20, 0)).size == 20
   named = reading(many_rows(23, 0))
   expect named.size == 21 and named[19].starts_with("Line 21:") and named[20] == "And 3 more lines."
+}
+
+test "an unclosed quote is the only bad line, however long it is and however many follow it" {
+  filler = each("x", ",").repeat(each(0, 20_000, 2_000_000))
+  opened: Text = "KR1001,N2,2027-02-27,Voi,700,{each("\"{filler}", "{filler}\"")}"
+  rows = List.filled_by(4_999, i => "KR{10_000 + i},N2,2027-02-27,Voi,700,{"x".repeat(300)}")
+  expect reading(file_of([opened] + rows)).map(it => it.cut(':').0 == "Line 2") == [true]
 }
 
 test "a file has up to 5,000 sales" {
@@ -148,9 +157,10 @@ test "every line is a sale or is named as bad, whatever quotes the others have" 
 ) {
   (separator, ending) = (each(",", ";", "\t"), each("\n", "\r\n", "\r", "\r\r\n"))
   var lines: List<Text> = ["{header},note".replace(",", separator)]
+  note = if separator == "," { "Seat 4; window" } else { "Seat 4, window" }
   var sales = List<Text>(), bad = List<Text>()
   for i, mark in marks[..min(marks.size, 20)] {
-    var cells: List<Text> = ["KR{1_000 + i}", "N2", "2027-02-27", "Voi", "700", "Amina", "Seat 4"]
+    var cells: List<Text> = ["KR{1_000 + i}", "N2", "2027-02-27", "Voi", "700", "Amina", note]
     cells[mark.at] = match mark.spelling {
       :plain => copy cells[mark.at]
       :quoted => "\"{cells[mark.at]}\""
