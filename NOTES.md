@@ -2,9 +2,11 @@
 
 ## Open questions
 
-- **Should a passenger be told that their claim is on hold?** They aren't, since a hold shows that
-  the sales contradict the claim, and rule 18 forbids that. They read "Ready for a clerk" or "Owed
-  more", with the amount, so they may be waiting for money that a clerk can't grant.
+- **Should closed claims be limited too?** They aren't, so an account can claim and withdraw without
+  end. The desk doesn't mind, but a claim's own screen lists every other claim for its ticket, so
+  some 300,000 for one ticket would stop staff from opening that ticket's claims.
+- **Should a first day call off the times from before it, as a last day does those after it?** It
+  doesn't, since a train may really have run to them. The editor shows them before they come back.
 
 ## Rules that always hold
 
@@ -140,6 +142,8 @@ Unseen changes and limits
 - The desk's On hold tab has only undecided claims, oldest first. "Next claim" skips them.
 - "Owed more" lists held claims with their reasons, and its heading counts and totals them apart. The
   train log's alert leaves them out.
+- A passenger isn't told of a hold, since anyone could then test tickets and fares against the sales.
+  They read "Ready for a clerk" or "Owed more", with the amount.
 - Staff see a hold on their own claims too, as they see its check.
 - The menu's "Owed more" count is taken every 30 seconds, and when that person tops up, corrects a
   time or loads sales. So someone else's change can take that long to reach it.

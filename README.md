@@ -67,6 +67,7 @@ The proofs are about what the server saves and answers. **What the page shows, a
 - Nothing is settled or topped up on a claim while the sales contradict it.
 - Only a clerk or an admin settles, rejects or tops up a claim, and never their own. Nor do they settle or reject a claim for a ticket that they have an open claim for.
 - Only its passenger makes or withdraws a claim. What it says never changes, and once settled, rejected or withdrawn, it stays so.
+- No claim is accepted from an account that has 200 or more undecided.
 - Only a controller or an admin changes timetables, times and rates, or loads sales.
 - A corrected time stays in the log, with the reason for the correction.
 - No arrival is logged or corrected to over 2 hours early or over 72 hours late. Nor is it put before that day's departure, unless its scheduled time differs from the timetable's. These limits refuse no other time, but the log has others, which are only tested.
@@ -80,8 +81,10 @@ The proofs are about what the server saves and answers. **What the page shows, a
 - Its percentage is that of the best band that its delay reaches, and its amount is that share of the fare, rounded up. A longer delay never earns less, and a train that wasn't late earns nothing.
 - A delay is the minutes from the scheduled time to the actual one, however many midnights lie between.
 - A timetable puts each stop in the 24 hours after its train leaves. That the log offers the right stop's time, from the right day's timetable, is only tested.
+- An arrival is first logged with just the times that were sent. Its scheduled time is the one that the timetable then has for that stop and day, unless the request says that it was typed. That the forms say so only when it was, and name the new time when it's refused, is only tested.
 - The clock alone gives an arrival its true day, if it's from 2 hours early to under 22 hours late. A corrected clock goes on the day nearest the time that it corrects, or the earlier on a tie.
 - Editing a timetable from a day on leaves the departure, stops and times of each earlier day on which the train still runs. An edit that names no day leaves them on every such day.
+- An edit leaves no change of times that begins after the train's last day. Days that it adds at the end get the old last day's times, until the day that it names, even if an earlier release left a change there. That the editor warns of this, and shows the right times, is only tested.
 - No timetable edit touches the log, the rates, the claims or another train, so an amount that has been worked out stays. But an edit that's dated back moves the arrivals that aren't logged yet, so it can change what a waiting claim will get.
 - Two ticket numbers are read as one exactly when they have the same letters and digits in the same order, whatever the case. Any 4 to 20 of those are accepted, with any spaces, hyphens and slashes. That new claims and sales files are read this way is only tested.
 
@@ -115,14 +118,15 @@ The proofs take Stet's store, its sign-in and its calendar on trust, and those a
 
 - That a proper claim or decision is accepted, the other counts and alerts that staff see, and each day's payments. src/model.tests compares these and the lists of claims with a plain model. Its random steps cover two trains and two days, changes to the rates, the timetables, both times and the sales, settling together, a clerk's own claims, withdrawals and restarts.
 - That no reply tells a passenger anything from the sales, what a corrected time was or why it changed, or anything of another's claim except that its ticket has been settled. src/access.tests plays each scene with two different secrets, and compares the replies. It doesn't compare how long they take.
-- Reading a file of sales, loading it whole or not at all, and the counts and sales that staff see.
+- Reading a file of sales, loading every line or none, what the controller is told of each file, and the counts and sales that staff see.
+- That the desk, its counts and the train log's alerts work after a flood of claims. src/flood.tests has 2,000, with a request's memory cut to match 380,000.
 - That the log refuses a time in the future or a scheduled time on the wrong day, the questions that it asks and when, and the times and percentages that it shows for a train's stops.
 - That an edit to a timetable saves the times that were typed, warns about past days, and keeps the stops that are in use. That a clerk isn't offered a decision that they'd be refused.
 - That a clerk's decision is stopped if what it depends on has changed since they looked.
 - Several people acting at once, other screens that are out of date, lost replies, crashes and restarts.
 - The other rules for timetables, accounts, and all that the page shows.
 
-test/busy_season.py runs 2,000 claims through the built server, on a train that's retimed 100 times with 50 stops. Run by hand with 50,000, finding those that are owed more took about 100 ms. That list isn't sent in pages, so it took about a second when all of them were. The script also loads 5,000 sales and settles 1,500 claims together, which took about 0.1 s and 0.4 s, and puts them on hold before and after. With 50,000 open claims and half of them on hold, a tab of the desk took about 100 ms.
+test/busy_season.py runs ten passengers' 2,000 claims through the built server, on a train that's retimed 100 times with 50 stops. Run by hand with 50,000, finding those that are owed more took about 100 ms. That list isn't sent in pages, so it took about a second when all of them were. The script also loads 5,000 sales and settles 1,500 claims together, which took about 0.1 s and 0.4 s, and puts them on hold before and after. With 50,000 open claims and half of them on hold, a tab of the desk took about 100 ms. With 380,000, which an earlier release had saved, it took about a second.
 
 ## Reading the code
 
