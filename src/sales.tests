@@ -283,7 +283,11 @@ fn said_of(tab: BrowserTab, name: Str) -> Text? {
   if tab.screen().contains("{name} is waiting for ") { return "waiting" }
   row = try tab.texts(css(".uploads li")).first_where(it => it.starts_with(name))
   if row.contains("Nothing was loaded. Line 2:") { return "refused" }
-  if row.contains("can't be reached") { "failed" } else { "sending" }
+  if row.contains("can't be reached") or row.contains("wasn't saved") {
+    "failed"
+  } else {
+    "sending"
+  }
 }
 
 test "every file's outcome is shown and is true, and stays until it could have been read" (
