@@ -1,14 +1,17 @@
 import test_tabs { css }
 import server/scenarios { wait }
 import ../share/refunds { scale_of }
+import ../share/timetable { night_train }
 import ./account { joined }
 import ./claims
 import ./details
 import ./main { play }
 import ./railway {
-  amounts_paid, clerk, column, latest_claim, open_railway, saturday, settlement_of,
+  Railway, amounts_paid, clerk, column, controller, latest_claim, open_railway, saturday,
+  set_usual_rates, settlement_of,
 }
 import ./rates
+import ./trains
 
 test "the desk sorts claims into piles, with their amounts" with scenarios, test_tabs {
   play(() => {
@@ -42,6 +45,32 @@ test "the desk sorts claims into piles, with their amounts" with scenarios, test
     tab.type(css("input[type=search]"), "Baraka nairobi")
     wait(1s)
     expect column(tab, 1) == ["KR1002 baraka"]
+  })
+}
+
+test "two waiting claims for a ticket are both contested, until one of them is settled"
+    with scenarios, test_tabs {
+  play(() => {
+    (otieno, amina, baraka, wanjiru) = (controller(), joined("amina"), joined("baraka"), clerk())
+    line = Railway { controller: otieno, train_id: otieno.send(Server.trains.add(night_train())) }
+    line.arrive("Voi", "2027-02-28 00:20")
+    hers = amina.send(line.claim_for("KR1001", "Voi", 700))
+    _ = baraka.send(line.claim_for("KR1001", "Emali", 700))
+    (tab, log_tab) = (wanjiru.open_tab("/desk?pile=waiting"), otieno.open_tab("/log"))
+    expect tab.texts(css("[role=tab]"))[..3] == ["Ready (0)", "On hold (0)", "Waiting (2)"]
+    expect column(tab, 4) == ["Waiting for rates Contested", "Waiting for the time Contested"]
+    expect log_tab.texts(css(".awaited p")) == ["N2 Night Express at Emali, Sat 27 Feb · 1 claim"]
+
+    set_usual_rates(otieno)
+    wanjiru.send(settlement_of(wanjiru, hers))
+    wait(5s)
+    expect tab.texts(css("[role=tab]"))[..3] == ["Ready (0)", "On hold (0)", "Waiting (0)"]
+    expect log_tab.count(css(".awaited")) == 0
+    tab.click("All claims")
+    expect column(tab, 1) == ["KR1001 baraka", "KR1001 amina"]
+    expect column(tab, 4) == ["Settled on another claim", "Settled"]
+    expect baraka.send(line.claim_for("KR1001", "Emali", 700)) fails e
+      and e.message == "This ticket has already been settled."
   })
 }
 
@@ -139,6 +168,10 @@ test "the next claim skips a clerk's own, and goes round to the oldest" with sce
     last = amina.send(line.claim_for("KR1004", "Voi", 700))
     expect wanjiru.send(Server.desk.next_ready(second)) == last
     expect wanjiru.send(Server.desk.next_ready(last)) == first
+
+    // A claim that has just been decided keeps its place in the round.
+    wanjiru.send(settlement_of(wanjiru, second))
+    expect wanjiru.send(Server.desk.next_ready(second)) == last
   })
 }
 
@@ -212,6 +245,29 @@ test "no decision is saved if what it depends on has changed since the clerk loo
     expect tab.screen().contains(
       if has_reached_page { "changed since you opened it" } else { "changed since you saw it" }
     )
+  })
+}
+
+test "each of the staff's lists is searched by stop, and all but the desk by train"
+    with scenarios, test_tabs {
+  play(() => {
+    (line, amina, wanjiru) = (open_railway(), joined("amina"), clerk())
+    line.arrive("Voi", "2027-02-28 00:20")
+    wanjiru.send(settlement_of(wanjiru, amina.send(line.claim_for("KR1001", "Voi", 700))))
+    line.correct("Voi", "2027-02-28 00:45")
+    lists: [(Str, List<Text>)] = [
+      ("/desk?pile=everything", ["voi", "kr/10"]),
+      ("/payments", ["voi", "kr/10", "night"]),
+      ("/owed-more", ["voi", "kr/10", "night"]),
+    ]
+    for (address, found_by) in lists {
+      tab = wanjiru.open_tab(address)
+      for word in ["voi", "kr/10", "night", "emali"] {
+        tab.type(css("input[type=search]"), word)
+        wait(1s)
+        expect column(tab, 1) == if found_by.has(word) { [Text("KR1001 amina")][..] } else { [] }
+      }
+    }
   })
 }
 

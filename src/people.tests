@@ -22,7 +22,7 @@ pub fn named(name: Str, role: Role = :passenger) -> TestClient {
   signed_in(login)
 }
 
-fn id_of(staff: TestClient, name: Str) -> Text {
+pub fn id_of(staff: TestClient, name: Str) -> Text {
   everyone = staff.send(Server.people.list())
   copy (everyone.first_where(it => it.email == "{name}@example.com") else panic("not listed")).id
 }

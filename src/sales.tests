@@ -42,6 +42,27 @@ test "a file with bad rows saves nothing, and a good one is counted each time it
   })
 }
 
+test "empty lines and rows count in a file's numbering, even if each line ends in CR CR LF"
+    with scenarios {
+  play(() => {
+    otieno = open_railway().controller
+    file = """
+
+      ticket;train;day;to;fare;name
+      KR1001;N2;2027-02-27;Voi;1,500;Hassan, Amina
+      ;;;;;
+      KR1002;N2;2027-02-27;Voi;0;Daudi Were
+
+      """.replace("\n", "\r\r\n")
+    expect otieno.send(loading(file)) fails e
+      and e.message.lines()[1..]
+        == [`Line 5: "0" isn't a fare from 1 to 100,000, in whole shillings.`]
+    expect otieno.send(loading(file.replace(";0;", ";700;"))) == Loaded { new: 2 }
+    expect otieno.send(Server.sales.of_ticket("KR1001")).map(it => "{it.fare} to {it.name}")
+      == ["1500 to Hassan, Amina"]
+  })
+}
+
 test "a clerk can read the sales but can't load them, and a passenger can do neither"
     with scenarios {
   play(() => {

@@ -4,13 +4,14 @@ import test_tabs { BrowserTab, css }
 import server/scenarios { TestClient, wait }
 import ../share/refunds { scale_of }
 import ../share/timetable { Timetable, night_train, stops_of }
+import ./account { signed_in }
 import ./claims
 import ./main { play }
 import ./payments
-import ./people { named }
+import ./people { id_of, named }
 import ./railway {
-  Railway, amounts_paid, check_on, clerk, column, offer_on, rejection_of, saturday, settlement_of,
-  sold_railway,
+  Railway, amounts_paid, check_on, clerk, column, logged_railway, offer_on, rejection_of, saturday,
+  settlement_of, sold_railway,
 }
 import ./rates
 import ./sales_file { sample_rows }
@@ -218,6 +219,23 @@ test "a clerk looks through a train's claims, and settles them all with one conf
     expect paid_today(wanjiru) == three_payments("wanjiru") and tab.count(css(".alert")) == 0
     tab.click("Back to the desk")
     expect tab.is_visible("Ready (0)") and tab.count(css(".batches")) == 0
+  })
+}
+
+test "a disabled account's claim is offered, and one whose name lacks an accent isn't"
+    with scenarios, test_tabs {
+  play(() => {
+    (line, admin) = (logged_railway(), signed_in("admin"))
+    _ = line.load([
+      "KR1001,N2,{saturday},Voi,700,Amina Hassan",
+      "KR1002,N2,{saturday},Voi,700,René Otieno",
+    ])
+    _ = named("Amina Hassan").send(line.claim_for("KR1001", "Voi", 700))
+    _ = named("Rene Otieno").send(line.claim_for("KR1002", "Voi", 700))
+    admin.send(Server.people.set_disabled(id_of(admin, "amina"), true))
+    tab = clerk().open_tab("/desk")
+    expect tab.is_visible("Ready (2)") and column(tab, 5) == ["Matches", "Check by hand"]
+    expect tab.texts(css(".batches small")) == ["1 claim for KSh 175"]
   })
 }
 

@@ -62,6 +62,42 @@ test "better rates reach back only as far as their first day" with scenarios {
   })
 }
 
+test "worse rates take a claim off the list, and it keeps what it was granted"
+    with scenarios, test_tabs {
+  play(() => {
+    (line, amina, wanjiru) = (open_railway(), joined("amina"), clerk())
+    line.arrive("Voi", "2027-02-28 00:20")
+    id = amina.send(line.claim_for("KR1001", "Voi", 700))
+    wanjiru.send(settlement_of(wanjiru, id))
+    line.correct("Voi", "2027-02-28 00:45")
+    expect top_ups_due(wanjiru).size == 1
+    line.controller.send(Server.rates.add(scale_of([(30, 10)]), saturday))
+    tab = wanjiru.open_tab("/owed-more")
+    expect tab.is_visible("Every settled claim has had all that it's owed.")
+    tab.visit("/claim/{id}")
+    expect tab.texts(css(".outcome .badge")) == ["Settled"]
+    expect tab.texts(css(".amount")) == ["KSh 175"]
+    expect tab.texts(css(".working div")).last() == "Refund at 10% KSh 70"
+  })
+}
+
+test "a top-up isn't stopped by a changed time that leaves its amount the same"
+    with scenarios, test_tabs {
+  play(() => {
+    (line, amina, wanjiru) = (open_railway(), joined("amina"), clerk())
+    line.arrive("Voi", "2027-02-28 00:20")
+    id = amina.send(line.claim_for("KR1001", "Voi", 700))
+    wanjiru.send(settlement_of(wanjiru, id))
+    line.correct("Voi", "2027-02-28 00:45")
+    tab = wanjiru.open_tab("/claim/{id}")
+    tab.click("Top up by KSh 175")
+    line.correct("Voi", "2027-02-28 01:35")
+    wait(5s)
+    tab.click("Grant")
+    expect tab.texts(css(".history p")).last() == "Topped up by KSh 175 (1 h 55 min late, 50%)"
+  })
+}
+
 test "two clerks top up at once, and the difference is paid once" with scenarios {
   play(() => {
     (line, amina, clerks) = (open_railway(), joined("amina"), [clerk(), clerk("kip")])

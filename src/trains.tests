@@ -370,6 +370,27 @@ test "a last day calls off a later change, which doesn't come back with the trai
   })
 }
 
+test "a last day between two changes warns of both, and calls off just the later"
+    with scenarios, test_tabs {
+  play(() => {
+    line = open_railway()
+    line.retime(voi_at("23:50"), date("2027-03-10"))
+    line.retime(voi_at("00:40"), date("2027-03-20"))
+    tab = line.controller.open_tab("/timetables")
+    tab.click("Edit N2")
+    tab.type("Last day, if any", "2027-03-15")
+    expect tab.texts(css("form .alert")) == [
+      "The times change on Wed 10 Mar 2027. New times from that day or before will replace that change.",
+      "The change of times from Sat 20 Mar 2027 begins after this last day, so it will be called off for good.",
+    ]
+    tab.click("Save timetable")
+    tab.click("Edit N2")
+    tab.type("Last day, if any", "")
+    tab.click("Save timetable")
+    expect line.clocks_at_voi(["03-09", "03-10", "03-20"]) == ["23:40", "23:50", "23:50"]
+  })
+}
+
 test "a change that begins on the last day isn't called off" with scenarios, test_tabs {
   play(() => {
     line = open_railway()
