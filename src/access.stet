@@ -88,7 +88,7 @@ pub spec fn is_claiming(db: State, user_id: Str, ticket: Str) -> Bool {
 }
 
 // Settling a ticket closes all of its claims, so one that lost is no bar to a top-up.
-fn has_open_claim(db: State, user_id: Str, ticket: Str) -> Bool {
+pub fn has_open_claim(db: State, user_id: Str, ticket: Str) -> Bool {
   claim result or not is_claiming(db, user_id, ticket) or db.settlements.row(ticket) is not none
 
   db.claims.count_by(it => it.open_ticket_and_passenger, (ticket, user_id)) > 0

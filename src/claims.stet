@@ -71,10 +71,7 @@ fn check_unclaimed(db: State, user: User, ticket: Str) {
     fail calls.invalid("This ticket has already been settled.", field: "ticket")
   }
 
-  if db.claims
-      .all_with_key(it => it.open_ticket, ticket)
-      .values()
-      .any(row => row.owner == user.id) {
+  if access.has_open_claim(db, user.id, ticket) {
     fail calls.invalid("You already have an open claim for this ticket.", field: "ticket")
   }
 }

@@ -2,6 +2,7 @@ import test_tabs { BrowserTab, css }
 import server/scenarios { anonymous, wait }
 import ../share/rail_time { date }
 import ../share/refunds { scale_of }
+import ../share/stages { Stage }
 import ../share/timetable { Timetable, night_train, stops_of }
 import ./account { joined, signed_in }
 import ./main { play }
@@ -9,7 +10,6 @@ import ./railway {
   amounts_paid, clerk, latest_claim, open_railway, rejection_of, saturday, settlement_of,
 }
 import ./rates
-import ./summaries { Stage }
 import ./trains
 
 test "a claim waits for the time at its own stop, and is measured there" with scenarios {

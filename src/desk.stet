@@ -4,14 +4,13 @@ import text_search
 import extra/data_table { Query, ServerPage }
 import server/backend { Staff, User }
 import ../share/arrival { StopKey, TrainStop }
+import ../share/stages { Pile }
 import ../share/tickets
 import ./access
 import ./account
 import ./checks { Check }
 import ./state { State }
 import ./summaries { Summary, is_assessed, is_contradicted, summarize }
-
-pub type Pile = ready | on_hold | waiting | everything
 
 pub data DeskRow { summary: Summary, check: Check, is_contested: Bool }
 
@@ -23,10 +22,12 @@ export query workload(staff: Staff, db: State) -> Workload {
   user = access.claims_reader(staff)
   var counts = Workload {}
   for id in open_ids(db) {
-    summary = summarize(db, user, id)
-    if summary.stage is :ready { counts.ready += 1 }
-    if summary.stage is :on_hold { counts.on_hold += 1 }
-    if is_waiting(summary) { counts.waiting += 1 }
+    match summarize(db, user, id).stage.pile() {
+      some(:ready) => counts.ready += 1
+      some(:on_hold) => counts.on_hold += 1
+      some(:waiting) => counts.waiting += 1
+      else => {}
+    }
   }
 
   counts
@@ -65,11 +66,11 @@ fn row_for(db: State, user: User, id: Str) -> DeskRow {
   claim if succeeds { result.check == checks.check_of(db, result.summary.id) }
 
   summary = summarize(db, user, id)
-  is_undecided = summary.stage is :ready | :on_hold or is_waiting(summary)
   DeskRow {
     summary,
     check: checks.of(db, user, id).checked.check,
-    is_contested: is_undecided and db.claims.count_by(it => it.open_ticket, summary.ticket) > 1,
+    is_contested: summary.stage.is_undecided()
+      and db.claims.count_by(it => it.open_ticket, summary.ticket) > 1,
   }
 }
 
@@ -108,13 +109,7 @@ fn is_in(db: State, user: User, pile: Pile, id: Str) -> Bool {
   claim if db.is_valid() and db.claims.row(id) is not none { succeeds }
   claim if succeeds and db.is_valid() { result == belongs_in(db, pile, id) }
 
-  summary = summarize(db, user, id)
-  match pile {
-    :ready => summary.stage is :ready
-    :on_hold => summary.stage is :on_hold
-    :waiting => is_waiting(summary)
-    :everything => true
-  }
+  summarize(db, user, id).stage.pile() == pile or pile is :everything
 }
 
 // The next claim after this one that's ready for this clerk. After the newest comes the oldest.
@@ -122,10 +117,14 @@ export query next_ready(staff: Staff, db: State, shown_id: Text) -> Text? {
   claim if succeeds and db.is_valid() and result is some(id) { belongs_in(db, :ready, id) }
 
   user = access.claims_reader(staff)
-  for id in open_ids(db).sorted_by(id => id < shown_id) {
-    if id != shown_id and is_in(db, user, :ready, id) and summarize(db, user, id).may_decide {
-      return id
-    }
+  ids = open_ids(db)
+
+  // Ids sort by age, so the shown claim has a place among these even once it has been decided.
+  place = ids.partition_point(id => id < shown_id)
+  for id in ids[place..] + ids[..place] {
+    if id == shown_id { continue }
+    summary = summarize(db, user, id)
+    if summary.stage is :ready and summary.may_decide { return id }
   }
 
   none
@@ -159,8 +158,6 @@ fn open_ids(db: State) -> List<Text> {
   ids.sort()
   ids
 }
-
-fn is_waiting(summary: Summary) -> Bool { summary.stage is :waiting_for_time | :waiting_for_rates }
 
 fn matches(db: State, user: User, id: Str, words: [Text]) -> Bool {
   found = access.find_claim(db, user, id)

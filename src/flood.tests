@@ -7,9 +7,10 @@ import server/backend
 import server/http
 import server/saved_state
 import server/scenarios { TestClient }
+import ../share/stages { Pile }
 import ./account { joined }
 import ./claims
-import ./desk { Pile }
+import ./desk
 import ./main { play, scene_settings }
 import ./people
 import ./railway { Railway, clerk, open_railway, rejection_of, saturday, settlement_of }

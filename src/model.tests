@@ -8,10 +8,11 @@ import server/scenarios { TestClient, kill, start }
 import ../share/arrival { Times, TrainStop }
 import ../share/rail_time { RailTime, hhmm }
 import ../share/refunds { Scale, scale_of, usual_scale }
+import ../share/stages { Pile, Stage }
 import ../share/timetable { Stop, Timetable, night_train }
 import ./checks { Check, Checked }
 import ./claims { NewClaim }
-import ./desk { DeskRow, Pile }
+import ./desk { DeskRow }
 import ./details
 import ./log
 import ./main { play }
@@ -21,7 +22,7 @@ import ./railway { Railway, controller, loading, rejection_of, settlement_of, to
 import ./rates { Rates }
 import ./sales { Loaded }
 import ./sales_file { file_of }
-import ./summaries { Stage, Summary }
+import ./summaries { Summary }
 import ./together
 import ./top_ups { TopUp }
 import ./trains

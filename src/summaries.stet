@@ -2,6 +2,7 @@
 import fields
 import server/backend { User }
 import ../share/arrival { TrainStop }
+import ../share/stages { Stage }
 import ./access { Opened }
 import ./account
 import ./assessment { Assessment, assess }
@@ -9,18 +10,6 @@ import ./checks
 import ./roles
 import ./state { Claim, State }
 import ./trains
-
-pub type Stage =
-  | waiting_for_time
-  | waiting_for_rates
-  | ready
-  | on_hold
-  | settled
-  | owed_more
-  | top_up_on_hold
-  | duplicate
-  | rejected
-  | withdrawn
 
 pub data Summary {
   key id: Text,

@@ -3,13 +3,14 @@ import calls { Seen }
 import fields
 import time { Date }
 import server/backend { Staff, Tx, User }
+import ../share/stages { Stage }
 import ./access
 import ./assessment { assess }
 import ./checks { Checked, Difference }
 import ./roles
 import ./settling
 import ./state { Settlement, State }
-import ./summaries { Stage, Summary, is_contradicted, is_owed_more, summarize }
+import ./summaries { Summary, is_contradicted, is_owed_more, summarize }
 
 // What a clerk saw when they chose to top a claim up.
 pub data TopUp { claim_id: Text, granted: Int, worth: Int, checked: Checked = Checked {} }

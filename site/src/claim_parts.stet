@@ -1,6 +1,7 @@
 // The parts of a claim that several screens show.
+import ../../share/stages { Stage }
 import ../../share/wording
-import ../../src/summaries { Stage, Summary }
+import ../../src/summaries { Summary }
 
 table label_of(stage: Stage) -> Str {
   :waiting_for_time           => "Waiting for the time"
@@ -25,10 +26,6 @@ table tone_of(stage: Stage) -> Literal {
 
 pub view StageBadge(stage: Stage) {
   <span class="badge {tone_of(stage)}">{label_of(stage)}</span>
-}
-
-pub fn is_undecided(stage: Stage) -> Bool {
-  stage is :waiting_for_time | :waiting_for_rates | :ready | :on_hold
 }
 
 // What has been granted, or else what a clerk is about to be offered.

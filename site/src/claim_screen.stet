@@ -56,7 +56,7 @@ view Outcome(shown: Details) {
   if @summary.may_decide and shown.sale_check is some(sale_check) {
     <div class="row"><Decisions shown={shown} checked={sale_check.finding.checked}/></div>
   }
-  if shown.is_own and claim_parts.is_undecided(@summary.stage) {
+  if shown.is_own and @summary.stage.is_undecided() {
     <div class="row"><button on.click={withdraw()}>"Withdraw this claim"</button></div>
   }
 }

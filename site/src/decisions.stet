@@ -40,7 +40,7 @@ pub view Decisions(shown: Details, checked: Checked) {
       </TopUpButton>
     }
   }
-  if claim_parts.is_undecided(@summary.stage) {
+  if @summary.stage.is_undecided() {
     <button on.click={@is_rejecting = true}>"Reject"</button>
   }
   if @is_rejecting {
@@ -104,7 +104,7 @@ fn grounds_in(shown: Details, checked: Checked) -> Grounds {
     times: shown.run.stops.first_where(it => it.station == summary.stop.station)?.times,
     assessment: summary.assessment,
     other_claims: shown.other_claims.size,
-    other_open_claims: shown.other_claims.count(it => claim_parts.is_undecided(it.stage)),
+    other_open_claims: shown.other_claims.count(it => it.stage.is_undecided()),
     checked,
   }
 }

@@ -1,7 +1,8 @@
 // The clerks' list of claims.
 import extra/data_table { DataTable, Query }
 import widgets/tabs
-import ../../src/desk { Pile }
+import ../../share/stages { Pile }
+import ../../src/desk
 import ../../src/together
 import ./check_parts { CheckBadge }
 import ./claim_parts { JourneyCell, StageBadge, TicketCell }
