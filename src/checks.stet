@@ -28,7 +28,7 @@ pub data Checked { check: Check = :unchecked, sale_version: Int = 0 }
 
 pub data Finding { checked: Checked, contradictions: List<Difference>, others: List<Difference> }
 
-pub spec fn is_contradicted(sales: Sales, journey: Journey) -> Bool {
+pub spec fn is_journey_contradicted(sales: Sales, journey: Journey) -> Bool {
   TrainStop { train_id, day, .. } = journey.stop
   if sales.row(journey.ticket)?.sold is some(sold) {
     return sold.stop.train_id != train_id or sold.stop.day != day or sold.fare < journey.fare
@@ -45,7 +45,7 @@ pub spec fn is_contradicted(sales: Sales, journey: Journey) -> Bool {
 spec fn check_for(db: State, journey: Journey, claimant: Str) -> Check {
   opaque
 
-  if is_contradicted(db.sales, journey) { return :contradicted }
+  if is_journey_contradicted(db.sales, journey) { return :contradicted }
   sold = db.sales.row(journey.ticket)?.sold else return :unchecked
   is_on_the_way = unicode.name_key(journey.stop.station) == unicode.name_key(sold.stop.station)
     or comes_before(db, journey.stop, sold.stop.station)
@@ -78,13 +78,13 @@ pub fn of(db: State, user: User, id: Str) -> Finding {
 }
 
 pub fn sales_contradict(db: State, journey: Journey) -> Bool {
-  claim result == is_contradicted(db.sales, journey)
+  claim result == is_journey_contradicted(db.sales, journey)
 
   not contradictions_of(db, journey).is_empty()
 }
 
 pub fn refuse_if_contradicted(db: State, journey: Journey) {
-  claim fails == is_contradicted(db.sales, journey)
+  claim fails == is_journey_contradicted(db.sales, journey)
 
   if sales_contradict(db, journey) {
     fail calls.invalid(
@@ -119,7 +119,7 @@ fn compare(db: State, journey: Journey, claimant: Str) -> Finding {
 }
 
 fn contradictions_of(db: State, journey: Journey) -> List<Difference> {
-  claim result.is_empty() == not is_contradicted(db.sales, journey)
+  claim result.is_empty() == not is_journey_contradicted(db.sales, journey)
 
   TrainStop { train_id, day, .. } = journey.stop
   sold = db.sales.get(journey.ticket)?.sold

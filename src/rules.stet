@@ -229,7 +229,7 @@ pub fn follows_the_sales(db: State, settlement: Settlement) -> Bool {
 }
 
 fn sales_allow(sales: Sales, journey: Journey) -> Bool {
-  claim result == not checks.is_contradicted(sales, journey)
+  claim result == not checks.is_journey_contradicted(sales, journey)
 
   run = (journey.stop.train_id, journey.stop.day)
   sold = sales.get(journey.ticket)?.sold else return sales.count_by(it => it.run, run) == 0

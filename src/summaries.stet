@@ -50,7 +50,7 @@ pub spec fn is_owed_more(db: State, id: Str) -> Bool {
 }
 
 pub spec fn is_contradicted(db: State, id: Str) -> Bool {
-  db.saved_claim(id) is some(saved) and checks.is_contradicted(db.sales, saved.journey)
+  db.saved_claim(id) is some(saved) and checks.is_journey_contradicted(db.sales, saved.journey)
 }
 
 // What each stage tells whoever reads it.

@@ -179,7 +179,7 @@ export mutation pay(staff: Staff, edit db: State, edit tx: Tx, seen: Seen<List<T
     invariant every ticket: Text {
       if db.settlements.row(ticket) is some(settlement) and before.row(ticket) != settlement {
         db.saved_claim(settlement.claim_id) is some(saved)
-          and not checks.is_contradicted(db.sales, saved.journey)
+          and not checks.is_journey_contradicted(db.sales, saved.journey)
       }
     }
 

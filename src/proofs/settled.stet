@@ -7,7 +7,7 @@ pub spec fn was_settled(before: State, after: State, clerk: Stamp, id: Str) -> B
   assessed = assess(before, was.journey) else return false
   was.status is :open
     and before.settlements.row(was.journey.ticket) is none
-    and not checks.is_contradicted(before.sales, was.journey)
+    and not checks.is_journey_contradicted(before.sales, was.journey)
     and not access.is_claiming(before, clerk.user_id, was.journey.ticket)
     and before.claims.row(id)?.owner != clerk.user_id
     and after.claims.row(id)?.owner == before.claims.row(id)?.owner
