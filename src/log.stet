@@ -117,7 +117,7 @@ export mutation record(
   planned = planned_at(train, stop)
   if not is_typed and times.scheduled != planned { fail stop.retimed_refusal(planned) }
   check_times(train, stop, times, tx.now)
-  check_scheduled_day(train, stop, times.scheduled)
+  check_scheduled_day(times.scheduled, planned)
   db.arrivals.insert(stop.key(), Arrival { latest: LogEntry { times, logged: Stamp(tx) } })
 }
 
@@ -141,7 +141,7 @@ export mutation correct(
 
   // A logged arrival keeps its scheduled time, even if the timetable has since moved past it.
   if times.scheduled != saved.latest.times.scheduled {
-    check_scheduled_day(train, stop, times.scheduled)
+    check_scheduled_day(times.scheduled, planned_at(train, stop))
   }
 
   latest = LogEntry { times, reason, logged: Stamp(tx) }
@@ -191,8 +191,8 @@ fn check_times(train: Timetable, stop: TrainStop, times: Times, now: Moment) {
 
 // A time after midnight that's given the day before's date would add a whole day to the delay. One
 // day's schedule can differ from the timetable, so it's only refused if the next day fits as well.
-fn check_scheduled_day(train: Timetable, stop: TrainStop, scheduled: RailTime) {
-  minutes_early = rail_time.minutes_between(scheduled, planned_at(train, stop))
+fn check_scheduled_day(scheduled: RailTime, planned: RailTime) {
+  minutes_early = rail_time.minutes_between(scheduled, planned)
   if minutes_early >= 12 * 60 {
     fail calls.invalid(
       "That's due {wording.duration(minutes_early)} before the timetable's time. If it was due after midnight, use the next day's date."

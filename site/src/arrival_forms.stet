@@ -1,4 +1,5 @@
-// The forms in which a controller logs an arrival and corrects one.
+// The forms in which a controller logs an arrival by its clock and corrects one, and the parts that
+// they share with arrival_dialog.stet.
 import calls { Edit }
 import editing { Draft }
 import form_state
@@ -17,7 +18,7 @@ const most_minutes_early_unasked = 30
 
 // A refund can't be taken back, so a very long delay is queried in case it's a slip. So is an early
 // arrival, since that's how the clock reads for a train that's nearly a day late.
-fn is_meant(train: Timetable, stop: TrainStop, times: Times) -> Bool {
+pub fn confirm_if_surprising(train: Timetable, stop: TrainStop, times: Times) -> Bool {
   // Nobody should be asked to confirm what the server will refuse.
   if times.objection(train, stop) is some(reason) { fail calls.invalid(reason) }
   if -most_minutes_early_unasked <= times.delay() < surprising_delay { return true }
@@ -43,7 +44,7 @@ pub view QuickArrival(train: Timetable, stop: TrainStop, scheduled: RailTime) {
     class="row quick-arrival"
     on.submit={
       if @times is some(times) {
-        if await is_meant(train, stop, times) { await Server.log.record(stop, times) }
+        if await confirm_if_surprising(train, stop, times) { await Server.log.record(stop, times) }
       }
     }
   >
@@ -57,65 +58,13 @@ view Preview(day: Date, times: Times) {
   <output>"{wording.clock_from(day, times.actual)} · {wording.lateness(times.delay())}"</output>
 }
 
-// For an arrival whose scheduled time wasn't the timetable's, or that was about a day late.
-pub view ArrivalDialog(train: Timetable, stop: TrainStop, scheduled: RailTime, on.close) {
-  var draft = Draft<Times>.blank().preset((edit new) => {
-    new.scheduled.set(scheduled)
-    new.actual.day.set(scheduled.day)
-  })
-
-  // The form follows the timetable only until something is typed in it.
-  var has_typed_day = false
-  var has_typed_clock = false
-
-  fn stop_and_offer(due: RailTime) {
-    @draft.scheduled.set(due)
-    fail stop.retimed_refusal(due)
-  }
-
-  action record(times: Times) {
-    skip if running
-
-    // A day that was changed and put back is still the timetable's.
-    is_usual_day = train.departure(stop.day).next(times.scheduled.clock) == times.scheduled
-    is_typed = @has_typed_clock or (@has_typed_day and not is_usual_day)
-    if not is_typed and times.scheduled != scheduled { stop_and_offer(scheduled) }
-    if not await is_meant(train, stop, times) { return }
-    await Server.log.record(stop, times, is_typed) catch e {
-      if e.code != arrival.retimed_code { fail e }
-
-      // `scheduled` still has the time from before the press.
-      run = await Server.log.run(stop.train_id, stop.day)
-      stop_and_offer(run.stops.first_where(it => it.station == stop.station)?.scheduled else fail e)
-    }
-
-    await on.close()
-  }
-
-  <dialog.Dialog aria-label="Log an arrival" on.close={on.close()}>
-    <form edits={edit @draft} key={stop.station} on.submit={record(form)}>
-      <h2>"Log the arrival at {stop.station}"</h2>
-      <TimesFields
-        day={stop.day}
-        times={edit @draft}
-        on.scheduled_day={@has_typed_day = true}
-        on.scheduled_clock={@has_typed_clock = true}
-      />
-      <footer>
-        <button type="button" on.click={on.close()}>"Cancel"</button>
-        <button class="primary">"Log arrival"</button>
-      </footer>
-    </form>
-  </dialog.Dialog>
-}
-
 pub view CorrectionDialog(train: Timetable, stop: TrainStop, logged: Times, on.close) {
   var draft = Draft.of(logged)
 
   action correct(change: Edit<Times>, reason: Reason) {
     skip if running
 
-    if not await is_meant(train, stop, form_state.typed(change)) { return }
+    if not await confirm_if_surprising(train, stop, form_state.typed(change)) { return }
     await Server.log.correct(stop, change, reason)
     owed_count.refresh()
     await on.close()
@@ -124,7 +73,10 @@ pub view CorrectionDialog(train: Timetable, stop: TrainStop, logged: Times, on.c
   <dialog.Dialog aria-label="Correct a time" on.close={on.close()}>
     <form edits={edit @draft} key={stop.station} on.submit={correct(form)}>
       <h2>"Correct the time at {stop.station}"</h2>
-      <TimesFields day={stop.day} times={edit @draft} logged={logged.actual}/>
+      <TimesFields day={stop.day} times={edit @draft} logged={logged.actual}>
+        <Field label="Scheduled day" type="date" value={edit @draft.scheduled.day} required/>
+        <Field label="Scheduled time" type="time" value={edit @draft.scheduled.clock} required/>
+      </TimesFields>
       <Field label="Reason" name="reason" required autocomplete="off"/>
       <p class="muted">
         "Settled claims that this leaves short are listed for a top-up. No amount goes down."
@@ -137,14 +89,9 @@ pub view CorrectionDialog(train: Timetable, stop: TrainStop, logged: Times, on.c
   </dialog.Dialog>
 }
 
-// `logged` is the time that's being corrected, if there is one.
-view TimesFields(
-  day: Date,
-  edit times: Draft<Times>,
-  logged: RailTime? = none,
-  on.scheduled_day,
-  on.scheduled_clock,
-) {
+// `children` are the scheduled time's two fields. `logged` is the time that's being corrected, if
+// there is one.
+pub view TimesFields(day: Date, edit times: Draft<Times>, children: view(), logged: RailTime? = none) {
   var has_set_day = false
 
   // Someone else's correction can change the draft's day too, so this watches more than the typing.
@@ -163,20 +110,7 @@ view TimesFields(
   }
 
   <div class="field-pairs">
-    <Field
-      label="Scheduled day"
-      type="date"
-      value={edit @times.scheduled.day}
-      required
-      on.input={on.scheduled_day()}
-    />
-    <Field
-      label="Scheduled time"
-      type="time"
-      value={edit @times.scheduled.clock}
-      required
-      on.input={on.scheduled_clock()}
-    />
+    children()
     <Field
       label="Actual day"
       type="date"

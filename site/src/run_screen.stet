@@ -7,7 +7,8 @@ import ../../share/timetable
 import ../../share/wording
 import ../../src/account
 import ../../src/log { Run, RunStop }
-import ./arrival_forms { ArrivalDialog, CorrectionDialog, QuickArrival }
+import ./arrival_dialog { ArrivalDialog }
+import ./arrival_forms { CorrectionDialog, QuickArrival }
 import ./layout { Shell }
 import ./log_alerts { OwedMoreAlert }
 import ./log_screen { RunLine }
@@ -75,7 +76,7 @@ view StopTable(run: Run, may_edit: Bool) {
       <ArrivalDialog
         train={run.timetable}
         stop={place_of(run, stop)}
-        scheduled={stop.scheduled}
+        due={stop.scheduled}
         on.close={@open_station = none}
       />
     }
