@@ -11,7 +11,7 @@ pub data Retiming { key from: Day, schedule: Schedule }
 pub data Service { initial: Timetable, retimings: List<Retiming> = [] }
 
 // The timetable of the train that leaves on `day`.
-pub fn Service.on(self, day: Date) -> Timetable { @initial.keeping(@schedule_on(day)) }
+pub fn Service.on(self, day: Date) -> Timetable { @initial.with_schedule(@schedule_on(day)) }
 
 fn Service.schedule_on(self, day: Date) -> Schedule {
   @retimings.last_where(it => it.from <= day)?.schedule else @initial.schedule()
@@ -19,23 +19,38 @@ fn Service.schedule_on(self, day: Date) -> Schedule {
 
 // The times that it runs to on `day`, or on its nearest day, and the changes that come after those.
 pub fn Service.since(self, day: Date) -> Service {
-  nearest = @initial.nearest_day(day)
-  coming = @retimings.filter(it => it.from > nearest and @initial.runs_on(it.from))
-  Service { initial: @on(nearest), retimings: coming }
+  coming = @retimings.filter(it => @is_coming(it, day))
+  Service { initial: @on(@initial.nearest_day(day)), retimings: coming }
 }
 
-// Takes its number, name and days from `edited`, and calls off the changes after its last day.
-pub fn Service.relabelled(self, edited: Timetable) -> Service {
+// Whether a change is still to come on `day`, or on the nearest day that the train runs.
+pub fn Service.is_coming(self, retiming: Retiming, day: Date) -> Bool {
+  retiming.from > @initial.nearest_day(day) and @initial.runs_on(retiming.from)
+}
+
+// What saving `edited` makes of it. The times in that apply from the day `from`, if there is one.
+pub fn Service.after_edit(self, edited: Timetable, from: Day?) -> Service {
+  // Each other day keeps its times, and one that's added at the end gets the old last day's.
   claim every day: Date {
-    if edited.runs_on(day) {
-      result.on(day) == edited.keeping(@on(min(day, @initial.last_day else day)).schedule())
+    if edited.runs_on(day) and (from is none or from is some(first) and day < first) {
+      result.on(day) == edited.with_schedule(@on(min(day, @initial.last_day else day)).schedule())
     }
   }
 
+  undated = @without_changes_after_end_of(edited).with_name_and_days_of(edited)
+  if from is some(day) { undated.retimed(day, edited.schedule()) } else { undated }
+}
+
+fn Service.without_changes_after_end_of(self, edited: Timetable) -> Service {
   // A train that an earlier release saved may still have a change after its old last day.
   retimings =
     @retimings.filter(it => not edited.ends_before(it.from) and not @initial.ends_before(it.from))
-  Service { initial: edited.keeping(@initial.schedule()), retimings }
+  Service { ..self, retimings }
+}
+
+// The name includes the train's number.
+fn Service.with_name_and_days_of(self, edited: Timetable) -> Service {
+  Service { ..self, initial: edited.with_schedule(@initial.schedule()) }
 }
 
 pub fn Service.retimed(self, from: Day, schedule: Schedule) -> Service {
@@ -45,11 +60,11 @@ pub fn Service.retimed(self, from: Day, schedule: Schedule) -> Service {
   }
 
   claim every day: Date {
-    if day >= from { result.on(day) == @initial.keeping(schedule) }
+    if day >= from { result.on(day) == @initial.with_schedule(schedule) }
   }
 
   // No train ran to the old times, so they mustn't come back if the first day is moved earlier.
-  if from <= @initial.first_day { return Service { initial: @initial.keeping(schedule) } }
+  if from <= @initial.first_day { return Service { initial: @initial.with_schedule(schedule) } }
 
   var kept = Service { ..self, retimings: @retimings.filter(it => it.from < from) }
   if kept.schedule_on(from) != schedule { kept.retimings.push(Retiming { from, schedule }) }

@@ -36,7 +36,7 @@ pub fn Timetable.schedule(self) -> Schedule {
   Schedule { origin: @origin, departs: @departs, stops: @stops }
 }
 
-pub fn Timetable.keeping(self, schedule: Schedule) -> Timetable {
+pub fn Timetable.with_schedule(self, schedule: Schedule) -> Timetable {
   Timetable { ..self, origin: schedule.origin, departs: schedule.departs, stops: schedule.stops }
 }
 
@@ -44,12 +44,16 @@ pub fn Timetable.runs_on(self, day: Date) -> Bool {
   @first_day <= day and day <= (@last_day else day)
 }
 
-pub fn Timetable.ends_before(self, day: Date) -> Bool { @last_day is some(last) and last < day }
+pub fn Timetable.ends_before(self, day: Date) -> Bool { @last_day_if_before(day) is not none }
+
+pub fn Timetable.last_day_if_before(self, day: Date) -> Day? {
+  if @last_day is some(last) and last < day { last } else { none }
+}
 
 // Of the days on which it runs, the nearest to `day`.
 pub fn Timetable.nearest_day(self, day: Date) -> Date {
   if day < @first_day { return @first_day }
-  if @last_day is some(last) and last < day { last } else { day }
+  @last_day_if_before(day) else day
 }
 
 pub fn Timetable.departure(self, day: Date) -> RailTime { RailTime { day, clock: @departs } }

@@ -83,8 +83,7 @@ export mutation update(
   edited = change.over(shown).initial
   check_timetable(db, id, edited)
   check_from(shown.initial, edited, from)
-  relabelled = saved.relabelled(edited)
-  wanted = if from is some(day) { relabelled.retimed(day, edited.schedule()) } else { relabelled }
+  wanted = saved.after_edit(edited, from)
   check_stops_in_use(db, id, wanted)
   db.trains.put(id, SavedTrain {
     timetable: wanted.initial,
@@ -100,7 +99,7 @@ fn check_from(shown: Timetable, edited: Timetable, from: Day?) {
     fail calls.invalid("Give the first day that these times apply to.", field: "from")
   }
 
-  if from is some(day) and edited.last_day is some(last) and last < day {
+  if from is some(day) and edited.last_day_if_before(day) is some(last) {
     fail calls.invalid(
       "No train would get these times, since the last leaves on {wording.full_day(last)}.",
       field: "from",

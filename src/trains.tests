@@ -413,7 +413,7 @@ test "a change that an earlier release left after a last day doesn't come back" 
   ended = Timetable { ..night_train(), last_day: date("2027-03-05") }
   saved = Service { initial: ended }.retimed(date("2027-03-10"), voi_at("00:40").schedule())
   last_day = each(none, Day.of(date("2027-03-31")))
-  expect saved.relabelled(Timetable { ..ended, last_day }).retimings.is_empty()
+  expect saved.after_edit(Timetable { ..ended, last_day }, none).retimings.is_empty()
 }
 
 test "an earlier first day shows the older times that it brings back" with scenarios, test_tabs {

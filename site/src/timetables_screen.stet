@@ -72,7 +72,7 @@ view TrainCard(train: Train, may_edit: Bool) {
           </a>
         }
       </div>
-      <PlanLine plan={@plan.keeping(coming.schedule)}/>
+      <PlanLine plan={@plan.with_schedule(coming.schedule)}/>
     }
   </article>
 }
