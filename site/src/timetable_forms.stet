@@ -11,7 +11,7 @@ import ../../share/timetable { Timetable }
 import ../../share/wording
 import ../../src/trains
 import ./layout { Field, Shell }
-import ./timetables_screen { PlanLine }
+import ./retiming_warnings { RetimingWarnings, TypedDays }
 import ./today
 
 // `like` is the id of a train to start from.
@@ -68,7 +68,7 @@ view TrainEditor(id: Text, day: Day? = none) at "/timetables/{id}/edit" in Shell
     is_retimed =
       from != @offered or form_state.typed(change).initial.schedule() != @shown.initial.schedule()
     shown_day = @offered
-    if is_retimed and not await is_meant(from) { return }
+    if is_retimed and not await confirm_if_backdated(from) { return }
     _ = await Server.trains.update(id, shown_day, change, if is_retimed { from } else { none })
     router.push("/timetables")
   }
@@ -95,24 +95,14 @@ view TrainEditor(id: Text, day: Day? = none) at "/timetables/{id}/edit" in Shell
     <div class="row">
       <Field label="Times apply from" type="date" name="from" value={@offered} required/>
     </div>
-    for retiming in @train.service.retimings if not @shown.initial.ends_before(retiming.from) {
-      since = wording.full_day(retiming.from)
-      if @draft.initial.last_day.value() is some(last) and last < retiming.from {
-        <p class="alert warning" role="alert">
-          "The change of times from {since} begins after this last day, so it will be called off for good."
-        </p>
-      } else if @shown.retimings.has(retiming) {
-        <p class="alert warning">
-          "The times change on {since}. New times from that day or before will replace that change."
-        </p>
-      } else if @draft.initial.first_day.value() is some(first)
-          and first < retiming.from <= @shown.initial.first_day {
-        <p class="alert warning" role="alert">
-          "This first day brings back these times from before {since}, unless new times replace them."
-        </p>
-        <PlanLine plan={@train.service.on(rail_time.day_before(retiming.from))}/>
-      }
-    }
+    <RetimingWarnings
+      saved={@train.service}
+      shown_day={@offered}
+      typed={TypedDays {
+        first: @draft.initial.first_day.value(),
+        last: @draft.initial.last_day.value(),
+      }}
+    />
     <footer>
       <button type="button" on.click={router.push("/timetables")}>"Cancel"</button>
       <button class="primary">"Save timetable"</button>
@@ -120,7 +110,7 @@ view TrainEditor(id: Text, day: Day? = none) at "/timetables/{id}/edit" in Shell
   </form>
 }
 
-fn is_meant(from: Day) -> Bool {
+fn confirm_if_backdated(from: Day) -> Bool {
   if from > rail_time.today(Clock.now()) { return true }
   await dialog.confirm(
     "Change the times from {wording.full_day(from)}?",
