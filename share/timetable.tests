@@ -1,5 +1,9 @@
 import ./rail_time { date, hhmm, when }
 
+// For tests that draw when a train leaves, and how long it takes.
+pub type MinuteOfDay = Int where 0 <= it < 24 * 60
+pub type JourneyMinutes = Int where 1 <= it < 24 * 60
+
 pub fn stops_of(times: [(Str, Str)]) -> List<Stop> {
   List.filled_by(times.size, row => Stop { row, station: times[row].0, due: hhmm(times[row].1) })
 }

@@ -1,20 +1,17 @@
 import calls { Seen }
 import test_tabs { css }
 import server/scenarios { TestClient, kill, start, wait }
-import ../share/arrival { Times, TrainStop }
-import ../share/rail_time { date, when }
+import ../share/rail_time { date }
 import ../share/timetable { Timetable, night_train, stops_of }
 import ./main { play }
 import ./people { named }
 import ./sales { Loaded }
 import ./sales_file { sample_rows }
 import ./railway {
-  amounts_paid, check_on, clerk, column, latest_claim, logged_railway, open_railway, rejection_of,
-  settlement_of, sold_railway, top_ups_due,
+  Decision, amounts_paid, check_on, clerk, column, latest_claim, logged_railway, open_railway,
+  rejection_of, settlement_of, sold_railway, top_ups_due,
 }
-import ./claims { NewClaim }
 import ./details
-import ./log
 import ./top_ups
 import ./trains
 
@@ -155,19 +152,10 @@ test "on a day with no sales, a claim is settled unless its ticket was sold for 
     with scenarios {
   play(() => {
     (line, amina, wanjiru) = (sold_railway(), named("Amina Hassan"), clerk())
-    stop = TrainStop { ..line.stop("Voi"), day: date("2027-02-25") }
-    times = Times { scheduled: when("2027-02-25 23:40"), actual: when("2027-02-26 00:20") }
-    line.controller.send(Server.log.record(stop, times))
-    asked = NewClaim {
-      ticket: "KR8888",
-      day: stop.day,
-      train_id: stop.train_id,
-      station: "Voi",
-      fare: 700,
-    }
-
-    unsold = amina.send(Server.claims.make(asked))
-    sold = amina.send(Server.claims.make(NewClaim { ..asked, ticket: "KR1004" }))
+    thursday = line.on("2027-02-25")
+    thursday.arrive("Voi", "2027-02-26 00:20")
+    unsold = amina.send(thursday.claim_for("KR8888", "Voi", 700))
+    sold = amina.send(thursday.claim_for("KR1004", "Voi", 700))
     expect check_on(wanjiru, unsold).check is :unchecked
       and check_on(wanjiru, sold).check is :contradicted
     wanjiru.send(settlement_of(wanjiru, unsold))
@@ -230,15 +218,15 @@ test "a decision is stopped by a change to its claim's sale or check, and by no 
     ([own], [own, other], false),
   ]
   (at_first, since, is_stopped) = each(loads)
-  decision = each(0..3)
+  decision = each(Decision.all)
   play(() => {
     (line, amina, wanjiru) = (logged_railway(), named("Amina Hassan"), clerk())
     _ = line.load(at_first)
     id = amina.send(line.claim_for("KR1001", "Voi", 700))
     deciding = match decision {
-      0 => settlement_of(wanjiru, id)
-      1 => rejection_of(wanjiru, id, "No")
-      else => {
+      :settle => settlement_of(wanjiru, id)
+      :reject => rejection_of(wanjiru, id, "No")
+      :top_up => {
         wanjiru.send(settlement_of(wanjiru, id))
         line.correct("Voi", "2027-02-28 00:45")
         Server.top_ups.pay(Seen.of(top_ups_due(wanjiru)))

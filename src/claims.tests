@@ -1,4 +1,4 @@
-import test_tabs { BrowserTab, css }
+import test_tabs { css }
 import server/scenarios { anonymous, wait }
 import ../share/rail_time { date }
 import ../share/refunds { scale_of }
@@ -7,7 +7,8 @@ import ../share/timetable { Timetable, night_train, stops_of }
 import ./account { joined, signed_in }
 import ./main { play }
 import ./railway {
-  amounts_paid, clerk, latest_claim, open_railway, rejection_of, saturday, settlement_of,
+  amounts_paid, clerk, fill_in_claim, latest_claim, open_railway, rejection_of, saturday,
+  settlement_of,
 }
 import ./rates
 import ./trains
@@ -105,21 +106,13 @@ test "a timetable can't lose a stop, a day or a train that a claim is waiting on
 
 // ## Through the page
 
-fn fill_in_claim(tab: BrowserTab) {
-  tab.type("Ticket number", "kr-1001")
-  tab.type("Day the train left its first station", "2027-02-27")
-  tab.type("Train", "N2 · 22:00 Mombasa to Nairobi")
-  tab.type("Where you got off", "Voi")
-  tab.type("Fare paid (KSh)", "700")
-}
-
 test "a passenger's claim is made once, whatever the network does" with scenarios, test_tabs {
   play(() => {
     (line, amina) = (open_railway(), joined("amina"))
     tab = amina.open_tab("/")
     expect tab.screen().contains("You have no claims yet.")
     tab.click("Claim for a delay")
-    fill_in_claim(tab)
+    fill_in_claim(tab, "kr-1001")
     tab.set_network(each(:ok, :lost_request(1), :lost_reply(1)))
     tab.click("Send claim")
     wait(45s)
@@ -134,7 +127,7 @@ test "the form explains mistakes, and offers that day's trains and rates"
     open_railway().controller.send(Server.rates.add(scale_of([(60, 90)]), date("2027-02-28")))
     tab = joined("amina").open_tab("/my-claims/new")
     expect tab.is_visible("90% back")
-    fill_in_claim(tab)
+    fill_in_claim(tab, "kr-1001")
     expect tab.is_visible("50% back") and not tab.is_visible("90% back")
     tab.type("Fare paid (KSh)", "0")
     tab.click("Send claim")

@@ -7,7 +7,7 @@ import ./claims
 import ./details
 import ./main { play }
 import ./railway {
-  Railway, amounts_paid, clerk, column, controller, latest_claim, open_railway, saturday,
+  Decision, Railway, amounts_paid, clerk, column, controller, latest_claim, open_railway, saturday,
   set_usual_rates, settlement_of,
 }
 import ./rates
@@ -193,10 +193,11 @@ test "an arrival that's logged while the clerk is giving a reason stops the reje
   })
 }
 
-table Decision | opens: Str           | confirms: Str {
-  settle       | "Settle for KSh 350" | "Settle"
-  reject       | "Reject"             | "Reject claim"
-  top_up       | "Top up by KSh 175"  | "Grant"
+// The button that opens it, and the one that confirms it.
+table buttons_for(decision: Decision) -> (Str, Str) {
+  :settle => ("Settle for KSh 350", "Settle")
+  :reject => ("Reject", "Reject claim")
+  :top_up => ("Top up by KSh 175", "Grant")
 }
 
 type News = new_time | new_rates | new_rival | rival_gone | new_sale
@@ -213,6 +214,7 @@ test "no decision is saved if what it depends on has changed since the clerk loo
   set_time_limit(2m)
   (decision, news, has_reached_page) = (each(Decision.all), each(News.all), each(true, false))
   if not depends_on(decision, news) { return }
+  (opens, confirms) = buttons_for(decision)
   play(() => {
     (line, amina, baraka, wanjiru) = (open_railway(), joined("amina"), joined("baraka"), clerk())
     line.arrive("Voi", "2027-02-28 00:15")
@@ -223,11 +225,11 @@ test "no decision is saved if what it depends on has changed since the clerk loo
     was = amina.send(Server.details.of(id))
 
     tab = wanjiru.open_tab("/claim/{id}")
-    tab.click(decision.opens)
+    tab.click(opens)
     if decision is :reject { tab.type("Reason", "No.") }
     if not has_reached_page {
       tab.set_network(:late_request(5s))
-      tab.click(decision.confirms)
+      tab.click(confirms)
     }
 
     match news {
@@ -239,7 +241,7 @@ test "no decision is saved if what it depends on has changed since the clerk loo
     }
 
     wait(45s)
-    if has_reached_page { tab.click(decision.confirms) }
+    if has_reached_page { tab.click(confirms) }
     now = amina.send(Server.details.of(id))
     expect (now.closing, now.grants) == (was.closing, was.grants)
     expect tab.screen().contains(
@@ -286,7 +288,7 @@ test "each of the staff's lists finds a claim by its ticket, however that's spel
   play(() => {
     (line, amina, wanjiru) = (open_railway(), joined("amina"), clerk())
     line.arrive("Voi", "2027-02-28 00:15")
-    tickets_held: [Str; 2] = ["KR4782", "MS9999"]
+    tickets_held: [Str; 2] = ["KR-4782", "MS9999"]
     for ticket in tickets_held {
       wanjiru.send(settlement_of(wanjiru, amina.send(line.claim_for(ticket, "Voi", 700))))
     }
@@ -295,9 +297,12 @@ test "each of the staff's lists finds a claim by its ticket, however that's spel
     lists: [Str; 3] = ["/desk?pile=everything", "/payments", "/owed-more"]
     for address in lists {
       tab = wanjiru.open_tab(address)
-      tab.type(css("input[type=search]"), "{spelled} amina")
-      wait(1s)
-      expect column(tab, 1) == ["KR4782 amina"]
+      for search in [spelled.upper_ascii(), "{spelled} amina"] {
+        tab.type(css("input[type=search]"), search)
+        wait(1s)
+        expect column(tab, 1) == ["KR4782 amina"]
+      }
+
       tab.type(css("input[type=search]"), "{spelled} baraka")
       wait(1s)
       expect column(tab, 1).is_empty()

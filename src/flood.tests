@@ -13,7 +13,9 @@ import ./claims
 import ./desk
 import ./main { play, scene_settings }
 import ./people
-import ./railway { Railway, clerk, open_railway, rejection_of, saturday, settlement_of }
+import ./railway {
+  Railway, clerk, fill_in_claim, open_railway, rejection_of, saturday, settlement_of,
+}
 import ./routes
 import ./state { database }
 import ./together
@@ -70,11 +72,7 @@ test "an account's 200th undecided claim is its last, until one of them is close
     }
 
     tab = eve.open_tab("/my-claims/new")
-    tab.type("Ticket number", "KR4000")
-    tab.type("Day the train left its first station", "2027-02-27")
-    tab.type("Train", "N2 · 22:00 Mombasa to Nairobi")
-    tab.type("Where you got off", "Voi")
-    tab.type("Fare paid (KSh)", "700")
+    fill_in_claim(tab, "KR4000")
     tab.click("Send claim")
     expect tab.screen().contains("An account can have at most 200 undecided claims.")
   })

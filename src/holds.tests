@@ -2,11 +2,7 @@
 import test_tabs { BrowserTab, css }
 import extra/data_table { Query }
 import server/scenarios { kill, start, wait }
-import ../share/arrival { Times, TrainStop }
-import ../share/rail_time { date, when }
-import ./claims { NewClaim }
 import ./desk
-import ./log
 import ./main { play }
 import ./people { named }
 import ./railway {
@@ -25,7 +21,7 @@ fn rows(tab: BrowserTab) -> List<Text> {
 }
 
 // The second of these has no sale.
-fn claim_three(line: Railway) -> List<Text> {
+fn claim_with_one_unsold(line: Railway) -> List<Text> {
   amina = named("Amina Hassan")
   [
     amina.send(line.claim_for("KR1001", "Voi", 700)),
@@ -37,7 +33,7 @@ fn claim_three(line: Railway) -> List<Text> {
 test "a contradicted claim is on hold with no amount, and the next claim skips it"
     with scenarios, test_tabs {
   play(() => {
-    ids = claim_three(sold_railway())
+    ids = claim_with_one_unsold(sold_railway())
     tab = clerk().open_tab("/desk")
     expect piles(tab) == ["Ready (2)", "On hold (1)", "Waiting (0)", "All claims"]
     expect rows(tab)
@@ -58,7 +54,7 @@ test "a contradicted claim is on hold with no amount, and the next claim skips i
 test "a held claim keeps its working, and can be rejected but not settled"
     with scenarios, test_tabs {
   play(() => {
-    (held, wanjiru) = (copy claim_three(sold_railway())[1], clerk())
+    (held, wanjiru) = (copy claim_with_one_unsold(sold_railway())[1], clerk())
     tab = wanjiru.open_tab("/claim/{held}")
     expect tab.texts(css(".outcome .badge")) == ["On hold"] and tab.count(css(".amount")) == 0
     expect tab.texts(css(".working div")).last() == "Refund at 100% KSh 90,000"
@@ -103,18 +99,9 @@ test "a claim that's unchecked or to be checked by hand is ready, until a sale c
   play(() => {
     (line, amina) = (sold_railway(), named("Amina Hassan"))
     _ = amina.send(line.claim_for("KR1001", "Voi", 600))
-    stop = TrainStop { ..line.stop("Voi"), day: date("2027-02-25") }
-    times = Times { scheduled: when("2027-02-25 23:40"), actual: when("2027-02-26 00:20") }
-    line.controller.send(Server.log.record(stop, times))
-    asked = NewClaim {
-      ticket: "KR8888",
-      day: stop.day,
-      train_id: stop.train_id,
-      station: "Voi",
-      fare: 700,
-    }
-
-    _ = amina.send(Server.claims.make(asked))
+    thursday = line.on("2027-02-25")
+    thursday.arrive("Voi", "2027-02-26 00:20")
+    _ = amina.send(thursday.claim_for("KR8888", "Voi", 700))
     tab = clerk().open_tab("/desk")
     expect rows(tab) == ["KR1001, Ready for a clerk, KSh 150", "KR8888, Ready for a clerk, KSh 175"]
     expect column(tab, 5) == ["Check by hand", "Unchecked"]

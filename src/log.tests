@@ -2,7 +2,7 @@ import test_tabs { BrowserTab, css }
 import server/scenarios { wait }
 import ../share/rail_time { date, when }
 import ../share/service { Service }
-import ../share/timetable { Stop, night_train, stops_of }
+import ../share/timetable { JourneyMinutes, MinuteOfDay, Stop, night_train, stops_of }
 import ./account { joined }
 import ./main { play }
 import ./people { invited }
@@ -137,8 +137,6 @@ test "a journey from before its train was moved later can be given its true time
   })
 }
 
-type MinuteOfDay = Int where 0 <= it < 24 * 60
-type JourneyMinutes = Int where 1 <= it < 24 * 60
 type UnderHalfADay = Int where -12 * 60 < it < 12 * 60
 
 // One day's schedule differs from the timetable after a one-off change, or a later edit of it.

@@ -33,8 +33,10 @@ pub fn set_usual_rates(staff: TestClient) {
   staff.send(Server.rates.add(usual_scale(), date("2027-01-01")))
 }
 
-// Its methods are about Saturday's night train, and act as the controller.
-pub data Railway { controller: TestClient, train_id: Text }
+// Its methods are about the night train that leaves on `day`, and act as the controller.
+pub data Railway { controller: TestClient, train_id: Text, day: Day = saturday }
+
+pub fn Railway.on(self, day: Str) -> Railway { Railway { ..self, day: date(day) } }
 
 pub fn open_railway() -> Railway {
   otieno = controller()
@@ -59,10 +61,10 @@ pub fn sold_railway() -> Railway {
 }
 
 pub fn Railway.stop(self, station: Str) -> TrainStop {
-  TrainStop { train_id: @train_id, day: saturday, station }
+  TrainStop { train_id: @train_id, day: @day, station }
 }
 
-pub fn Railway.run(self) -> Run { @controller.send(Server.log.run(@train_id, saturday)) }
+pub fn Railway.run(self) -> Run { @controller.send(Server.log.run(@train_id, @day)) }
 
 fn Railway.shown(self, station: Str) -> RunStop {
   @run().stops.first_where(stop => stop.station == station) else panic("no such stop")
@@ -93,12 +95,20 @@ pub fn Railway.retime(self, edited: Timetable, from: Day = tomorrow) {
 }
 
 pub fn Railway.due_at_voi(self, day: Str) -> RailTime? {
-  run = @controller.send(Server.log.run(@train_id, date(day)))
-  run.stops.first_where(stop => stop.station == "Voi")?.scheduled
+  @on(day).run().stops.first_where(stop => stop.station == "Voi")?.scheduled
 }
 
 pub fn Railway.claim_for(self, ticket: Str, station: Str, fare: Int) -> ExportCall<Text> {
-  Server.claims.make(NewClaim { ticket, day: saturday, train_id: @train_id, station, fare })
+  Server.claims.make(NewClaim { ticket, day: @day, train_id: @train_id, station, fare })
+}
+
+// The claim is for Saturday's train to Voi, at KSh 700.
+pub fn fill_in_claim(tab: BrowserTab, ticket: Str) {
+  tab.type("Ticket number", ticket)
+  tab.type("Day the train left its first station", "2027-02-27")
+  tab.type("Train", "N2 · 22:00 Mombasa to Nairobi")
+  tab.type("Where you got off", "Voi")
+  tab.type("Fare paid (KSh)", "700")
 }
 
 pub fn loading(file: Str) -> ExportCall<Loaded> {
@@ -119,6 +129,9 @@ pub fn choose_file(tab: BrowserTab, name: Str, rows: [Text]) {
 pub fn latest_claim(passenger: TestClient) -> Summary {
   copy passenger.send(Server.claims.mine())[0]
 }
+
+// What a clerk can do with a claim.
+pub type Decision = settle | reject | top_up
 
 pub fn check_on(staff: TestClient, claim_id: Str) -> Checked {
   staff.send(Server.details.of(claim_id)).sale_check?.finding.checked

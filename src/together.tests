@@ -16,8 +16,8 @@ import ./railway {
 import ./rates
 import ./sales_file { sample_rows }
 
-// Three claims that match, which are worth 175, 1,500 and 375.
-fn claim_three(line: Railway) -> List<(TestClient, Text)> {
+// They're worth 175, 1,500 and 375.
+fn claim_three_matches(line: Railway) -> List<(TestClient, Text)> {
   journeys: [(Str, Str, Str, Int)] = [
     ("Amina Hassan", "KR1001", "Voi", 700),
     ("Baraka Mwangi", "KR1002", "Nairobi", 1_500),
@@ -51,7 +51,7 @@ fn three_payments(by: Str) -> List<Text> {
 test "one confirmation gives each matching claim its own settlement and payment" with scenarios {
   play(() => {
     (line, wanjiru) = (sold_railway(), clerk())
-    made = claim_three(line)
+    made = claim_three_matches(line)
     expect batches_for(wanjiru) == [(3, 2_050)]
     offers = offers_to(wanjiru, line)
     expect batches_for(line.controller).is_empty() and offers_to(line.controller, line).is_empty()
@@ -69,7 +69,7 @@ test "one confirmation gives each matching claim its own settlement and payment"
 test "two clerks confirm at once, and there are still just three payments" with scenarios {
   play(() => {
     (line, clerks) = (sold_railway(), [clerk(), clerk("kip")])
-    _ = claim_three(line)
+    _ = claim_three_matches(line)
     settling = settling_all(offers_to(clerks[0], line))
     simulate(only: [], () => {
       replies = tasks.map_index(2, i => clerks[i].post_call(settling))
@@ -84,7 +84,7 @@ test "they're all paid or none is, even if the server crashes or its disk fails"
   set_time_limit(2m)
   play(() => {
     (line, wanjiru) = (sold_railway(), clerk())
-    _ = claim_three(line)
+    _ = claim_three_matches(line)
     (same_call, settling) =
       (wanjiru.with_header("idempotency-key", "once"), settling_all(offers_to(wanjiru, line)))
     _ = simulate(() => same_call.post_call(settling))
@@ -153,7 +153,7 @@ test "nothing is settled if any claim has changed since the clerk looked, and th
   news = each(News.all)
   play(() => {
     (line, wanjiru) = (sold_railway(), clerk())
-    (chebet, hers) = copy claim_three(line)[2]
+    (chebet, hers) = copy claim_three_matches(line)[2]
     behind = settling_all(offers_to(wanjiru, line))
     swapped = stops_of([("Mariakani", "22:25"), ("Nairobi", "23:00"), ("Voi", "23:40")])
     match news {
@@ -199,7 +199,7 @@ test "a clerk looks through a train's claims, and settles them all with one conf
     with scenarios, test_tabs {
   play(() => {
     (line, wanjiru) = (sold_railway(), clerk())
-    _ = claim_three(line)
+    _ = claim_three_matches(line)
     tab = look_through(wanjiru)
     expect column(tab, 1) == ["KR1001 Amina Hassan", "KR1002 Baraka Mwangi", "KR1003 Chebet Koech"]
     expect column(tab, 2) == ["Voi", "Nairobi", "Voi"]
@@ -244,7 +244,7 @@ test "a change while the clerk is looking settles nothing, and brings the new of
   (is_corrected, is_asking) = (each(true, false), each(true, false))
   play(() => {
     (line, wanjiru) = (sold_railway(), clerk())
-    _ = claim_three(line)
+    _ = claim_three_matches(line)
     tab = look_through(wanjiru)
     if is_asking { tab.click("Settle 3 claims for KSh 2,050") }
     if is_corrected {
@@ -274,7 +274,7 @@ test "a claim that qualifies while the clerk is looking waits for next time"
     with scenarios, test_tabs {
   play(() => {
     (line, wanjiru, daudi) = (sold_railway(), clerk(), named("Daudi Were"))
-    _ = claim_three(line)
+    _ = claim_three_matches(line)
     (tab, other_tab) = (look_through(wanjiru), look_through(wanjiru))
     _ = daudi.send(line.claim_for("KR1004", "Voi", 700))
     wait(5s)

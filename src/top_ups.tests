@@ -179,17 +179,3 @@ test "a controller sees what a correction has cost, and a clerk pays it" with sc
     expect amina.send(Server.claims.mine()).map(it => it.granted else 0) == [100, 2_100, 700]
   })
 }
-
-test "a claim that's owed more is found by its number as it's printed on the ticket"
-    with scenarios, test_tabs {
-  play(() => {
-    (line, amina, wanjiru) = (open_railway(), joined("amina"), clerk())
-    line.arrive("Voi", "2027-02-28 00:15")
-    wanjiru.send(settlement_of(wanjiru, amina.send(line.claim_for("KR-1001", "Voi", 700))))
-    line.correct("Voi", "2027-02-28 01:05")
-    tab = wanjiru.open_tab("/owed-more")
-    tab.type(css("input[type=search]"), "KR-1001")
-    wait(1s)
-    expect column(tab, 1) == ["KR1001 amina"]
-  })
-}

@@ -1,11 +1,9 @@
 import tasks
 import test_tabs { css }
 import server/scenarios { kill, start, wait }
-import ../share/arrival { Times, TrainStop }
 import ../share/rail_time { date, hhmm, when }
-import ../share/timetable { Stop, night_train, stops_of }
+import ../share/timetable { JourneyMinutes, MinuteOfDay, Stop, night_train, stops_of }
 import ./account { joined, signed_in }
-import ./claims { NewClaim }
 import ./details
 import ./log
 import ./main { play }
@@ -133,18 +131,9 @@ test "moving a departure to before midnight leaves earlier journeys as they were
     line.retime(Timetable { ..n4, departs: hhmm("23:50"), stops: stops_of([("Voi", "01:30")]) })
     line.arrive("Voi", "2027-02-27 03:15")
     expect line.run().stops[0].times?.delay() == 85
-    _ = amina.send(Server.claims.make(NewClaim {
-      ticket: "KR1001",
-      day: date("2027-03-01"),
-      train_id: line.train_id,
-      station: "Voi",
-      fare: 700,
-    }))
+    _ = amina.send(line.on("2027-03-01").claim_for("KR1001", "Voi", 700))
   })
 }
-
-type MinuteOfDay = Int where 0 <= it < 24 * 60
-type JourneyMinutes = Int where 1 <= it < 24 * 60
 
 test "no change of times alters what anyone is told about a train that left before it" (
   leaves: MinuteOfDay,
@@ -184,9 +173,7 @@ test "an edit replaces all times from its day on, after a warning if that day ha
     with scenarios, test_tabs {
   play(() => {
     line = open_railway()
-    friday = Times { scheduled: when("2027-02-26 23:40"), actual: when("2027-02-26 23:45") }
-    stop = TrainStop { ..line.stop("Voi"), day: date("2027-02-26") }
-    line.controller.send(Server.log.record(stop, friday))
+    line.on("2027-02-26").arrive("Voi", "2027-02-26 23:45")
     tab = line.controller.open_tab("/timetables")
     tab.click("Edit N2")
     tab.type("Scheduled arrival 2", "23:50")
@@ -359,10 +346,9 @@ test "a last day calls off a later change, which doesn't come back with the trai
     ]
 
     wait(2 * 24h)
-    (amina, day) = (joined("amina"), date("2027-03-14"))
-    asked = NewClaim { ticket: "KR1001", day, train_id: line.train_id, station: "Voi", fare: 700 }
-    _ = amina.send(Server.claims.make(asked))
-    log_tab = signed_in("otieno").open_tab("/log/{line.train_id}/{day}")
+    (amina, sunday) = (joined("amina"), line.on("2027-03-14"))
+    _ = amina.send(sunday.claim_for("KR1001", "Voi", 700))
+    log_tab = signed_in("otieno").open_tab("/log/{line.train_id}/{sunday.day}")
     log_tab.type("Arrival at Voi", "00:45")
     log_tab.click("Log Voi")
     expect latest_claim(amina).assessment is some(found)

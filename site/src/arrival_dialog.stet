@@ -77,7 +77,13 @@ fn Typing.makes_own(self, scheduled: RailTime, departure: RailTime) -> Bool {
 
 type Attempt = logged | not_confirmed | retimed(RailTime)
 
-fn try_to_log(train: Timetable, stop: TrainStop, due: RailTime, times: Times, is_typed: Bool) -> Attempt {
+fn try_to_log(
+  train: Timetable,
+  stop: TrainStop,
+  due: RailTime,
+  times: Times,
+  is_typed: Bool,
+) -> Attempt {
   // The server would refuse this too, but only after they'd been asked about a delay that's wrong.
   if not is_typed and times.scheduled != due { return :retimed(due) }
   if not await confirm_if_surprising(train, stop, times) { return :not_confirmed }

@@ -91,7 +91,12 @@ pub view CorrectionDialog(train: Timetable, stop: TrainStop, logged: Times, on.c
 
 // `children` are the scheduled time's two fields. `logged` is the time that's being corrected, if
 // there is one.
-pub view TimesFields(day: Date, edit times: Draft<Times>, children: view(), logged: RailTime? = none) {
+pub view TimesFields(
+  day: Date,
+  edit times: Draft<Times>,
+  children: view(),
+  logged: RailTime? = none,
+) {
   var has_set_day = false
 
   // Someone else's correction can change the draft's day too, so this watches more than the typing.
