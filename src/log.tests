@@ -20,8 +20,7 @@ test "each stop has its own delay and refund, and another day has none" with sce
     stops = line.run().stops
     expect stops.map(stop => stop.times?.delay()) == [some(-2), some(85), none, some(30)]
     expect stops.map(stop => stop.percent) == [some(0), some(50), none, some(25)]
-    sunday = line.controller.send(Server.log.run(line.train_id, date("2027-02-28")))
-    expect sunday.stops.all(stop => stop.times is none)
+    expect line.on("2027-02-28").run().stops.all(stop => stop.times is none)
   })
 }
 
@@ -59,7 +58,7 @@ test "an arrival may be two hours early or this very minute, and no further" wit
     line.arrive("Voi", "2027-02-27 22:00")
     expect line.correct("Voi", "2027-03-01 12:01") fails e and e.message.contains("hasn't come yet")
     line.correct("Voi", "2027-03-01 12:00")
-    expect line.run().stops[1].times?.delay() == 36 * 60 + 20
+    expect line.delay_at("Voi") == 36 * 60 + 20
 
     monday = when("2027-03-01 00:00")
     too_late = Server.log.record(
@@ -110,7 +109,7 @@ test "a new timetable doesn't move a logged time, or strand one" with scenarios 
     expect line.controller.send(removing) fails e and e.message.contains("last day")
 
     line.retime(Timetable { ..night_train(), stops: stops_of([("Voi", "00:50")]) }, saturday)
-    expect line.run().stops[0].times?.delay() == 85
+    expect line.delay_at("Voi") == 85
   })
 }
 
@@ -120,7 +119,7 @@ test "a logged time can still be corrected once its train has been moved later" 
     line.arrive("Voi", "2027-02-28 01:05")
     line.retime(Timetable { ..night_train(), departs: rail_time.hhmm("23:50") }, saturday)
     line.correct("Voi", "2027-02-28 02:00")
-    expect line.run().stops.first_where(it => it.station == "Voi")?.times?.delay() == 140
+    expect line.delay_at("Voi") == 140
   })
 }
 
@@ -245,7 +244,7 @@ test "a controller types only the clock, and it lands on the right side of midni
     tab.type("Arrival at Voi", "01:05")
     expect tab.is_visible("01:05 next day · 1 h 25 min late")
     tab.click("Log Voi")
-    expect line.run().stops[1].times == voi_times("2027-02-28 01:05")
+    expect line.times_at("Voi") == voi_times("2027-02-28 01:05")
 
     tab.click("Enter dates and times for Emali")
     tab.type("Scheduled time", "02:30")
@@ -264,10 +263,10 @@ test "a controller is asked about a delay that may be a slip" with scenarios, te
     tab.click("Log Voi")
     expect tab.is_visible("Was it really 12 h 5 min late?")
     tab.click("Cancel")
-    expect line.run().stops[1].times is none
+    expect line.times_at("Voi") is none
     tab.click("Log Voi")
     tab.click("Yes, log it")
-    expect line.run().stops[1].times?.delay() == 725
+    expect line.delay_at("Voi") == 725
   })
 }
 
@@ -307,11 +306,11 @@ test "a scheduled time that's moved past midnight without its day is refused"
     tab.click("Save correction")
     expect tab.is_visible("Was it really 24 h 10 min late?")
     tab.click("Yes, log it")
-    expect line.run().stops[1].times?.delay() == 40
+    expect line.delay_at("Voi") == 40
     expect tab.screen().contains("If it was due after midnight, use the next day's date.")
     tab.type("Scheduled day", "2027-02-28")
     tab.click("Save correction")
-    expect line.run().stops[1].times?.delay() == 10
+    expect line.delay_at("Voi") == 10
   })
 }
 
@@ -331,12 +330,12 @@ test "a corrected clock goes to the nearest day, until the controller sets the d
     correct_clock(tab, "Voi", "23:55")
     expect tab.value("Actual day") == "2027-02-27"
     tab.click("Save correction")
-    expect line.run().stops[1].times?.delay() == 15
+    expect line.delay_at("Voi") == 15
     expect latest_claim(amina).granted == 175 and top_ups_due(wanjiru).is_empty()
 
     correct_clock(tab, "Voi", "00:45")
     tab.click("Save correction")
-    expect line.run().stops[1].times == voi_times("2027-02-28 00:45")
+    expect line.times_at("Voi") == voi_times("2027-02-28 00:45")
     expect top_ups_due(wanjiru).map(it => it.worth - it.granted) == [175]
 
     correct_clock(tab, "Voi", "23:55")
@@ -344,7 +343,7 @@ test "a corrected clock goes to the nearest day, until the controller sets the d
     tab.click("Save correction")
     expect tab.is_visible("Was it really 24 h 15 min late?")
     tab.click("Yes, log it")
-    expect line.run().stops[1].times == voi_times("2027-02-28 23:55")
+    expect line.times_at("Voi") == voi_times("2027-02-28 23:55")
   })
 }
 
@@ -365,15 +364,14 @@ test "a controller who types only the clock gets the time that they meant, in ev
   set_time_limit(2m)
   play(() => {
     line = open_railway()
-    stop = TrainStop { ..line.stop("Nairobi"), day: date("2027-02-19") }
+    friday = line.on("2027-02-19")
     scheduled = when("2027-02-20 03:55")
     times = Times { scheduled, actual: scheduled.plus(1m * logged) }
-    line.controller.send(Server.log.record(stop, times))
-    tab = line.controller.open_tab("/log/{line.train_id}/{stop.day}")
+    line.controller.send(Server.log.record(friday.stop("Nairobi"), times))
+    tab = line.controller.open_tab("/log/{line.train_id}/{friday.day}")
     correct_clock(tab, "Nairobi", wording.clock(times.actual.plus(1m * nudge).clock))
     save_and_agree(tab, "Save correction")
-    corrected = line.controller.send(Server.log.run(line.train_id, stop.day)).stops[3]
-    expect corrected.times?.delay() == logged + nudge
+    expect friday.delay_at("Nairobi") == logged + nudge
 
     tab.visit("/log/{line.train_id}/2027-02-20")
     tab.click("Enter dates and times for Emali")
@@ -382,7 +380,7 @@ test "a controller who types only the clock gets the time that they meant, in ev
     tab.type("Arrival at Nairobi", wording.clock(when("2027-02-21 03:55").plus(1m * delay).clock))
     save_and_agree(tab, "Log Nairobi")
 
-    stops = line.controller.send(Server.log.run(line.train_id, date("2027-02-20"))).stops
+    stops = line.on("2027-02-20").run().stops
     expect stops.filter_map(it => it.times?.delay()) == [delay, delay]
   })
 }
@@ -414,13 +412,13 @@ test "another controller's correction doesn't move a typed clock to the wrong da
     wait(5s)
     expect (tab.value("Actual day"), tab.value("Actual time")) == ("2027-02-27", "23:55")
     tab.click("Save correction")
-    expect line.run().stops[1].times?.delay() == 40
+    expect line.delay_at("Voi") == 40
     for field in 3..=4 {
       tab.click(css(".field-pairs > :nth-child({field}) button", text: "Keep mine"))
     }
 
     tab.click("Save correction")
-    expect line.run().stops[1].times?.delay() == 15
+    expect line.delay_at("Voi") == 15
   })
 }
 
@@ -431,14 +429,14 @@ test "an early arrival is asked about, and one from before the train left is ref
     tab = line.controller.open_tab("/log/{line.train_id}/{saturday}")
     tab.type("Arrival at Voi", "21:59")
     tab.click("Log Voi")
-    expect line.run().stops[1].times is none
+    expect line.times_at("Voi") is none
     expect tab.screen().contains("before the train left") and tab.count(css("dialog")) == 0
     tab.type("Arrival at Voi", "22:00")
     tab.click("Log Voi")
     expect tab.is_visible("Was it really 1 h 40 min early?")
-    expect tab.screen().contains("It may be a day late.") and line.run().stops[1].times is none
+    expect tab.screen().contains("It may be a day late.") and line.times_at("Voi") is none
     tab.click("Yes, log it")
-    expect line.run().stops[1].times?.delay() == -100
+    expect line.delay_at("Voi") == -100
   })
 }
 
@@ -460,11 +458,11 @@ test "each form asks about an arrival that's over 30 minutes early" with scenari
 
     tab.click(button)
     if delay == -31 {
-      expect line.run().stops[3].times?.delay() != delay
+      expect line.delay_at("Nairobi") != delay
       tab.click("Yes, log it")
     }
 
-    expect line.run().stops[3].times?.delay() == delay
+    expect line.delay_at("Nairobi") == delay
   })
 }
 
@@ -476,14 +474,14 @@ test "a one-off early run can arrive before the timetable's departure" with scen
     tab.type("Scheduled time", "21:40")
     tab.type("Actual time", "21:45")
     tab.click("Log arrival")
-    expect line.run().stops[1].times?.delay() == 5
+    expect line.delay_at("Voi") == 5
   })
 }
 
 test "an arrival may be 72 hours late, and no more" with scenarios {
   play(() => {
     line = open_railway()
-    stop = TrainStop { ..line.stop("Voi"), day: date("2027-02-20") }
+    stop = line.on("2027-02-20").stop("Voi")
     latest = Times { scheduled: when("2027-02-20 23:40"), actual: when("2027-02-23 23:40") }
     too_late = Times { ..latest, actual: when("2027-02-23 23:41") }
     expect line.controller.send(Server.log.record(stop, too_late)) fails e
@@ -507,12 +505,12 @@ test "an open dialog logs nothing against a replaced time, until it has named th
     line.retime(voi_at("00:10"), saturday)
     wait(1m)
     tab.click("Log arrival")
-    expect line.run().stops[1].times is none and latest_claim(amina).stage is :waiting_for_time
+    expect line.times_at("Voi") is none and latest_claim(amina).stage is :waiting_for_time
     expect tab.has_text(css("dialog"), "now due at Voi on Sun 28 Feb, 00:10")
     expect (tab.value("Scheduled time"), tab.value("Actual time")) == ("00:10", "00:20")
 
     tab.click("Log arrival")
-    expect line.run().stops[1].times
+    expect line.times_at("Voi")
       == Times { scheduled: when("2027-02-28 00:10"), actual: when("2027-02-28 00:20") }
     expect latest_claim(amina).assessment?.worth == 0
   })
@@ -529,12 +527,12 @@ test "the quick form logs nothing if its time is replaced while it's on its way"
     tab.click("Log Voi")
     line.retime(voi_at("00:10"), saturday)
     wait(10s)
-    expect line.run().stops[1].times is none and latest_claim(amina).stage is :waiting_for_time
+    expect line.times_at("Voi") is none and latest_claim(amina).stage is :waiting_for_time
     expect tab.screen().contains("now due at Voi on Sun 28 Feb, 00:10")
     expect tab.value("Arrival at Voi") == "00:20"
 
     tab.click("Log Voi")
-    expect line.run().stops[1].times?.delay() == 10 and latest_claim(amina).assessment?.worth == 0
+    expect line.delay_at("Voi") == 10 and latest_claim(amina).assessment?.worth == 0
   })
 }
 
@@ -553,7 +551,7 @@ test "a typed scheduled time stands, and so does one whose own stop wasn't moved
     line.retime(edited, saturday)
     wait(1m)
     tab.click("Log arrival")
-    expect line.run().stops[1].times?.delay() == if is_typed { 30 } else { 40 }
+    expect line.delay_at("Voi") == if is_typed { 30 } else { 40 }
     expect latest_claim(amina).assessment?.worth == 175
   })
 }
@@ -578,15 +576,15 @@ test "the dialog stops at each change, unless the scheduled time in it is the co
       line.send_and_wait(line.editing(voi_at(due), saturday))
       tab.click("Log arrival")
       if stands != "" {
-        expect line.run().stops[1].times?.scheduled == when(stands)
+        expect line.times_at("Voi")?.scheduled == when(stands)
         return
       }
 
-      expect line.run().stops[1].times is none and tab.has_text(css("dialog"), due)
+      expect line.times_at("Voi") is none and tab.has_text(css("dialog"), due)
     }
 
     tab.click("Log arrival")
-    expect line.run().stops[1].times?.delay() == 10
+    expect line.delay_at("Voi") == 10
   })
 }
 
@@ -627,13 +625,13 @@ test "an arrival is logged against the time that was typed, or else the timetabl
     // The quick form shows a change as soon as it comes, and the dialog only until it's typed in.
     was_shown = lands is :before_typing or (form is :quick and lands is :before_pressing)
     if moved != 0 and form is not :dialog_with_typed_time and not was_shown {
-      expect line.run().stops[1].times is none
+      expect line.times_at("Voi") is none
       expect tab.screen().contains("now due at Voi on {wording.day_and_clock(latest)}")
       save_and_agree(tab, button)
     }
 
     scheduled = if form is :dialog_with_typed_time { own } else { latest }
-    expect line.run().stops[1].times == Times { scheduled, actual: when("2027-02-28 07:00") }
+    expect line.times_at("Voi") == Times { scheduled, actual: when("2027-02-28 07:00") }
   })
 }
 

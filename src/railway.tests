@@ -70,13 +70,17 @@ fn Railway.shown(self, station: Str) -> RunStop {
   @run().stops.first_where(stop => stop.station == station) else panic("no such stop")
 }
 
+// These two are none until the arrival is logged.
+pub fn Railway.times_at(self, station: Str) -> Times? { @shown(station).times }
+pub fn Railway.delay_at(self, station: Str) -> Int? { @times_at(station)?.delay() }
+
 pub fn Railway.arrive(self, station: Str, actual: Str) {
   times = Times { scheduled: @shown(station).scheduled, actual: when(actual) }
   @controller.send(Server.log.record(@stop(station), times))
 }
 
 pub fn Railway.correct(self, station: Str, actual: Str) {
-  logged = @shown(station).times else panic("it isn't logged")
+  logged = @times_at(station) else panic("it isn't logged")
   change = Edit.of(logged, Times { ..logged, actual: when(actual) })
   _ = @controller.send(Server.log.correct(@stop(station), change, "The station's book says so"))
 }

@@ -130,7 +130,7 @@ test "moving a departure to before midnight leaves earlier journeys as they were
     line = Railway { controller: otieno, train_id: otieno.send(Server.trains.add(n4)) }
     line.retime(Timetable { ..n4, departs: hhmm("23:50"), stops: stops_of([("Voi", "01:30")]) })
     line.arrive("Voi", "2027-02-27 03:15")
-    expect line.run().stops[0].times?.delay() == 85
+    expect line.delay_at("Voi") == 85
     _ = amina.send(line.on("2027-03-01").claim_for("KR1001", "Voi", 700))
   })
 }
