@@ -4,6 +4,9 @@ part proofs/tickets
 pub type Ticket = Text
   where 4 <= it.size <= 20 and it.bytes.all(byte => byte is 'A'..='Z' | '0'..='9')
 
+// What to tell someone whose number `parse` refuses.
+pub const format_hint = "A ticket number has 4 to 20 letters and digits."
+
 spec fn counts(byte: u8) -> Bool { byte is 'A'..='Z' | 'a'..='z' | '0'..='9' }
 
 // What tells one ticket from another: its letters, as capitals, and its digits, in order.

@@ -18,8 +18,7 @@ pub data NewClaim { ticket: Text, day: Day, train_id: Text, station: Text, fare:
 
 export mutation make(user: User, edit db: State, edit tx: Tx, asked: NewClaim) -> Text {
   check_room(db, user)
-  ticket = tickets.parse(asked.ticket)
-    else fail calls.invalid("A ticket number has 4 to 20 letters and digits.", field: "ticket")
+  ticket = tickets.parse(asked.ticket) else fail calls.invalid(tickets.format_hint, field: "ticket")
   stop = TrainStop { train_id: asked.train_id, day: asked.day, station: asked.station }
   if log.train_calling_at(db, stop).departure(stop.day).is_after(rail_time.at(tx.now)) {
     fail calls.invalid(

@@ -1,24 +1,20 @@
-// Reads a CSV file of sales, as a spreadsheet saves it.
+// Reads the sales in a CSV file, or says which of its lines are bad.
 import calls
-import csv
 import time { Date }
 import unicode
 import ../share/arrival { TrainStop }
 import ../share/refunds { Fare }
 import ../share/tickets { Ticket }
 import ../share/wording
+import ./csv_rows { Row, Sheet }
 import ./state { Sold }
 import ./trains { Train }
 
 const max_sales = 5_000
 const max_lines_named = 20
 
-// This is as wide as a spreadsheet can be.
-const max_cells = 16_384
-
 type Column = ticket | train | day | to | fare | name
 
-data Row { line: Int, cells: List<Text>, unreadable: Text? = none }
 data BadRow { why: Text }
 
 // Fails unless every row is good. The message then has a line for each of the first bad rows.
@@ -27,21 +23,22 @@ pub fn read(bytes: [u8], trains: [Train]) -> Map<Ticket, Sold> {
     every _, sold in result { trains.any(it => it.id == sold.stop.train_id) }
   }
 
-  rows = rows_in(text_of(bytes))
-  header = rows.first() else fail refusal(["The file is empty."])
+  // One row more than a file may have is enough to refuse it.
+  sheet = csv_rows.read(bytes, max_sales + 1) else fail refusal(["The file is empty."])
+  Sheet { header, rows } = sheet
   positions = positions_in(header)
-  if rows.size - 1 > max_sales {
+  if rows.size > max_sales {
     fail refusal(["The file has more than {max_sales.with_commas()} sales. Split it up."])
   }
 
   var sales = Map<Ticket, Sold>(), first_lines = Map<Ticket, Int>(), problems = List<Text>()
-  for row in rows[1..] {
+  for row in rows {
     invariant every _, sold in sales { trains.any(it => it.id == sold.stop.train_id) }
 
     _ = {
       cells = cells_in(row, positions, header.cells.size)
       ticket = tickets.parse(cells[Int(Column.ticket)])
-        else fail BadRow { why: "A ticket number has 4 to 20 letters and digits." }
+        else fail BadRow { why: tickets.format_hint }
       if first_lines.get(ticket) is some(first) {
         fail BadRow { why: "Ticket {ticket} is already on line {first}." }
       }
@@ -64,49 +61,9 @@ fn refusal(problems: [Text]) -> calls.CallError {
   calls.invalid("Nothing was loaded.\n{named.join("\n")}{more}")
 }
 
-// Excel's plain CSV is in Windows-1252. That's Latin-1, but for a few characters that a name seldom
-// has, and the curly apostrophes, which it often does.
-fn text_of(bytes: [u8]) -> Text {
-  if bytes.utf8() is some(text) { return text }
-  Text.from_latin1(bytes).replace("\u{91}", "‘").replace("\u{92}", "’")
-}
-
-// The header and the rows that aren't blank, up to one more than a file may have. A row is one
-// line, since a quote that ran on would take the sales below it into its cell.
-fn rows_in(text: Str) -> List<Row> {
-  plain = text.replace("\r\r\n", "\n").replace("\r\n", "\n").replace("\r", "\n")
-  var reader = csv.line_reader(separator_of(plain)), rows = List<Row>()
-  reader.max_cells = max_cells
-  for line in plain.split('\n') {
-    if rows.size > max_sales + 1 { break }
-    step = reader.add_line(line)
-    ending = reader.end()
-    match if step is :need_input { ending } else { step } {
-      :row if reader.row.any(cell => not cell.is_blank()) =>
-        rows.push(Row { line: reader.line, cells: reader.row })
-      :invalid(kind) =>
-        rows.push(Row { line: reader.line, cells: [], unreadable: "{kind.message()}" })
-      else => {}
-    }
-  }
-
-  rows
-}
-
-// This goes by the header alone, since a quote that's left open below it would mislead the guess.
-fn separator_of(text: Str) -> csv.Separator {
-  for line in text.split('\n') {
-    if line.bytes.any(it => it is 'a'..='z' | 'A'..='Z') { return csv.guess_separator(line) }
-  }
-
-  ','
-}
-
 // Where each Column is in a row.
 fn positions_in(header: Row) -> List<Int> {
-  if header.unreadable is some(why) {
-    fail refusal(["Line {header.line}: It can't be read, since {why}."])
-  }
+  if header.unreadable is some(why) { fail refusal(["Line {header.line}: {why}"]) }
 
   headings = header.cells.map(cell => unicode.name_key(cell))
   wrong = Column.all.filter(column => headings.count(it => it == column.name) != 1)
@@ -120,7 +77,7 @@ fn positions_in(header: Row) -> List<Int> {
 
 // The row's cell for each Column. A spreadsheet may leave off a row's last cells if they're empty.
 fn cells_in(row: Row, positions: [Int], width: Int) -> List<Text> {
-  if row.unreadable is some(why) { fail BadRow { why: "It can't be read, since {why}." } }
+  if row.unreadable is some(why) { fail BadRow { why } }
   if row.cells.size > width or positions.any(it => it >= row.cells.size) {
     fail BadRow {
       why: "It has {row.cells.size.with_noun("cell", "cells")}, and the header has {width}.",

@@ -82,6 +82,14 @@ test "a file needs a header that names each column once" {
     == ["Line 1: It can't be read, since a quote isn't closed."]
 }
 
+test "a line above the header is read with the header's separator" {
+  with_commas = file_of(sample_rows[..1])
+  expect reading(";;;\n" + with_commas.replace(",", ";")) == sample_sales[..1]
+  expect reading(";;;\n" + with_commas)[0].starts_with("Line 1: The header needs")
+  expect reading(`"1";"2"` + "\n" + with_commas)
+    == ["Line 1: It can't be read, since there's text after a cell's closing quote."]
+}
+
 test "a bad row is named, with why" {
   (row, why) = each(
     ("KR1,N2,2027-02-27,Voi,700,A", "A ticket number has 4 to 20 letters and digits."),

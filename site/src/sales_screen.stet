@@ -40,8 +40,7 @@ view SalesScreen(day: Day? = none) at "/sales" in Shell {
 
 view LookUpForm() {
   fn look_up(typed: Text) {
-    ticket = tickets.parse(typed)
-      else fail calls.invalid("A ticket number has 4 to 20 letters and digits.", field: "typed")
+    ticket = tickets.parse(typed) else fail calls.invalid(tickets.format_hint, field: "typed")
     router.push("/sales/{ticket}")
   }
 
