@@ -18,6 +18,7 @@ import ./rates_screen
 import ./reset_screens
 import ./run_screen
 import ./sales_screen
+import ./ticket_sales_screen
 import ./timetable_forms
 import ./timetables_screen
 import ./together_screen

@@ -1,7 +1,8 @@
 // What the sales say about a claim, which only staff are sent.
+import ../../share/wording
 import ../../src/checks { Check, Difference }
 import ../../src/details { SaleCheck }
-import ./sales_screen { SaleLines }
+import ../../src/sales { ShownSale }
 
 table label_of(check: Check) -> Str {
   :contradicted => "Contradicted"
@@ -53,5 +54,18 @@ pub view SaleCard(shown: SaleCheck, ticket: Str) {
         for it in finding.others key it.name { <li>{describe(it)}</li> }
       </ul>
     }
+  </div>
+}
+
+pub view SaleLines(sale: ShownSale) {
+  <div class="sale">
+    <p>
+      <b>
+        {if sale.name == "" { "No name" } else { sale.name }}
+      </b>
+      " · {wording.shillings(sale.fare)}"
+    </p>
+    <p>"{sale.train} · {wording.full_day(sale.stop.day)} · to {sale.stop.station}"</p>
+    <small class="muted">"Loaded by {sale.by} · {wording.moment(sale.at)}"</small>
   </div>
 }
