@@ -43,6 +43,10 @@ pub fn delay_text(summary: Summary) -> Text {
   summary.assessment.map(it => wording.lateness(it.times.delay())) else "–"
 }
 
+pub fn claims_for(count: Int, total: Int) -> Text {
+  "{count.with_noun("claim", "claims")} for {wording.shillings(total)}"
+}
+
 pub view JourneyCell(summary: Summary) {
   <div class="two-lines">
     "{summary.stop.station} "<small>"{summary.train} · {wording.full_day(summary.stop.day)}"</small>

@@ -7,7 +7,7 @@ import ./check_parts { SaleCard }
 import ./claim_parts { StageBadge }
 import ./decisions { Decisions, OtherClaims }
 import ./layout { Shell }
-import ./log_screen { RunLine }
+import ./route_line { RunLine }
 
 view ClaimScreen(id: Text) at "/claim/{id}" in Shell {
   live shown = await Server.details.of(id)

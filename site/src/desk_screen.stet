@@ -2,12 +2,12 @@
 import extra/data_table { DataTable, Query }
 import widgets/tabs
 import ../../share/stages { Pile }
+import ../../share/wording
 import ../../src/desk
-import ../../src/together
+import ../../src/together { Batch }
 import ./check_parts { CheckBadge }
-import ./claim_parts { JourneyCell, StageBadge, TicketCell }
+import ./claim_parts { JourneyCell, StageBadge, TicketCell, claims_for }
 import ./layout { Shell }
-import ./together_screen { Batches }
 
 table when_empty(pile: Pile) -> Str {
   :ready      => "No claim is ready. Each one appears here once its arrival is logged."
@@ -86,4 +86,26 @@ view DeskScreen(
       }
     </DataTable>
   </tabs.Panel>
+}
+
+view Batches(batches: [Batch]) {
+  if batches.is_empty() { return }
+  <div class="card stack">
+    <h2>"Ready to settle together"</h2>
+    <ul class="list batches">
+      for batch in batches key "{batch.train_id} {batch.day}" {
+        run = "{batch.train} · {wording.full_day(batch.day)}"
+        <li>
+          <div>{run}" "<small>{claims_for(batch.claims, batch.total)}</small></div>
+          <a
+            class="button"
+            href="/desk/{batch.train_id}/{batch.day}"
+            aria-label="Look through {run}"
+          >
+            "Look through"
+          </a>
+        </li>
+      }
+    </ul>
+  </div>
 }

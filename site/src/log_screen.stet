@@ -1,15 +1,14 @@
 // One day's trains, and how late each was at each of its stops.
 import icons { Icon }
 import router
-import time { Date }
 import ../../share/rail_time { Day }
 import ../../share/wording
 import ../../src/account
-import ../../src/log { Run, RunStop }
+import ../../src/log { Run }
+import ./day_picker { DayPicker }
 import ./layout { Shell }
 import ./log_alerts { AwaitedArrivals }
-import ./route_line { RouteLine, RouteStop, TrainTitle }
-import ./today
+import ./route_line { RunLine, TrainTitle }
 
 view LogScreen(day: Day? = none) at "/log" in Shell {
   live me = await Server.account.me()
@@ -39,25 +38,6 @@ view LogScreen(day: Day? = none) at "/log" in Shell {
   }
 }
 
-pub view DayPicker(day: Date, on.pick: Date) {
-  <div class="row">
-    <button class="icon" aria-label="Day before" on.click={on.pick(rail_time.day_before(day))}>
-      <Icon name={icons.chevron_left}/>
-    </button>
-    // A year that's only half typed isn't a Day, and is ignored.
-    <input
-      type="date"
-      aria-label="Day"
-      value={day}
-      on.change={if Day.of(value) is some(picked) { on.pick(picked) }}
-    />
-    <button class="icon" aria-label="Day after" on.click={on.pick(rail_time.day_after(day))}>
-      <Icon name={icons.chevron_right}/>
-    </button>
-    <button disabled={day == today.day} on.click={on.pick(today.day)}>"Today"</button>
-  </div>
-}
-
 view RunCard(run: Run) {
   live plan = run.timetable
   live logged = run.stops.count(stop => stop.times is not none)
@@ -76,29 +56,4 @@ view RunCard(run: Run) {
     </div>
     <RunLine run={run}/>
   </article>
-}
-
-// `own_station` is marked as the one where a passenger got off.
-pub view RunLine(run: Run, own_station: Str = "") {
-  <RouteLine origin={run.timetable.origin} departs={run.timetable.departs}>
-    for stop in run.stops {
-      <RouteStop
-        station={stop.station}
-        class={tone_of(stop)}
-        aria-current={if stop.station == own_station { "location" }}
-      >
-        if stop.times is some(times) {
-          "{wording.lateness(times.delay())}"
-        } else {
-          "Due {wording.clock(stop.scheduled.clock)}"
-        }
-      </RouteStop>
-    }
-  </RouteLine>
-}
-
-pub fn tone_of(stop: RunStop) -> Literal {
-  times = stop.times else return "unlogged"
-  if (stop.percent else 0) > 0 { return "refundable" }
-  if times.delay() > 0 { "late" } else { "punctual" }
 }

@@ -5,8 +5,8 @@ import ../../share/wording
 import ../../src/claims { NewClaim }
 import ../../src/rates
 import ../../src/trains
+import ./bands { Bands }
 import ./layout { Field, Shell }
-import ./rates_screen { Bands }
 import ./today
 
 view NewClaimScreen() at "/my-claims/new" in Shell {

@@ -5,8 +5,8 @@ import ../../share/rail_time { Day }
 import ../../share/wording
 import ../../src/payments
 import ./claim_parts { JourneyCell, TicketCell }
+import ./day_picker { DayPicker }
 import ./layout { Shell }
-import ./log_screen { DayPicker }
 import ./ticket_search
 
 view PaymentsScreen(day: Day? = none) at "/payments" in Shell {

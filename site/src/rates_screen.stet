@@ -1,10 +1,10 @@
 // The refund rates, which everyone may read and a controller sets.
 import calls
 import widgets/dialog
-import ../../share/refunds { Scale }
 import ../../share/wording
 import ../../src/account
 import ../../src/rates { Rates }
+import ./bands { Bands }
 import ./layout { Shell }
 import ./rates_forms { NewRatesDialog, RatesEditor }
 import ./today
@@ -78,17 +78,4 @@ view RatesCard(dated: Rates, is_current: Bool, may_edit: Bool) {
       <RatesEditor dated={dated} on.close={@is_editing = false}/>
     }
   </article>
-}
-
-pub view Bands(scale: Scale) {
-  if scale.bands.is_empty() { <p class="muted">"No delay earns a refund."</p> }
-  <dl class="bands">
-    for band in scale.bands.sorted_by(it => it.from_minutes) key band.from_minutes {
-      <div>
-        <dt>"{wording.duration(band.from_minutes)} or more"</dt>
-        <dd>"{band.percent}% back"</dd>
-        <dd class="share" aria-hidden="true"><span style.width="{band.percent}%"></span></dd>
-      </div>
-    }
-  </dl>
 }

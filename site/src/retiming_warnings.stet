@@ -3,7 +3,7 @@ import time { Date }
 import ../../share/rail_time { Day }
 import ../../share/service { Retiming, Service }
 import ../../share/wording
-import ./timetables_screen { PlanLine }
+import ./route_line { PlanLine }
 
 // The first and last days in the form. One that's blank or half typed is none.
 pub data TypedDays { first: Day?, last: Day? }

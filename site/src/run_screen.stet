@@ -11,8 +11,7 @@ import ./arrival_dialog { ArrivalDialog }
 import ./arrival_forms { CorrectionDialog, QuickArrival }
 import ./layout { Shell }
 import ./log_alerts { OwedMoreAlert }
-import ./log_screen { RunLine }
-import ./route_line { TrainTitle }
+import ./route_line { RunLine, TrainTitle }
 
 view RunScreen(train_id: Text, day: Day) at "/log/{train_id}/{day}" in Shell {
   live me = await Server.account.me()
@@ -56,7 +55,7 @@ view StopTable(run: Run, may_edit: Bool) {
         "arrived" => <ArrivedCell run={run} stop={stop} may_edit={may_edit}/>
         "actions" => <ChangeButton stop={stop} on.click={@open_station = stop.station}/>
         "delay" => if stop.times is some(times) {
-          <span class="toned {log_screen.tone_of(stop)}">{wording.lateness(times.delay())}</span>
+          <span class="toned {route_line.tone_of(stop)}">{wording.lateness(times.delay())}</span>
         } else {
           "–"
         }

@@ -7,8 +7,8 @@ import ../../share/tickets
 import ../../share/wording
 import ../../src/account
 import ../../src/sales
+import ./day_picker { DayPicker }
 import ./layout { Field, Shell }
-import ./log_screen { DayPicker }
 import ./sales_loader { SalesLoader }
 
 view SalesScreen(day: Day? = none) at "/sales" in Shell {

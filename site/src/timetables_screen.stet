@@ -1,10 +1,9 @@
 // Every train, with its stops drawn along a line.
-import ../../share/timetable { Timetable }
 import ../../share/wording
 import ../../src/account
 import ../../src/trains { Train }
 import ./layout { Shell }
-import ./route_line { RouteLine, RouteStop, TrainTitle }
+import ./route_line { PlanLine, TrainTitle }
 import ./today
 
 view TimetablesScreen() at "/timetables" in Shell {
@@ -75,15 +74,4 @@ view TrainCard(train: Train, may_edit: Bool) {
       <PlanLine plan={@plan.with_schedule(coming.schedule)}/>
     }
   </article>
-}
-
-pub view PlanLine(plan: Timetable) {
-  <RouteLine origin={plan.origin} departs={plan.departs}>
-    for stop in plan.stops_in_order() key stop.station {
-      <RouteStop station={stop.station}>
-        {wording.clock(stop.due)}
-        if stop.due < plan.departs { " next day" }
-      </RouteStop>
-    }
-  </RouteLine>
 }

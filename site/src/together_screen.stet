@@ -5,37 +5,11 @@ import extra/data_table { DataTable, Query }
 import widgets/dialog
 import widgets/toasts
 import ../../share/wording
-import ../../src/together { Batch }
+import ../../src/together
 import ../../src/trains
-import ./claim_parts { TicketCell }
+import ./claim_parts { TicketCell, claims_for }
 import ./layout { Shell }
 import ./ticket_search
-
-pub view Batches(batches: [Batch]) {
-  if batches.is_empty() { return }
-  <div class="card stack">
-    <h2>"Ready to settle together"</h2>
-    <ul class="list batches">
-      for batch in batches key "{batch.train_id} {batch.day}" {
-        run = "{batch.train} · {wording.full_day(batch.day)}"
-        <li>
-          <div>{run}" "<small>{claims_for(batch.claims, batch.total)}</small></div>
-          <a
-            class="button"
-            href="/desk/{batch.train_id}/{batch.day}"
-            aria-label="Look through {run}"
-          >
-            "Look through"
-          </a>
-        </li>
-      }
-    </ul>
-  </div>
-}
-
-fn claims_for(count: Int, total: Int) -> Text {
-  "{count.with_noun("claim", "claims")} for {wording.shillings(total)}"
-}
 
 view TogetherScreen(train_id: Text, day: Date) at "/desk/{train_id}/{day}" in Shell {
   live train = await Server.trains.one(train_id)
