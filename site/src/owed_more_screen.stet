@@ -1,34 +1,25 @@
 // The settled claims that the log now gives more.
-import extra/data_table { DataTable, Query }
+import extra/data_table { DataTable }
 import ../../share/wording
 import ../../src/top_ups { Shortfall }
 import ./check_parts { CheckBadge }
 import ./claim_parts { JourneyCell, TicketCell }
 import ./decisions { TopUpButton }
 import ./layout { Shell }
-import ./ticket_search
+import ./ticket_table
 
 view OwedMoreScreen() at "/owed-more" in Shell {
   live owed = await Server.top_ups.list()
   live columns = [
-    data_table.column("row.summary.ticket", "Ticket", also_shows: [
-      "row.summary.passenger", "spellings",
-    ]),
-    data_table.column("row.summary.stop.day", "Journey", also_shows: [
-      "row.summary.stop.station", "row.summary.train",
-    ]),
+    ticket_table.journey_column(),
     data_table.column("delay", "Delay now", has_data: false),
     data_table.column("row.top_up.granted", "Granted"),
     data_table.column("row.top_up.worth", "Worth now"),
     data_table.column("owed", "Still owed", numeric: true, has_data: false),
     data_table.column("check", "Check", has_data: false),
   ]
-  var query = Query {}
-  live words = @query.search_words()
-  live findable = ticket_search.findable(@owed, @words, row => row.summary.ticket)
-  live table =
-    data_table.table(@findable, it => it.row.summary.id, @columns, @query, on.query: @query = value)
-  live payable = @table.page
+  live listed = ticket_table.of(@owed, it => it.summary.id, it => it.summary.ticket, @columns)
+  live payable = @listed.table.page
     .map(it => it.record.row)
     .filter(row => row.summary.may_decide and row.held_for.is_empty())
     .map(row => row.top_up)
@@ -39,7 +30,7 @@ view OwedMoreScreen() at "/owed-more" in Shell {
     <p>{heading_for(@owed)}</p>
   </hgroup>
   <DataTable
-    table={@table}
+    table={@listed.table}
     label="Claims owed more"
     empty="Every settled claim has had all that it's owed."
   >
@@ -53,8 +44,8 @@ view OwedMoreScreen() at "/owed-more" in Shell {
     view cell(found, field) {
       row = found.row
       match field {
-        "row.summary.ticket" => <TicketCell summary={row.summary}/>
-        "row.summary.stop.day" => <JourneyCell summary={row.summary}/>
+        ticket_table.ticket_field => <TicketCell summary={row.summary}/>
+        ticket_table.journey_field => <JourneyCell summary={row.summary}/>
         "delay" => "{claim_parts.delay_text(row.summary)}"
         "row.top_up.granted" => "{wording.shillings(row.top_up.granted)}"
         "row.top_up.worth" => "{wording.shillings(row.top_up.worth)}"

@@ -1,33 +1,24 @@
 // What was granted on one day.
 import router
-import extra/data_table { DataTable, Query }
+import extra/data_table { DataTable }
 import ../../share/rail_time { Day }
 import ../../share/wording
 import ../../src/payments
 import ./claim_parts { JourneyCell, TicketCell }
 import ./day_picker { DayPicker }
 import ./layout { Shell }
-import ./ticket_search
+import ./ticket_table
 
 view PaymentsScreen(day: Day? = none) at "/payments" in Shell {
   live paid = await Server.payments.on_day(day)
   live rows = @paid.rows
   live columns = [
-    data_table.column("row.summary.ticket", "Ticket", also_shows: [
-      "row.summary.passenger", "spellings",
-    ]),
-    data_table.column("row.summary.stop.day", "Journey", also_shows: [
-      "row.summary.stop.station", "row.summary.train",
-    ]),
+    ticket_table.journey_column(),
     data_table.column("row.is_top_up", "Kind"),
     data_table.column("row.at", "Granted", also_shows: ["row.clerk"]),
     data_table.column("row.amount", "Amount"),
   ]
-  var query = Query {}
-  live words = @query.search_words()
-  live findable = ticket_search.findable(@rows, @words, row => row.summary.ticket)
-  live table =
-    data_table.table(@findable, it => it.row.id, @columns, @query, on.query: @query = value)
+  live listed = ticket_table.of(@rows, it => it.id, it => it.summary.ticket, @columns)
 
   <title>"Payments"</title>
   <header>
@@ -39,12 +30,12 @@ view PaymentsScreen(day: Day? = none) at "/payments" in Shell {
     <Total label="Settlements" rows={@rows.filter(row => not row.is_top_up)}/>
     <Total label="Top-ups" rows={@rows.filter(row => row.is_top_up)}/>
   </dl>
-  <DataTable table={@table} label="Payments" empty="Nothing was granted on this day.">
+  <DataTable table={@listed.table} label="Payments" empty="Nothing was granted on this day.">
     view cell(found, field) {
       row = found.row
       match field {
-        "row.summary.ticket" => <TicketCell summary={row.summary}/>
-        "row.summary.stop.day" => <JourneyCell summary={row.summary}/>
+        ticket_table.ticket_field => <TicketCell summary={row.summary}/>
+        ticket_table.journey_field => <JourneyCell summary={row.summary}/>
         "row.is_top_up" => if row.is_top_up { "Top-up" } else { "Settlement" }
         "row.at" => "{wording.clock(rail_time.at(row.at).clock)} by {row.clerk}"
         else => <b>{wording.shillings(row.amount)}</b>

@@ -1,7 +1,7 @@
 // The claims that a clerk can settle together.
 import calls { Seen }
 import time { Date }
-import extra/data_table { DataTable, Query }
+import extra/data_table { DataTable }
 import widgets/dialog
 import widgets/toasts
 import ../../share/wording
@@ -9,7 +9,7 @@ import ../../src/together
 import ../../src/trains
 import ./claim_parts { TicketCell, claims_for }
 import ./layout { Shell }
-import ./ticket_search
+import ./ticket_table
 
 view TogetherScreen(train_id: Text, day: Date) at "/desk/{train_id}/{day}" in Shell {
   live train = await Server.trains.one(train_id)
@@ -20,19 +20,12 @@ view TogetherScreen(train_id: Text, day: Date) at "/desk/{train_id}/{day}" in Sh
   var refusal = ""
   live offer = claims_for(@shown.size, @shown.sum(it => it.offer.assessment.worth))
   live columns = [
-    data_table.column("row.summary.ticket", "Ticket", also_shows: [
-      "row.summary.passenger", "spellings",
-    ]),
     data_table.column("row.summary.stop.station", "Stop"),
     data_table.column("delay", "Delay", has_data: false),
     data_table.column("row.summary.fare", "Fare"),
     data_table.column("amount", "Amount", numeric: true, has_data: false),
   ]
-  var query = Query {}
-  live words = @query.search_words()
-  live findable = ticket_search.findable(@shown, @words, row => row.summary.ticket)
-  live table =
-    data_table.table(@findable, it => it.row.summary.id, @columns, @query, on.query: @query = value)
+  live listed = ticket_table.of(@shown, it => it.summary.id, it => it.summary.ticket, @columns)
 
   fn settle() {
     (offers, amounts) = (@shown.map(it => it.offer), copy @offer)
@@ -76,14 +69,14 @@ view TogetherScreen(train_id: Text, day: Date) at "/desk/{train_id}/{day}" in Sh
     </div>
   }
   <DataTable
-    table={@table}
+    table={@listed.table}
     label="Claims"
     empty="This train has no claims for you to settle together."
   >
     view cell(found, field) {
       summary = found.row.summary
       match field {
-        "row.summary.ticket" => <TicketCell summary={summary}/>
+        ticket_table.ticket_field => <TicketCell summary={summary}/>
         "row.summary.stop.station" => "{summary.stop.station}"
         "delay" => "{claim_parts.delay_text(summary)}"
         "row.summary.fare" => "{wording.shillings(summary.fare)}"
