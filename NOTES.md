@@ -42,7 +42,7 @@ Sales
     follows the latest sales, log and rates.
 20. Each undecided claim is in just one of the desk's Ready, On hold and Waiting tabs.
 21. The app tells a passenger nothing from the sales, not even whether a ticket was sold or a claim
-    is on hold.
+    is on hold. They read "Ready for a clerk" or "Owed more", with the amount.
 22. No sale is removed, and nor is its train. That goes for a sale that has been replaced too.
 23. Every line of sales in a chosen file is loaded, or none is and the controller is told.
 
@@ -52,6 +52,7 @@ Claims
 
 - A claim names the day on which its train left. It can be made once that train is due to have left,
   and there's no deadline. To change a claim, withdraw it and make another.
+- An account that an earlier release let go over 200 undecided claims keeps them.
 - A claim for a train that never came waits until a clerk rejects it.
 - Two people can each have an undecided claim for one ticket, and neither is told until one is
   settled. That closes the other, which then no longer counts as undecided. A later claim is
@@ -81,8 +82,8 @@ Deciding
   another claim for the ticket has closed. A top-up is stopped if its amounts, sale or check have
   changed, but not by a changed time that leaves its amount the same. A sale that was changed and
   changed back counts as changed.
-- The claims to settle together stay as they were when the clerk opened them, until they ask for the
-  new list or try to settle.
+- The desk offers each train and day that has claims to settle together. They stay as they were when
+  the clerk opened them, until they ask for the new list or try to settle.
 - The desk's On hold tab has only undecided claims, oldest first, and "Next claim" skips them. They
   show no amount, except in their working. A settled claim that's on hold shows what it was granted.
 - "Owed more" lists held claims with their reasons, and its heading counts and totals them apart. The
@@ -98,7 +99,7 @@ Timetables
 - Two timetables can share a train number only if they share no day.
 - An edit to a timetable's departure (its station or its time), stops or times names the first day
   that it applies to, and replaces all times from then on. Today or an earlier day brings a warning,
-  and one after the last day is refused.
+  since it can change what a waiting claim will get. One after the last day is refused.
 - The editor starts with tomorrow and its times, or with a coming change's day and times if it's
   opened from that. Picking another day applies the times in the form, even if they're unchanged.
   Timetables shows today's times, and each coming change with its day. Copy takes today's.
@@ -120,14 +121,17 @@ The log
 - Until the controller sets an arrival's actual day, it follows the clock that they type. In a
   correction it's the day nearest the time being corrected, or the earlier on a tie. In a first entry
   it's from 2 hours before the form's scheduled time to under 22 hours after, as in the quick form.
-- A logged arrival keeps its own scheduled time, even if an edit is dated back before it. It can be
-  corrected, but not removed. Only staff see the earlier times and the reasons.
+- An arrival can be corrected, but not removed. The log's limits apply to a correction too, but not
+  to a time that's already saved. Only staff see the earlier times and the reasons.
 
 Sales
 
 - Sales files are sent one at a time, in the order chosen, and one that failed holds up no other.
   Each shows by name that it's being sent, waiting for another, loaded, refused or failed, until a
   reload. Choosing a file clears only the outcomes that were showing before the chooser opened.
+- A sales file's columns may be in any order, and others are ignored. A fare may be written 1500,
+  1,500 or 1500.00. Semicolons and Excel's plain CSV work too. A quote that isn't closed on its own
+  line makes that line bad, even in an ignored column, and the lines after it are judged by themselves.
 - A refused file's lines are numbered as in a text editor. Of two rows for one ticket, the later is
   named. Rows with nothing in them are skipped. A line ends at an LF, a CR, a CR LF or a CR CR LF,
   even between quotes, and the header alone decides the separator.
