@@ -22,7 +22,7 @@ This example's journey is in the past, so use its dates as they are, whatever da
 1. **Add a train.** Under Timetables, press "Add a train". Give it the number N2 and the name Night Express. It starts from Mombasa, leaves at 22:00 and stops at Voi at 23:40. Change its first day to 1 January 2024, and save it.
 2. **Add the rates.** Under Rates, press "Set new rates". Change their first day to 1 January 2024 too, and save the bands that are offered. Thirty minutes earn 25%, an hour earns 50% and two hours earn 100%.
 3. **Claim.** Nobody can settle their own claim, so open the same address in a private window. Create an account named Amina Hassan, with any other email address. The code that it asks for is printed where you ran `stet run`. Press "Claim for a delay", and send a claim for ticket KR1001, on the N2 of 10 January 2024, to Voi, at a fare of 700. It reads "Waiting for the time".
-4. **Log an arrival past midnight.** As the admin, open Train log, and follow the link to the arrival that the claim is waiting for. Type 00:20 for Voi, and press "Log". The app puts that on the next day, so the train was 40 minutes late.
+4. **Log an arrival past midnight.** As the admin, open Train log, and follow the link to the arrival that the claim is waiting for. Type 00:20 (12:20 AM) for Voi, and press "Log". The app puts that on the next day, so the train was 40 minutes late.
 5. **Settle.** Under Claims, open KR1001. Press "Settle for KSh 175", which is 25% of the fare, and confirm it.
 6. **Correct the time.** Press "See the log", and then "Correct". Change the actual time to 00:45, give a reason, and save it. The train is now 1 h 5 min late, so the claim is worth KSh 350.
 7. **Top up.** Under "Owed more", open KR1001. Press "Top up by KSh 175", and then "Grant". Amina has now been granted KSh 350, and Payments lists both amounts.
